@@ -1,0 +1,96 @@
+// The floor owns the lines, and only the methods here can change them. Each one checks what it's
+// asked to do, and refuses a change that would break a rule.
+import ./line { Line, Style, check_smooth, is_smooth }
+import ./motion { Motion, agree_under, check_follows, follows, pins_hold }
+import ./pin { Pin, is_held }
+import ./point { Point, long_side, short_side }
+import ./spacing { are_spaced, check_spaced }
+
+pub table Shape | width: Int | height: Int {
+  wide          | long_side  | short_side
+  tall          | short_side | long_side
+}
+
+pub type Floor {
+  pub readonly shape: Shape,
+  pub readonly lines: List<Line>,
+  pub readonly pins: List<Pin>,
+}
+  // By the proofs in crossing.stet, these two mean that no lines cross.
+  claim are_spaced(@lines)
+  claim every line in @lines { is_smooth(line) }
+
+pub fn Floor.new(shape: Shape = :wide) -> Floor { Floor { shape, lines: [], pins: [] } }
+
+// Returns none if the lines break a rule.
+pub fn Floor.of(shape: Shape, take lines: List<Line>, take pins: List<Pin>) -> Floor? {
+  claim if result is some(floor) {
+    floor.lines == lines and floor.pins == pins and floor.shape == shape
+  }
+
+  for line in lines {
+    if not check_smooth(line) or not line.beads.all(bead => shape.has(bead)) { return none }
+  }
+
+  if not check_spaced(lines) { return none }
+  Floor { shape, lines, pins }
+}
+
+fn Shape.has(self, point: Point) -> Bool { point.x <= @width and point.y <= @height }
+
+// Begins a new line, as a dot. Returns false if there's no room for it.
+pub fn Floor.add_dot(edit self, at: Point, style: Style) -> Bool {
+  claim if not result { identical(self, old self) }
+  claim if result {
+    @lines.size == old @lines.size + 1 and @lines[..old @lines.size] == old @lines
+  }
+
+  claim if is_held(old @pins, at) { not result }
+
+  if is_held(@pins, at) { return false }
+  next = Floor.of(@shape, @lines + [Line { beads: [at], style }], @pins) else return false
+  self = next
+  true
+}
+
+// Moves and stretches the lines by one small step, given a motion for each. This is the only way
+// that a line ever grows or moves. Returns false if the step would break a rule.
+pub fn Floor.step(edit self, motions: [Motion]) -> Bool {
+  // When a step is refused, the old lines hold.
+  claim if not result { identical(self, old self) }
+  claim @lines.size == old @lines.size and @pins == old @pins
+  claim every k in 0..@lines.size { agree_under(@pins, (old @lines)[k], @lines[k]) }
+
+  if motions.size != @lines.size { return false }
+  for k, motion in motions {
+    if not check_follows(motion, @lines[k], @pins) { return false }
+  }
+
+  next = Floor.of(@shape, motions.map(motion => motion.line), @pins) else return false
+  prove every k in 0..@lines.size { agree_under(@pins, @lines[k], next.lines[k]) } by {
+    pins_hold(motions[k], @lines[k], @pins)
+  }
+
+  self = next
+  true
+}
+
+pub fn Floor.remove_line(edit self, index: Size) {
+  require index < @lines.size
+  claim @lines == (old @lines)[..index] + (old @lines)[index + 1..]
+
+  _ = @lines.remove(index)
+}
+
+pub fn Floor.add_pin(edit self, pin: Pin) {
+  claim @lines == old @lines
+
+  @pins.push(pin)
+}
+
+pub fn Floor.remove_pin(edit self, index: Size) {
+  require index < @pins.size
+  claim @lines == old @lines
+
+  _ = @pins.remove(index)
+}

@@ -1,0 +1,58 @@
+import ./motion { Tie }
+import ./samples { level, ring }
+
+fn floor_with(lines: [Line], pins: [Pin] = []) -> Floor {
+  Floor.of(:wide, lines, pins) else panic("the test's lines are legal")
+}
+
+fn lowered(line: Line, distance: Int) -> Motion {
+  Motion {
+    line: Line { ..line, beads: line.beads.map(bead => Point(bead.x, bead.y + distance)) },
+    ties: List.filled_by(line.beads.size, i => Tie { from: i, to: i }),
+  }
+}
+
+test "a floor can't be made of lines that cross, or that leave it" {
+  expect Floor.of(:wide, [level(0, 500), ring(500, 500, 300)], []) is none
+  expect Floor.of(:wide, [level(0, 7201)], []) is none
+  expect Floor.of(:tall, [level(0, 7201)], []) is not none
+}
+
+test "a dot needs room, and can't go under a pin" {
+  var floor = floor_with([level(0, 0)], [Pin { at: Point(2000, 2000) }])
+  expect not floor.add_dot(Point(100, 140), Style {})
+  expect not floor.add_dot(Point(2000, 2260), Style {})
+  expect floor.add_dot(Point(100, 141), Style {})
+  expect floor.lines.size == 2
+}
+
+test "a line may come up to the gap, and further if its neighbor gives way" {
+  (upper, lower) = (level(0, 0), level(0, 200))
+  var floor = floor_with([upper, lower])
+  expect not floor.step([lowered(upper, 60), lowered(lower, 0)])
+  expect floor.step([lowered(upper, 60), lowered(lower, 1)])
+  expect floor.lines == [level(0, 60), level(0, 201)]
+}
+
+test "a dot can't jump out of a loop, though there's room where it would land" {
+  (pen, dot) = (ring(500, 500, 300), level(500, 500, beads: 1))
+  var floor = floor_with([pen, dot])
+  expect not floor.step([lowered(pen, 0), lowered(dot, 600)])
+  expect not floor.step([lowered(pen, 0), lowered(dot, 80)])
+  expect floor.step([lowered(pen, 0), lowered(dot, 79)])
+}
+
+test "a line can't move under a pin, out from it or into it" {
+  line = level(0, each(500, 750, 230))
+  var pinned = floor_with([line], [Pin { at: Point(500, 500) }]), free = floor_with([line])
+  expect not pinned.step([lowered(line, 20)])
+  expect free.step([lowered(line, 20)])
+}
+
+test "a step has to account for every line and every bead" {
+  line = level(0, 0)
+  var floor = floor_with([line]), motion = lowered(line, 10)
+  _ = motion.ties.remove(each(0, 5, 9))
+  expect not floor.step([motion])
+  expect not floor.step([])
+}

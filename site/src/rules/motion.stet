@@ -1,0 +1,96 @@
+// How a line may move in one step. Each part of it goes only a little way, so it can't jump over
+// anything.
+import ./line { Line }
+import ./pin { Pin, is_held }
+import ./point { Point, are_within }
+
+pub const max_shift = 79
+
+// Says that the old line's bead `from` became the new line's bead `to`. A bead has two ties where
+// the line gained or lost one.
+pub data Tie { from: Size, to: Size }
+
+// A line's new shape, with ties that show how it got there.
+pub data Motion { line: Line, ties: List<Tie> }
+
+pub fn Tie.leads_to(self, next: Tie) -> Bool {
+  @from <= next.from <= @from + 1 and @to <= next.to <= @to + 1
+}
+
+pub fn may_move(from: Point, to: Point, pins: [Pin]) -> Bool {
+  from == to
+    or (are_within(from, to, max_shift) and not is_held(pins, from) and not is_held(pins, to))
+}
+
+pub fn Tie.is_allowed(self, before: Line, after: Line, pins: [Pin]) -> Bool {
+  @from < before.beads.size
+    and @to < after.beads.size
+    and may_move(before.beads[@from], after.beads[@to], pins)
+}
+
+// Whether the ties begin at both lines' first beads, and end at their last ones.
+pub fn Motion.spans(self, before: Line) -> Bool {
+  last = @ties.last() else return false
+  @ties[0] == Tie { from: 0, to: 0 }
+    and last.from + 1 == before.beads.size
+    and last.to + 1 == @line.beads.size
+}
+
+// An open line may close, but a loop never opens.
+pub fn Motion.keeps_kind(self, before: Line) -> Bool {
+  @line.style == before.style and (@line.is_closed or not before.is_closed)
+}
+
+pub spec fn follows(motion: Motion, before: Line, pins: [Pin]) -> Bool {
+  ties = motion.ties
+  motion.spans(before)
+    and motion.keeps_kind(before)
+    and (every t in 0..ties.size { ties[t].is_allowed(before, motion.line, pins) })
+    and every t in 1..ties.size { ties[t - 1].leads_to(ties[t]) }
+}
+
+pub fn check_follows(motion: Motion, before: Line, pins: [Pin]) -> Bool {
+  claim result == follows(motion, before, pins)
+
+  for t, tie in motion.ties {
+    if not tie.is_allowed(before, motion.line, pins) { return false }
+    if t > 0 and not motion.ties[t - 1].leads_to(tie) { return false }
+  }
+
+  motion.spans(before) and motion.keeps_kind(before)
+}
+
+// Whether two lines have just the same beads under the pins.
+pub spec fn agree_under(pins: [Pin], before: Line, after: Line) -> Bool {
+  (every bead in before.beads {
+    if is_held(pins, bead) { after.beads.has(bead) }
+  })
+    and every bead in after.beads {
+      if is_held(pins, bead) { before.beads.has(bead) }
+    }
+}
+
+pub proof fn pins_hold(motion: Motion, before: Line, pins: [Pin]) {
+  require follows(motion, before, pins)
+  claim agree_under(pins, before, motion.line)
+
+  pins_hold_up_to(motion, before, pins, motion.ties.size - 1)
+}
+
+proof fn pins_hold_up_to(motion: Motion, before: Line, pins: [Pin], t: Size) {
+  require follows(motion, before, pins) and t < motion.ties.size
+  claim every i in 0..motion.ties[t].from + 1 {
+    if is_held(pins, before.beads[i]) { motion.line.beads.has(before.beads[i]) }
+  }
+
+  claim every j in 0..motion.ties[t].to + 1 {
+    if is_held(pins, motion.line.beads[j]) { before.beads.has(motion.line.beads[j]) }
+  }
+
+  prove motion.ties[t].is_allowed(before, motion.line, pins)
+
+  if t > 0 {
+    pins_hold_up_to(motion, before, pins, t - 1)
+    prove motion.ties[t - 1].leads_to(motion.ties[t])
+  }
+}

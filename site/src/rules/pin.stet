@@ -1,0 +1,16 @@
+// A pin holds a round patch of the floor. Nothing in that patch moves, and nothing enters it.
+import ./point { Point, are_within }
+
+pub const min_reach = 260
+pub const max_reach = 2000
+
+pub type Reach = Int where min_reach <= it <= max_reach
+pub data Pin { at: Point, reach: Reach = min_reach }
+
+pub fn Pin.holds(self, point: Point) -> Bool { are_within(@at, point, @reach) }
+
+pub fn is_held(pins: [Pin], point: Point) -> Bool {
+  claim result == any pin in pins { pin.holds(point) }
+
+  pins.any(pin => pin.holds(point))
+}
