@@ -1,5 +1,6 @@
 // The floor owns the lines, and only the methods here can change them. Each one checks what it's
 // asked to do, and refuses a change that would break a rule.
+import ./enclosure { is_clear_of, keeps_side, line_keeps_side, pin_keeps_side, winding }
 import ./line { Line, Style, check_smooth, is_smooth }
 import ./motion { Motion, agree_under, check_follows, follows, pins_hold }
 import ./pin { Pin, is_held }
@@ -60,6 +61,7 @@ pub fn Floor.step(edit self, motions: [Motion]) -> Bool {
   claim if not result { identical(self, old self) }
   claim @lines.size == old @lines.size and @pins == old @pins
   claim every k in 0..@lines.size { agree_under(@pins, (old @lines)[k], @lines[k]) }
+  claim if result { loops_keep_contents(old @lines, @lines, @pins) }
 
   if motions.size != @lines.size { return false }
   for k, motion in motions {
@@ -71,6 +73,7 @@ pub fn Floor.step(edit self, motions: [Motion]) -> Bool {
     pins_hold(motions[k], @lines[k], @pins)
   }
 
+  proof step_keeps_contents(self, motions, next)
   self = next
   true
 }
@@ -93,4 +96,49 @@ pub fn Floor.remove_pin(edit self, index: Size) {
   claim @lines == old @lines
 
   _ = @pins.remove(index)
+}
+
+// Every line and every pin is inside just the loops that it was inside before.
+pub spec fn loops_keep_contents(before: [Line], after: [Line], pins: [Pin]) -> Bool {
+  after.size == before.size and every l in 0..before.size {
+    if before[l].is_closed { loop_keeps_contents(before, after, pins, l) }
+  }
+}
+
+spec fn loop_keeps_contents(before: [Line], after: [Line], pins: [Pin], l: Size) -> Bool {
+  require l < before.size and after.size == before.size
+
+  after[l].is_closed
+    and (every k in 0..before.size {
+      k == l or keeps_side(before[l], before[k], after[l], after[k])
+    })
+    and every pin in pins { winding(after[l], pin.at) == winding(before[l], pin.at) }
+}
+
+proof fn step_keeps_contents(floor: Floor, motions: [Motion], next: Floor) {
+  require motions.size == floor.lines.size and next.lines == motions.map(motion => motion.line)
+  require every k in 0..motions.size { follows(motions[k], floor.lines[k], floor.pins) }
+  claim loops_keep_contents(floor.lines, next.lines, floor.pins)
+
+  (before, after, pins) = (floor.lines, next.lines, floor.pins)
+  prove every l in 0..before.size {
+    if before[l].is_closed { loop_keeps_contents(before, after, pins, l) }
+  } by {
+    prove every k in 0..before.size {
+      if k != l { keeps_side(before[l], before[k], after[l], after[k]) }
+    } by {
+      is_clear_of_other(floor, l, k)
+      is_clear_of_other(next, l, k)
+      line_keeps_side(before[l], before[k], motions[l], motions[k], pins)
+    }
+
+    prove every pin in pins { winding(after[l], pin.at) == winding(before[l], pin.at) } by {
+      pin_keeps_side(before[l], motions[l], pins, pin)
+    }
+  }
+}
+
+proof fn is_clear_of_other(floor: Floor, l: Size, k: Size) {
+  require l < floor.lines.size and k < floor.lines.size and k != l
+  claim every bead in floor.lines[k].beads { is_clear_of(floor.lines[l], bead) }
 }
