@@ -1,0 +1,159 @@
+// A working copy of the floor's beads, in one list, for the physics to move. Making it is also when
+// a stretched line gains beads, and a squeezed one loses them.
+import ../rules/floor { Floor }
+import ../rules/line { Line, min_loop_beads }
+import ../rules/motion { Motion, Tie, max_shift }
+import ../rules/pin { Pin, is_held }
+import ./vector { Vector }
+
+// A link that's longer than this is split in two.
+const long_link = 108.0
+
+// Where three links in a row add up to less than this, the middle one is dropped.
+const short_run = 174.0
+
+pub type NodeId = Int where 0 <= it < 1_000_000
+
+pub data Node {
+  at: Vector,
+  // Where it was when the step began.
+  home: Vector,
+  // The old beads that it comes from. They're the same one, unless two were merged.
+  first: Size,
+  last: Size,
+  // It has to stay within `slack` of `anchor`, or the floor would refuse the step as a jump.
+  anchor: Vector,
+  slack: F64,
+  line: Size = 0,
+  // At the end of an open line, these name the node itself.
+  previous: NodeId = 0,
+  next: NodeId = 0,
+  is_fixed: Bool = false,
+  is_new: Bool = false,
+}
+
+// One line's nodes.
+pub data Run { start: NodeId, end: NodeId, is_closed: Bool }
+
+pub data Mesh { nodes: List<Node> = [], runs: List<Run> = [] }
+
+// What the brush does to the end of the newest line in one step.
+pub type Growth = rest | slide(to: Vector) | extend(to: Vector) | close(by_way_of: Vector)
+
+pub fn Mesh.of(floor: Floor, growth: Growth, should_respace: Bool) -> Mesh {
+  var mesh = Mesh {}
+  for index, line in floor.lines {
+    var nodes = nodes_of(line, floor.pins, should_respace)
+    is_wet = index == floor.lines.size - 1
+    if is_wet { grow(edit nodes, growth) }
+    mesh.add_run(nodes, line.is_closed or (is_wet and growth is :close(_)))
+  }
+
+  mesh
+}
+
+fn Mesh.add_run(edit self, nodes: [Node], is_closed: Bool) {
+  (start, end) = (@nodes.size, @nodes.size + nodes.size)
+  for i, node in nodes {
+    id = start + i
+    previous = if id > start { id - 1 } else if is_closed { end - 1 } else { id }
+    next = if id + 1 < end { id + 1 } else if is_closed { start } else { id }
+    @nodes.push(Node { ..node, line: @runs.size, previous, next })
+  }
+
+  @runs.push(Run { start, end, is_closed })
+}
+
+fn grow(edit nodes: List<Node>, growth: Growth) {
+  tip = nodes[nodes.size - 1]
+  match growth {
+    :rest => return
+    :slide(to) => nodes[nodes.size - 1] = Node { ..tip.placed(to), is_fixed: true }
+    :extend(to) => nodes.push(Node { ..tip.placed(to), is_fixed: true })
+    :close(by_way_of) => nodes.push(tip.placed(by_way_of))
+  }
+}
+
+fn Node.placed(self, at: Vector) -> Node { Node { ..self, at, home: at, is_new: true } }
+
+fn node_from(line: Line, first: Size, last: Size) -> Node {
+  (one, other) = (Vector.of(line.beads[first]), Vector.of(line.beads[last]))
+  at = one.mix(other, 0.5)
+
+  // One unit is kept back for rounding.
+  slack = F64(max_shift) - 1.0 - at.distance(one)
+  Node { at, home: at, first, last, anchor: at, slack, is_new: first != last }
+}
+
+fn nodes_of(line: Line, pins: [Pin], should_respace: Bool) -> List<Node> {
+  var nodes = List<Node>(), i = 0
+  while i < line.beads.size {
+    is_after_change = nodes.last()?.is_new else false
+    if should_respace and not is_after_change and should_merge(line, i, pins) {
+      nodes.push(node_from(line, i, i + 1))
+      i += 2
+      continue
+    }
+
+    node = Node { ..node_from(line, i, i), is_fixed: is_held(pins, line.beads[i]) }
+    nodes.push(node)
+    if should_respace and should_split(line, i, pins) { nodes.push(node.placed(middle(line, i))) }
+    i += 1
+  }
+
+  nodes
+}
+
+fn should_split(line: Line, link: Size, pins: [Pin]) -> Bool {
+  length(line, link) > long_link and is_free(line, link, pins)
+}
+
+fn should_merge(line: Line, link: Size, pins: [Pin]) -> Bool {
+  if link == 0 or link + 3 >= line.beads.size or line.beads.size <= min_loop_beads + 3 {
+    return false
+  }
+
+  run = length(line, link - 1) + length(line, link) + length(line, link + 1)
+  run < short_run and length(line, link) < short_run / 3.0 and is_free(line, link, pins)
+}
+
+fn is_free(line: Line, link: Size, pins: [Pin]) -> Bool {
+  places = [line.beads[link], middle(line, link).rounded(), line.beads[line.after(link)]]
+  not places.any(place => is_held(pins, place))
+}
+
+fn length(line: Line, link: Size) -> F64 {
+  Vector.of(line.beads[link]).distance(Vector.of(line.beads[line.after(link)]))
+}
+
+fn middle(line: Line, link: Size) -> Vector {
+  Vector.of(line.beads[link]).mix(Vector.of(line.beads[line.after(link)]), 0.5)
+}
+
+// How many links apart two nodes are, or none if they're on different lines.
+pub fn Mesh.links_between(self, one: NodeId, other: NodeId) -> Int? {
+  if @nodes[one].line != @nodes[other].line { return none }
+  run = @runs[@nodes[one].line]
+  links = (one - other).abs()
+  if run.is_closed { min(links, run.end - run.start - links) } else { links }
+}
+
+// Turns the nodes back into lines, for the floor to check.
+pub fn Mesh.motions(self, floor: Floor) -> List<Motion> {
+  List.filled_by(@runs.size, index => {
+    run = @runs[index]
+    nodes = @nodes[run.start..run.end]
+    beads = nodes.map(node => node.at.rounded())
+    line = Line { beads, is_closed: run.is_closed, style: floor.lines[index].style }
+    Motion { line, ties: ties_of(nodes) }
+  })
+}
+
+fn ties_of(nodes: [Node]) -> List<Tie> {
+  var ties = List<Tie>()
+  for to, node in nodes {
+    for from in node.first..=node.last { ties.push(Tie { from, to }) }
+  }
+
+  ties
+}

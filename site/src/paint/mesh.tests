@@ -1,0 +1,24 @@
+import ../rules/point { Point }
+
+// The places of a level line's beads, after the floor has taken a step that was made from a mesh.
+fn stepped(places: [Int], growth: Growth = :rest, pins: [Pin] = []) -> List<Int> {
+  line = Line { beads: places.map(x => Point(x, 0)) }
+  var floor = Floor.of(:wide, [line], pins) else panic("the test's line is legal")
+  is_taken = floor.step(Mesh.of(floor, growth, true).motions(floor))
+  if is_taken { floor.lines[0].beads.map(bead => Int(bead.x)) } else { [] }
+}
+
+test "a stretched link gains a bead, and a squeezed run loses one" {
+  expect stepped([0, 80, 200, 280]) == [0, 80, 140, 200, 280]
+  expect stepped([0, 50, 100, 150, 230, 310, 390, 470, 550, 630])
+    == [0, 75, 150, 230, 310, 390, 470, 550, 630]
+}
+
+test "a link that a pin holds is left alone" {
+  expect stepped([0, 80, 200, 280], pins: [Pin { at: Point(0, 0) }]) == [0, 80, 200, 280]
+}
+
+test "the wet end slides, or gains a bead" {
+  expect stepped([0, 40], growth: :slide(Vector(80.0, 0.0))) == [0, 80]
+  expect stepped([0, 80], growth: :extend(Vector(120.0, 0.0))) == [0, 80, 120]
+}
