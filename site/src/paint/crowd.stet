@@ -1,0 +1,198 @@
+// Works out how the lines give way in one step. It only proposes, and the floor decides, so a
+// mistake here can stop the brush but can't break a rule.
+//
+// Nodes sleep until something reaches them. That keeps a step cheap, and leaves the rest of the
+// picture exactly as it was.
+import ../rules/floor { Floor, Shape }
+import ./forces { Disc, shift_of }
+import ./mesh { Growth, Mesh, NodeId }
+import ./nearby { Nearby }
+import ./vector { Vector }
+
+// How far apart lines like to lie. It's more than the rules ask, so that they're springy.
+pub const spacing = 166.0
+
+// Nodes that begin a step further apart than this are taken not to meet in it.
+const contact_range = 236.0
+
+// How far ahead of the brush the lines begin to bend, and how hard they're pushed at its tip.
+const wave_range = 520.0
+const wave_push = 26.0
+
+// A node that has moved by less than this doesn't wake others.
+const stir = 1.2
+const momentum = 0.6
+
+// The crowd relaxes toward these limits, until no correction is over `tolerance`.
+table Phase | gap: F64 | link: F64 | cosine: F64 | tolerance: F64 | min_rounds: Int
+    | max_rounds: Int {
+  flow   | spacing | 114.0 | 0.7 | 7.0 | 10 | 40
+  settle | 146.0   | 115.0 | 0.3 | 2.0 | 1  | 30
+}
+
+// What the brush does in one step. A wedge clears a space for it to come down in.
+pub data Push { growth: Growth = :rest, wedge: Disc? = none }
+
+// `work` counts roughly the nodes that were visited, so that a caller can keep to a frame's time.
+pub data Outcome { is_taken: Bool, work: Int }
+
+data Contact { one: NodeId, other: NodeId, most_gap: F64 }
+data Mover { id: NodeId, was_at: Vector }
+
+type Crowd {
+  mesh: Mesh,
+  nearby: Nearby,
+  shape: Shape,
+  discs: List<Disc>,
+  is_awake: List<Bool>,
+  movers: List<Mover> = [],
+  contacts: List<Contact> = [],
+  work: Int = 0,
+}
+
+// Takes one step, if room can be made for it. Otherwise the floor is left as it was.
+pub fn make_room(edit floor: Floor, push: Push) -> Outcome {
+  var work = 0
+
+  // In a tight spot anywhere on the floor, respacing may be the only thing that doesn't fit.
+  for should_respace in [true, false] {
+    var crowd = Crowd(floor, push, should_respace)
+    crowd.relax(:flow)
+    crowd.relax(:settle)
+    work += crowd.work
+    if floor.step(crowd.mesh.motions(floor)) { return Outcome { is_taken: true, work } }
+  }
+
+  Outcome { is_taken: false, work }
+}
+
+fn Crowd.new(floor: Floor, push: Push, should_respace: Bool) -> Crowd {
+  mesh = Mesh.of(floor, push.growth, should_respace)
+  count = mesh.nodes.size
+  var crowd = Crowd {
+    nearby: Nearby(mesh.nodes),
+    mesh,
+    shape: floor.shape,
+    discs: floor.pins.map(pin => Disc { middle: Vector.of(pin.at), radius: F64(pin.reach) + 2.0 }),
+    is_awake: List.filled(count, false),
+    work: 500 + 2 * count,
+  }
+
+  for id in 0..count {
+    if crowd.mesh.nodes[id].is_new { crowd.wake(id) }
+  }
+
+  if push.wedge is some(wedge) { crowd.drive_wedge(wedge) }
+  if push.growth is :slide(_) | :extend(_) { crowd.send_wave() }
+  crowd
+}
+
+fn Crowd.nodes_within(self, place: Vector, radius: F64) -> List<NodeId> {
+  var found = List<NodeId>()
+  @nearby.visit(place, radius, id => {
+    if @mesh.nodes[id].home.distance(place) < radius { found.push(id) }
+  })
+
+  found
+}
+
+fn Crowd.drive_wedge(edit self, wedge: Disc) {
+  @discs.push(wedge)
+  for id in @nodes_within(wedge.middle, wedge.radius) { @wake(id) }
+}
+
+// Like a boat's bow wave, this moves the older lines that are ahead of the brush before it's there.
+fn Crowd.send_wave(edit self) {
+  tip = copy @mesh.nodes[@mesh.nodes.size - 1]
+  heading = tip.anchor.toward(tip.at)
+  for id in @nodes_within(tip.at, wave_range) {
+    edit node = @mesh.nodes[id]
+    away = tip.at.toward(node.home)
+    ahead = away.dot(heading)
+    if node.line == tip.line or node.is_fixed or ahead <= 0.0 { continue }
+    closeness = (wave_range - node.home.distance(tip.at)) / (wave_range - spacing)
+    node.at = node.at.plus(away.times(wave_push * ahead * ahead * closeness))
+    @wake(id)
+  }
+}
+
+// A pair is listed by whichever of the two wakes first.
+fn Crowd.wake(edit self, id: NodeId) {
+  if @is_awake[id] { return }
+  @is_awake[id] = true
+  home = @mesh.nodes[id].home
+  @movers.push(Mover { id, was_at: @mesh.nodes[id].at })
+  for other in @nodes_within(home, contact_range) {
+    if @is_awake[other] { continue }
+    most_gap = match @mesh.links_between(id, other) {
+      some(0..=2) => continue
+      // At the full spacing, these would push each other along the line, and it would grow.
+      some(3) => Phase.settle.gap
+      else => spacing
+    }
+
+    @contacts.push(Contact { one: id, other, most_gap })
+  }
+}
+
+fn Crowd.relax(edit self, phase: Phase) {
+  for round in 1..=phase.max_rounds {
+    if phase == :flow { @glide() }
+    strain = max(@shape_lines(phase), max(@separate(phase), @confine()))
+    @work += @movers.size
+    if round >= phase.min_rounds and strain < phase.tolerance { return }
+  }
+}
+
+// Momentum carries a push through a thick band of lines in far fewer rounds.
+fn Crowd.glide(edit self) {
+  for edit mover in @movers {
+    edit node = @mesh.nodes[mover.id]
+    node.at = node.at.mix(replace(edit mover.was_at, node.at), -momentum)
+  }
+
+  for mover in @movers { forces.follow_neighbors(edit @mesh.nodes, mover.id) }
+}
+
+fn Crowd.shape_lines(edit self, phase: Phase) -> F64 {
+  var strain = 0.0
+  for index in 0..@movers.size {
+    id = @movers[index].id
+    (previous, next) = (@mesh.nodes[id].previous, @mesh.nodes[id].next)
+    if shift_of(@mesh.nodes[id]).length() > stir or @mesh.nodes[id].is_new {
+      @wake(previous)
+      @wake(next)
+    }
+
+    strain = max(strain, forces.pull_together(edit @mesh.nodes, id, next, phase.link))
+    strain = max(strain, forces.open_corner(edit @mesh.nodes, id, phase.cosine))
+  }
+
+  strain
+}
+
+fn Crowd.separate(edit self, phase: Phase) -> F64 {
+  // Waking a node adds contacts, which this same round goes on to.
+  var strain = 0.0, index = 0
+  while index < @contacts.size {
+    Contact { one, other, most_gap } = copy @contacts[index]
+    overlap = forces.push_apart(edit @mesh.nodes, one, other, min(phase.gap, most_gap))
+    if overlap > 0.0 and not @is_awake[other] and shift_of(@mesh.nodes[other]).length() > stir {
+      @wake(other)
+    }
+
+    strain = max(strain, overlap)
+    index += 1
+  }
+
+  strain
+}
+
+fn Crowd.confine(edit self) -> F64 {
+  var strain = 0.0
+  for mover in @movers {
+    strain = max(strain, forces.confine(edit @mesh.nodes[mover.id], @shape, @discs))
+  }
+
+  strain
+}
