@@ -5,7 +5,7 @@
 // picture exactly as it was.
 import ../rules/floor { Floor, Shape }
 import ./forces { Disc, shift_of }
-import ./mesh { Growth, Mesh, NodeId }
+import ./mesh { Growth, Mesh, NodeId, Run }
 import ./nearby { Nearby }
 import ./vector { Vector }
 
@@ -22,6 +22,7 @@ const wave_push = 26.0
 // A node that has moved by less than this doesn't wake others.
 const stir = 1.2
 const momentum = 0.6
+const loop_firmness = 0.4
 
 // The crowd relaxes toward these limits, until no correction is over `tolerance`.
 table Phase | gap: F64 | link: F64 | cosine: F64 | tolerance: F64 | min_rounds: Int
@@ -152,6 +153,25 @@ fn Crowd.glide(edit self) {
   }
 
   for mover in @movers { forces.follow_neighbors(edit @mesh.nodes, mover.id) }
+  for index in 0..@mesh.runs.size {
+    if @mesh.runs[index].is_closed { @slide_loop(copy @mesh.runs[index]) }
+  }
+}
+
+// Shares a push round the whole of a loop, so that it slides as well as dents.
+fn Crowd.slide_loop(edit self, run: Run) {
+  var total = Vector(0.0, 0.0)
+  for node in @mesh.nodes[run.start..run.end] { total = total.plus(shift_of(node)) }
+  drift = total.times(1.0 / F64(run.end - run.start))
+  if drift.length() <= stir / 4.0 or @mesh.nodes[run.start..run.end].any(node => node.is_fixed) {
+    return
+  }
+
+  for id in run.start..run.end {
+    @wake(id)
+    edit node = @mesh.nodes[id]
+    node.at = node.at.mix(node.home.plus(drift), loop_firmness)
+  }
 }
 
 fn Crowd.shape_lines(edit self, phase: Phase) -> F64 {

@@ -5,15 +5,15 @@ import ./mesh { Node, NodeId }
 import ./vector { Vector }
 
 // Paint stays this far from the floor's edge.
-pub const margin = 130.0
+const margin = 130.0
 
 // A place where no free node may be.
 pub data Disc { middle: Vector, radius: F64 }
 
-pub fn on_floor(place: Vector, shape: Shape) -> Vector {
+pub fn on_floor(place: Vector, shape: Shape, inset: F64 = margin) -> Vector {
   Vector(
-    place.x.clamp(margin, F64(shape.width) - margin),
-    place.y.clamp(margin, F64(shape.height) - margin),
+    place.x.clamp(inset, F64(shape.width) - inset),
+    place.y.clamp(inset, F64(shape.height) - inset),
   )
 }
 

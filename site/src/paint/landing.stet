@@ -1,0 +1,47 @@
+// Putting the brush down. On a crowded floor, the lines have to part first.
+import ../rules/floor { Floor }
+import ../rules/line { Style }
+import ../rules/pin { is_held }
+import ./crowd { Outcome, Push, make_room, spacing }
+import ./forces { Disc, on_floor }
+import ./vector { Vector }
+
+const wedge_growth = 24.0
+
+// Adds a dot at the hand, or just beside it. If there's no room, the floor is left as it was.
+pub fn land(edit floor: Floor, hand: Vector, style: Style) -> Outcome {
+  var outcome = Outcome { is_taken: false, work: 0 }
+  spot = roomiest_spot(floor, on_floor(hand, floor.shape)) else return outcome
+  var parted = floor, radius = room_at(floor, spot)
+  while radius < spacing {
+    radius = min(radius + wedge_growth, spacing)
+    parting = make_room(edit parted, Push { wedge: Disc { middle: spot, radius } })
+    outcome.work += parting.work
+    if not parting.is_taken { break }
+  }
+
+  outcome.is_taken = parted.add_dot(spot.rounded(), style)
+  if outcome.is_taken { floor = parted }
+  outcome
+}
+
+// A brush that comes down on top of a line slips off to one side.
+fn roomiest_spot(floor: Floor, hand: Vector) -> Vector? {
+  if is_held(floor.pins, hand.rounded()) { return none }
+  if room_at(floor, hand) >= spacing / 2.0 { return hand }
+  spots = List.filled_by(12, hour => {
+    on_floor(hand.plus(Vector.at_angle(F64(hour) * 0.5236).times(spacing / 2.0)), floor.shape)
+  })
+
+  spots.filter(spot => not is_held(floor.pins, spot.rounded())).max_by(spot => room_at(floor, spot))
+}
+
+// The distance to the nearest bead, up to the spacing.
+fn room_at(floor: Floor, spot: Vector) -> F64 {
+  var room = spacing
+  for line in floor.lines {
+    for bead in line.beads { room = min(room, Vector.of(bead).distance(spot)) }
+  }
+
+  room
+}

@@ -1,0 +1,173 @@
+// One stroke of the brush. The hand leaves a trail, and the brush walks along it in small steps, so
+// a fast hand only makes the trail longer.
+import ../rules/floor { Floor }
+import ../rules/line { Line, Style }
+import ./crowd { Outcome, Push, make_room }
+import ./forces { on_floor }
+import ./landing { land }
+import ./vector { Vector }
+
+const stride = 40.0
+const max_turn = 0.55
+
+// The brush trails this far behind the hand, which smooths out a tremble. It's more than the radius
+// of its tightest turn, so it can't circle a place without reaching it.
+const leash = 160.0
+
+// The brush doesn't aim any nearer to the edge than this, so that it can still turn round there.
+const turning_room = 300.0
+
+// A line closes if the hand comes this near its start, once the brush is within `closing_reach`.
+pub const closing_ring = 150.0
+const closing_reach = 220.0
+const closing_beads = 12
+
+pub table Stage | is_over: Bool {
+  landing       | false
+  painting      | false
+  // The brush is at an obstruction, and goes on only if the hand leads it clear.
+  blocked       | false
+  lifted        | true
+  closed        | true
+  stopped       | true
+  // There was no room even to put the brush down.
+  refused       | true
+}
+
+pub data Stroke {
+  style: Style,
+  trail: List<Vector>,
+  stage: Stage = :landing,
+  is_released: Bool = false,
+  is_waiting: Bool = false,
+}
+
+pub fn Stroke.new(start: Vector, style: Style) -> Stroke { Stroke { style, trail: [start] } }
+
+pub fn Stroke.lead_to(edit self, hand: Vector) {
+  @trail.push(hand)
+  @is_waiting = false
+}
+
+pub fn Stroke.release(edit self) {
+  @is_released = true
+  @is_waiting = false
+}
+
+pub fn Stroke.is_busy(self) -> Bool { not @is_waiting and not @stage.is_over }
+
+pub fn can_close(line: Line) -> Bool { not line.is_closed and line.beads.size >= closing_beads }
+
+// Paints until the brush catches up with the hand, or has done about `budget` of work. The stroke's
+// line has to be the floor's newest.
+pub fn Stroke.advance(edit self, edit floor: Floor, budget: Int) {
+  var work = 0
+  while @is_busy() and work < budget {
+    work += if @stage == :landing { @come_down(edit floor) } else { @follow_trail(edit floor) }
+  }
+}
+
+fn Stroke.come_down(edit self, edit floor: Floor) -> Int {
+  outcome = land(edit floor, @trail[0], @style)
+  @stage = if outcome.is_taken { :painting } else { :refused }
+  outcome.work
+}
+
+fn Stroke.follow_trail(edit self, edit floor: Floor) -> Int {
+  goal = @next_goal(floor) else {
+    @rest()
+    return 0
+  }
+
+  outcome = step_toward(edit floor, goal)
+  @stage = if not outcome.is_taken {
+    :blocked
+  } else if wet_line(floor).is_closed {
+    :closed
+  } else {
+    :painting
+  }
+
+  if @stage == :blocked { @trail.clear() }
+  outcome.work
+}
+
+fn Stroke.rest(edit self) {
+  @is_waiting = true
+  if @is_released {
+    @stage = if @stage == :blocked { :stopped } else { :lifted }
+  }
+}
+
+// Drops the part of the trail that the brush has reached, and returns where it should go next.
+fn Stroke.next_goal(edit self, floor: Floor) -> Vector? {
+  tip = Tip.of(wet_line(floor))
+  while @trail.size > 1
+      and on_floor(@trail[0], floor.shape, turning_room).distance(tip.at) <= leash {
+    _ = @trail.remove(0)
+  }
+
+  goal = on_floor(try @trail.first(), floor.shape, turning_room)
+  distance = goal.distance(tip.at)
+
+  // Once the hand lifts, the brush runs on to where it was, if that's still ahead.
+  is_ahead = tip.heading_for(goal).dot(tip.at.toward(goal)) > 0.95
+  if distance > leash or (@is_released and is_ahead and distance > tip.near_enough()) {
+    goal
+  } else {
+    none
+  }
+}
+
+// The wet end of a line, and the bead before it.
+data Tip { at: Vector, behind: Vector? }
+
+fn Tip.of(line: Line) -> Tip {
+  last = line.beads.size - 1
+  Tip {
+    at: Vector.of(line.beads[last]),
+    behind: if last > 0 { Vector.of(line.beads[last - 1]) } else { none },
+  }
+}
+
+// A tap stays a dot, even if it landed a little to one side.
+fn Tip.near_enough(self) -> F64 {
+  if @behind is none { leash } else { stride / 2.0 }
+}
+
+fn Tip.heading_for(self, goal: Vector) -> Vector {
+  behind = @behind else return @at.toward(goal)
+  behind.toward(@at).turned_toward(@at.toward(goal), max_turn)
+}
+
+// Each link is laid in two strides.
+fn Tip.is_half_laid(self) -> Bool {
+  @behind is some(behind) and behind.distance(@at) < 1.5 * stride
+}
+
+fn wet_line(floor: Floor) -> read Line { floor.lines[floor.lines.size - 1] }
+
+fn step_toward(edit floor: Floor, goal: Vector) -> Outcome {
+  closing = try_to_close(edit floor, goal)
+  if closing.is_taken { return closing }
+  tip = Tip.of(wet_line(floor))
+  to = on_floor(tip.at.plus(tip.heading_for(goal).times(stride)), floor.shape)
+  if to.distance(tip.at) < stride / 4.0 { return closing }
+  outcome = make_room(edit floor, Push {
+    growth: if tip.is_half_laid() { :slide(to) } else { :extend(to) },
+  })
+
+  Outcome { ..outcome, work: closing.work + outcome.work }
+}
+
+fn try_to_close(edit floor: Floor, goal: Vector) -> Outcome {
+  (start, tip) = (Vector.of(wet_line(floor).beads[0]), Tip.of(wet_line(floor)).at)
+  (way, home) = (tip.toward(goal), start.minus(tip))
+  is_coming_home =
+    home.length() <= closing_reach and way.dot(home) > 0.0 and way.cross(home).abs() <= closing_ring
+  if not is_coming_home or not can_close(wet_line(floor)) {
+    return Outcome { is_taken: false, work: 0 }
+  }
+
+  make_room(edit floor, Push { growth: :close(tip.mix(start, 0.34)) })
+}

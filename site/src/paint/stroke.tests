@@ -1,0 +1,152 @@
+import ../rules/pin { Pin }
+import ../rules/point { Point }
+
+// Paints as if the hand had been to all these places in an instant.
+fn paint(edit floor: Floor, places: [(Int, Int)]) -> Stage {
+  trail = places.map(((x, y)) => Vector(F64(x), F64(y)))
+  var stroke = Stroke { style: Style {}, trail, is_released: true }
+  stroke.advance(edit floor, Int.max_value())
+  stroke.stage
+}
+
+fn circle(x: Int, y: Int, radius: F64) -> List<(Int, Int)> {
+  List.filled_by(33, i => {
+    point = Vector(F64(x), F64(y)).plus(Vector.at_angle(F64(i) * 0.19635).times(radius)).rounded()
+    (Int(point.x), Int(point.y))
+  })
+}
+
+fn with_stripes(count: Int) -> Floor {
+  var floor = Floor()
+  for i in 0..count {
+    _ = paint(edit floor, [(2000 + 400 * i, 1000), (2000 + 400 * i, 4000)])
+  }
+
+  floor
+}
+
+fn right_edge(line: Line) -> Int { line.beads.map(bead => Int(bead.x)).max() else 0 }
+fn left_edge(line: Line) -> Int { line.beads.map(bead => Int(bead.x)).min() else 0 }
+
+// These judge a picture by school geometry, and share no code with the rules.
+fn links(line: Line) -> List<(Vector, Vector)> {
+  count = line.beads.size
+  List.filled_by(if line.is_closed { count } else { count - 1 }, i => {
+    (Vector.of(line.beads[i]), Vector.of(line.beads[(i + 1) % count]))
+  })
+}
+
+fn straddles(a: Vector, b: Vector, c: Vector, d: Vector) -> Bool {
+  b.minus(a).cross(c.minus(a)) * b.minus(a).cross(d.minus(a)) < 0.0
+}
+
+fn has_crossing(lines: [Line]) -> Bool {
+  all = lines.flat_map(line => links(line))
+  all.any(((a, b)) => all.any(((c, d)) => straddles(a, b, c, d) and straddles(c, d, a, b)))
+}
+
+fn encloses(ring: Line, line: Line) -> Bool {
+  line.beads.all(bead => {
+    p = Vector.of(bead)
+    hits = links(ring)
+      .count(((a, b)) => (a.y > p.y) != (b.y > p.y) and a.mix(b, (p.y - a.y) / (b.y - a.y)).x > p.x)
+    hits % 2 == 1
+  })
+}
+
+expect has_crossing([
+  Line { beads: [Point(0, 0), Point(9, 9)] },
+  Line { beads: [Point(0, 9), Point(9, 0)] },
+])
+
+test "a tap leaves a dot, and a stroke goes where the hand went" {
+  var floor = Floor()
+  expect paint(edit floor, [(500, 3000)]) == :lifted
+  expect paint(edit floor, [(1000, 1000), (3000, 1000)]) == :lifted
+  expect floor.lines[0].beads == [Point(500, 3000)]
+  expect floor.lines[1].beads.all(bead => bead.y == 1000)
+  expect left_edge(floor.lines[1]) == 1000 and right_edge(floor.lines[1]) == 3000
+}
+
+test "a line bends away before the brush reaches it" {
+  var floor = with_stripes(1)
+  _ = paint(edit floor, [(1000, 2500), (1760, 2500)])
+  expect right_edge(floor.lines[0]) > 2020
+}
+
+test "a flick across four stripes gathers them into a close band" {
+  var floor = with_stripes(4)
+  expect paint(edit floor, [(1000, 2500), (4000, 2500)]) == :lifted
+  expect right_edge(floor.lines[0]) > 4140 and not has_crossing(floor.lines)
+  for i in 1..4 {
+    expect 140 < right_edge(floor.lines[i]) - right_edge(floor.lines[i - 1]) < 180
+  }
+}
+
+test "the brush stops at a pinned line, and pushing again moves nothing" {
+  var floor = with_stripes(2)
+  floor.add_pin(Pin { at: Point(2400, 2500), reach: 400 })
+  var stroke = Stroke(Vector(1000.0, 2500.0), Style {})
+  stroke.lead_to(Vector(4000.0, 2500.0))
+  stroke.advance(edit floor, Int.max_value())
+  expect stroke.stage == :blocked and 1800 < right_edge(floor.lines[2]) < 1900
+
+  before = copy floor
+  stroke.lead_to(Vector(5000.0, 2500.0))
+  stroke.release()
+  stroke.advance(edit floor, Int.max_value())
+  expect stroke.stage == :stopped and floor == before
+}
+
+test "the brush stops only once the lines are packed against the edge" {
+  var floor = with_stripes(3)
+  expect paint(edit floor, [(4000, 2500), (0, 2500)]) == :stopped
+  expect left_edge(floor.lines[3]) < 130 + 3 * 166
+}
+
+test "a hand that leaves the floor leads the brush round its corner" {
+  var floor = Floor()
+  expect paint(edit floor, [(2000, 1000), (1500, -900), (-900, -900), (-900, 2000)]) == :lifted
+}
+
+test "a line closes if it comes back to its start, even at a corner, but not if it passes by" {
+  var floor = Floor()
+  expect paint(edit floor, circle(2000, 2000, each(300.0, 900.0))) == :closed
+  expect paint(edit floor, [(5000, 1000), (7000, 1000), (6000, 2700), (5000, 1000)]) == :closed
+  expect paint(edit floor, [
+    (9000, 1000), (10_000, 1000), (10_000, 2000), (8700, 2000), (8700, 500),
+  ]) == :lifted
+}
+
+test "a loop slides away from the brush, and takes its dot along" {
+  var floor = Floor()
+  _ = paint(edit floor, circle(2000, 2000, 400.0))
+  _ = paint(edit floor, [(2000, 2000)])
+  expect paint(edit floor, [(1000, 2000), (3500, 2000)]) == :lifted
+  expect left_edge(floor.lines[0]) > 3000
+  expect encloses(floor.lines[0], floor.lines[1]) and not encloses(floor.lines[0], floor.lines[2])
+}
+
+test "a line steps aside for a brush that lands on it, unless it's pinned" {
+  var floor = with_stripes(1)
+  floor.add_pin(Pin { at: Point(2000, 3500) })
+  before = copy floor
+  expect paint(edit floor, [(2000, 3500)]) == :refused and floor == before
+  expect paint(edit floor, [(2000, 1500)]) == :lifted and floor.lines[0] != before.lines[0]
+}
+
+test "wild scribbles cross nothing, and let nothing into or out of a loop" (
+  strokes: [[(u8, u8); 4]; 3],
+) {
+  set_time_limit(120s)
+  var floor = Floor()
+  _ = paint(edit floor, circle(900, 900, 350.0))
+  _ = paint(edit floor, [(900, 900)])
+  for places in strokes {
+    sides = floor.lines[1..].map(line => encloses(floor.lines[0], line))
+    _ = paint(edit floor, places.map(((x, y)) => (Int(x) * 6, Int(y) * 6)))
+    expect floor.lines[1..=sides.size].map(line => encloses(floor.lines[0], line)) == sides
+  }
+
+  expect not has_crossing(floor.lines)
+}
