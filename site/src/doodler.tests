@@ -1,0 +1,46 @@
+// A doodler's hand and eyes, for the page tests. Places are in the floor's units.
+import test_tabs { BrowserTab, css, wait }
+
+pub fn point(tab: BrowserTab, x: Int, y: Int) { tab.point_at(css(".floor"), F64(x), F64(y)) }
+
+// Presses at the first place, and moves through the rest without letting go.
+pub fn hold(tab: BrowserTab, places: [(Int, Int)]) {
+  for i, (x, y) in places {
+    point(tab, x, y)
+    if i == 0 { tab.pointer_down() }
+  }
+
+  wait(500ms)
+}
+
+pub fn draw(tab: BrowserTab, places: [(Int, Int)]) {
+  hold(tab, places)
+  tab.pointer_up()
+  wait(100ms)
+}
+
+pub fn stripe_count(tab: BrowserTab) -> Int { tab.count(css(".stripe")) }
+
+pub fn stripe(tab: BrowserTab, number: Int, attribute: Str = "d") -> Text {
+  tab.attribute(css(".stripe:nth-of-type({number})"), attribute) else panic("no such attribute")
+}
+
+pub data Extent { left: Int, top: Int, right: Int, bottom: Int }
+
+pub fn extent(tab: BrowserTab, number: Int) -> Extent {
+  var box = Extent { left: 99_999, top: 99_999, right: 0, bottom: 0 }
+  for pair in stripe(tab, number).replace("M", "").replace("Z", "").split(' ') {
+    [x, y] = pair.split(',').list().filter_map(part => part.to_int()) else panic("not a point")
+    box = Extent {
+      left: min(box.left, x),
+      top: min(box.top, y),
+      right: max(box.right, x),
+      bottom: max(box.bottom, y),
+    }
+  }
+
+  box
+}
+
+// A pointer is only as exact as a pixel, and the brush as half a stride.
+pub fn is_near(value: Int, expected: Int) -> Bool { (value - expected).abs() <= 35 }
