@@ -1,4 +1,7 @@
+import site
 import ./floor_view { FloorView }
+
+const config = site.Config { base: "./", wasm: ["site/src/paint/engine"] }
 
 view Page() {
   <div class="studio">

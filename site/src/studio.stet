@@ -1,12 +1,10 @@
 // The picture, and the strokes that are still being painted on it.
 import ./art/theme { Theme }
+import ./paint/engine
 import ./paint/stroke { Stroke }
 import ./paint/vector { Vector }
 import ./rules/floor { Floor }
 import ./rules/line { Style, paint_count }
-
-// About as much as the physics can do in a frame.
-const work_per_frame = 120_000
 
 pub var floor = Floor()
 pub var theme = Theme.playroom
@@ -37,6 +35,8 @@ task paint {
 
 fn paint_frame() {
   if @strokes.is_empty() { return }
-  @strokes[0].advance(edit @floor, work_per_frame)
+  progress = engine.paint_frame(@floor.picture(), @strokes[0])
+  @floor = progress.picture.checked() else panic("the engine returns only a floor's picture")
+  @strokes[0] = progress.stroke
   if @strokes[0].stage.is_over { _ = @strokes.remove(0) }
 }

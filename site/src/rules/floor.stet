@@ -37,6 +37,12 @@ pub fn Floor.of(shape: Shape, take lines: List<Line>, take pins: List<Pin>) -> F
   Floor { shape, lines, pins }
 }
 
+// A floor's parts as plain data, to save or to send. It has to be checked to be a floor again.
+pub data Picture { shape: Shape, lines: List<Line>, pins: List<Pin> }
+
+pub fn Floor.picture(self) -> Picture { Picture { shape: @shape, lines: @lines, pins: @pins } }
+pub fn Picture.checked(self) -> Floor? { Floor.of(@shape, @lines, @pins) }
+
 fn Shape.has(self, point: Point) -> Bool { point.x <= @width and point.y <= @height }
 
 // Begins a new line, as a dot. Returns false if there's no room for it.
