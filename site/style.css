@@ -34,3 +34,28 @@
   stroke-linecap: round;
   stroke-linejoin: round;
 }
+
+.stripe.doomed { opacity: 0.3 }
+.pin-ring { fill: currentColor; fill-opacity: 0.08; stroke: currentColor; stroke-width: 14; stroke-dasharray: 1 44 }
+.guide { stroke: currentColor; stroke-width: 18; stroke-dasharray: 30 50 }
+.brush { stroke: currentColor; stroke-width: 24; transition: stroke-width 0.15s, stroke-opacity 0.15s }
+.brush.stuck { stroke-width: 420; stroke-opacity: 0.3; paint-order: stroke }
+
+.dock { display: flex; flex-wrap: wrap; justify-content: center; gap: 0.4rem 0.6rem }
+.tray { display: flex; align-items: center; gap: 2px; padding: 4px; border-radius: 99px; background: var(--card); box-shadow: 0 0 0 1px #8883 }
+.tool { border-radius: 99px }
+.tool[aria-pressed="true"] { background: var(--foreground); color: var(--background) }
+.choice { width: 36px; height: 36px; min-height: 0; padding: 4px; border-radius: 50%; background: none; color: inherit }
+.choice:hover { background: #8883 }
+.choice[aria-pressed="true"] { box-shadow: inset 0 0 0 2px currentColor }
+.choice svg { display: block; width: 100%; height: 100%; fill: none; stroke-linecap: round }
+
+/* Its height is fixed, or a longer message would resize the floor in the middle of a stroke. */
+.hint { flex-basis: 100%; height: 1lh; margin: 0; text-align: center; font-size: 0.9rem; color: var(--muted-foreground) }
+.hint.news { color: var(--foreground); font-weight: 600 }
+
+@media (max-width: 48rem) {
+  .studio { padding-inline: 0.5rem }
+  .masthead h1 { font-size: 0.95rem; line-height: 1.1 }
+  .hint { height: 2lh; font-size: 0.8rem }
+}

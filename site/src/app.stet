@@ -1,4 +1,6 @@
 import site
+import widgets/tooltips
+import ./dock { Dock }
 import ./floor_view { FloorView }
 
 const config = site.Config { base: "./", wasm: ["site/src/paint/engine"] }
@@ -9,5 +11,7 @@ view Page() {
       <h1>"Lines That Make Room"</h1>
     </header>
     <main class="stage"><FloorView/></main>
+    <Dock/>
+    <tooltips.Tooltips/>
   </div>
 }

@@ -1,4 +1,4 @@
-import test_tabs { css, open_tab, wait }
+import test_tabs { BrowserTab, css, open_tab, wait }
 import ./doodler { draw, extent, hold, is_near, point, stripe, stripe_count }
 
 with test_tabs
@@ -20,4 +20,89 @@ test "a flick across an old stripe pushes it ahead" {
   draw(tab, [(2000, 3000), (6000, 3000)])
   expect is_near(extent(tab, 2).right, 6000)
   expect 6140 < extent(tab, 1).right < 6520
+}
+
+fn status(tab: BrowserTab) -> Text { tab.texts(css(".hint")).join("") }
+
+test "paints come in turn until one is picked, and a width sticks" {
+  tab = open_tab("/")
+  draw(tab, [(1000, 1000)])
+  draw(tab, [(2000, 1000)])
+  tab.click("Paint 4")
+  tab.click("Fine")
+  draw(tab, [(3000, 1000)])
+  draw(tab, [(4000, 1000)])
+  expect [1, 2, 3, 4].map(n => stripe(tab, n, "stroke"))
+    == ["#e4502e", "#f5a623", "#25316b", "#25316b"]
+  expect [1, 2, 3, 4].map(n => stripe(tab, n, "stroke-width")) == ["100", "100", "30", "30"]
+}
+
+test "a pin stops the brush and says so, until it's pulled out" {
+  tab = open_tab("/")
+  draw(tab, [(4000, 2600), (4000, 3400)])
+  pinned = stripe(tab, 1)
+  tab.click("Pin")
+  draw(tab, [(4000, 3000), (4600, 3000)])
+  expect is_near(tab.attribute(css(".pin-ring"), "r")?.to_int() else 0, 600)
+
+  tab.click("Brush")
+  hold(tab, [(2000, 3000), (6000, 3000)])
+  expect tab.count(css(".stuck")) == 1 and status(tab).starts_with("No more room")
+  tab.pointer_up()
+  wait(3200ms)
+  expect stripe(tab, 1) == pinned and is_near(extent(tab, 2).right, 3310)
+  expect status(tab).starts_with("Drag straight")
+  draw(tab, [(4300, 3000)])
+  expect stripe_count(tab) == 2 and status(tab).starts_with("There's no room")
+
+  tab.click("Pin")
+  draw(tab, [(4000, 3000)])
+  tab.click("Brush")
+  draw(tab, [(3700, 3000), (5000, 3000)])
+  expect tab.count(css(".pin")) == 0 and extent(tab, 1).right > 5000
+}
+
+test "a stuck brush goes on when it's led clear" {
+  tab = open_tab("/")
+  tab.click("Pin")
+  draw(tab, [(4000, 3000), (4600, 3000)])
+  tab.click("Brush")
+  hold(tab, [(2000, 2370), (6000, 2370)])
+  expect tab.count(css(".stuck")) == 1
+  point(tab, 6000, 600)
+  wait(300ms)
+  expect tab.count(css(".stuck")) == 0 and extent(tab, 1).right > 5500
+}
+
+test "a loop closes, and the rest of that drag paints nothing" {
+  tab = open_tab("/")
+  draw(tab, [
+    (3000, 2000), (4000, 2000), (4000, 3000), (2000, 3000), (2000, 2000), (3000, 2000), (9000, 500),
+  ])
+  expect stripe_count(tab) == 1 and stripe(tab, 1).ends_with("Z") and extent(tab, 1).right < 4200
+  expect status(tab).starts_with("Loop closed")
+}
+
+test "the eraser takes the line that it's on, and nothing from bare floor" {
+  tab = open_tab("/")
+  draw(tab, [(2000, 1000), (4000, 1000)])
+  draw(tab, [(2000, 2000), (4000, 2000)])
+  tab.click("Eraser")
+  draw(tab, [(3000, 1500)])
+  expect stripe_count(tab) == 2
+  draw(tab, [(3000, 1050)])
+  expect stripe_count(tab) == 1 and is_near(extent(tab, 1).top, 2000)
+}
+
+test "a second finger doesn't disturb a stroke" {
+  tab = open_tab("/")
+  tab.finger_down(css(".floor"), 2000.0, 1000.0)
+  tab.finger_down(css(".floor"), 2000.0, 5000.0, finger: 2)
+  tab.finger_move(css(".floor"), 3000.0, 5000.0, finger: 2)
+  tab.finger_up(finger: 2)
+  tab.finger_move(css(".floor"), 4000.0, 1000.0)
+  tab.finger_up()
+  wait(300ms)
+  expect stripe_count(tab) == 1
+  expect is_near(extent(tab, 1).bottom, 1000) and is_near(extent(tab, 1).right, 4000)
 }

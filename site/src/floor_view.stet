@@ -1,8 +1,11 @@
 // Draws the floor, and listens to the pointer on it.
 import ./art/outline { path_of }
 import ./hand
+import ./paint/picking { ring_radius }
+import ./paint/stroke { can_close, closing_ring }
 import ./paint/vector { Vector }
 import ./rules/line { Line }
+import ./rules/pin { Pin }
 import ./studio
 
 pub view FloorView() {
@@ -18,15 +21,22 @@ pub view FloorView() {
     on.pointerdown={if event.button == 0 { hand.press(event.id, place_of(event)) }}
     on.pointermove={hand.move(event.id, place_of(event))}
     on.pointerup={hand.release(event.id)}
-    on.pointercancel={hand.release(event.id)}
+    on.pointercancel={hand.cancel(event.id)}
+    on.pointerleave={hand.leave()}
   >
-    for index, line in studio.floor.lines key index { <Stripe line={line}/> }
+    for index, line in studio.floor.lines key index {
+      <Stripe line={line} is_doomed={hand.line_to_erase == index}/>
+    }
+    for index, pin in studio.floor.pins key index { <PinMark pin={pin}/> }
+    if hand.gesture is :pinning(pin) { <PinMark pin={pin}/> }
+    <BrushMarks/>
   </svg>
 }
 
-view Stripe(line: Line) {
+view Stripe(line: Line, is_doomed: Bool) {
   <path
     class="stripe"
+    class.doomed={is_doomed}
     d={path_of(line)}
     stroke={studio.theme.color(line.style.paint)}
     stroke-width={line.style.weight.width}
@@ -35,4 +45,38 @@ view Stripe(line: Line) {
 
 fn place_of(event: PointerEvent) -> Vector {
   Vector(event.x, event.y).times(F64(studio.floor.shape.width) / max(event.width, 1.0))
+}
+
+view PinMark(pin: Pin) {
+  <g class="pin" transform="translate({pin.at.x} {pin.at.y})">
+    <circle class="pin-ring" r={ring_radius(pin)}/>
+    <circle cx="22" cy="34" r="104" fill="#0005"/>
+    <circle r="100" fill="currentColor" stroke={studio.theme.ground} stroke-width="22"/>
+    <circle cx="-30" cy="-32" r="24" fill={studio.theme.ground}/>
+  </g>
+}
+
+// The brush, the ring that closes its loop, and a thread back to the hand when it's stuck.
+view BrushMarks() {
+  stroke = studio.strokes.first() else return
+  line = studio.floor.lines.last() else return
+
+  if stroke.stage == :landing { return }
+
+  (start, tip) = (line.beads[0], line.beads[line.beads.size - 1])
+
+  if can_close(line) and not stroke.is_released {
+    <circle class="guide" cx={start.x} cy={start.y} r={closing_ring}/>
+  }
+  if stroke.stage == :blocked and hand.place is some(place) {
+    <line class="guide" x1={tip.x} y1={tip.y} x2={place.x} y2={place.y}/>
+  }
+  <circle
+    class="brush"
+    class.stuck={stroke.stage == :blocked}
+    cx={tip.x}
+    cy={tip.y}
+    r="85"
+    fill={studio.theme.color(line.style.paint)}
+  />
 }
