@@ -1,4 +1,5 @@
 // The picture, and the strokes that are still being painted on it.
+import extra/undo
 import ./art/theme { Theme }
 import ./kit
 import ./paint/engine
@@ -19,6 +20,11 @@ pub var news: News? = none
 
 // The brush is on the first of these. A quick hand may begin more before it has caught up.
 pub var strokes: List<Stroke> = []
+
+var history = undo.History<Floor>.new(max_steps: 100)
+
+pub live can_undo = @history.can_undo()
+pub live can_redo = @history.can_redo()
 
 pub fn begin_stroke(at: Vector) {
   last = if @strokes.last() is some(stroke) {
@@ -50,6 +56,7 @@ task paint {
 fn paint_frame() {
   if @strokes.is_empty() { return }
   progress = engine.paint_frame(@floor.picture(), @strokes[0])
+  if @strokes[0].stage == :landing and progress.stroke.stage != :refused { @history.record(@floor) }
   @floor = progress.picture.checked() else panic("the engine returns only a floor's picture")
   @strokes[0] = progress.stroke
   @news = news_of(progress.stroke.stage)
@@ -71,8 +78,23 @@ pub fn remove_line(index: Size) {
   @floor.remove_line(index)
 }
 
-// Any other change ends the strokes where they've got to.
+pub fn go_back() {
+  end_strokes()
+  @history.undo(edit @floor)
+}
+
+pub fn go_forward() {
+  end_strokes()
+  @history.redo(edit @floor)
+}
+
 fn begin_change() {
+  end_strokes()
+  @history.record(@floor)
+}
+
+// Any other change ends the strokes where they've got to.
+fn end_strokes() {
   @strokes = []
   @news = none
 }

@@ -1,0 +1,40 @@
+import test_tabs { css, open_tab, wait }
+import ./doodler { draw, hold, point, stripe, stripe_count }
+
+with test_tabs
+
+test "undo puts back the lines that a stroke pushed, and redo pushes them again" {
+  tab = open_tab("/")
+  draw(tab, [(4000, 1000), (4000, 5000)])
+  straight = stripe(tab, 1)
+  draw(tab, [(3000, 3000), (5000, 3000)])
+  bent = stripe(tab, 1)
+  expect bent != straight and tab.is_disabled("Redo")
+  tab.click("Undo")
+  expect stripe_count(tab) == 1 and stripe(tab, 1) == straight
+  tab.click("Redo")
+  expect stripe_count(tab) == 2 and stripe(tab, 1) == bent
+}
+
+test "a pin is a step to undo, and a stroke that found no room isn't" {
+  tab = open_tab("/")
+  tab.click("Pin")
+  draw(tab, [(4000, 3000)])
+  tab.click("Brush")
+  draw(tab, [(4000, 3000), (5000, 3000)])
+  expect tab.count(css(".pin")) == 1
+  tab.click("Undo")
+  expect tab.count(css(".pin")) == 0
+}
+
+test "undo in the middle of a stroke takes it away, and the rest of the drag does nothing" {
+  tab = open_tab("/")
+  draw(tab, [(1000, 1000), (2000, 1000)])
+  first = stripe(tab, 1)
+  hold(tab, [(3000, 3000), (4000, 3000)])
+  tab.press_in("Undo", "enter")
+  point(tab, 6000, 3000)
+  tab.pointer_up()
+  wait(300ms)
+  expect stripe_count(tab) == 1 and stripe(tab, 1) == first
+}
