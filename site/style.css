@@ -18,6 +18,7 @@
 
 .masthead { display: flex; align-items: center; gap: 0.25rem }
 .masthead h1 { margin: 0 auto 0 0; font-size: 1.3rem; font-weight: 800; letter-spacing: -0.02em }
+.sample { flex: none; width: 60px; height: 24px; border-radius: 6px; box-shadow: 0 0 0 1px #8884; fill: none; stroke-width: 5.5; stroke-linecap: round }
 
 /* The floor is as large as fits, and keeps its shape, so that the pointer maps onto it exactly. */
 .stage { container-type: size; display: grid; place-items: center }

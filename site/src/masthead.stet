@@ -1,6 +1,14 @@
 // The title, and the commands that act on the whole picture.
+import browser
 import icons { Icon }
+import widgets/menus
+import ./art/line_art { Finish, svg_of }
+import ./art/snapshot { png_of }
+import ./art/theme { Theme }
+import ./rules/line { paint_count }
 import ./studio
+
+const file_name = "lines-that-make-room"
 
 pub view Masthead() {
   <header class="masthead">
@@ -23,5 +31,53 @@ pub view Masthead() {
     >
       <Icon name={icons.redo_2}/>
     </button>
+    <PaletteMenu/>
+    <SaveMenu/>
   </header>
+}
+
+view PaletteMenu() {
+  <menus.Menu class="ghost" aria-label="Palette">
+    view label() {
+      <Icon name={icons.palette}/>
+      <span class="wide-only">"Palette"</span>
+    }
+    for theme in Theme.all {
+      <menus.RadioItem checked={studio.theme == theme} on.click={studio.pick_theme(theme)}>
+        <svg
+          class="sample"
+          viewBox="0 0 60 24"
+          aria-hidden="true"
+          style.background-color={theme.ground}
+        >
+          for paint in 0..paint_count {
+            <path d="M{10 + paint * 9} 5q6 7 0 14" stroke={theme.color(paint)}/>
+          }
+        </svg>
+        {theme.label}
+      </menus.RadioItem>
+    }
+  </menus.Menu>
+}
+
+view SaveMenu() {
+  <menus.Menu class="primary" aria-label="Save" disabled={studio.floor.lines.is_empty()}>
+    view label() {
+      <Icon name={icons.download}/>
+      <span class="wide-only">"Save"</span>
+    }
+    <menus.MenuItem on.click={save_svg(:painted(studio.theme))}>"SVG, in color"</menus.MenuItem>
+    <menus.MenuItem on.click={save_svg(:pen)}>"SVG, thin black lines"</menus.MenuItem>
+    <menus.MenuItem on.click={save_png()}>"PNG picture"</menus.MenuItem>
+  </menus.Menu>
+}
+
+fn save_svg(finish: Finish) {
+  Files.download(Files.from_bytes("{file_name}.svg", "image/svg+xml", svg_of(studio.floor, finish)))
+}
+
+action save_png() {
+  queue if running
+
+  Files.download(await png_of(studio.floor, studio.theme, "{file_name}.png"))
 }

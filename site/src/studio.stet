@@ -26,6 +26,8 @@ var history = undo.History<Floor>.new(max_steps: 100)
 pub live can_undo = @history.can_undo()
 pub live can_redo = @history.can_redo()
 
+pub fn pick_theme(picked: Theme) { @theme = picked }
+
 pub fn begin_stroke(at: Vector) {
   last = if @strokes.last() is some(stroke) {
     some(stroke.style)

@@ -1,0 +1,25 @@
+// The picture as a PNG file, for places that don't take SVG.
+import browser
+import ../rules/floor { Floor }
+import ./outline { path_of }
+import ./theme { Theme }
+
+const units_per_pixel = 5
+
+pub fn png_of(floor: Floor, theme: Theme, name: Str) -> File {
+  (width, height) = (floor.shape.width, floor.shape.height)
+  canvas = OffscreenCanvas(width / units_per_pixel, height / units_per_pixel)
+  pen = canvas.get_context("2d") else panic("a new canvas has a 2D context")
+  pen.scale(1.0 / F64(units_per_pixel), 1.0 / F64(units_per_pixel))
+  pen.fill_style = theme.ground
+  pen.fill_rect(0, 0, width, height)
+  pen.line_cap = :round
+  pen.line_join = :round
+  for line in floor.lines {
+    pen.stroke_style = theme.color(line.style.paint)
+    pen.line_width = F64(line.style.weight.width)
+    pen.stroke(Path2D(path_of(line)))
+  }
+
+  File([await canvas.convert_to_blob()], name)
+}
