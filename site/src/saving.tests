@@ -1,5 +1,9 @@
-import test_tabs { open_tab, becomes_true }
-import ./doodler { draw, stripe }
+import json
+import test_tabs { css, open_tab, becomes_true }
+import ./doodler { draw, stripe, stripe_count }
+import ./rules/floor { Picture }
+import ./rules/line { Line }
+import ./rules/point { Point }
 
 with test_tabs
 
@@ -38,4 +42,41 @@ test "a PNG is 2560 by 1440" {
   expect becomes_true(10s, () => tab.downloads().size == 1)
   bytes = tab.downloads()[0].body
   expect bytes[1..4] == "PNG".bytes and bytes.be32(16) == 2560 and bytes.be32(20) == 1440
+}
+
+test "lines, pins and the palette outlast a reload, and so does an undo" {
+  tab = open_tab("/")
+  tab.click("Pin")
+  draw(tab, [(8000, 3000)])
+  tab.click("Brush")
+  draw(tab, [(4000, 1000), (4000, 3000)])
+  kept = stripe(tab, 1)
+  tab.click("Palette")
+  tab.click("Lagoon")
+  tab.reload()
+  expect stripe(tab, 1) == kept and stripe(tab, 1, "stroke") == "#ff8a65"
+  expect tab.count(css(".pin")) == 1
+
+  draw(tab, [(3000, 2000), (5000, 2000)])
+  tab.click("Undo")
+  tab.reload()
+  expect stripe_count(tab) == 1 and stripe(tab, 1) == kept
+}
+
+test "two tabs share a floor, and one can't undo the other's work" {
+  first = open_tab("/")
+  second = open_tab("/")
+  draw(first, [(1000, 1000)])
+  draw(second, [(2000, 1000)])
+  expect stripe_count(first) == 2 and stripe_count(second) == 2 and first.is_disabled("Undo")
+}
+
+test "a saved picture is checked against the rules before it's shown" {
+  tab = open_tab("/")
+  draw(tab, [(1000, 1000)])
+  (x, shown) = each((1141, 2), (1140, 0))
+  lines = [1000, x].map(at => Line { beads: [Point(at, 500)] })
+  tab.store(:local, "picture", json.encode(Picture { shape: :wide, lines, pins: [] }))
+  tab.reload()
+  expect stripe_count(tab) == shown
 }

@@ -1,11 +1,12 @@
 // The picture, and the strokes that are still being painted on it.
+import storage
 import extra/undo
 import ./art/theme { Theme }
 import ./kit
 import ./paint/engine
 import ./paint/stroke { Stage, Stroke }
 import ./paint/vector { Vector }
-import ./rules/floor { Floor }
+import ./rules/floor { Floor, Picture }
 import ./rules/pin { Pin }
 
 pub table News | text: Str {
@@ -14,8 +15,11 @@ pub table News | text: Str {
   closed       | "Loop closed. Whatever is inside it will stay inside."
 }
 
-pub var floor = Floor()
-pub var theme = Theme.playroom
+live saved = storage.slot("picture", Floor().picture(), on.outside_change: adopt_saved())
+live saved_theme = storage.slot("theme", Theme.playroom)
+
+pub live theme = @saved_theme.value
+pub var floor = @saved.value.checked() else Floor()
 pub var news: News? = none
 
 // The brush is on the first of these. A quick hand may begin more before it has caught up.
@@ -26,7 +30,7 @@ var history = undo.History<Floor>.new(max_steps: 100)
 pub live can_undo = @history.can_undo()
 pub live can_redo = @history.can_redo()
 
-pub fn pick_theme(picked: Theme) { @theme = picked }
+pub fn pick_theme(picked: Theme) { @saved_theme.set(picked) }
 
 pub fn begin_stroke(at: Vector) {
   last = if @strokes.last() is some(stroke) {
@@ -62,32 +66,40 @@ fn paint_frame() {
   @floor = progress.picture.checked() else panic("the engine returns only a floor's picture")
   @strokes[0] = progress.stroke
   @news = news_of(progress.stroke.stage)
-  if @strokes[0].stage.is_over { _ = @strokes.remove(0) }
+  if @strokes[0].stage.is_over {
+    _ = @strokes.remove(0)
+    save()
+  }
 }
 
 pub fn add_pin(pin: Pin) {
   begin_change()
   @floor.add_pin(pin)
+  save()
 }
 
 pub fn remove_pin(index: Size) {
   begin_change()
   @floor.remove_pin(index)
+  save()
 }
 
 pub fn remove_line(index: Size) {
   begin_change()
   @floor.remove_line(index)
+  save()
 }
 
 pub fn go_back() {
   end_strokes()
   @history.undo(edit @floor)
+  save()
 }
 
 pub fn go_forward() {
   end_strokes()
   @history.redo(edit @floor)
+  save()
 }
 
 fn begin_change() {
@@ -99,6 +111,15 @@ fn begin_change() {
 fn end_strokes() {
   @strokes = []
   @news = none
+}
+
+fn save() { @saved.set(@floor.picture()) }
+
+// Takes up what another tab has painted. Undo would erase that, so the history starts again.
+fn adopt_saved() {
+  @floor = @saved.found?.checked() else return
+  end_strokes()
+  @history.clear()
 }
 
 table news_of(stage: Stage) -> News? {

@@ -1,4 +1,5 @@
 // The palettes. A line remembers only a paint's place, so a new palette recolors the whole floor.
+import json { Json }
 import ../rules/line { Paint }
 
 pub table Theme | label: Str | ground: Literal | ink: Literal {
@@ -8,6 +9,8 @@ pub table Theme | label: Str | ground: Literal | ink: Literal {
   clay          | "Clay"     | "#f3dfcb"       | "#3b2219"
   graphite      | "Graphite" | "#ffffff"       | "#16161a"
 }
+
+Theme is Json
 
 table paints(theme: Theme) -> [Literal; 5] {
   :playroom => ["#e4502e", "#f5a623", "#2a9d8f", "#25316b", "#ee94a8"]

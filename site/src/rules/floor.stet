@@ -1,5 +1,6 @@
 // The floor owns the lines, and only the methods here can change them. Each one checks what it's
 // asked to do, and refuses a change that would break a rule.
+import json { Json }
 import ./enclosure { is_clear_of, keeps_side, line_keeps_side, pin_keeps_side, winding }
 import ./line { Line, Style, check_smooth, is_smooth }
 import ./motion { Motion, agree_under, check_follows, follows, pins_hold }
@@ -39,6 +40,9 @@ pub fn Floor.of(shape: Shape, take lines: List<Line>, take pins: List<Pin>) -> F
 
 // A floor's parts as plain data, to save or to send. It has to be checked to be a floor again.
 pub data Picture { shape: Shape, lines: List<Line>, pins: List<Pin> }
+
+Shape is Json
+Picture is Json
 
 pub fn Floor.picture(self) -> Picture { Picture { shape: @shape, lines: @lines, pins: @pins } }
 pub fn Picture.checked(self) -> Floor? { Floor.of(@shape, @lines, @pins) }

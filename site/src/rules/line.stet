@@ -1,4 +1,5 @@
 // A line is a chain of beads, joined by short straight links.
+import json { Json }
 import ./point { Point, are_within, is_gentle_turn }
 
 pub const max_link = 120
@@ -16,6 +17,10 @@ pub table Weight | label: Str | width: Int {
 
 pub data Style { paint: Paint = 0, weight: Weight = :bold }
 pub data Line { beads: List<Point>, is_closed: Bool = false, style: Style = Style {} }
+
+Weight is Json
+Style is Json
+Line is Json
 
 // The bead that the link from this one leads to. An open line's last bead leads to itself, so even
 // a dot has a link.

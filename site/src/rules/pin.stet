@@ -1,4 +1,5 @@
 // A pin holds a round patch of the floor. Nothing in that patch moves, and nothing enters it.
+import json { Json }
 import ./point { Point, are_within }
 
 pub const min_reach = 260
@@ -6,6 +7,7 @@ pub const max_reach = 2000
 
 pub type Reach = Int where min_reach <= it <= max_reach
 pub data Pin { at: Point, reach: Reach = min_reach }
+Pin is Json
 
 pub fn Pin.holds(self, point: Point) -> Bool { are_within(@at, point, @reach) }
 

@@ -1,11 +1,13 @@
 // Places on the floor. They're whole numbers, so every rule is decided exactly. Ten units are about
 // a pixel on a laptop.
+import json { Json }
 
 pub const long_side = 12_800
 pub const short_side = 7_200
 
 pub type Coordinate = Int where 0 <= it <= long_side
 pub data Point { x: Coordinate, y: Coordinate }
+Point is Json
 
 pub fn Point.new(x: Coordinate, y: Coordinate) -> Point { Point { x, y } }
 
