@@ -1,10 +1,10 @@
 import test_tabs { BrowserTab, css, open_tab, wait }
-import ./doodler { draw, extent, hold, is_near, point, stripe, stripe_count }
+import ./doodler { open_bare, draw, extent, hold, is_near, point, stripe, stripe_count }
 
 with test_tabs
 
 test "a stripe is drawn where the pointer went, and hovering draws nothing" {
-  tab = open_tab("/")
+  tab = open_bare()
   draw(tab, [(2000, 1000), (6000, 4000)])
   point(tab, 9000, 6000)
   wait(200ms)
@@ -15,7 +15,7 @@ test "a stripe is drawn where the pointer went, and hovering draws nothing" {
 }
 
 test "a flick across an old stripe pushes it ahead" {
-  tab = open_tab("/")
+  tab = open_bare()
   draw(tab, [(4000, 1000), (4000, 5000)])
   draw(tab, [(2000, 3000), (6000, 3000)])
   expect is_near(extent(tab, 2).right, 6000)
@@ -25,7 +25,7 @@ test "a flick across an old stripe pushes it ahead" {
 fn status(tab: BrowserTab) -> Text { tab.texts(css(".hint")).join("") }
 
 test "paints come in turn until one is picked, and a width sticks" {
-  tab = open_tab("/")
+  tab = open_bare()
   draw(tab, [(1000, 1000)])
   draw(tab, [(2000, 1000)])
   tab.click("Paint 4")
@@ -38,7 +38,7 @@ test "paints come in turn until one is picked, and a width sticks" {
 }
 
 test "a pin stops the brush and says so, until it's pulled out" {
-  tab = open_tab("/")
+  tab = open_bare()
   draw(tab, [(4000, 2600), (4000, 3400)])
   pinned = stripe(tab, 1)
   tab.click("Pin")
@@ -63,7 +63,7 @@ test "a pin stops the brush and says so, until it's pulled out" {
 }
 
 test "a stuck brush goes on when it's led clear" {
-  tab = open_tab("/")
+  tab = open_bare()
   tab.click("Pin")
   draw(tab, [(4000, 3000), (4600, 3000)])
   tab.click("Brush")
@@ -75,7 +75,7 @@ test "a stuck brush goes on when it's led clear" {
 }
 
 test "a loop closes, and the rest of that drag paints nothing" {
-  tab = open_tab("/")
+  tab = open_bare()
   draw(tab, [
     (3000, 2000), (4000, 2000), (4000, 3000), (2000, 3000), (2000, 2000), (3000, 2000), (9000, 500),
   ])
@@ -84,7 +84,7 @@ test "a loop closes, and the rest of that drag paints nothing" {
 }
 
 test "the eraser takes the line that it's on, and nothing from bare floor" {
-  tab = open_tab("/")
+  tab = open_bare()
   draw(tab, [(2000, 1000), (4000, 1000)])
   draw(tab, [(2000, 2000), (4000, 2000)])
   tab.click("Eraser")
@@ -95,7 +95,7 @@ test "the eraser takes the line that it's on, and nothing from bare floor" {
 }
 
 test "a second finger doesn't disturb a stroke" {
-  tab = open_tab("/")
+  tab = open_bare()
   tab.finger_down(css(".floor"), 2000.0, 1000.0)
   tab.finger_down(css(".floor"), 2000.0, 5000.0, finger: 2)
   tab.finger_move(css(".floor"), 3000.0, 5000.0, finger: 2)

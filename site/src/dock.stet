@@ -14,7 +14,11 @@ pub view Dock() {
     <Weights/>
     <Paints/>
     <p class="hint" class.news={studio.news is not none} role="status">
-      {studio.news?.text else kit.tool.hint}
+      if studio.is_playing {
+        "Watch the lines make room, or drag anywhere to take the brush."
+      } else {
+        {studio.news?.text else kit.tool.hint}
+      }
     </p>
   </footer>
 }

@@ -1,5 +1,12 @@
 // A doodler's hand and eyes, for the page tests. Places are in the floor's units.
-import test_tabs { BrowserTab, css, wait }
+import test_tabs { BrowserTab, css, open_tab, wait }
+
+pub fn open_bare() -> BrowserTab {
+  tab = open_tab("/")
+  tab.click("New")
+  tab.click("Bare floor")
+  tab
+}
 
 pub fn point(tab: BrowserTab, x: Int, y: Int) { tab.point_at(css(".floor"), F64(x), F64(y)) }
 

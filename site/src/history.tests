@@ -1,10 +1,10 @@
 import test_tabs { css, open_tab, wait }
-import ./doodler { draw, hold, point, stripe, stripe_count }
+import ./doodler { open_bare, draw, hold, point, stripe, stripe_count }
 
 with test_tabs
 
 test "undo puts back the lines that a stroke pushed, and redo pushes them again" {
-  tab = open_tab("/")
+  tab = open_bare()
   draw(tab, [(4000, 1000), (4000, 5000)])
   straight = stripe(tab, 1)
   draw(tab, [(3000, 3000), (5000, 3000)])
@@ -17,7 +17,7 @@ test "undo puts back the lines that a stroke pushed, and redo pushes them again"
 }
 
 test "a pin is a step to undo, and a stroke that found no room isn't" {
-  tab = open_tab("/")
+  tab = open_bare()
   tab.click("Pin")
   draw(tab, [(4000, 3000)])
   tab.click("Brush")
@@ -28,7 +28,7 @@ test "a pin is a step to undo, and a stroke that found no room isn't" {
 }
 
 test "undo in the middle of a stroke takes it away, and the rest of the drag does nothing" {
-  tab = open_tab("/")
+  tab = open_bare()
   draw(tab, [(1000, 1000), (2000, 1000)])
   first = stripe(tab, 1)
   hold(tab, [(3000, 3000), (4000, 3000)])

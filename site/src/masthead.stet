@@ -5,6 +5,7 @@ import widgets/menus
 import ./art/line_art { Finish, svg_of }
 import ./art/snapshot { png_of }
 import ./art/theme { Theme }
+import ./paint/starter { Starter }
 import ./rules/line { paint_count }
 import ./studio
 
@@ -31,9 +32,22 @@ pub view Masthead() {
     >
       <Icon name={icons.redo_2}/>
     </button>
+    <NewMenu/>
     <PaletteMenu/>
     <SaveMenu/>
   </header>
+}
+
+view NewMenu() {
+  <menus.Menu class="ghost" aria-label="New">
+    view label() {
+      <Icon name={icons.plus}/>
+      <span class="wide-only">"New"</span>
+    }
+    for starter in Starter.all {
+      <menus.MenuItem on.click={studio.start_over(starter)}>{starter.label}</menus.MenuItem>
+    }
+  </menus.Menu>
 }
 
 view PaletteMenu() {

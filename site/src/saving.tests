@@ -1,6 +1,6 @@
 import json
 import test_tabs { css, open_tab, becomes_true }
-import ./doodler { draw, stripe, stripe_count }
+import ./doodler { open_bare, draw, stripe, stripe_count }
 import ./rules/floor { Picture }
 import ./rules/line { Line }
 import ./rules/point { Point }
@@ -8,7 +8,7 @@ import ./rules/point { Point }
 with test_tabs
 
 test "each SVG has the lines that are on the floor, and no pins" {
-  tab = open_tab("/")
+  tab = open_bare()
   expect tab.is_disabled("Save")
   draw(tab, [(4000, 1000), (4000, 3000)])
   draw(tab, [(3000, 2000), (5000, 2000)])
@@ -35,7 +35,7 @@ test "each SVG has the lines that are on the floor, and no pins" {
 }
 
 test "a PNG is 2560 by 1440" {
-  tab = open_tab("/")
+  tab = open_bare()
   draw(tab, [(4000, 1000)])
   tab.click("Save")
   tab.click("PNG picture")
@@ -45,7 +45,7 @@ test "a PNG is 2560 by 1440" {
 }
 
 test "lines, pins and the palette outlast a reload, and so does an undo" {
-  tab = open_tab("/")
+  tab = open_bare()
   tab.click("Pin")
   draw(tab, [(8000, 3000)])
   tab.click("Brush")
@@ -64,7 +64,7 @@ test "lines, pins and the palette outlast a reload, and so does an undo" {
 }
 
 test "two tabs share a floor, and one can't undo the other's work" {
-  first = open_tab("/")
+  first = open_bare()
   second = open_tab("/")
   draw(first, [(1000, 1000)])
   draw(second, [(2000, 1000)])
@@ -72,7 +72,7 @@ test "two tabs share a floor, and one can't undo the other's work" {
 }
 
 test "a saved picture is checked against the rules before it's shown" {
-  tab = open_tab("/")
+  tab = open_bare()
   draw(tab, [(1000, 1000)])
   (x, shown) = each((1141, 2), (1140, 0))
   lines = [1000, x].map(at => Line { beads: [Point(at, 500)] })

@@ -4,9 +4,10 @@ import extra/undo
 import ./art/theme { Theme }
 import ./kit
 import ./paint/engine
+import ./paint/starter { Starter }
 import ./paint/stroke { Stage, Stroke }
 import ./paint/vector { Vector }
-import ./rules/floor { Floor, Picture }
+import ./rules/floor { Floor }
 import ./rules/pin { Pin }
 
 pub table News | text: Str {
@@ -25,6 +26,9 @@ pub var news: News? = none
 // The brush is on the first of these. A quick hand may begin more before it has caught up.
 pub var strokes: List<Stroke> = []
 
+// Whether those strokes are a starter's, and not the doodler's.
+pub var is_playing = false
+
 var history = undo.History<Floor>.new(max_steps: 100)
 
 pub live can_undo = @history.can_undo()
@@ -32,7 +36,27 @@ pub live can_redo = @history.can_redo()
 
 pub fn pick_theme(picked: Theme) { @saved_theme.set(picked) }
 
+pub fn start_over(starter: Starter) {
+  begin_change()
+  play(starter)
+  save()
+}
+
+task greet {
+  if @saved.found is none { play(:currents) }
+}
+
+// A new floor takes the shape that suits the window.
+fn play(starter: Starter) {
+  (width, height) = Window.size()
+  script = starter.script(if height > width { :tall } else { :wide })
+  @floor = script.floor
+  @strokes = script.strokes
+  @is_playing = not @strokes.is_empty()
+}
+
 pub fn begin_stroke(at: Vector) {
+  if @is_playing { end_strokes() }
   last = if @strokes.last() is some(stroke) {
     some(stroke.style)
   } else {
@@ -62,12 +86,14 @@ task paint {
 fn paint_frame() {
   if @strokes.is_empty() { return }
   progress = engine.paint_frame(@floor.picture(), @strokes[0])
-  if @strokes[0].stage == :landing and progress.stroke.stage != :refused { @history.record(@floor) }
+  has_landed = @strokes[0].stage == :landing and progress.stroke.stage != :refused
+  if has_landed and not @is_playing { @history.record(@floor) }
   @floor = progress.picture.checked() else panic("the engine returns only a floor's picture")
   @strokes[0] = progress.stroke
-  @news = news_of(progress.stroke.stage)
+  if not @is_playing { @news = news_of(progress.stroke.stage) }
   if @strokes[0].stage.is_over {
     _ = @strokes.remove(0)
+    if @strokes.is_empty() { @is_playing = false }
     save()
   }
 }
@@ -110,6 +136,7 @@ fn begin_change() {
 // Any other change ends the strokes where they've got to.
 fn end_strokes() {
   @strokes = []
+  @is_playing = false
   @news = none
 }
 

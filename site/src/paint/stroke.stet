@@ -37,6 +37,8 @@ pub table Stage | is_over: Bool {
 pub data Stroke {
   style: Style,
   trail: List<Vector>,
+  // The most steps that one call of `advance` takes.
+  pace: Int = Int.max_value(),
   stage: Stage = :landing,
   is_released: Bool = false,
   is_waiting: Bool = false,
@@ -45,6 +47,7 @@ pub data Stroke {
 pub fn Stroke.new(start: Vector, style: Style) -> Stroke { Stroke { style, trail: [start] } }
 
 pub fn Stroke.lead_to(edit self, hand: Vector) {
+  if @is_released { return }
   @trail.push(hand)
   @is_waiting = false
 }
@@ -62,7 +65,8 @@ pub fn can_close(line: Line) -> Bool { not line.is_closed and line.beads.size >=
 // line has to be the floor's newest.
 pub fn Stroke.advance(edit self, edit floor: Floor, budget: Int) {
   var work = 0
-  while @is_busy() and work < budget {
+  for _ in 0..@pace {
+    if not @is_busy() or work >= budget { return }
     work += if @stage == :landing { @come_down(edit floor) } else { @follow_trail(edit floor) }
   }
 }
