@@ -7,6 +7,7 @@ A page to doodle on, where your wet line shoulders every earlier line aside. Old
 - **Eraser.** Click a line to remove it.
 - **New** gives a bare floor or a pattern to start from, and **Palette** recolors everything.
 - **Save** downloads an SVG in color, an SVG of thin black lines for a plotter, or a PNG. The floor is also kept in the browser.
+- **Keys.** On the floor, the arrows steer and Space presses. `?` lists the shortcuts.
 
 It's written in Stet, whose pages are experimental. It has been tried only in Chromium.
 
@@ -53,6 +54,6 @@ A line is a chain of beads with whole-number coordinates, joined by short straig
 | `paint/` | The physics and the brush, which run as Wasm, and the starting patterns |
 | `art/` | Palettes, paths and the files to download |
 | `studio`, `hand`, `kit` | The page's state: the picture, the gesture and the tools |
-| The rest | Views, and page tests |
+| The rest | Views, keys and page tests |
 
-The page uses Stet's look, icons, menus, tooltips and undo. It leaves out toasts, since the brush's news changes in the middle of a stroke and has to be taken back at once, which suits a status line. It leaves out extra/zoomable, since that pans on a drag, and here a drag paints.
+The page uses Stet's look, icons, menus, dialog, shortcuts, tooltips and undo. It leaves out toasts, since the brush's news changes in the middle of a stroke and has to be taken back at once, which suits a status line. It leaves out extra/zoomable, since that pans on a drag, and here a drag paints.

@@ -38,6 +38,7 @@
 
 .stripe.doomed { opacity: 0.3 }
 .pin-ring { fill: currentColor; fill-opacity: 0.08; stroke: currentColor; stroke-width: 14; stroke-dasharray: 1 44 }
+.cursor { stroke: currentColor; stroke-width: 26 }
 .guide { stroke: currentColor; stroke-width: 18; stroke-dasharray: 30 50 }
 .brush { stroke: currentColor; stroke-width: 24; transition: stroke-width 0.15s, stroke-opacity 0.15s }
 .brush.stuck { stroke-width: 420; stroke-opacity: 0.3; paint-order: stroke }
@@ -57,6 +58,7 @@
 
 @media (max-width: 48rem) {
   .studio { padding-inline: 0.5rem }
+  .masthead { gap: 0 }
   .masthead h1 { font-size: 0.95rem; line-height: 1.1 }
   .hint { height: 2lh; font-size: 0.8rem }
 }

@@ -1,5 +1,6 @@
 import site
 import widgets/tooltips
+import ./commands { Help, run_shortcut }
 import ./dock { Dock }
 import ./floor_view { FloorView }
 import ./masthead { Masthead }
@@ -7,10 +8,11 @@ import ./masthead { Masthead }
 const config = site.Config { base: "./", wasm: ["site/src/paint/engine"] }
 
 view Page() {
-  <div class="studio">
+  <div class="studio" on.keydown={run_shortcut(event)}>
     <Masthead/>
     <main class="stage"><FloorView/></main>
     <Dock/>
+    <Help/>
     <tooltips.Tooltips/>
   </div>
 }

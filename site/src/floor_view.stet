@@ -1,6 +1,7 @@
 // Draws the floor, and listens to the pointer on it.
 import ./art/outline { path_of }
 import ./hand
+import ./keyboard
 import ./paint/picking { ring_radius }
 import ./paint/stroke { can_close, closing_ring }
 import ./paint/vector { Vector }
@@ -16,13 +17,21 @@ pub view FloorView() {
     viewBox="0 0 {@shape.width} {@shape.height}"
     role="application"
     aria-label="Floor"
+    aria-description="Steer with the arrow keys, and hold Space to paint."
+    tabindex="0"
     style.background-color={studio.theme.ground}
     style.color={studio.theme.ink}
     on.pointerdown={if event.button == 0 { hand.press(event.id, place_of(event)) }}
-    on.pointermove={hand.move(event.id, place_of(event))}
+    on.pointermove={
+      keyboard.stand_down()
+      hand.move(event.id, place_of(event))
+    }
     on.pointerup={hand.release(event.id)}
     on.pointercancel={hand.cancel(event.id)}
     on.pointerleave={hand.leave()}
+    on.keydown={keyboard.key_down(event)}
+    on.keyup={keyboard.key_up(event)}
+    on.blur={keyboard.stand_down()}
   >
     for index, line in studio.floor.lines key index {
       <Stripe line={line} is_doomed={hand.line_to_erase == index}/>
@@ -30,6 +39,9 @@ pub view FloorView() {
     for index, pin in studio.floor.pins key index { <PinMark pin={pin}/> }
     if hand.gesture is :pinning(pin) { <PinMark pin={pin}/> }
     <BrushMarks/>
+    if keyboard.is_in_use {
+      <circle class="cursor" cx={keyboard.place.x} cy={keyboard.place.y} r="110"/>
+    }
   </svg>
 }
 

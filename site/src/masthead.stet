@@ -5,6 +5,7 @@ import widgets/menus
 import ./art/line_art { Finish, svg_of }
 import ./art/snapshot { png_of }
 import ./art/theme { Theme }
+import ./commands { show_help }
 import ./paint/starter { Starter }
 import ./rules/line { paint_count }
 import ./studio
@@ -31,6 +32,9 @@ pub view Masthead() {
       on.click={studio.go_forward()}
     >
       <Icon name={icons.redo_2}/>
+    </button>
+    <button class="ghost icon" aria-label="Help" data-tip="Help" on.click={show_help()}>
+      <Icon name={icons.info}/>
     </button>
     <NewMenu/>
     <PaletteMenu/>

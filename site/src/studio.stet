@@ -117,12 +117,14 @@ pub fn remove_line(index: Size) {
 }
 
 pub fn go_back() {
+  if not @can_undo { return }
   end_strokes()
   @history.undo(edit @floor)
   save()
 }
 
 pub fn go_forward() {
+  if not @can_redo { return }
   end_strokes()
   @history.redo(edit @floor)
   save()
