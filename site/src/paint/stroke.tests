@@ -150,3 +150,22 @@ test "wild scribbles cross nothing, and let nothing into or out of a loop" (
 
   expect not has_crossing(floor.lines)
 }
+
+test "wild scribbles leave a pinned patch as it was" (strokes: [[(u8, u8); 4]; 3]) {
+  set_time_limit(120s)
+  var floor = Floor()
+  _ = paint(edit floor, [(900, 300), (900, 1500)])
+  floor.add_pin(Pin { at: Point(900, 900), reach: 300 })
+  before = beads_in_patch(floor)
+  for places in strokes {
+    _ = paint(edit floor, places.map(((x, y)) => (Int(x) * 6, Int(y) * 6)))
+  }
+
+  expect before.size >= 7 and beads_in_patch(floor) == before and not has_crossing(floor.lines)
+}
+
+fn beads_in_patch(floor: Floor) -> List<Point> {
+  floor.lines.flat_map(
+    line => line.beads.filter(bead => Vector.of(bead).distance(Vector(900.0, 900.0)) <= 300.0)
+  )
+}

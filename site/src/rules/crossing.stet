@@ -1,11 +1,14 @@
 // The code only ever measures from bead to bead. This file proves that that's enough: the links
 // between the beads can't cross either. None of it runs.
-import ./line { Line, is_smooth, max_link }
+import ./line { Line, Weight, is_smooth, max_link }
 import ./point { Point, are_within, distance_squared, is_gentle_turn }
 import ./spacing { are_spaced, bead_gap }
 
 // No point of one line comes this close to any point of another.
 pub const min_gap = 110
+
+// So even the boldest paint leaves bare floor between two lines.
+claim every weight: Weight { weight.width < min_gap }
 
 // Picks a point on each of two links. The first is `first / parts` of the way along its link.
 pub spec data Pick { first: Int, second: Int, parts: Int }
