@@ -44,7 +44,6 @@ pub proof fn lines_keep_the_gap(lines: [Line], k: Size, i: Size, l: Size, j: Siz
   claim are_apart(lines[k], i, lines[l], j, pick, min_gap)
 
   (one, other) = (lines[k], lines[l])
-  prove one.flows_at(i) and other.flows_at(j)
   far_links_keep_the_gap(
     one.beads[i],
     one.beads[one.after(i)],
@@ -97,6 +96,8 @@ proof fn far_links_keep_the_gap(a: Point, b: Point, c: Point, d: Point, pick: Pi
   (s, t, n) = (pick.first, pick.second, pick.parts)
   from_a = (n - t) * distance_squared(a, c) + t * distance_squared(a, d)
   from_b = (n - t) * distance_squared(b, c) + t * distance_squared(b, d)
+
+  // This identity is the heart of it. The rest bounds each of its terms.
   prove gap_squared(a, b, c, d, pick)
     == (n - s) * from_a
       + s * from_b
@@ -117,9 +118,6 @@ proof fn mean_is_at_least(x: Int, y: Int, s: Int, n: Int, least: Int) {
 proof fn is_at_most_a_quarter(link_squared: Int, s: Int, n: Int) {
   require 0 <= s <= n and link_squared <= max_link * max_link
   claim 4 * s * (n - s) * link_squared <= n * n * max_link * max_link
-
-  prove (n - 2 * s) * (n - 2 * s) >= 0
-  prove s * (n - s) * link_squared <= s * (n - s) * max_link * max_link
 }
 
 // Measured along bc, the link ab lies behind b, and the link cd lies beyond c.
@@ -131,8 +129,9 @@ proof fn gentle_turns_miss(a: Point, b: Point, c: Point, d: Point, pick: Pick) {
   behind = (pick.parts - pick.first) * ((b.x - a.x) * x + (b.y - a.y) * y)
   beyond = pick.second * (x * (d.x - c.x) + y * (d.y - c.y))
   between = pick.parts * (x * x + y * y)
-  squares_are_positive(x, y)
   prove behind >= 0 and beyond >= 0 and between > 0
+
+  // So the picked points are apart by the sum of those three.
   prove offset(a.x, b.x, c.x, d.x, pick) * x + offset(a.y, b.y, c.y, d.y, pick) * y
     == -(behind + between + beyond)
 }
@@ -180,13 +179,7 @@ proof fn blend_is_short(
   claim wx * wx + wy * wy <= max_link * max_link
 
   most = max_link * max_link
-  prove (ux - vx) * (ux - vx) + (uy - vy) * (uy - vy) >= 0
   prove ux * vx + uy * vy <= most
-  prove s * t * (ux * vx + uy * vy) <= s * t * most
-  prove s * s * (ux * ux + uy * uy) <= s * s * most
-  prove t * t * (vx * vx + vy * vy) <= t * t * most
-  prove (s + t) * (s + t) <= n * n
   prove (n * wx) * (n * wx) == (s * ux + t * vx) * (s * ux + t * vx)
   prove (n * wy) * (n * wy) == (s * uy + t * vy) * (s * uy + t * vy)
-  prove n * n * (wx * wx + wy * wy) <= n * n * most
 }

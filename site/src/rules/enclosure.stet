@@ -77,6 +77,7 @@ pub proof fn line_keeps_side(
     line_is_on_one_side(ring, line, i)
   }
 
+  // The first bead kept its side, and the rest of the line is on that side too.
   prove every i in 0..new_line.beads.size {
     winding(new_ring, new_line.beads[i]) == winding(new_ring, new_start)
   } by {

@@ -20,6 +20,7 @@ proof fn bound_blocks(a: Point, b: Point) {
     max(gap.x.abs(), gap.y.abs()) <= max_shift and not is_far(gap)
   }
 
+  // A taxi's way is never shorter than the straight one.
   (x, y) = (gap.x.abs(), gap.y.abs())
   prove x * x + y * y == distance_squared(a, b)
   prove is_far(gap) or (x * x <= x * bead_gap and y * y <= y * bead_gap)
@@ -43,10 +44,10 @@ proof fn small_patch_cancels(a: Offset, b: Offset, new_a: Offset, new_b: Offset)
   require is_short(a, new_a, 2 * max_shift) and is_short(b, new_b, 2 * max_shift)
   claim cancels(a, b, new_a, new_b)
 
-  short_crossing(a, b)
-  short_crossing(b, new_b)
-  short_crossing(a, new_a)
-  short_crossing(new_a, new_b)
+  short_crossing(a, b)          // The old link.
+  short_crossing(new_a, new_b)  // The new link.
+  short_crossing(a, new_a)      // One end's path.
+  short_crossing(b, new_b)      // The other end's path.
 }
 
 // A link, and the point that it's seen from.
@@ -101,7 +102,6 @@ proof fn line_is_on_one_side(ring: Line, line: Line, i: Size) {
   if i == 0 { return }
   line_is_on_one_side(ring, line, i - 1)
   (point, next, last) = (line.beads[i - 1], line.beads[i], ring.beads.size - 1)
-  prove line.flows_at(i - 1) and ring.flows_at(last)
   sum_along_link(ring, point, next, last)
   sight = Sight { from: point, a: ring.beads[last], b: ring.beads[0] }
   close_sights_cancel(sight, Sight { ..sight, from: next })
@@ -117,7 +117,6 @@ proof fn sum_along_link(ring: Line, point: Point, next: Point, i: Size) {
 
   if i == 0 { return }
   sum_along_link(ring, point, next, i - 1)
-  prove ring.flows_at(i - 1)
   sight = Sight { from: point, a: ring.beads[i - 1], b: ring.beads[i] }
   close_sights_cancel(sight, Sight { ..sight, from: next })
 }
@@ -163,7 +162,6 @@ proof fn sum_along_ties(
   sum_along_ties(ring, motion, pins, point, moved, t - 1)
   previous = motion.ties[t - 1]
   prove previous.leads_to(motion.ties[t])
-  prove ring.flows_at(previous.from) and motion.line.flows_at(previous.to)
   ties_cancel(ring, motion, pins, point, moved, previous, motion.ties[t])
 }
 
@@ -192,7 +190,6 @@ proof fn ties_cancel(
     // A link that's near the middle of a pin is wholly under it, and so hasn't moved.
     holds_near_link(pin, before)
     holds_near_link(pin, after)
-    prove before.a == after.a and before.b == after.b
   }
 }
 
@@ -212,5 +209,4 @@ proof fn holds_far_end(pin: Pin, near: Point, far: Point) {
   x = max_link * (near.x - pin.at.x) - bead_gap * (far.x - near.x)
   y = max_link * (near.y - pin.at.y) - bead_gap * (far.y - near.y)
   prove x * x + y * y >= 0
-  prove pin.reach * pin.reach >= (bead_gap + max_link) * (bead_gap + max_link)
 }

@@ -137,6 +137,7 @@ proof fn step_keeps_contents(floor: Floor, motions: [Motion], next: Floor) {
     prove every k in 0..before.size {
       if k != l { keeps_side(before[l], before[k], after[l], after[k]) }
     } by {
+      // The line is clear of the loop both before the step and after it.
       is_clear_of_other(floor, l, k)
       is_clear_of_other(next, l, k)
       line_keeps_side(before[l], before[k], motions[l], motions[k], pins)

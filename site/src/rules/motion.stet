@@ -87,10 +87,5 @@ proof fn pins_hold_up_to(motion: Motion, before: Line, pins: [Pin], t: Size) {
     if is_held(pins, motion.line.beads[j]) { before.beads.has(motion.line.beads[j]) }
   }
 
-  prove motion.ties[t].is_allowed(before, motion.line, pins)
-
-  if t > 0 {
-    pins_hold_up_to(motion, before, pins, t - 1)
-    prove motion.ties[t - 1].leads_to(motion.ties[t])
-  }
+  if t > 0 { pins_hold_up_to(motion, before, pins, t - 1) }
 }

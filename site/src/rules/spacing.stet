@@ -30,10 +30,6 @@ pub fn check_spaced(lines: [Line]) -> Bool {
 
   cells = sort_into_cells(lines)
   for k in 0..lines.size {
-    invariant every l in 0..k {
-      every j in 0..lines[l].beads.size { has_room(lines, bead_of(lines, l, j)) }
-    }
-
     for i in 0..lines[k].beads.size {
       invariant every j in 0..i { has_room(lines, bead_of(lines, k, j)) }
 
@@ -82,12 +78,7 @@ fn sort_into_cells(lines: [Line]) -> List<List<Bead>> {
 
   var cells = List.filled(grid_side * grid_side, List<Bead>())
   for k in 0..lines.size {
-    invariant are_filed(cells, lines, k)
-
     for i in 0..lines[k].beads.size {
-      invariant are_filed(cells, lines, k)
-      invariant every j in 0..i { is_filed(cells, bead_of(lines, k, j)) }
-
       bead = bead_of(lines, k, i)
       cells[cell_of(bead.at)].push(bead)
     }
