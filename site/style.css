@@ -36,6 +36,9 @@
   stroke-linejoin: round;
 }
 
+/* Browsers outline a focused SVG even after a click. */
+.floor:focus:not(:focus-visible) { outline: none }
+
 .stripe.doomed { opacity: 0.3 }
 .pin-ring { fill: currentColor; fill-opacity: 0.08; stroke: currentColor; stroke-width: 14; stroke-dasharray: 1 44 }
 .cursor { stroke: currentColor; stroke-width: 26 }
