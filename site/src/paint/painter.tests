@@ -1,0 +1,55 @@
+// A painter's hand and eyes, for the tests of the brush.
+import ../rules/floor { Floor }
+import ../rules/line { Line, Style }
+import ../rules/point { Point }
+import ./stroke { Stage, Stroke }
+import ./vector { Vector }
+
+// Paints as if the hand had been to all these places in an instant.
+pub fn paint(edit floor: Floor, places: [(Int, Int)]) -> Stage {
+  trail = places.map(((x, y)) => Vector(F64(x), F64(y)))
+  var stroke = Stroke { style: Style {}, trail, is_released: true }
+  stroke.advance(edit floor, Int.max_value())
+  stroke.stage
+}
+
+pub fn circle(x: Int, y: Int, radius: F64) -> List<(Int, Int)> {
+  List.filled_by(33, i => {
+    point = Vector(F64(x), F64(y)).plus(Vector.at_angle(F64(i) * 0.19635).times(radius)).rounded()
+    (Int(point.x), Int(point.y))
+  })
+}
+
+pub fn right_edge(line: Line) -> Int { line.beads.map(bead => Int(bead.x)).max() else 0 }
+pub fn left_edge(line: Line) -> Int { line.beads.map(bead => Int(bead.x)).min() else 0 }
+
+// These judge a picture by school geometry, and share no code with the rules.
+pub fn links(line: Line) -> List<(Vector, Vector)> {
+  count = line.beads.size
+  List.filled_by(if line.is_closed { count } else { count - 1 }, i => {
+    (Vector.of(line.beads[i]), Vector.of(line.beads[(i + 1) % count]))
+  })
+}
+
+fn straddles(a: Vector, b: Vector, c: Vector, d: Vector) -> Bool {
+  b.minus(a).cross(c.minus(a)) * b.minus(a).cross(d.minus(a)) < 0.0
+}
+
+pub fn has_crossing(lines: [Line]) -> Bool {
+  all = lines.flat_map(line => links(line))
+  all.any(((a, b)) => all.any(((c, d)) => straddles(a, b, c, d) and straddles(c, d, a, b)))
+}
+
+pub fn encloses(ring: Line, line: Line) -> Bool {
+  line.beads.all(bead => {
+    p = Vector.of(bead)
+    hits = links(ring)
+      .count(((a, b)) => (a.y > p.y) != (b.y > p.y) and a.mix(b, (p.y - a.y) / (b.y - a.y)).x > p.x)
+    hits % 2 == 1
+  })
+}
+
+expect has_crossing([
+  Line { beads: [Point(0, 0), Point(9, 9)] },
+  Line { beads: [Point(0, 9), Point(9, 0)] },
+])
