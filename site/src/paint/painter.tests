@@ -13,6 +13,18 @@ pub fn paint(edit floor: Floor, places: [(Int, Int)]) -> Stage {
   stroke.stage
 }
 
+// The end of the newest line.
+pub fn tip(floor: Floor) -> Vector {
+  line = floor.lines[floor.lines.size - 1]
+  Vector.of(line.beads[line.beads.size - 1])
+}
+
+// Paints a straight stroke, and says whether it ended at the hand without being stopped.
+pub fn reaches(edit floor: Floor, from: (Int, Int), to: (Int, Int)) -> Bool {
+  paint(edit floor, [from, to]) == :lifted
+    and tip(floor).distance(Vector(F64(to.0), F64(to.1))) <= 100.0
+}
+
 pub fn circle(x: Int, y: Int, radius: F64) -> List<(Int, Int)> {
   List.filled_by(33, i => {
     point = Vector(F64(x), F64(y)).plus(Vector.at_angle(F64(i) * 0.19635).times(radius)).rounded()

@@ -1,0 +1,129 @@
+// How the brush fares against a thick band of lines.
+import ../rules/floor { Floor }
+import ../rules/line { Line, Style }
+import ../rules/pin { Pin }
+import ../rules/point { Point }
+import ./painter { circle, encloses, links, paint, reaches, right_edge, tip }
+import ./starter { Starter }
+import ./stroke { Stroke }
+import ./vector { Vector }
+
+fn stripes_to_comb() -> Floor {
+  var script = Starter.stripes.script(:wide)
+  for edit stroke in script.strokes {
+    while stroke.is_busy() { stroke.advance(edit script.floor, Int.max_value()) }
+  }
+
+  script.floor
+}
+
+fn close_stripes(count: Int) -> Floor {
+  var floor = Floor()
+  for i in 0..count {
+    _ = paint(edit floor, [(1500 + 250 * i, 600), (1500 + 250 * i, 6600)])
+  }
+
+  floor
+}
+
+// Whether each of the older lines passes through y = 3600, to the right of the one before.
+fn are_in_order(floor: Floor) -> Bool {
+  places = floor.lines[..floor.lines.size - 1].filter_map(line => {
+    links(line).first_where(((a, b)) => (a.y > 3600.0) != (b.y > 3600.0)).map(((a, _)) => a.x)
+  })
+
+  places.size == floor.lines.size - 1 and every i in 1..places.size { places[i - 1] < places[i] }
+}
+
+test "a flick combs all 22 stripes, from either side" {
+  set_time_limit(120s)
+  var floor = stripes_to_comb()
+  (from, to) = each((800, 8000), (12_000, 4800))
+  expect reaches(edit floor, (from, 3600), (to, 3600))
+  expect floor.lines.size == 23 and are_in_order(floor)
+}
+
+test "a slow drag combs all 22 stripes, and is never stuck" {
+  set_time_limit(120s)
+  var floor = stripes_to_comb(), stroke = Stroke(Vector(800.0, 3600.0), Style {})
+  for x in 800..=8000 by 20 {
+    stroke.lead_to(Vector(F64(x), 3600.0))
+    stroke.advance(edit floor, Int.max_value())
+    expect stroke.stage == :painting
+  }
+
+  stroke.release()
+  stroke.advance(edit floor, Int.max_value())
+  expect stroke.stage == :lifted and tip(floor).distance(Vector(8000.0, 3600.0)) <= 100.0
+  expect floor.lines.size == 23 and are_in_order(floor)
+}
+
+// The angle that a line turns through at each bead.
+fn turns(line: Line) -> List<F64> {
+  ways = links(line).map(((a, b)) => b.minus(a))
+  List.filled_by(ways.size - 1, i => ways[i].cross(ways[i + 1]).atan2(ways[i].dot(ways[i + 1])))
+}
+
+fn sharpest_turn(lines: [Line]) -> F64 {
+  lines.flat_map(line => turns(line)).map(turn => turn.abs()).max() else 0.0
+}
+
+// How much the turn usually changes from one bead to the next. On an even curve, it doesn't.
+fn wrinkling(lines: [Line]) -> F64 {
+  changes = lines.flat_map(line => {
+    angles = turns(line)
+    List.filled_by(angles.size - 1, i => angles[i + 1] - angles[i])
+  })
+
+  (changes.sum(change => change * change) / F64(changes.size)).sqrt()
+}
+
+test "sixteen close stripes give way, and bend as smoothly as four" {
+  set_time_limit(120s)
+  var thick = close_stripes(16), thin = close_stripes(4)
+  expect reaches(edit thin, (800, 3600), (8000, 3600))
+  expect reaches(edit thick, (800, 3600), (8000, 3600))
+  expect sharpest_turn(thick.lines) < 1.15 * sharpest_turn(thin.lines)
+  expect wrinkling(thick.lines[..16]) < 1.15 * wrinkling(thin.lines[..4])
+}
+
+test "nine rings give way, each still closed and inside the next" {
+  set_time_limit(120s)
+  var floor = Floor()
+  for i in 0..9 {
+    _ = paint(edit floor, circle(3000, 3600, 350.0 + 200.0 * F64(i)))
+  }
+
+  expect reaches(edit floor, (500, 3600), (6000, 3600))
+  expect floor.lines[..9].all(line => line.is_closed)
+  for i in 1..9 { expect encloses(floor.lines[i], floor.lines[i - 1]) }
+}
+
+test "the brush stops only once all 22 stripes are packed against the edge" {
+  set_time_limit(120s)
+  var floor = stripes_to_comb()
+  expect paint(edit floor, [(800, 3600), (12_400, 3600)]) == :stopped
+  expect tip(floor).x > 8800.0 and right_edge(floor.lines[21]) >= 12_500
+}
+
+test "the brush stops once the stripes are packed against a pin, and then they hold" {
+  set_time_limit(120s)
+  pin = Pin { at: Point(11_150, 3600) }
+  var floor = stripes_to_comb(), stroke = Stroke(Vector(800.0, 3600.0), Style {})
+  floor.add_pin(pin)
+  patch = beads_under(pin, floor)
+  stroke.lead_to(Vector(12_000.0, 3600.0))
+  stroke.advance(edit floor, Int.max_value())
+  expect stroke.stage == :blocked and tip(floor).x > 7200.0
+  expect patch.size >= 6 and beads_under(pin, floor) == patch
+
+  stopped = copy floor
+  stroke.lead_to(Vector(12_400.0, 3600.0))
+  stroke.release()
+  stroke.advance(edit floor, Int.max_value())
+  expect stroke.stage == :stopped and floor == stopped
+}
+
+fn beads_under(pin: Pin, floor: Floor) -> List<Point> {
+  floor.lines.flat_map(line => line.beads.filter(bead => pin.holds(bead)))
+}
