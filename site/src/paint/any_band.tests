@@ -1,0 +1,123 @@
+// The brush goes on while the lines ahead have room, whatever the band and whichever way it's
+// going.
+import ../rules/floor { Floor }
+import ../rules/line { Line }
+import ../rules/pin { Pin }
+import ./painter { has_crossing, paint, reaches, tip }
+import ./vector { Vector }
+
+const half_turn = 3.14159265
+const middle = Vector(6400.0, 3600.0)
+
+// This many lines lie across the brush's way, which is as many as fit at every angle.
+type Count = Int where 1 <= it <= 32
+type Gap = Int where 146 <= it <= 260
+type Degrees = Int where 0 <= it < 360
+type Slant = Int where -30 <= it <= 30
+
+// Stripes or nested rings, that the brush meets at a slant.
+data Band { count: Count, gap: Gap, is_closed: Bool, facing: Degrees, slant: Slant }
+
+fn direction(degrees: Int) -> Vector { Vector.at_angle(F64(degrees) * half_turn / 180.0) }
+
+fn whole(place: Vector) -> (Int, Int) { (Int(place.rounded().x), Int(place.rounded().y)) }
+
+fn stripe(through: Vector, facing: Int, beads: Size = 21) -> Line {
+  Line {
+    beads: List.filled_by(beads, i => {
+      through.plus(direction(facing + 90).times(80.0 * F64(i - beads / 2))).rounded()
+    }),
+  }
+}
+
+fn ring(centre: Vector, radius: F64) -> Line {
+  count = (radius / 13.0).to_int_clamped(6, 999)
+  beads = List.filled_by(count, i => {
+    centre.plus(Vector.at_angle(2.0 * half_turn * F64(i) / F64(count)).times(radius)).rounded()
+  })
+
+  Line { beads, is_closed: true }
+}
+
+fn Band.pitch(self) -> F64 { F64(min(@gap, 4700 / @count)) }
+
+fn Band.thickness(self) -> F64 {
+  if @is_closed { 2.0 * @radius((@count - 1) / 2) } else { @pitch() * F64(@count - 1) }
+}
+
+fn Band.radius(self, index: Int) -> F64 { 200.0 + @pitch() * F64(index) }
+
+fn Band.past(self, place: Vector, distance: F64) -> Vector {
+  place.plus(direction(@facing).times(distance))
+}
+
+// A floor with this band on it, whose nearest line passes through `front`.
+fn Band.floor(self, front: Vector) -> Floor {
+  lines = if @is_closed {
+    List.filled_by((@count + 1) / 2, i => ring(@past(front, @thickness() / 2.0), @radius(i)))
+  } else {
+    List.filled_by(@count, i => stripe(@past(front, @pitch() * F64(i)), @facing))
+  }
+
+  Floor.of(:wide, lines, []) else panic("the band's lines are legal")
+}
+
+// The place on the brush's way that's this far beyond the band's front.
+fn Band.way(self, front: Vector, distance: F64) -> Vector {
+  front.plus(direction(@facing + @slant).times(distance))
+}
+
+test "any band with bare floor behind it gives way" (band: Band) {
+  set_time_limit(120s)
+  front = band.past(middle, -2900.0)
+  var floor = band.floor(front)
+  expect reaches(edit floor, whole(band.way(front, -250.0)), whole(band.way(front, 700.0)))
+}
+
+test "a band as thick as the floor can hold gives way" {
+  set_time_limit(120s)
+  stripes = List.filled_by(72, i => stripe(Vector(500.0 + 150.0 * F64(i), 3600.0), 0))
+  rings = List.filled_by(22, i => ring(Vector(4000.0, 3600.0), 200.0 + 150.0 * F64(i)))
+  var floor = Floor.of(:wide, each(stripes, rings), []) else panic("the test's lines are legal")
+  expect reaches(edit floor, (300, 3600), (1400, 3600))
+}
+
+// Whether some straight way on from the brush gets to the edge or a pin without leaving the lines.
+// In a packed band, no place is much more than half a gap and half a link from a bead.
+fn is_packed_ahead(floor: Floor, heading: Int) -> Bool {
+  beads = floor.lines.flat_map(line => line.beads.map(bead => Vector.of(bead)))
+  for turn in -80..=80 by 5 {
+    var place = tip(floor)
+    while beads.any(bead => bead.distance(place) < 120.0) {
+      is_at_edge = not (130.0 < place.x < 12_670.0 and 130.0 < place.y < 7070.0)
+      if is_at_edge or floor.pins.any(pin => pin.holds(place.rounded())) { return true }
+      place = place.plus(direction(heading + turn).times(40.0))
+    }
+  }
+
+  false
+}
+
+// The way from the floor's middle to its edge, in the direction that the band faces.
+fn Band.to_edge(self) -> F64 {
+  way = direction(@facing)
+  min(6400.0 / max(way.x.abs(), 0.01), 3600.0 / max(way.y.abs(), 0.01))
+}
+
+test "the brush stops only where the lines are packed up to a pin or the edge" (
+  drawn: Band,
+  is_pinned: Bool,
+) {
+  set_time_limit(120s)
+
+  // Against the edge, the band lies square to it, so that all of the band is on the floor.
+  band = if is_pinned { drawn } else { Band { ..drawn, facing: drawn.facing / 90 * 90 } }
+  back = band.past(middle, if is_pinned { 2400.0 } else { band.to_edge() - 500.0 })
+  front = band.past(back, -band.thickness())
+  var floor = band.floor(front)
+  if is_pinned { floor.add_pin(Pin { at: band.past(back, 650.0).rounded() }) }
+
+  stage = paint(edit floor, [whole(band.way(front, -250.0)), whole(band.way(front, 1300.0))])
+  expect stage == :lifted
+    or (stage == :stopped and is_packed_ahead(floor, band.facing + band.slant))
+}
