@@ -5,12 +5,10 @@
 // picture exactly as it was.
 import ../rules/floor { Floor, Shape }
 import ./forces { Disc, shift_of }
-import ./mesh { Growth, Mesh, NodeId, Run }
+import ./mesh { Growth, Mesh, NodeId, Run, spacing, tight_spacing }
 import ./nearby { Nearby }
+import ./shove { Ram, Shove, sliding_fade }
 import ./vector { Vector }
-
-// How far apart lines like to lie. It's more than the rules ask, so that they're springy.
-pub const spacing = 166.0
 
 // Nodes that begin a step further apart than this are taken not to meet in it.
 const contact_range = 236.0
@@ -24,11 +22,14 @@ const stir = 1.2
 const momentum = 0.6
 const loop_firmness = 0.4
 
+// Relaxing carries a push smoothly through this many lines. A thicker band is shoved first.
+const thin_band = 4
+
 // The crowd relaxes toward these limits, until no correction is over `tolerance`.
 table Phase | gap: F64 | link: F64 | cosine: F64 | tolerance: F64 | min_rounds: Int
     | max_rounds: Int {
-  flow   | spacing | 114.0 | 0.7 | 7.0 | 10 | 40
-  settle | 146.0   | 115.0 | 0.3 | 2.0 | 1  | 30
+  flow   | spacing       | 114.0 | 0.7 | 7.0 | 10 | 40
+  settle | tight_spacing | 115.0 | 0.3 | 2.0 | 1  | 30
 }
 
 // What the brush does in one step. A wedge clears a space for it to come down in.
@@ -48,6 +49,7 @@ type Crowd {
   is_awake: List<Bool>,
   movers: List<Mover> = [],
   contacts: List<Contact> = [],
+  do_loops_slide: Bool = true,
   work: Int = 0,
 }
 
@@ -84,7 +86,11 @@ fn Crowd.new(floor: Floor, push: Push, should_respace: Bool) -> Crowd {
   }
 
   if push.wedge is some(wedge) { crowd.drive_wedge(wedge) }
-  if push.growth is :slide(_) | :extend(_) { crowd.send_wave() }
+  if push.growth is :slide(_) | :extend(_) {
+    crowd.send_wave()
+    crowd.shove_thick_band()
+  }
+
   crowd
 }
 
@@ -117,6 +123,41 @@ fn Crowd.send_wave(edit self) {
   }
 }
 
+// Loops that would slide into a pin or the edge bend instead, or they'd be crushed against it.
+fn Crowd.shove_thick_band(edit self) {
+  ram = Ram.at_tip(@mesh)
+  var shoves = ram.shoves(@mesh, @nearby)
+  if shoves.all(shove => shove.depth <= thin_band) { return }
+  if shoves.any(shove => @mesh.runs[@mesh.nodes[shove.id].line].is_closed) {
+    sliding = ram.shoves(@mesh, @nearby, loop_fade: sliding_fade)
+    @do_loops_slide = not sliding.any(shove => @is_obstructed(shove, ram.heading))
+    if @do_loops_slide { shoves = sliding }
+  }
+
+  @carry_out(shoves, ram.heading)
+}
+
+fn Crowd.is_obstructed(self, shove: Shove, heading: Vector) -> Bool {
+  node = @mesh.nodes[shove.id]
+  to = node.home.plus(heading.times(shove.distance))
+
+  // The brush's own tip is fixed too, but it's new.
+  is_pinned = node.is_fixed and not node.is_new
+  is_pinned or forces.off_obstacles(to, @shape, @discs).distance(to) > stir
+}
+
+// A node may have gone part of the way already, on the wave.
+fn Crowd.carry_out(edit self, shoves: [Shove], heading: Vector) {
+  for shove in shoves {
+    edit node = @mesh.nodes[shove.id]
+    if node.is_fixed { continue }
+    node.at = node.at.plus(heading.times(max(shove.distance - shift_of(node).dot(heading), 0.0)))
+    @wake(shove.id)
+  }
+
+  @work += 4 * shoves.size
+}
+
 // A pair is listed by whichever of the two wakes first.
 fn Crowd.wake(edit self, id: NodeId) {
   if @is_awake[id] { return }
@@ -125,13 +166,7 @@ fn Crowd.wake(edit self, id: NodeId) {
   @movers.push(Mover { id, was_at: @mesh.nodes[id].at })
   for other in @nodes_within(home, contact_range) {
     if @is_awake[other] { continue }
-    most_gap = match @mesh.links_between(id, other) {
-      some(0..=2) => continue
-      // At the full spacing, these would push each other along the line, and it would grow.
-      some(3) => Phase.settle.gap
-      else => spacing
-    }
-
+    most_gap = @mesh.gap_between(id, other) else continue
     @contacts.push(Contact { one: id, other, most_gap })
   }
 }
@@ -153,6 +188,7 @@ fn Crowd.glide(edit self) {
   }
 
   for mover in @movers { forces.follow_neighbors(edit @mesh.nodes, mover.id) }
+  if not @do_loops_slide { return }
   for index in 0..@mesh.runs.size {
     if @mesh.runs[index].is_closed { @slide_loop(copy @mesh.runs[index]) }
   }

@@ -92,7 +92,12 @@ pub fn confine(edit node: Node, shape: Shape, discs: [Disc]) -> F64 {
     at = node.anchor.plus(node.anchor.toward(at).times(node.slack))
   }
 
-  at = on_floor(at, shape)
+  at = off_obstacles(at, shape, discs)
+  replace(edit node.at, at).distance(at)
+}
+
+pub fn off_obstacles(place: Vector, shape: Shape, discs: [Disc]) -> Vector {
+  var at = on_floor(place, shape)
   for disc in discs {
     away = at.minus(disc.middle)
     if away.dot(away) < disc.radius * disc.radius {
@@ -100,5 +105,5 @@ pub fn confine(edit node: Node, shape: Shape, discs: [Disc]) -> F64 {
     }
   }
 
-  replace(edit node.at, at).distance(at)
+  at
 }

@@ -2,8 +2,9 @@
 import ../rules/floor { Floor }
 import ../rules/line { Style }
 import ../rules/pin { is_held }
-import ./crowd { Outcome, Push, make_room, spacing }
+import ./crowd { Outcome, Push, make_room }
 import ./forces { Disc, on_floor }
+import ./mesh { spacing }
 import ./vector { Vector }
 
 const wedge_growth = 24.0

@@ -6,6 +6,11 @@ import ../rules/motion { Motion, Tie, max_shift }
 import ../rules/pin { Pin, is_held }
 import ./vector { Vector }
 
+// How far apart lines like to lie, and how close they settle under pressure. Both are more than the
+// rules ask, so that they're springy.
+pub const spacing = 166.0
+pub const tight_spacing = 146.0
+
 // A link that's longer than this is split in two.
 const long_link = 108.0
 
@@ -130,8 +135,18 @@ fn middle(line: Line, link: Size) -> Vector {
   Vector.of(line.beads[link]).mix(Vector.of(line.beads[line.after(link)]), 0.5)
 }
 
+// How far apart two nodes like to lie, or none if they're neighbors on a line.
+pub fn Mesh.gap_between(self, one: NodeId, other: NodeId) -> F64? {
+  match @links_between(one, other) {
+    some(0..=2) => none
+    // At the full spacing, these would push each other along the line, and it would grow.
+    some(3) => tight_spacing
+    else => spacing
+  }
+}
+
 // How many links apart two nodes are, or none if they're on different lines.
-pub fn Mesh.links_between(self, one: NodeId, other: NodeId) -> Int? {
+fn Mesh.links_between(self, one: NodeId, other: NodeId) -> Int? {
   if @nodes[one].line != @nodes[other].line { return none }
   run = @runs[@nodes[one].line]
   links = (one - other).abs()
