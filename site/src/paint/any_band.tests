@@ -3,7 +3,7 @@
 import ../rules/floor { Floor }
 import ../rules/line { Line }
 import ../rules/pin { Pin }
-import ./painter { has_crossing, paint, reaches, tip }
+import ./painter { paint, reaches, tip }
 import ./vector { Vector }
 
 const half_turn = 3.14159265
@@ -67,11 +67,20 @@ fn Band.way(self, front: Vector, distance: F64) -> Vector {
   front.plus(direction(@facing + @slant).times(distance))
 }
 
-test "any band with bare floor behind it gives way" (band: Band) {
-  set_time_limit(120s)
+fn gives_way(band: Band) -> Bool {
   front = band.past(middle, -2900.0)
   var floor = band.floor(front)
-  expect reaches(edit floor, whole(band.way(front, -250.0)), whole(band.way(front, 700.0)))
+  reaches(edit floor, whole(band.way(front, -250.0)), whole(band.way(front, 700.0)))
+}
+
+test "any band with bare floor behind it gives way" (band: Band) {
+  set_time_limit(120s)
+  expect gives_way(band)
+}
+
+test "a band that's too tight to flow gives way" {
+  expect gives_way(Band { count: 23, gap: 146, is_closed: false, facing: 203, slant: 0 })
+  expect gives_way(Band { count: 19, gap: 146, is_closed: true, facing: 0, slant: 0 })
 }
 
 test "a band as thick as the floor can hold gives way" {

@@ -32,8 +32,12 @@ table Phase | gap: F64 | link: F64 | cosine: F64 | tolerance: F64 | min_rounds: 
   settle | tight_spacing | 115.0 | 0.3 | 2.0 | 1  | 30
 }
 
+// Lines that flow spread out and smooth themselves, which in a tight band can take more room than
+// one step has. Stiff lines only get out of the way.
+pub type Manner = flowing | stiff
+
 // What the brush does in one step. A wedge clears a space for it to come down in.
-pub data Push { growth: Growth = :rest, wedge: Disc? = none }
+pub data Push { growth: Growth = :rest, wedge: Disc? = none, manner: Manner = :flowing }
 
 // `work` counts roughly the nodes that were visited, so that a caller can keep to a frame's time.
 pub data Outcome { is_taken: Bool, work: Int }
@@ -60,13 +64,17 @@ pub fn make_room(edit floor: Floor, push: Push) -> Outcome {
   // In a tight spot anywhere on the floor, respacing may be the only thing that doesn't fit.
   for should_respace in [true, false] {
     var crowd = Crowd(floor, push, should_respace)
-    crowd.relax(:flow)
+    if push.manner == :flowing { crowd.relax(:flow) }
     crowd.relax(:settle)
     work += crowd.work
     if floor.step(crowd.mesh.motions(floor)) { return Outcome { is_taken: true, work } }
   }
 
   Outcome { is_taken: false, work }
+}
+
+fn Push.rams(self, mesh: Mesh) -> List<Ram> {
+  if @growth is :slide(_) | :extend(_) { [Ram.at_tip(mesh)] } else { [] }
 }
 
 fn Crowd.new(floor: Floor, push: Push, should_respace: Bool) -> Crowd {
@@ -86,7 +94,11 @@ fn Crowd.new(floor: Floor, push: Push, should_respace: Bool) -> Crowd {
   }
 
   if push.wedge is some(wedge) { crowd.drive_wedge(wedge) }
-  if push.growth is :slide(_) | :extend(_) {
+  if push.manner == :stiff {
+    for ram in push.rams(crowd.mesh) {
+      crowd.carry_out(ram.shoves(crowd.mesh, crowd.nearby), ram.heading)
+    }
+  } else if push.growth is :slide(_) | :extend(_) {
     crowd.send_wave()
     crowd.shove_thick_band()
   }

@@ -2,7 +2,7 @@
 // a fast hand only makes the trail longer.
 import ../rules/floor { Floor }
 import ../rules/line { Line, Style }
-import ./crowd { Outcome, Push, make_room }
+import ./crowd { Manner, Outcome, Push, make_room }
 import ./forces { on_floor }
 import ./landing { land }
 import ./vector { Vector }
@@ -40,6 +40,8 @@ pub data Stroke {
   // The most steps that one call of `advance` takes.
   pace: Int = Int.max_value(),
   stage: Stage = :landing,
+  // How the next try is made. Keeping this lets a second try wait for another frame.
+  manner: Manner = :flowing,
   is_released: Bool = false,
   is_waiting: Bool = false,
 }
@@ -83,7 +85,8 @@ fn Stroke.follow_trail(edit self, edit floor: Floor) -> Int {
     return 0
   }
 
-  outcome = step_toward(edit floor, goal)
+  outcome = step_toward(edit floor, goal, @manner)
+  if @will_retry(outcome) { return outcome.work }
   @stage = if not outcome.is_taken {
     :blocked
   } else if wet_line(floor).is_closed {
@@ -94,6 +97,12 @@ fn Stroke.follow_trail(edit self, edit floor: Floor) -> Int {
 
   if @stage == :blocked { @trail.clear() }
   outcome.work
+}
+
+// Where the lines can't flow out of the way, they get one more try, stiffly.
+fn Stroke.will_retry(edit self, outcome: Outcome) -> Bool {
+  @manner = if not outcome.is_taken and @manner == :flowing { :stiff } else { :flowing }
+  @manner == :stiff
 }
 
 fn Stroke.rest(edit self) {
@@ -151,20 +160,21 @@ fn Tip.is_half_laid(self) -> Bool {
 
 fn wet_line(floor: Floor) -> read Line { floor.lines[floor.lines.size - 1] }
 
-fn step_toward(edit floor: Floor, goal: Vector) -> Outcome {
-  closing = try_to_close(edit floor, goal)
+fn step_toward(edit floor: Floor, goal: Vector, manner: Manner) -> Outcome {
+  closing = try_to_close(edit floor, goal, manner)
   if closing.is_taken { return closing }
   tip = Tip.of(wet_line(floor))
   to = on_floor(tip.at.plus(tip.heading_for(goal).times(stride)), floor.shape)
   if to.distance(tip.at) < stride / 4.0 { return closing }
   outcome = make_room(edit floor, Push {
     growth: if tip.is_half_laid() { :slide(to) } else { :extend(to) },
+    manner,
   })
 
   Outcome { ..outcome, work: closing.work + outcome.work }
 }
 
-fn try_to_close(edit floor: Floor, goal: Vector) -> Outcome {
+fn try_to_close(edit floor: Floor, goal: Vector, manner: Manner) -> Outcome {
   (start, tip) = (Vector.of(wet_line(floor).beads[0]), Tip.of(wet_line(floor)).at)
   (way, home) = (tip.toward(goal), start.minus(tip))
   is_coming_home =
@@ -173,5 +183,5 @@ fn try_to_close(edit floor: Floor, goal: Vector) -> Outcome {
     return Outcome { is_taken: false, work: 0 }
   }
 
-  make_room(edit floor, Push { growth: :close(tip.mix(start, 0.34)) })
+  make_room(edit floor, Push { growth: :close(tip.mix(start, 0.34)), manner })
 }
