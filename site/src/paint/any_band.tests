@@ -3,6 +3,7 @@
 import ../rules/floor { Floor }
 import ../rules/line { Line }
 import ../rules/pin { Pin }
+import ../rules/point { Point }
 import ./painter { paint, reaches, tip }
 import ./vector { Vector }
 
@@ -129,4 +130,29 @@ test "the brush stops only where the lines are packed up to a pin or the edge" (
   stage = paint(edit floor, [whole(band.way(front, -250.0)), whole(band.way(front, 1300.0))])
   expect stage == :lifted
     or (stage == :stopped and is_packed_ahead(floor, band.facing + band.slant))
+}
+
+// In a corner, a line is wedged between two pinned ones, with no room for the beads that it's due.
+fn with_tight_spot(floor: Floor) -> Floor {
+  row = [(300, 770, 7), (359, 900, 6), (300, 1030, 7)].map(((x, y, beads)) => {
+    Line { beads: List.filled_by(beads, i => Point(x + 118 * i, y)) }
+  })
+
+  pins = [270, 1530].map(y => Pin { at: Point(654, y), reach: 620 })
+  Floor.of(:wide, floor.lines + row, floor.pins + pins) else panic("the corner is free")
+}
+
+// Stripes that are pinned at their ends have to stretch to give way.
+fn pinned_stripes(count: Int, facing: Int) -> Floor {
+  lines = List.filled_by(count, i => {
+    stripe(middle.plus(direction(facing).times(200.0 * F64(i) - 1200.0)), facing, beads: 41)
+  })
+
+  pins = lines.flat_map(line => [Pin { at: line.beads[0] }, Pin { at: line.beads[40] }])
+  Floor.of(:wide, lines, pins) else panic("the test's lines are legal")
+}
+
+test "a tight spot in a far corner doesn't stop the brush" {
+  var floor = with_tight_spot(pinned_stripes(1, 0))
+  expect reaches(edit floor, (4900, 3600), (7500, 3600))
 }
