@@ -156,3 +156,21 @@ test "a tight spot in a far corner doesn't stop the brush" {
   var floor = with_tight_spot(pinned_stripes(1, 0))
   expect reaches(edit floor, (4900, 3600), (7500, 3600))
 }
+
+type Few = Int where 1 <= it <= 6
+
+test "stripes stretch any way that they're pushed, however tight it is elsewhere" (
+  count: Few,
+  facing: Degrees,
+  is_tight_elsewhere: Bool,
+) {
+  set_time_limit(120s)
+  var floor = pinned_stripes(count, facing)
+  if is_tight_elsewhere { floor = with_tight_spot(floor) }
+  way = direction(facing)
+  expect reaches(
+    edit floor,
+    whole(middle.plus(way.times(-1500.0))),
+    whole(middle.plus(way.times(700.0))),
+  )
+}
