@@ -61,9 +61,8 @@ type Crowd {
 pub fn make_room(edit floor: Floor, push: Push) -> Outcome {
   var work = 0
 
-  // In a tight spot anywhere on the floor, respacing may be the only thing that doesn't fit.
-  for should_respace in [true, false] {
-    var crowd = Crowd(floor, push, should_respace)
+  for respacing in push.manner.respacings() {
+    var crowd = Crowd(floor, push, mesh_for(floor, push, respacing))
     if push.manner == :flowing { crowd.relax(:flow) }
     crowd.relax(:settle)
     work += crowd.work
@@ -73,12 +72,28 @@ pub fn make_room(edit floor: Floor, push: Push) -> Outcome {
   Outcome { is_taken: false, work }
 }
 
+// In a tight spot anywhere on the floor, respacing may be the only thing that doesn't fit. But the
+// lines in the brush's way can't stretch without it, so they're the last to give it up.
+type Respacing = everywhere | in_the_way | nowhere
+
+fn Manner.respacings(self) -> [Respacing; 2] {
+  if self == :flowing { [:everywhere, :in_the_way] } else { [:in_the_way, :nowhere] }
+}
+
+fn mesh_for(floor: Floor, push: Push, respacing: Respacing) -> Mesh {
+  mesh = Mesh.of(floor, push.growth, _ => respacing == :everywhere)
+  if respacing != :in_the_way { return mesh }
+  nearby = Nearby(mesh.nodes)
+  shoves = push.rams(mesh).flat_map(ram => ram.shoves(mesh, nearby))
+  beads = Set.of(shoves.map(shove => mesh.nodes[shove.id].home.rounded()))
+  Mesh.of(floor, push.growth, bead => beads.has(bead))
+}
+
 fn Push.rams(self, mesh: Mesh) -> List<Ram> {
   if @growth is :slide(_) | :extend(_) { [Ram.at_tip(mesh)] } else { [] }
 }
 
-fn Crowd.new(floor: Floor, push: Push, should_respace: Bool) -> Crowd {
-  mesh = Mesh.of(floor, push.growth, should_respace)
+fn Crowd.new(floor: Floor, push: Push, take mesh: Mesh) -> Crowd {
   count = mesh.nodes.size
   var crowd = Crowd {
     nearby: Nearby(mesh.nodes),

@@ -4,6 +4,7 @@ import ../rules/floor { Floor }
 import ../rules/line { Line, min_loop_beads }
 import ../rules/motion { Motion, Tie, max_shift }
 import ../rules/pin { Pin, is_held }
+import ../rules/point { Point }
 import ./vector { Vector }
 
 // How far apart lines like to lie, and how close they settle under pressure. Both are more than the
@@ -45,10 +46,10 @@ pub data Mesh { nodes: List<Node> = [], runs: List<Run> = [] }
 // What the brush does to the end of the newest line in one step.
 pub type Growth = rest | slide(to: Vector) | extend(to: Vector) | close(by_way_of: Vector)
 
-pub fn Mesh.of(floor: Floor, growth: Growth, should_respace: Bool) -> Mesh {
+pub fn Mesh.of(floor: Floor, growth: Growth, may_respace: fn(Point) -> Bool) -> Mesh {
   var mesh = Mesh {}
   for index, line in floor.lines {
-    var nodes = nodes_of(line, floor.pins, should_respace)
+    var nodes = nodes_of(line, floor.pins, may_respace)
     is_wet = index == floor.lines.size - 1
     if is_wet { grow(edit nodes, growth) }
     mesh.add_run(nodes, line.is_closed or (is_wet and growth is :close(_)))
@@ -90,9 +91,10 @@ fn node_from(line: Line, first: Size, last: Size) -> Node {
   Node { at, home: at, first, last, anchor: at, slack, is_new: first != last }
 }
 
-fn nodes_of(line: Line, pins: [Pin], should_respace: Bool) -> List<Node> {
+fn nodes_of(line: Line, pins: [Pin], may_respace: fn(Point) -> Bool) -> List<Node> {
   var nodes = List<Node>(), i = 0
   while i < line.beads.size {
+    should_respace = may_respace(line.beads[i])
     is_after_change = nodes.last()?.is_new else false
     if should_respace and not is_after_change and should_merge(line, i, pins) {
       nodes.push(node_from(line, i, i + 1))

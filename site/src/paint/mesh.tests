@@ -1,10 +1,8 @@
-import ../rules/point { Point }
-
 // The places of a level line's beads, after the floor has taken a step that was made from a mesh.
 fn stepped(places: [Int], growth: Growth = :rest, pins: [Pin] = []) -> List<Int> {
   line = Line { beads: places.map(x => Point(x, 0)) }
   var floor = Floor.of(:wide, [line], pins) else panic("the test's line is legal")
-  is_taken = floor.step(Mesh.of(floor, growth, true).motions(floor))
+  is_taken = floor.step(Mesh.of(floor, growth, _ => true).motions(floor))
   if is_taken { floor.lines[0].beads.map(bead => Int(bead.x)) } else { [] }
 }
 

@@ -5,7 +5,7 @@ import ../rules/samples { level, ring }
 // The shoves from a ram that goes 40 down, from just above a first line at y = 1000.
 fn shoves_on(lines: [Line], loop_fade: F64 = bending_fade) -> (Mesh, List<Shove>) {
   floor = Floor.of(:wide, lines, []) else panic("the test's lines are legal")
-  mesh = Mesh.of(floor, :rest, false)
+  mesh = Mesh.of(floor, :rest, _ => false)
   ram = Ram { from: Vector(900.0, 834.0), heading: Vector(0.0, 1.0), distance: 40.0 }
   shoves = ram.shoves(mesh, Nearby(mesh.nodes), loop_fade: loop_fade)
   (mesh, shoves)
