@@ -174,3 +174,15 @@ test "stripes stretch any way that they're pushed, however tight it is elsewhere
     whole(middle.plus(way.times(700.0))),
   )
 }
+
+// Taps this many hundredths of the way through a band.
+fn parts_for_tap(band: Band, depth: Int) -> Bool {
+  front = band.past(middle, -band.thickness() / 2.0)
+  var floor = band.floor(front)
+  paint(edit floor, [whole(band.past(front, band.thickness() * F64(depth) / 100.0))]) == :lifted
+}
+
+test "a tight band parts for a brush that lands in it" {
+  (count, gap) = each((11, 146), (31, 156))
+  expect parts_for_tap(Band { count, gap, is_closed: false, facing: 1, slant: 0 }, 0)
+}
