@@ -186,3 +186,13 @@ test "a tight band parts for a brush that lands in it" {
   (count, gap) = each((11, 146), (31, 156))
   expect parts_for_tap(Band { count, gap, is_closed: false, facing: 1, slant: 0 }, 0)
 }
+
+type Percent = Int where 0 <= it <= 100
+
+test "any band with bare floor round it parts for a brush that lands in it" (
+  band: Band,
+  depth: Percent,
+) {
+  set_time_limit(120s)
+  expect parts_for_tap(band, depth)
+}
