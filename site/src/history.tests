@@ -1,5 +1,8 @@
+import json
 import test_tabs { css, open_tab, wait }
 import ./doodler { open_bare, draw, hold, point, stripe, stripe_count }
+import ./rules/floor { Picture }
+import ./rules/samples { level }
 
 with test_tabs
 
@@ -25,6 +28,17 @@ test "a pin is a step to undo, and a stroke that found no room isn't" {
   expect tab.count(css(".pin")) == 1
   tab.click("Undo")
   expect tab.count(css(".pin")) == 0
+}
+
+test "a landing that takes two frames is one step to undo" {
+  tab = open_bare()
+  lines = List.filled_by(40, i => level(500, 500 + 143 * i, beads: 110))
+  tab.store(:local, "picture", json.encode(Picture { shape: :wide, lines, pins: [] }))
+  tab.reload()
+  draw(tab, [(6000, 1050)])
+  expect stripe_count(tab) == 41
+  tab.click("Undo")
+  expect stripe_count(tab) == 40 and tab.is_disabled("Undo")
 }
 
 test "undo in the middle of a stroke takes it away, and the rest of the drag does nothing" {

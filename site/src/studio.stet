@@ -86,7 +86,7 @@ task paint {
 fn paint_frame() {
   if @strokes.is_empty() { return }
   progress = engine.paint_frame(@floor.picture(), @strokes[0])
-  has_landed = @strokes[0].stage == :landing and progress.stroke.stage != :refused
+  has_landed = @strokes[0].stage == :landing and progress.stroke.stage is not :landing | :refused
   if has_landed and not @is_playing { @history.record(@floor) }
   @floor = progress.picture.checked() else panic("the engine returns only a floor's picture")
   @strokes[0] = progress.stroke

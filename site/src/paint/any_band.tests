@@ -12,7 +12,7 @@ const middle = Vector(6400.0, 3600.0)
 
 // This many lines lie across the brush's way, which is as many as fit at every angle.
 type Count = Int where 1 <= it <= 32
-type Gap = Int where 146 <= it <= 260
+type Gap = Int where 142 <= it <= 260
 type Degrees = Int where 0 <= it < 360
 type Slant = Int where -30 <= it <= 30
 
@@ -183,8 +183,14 @@ fn parts_for_tap(band: Band, depth: Int) -> Bool {
 }
 
 test "a tight band parts for a brush that lands in it" {
-  (count, gap) = each((11, 146), (31, 156))
-  expect parts_for_tap(Band { count, gap, is_closed: false, facing: 1, slant: 0 }, 0)
+  (count, gap, is_closed, facing, depth) = each(
+    (11, 146, false, 1, 0),
+    (31, 156, false, 1, 0),
+    (12, 142, false, 0, 0),
+    (23, 142, true, 284, 19),
+    (31, 142, true, 345, 55),
+  )
+  expect parts_for_tap(Band { count, gap, is_closed, facing, slant: 0 }, depth)
 }
 
 type Percent = Int where 0 <= it <= 100

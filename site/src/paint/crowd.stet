@@ -5,7 +5,7 @@
 // picture exactly as it was.
 import ../rules/floor { Floor, Shape }
 import ./forces { Disc, shift_of }
-import ./mesh { Growth, Mesh, NodeId, Run, spacing, tight_spacing }
+import ./mesh { Growth, Mesh, NodeId, Run, least_spacing, spacing, tight_spacing }
 import ./nearby { Nearby }
 import ./shove { Ram, Shove, sliding_fade }
 import ./vector { Vector }
@@ -30,6 +30,8 @@ table Phase | gap: F64 | link: F64 | cosine: F64 | tolerance: F64 | min_rounds: 
     | max_rounds: Int {
   flow   | spacing       | 114.0 | 0.7 | 7.0 | 10 | 40
   settle | tight_spacing | 115.0 | 0.3 | 2.0 | 1  | 30
+  // Stiff lines may be at the least spacing, which leaves less room for error.
+  yield  | tight_spacing | 115.0 | 0.3 | 0.5 | 1  | 30
 }
 
 // Lines that flow spread out and smooth themselves, which in a tight band can take more room than
@@ -50,6 +52,7 @@ type Crowd {
   nearby: Nearby,
   shape: Shape,
   discs: List<Disc>,
+  manner: Manner,
   is_awake: List<Bool>,
   movers: List<Mover> = [],
   contacts: List<Contact> = [],
@@ -64,7 +67,7 @@ pub fn make_room(edit floor: Floor, push: Push) -> Outcome {
   for respacing in push.manner.respacings() {
     var crowd = Crowd(floor, push, mesh_for(floor, push, respacing))
     if push.manner == :flowing { crowd.relax(:flow) }
-    crowd.relax(:settle)
+    crowd.relax(if push.manner == :flowing { :settle } else { :yield })
     work += crowd.work
     if floor.step(crowd.mesh.motions(floor)) { return Outcome { is_taken: true, work } }
   }
@@ -90,7 +93,9 @@ fn mesh_for(floor: Floor, push: Push, respacing: Respacing) -> Mesh {
 }
 
 fn Push.rams(self, mesh: Mesh) -> List<Ram> {
-  if @growth is :slide(_) | :extend(_) { [Ram.at_tip(mesh)] } else { [] }
+  if @growth is :slide(_) | :extend(_) { return [Ram.at_tip(mesh)] }
+  wedge = @wedge else return []
+  Ram.out_of(wedge, mesh)
 }
 
 fn Crowd.new(floor: Floor, push: Push, take mesh: Mesh) -> Crowd {
@@ -100,6 +105,7 @@ fn Crowd.new(floor: Floor, push: Push, take mesh: Mesh) -> Crowd {
     mesh,
     shape: floor.shape,
     discs: floor.pins.map(pin => Disc { middle: Vector.of(pin.at), radius: F64(pin.reach) + 2.0 }),
+    manner: push.manner,
     is_awake: List.filled(count, false),
     work: 500 + 2 * count,
   }
@@ -193,7 +199,13 @@ fn Crowd.wake(edit self, id: NodeId) {
   @movers.push(Mover { id, was_at: @mesh.nodes[id].at })
   for other in @nodes_within(home, contact_range) {
     if @is_awake[other] { continue }
-    most_gap = @mesh.gap_between(id, other) else continue
+    var most_gap = @mesh.gap_between(id, other) else continue
+
+    // Stiff lines that were crushed together before this step stay that close.
+    if @manner == :stiff {
+      most_gap = home.distance(@mesh.nodes[other].home).clamp(least_spacing, most_gap)
+    }
+
     @contacts.push(Contact { one: id, other, most_gap })
   }
 }

@@ -2,7 +2,7 @@
 import ../rules/floor { Floor }
 import ../rules/line { Style }
 import ../rules/pin { is_held }
-import ./crowd { Outcome, Push, make_room }
+import ./crowd { Manner, Outcome, Push, make_room }
 import ./forces { Disc, on_floor }
 import ./mesh { spacing }
 import ./vector { Vector }
@@ -10,13 +10,13 @@ import ./vector { Vector }
 const wedge_growth = 24.0
 
 // Adds a dot at the hand, or just beside it. If there's no room, the floor is left as it was.
-pub fn land(edit floor: Floor, hand: Vector, style: Style) -> Outcome {
+pub fn land(edit floor: Floor, hand: Vector, style: Style, manner: Manner) -> Outcome {
   var outcome = Outcome { is_taken: false, work: 0 }
   spot = roomiest_spot(floor, on_floor(hand, floor.shape)) else return outcome
   var parted = floor, radius = room_at(floor, spot)
   while radius < spacing {
     radius = min(radius + wedge_growth, spacing)
-    parting = make_room(edit parted, Push { wedge: Disc { middle: spot, radius } })
+    parting = make_room(edit parted, Push { wedge: Disc { middle: spot, radius }, manner })
     outcome.work += parting.work
     if not parting.is_taken { break }
   }

@@ -5,12 +5,16 @@ import ../rules/line { Line, min_loop_beads }
 import ../rules/motion { Motion, Tie, max_shift }
 import ../rules/pin { Pin, is_held }
 import ../rules/point { Point }
+import ../rules/spacing as gap_rule
 import ./vector { Vector }
 
 // How far apart lines like to lie, and how close they settle under pressure. Both are more than the
 // rules ask, so that they're springy.
 pub const spacing = 166.0
 pub const tight_spacing = 146.0
+
+// What the rules ask, with some to spare for rounding.
+pub const least_spacing = F64(gap_rule.bead_gap) + 2.0
 
 // A link that's longer than this is split in two.
 const long_link = 108.0

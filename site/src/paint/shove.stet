@@ -3,6 +3,7 @@
 //
 // Every node that's in the way goes in the same direction, as far as the one behind it less the
 // room between them. So the band keeps its spacing, and the push ends where there's room for it.
+import ./forces { Disc }
 import ./mesh { Mesh, NodeId, spacing }
 import ./nearby { Nearby }
 import ./vector { Vector }
@@ -29,6 +30,15 @@ pub fn Ram.at_tip(mesh: Mesh) -> Ram {
     heading: tip.anchor.toward(tip.at),
     distance: tip.anchor.distance(tip.at),
   }
+}
+
+// Clears a wedge, with a ram from its middle toward each node that's in it.
+pub fn Ram.out_of(wedge: Disc, mesh: Mesh) -> List<Ram> {
+  mesh.nodes.filter_map(node => {
+    (heading, radius) = (wedge.middle.toward(node.home), wedge.middle.distance(node.home))
+    ram = Ram { from: wedge.middle, heading, distance: wedge.radius - radius, radius }
+    if ram.distance > 0.0 { ram } else { none }
+  })
 }
 
 // Lists the nodes that are in the ram's way. A fixed one is listed, but passes nothing on.

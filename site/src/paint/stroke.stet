@@ -74,7 +74,8 @@ pub fn Stroke.advance(edit self, edit floor: Floor, budget: Int) {
 }
 
 fn Stroke.come_down(edit self, edit floor: Floor) -> Int {
-  outcome = land(edit floor, @trail[0], @style)
+  outcome = land(edit floor, @trail[0], @style, @manner)
+  if @will_retry(outcome) { return outcome.work }
   @stage = if outcome.is_taken { :painting } else { :refused }
   outcome.work
 }
