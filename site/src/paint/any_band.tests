@@ -1,10 +1,11 @@
 // The brush goes on while the lines ahead have room, whatever the band and whichever way it's
 // going.
 import ../rules/floor { Floor }
-import ../rules/line { Line }
+import ../rules/line { Line, Style }
 import ../rules/pin { Pin }
 import ../rules/point { Point }
 import ./painter { paint, reaches, tip }
+import ./stroke { Stroke }
 import ./vector { Vector }
 
 const half_turn = 3.14159265
@@ -201,4 +202,29 @@ test "any band with bare floor round it parts for a brush that lands in it" (
 ) {
   set_time_limit(120s)
   expect parts_for_tap(band, depth)
+}
+
+// Pushes until the brush is stuck, and then says whether it moves anything as a trembling hand
+// goes on pushing the same way.
+fn holds_once_stuck(count: Int, facing: Int, slant: Int) -> Bool {
+  band = Band { count, gap: 166, is_closed: false, facing, slant }
+  front = band.past(middle, -1500.0)
+  var floor = band.floor(front)
+  floor.add_pin(Pin { at: band.past(front, band.thickness() + 900.0).rounded(), reach: 800 })
+  var stroke = Stroke(band.way(front, -250.0), Style {})
+  stroke.lead_to(band.way(front, 3000.0))
+  stroke.advance(edit floor, Int.max_value())
+  stuck = copy floor
+  for i in 0..30 {
+    stroke.lead_to(
+      band.way(front, 3000.0 + 20.0 * F64(i)).plus(Vector.at_angle(F64(i)).times(30.0))
+    )
+    stroke.advance(edit floor, Int.max_value())
+  }
+
+  stroke.stage == :blocked and floor == stuck
+}
+
+test "four stripes at a pin hold while the hand goes on pushing" {
+  expect holds_once_stuck(4, 0, 0)
 }
