@@ -206,8 +206,8 @@ test "any band with bare floor round it parts for a brush that lands in it" (
 
 // Pushes until the brush is stuck, and then says whether it moves anything as a trembling hand
 // goes on pushing the same way.
-fn holds_once_stuck(count: Int, facing: Int, slant: Int) -> Bool {
-  band = Band { count, gap: 166, is_closed: false, facing, slant }
+fn holds_once_stuck(count: Int, facing: Int) -> Bool {
+  band = Band { count, gap: 166, is_closed: false, facing, slant: 0 }
   front = band.past(middle, -1500.0)
   var floor = band.floor(front)
   floor.add_pin(Pin { at: band.past(front, band.thickness() + 900.0).rounded(), reach: 800 })
@@ -225,6 +225,14 @@ fn holds_once_stuck(count: Int, facing: Int, slant: Int) -> Bool {
   stroke.stage == :blocked and floor == stuck
 }
 
-test "four stripes at a pin hold while the hand goes on pushing" {
-  expect holds_once_stuck(4, 0, 0)
+test "four stripes at a pin hold while the hand goes on pushing" { expect holds_once_stuck(4, 0) }
+
+type Several = Int where 1 <= it <= 16
+
+test "once the brush is stuck, any band holds however long the hand goes on pushing" (
+  count: Several,
+  facing: Degrees,
+) {
+  set_time_limit(120s)
+  expect holds_once_stuck(count, facing)
 }
