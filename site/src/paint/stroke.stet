@@ -22,6 +22,9 @@ pub const closing_ring = 150.0
 const closing_reach = 220.0
 const closing_beads = 12
 
+// Headings that are within this angle of each other are the same way.
+const same_way = 0.1
+
 pub table Stage | is_over: Bool {
   landing       | false
   painting      | false
@@ -42,6 +45,8 @@ pub data Stroke {
   stage: Stage = :landing,
   // How the next try is made. Keeping this lets a second try wait for another frame.
   manner: Manner = :flowing,
+  // The headings that have been refused from where the brush is.
+  dead_ends: List<Vector> = [],
   is_released: Bool = false,
   is_waiting: Bool = false,
 }
@@ -86,8 +91,18 @@ fn Stroke.follow_trail(edit self, edit floor: Floor) -> Int {
     return 0
   }
 
-  outcome = step_toward(edit floor, goal, @manner)
+  // At the limit, a step may happen to fit at one angle of many, and a hand's tremble would find
+  // it.
+  heading = Tip.of(wet_line(floor)).heading_for(goal)
+  is_dead_end = @dead_ends.any(refused => refused.dot(heading) > same_way.cos())
+  outcome = if is_dead_end {
+    try_to_close(edit floor, goal, @manner)
+  } else {
+    step_toward(edit floor, goal, @manner)
+  }
+
   if @will_retry(outcome) { return outcome.work }
+  if outcome.is_taken { @dead_ends.clear() } else if not is_dead_end { @dead_ends.push(heading) }
   @stage = if not outcome.is_taken {
     :blocked
   } else if wet_line(floor).is_closed {
