@@ -111,8 +111,14 @@ fn Stroke.follow_trail(edit self, edit floor: Floor) -> Int {
     :painting
   }
 
-  if @stage == :blocked { @trail.clear() }
+  if @stage == :blocked { @drop_trail() }
   outcome.work
+}
+
+// A hand that's still down may have moved clear while the brush was trying, so its place is kept.
+fn Stroke.drop_trail(edit self) {
+  has_moved_on = not @is_released and @trail.size > 1
+  @trail.remove_range(0, @trail.size - Int(has_moved_on))
 }
 
 // Where the lines can't flow out of the way, they get one more try, stiffly.

@@ -50,6 +50,16 @@ test "the brush stops at a pinned line, and pushing again moves nothing" {
   expect stroke.stage == :stopped and floor == before
 }
 
+test "a stuck brush goes on, if the hand moved clear between its tries" {
+  var floor = Floor(), stroke = Stroke(Vector(2000.0, 2370.0), Style {})
+  floor.add_pin(Pin { at: Point(4000, 3000), reach: 670 })
+  stroke.lead_to(Vector(6000.0, 2370.0))
+  while stroke.manner == :flowing { stroke.advance(edit floor, 1) }
+  stroke.lead_to(Vector(6000.0, 600.0))
+  stroke.advance(edit floor, Int.max_value())
+  expect stroke.stage == :painting and right_edge(floor.lines[0]) > 5500
+}
+
 test "the brush stops only once the lines are packed against the edge" {
   var floor = with_stripes(3)
   expect paint(edit floor, [(4000, 2500), (0, 2500)]) == :stopped
