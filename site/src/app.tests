@@ -1,5 +1,5 @@
-import test_tabs { BrowserTab, css, open_tab, wait }
-import ./doodler { open_bare, draw, extent, hold, is_near, point, stripe, stripe_count }
+import test_tabs { css, open_tab, wait }
+import ./doodler { open_bare, draw, extent, hold, is_near, point, status, stripe, stripe_count }
 
 with test_tabs
 
@@ -21,8 +21,6 @@ test "a flick across an old stripe pushes it ahead" {
   expect is_near(extent(tab, 2).right, 6000)
   expect 6140 < extent(tab, 1).right < 6520
 }
-
-fn status(tab: BrowserTab) -> Text { tab.texts(css(".hint")).join("") }
 
 test "paints come in turn until one is picked, and a width sticks" {
   tab = open_bare()

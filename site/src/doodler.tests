@@ -26,6 +26,8 @@ pub fn draw(tab: BrowserTab, places: [(Int, Int)]) {
   wait(100ms)
 }
 
+pub fn status(tab: BrowserTab) -> Text { tab.texts(css(".hint")).join("") }
+
 pub fn stripe_count(tab: BrowserTab) -> Int { tab.count(css(".stripe")) }
 
 pub fn stripe(tab: BrowserTab, number: Int, attribute: Str = "d") -> Text {

@@ -1,0 +1,51 @@
+import test_tabs { BrowserTab, becomes_true, css, open_tab, wait }
+import ./doodler { extent, hold, is_near, point, status, stripe, stripe_count }
+
+with test_tabs
+
+fn open_stripes() -> BrowserTab {
+  tab = open_tab("/")
+  tab.click("New")
+  tab.click("Stripes to comb")
+  expect becomes_true(10s, () => stripe_count(tab) == 22 and is_idle(tab))
+  tab
+}
+
+fn is_idle(tab: BrowserTab) -> Bool { tab.count(css(".brush")) == 0 }
+
+fn flick(tab: BrowserTab, from: Int, to: Int) {
+  point(tab, from, 3600)
+  tab.pointer_down()
+  point(tab, to, 3600)
+  tab.pointer_up()
+}
+
+test "the brush lags behind a flick through 22 stripes, is drawn on its way, and catches up" {
+  set_time_limit(120s)
+  tab = open_stripes()
+  flick(tab, 800, 8000)
+  wait(200ms)
+  expect 2000 < extent(tab, 23).right < 7000
+  expect becomes_true(2s, () => is_idle(tab))
+  expect is_near(extent(tab, 23).right, 8000) and status(tab).starts_with("Drag straight")
+  for n in 2..=22 { expect extent(tab, n - 1).right < extent(tab, n).right }
+}
+
+test "undo is answered while the brush is still behind" {
+  set_time_limit(120s)
+  tab = open_stripes()
+  first = stripe(tab, 1)
+  flick(tab, 800, 8000)
+  wait(200ms)
+  expect not is_idle(tab) and stripe(tab, 1) != first
+  tab.click("Undo")
+  expect is_idle(tab) and stripe_count(tab) == 22 and stripe(tab, 1) == first
+}
+
+test "the page says that there's no room only when the stripes are packed against the edge" {
+  set_time_limit(120s)
+  tab = open_stripes()
+  hold(tab, [(800, 3600), (12_400, 3600)])
+  expect becomes_true(3s, () => status(tab).starts_with("No more room"))
+  expect extent(tab, 23).right > 8800 and extent(tab, 22).right >= 12_500
+}
