@@ -158,7 +158,7 @@ fn Crowd.send_wave(edit self) {
 
 // Loops that would slide into a pin or the edge bend instead, or they'd be crushed against it.
 fn Crowd.shove_thick_band(edit self) {
-  ram = Ram.at_tip(@mesh)
+  ram = Ram.at_tip(@mesh).squared_up(@mesh, @nearby)
   var shoves = ram.shoves(@mesh, @nearby)
   if shoves.all(shove => shove.depth <= thin_band) { return }
   if shoves.any(shove => @mesh.runs[@mesh.nodes[shove.id].line].is_closed) {
@@ -173,9 +173,7 @@ fn Crowd.shove_thick_band(edit self) {
 fn Crowd.is_obstructed(self, shove: Shove, heading: Vector) -> Bool {
   node = @mesh.nodes[shove.id]
   to = node.home.plus(heading.times(shove.distance))
-
-  // The brush's own tip is fixed too, but it's new.
-  is_pinned = node.is_fixed and not node.is_new
+  is_pinned = node.is_fixed and not node.is_tip()
   is_pinned or forces.off_obstacles(to, @shape, @discs).distance(to) > stir
 }
 

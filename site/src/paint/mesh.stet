@@ -42,6 +42,9 @@ pub data Node {
   is_new: Bool = false,
 }
 
+// The brush holds its tip still. Any other node that's fixed is under a pin.
+pub fn Node.is_tip(self) -> Bool { @is_fixed and @is_new }
+
 // One line's nodes.
 pub data Run { start: NodeId, end: NodeId, is_closed: Bool }
 

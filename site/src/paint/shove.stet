@@ -32,6 +32,23 @@ pub fn Ram.at_tip(mesh: Mesh) -> Ram {
   }
 }
 
+// The part of the brush's stride that's square to the lines that it meets. The rest slips along
+// them, and would only drag them with it.
+pub fn Ram.squared_up(self, mesh: Mesh, nearby: Nearby) -> Ram {
+  var total = Vector(0.0, 0.0)
+  @visit_path(nearby, id => {
+    node = mesh.nodes[id]
+    (way, overrun) = (@from.toward(node.home), @overrun(node.home, @radius))
+    if overrun > 0.0 and not node.is_tip() {
+      total = total.plus(way.times(overrun * way.dot(@heading)))
+    }
+  })
+
+  if total.length() == 0.0 { return self }
+  heading = total.times(1.0 / total.length())
+  Ram { ..self, heading, distance: @distance * heading.dot(@heading) }
+}
+
 // Clears a wedge, with a ram from its middle toward each node that's in it.
 pub fn Ram.out_of(wedge: Disc, mesh: Mesh) -> List<Ram> {
   mesh.nodes.filter_map(node => {
