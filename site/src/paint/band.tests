@@ -87,6 +87,14 @@ test "sixteen close stripes give way, and bend as smoothly as four" {
   expect wrinkling(thick.lines[..16]) < 1.15 * wrinkling(thin.lines[..4])
 }
 
+test "a flick through four stripes takes no more than eight frames' work" {
+  var floor = close_stripes(4), stroke = Stroke(Vector(800.0, 3600.0), Style {})
+  stroke.lead_to(Vector(8000.0, 3600.0))
+  stroke.release()
+  for _ in 0..8 { stroke.advance(edit floor, 150_000) }
+  expect stroke.stage == :lifted
+}
+
 test "nine rings give way, each still closed and inside the next" {
   set_time_limit(120s)
   var floor = Floor()

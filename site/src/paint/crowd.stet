@@ -56,6 +56,7 @@ type Crowd {
   is_awake: List<Bool>,
   movers: List<Mover> = [],
   contacts: List<Contact> = [],
+  // False while a thick band's loops are up against a pin or the edge.
   do_loops_slide: Bool = true,
   work: Int = 0,
 }
@@ -66,8 +67,11 @@ pub fn make_room(edit floor: Floor, push: Push) -> Outcome {
 
   for respacing in push.manner.respacings() {
     var crowd = Crowd(floor, push, mesh_for(floor, push, respacing))
-    if push.manner == :flowing { crowd.relax(:flow) }
-    crowd.relax(if push.manner == :flowing { :settle } else { :yield })
+    match push.manner {
+      :flowing => for phase in [Phase.flow, :settle] { crowd.relax(phase) }
+      :stiff => crowd.relax(:yield)
+    }
+
     work += crowd.work
     if floor.step(crowd.mesh.motions(floor)) { return Outcome { is_taken: true, work } }
   }

@@ -91,18 +91,9 @@ fn Stroke.follow_trail(edit self, edit floor: Floor) -> Int {
     return 0
   }
 
-  // At the limit, a step may happen to fit at one angle of many, and a hand's tremble would find
-  // it.
-  heading = Tip.of(wet_line(floor)).heading_for(goal)
-  is_dead_end = @dead_ends.any(refused => refused.dot(heading) > same_way.cos())
-  outcome = if is_dead_end {
-    try_to_close(edit floor, goal, @manner)
-  } else {
-    step_toward(edit floor, goal, @manner)
-  }
-
+  outcome = @step_toward(edit floor, goal)
   if @will_retry(outcome) { return outcome.work }
-  if outcome.is_taken { @dead_ends.clear() } else if not is_dead_end { @dead_ends.push(heading) }
+  if outcome.is_taken { @dead_ends.clear() }
   @stage = if not outcome.is_taken {
     :blocked
   } else if wet_line(floor).is_closed {
@@ -182,17 +173,22 @@ fn Tip.is_half_laid(self) -> Bool {
 
 fn wet_line(floor: Floor) -> read Line { floor.lines[floor.lines.size - 1] }
 
-fn step_toward(edit floor: Floor, goal: Vector, manner: Manner) -> Outcome {
-  closing = try_to_close(edit floor, goal, manner)
+fn Stroke.step_toward(edit self, edit floor: Floor, goal: Vector) -> Outcome {
+  closing = try_to_close(edit floor, goal, @manner)
   if closing.is_taken { return closing }
   tip = Tip.of(wet_line(floor))
-  to = on_floor(tip.at.plus(tip.heading_for(goal).times(stride)), floor.shape)
+  heading = tip.heading_for(goal)
+  to = on_floor(tip.at.plus(heading.times(stride)), floor.shape)
   if to.distance(tip.at) < stride / 4.0 { return closing }
+
+  // At the limit a step may just fit at one angle of many, which a trembling hand would find.
+  if @dead_ends.any(refused => refused.dot(heading) > same_way.cos()) { return closing }
   outcome = make_room(edit floor, Push {
     growth: if tip.is_half_laid() { :slide(to) } else { :extend(to) },
-    manner,
+    manner: @manner,
   })
 
+  if not outcome.is_taken and @manner == :stiff { @dead_ends.push(heading) }
   Outcome { ..outcome, work: closing.work + outcome.work }
 }
 
