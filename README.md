@@ -23,12 +23,18 @@ It's written in Stet, whose pages are experimental. It has been tried only in Ch
 
 The brief leaves these open, and the page settles them so:
 
-- A stroke that has stopped keeps what it has painted and pushed so far. While the button is down, it goes on if the hand leads it clear.
+- A band of lines gives way however thick it is, open or closed. The brush stops only where the lines ahead are packed up to a pin or the edge, or it meets one of those itself.
+- A stroke that has stopped keeps what it has painted and pushed so far. While the button is down, it goes on if the hand leads it clear. It doesn't try again within about six degrees of a way that was blocked, so a trembling hand moves nothing.
 - A pin holds a round patch. Nothing in that patch moves, and nothing enters it. The floor's edge is an obstruction too.
 - A line pushes its own earlier parts, so a loop closes only at its start. Closing ends the stroke.
 - A brush that comes down on a line lands just beside it, and the lines part. If they can't, nothing is painted.
-- On a crowded floor the brush may lag behind a fast hand, and then catch up. Undo, a pin, the eraser or a new floor ends it where it has got to.
+- In a thick band or on a crowded floor, the brush may lag behind a fast hand, and then catch up. Undo, a pin, the eraser or a new floor ends it where it has got to.
 - A new floor is wide or tall to suit the window. Tabs share one floor, and the last to save wins. A saved floor that breaks a rule isn't shown.
+
+### What can still stop the brush early
+
+- **A band that's wedged to one side.** The lines that the brush has gathered travel beside it as well as ahead. If they're packed up to a pin or the edge on its flank, it stops, though there may be bare floor straight ahead. The brush doesn't pull lines out lengthwise, or steer a nest of loops round a pin, to get by.
+- **A jam that's open on one side.** Lines part both ways for a brush that comes down among them. Where they're crushed against a pin or the edge, it may refuse to land, though they could all have moved the other way.
 
 ### What's proved
 
@@ -41,7 +47,8 @@ A line is a chain of beads with whole-number coordinates, joined by short straig
 
 ### What's only tested
 
-- That the brush gets anywhere. A floor that refused every step would meet the claims above. Tests check that lines bend and bunch, that loops close and slide, and that the brush stops at a pin or a packed edge. The physics is a search, and may stop where a cleverer one would find room.
+- That the brush gets anywhere. A floor that refused every step would meet the claims above. Tests check that lines bend and bunch, and that loops close and slide. They draw bands of stripes and rings, of any spacing and direction, and check that each gives way into bare floor, that the brush stops only where the lines are packed up to a pin or the edge, and that they then hold. The physics is a search, so there may be other tangles than those above where a cleverer one would find room.
+- That a thick band bends as smoothly as a thin one, and that the page draws and answers while the brush catches up. Lines that are crushed against a pin or the edge do wrinkle a little.
 - That a whole stroke keeps the rules about loops and pins. They're proved for each step, and no claim says that the brush moves lines only by steps.
 - That the page and the SVG files show the floor's lines. Of the PNG, only its size is tested.
 - The controls, undo, the patterns, and keeping the floor between visits and tabs.
