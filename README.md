@@ -47,7 +47,7 @@ A line is a chain of beads with whole-number coordinates, joined by short straig
 
 ### What's only tested
 
-- That the brush gets anywhere. A floor that refused every step would meet the claims above. Tests check that lines bend and bunch, and that loops close and slide. They draw bands of stripes and rings, of any spacing and direction, and check that each gives way into bare floor, that the brush stops only where the lines are packed up to a pin or the edge, and that they then hold. The physics is a search, so there may be other tangles than those above where a cleverer one would find room.
+- That the brush gets anywhere. A floor that refused every step would meet the claims above. Tests check that lines bend and bunch, and that loops close and slide. They draw bands of stripes and rings, of any spacing and direction, and check that each gives way into bare floor, and that the brush stops only where the lines are packed up to a pin or the edge. With stripes at a pin, they check that the lines then hold. The physics is a search, so there may be other tangles than those above where a cleverer one would find room.
 - That a thick band bends as smoothly as a thin one, and that the page draws and answers while the brush catches up. Lines that are crushed against a pin or the edge do wrinkle a little.
 - That a whole stroke keeps the rules about loops and pins. They're proved for each step, and no claim says that the brush moves lines only by steps.
 - That the page and the SVG files show the floor's lines. Of the PNG, only its size is tested.
