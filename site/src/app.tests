@@ -72,6 +72,24 @@ test "a stuck brush goes on when it's led clear" {
   expect tab.count(css(".stuck")) == 0 and extent(tab, 1).right > 5500
 }
 
+test "a brush that hits a pin squarely is led away as one line, which is one step to undo" {
+  tab = open_bare()
+  tab.click("Pin")
+  draw(tab, [(7000, 3600)])
+  tab.click("Brush")
+  hold(tab, [(2000, 3600), (7200, 3600)])
+  expect status(tab).starts_with("No more room")
+  point(tab, 6500, 1000)
+  wait(300ms)
+  expect tab.count(css(".stuck")) == 0 and status(tab).starts_with("Drag straight")
+  tab.pointer_up()
+  wait(100ms)
+  box = extent(tab, 1)
+  expect stripe_count(tab) == 1 and is_near(box.left, 2000) and is_near(box.top, 1000)
+  tab.click("Undo")
+  expect stripe_count(tab) == 0 and tab.count(css(".pin")) == 1
+}
+
 test "a loop closes, and the rest of that drag paints nothing" {
   tab = open_bare()
   draw(tab, [

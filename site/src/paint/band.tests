@@ -3,7 +3,7 @@ import ../rules/floor { Floor }
 import ../rules/line { Line, Style }
 import ../rules/pin { Pin }
 import ../rules/point { Point }
-import ./painter { circle, encloses, links, paint, reaches, right_edge, tip }
+import ./painter { beads_under, circle, encloses, links, paint, reaches, right_edge, tip }
 import ./starter { Starter }
 import ./stroke { Stroke }
 import ./vector { Vector }
@@ -130,8 +130,4 @@ test "the brush stops once the stripes are packed against a pin, and then they h
   stroke.release()
   stroke.advance(edit floor, Int.max_value())
   expect stroke.stage == :stopped and floor == stopped
-}
-
-fn beads_under(pin: Pin, floor: Floor) -> List<Point> {
-  floor.lines.flat_map(line => line.beads.filter(bead => pin.holds(bead)))
 }

@@ -1,6 +1,7 @@
 // A painter's hand and eyes, for the tests of the brush.
 import ../rules/floor { Floor }
 import ../rules/line { Line, Style }
+import ../rules/pin { Pin }
 import ../rules/point { Point }
 import ./stroke { Stage, Stroke }
 import ./vector { Vector }
@@ -11,6 +12,51 @@ pub fn paint(edit floor: Floor, places: [(Int, Int)]) -> Stage {
   var stroke = Stroke { style: Style {}, trail, is_released: true }
   stroke.advance(edit floor, Int.max_value())
   stroke.stage
+}
+
+// Pushes from one place toward another, and keeps the button down once the brush has stopped.
+pub fn bump(edit floor: Floor, from: Vector, to: Vector) -> Stroke {
+  var stroke = Stroke(from, Style {})
+  lead(edit stroke, edit floor, to)
+  expect stroke.stage == :blocked
+  stroke
+}
+
+// Moves the hand, and waits for the brush.
+pub fn lead(edit stroke: Stroke, edit floor: Floor, to: Vector) {
+  stroke.lead_to(to)
+  stroke.advance(edit floor, Int.max_value())
+}
+
+pub fn lift(edit stroke: Stroke, edit floor: Floor) {
+  stroke.release()
+  stroke.advance(edit floor, Int.max_value())
+}
+
+// How a hand gets somewhere: in one move, in many that the brush keeps up with, or in many that
+// are all over before the brush's next step.
+pub type Pace = jump | glide | flick
+
+// Leads the brush along a straight leg and lifts, and says whether it ended at the hand.
+pub fn follows(
+  edit stroke: Stroke,
+  edit floor: Floor,
+  from: Vector,
+  to: Vector,
+  pace: Pace,
+) -> Bool {
+  (count, moves) = (floor.lines.size, if pace == :jump { 1 } else { 60 })
+  for move in 1..=moves {
+    stroke.lead_to(from.mix(to, F64(move) / F64(moves)))
+    if pace != :flick { stroke.advance(edit floor, Int.max_value()) }
+  }
+
+  lift(edit stroke, edit floor)
+  stroke.stage == :lifted and floor.lines.size == count and tip(floor).distance(to) <= 100.0
+}
+
+pub fn beads_under(pin: Pin, floor: Floor) -> List<Point> {
+  floor.lines.flat_map(line => line.beads.filter(bead => pin.holds(bead)))
 }
 
 // The end of the newest line.

@@ -1,0 +1,68 @@
+// Leading the brush away once it has stopped.
+import ../rules/floor { Floor }
+import ../rules/pin { Pin }
+import ../rules/point { Point }
+import ./painter { Pace, beads_under, bump, follows, has_crossing, lead, lift, paint }
+import ./picking { pin_through }
+import ./vector { Vector }
+
+const small_pin = Pin { at: Point(7000, 3600) }
+const start = Vector(2000.0, 3600.0)
+const past_pin = Vector(7200.0, 3600.0)
+
+fn floor_with(stripes: [Int], pins: [Pin]) -> Floor {
+  var floor = Floor()
+  for x in stripes { _ = paint(edit floor, [(x, 600), (x, 6600)]) }
+  for held in pins { floor.add_pin(held) }
+  floor
+}
+
+test "a brush that hits a pin squarely follows the hand to either side, or back" {
+  var floor = floor_with([], [small_pin]), stroke = bump(edit floor, start, past_pin)
+  to = each(Vector(6500.0, 1000.0), Vector(3000.0, 1500.0), Vector(5000.0, 6200.0))
+  expect follows(edit stroke, edit floor, past_pin, to, each(Pace.all))
+}
+
+test "a brush that hits a large pin at a slant follows the hand back" {
+  hand = Vector(6800.0, 3000.0)
+  var floor = floor_with([], [pin_through(small_pin.at, Vector(7800.0, 3600.0))])
+  var stroke = bump(edit floor, Vector(2000.0, 3000.0), hand)
+  expect follows(edit stroke, edit floor, hand, Vector(5000.0, 1000.0), each(Pace.all))
+}
+
+test "a brush that has packed stripes against a pin follows the hand, and the pin holds" {
+  var floor = floor_with([7000, 6600, 6200], [small_pin])
+  patch = beads_under(small_pin, floor)
+  var stroke = bump(edit floor, start, past_pin)
+  expect follows(edit stroke, edit floor, past_pin, Vector(5000.0, 1500.0), each(Pace.all))
+  expect patch.size >= 6
+    and beads_under(small_pin, floor) == patch
+    and not has_crossing(floor.lines)
+}
+
+test "a brush that has packed stripes against the edge follows the hand" {
+  hand = Vector(12_700.0, 3600.0)
+  var floor = floor_with([12_000, 11_600, 11_200], [])
+  var stroke = bump(edit floor, Vector(8000.0, 3600.0), hand)
+  expect follows(edit stroke, edit floor, hand, Vector(10_500.0, 1500.0), each(Pace.all))
+}
+
+test "a hand that trembles behind the pin moves no line, not even the new one" {
+  var floor = floor_with([7000, 6600, 6200], [small_pin])
+  var stroke = bump(edit floor, start, past_pin)
+  stuck = copy floor
+  for i in 0..100 {
+    lead(edit stroke, edit floor, Vector(F64(7200 + i * 173 % 401), F64(3560 + i * 37 % 81)))
+  }
+
+  lift(edit stroke, edit floor)
+  expect stroke.stage == :stopped and floor == stuck
+}
+
+test "a hand that trembles just ahead of the brush doesn't make it creep" {
+  var floor = floor_with([], [small_pin])
+  var stroke = bump(edit floor, Vector(2021.0, 3600.0), Vector(6900.0, 3600.0))
+  stuck = copy floor
+  lead(edit stroke, edit floor, Vector(6900.0, 3650.0))
+  expect stroke.stage == :blocked and floor == stuck
+}
