@@ -4,11 +4,10 @@ import ../rules/floor { Floor }
 import ../rules/line { Line, Style }
 import ../rules/pin { Pin }
 import ../rules/point { Point }
-import ./painter { paint, reaches, tip }
+import ./painter { direction, half_turn, paint, reaches, stripe, tip }
 import ./stroke { Stroke }
 import ./vector { Vector }
 
-const half_turn = 3.14159265
 const middle = Vector(6400.0, 3600.0)
 
 // This many lines lie across the brush's way, which is as many as fit at every angle.
@@ -20,17 +19,7 @@ type Slant = Int where -30 <= it <= 30
 // Stripes or nested rings, that the brush meets at a slant.
 data Band { count: Count, gap: Gap, is_closed: Bool, facing: Degrees, slant: Slant }
 
-fn direction(degrees: Int) -> Vector { Vector.at_angle(F64(degrees) * half_turn / 180.0) }
-
 fn whole(place: Vector) -> (Int, Int) { (Int(place.rounded().x), Int(place.rounded().y)) }
-
-fn stripe(through: Vector, facing: Int, beads: Size = 21) -> Line {
-  Line {
-    beads: List.filled_by(beads, i => {
-      through.plus(direction(facing + 90).times(80.0 * F64(i - beads / 2))).rounded()
-    }),
-  }
-}
 
 fn ring(centre: Vector, radius: F64) -> Line {
   count = (radius / 13.0).to_int_clamped(6, 999)

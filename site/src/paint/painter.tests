@@ -71,6 +71,18 @@ pub fn reaches(edit floor: Floor, from: (Int, Int), to: (Int, Int)) -> Bool {
     and tip(floor).distance(Vector(F64(to.0), F64(to.1))) <= 100.0
 }
 
+pub const half_turn = 3.14159265
+
+pub fn direction(degrees: Int) -> Vector { Vector.at_angle(F64(degrees) * half_turn / 180.0) }
+
+pub fn stripe(through: Vector, facing: Int, beads: Size = 21) -> Line {
+  Line {
+    beads: List.filled_by(beads, i => {
+      through.plus(direction(facing + 90).times(80.0 * F64(i - beads / 2))).rounded()
+    }),
+  }
+}
+
 pub fn circle(x: Int, y: Int, radius: F64) -> List<(Int, Int)> {
   List.filled_by(33, i => {
     point = Vector(F64(x), F64(y)).plus(Vector.at_angle(F64(i) * 0.19635).times(radius)).rounded()

@@ -1,0 +1,80 @@
+// However the brush meets an obstruction, it follows a hand that leads it away, and holds still for
+// one that goes on pushing.
+import ../rules/floor { Floor }
+import ../rules/pin { Pin, Reach }
+import ./painter { Pace, beads_under, bump, direction, follows, lead, lift, stripe, tip }
+import ./vector { Vector }
+
+// The place on the pin's rim that the brush makes for.
+const contact = Vector(6400.0, 3600.0)
+
+type Degrees = Int where 0 <= it < 360
+type Slant = Int where -75 <= it <= 75
+type Stripes = Int where 0 <= it <= 5
+type RunUp = Int where 200 <= it <= 1200
+
+// A pin lies the way that's `facing`, with stripes across its front. The brush comes in at a slant.
+data Bump { reach: Reach, facing: Degrees, slant: Slant, stripes: Stripes, run_up: RunUp }
+
+fn Bump.pin(self) -> Pin {
+  Pin { at: contact.plus(direction(@facing).times(F64(@reach))).rounded(), reach: @reach }
+}
+
+fn Bump.floor(self) -> Floor {
+  lines = List.filled_by(@stripes, i => {
+    stripe(contact.plus(direction(@facing).times(100.0 - 200.0 * F64(i))), @facing, beads: 41)
+  })
+
+  Floor.of(:wide, lines, [@pin()]) else panic("the test's lines are legal")
+}
+
+// A brush that glances off a band slips along it, so with stripes the slant is a third as much.
+fn Bump.heading(self) -> Vector {
+  direction(@facing + if @stripes > 0 { @slant / 3 } else { @slant })
+}
+
+fn Bump.way(self, distance: F64) -> Vector { contact.plus(@heading().times(distance)) }
+fn Bump.start(self) -> Vector { @way(-F64(@run_up + 200 * @stripes)) }
+
+// From a right angle on one side of the way straight out from the pin, to one on the other.
+type Bearing = Int where -90 <= it <= 90
+type Distance = Int where 500 <= it <= 2400
+
+data Lead { bearing: Bearing, distance: Distance, pace: Pace }
+
+fn is_led_away(drawn: Bump, away: Lead) -> Bool {
+  var floor = drawn.floor()
+  patch = beads_under(drawn.pin(), floor)
+  var stroke = bump(edit floor, drawn.start(), drawn.way(220.0))
+  to = tip(floor).plus(direction(drawn.facing + 180 + away.bearing).times(F64(away.distance)))
+  is_followed = follows(edit stroke, edit floor, drawn.way(220.0), to, away.pace)
+
+  // A hand that goes back by the line's start closes it.
+  (is_followed or stroke.stage == :closed) and beads_under(drawn.pin(), floor) == patch
+}
+
+test "however the brush hit a pin, it follows a hand that leads it sideways or back" (
+  drawn: Bump,
+  away: Lead,
+) {
+  set_time_limit(120s)
+  expect is_led_away(drawn, away)
+}
+
+type Tremble = Int where -70 <= it <= 70
+
+test "however the brush hit a pin, nothing moves while the hand trembles in it" (
+  drawn: Bump,
+  trembles: [(Tremble, Tremble); 12],
+) {
+  set_time_limit(120s)
+  var floor = drawn.floor(), stroke = bump(edit floor, drawn.start(), drawn.way(220.0))
+  stuck = copy floor
+  for (x, y) in trembles {
+    hand = drawn.way(220.0).plus(Vector(F64(x), F64(y)))
+    if drawn.pin().holds(hand.rounded()) { lead(edit stroke, edit floor, hand) }
+  }
+
+  lift(edit stroke, edit floor)
+  expect stroke.stage == :stopped and floor == stuck
+}
