@@ -85,6 +85,20 @@ pub proof fn line_keeps_side(
   }
 }
 
+// What's left of a line is on the side that the whole of it was.
+pub proof fn part_keeps_side(ring: Line, line: Line, rest: Line) {
+  require ring.is_closed and is_smooth(ring) and is_smooth(line)
+  require every bead in line.beads { is_clear_of(ring, bead) }
+  require every bead in rest.beads { line.beads.has(bead) }
+  claim keeps_side(ring, line, ring, rest)
+
+  prove every i in 0..line.beads.size {
+    winding(ring, line.beads[i]) == winding(ring, line.beads[0])
+  } by {
+    line_is_on_one_side(ring, line, i)
+  }
+}
+
 pub proof fn pin_keeps_side(ring: Line, motion: Motion, pins: [Pin], pin: Pin) {
   require is_loop_step(ring, motion, pins) and pins.has(pin)
   claim winding(motion.line, pin.at) == winding(ring, pin.at)

@@ -1,7 +1,9 @@
 // The floor owns the lines, and only the methods here can change them. Each one checks what it's
 // asked to do, and refuses a change that would break a rule.
 import json { Json }
-import ./enclosure { is_clear_of, keeps_side, line_keeps_side, pin_keeps_side, winding }
+import ./enclosure {
+  is_clear_of, keeps_side, line_keeps_side, part_keeps_side, pin_keeps_side, winding,
+}
 import ./line { Line, Style, check_smooth, is_smooth }
 import ./motion { Motion, agree_under, check_follows, follows, pins_hold }
 import ./pin { Pin, is_held }
@@ -88,6 +90,26 @@ pub fn Floor.step(edit self, motions: [Motion]) -> Bool {
   true
 }
 
+// Takes the last bead off a line. Returns false for a loop, a dot, or a bead that's under a pin.
+pub fn Floor.shorten(edit self, index: Size) -> Bool {
+  require index < @lines.size
+  spec beads = (old @lines)[index].beads
+  claim if not result { identical(self, old self) }
+  claim @lines.size == old @lines.size and @pins == old @pins
+  claim every k in 0..@lines.size { k == index or @lines[k] == (old @lines)[k] }
+  claim if result { @lines[index].beads == beads[..beads.size - 1] }
+  claim agree_under(@pins, (old @lines)[index], @lines[index])
+  claim if result { loops_keep_contents(old @lines, @lines, @pins) }
+
+  var lines = copy @lines
+  end = lines[index].beads.pop() else return false
+  if lines[index].is_closed or is_held(@pins, end) { return false }
+  next = Floor.of(@shape, lines, @pins) else return false
+  proof shortening_keeps_contents(self, index, next)
+  self = next
+  true
+}
+
 pub fn Floor.remove_line(edit self, index: Size) {
   require index < @lines.size
   claim @lines == (old @lines)[..index] + (old @lines)[index + 1..]
@@ -145,6 +167,26 @@ proof fn step_keeps_contents(floor: Floor, motions: [Motion], next: Floor) {
 
     prove every pin in pins { winding(after[l], pin.at) == winding(before[l], pin.at) } by {
       pin_keeps_side(before[l], motions[l], pins, pin)
+    }
+  }
+}
+
+proof fn shortening_keeps_contents(floor: Floor, index: Size, next: Floor) {
+  require index < floor.lines.size and next.lines.size == floor.lines.size
+  require not floor.lines[index].is_closed
+  require every k in 0..floor.lines.size { k == index or next.lines[k] == floor.lines[k] }
+  require every bead in next.lines[index].beads { floor.lines[index].beads.has(bead) }
+  claim loops_keep_contents(floor.lines, next.lines, floor.pins)
+
+  (before, after, pins) = (floor.lines, next.lines, floor.pins)
+  prove every l in 0..before.size {
+    if before[l].is_closed { loop_keeps_contents(before, after, pins, l) }
+  } by {
+    prove every k in 0..before.size {
+      if k != l { keeps_side(before[l], before[k], after[l], after[k]) }
+    } by {
+      is_clear_of_other(floor, l, k)
+      part_keeps_side(before[l], before[k], after[k])
     }
   }
 }

@@ -56,3 +56,10 @@ test "a step has to account for every line and every bead" {
   expect not floor.step([motion])
   expect not floor.step([])
 }
+
+test "a line can lose its last bead, unless it's a dot or a loop, or the bead is pinned" {
+  lines = [level(0, 0), level(0, 500, beads: 1), ring(2000, 2000, 300), level(0, 1000)]
+  var floor = floor_with(lines, [Pin { at: Point(1100, 1000) }])
+  expect not floor.shorten(each(1, 2, 3)) and floor.lines == lines
+  expect floor.shorten(0) and floor.lines == [level(0, 0, beads: 9)] + lines[1..]
+}
