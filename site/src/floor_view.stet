@@ -3,7 +3,7 @@ import ./art/outline { path_of }
 import ./hand
 import ./keyboard
 import ./paint/picking { ring_radius }
-import ./paint/stroke { can_close, closing_ring }
+import ./paint/tip { can_close, closing_ring }
 import ./paint/vector { Vector }
 import ./rules/line { Line }
 import ./rules/pin { Pin }

@@ -1,26 +1,15 @@
 // One stroke of the brush. The hand leaves a trail, and the brush walks along it in small steps, so
 // a fast hand only makes the trail longer.
 import ../rules/floor { Floor }
-import ../rules/line { Line, Style }
+import ../rules/line { Style }
 import ./crowd { Manner, Outcome, Push, make_room }
 import ./forces { on_floor }
 import ./landing { land }
+import ./tip { Tip, leash, stride, try_to_close, wet_line }
 import ./vector { Vector }
-
-const stride = 40.0
-const max_turn = 0.55
-
-// The brush trails this far behind the hand, which smooths out a tremble. It's more than the radius
-// of its tightest turn, so it can't circle a place without reaching it.
-const leash = 160.0
 
 // The brush doesn't aim any nearer to the edge than this, so that it can still turn round there.
 const turning_room = 300.0
-
-// A line closes if the hand comes this near its start, once the brush is within `closing_reach`.
-pub const closing_ring = 150.0
-const closing_reach = 220.0
-const closing_beads = 12
 
 // Headings that are within this angle of each other are the same way.
 const same_way = 0.1
@@ -65,8 +54,6 @@ pub fn Stroke.release(edit self) {
 }
 
 pub fn Stroke.is_busy(self) -> Bool { not @is_waiting and not @stage.is_over }
-
-pub fn can_close(line: Line) -> Bool { not line.is_closed and line.beads.size >= closing_beads }
 
 // Paints until the brush catches up with the hand, or has done about `budget` of work. The stroke's
 // line has to be the floor's newest.
@@ -145,34 +132,6 @@ fn Stroke.next_goal(edit self, floor: Floor) -> Vector? {
   }
 }
 
-// The wet end of a line, and the bead before it.
-data Tip { at: Vector, behind: Vector? }
-
-fn Tip.of(line: Line) -> Tip {
-  last = line.beads.size - 1
-  Tip {
-    at: Vector.of(line.beads[last]),
-    behind: if last > 0 { Vector.of(line.beads[last - 1]) } else { none },
-  }
-}
-
-// A tap stays a dot, even if it landed a little to one side.
-fn Tip.near_enough(self) -> F64 {
-  if @behind is none { leash } else { stride / 2.0 }
-}
-
-fn Tip.heading_for(self, goal: Vector) -> Vector {
-  behind = @behind else return @at.toward(goal)
-  behind.toward(@at).turned_toward(@at.toward(goal), max_turn)
-}
-
-// Each link is laid in two strides.
-fn Tip.is_half_laid(self) -> Bool {
-  @behind is some(behind) and behind.distance(@at) < 1.5 * stride
-}
-
-fn wet_line(floor: Floor) -> read Line { floor.lines[floor.lines.size - 1] }
-
 fn Stroke.step_toward(edit self, edit floor: Floor, goal: Vector) -> Outcome {
   closing = try_to_close(edit floor, goal, @manner)
   if closing.is_taken { return closing }
@@ -190,16 +149,4 @@ fn Stroke.step_toward(edit self, edit floor: Floor, goal: Vector) -> Outcome {
 
   if not outcome.is_taken and @manner == :stiff { @dead_ends.push(heading) }
   Outcome { ..outcome, work: closing.work + outcome.work }
-}
-
-fn try_to_close(edit floor: Floor, goal: Vector, manner: Manner) -> Outcome {
-  (start, tip) = (Vector.of(wet_line(floor).beads[0]), Tip.of(wet_line(floor)).at)
-  (way, home) = (tip.toward(goal), start.minus(tip))
-  is_coming_home =
-    home.length() <= closing_reach and way.dot(home) > 0.0 and way.cross(home).abs() <= closing_ring
-  if not is_coming_home or not can_close(wet_line(floor)) {
-    return Outcome { is_taken: false, work: 0 }
-  }
-
-  make_room(edit floor, Push { growth: :close(tip.mix(start, 0.34)), manner })
 }

@@ -1,0 +1,59 @@
+// The wet end of the newest line, and the small steps by which it grows.
+import ../rules/floor { Floor }
+import ../rules/line { Line }
+import ./crowd { Manner, Outcome, Push, make_room }
+import ./vector { Vector }
+
+pub const stride = 40.0
+const max_turn = 0.55
+
+// The brush trails this far behind the hand, which smooths out a tremble. It's more than the radius
+// of its tightest turn, so it can't circle a place without reaching it.
+pub const leash = 160.0
+
+// A line closes if the hand comes this near its start, once the brush is within `closing_reach`.
+pub const closing_ring = 150.0
+const closing_reach = 220.0
+const closing_beads = 12
+
+// The wet end of a line, and the bead before it.
+pub data Tip { at: Vector, behind: Vector? }
+
+pub fn Tip.of(line: Line) -> Tip {
+  last = line.beads.size - 1
+  Tip {
+    at: Vector.of(line.beads[last]),
+    behind: if last > 0 { Vector.of(line.beads[last - 1]) } else { none },
+  }
+}
+
+// A tap stays a dot, even if it landed a little to one side.
+pub fn Tip.near_enough(self) -> F64 {
+  if @behind is none { leash } else { stride / 2.0 }
+}
+
+pub fn Tip.heading_for(self, goal: Vector) -> Vector {
+  behind = @behind else return @at.toward(goal)
+  behind.toward(@at).turned_toward(@at.toward(goal), max_turn)
+}
+
+// Each link is laid in two strides.
+pub fn Tip.is_half_laid(self) -> Bool {
+  @behind is some(behind) and behind.distance(@at) < 1.5 * stride
+}
+
+pub fn wet_line(floor: Floor) -> read Line { floor.lines[floor.lines.size - 1] }
+
+pub fn can_close(line: Line) -> Bool { not line.is_closed and line.beads.size >= closing_beads }
+
+pub fn try_to_close(edit floor: Floor, goal: Vector, manner: Manner) -> Outcome {
+  (start, tip) = (Vector.of(wet_line(floor).beads[0]), Tip.of(wet_line(floor)).at)
+  (way, home) = (tip.toward(goal), start.minus(tip))
+  is_coming_home =
+    home.length() <= closing_reach and way.dot(home) > 0.0 and way.cross(home).abs() <= closing_ring
+  if not is_coming_home or not can_close(wet_line(floor)) {
+    return Outcome { is_taken: false, work: 0 }
+  }
+
+  make_room(edit floor, Push { growth: :close(tip.mix(start, 0.34)), manner })
+}
