@@ -38,6 +38,11 @@ table Phase | gap: F64 | link: F64 | cosine: F64 | tolerance: F64 | min_rounds: 
 // one step has. Stiff lines only get out of the way.
 pub type Manner = flowing | stiff
 
+// Where the lines can't flow out of the way, they get one more try, stiffly.
+pub fn Manner.after(self, outcome: Outcome) -> Manner {
+  if not outcome.is_taken and self == :flowing { :stiff } else { :flowing }
+}
+
 // What the brush does in one step. A wedge clears a space for it to come down in.
 pub data Push { growth: Growth = :rest, wedge: Disc? = none, manner: Manner = :flowing }
 

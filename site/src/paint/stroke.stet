@@ -2,10 +2,11 @@
 // a fast hand only makes the trail longer.
 import ../rules/floor { Floor }
 import ../rules/line { Style }
-import ./crowd { Manner, Outcome, Push, make_room }
+import ./crowd { Manner, Outcome }
+import ./escape { Escape }
 import ./forces { on_floor }
 import ./landing { land }
-import ./tip { Tip, leash, stride, try_to_close, wet_line }
+import ./tip { Tip, leash, stride_toward, wet_line }
 import ./vector { Vector }
 
 // The brush doesn't aim any nearer to the edge than this, so that it can still turn round there.
@@ -13,6 +14,12 @@ const turning_room = 300.0
 
 // Headings that are within this angle of each other are the same way.
 const same_way = 0.1
+
+// The hand has moved on from most of its trail, so that's tried more coarsely, to catch up.
+const old_way = 0.55
+
+// A hand that strays no further than this from a blocked way is only trembling.
+const tremble = 80.0
 
 pub table Stage | is_over: Bool {
   landing       | false
@@ -34,8 +41,10 @@ pub data Stroke {
   stage: Stage = :landing,
   // How the next try is made. Keeping this lets a second try wait for another frame.
   manner: Manner = :flowing,
-  // The headings that have been refused from where the brush is.
+  // The heading on which the brush stopped, and the places that it has since failed to get to.
+  blocked_way: Vector = Vector(0.0, 0.0),
   dead_ends: List<Vector> = [],
+  escape: Escape? = none,
   is_released: Bool = false,
   is_waiting: Bool = false,
 }
@@ -61,7 +70,11 @@ pub fn Stroke.advance(edit self, edit floor: Floor, budget: Int) {
   var work = 0
   for _ in 0..@pace {
     if not @is_busy() or work >= budget { return }
-    work += if @stage == :landing { @come_down(edit floor) } else { @follow_trail(edit floor) }
+    work += match @stage {
+      :landing => @come_down(edit floor)
+      :blocked => @get_clear(edit floor)
+      else => @follow_trail(edit floor)
+    }
   }
 }
 
@@ -78,30 +91,67 @@ fn Stroke.follow_trail(edit self, edit floor: Floor) -> Int {
     return 0
   }
 
-  outcome = @step_toward(edit floor, goal)
+  outcome = stride_toward(edit floor, goal, @manner)
   if @will_retry(outcome) { return outcome.work }
-  if outcome.is_taken { @dead_ends.clear() }
-  @stage = if not outcome.is_taken {
-    :blocked
-  } else if wet_line(floor).is_closed {
-    :closed
-  } else {
-    :painting
+  @stage = if outcome.is_taken { stage_of(floor) } else { :blocked }
+  if @stage == :blocked {
+    @blocked_way = Tip.of(wet_line(floor)).heading_for(goal)
+    @dead_ends.clear()
   }
 
-  if @stage == :blocked { @drop_trail() }
   outcome.work
 }
 
-// A hand that's still down may have moved clear while the brush was trying, so its place is kept.
-fn Stroke.drop_trail(edit self) {
-  has_moved_on = not @is_released and @trail.size > 1
-  @trail.remove_range(0, @trail.size - Int(has_moved_on))
+fn stage_of(floor: Floor) -> Stage {
+  if wet_line(floor).is_closed { :closed } else { :painting }
 }
 
-// Where the lines can't flow out of the way, they get one more try, stiffly.
+fn Stroke.get_clear(edit self, edit floor: Floor) -> Int {
+  var escape = @escape.take() else @next_escape(floor) else {
+    @rest()
+    return 0
+  }
+
+  outcome = escape.advance(edit floor)
+  if outcome.is_taken {
+    @stage = stage_of(floor)
+  } else if escape.has_failed() {
+    @dead_ends.push(escape.hand)
+  } else {
+    @escape = escape
+  }
+
+  outcome.work
+}
+
+// Drops the part of the trail that can't lead a stopped brush anywhere, and plans to follow the
+// rest. The hand's latest place is kept, since lifting there may change what the brush can do.
+fn Stroke.next_escape(edit self, floor: Floor) -> Escape? {
+  tip = Tip.of(wet_line(floor)).at
+  loop {
+    hand = on_floor(@trail[0], floor.shape, turning_room)
+    is_latest = @trail.size == 1
+    trailing = if is_latest and @is_released { 0.0 } else { leash }
+    is_far_enough = hand.distance(tip) > trailing + leash
+    spread = hand.distance(tip) * if is_latest { same_way } else { old_way }
+    is_tried = @dead_ends.any(tried => tried.distance(hand) < spread)
+    if is_far_enough and not is_tried and not @is_pushing(hand.minus(tip)) {
+      return Escape(floor, hand, trailing)
+    }
+
+    if is_latest { return none }
+    _ = @trail.remove(0)
+  }
+}
+
+// Whether a hand that's this far from the brush is still on the way that was blocked.
+fn Stroke.is_pushing(self, offset: Vector) -> Bool {
+  (along, across) = (offset.dot(@blocked_way), offset.cross(@blocked_way))
+  along > 0.0 and across.abs() <= max(tremble, same_way * along)
+}
+
 fn Stroke.will_retry(edit self, outcome: Outcome) -> Bool {
-  @manner = if not outcome.is_taken and @manner == :flowing { :stiff } else { :flowing }
+  @manner = @manner.after(outcome)
   @manner == :stiff
 }
 
@@ -130,23 +180,4 @@ fn Stroke.next_goal(edit self, floor: Floor) -> Vector? {
   } else {
     none
   }
-}
-
-fn Stroke.step_toward(edit self, edit floor: Floor, goal: Vector) -> Outcome {
-  closing = try_to_close(edit floor, goal, @manner)
-  if closing.is_taken { return closing }
-  tip = Tip.of(wet_line(floor))
-  heading = tip.heading_for(goal)
-  to = on_floor(tip.at.plus(heading.times(stride)), floor.shape)
-  if to.distance(tip.at) < stride / 4.0 { return closing }
-
-  // At the limit a step may just fit at one angle of many, which a trembling hand would find.
-  if @dead_ends.any(refused => refused.dot(heading) > same_way.cos()) { return closing }
-  outcome = make_room(edit floor, Push {
-    growth: if tip.is_half_laid() { :slide(to) } else { :extend(to) },
-    manner: @manner,
-  })
-
-  if not outcome.is_taken and @manner == :stiff { @dead_ends.push(heading) }
-  Outcome { ..outcome, work: closing.work + outcome.work }
 }

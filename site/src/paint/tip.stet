@@ -2,10 +2,11 @@
 import ../rules/floor { Floor }
 import ../rules/line { Line }
 import ./crowd { Manner, Outcome, Push, make_room }
+import ./forces { on_floor }
 import ./vector { Vector }
 
 pub const stride = 40.0
-const max_turn = 0.55
+pub const max_turn = 0.55
 
 // The brush trails this far behind the hand, which smooths out a tremble. It's more than the radius
 // of its tightest turn, so it can't circle a place without reaching it.
@@ -32,13 +33,16 @@ pub fn Tip.near_enough(self) -> F64 {
   if @behind is none { leash } else { stride / 2.0 }
 }
 
+// A dot has none.
+pub fn Tip.heading(self) -> Vector? { @behind.map(behind => behind.toward(@at)) }
+
 pub fn Tip.heading_for(self, goal: Vector) -> Vector {
-  behind = @behind else return @at.toward(goal)
-  behind.toward(@at).turned_toward(@at.toward(goal), max_turn)
+  heading = @heading() else return @at.toward(goal)
+  heading.turned_toward(@at.toward(goal), max_turn)
 }
 
 // Each link is laid in two strides.
-pub fn Tip.is_half_laid(self) -> Bool {
+fn Tip.is_half_laid(self) -> Bool {
   @behind is some(behind) and behind.distance(@at) < 1.5 * stride
 }
 
@@ -46,7 +50,22 @@ pub fn wet_line(floor: Floor) -> read Line { floor.lines[floor.lines.size - 1] }
 
 pub fn can_close(line: Line) -> Bool { not line.is_closed and line.beads.size >= closing_beads }
 
-pub fn try_to_close(edit floor: Floor, goal: Vector, manner: Manner) -> Outcome {
+// Takes one step toward the goal, if room can be made for it.
+pub fn stride_toward(edit floor: Floor, goal: Vector, manner: Manner) -> Outcome {
+  closing = try_to_close(edit floor, goal, manner)
+  if closing.is_taken { return closing }
+  tip = Tip.of(wet_line(floor))
+  to = on_floor(tip.at.plus(tip.heading_for(goal).times(stride)), floor.shape)
+  if to.distance(tip.at) < stride / 4.0 { return closing }
+  outcome = make_room(edit floor, Push {
+    growth: if tip.is_half_laid() { :slide(to) } else { :extend(to) },
+    manner,
+  })
+
+  Outcome { ..outcome, work: closing.work + outcome.work }
+}
+
+fn try_to_close(edit floor: Floor, goal: Vector, manner: Manner) -> Outcome {
   (start, tip) = (Vector.of(wet_line(floor).beads[0]), Tip.of(wet_line(floor)).at)
   (way, home) = (tip.toward(goal), start.minus(tip))
   is_coming_home =

@@ -1,0 +1,123 @@
+// Gets a stopped brush going again. It may have to back off and turn, and that may not work. So
+// it's all painted on a draft, which takes the floor's place only once the brush is clear.
+import ../rules/floor { Floor, Picture }
+import ./crowd { Manner, Outcome }
+import ./tip { Tip, max_turn, stride, stride_toward, wet_line }
+import ./vector { Vector }
+
+// The most of its own line that the brush takes back.
+const max_retreat = 300.0
+
+// The brush is clear once it has turned toward the hand, and got this much nearer to it.
+const clearance = 400.0
+
+// That's enough to turn the long way round and get clear. Any more would be a spiral.
+const max_strides = 32
+
+// `routes` are those still to try. The first of them is under way, if there's a draft.
+pub data Escape {
+  hand: Vector,
+  // The brush makes for `aim`, and is clear within `range` of it if it's going `way`.
+  aim: Vector,
+  range: F64,
+  way: Vector,
+  routes: List<Route>,
+  draft: Draft? = none,
+}
+
+// How many beads the brush takes back, and which way it turns, if not the shorter one.
+pub data Route { retreat: Int, side: Side? = none }
+pub type Side = left | right
+
+pub data Draft { picture: Picture, strides: Int = 0, manner: Manner = :flowing }
+
+// Plans to follow the hand, staying at least `trailing` behind it.
+pub fn Escape.new(floor: Floor, hand: Vector, trailing: F64) -> Escape {
+  tip = Tip.of(wet_line(floor))
+  (way, distance) = (tip.at.toward(hand), tip.at.distance(hand))
+  gain = min(distance - trailing, clearance)
+  heading = tip.heading() else way
+
+  // A hand that's ahead may be in the obstruction, which the brush would then only meet again after
+  // backing off. So it has to get onto the straight way there from where it stopped.
+  (aim, range) = if heading.dot(way) > 0.0 {
+    (tip.at.plus(way.times(gain)), stride)
+  } else {
+    (hand, max(distance - gain, stride))
+  }
+
+  Escape { hand, aim, range, way, routes: routes_for(floor, heading, way) }
+}
+
+// The routes that change the line least come first.
+fn routes_for(floor: Floor, heading: Vector, way: Vector) -> List<Route> {
+  is_turning = heading.dot(way) < max_turn.cos()
+  most = if is_turning { beads_to_spare(floor) } else { 0 }
+  var routes = List.filled_by(most + 1, retreat => Route { retreat })
+
+  // After a glancing bump, the obstruction may lie on the inside of the shorter turn.
+  if heading.dot(way) < 0.0 {
+    routes.push(Route {
+      retreat: most,
+      side: if heading.cross(way) < 0.0 { :right } else { :left },
+    })
+  }
+
+  routes
+}
+
+fn beads_to_spare(floor: Floor) -> Int {
+  beads = wet_line(floor).beads.reversed().map(bead => Vector.of(bead))
+  var length = 0.0
+  for i in 1..beads.size {
+    length += beads[i - 1].distance(beads[i])
+    if length > max_retreat { return i - 1 }
+  }
+
+  beads.size - 1
+}
+
+pub fn Escape.has_failed(self) -> Bool { @routes.is_empty() }
+
+// Takes one step on the draft. The outcome is taken, and the floor changed, only if that gets the
+// brush clear.
+pub fn Escape.advance(edit self, edit floor: Floor) -> Outcome {
+  draft = @draft.take() else Draft { picture: backed_off(floor, @routes[0].retreat).picture() }
+  var drafted = draft.picture.checked() else panic("a draft is a floor's picture")
+  step = stride_toward(edit drafted, @goal(Tip.of(wet_line(drafted))), draft.manner)
+  if step.is_taken and (wet_line(drafted).is_closed or @is_clear(Tip.of(wet_line(drafted)))) {
+    floor = drafted
+    return step
+  }
+
+  (manner, strides) = (draft.manner.after(step), draft.strides + Int(step.is_taken))
+  if manner == :stiff or (step.is_taken and strides < max_strides) {
+    @draft = Draft { picture: drafted.picture(), strides, manner }
+  } else {
+    _ = @routes.remove(0)
+  }
+
+  Outcome { ..step, is_taken: false }
+}
+
+fn backed_off(floor: Floor, beads: Int) -> Floor {
+  var shorter = floor
+  for _ in 0..beads {
+    if not shorter.shorten(floor.lines.size - 1) { panic("a wet line is open, and isn't pinned") }
+  }
+
+  shorter
+}
+
+// Without turning, a brush could get nearer to a hand that's behind it just by backing off.
+fn Escape.is_clear(self, tip: Tip) -> Bool {
+  tip.at.distance(@aim) <= @range and tip.heading() is some(heading) and heading.dot(@way) > 0.5
+}
+
+// To turn the long way round, the brush steers to that side until its aim is there too.
+fn Escape.goal(self, tip: Tip) -> Vector {
+  (some(side), some(heading)) = (@routes[0].side, tip.heading()) else return @aim
+  abeam = Vector(-heading.y, heading.x).times(if side == :right { stride } else { -stride })
+  to_aim = @aim.minus(tip.at)
+  if to_aim.dot(heading) < 0.0 and to_aim.dot(abeam) < 0.0 { tip.at.plus(abeam) } else { @aim }
+}
