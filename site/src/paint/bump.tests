@@ -66,3 +66,11 @@ test "a hand that trembles just ahead of the brush doesn't make it creep" {
   lead(edit stroke, edit floor, Vector(6900.0, 3650.0))
   expect stroke.stage == :blocked and floor == stuck
 }
+
+test "a brush that has packed twelve stripes against the edge turns back through them" {
+  set_time_limit(120s)
+  hand = Vector(12_400.0, 3600.0)
+  var floor = floor_with(List.filled_by(12, i => 6200 + 450 * i), [])
+  var stroke = bump(edit floor, Vector(5000.0, 3600.0), hand)
+  expect follows(edit stroke, edit floor, hand, Vector(9350.0, 5500.0), each(Pace.jump, Pace.flick))
+}
