@@ -78,3 +78,21 @@ test "however the brush hit a pin, nothing moves while the hand trembles in it" 
   lift(edit stroke, edit floor)
   expect stroke.stage == :stopped and floor == stuck
 }
+
+type Thick = Int where 6 <= it <= 12
+type Turn = Int where 110 <= it <= 160
+
+test "a brush that has packed a thick band against the edge turns through it to the hand" (
+  count: Thick,
+  turn: Turn,
+  is_leftward: Bool,
+) {
+  set_time_limit(120s)
+  front = 12_000.0 - 200.0 * F64(count)
+  lines = List.filled_by(count, i => stripe(Vector(front + 200.0 * F64(i), 3600.0), 0, beads: 61))
+  var floor = Floor.of(:wide, lines, []) else panic("the test's lines are legal")
+  hand = Vector(12_700.0, 3600.0)
+  var stroke = bump(edit floor, Vector(front - 250.0, 3600.0), hand)
+  to = tip(floor).plus(direction(if is_leftward { -turn } else { turn }).times(1200.0))
+  expect follows(edit stroke, edit floor, hand, to, :jump)
+}
