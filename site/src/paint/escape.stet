@@ -29,7 +29,7 @@ pub data Escape {
 pub data Route { retreat: Int, side: Side? = none }
 pub type Side = left | right
 
-pub data Draft { picture: Picture, strides: Int = 0, manner: Manner = :flowing }
+pub data Draft { picture: Picture, strides: Int = 0, manner: Manner = :flowing, course: Vector? = none }
 
 // Plans to follow the hand, staying at least `trailing` behind it.
 pub fn Escape.new(floor: Floor, hand: Vector, trailing: F64) -> Escape {
@@ -82,17 +82,19 @@ pub fn Escape.has_failed(self) -> Bool { @routes.is_empty() }
 // Takes one step on the draft. The outcome is taken, and the floor changed, only if that gets the
 // brush clear.
 pub fn Escape.advance(edit self, edit floor: Floor) -> Outcome {
-  draft = @draft.take() else Draft { picture: backed_off(floor, @routes[0].retreat).picture() }
+  var draft = @draft.take() else Draft { picture: backed_off(floor, @routes[0].retreat).picture() }
   var drafted = draft.picture.checked() else panic("a draft is a floor's picture")
-  step = stride_toward(edit drafted, @goal(Tip.of(wet_line(drafted))), draft.manner)
-  if step.is_taken and (wet_line(drafted).is_closed or @is_clear(Tip.of(wet_line(drafted)))) {
+  goal = @goal(Tip.of(wet_line(drafted), draft.course))
+  step = stride_toward(edit drafted, edit draft.course, goal, draft.manner)
+  line = wet_line(drafted)
+  if step.is_taken and (line.is_closed or @is_clear(Tip.of(line, draft.course))) {
     floor = drafted
     return step
   }
 
   (manner, strides) = (draft.manner.after(step), draft.strides + Int(step.is_taken))
   if manner == :stiff or (step.is_taken and strides < max_strides) {
-    @draft = Draft { picture: drafted.picture(), strides, manner }
+    @draft = Draft { ..draft, picture: drafted.picture(), strides, manner }
   } else {
     _ = @routes.remove(0)
   }

@@ -41,6 +41,8 @@ pub data Stroke {
   stage: Stage = :landing,
   // How the next try is made. Keeping this lets a second try wait for another frame.
   manner: Manner = :flowing,
+  // The way that the brush laid its last link, which may have been dragged since.
+  course: Vector? = none,
   // The heading on which the brush stopped, and the places that it has since failed to get to.
   blocked_way: Vector = Vector(0.0, 0.0),
   dead_ends: List<Vector> = [],
@@ -91,11 +93,11 @@ fn Stroke.follow_trail(edit self, edit floor: Floor) -> Int {
     return 0
   }
 
-  outcome = stride_toward(edit floor, goal, @manner)
+  outcome = stride_toward(edit floor, edit @course, goal, @manner)
   if @will_retry(outcome) { return outcome.work }
   @stage = if outcome.is_taken { stage_of(floor) } else { :blocked }
   if @stage == :blocked {
-    @blocked_way = Tip.of(wet_line(floor)).heading_for(goal)
+    @blocked_way = Tip.of(wet_line(floor), @course).heading_for(goal)
     @dead_ends.clear()
   }
 
@@ -115,6 +117,7 @@ fn Stroke.get_clear(edit self, edit floor: Floor) -> Int {
   outcome = escape.advance(edit floor)
   if outcome.is_taken {
     @stage = stage_of(floor)
+    @course = none
   } else if escape.has_failed() {
     @dead_ends.push(escape.hand)
   } else {
@@ -164,7 +167,7 @@ fn Stroke.rest(edit self) {
 
 // Drops the part of the trail that the brush has reached, and returns where it should go next.
 fn Stroke.next_goal(edit self, floor: Floor) -> Vector? {
-  tip = Tip.of(wet_line(floor))
+  tip = Tip.of(wet_line(floor), @course)
   while @trail.size > 1
       and on_floor(@trail[0], floor.shape, turning_room).distance(tip.at) <= leash {
     _ = @trail.remove(0)

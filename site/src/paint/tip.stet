@@ -8,6 +8,9 @@ import ./vector { Vector }
 pub const stride = 40.0
 pub const max_turn = 0.55
 
+// A link that has been turned by more than this no longer shows which way the brush is going.
+const max_drag = 0.2
+
 // The brush trails this far behind the hand, which smooths out a tremble. It's more than the radius
 // of its tightest turn, so it can't circle a place without reaching it.
 pub const leash = 160.0
@@ -17,14 +20,15 @@ pub const closing_ring = 150.0
 const closing_reach = 220.0
 const closing_beads = 12
 
-// The wet end of a line, and the bead before it.
-pub data Tip { at: Vector, behind: Vector? }
+// The wet end of a line, and the bead before it. `course` is the way that the brush laid that link.
+pub data Tip { at: Vector, behind: Vector?, course: Vector? }
 
-pub fn Tip.of(line: Line) -> Tip {
+pub fn Tip.of(line: Line, course: Vector? = none) -> Tip {
   last = line.beads.size - 1
   Tip {
     at: Vector.of(line.beads[last]),
     behind: if last > 0 { Vector.of(line.beads[last - 1]) } else { none },
+    course,
   }
 }
 
@@ -33,8 +37,13 @@ pub fn Tip.near_enough(self) -> F64 {
   if @behind is none { leash } else { stride / 2.0 }
 }
 
-// A dot has none.
-pub fn Tip.heading(self) -> Vector? { @behind.map(behind => behind.toward(@at)) }
+// The way that the brush is going, which for a dot is none. A tight band can drag the last link
+// round as fast as the brush turns, so then it goes by its course.
+pub fn Tip.heading(self) -> Vector? {
+  link = (try @behind).toward(@at)
+  course = @course else return link
+  if course.dot(link) < max_drag.cos() { link.turned_toward(course, max_turn) } else { link }
+}
 
 pub fn Tip.heading_for(self, goal: Vector) -> Vector {
   heading = @heading() else return @at.toward(goal)
@@ -46,22 +55,29 @@ fn Tip.is_half_laid(self) -> Bool {
   @behind is some(behind) and behind.distance(@at) < 1.5 * stride
 }
 
+// A link's course is halfway between the headings of its strides.
+fn Tip.course_after(self, next: Vector) -> Vector {
+  if @is_half_laid() and @heading() is some(last) { Vector(0.0, 0.0).toward(last.plus(next)) } else { next }
+}
+
 pub fn wet_line(floor: Floor) -> read Line { floor.lines[floor.lines.size - 1] }
 
 pub fn can_close(line: Line) -> Bool { not line.is_closed and line.beads.size >= closing_beads }
 
 // Takes one step toward the goal, if room can be made for it.
-pub fn stride_toward(edit floor: Floor, goal: Vector, manner: Manner) -> Outcome {
+pub fn stride_toward(edit floor: Floor, edit course: Vector?, goal: Vector, manner: Manner) -> Outcome {
   closing = try_to_close(edit floor, goal, manner)
   if closing.is_taken { return closing }
-  tip = Tip.of(wet_line(floor))
-  to = on_floor(tip.at.plus(tip.heading_for(goal).times(stride)), floor.shape)
+  tip = Tip.of(wet_line(floor), course)
+  heading = tip.heading_for(goal)
+  to = on_floor(tip.at.plus(heading.times(stride)), floor.shape)
   if to.distance(tip.at) < stride / 4.0 { return closing }
   outcome = make_room(edit floor, Push {
     growth: if tip.is_half_laid() { :slide(to) } else { :extend(to) },
     manner,
   })
 
+  if outcome.is_taken { course = tip.course_after(heading) }
   Outcome { ..outcome, work: closing.work + outcome.work }
 }
 
