@@ -2,7 +2,7 @@
 import ../rules/floor { Floor }
 import ../rules/pin { Pin }
 import ../rules/point { Point }
-import ./painter { Pace, beads_under, bump, follows, has_crossing, lead, lift, paint }
+import ./painter { Pace, beads_under, bump, follows, has_crossing, lead, lift, paint, tip }
 import ./picking { pin_through }
 import ./vector { Vector }
 
@@ -73,4 +73,13 @@ test "a brush that has packed twelve stripes against the edge turns back through
   var floor = floor_with(List.filled_by(12, i => 6200 + 450 * i), [])
   var stroke = bump(edit floor, Vector(5000.0, 3600.0), hand)
   expect follows(edit stroke, edit floor, hand, Vector(9350.0, 5500.0), each(Pace.jump, Pace.flick))
+}
+
+test "a hand that turns too late, or is gone before the brush gets to the pin, is still followed" {
+  var floor = floor_with([], [small_pin])
+  (corner, to) = each(((6850, 3600), (6850, 1000)), ((7200, 3600), (6500, 1000)))
+  expect paint(edit floor, [(2000, 3600), corner, to, (9000, 1000)]) == :lifted
+  beads = floor.lines[0].beads
+  expect tip(floor).distance(Vector(9000.0, 1000.0)) <= 100.0
+  expect beads.any(bead => Vector.of(bead).distance(Vector(F64(to.0), F64(to.1))) <= 200.0)
 }

@@ -2,17 +2,17 @@
 // it's all painted on a draft, which takes the floor's place only once the brush is clear.
 import ../rules/floor { Floor, Picture }
 import ./crowd { Manner, Outcome }
-import ./tip { Tip, max_turn, stride, stride_toward, wet_line }
+import ./tip { Tip, stride, stride_toward, wet_line }
 import ./vector { Vector }
 
 // The most of its own line that the brush takes back.
 const max_retreat = 300.0
 
 // The brush is clear once it has turned toward the hand, and got this much nearer to it.
-const clearance = 400.0
+const clearance = 600.0
 
 // That's enough to turn the long way round and get clear. Any more would be a spiral.
-const max_strides = 32
+const max_strides = 40
 
 // `routes` are those still to try. The first of them is under way, if there's a draft.
 pub data Escape {
@@ -29,7 +29,12 @@ pub data Escape {
 pub data Route { retreat: Int, side: Side? = none }
 pub type Side = left | right
 
-pub data Draft { picture: Picture, strides: Int = 0, manner: Manner = :flowing, course: Vector? = none }
+pub data Draft {
+  picture: Picture,
+  strides: Int = 0,
+  manner: Manner = :flowing,
+  course: Vector? = none,
+}
 
 // Plans to follow the hand, staying at least `trailing` behind it.
 pub fn Escape.new(floor: Floor, hand: Vector, trailing: F64) -> Escape {
@@ -46,17 +51,17 @@ pub fn Escape.new(floor: Floor, hand: Vector, trailing: F64) -> Escape {
     (hand, max(distance - gain, stride))
   }
 
-  Escape { hand, aim, range, way, routes: routes_for(floor, heading, way) }
+  Escape { hand, aim, range, way, routes: routes_for(floor, tip, hand) }
 }
 
 // The routes that change the line least come first.
-fn routes_for(floor: Floor, heading: Vector, way: Vector) -> List<Route> {
-  is_turning = heading.dot(way) < max_turn.cos()
-  most = if is_turning { beads_to_spare(floor) } else { 0 }
+fn routes_for(floor: Floor, tip: Tip, hand: Vector) -> List<Route> {
+  most = if tip.must_turn_for(hand) { beads_to_spare(floor) } else { 0 }
   var routes = List.filled_by(most + 1, retreat => Route { retreat })
 
   // After a glancing bump, the obstruction may lie on the inside of the shorter turn.
-  if heading.dot(way) < 0.0 {
+  way = tip.at.toward(hand)
+  if tip.heading() is some(heading) and heading.dot(way) < 0.0 {
     routes.push(Route {
       retreat: most,
       side: if heading.cross(way) < 0.0 { :right } else { :left },
@@ -79,9 +84,9 @@ fn beads_to_spare(floor: Floor) -> Int {
 
 pub fn Escape.has_failed(self) -> Bool { @routes.is_empty() }
 
-// Takes one step on the draft. The outcome is taken, and the floor changed, only if that gets the
-// brush clear.
-pub fn Escape.advance(edit self, edit floor: Floor) -> Outcome {
+// Takes one step on the draft. The outcome is taken, and the floor and the brush's course changed,
+// only if that gets the brush clear.
+pub fn Escape.advance(edit self, edit floor: Floor, edit course: Vector?) -> Outcome {
   var draft = @draft.take() else Draft { picture: backed_off(floor, @routes[0].retreat).picture() }
   var drafted = draft.picture.checked() else panic("a draft is a floor's picture")
   goal = @goal(Tip.of(wet_line(drafted), draft.course))
@@ -89,6 +94,7 @@ pub fn Escape.advance(edit self, edit floor: Floor) -> Outcome {
   line = wet_line(drafted)
   if step.is_taken and (line.is_closed or @is_clear(Tip.of(line, draft.course))) {
     floor = drafted
+    course = draft.course
     return step
   }
 

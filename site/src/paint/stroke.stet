@@ -12,14 +12,11 @@ import ./vector { Vector }
 // The brush doesn't aim any nearer to the edge than this, so that it can still turn round there.
 const turning_room = 300.0
 
-// Headings that are within this angle of each other are the same way.
-const same_way = 0.1
-
-// The hand has moved on from most of its trail, so that's tried more coarsely, to catch up.
-const old_way = 0.55
-
-// A hand that strays no further than this from a blocked way is only trembling.
+// A hand that strays no further than this from a way or a place that's blocked is only trembling.
 const tremble = 80.0
+
+// To catch up, a stopped brush tries the hand's earlier places only about this angle apart.
+const catch_up_angle = 0.55
 
 pub table Stage | is_over: Bool {
   landing       | false
@@ -43,8 +40,10 @@ pub data Stroke {
   manner: Manner = :flowing,
   // The way that the brush laid its last link, which may have been dragged since.
   course: Vector? = none,
-  // The heading on which the brush stopped, and the places that it has since failed to get to.
-  blocked_way: Vector = Vector(0.0, 0.0),
+  // The way that the hand was pushing when the brush stopped. There's none if the brush was still
+  // turning toward it, since that way may be clear.
+  blocked_way: Vector? = none,
+  // The hand's places that the brush has since failed to follow it to.
   dead_ends: List<Vector> = [],
   escape: Escape? = none,
   is_released: Bool = false,
@@ -97,7 +96,8 @@ fn Stroke.follow_trail(edit self, edit floor: Floor) -> Int {
   if @will_retry(outcome) { return outcome.work }
   @stage = if outcome.is_taken { stage_of(floor) } else { :blocked }
   if @stage == :blocked {
-    @blocked_way = Tip.of(wet_line(floor), @course).heading_for(goal)
+    tip = Tip.of(wet_line(floor))
+    @blocked_way = if tip.must_turn_for(goal) { none } else { tip.at.toward(goal) }
     @dead_ends.clear()
   }
 
@@ -114,10 +114,9 @@ fn Stroke.get_clear(edit self, edit floor: Floor) -> Int {
     return 0
   }
 
-  outcome = escape.advance(edit floor)
+  outcome = escape.advance(edit floor, edit @course)
   if outcome.is_taken {
     @stage = stage_of(floor)
-    @course = none
   } else if escape.has_failed() {
     @dead_ends.push(escape.hand)
   } else {
@@ -136,7 +135,7 @@ fn Stroke.next_escape(edit self, floor: Floor) -> Escape? {
     is_latest = @trail.size == 1
     trailing = if is_latest and @is_released { 0.0 } else { leash }
     is_far_enough = hand.distance(tip) > trailing + leash
-    spread = hand.distance(tip) * if is_latest { same_way } else { old_way }
+    spread = if is_latest { tremble } else { catch_up_angle * hand.distance(tip) }
     is_tried = @dead_ends.any(tried => tried.distance(hand) < spread)
     if is_far_enough and not is_tried and not @is_pushing(hand.minus(tip)) {
       return Escape(floor, hand, trailing)
@@ -149,8 +148,8 @@ fn Stroke.next_escape(edit self, floor: Floor) -> Escape? {
 
 // Whether a hand that's this far from the brush is still on the way that was blocked.
 fn Stroke.is_pushing(self, offset: Vector) -> Bool {
-  (along, across) = (offset.dot(@blocked_way), offset.cross(@blocked_way))
-  along > 0.0 and across.abs() <= max(tremble, same_way * along)
+  way = @blocked_way else return false
+  offset.dot(way) > 0.0 and offset.cross(way).abs() <= tremble
 }
 
 fn Stroke.will_retry(edit self, outcome: Outcome) -> Bool {

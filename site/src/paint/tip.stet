@@ -6,7 +6,7 @@ import ./forces { on_floor }
 import ./vector { Vector }
 
 pub const stride = 40.0
-pub const max_turn = 0.55
+const max_turn = 0.55
 
 // A link that has been turned by more than this no longer shows which way the brush is going.
 const max_drag = 0.2
@@ -45,6 +45,11 @@ pub fn Tip.heading(self) -> Vector? {
   if course.dot(link) < max_drag.cos() { link.turned_toward(course, max_turn) } else { link }
 }
 
+// Whether the brush has further to turn than it can in one stride.
+pub fn Tip.must_turn_for(self, goal: Vector) -> Bool {
+  @heading() is some(heading) and heading.dot(@at.toward(goal)) < max_turn.cos()
+}
+
 pub fn Tip.heading_for(self, goal: Vector) -> Vector {
   heading = @heading() else return @at.toward(goal)
   heading.turned_toward(@at.toward(goal), max_turn)
@@ -57,7 +62,11 @@ fn Tip.is_half_laid(self) -> Bool {
 
 // A link's course is halfway between the headings of its strides.
 fn Tip.course_after(self, next: Vector) -> Vector {
-  if @is_half_laid() and @heading() is some(last) { Vector(0.0, 0.0).toward(last.plus(next)) } else { next }
+  if @is_half_laid() and @heading() is some(last) {
+    Vector(0.0, 0.0).toward(last.plus(next))
+  } else {
+    next
+  }
 }
 
 pub fn wet_line(floor: Floor) -> read Line { floor.lines[floor.lines.size - 1] }
@@ -65,7 +74,12 @@ pub fn wet_line(floor: Floor) -> read Line { floor.lines[floor.lines.size - 1] }
 pub fn can_close(line: Line) -> Bool { not line.is_closed and line.beads.size >= closing_beads }
 
 // Takes one step toward the goal, if room can be made for it.
-pub fn stride_toward(edit floor: Floor, edit course: Vector?, goal: Vector, manner: Manner) -> Outcome {
+pub fn stride_toward(
+  edit floor: Floor,
+  edit course: Vector?,
+  goal: Vector,
+  manner: Manner,
+) -> Outcome {
   closing = try_to_close(edit floor, goal, manner)
   if closing.is_taken { return closing }
   tip = Tip.of(wet_line(floor), course)
