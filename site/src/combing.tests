@@ -1,5 +1,5 @@
 import test_tabs { BrowserTab, becomes_true, css, open_tab, wait }
-import ./doodler { extent, hold, is_near, point, status, stripe, stripe_count }
+import ./doodler { draw, extent, hold, is_near, open_bare, point, status, stripe, stripe_count }
 
 with test_tabs
 
@@ -48,4 +48,20 @@ test "the page says that there's no room only when the stripes are packed agains
   hold(tab, [(800, 3600), (12_400, 3600)])
   expect becomes_true(3s, () => status(tab).starts_with("No more room"))
   expect extent(tab, 23).right > 8800 and extent(tab, 22).right >= 12_500
+}
+
+test "a brush that has packed stripes against the edge is led back out, and undone in one step" {
+  set_time_limit(120s)
+  tab = open_bare()
+  for x in 9600..=12_000 by 400 { draw(tab, [(x, 600), (x, 6600)]) }
+  last = stripe(tab, 7)
+  hold(tab, [(8000, 3600), (12_700, 3600)])
+  expect becomes_true(2s, () => status(tab).starts_with("No more room"))
+  point(tab, 10_500, 1500)
+  tab.pointer_up()
+  expect becomes_true(2s, () => is_idle(tab))
+  expect stripe_count(tab) == 8 and is_near(extent(tab, 8).top, 1500)
+  expect status(tab).starts_with("Drag straight")
+  tab.click("Undo")
+  expect stripe_count(tab) == 7 and stripe(tab, 7) == last
 }

@@ -3,7 +3,9 @@ import ../rules/floor { Floor }
 import ../rules/line { Line, Style }
 import ../rules/pin { Pin }
 import ../rules/point { Point }
-import ./painter { beads_under, circle, encloses, links, paint, reaches, right_edge, tip }
+import ./painter {
+  beads_under, circle, encloses, links, paint, reaches, right_edge, sharpest_turn, tip, turns,
+}
 import ./starter { Starter }
 import ./stroke { Stroke }
 import ./vector { Vector }
@@ -56,16 +58,6 @@ test "a slow drag combs all 22 stripes, and is never stuck" {
   stroke.advance(edit floor, Int.max_value())
   expect stroke.stage == :lifted and tip(floor).distance(Vector(8000.0, 3600.0)) <= 100.0
   expect floor.lines.size == 23 and are_in_order(floor)
-}
-
-// The angle that a line turns through at each bead.
-fn turns(line: Line) -> List<F64> {
-  ways = links(line).map(((a, b)) => b.minus(a))
-  List.filled_by(ways.size - 1, i => ways[i].cross(ways[i + 1]).atan2(ways[i].dot(ways[i + 1])))
-}
-
-fn sharpest_turn(lines: [Line]) -> F64 {
-  lines.flat_map(line => turns(line)).map(turn => turn.abs()).max() else 0.0
 }
 
 // How much the turn usually changes from one bead to the next. On an even curve, it doesn't.

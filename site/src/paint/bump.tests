@@ -2,7 +2,10 @@
 import ../rules/floor { Floor }
 import ../rules/pin { Pin }
 import ../rules/point { Point }
-import ./painter { Pace, beads_under, bump, follows, has_crossing, lead, lift, paint, tip }
+import ./painter {
+  Pace, beads_under, bump, circle, encloses, follows, has_crossing, lead, lift, paint,
+  sharpest_turn, tip,
+}
 import ./picking { pin_through }
 import ./vector { Vector }
 
@@ -82,4 +85,69 @@ test "a hand that turns too late, or is gone before the brush gets to the pin, i
   beads = floor.lines[0].beads
   expect tip(floor).distance(Vector(9000.0, 1000.0)) <= 100.0
   expect beads.any(bead => Vector.of(bead).distance(Vector(F64(to.0), F64(to.1))) <= 200.0)
+}
+
+test "the turn is rounded, and changes only the last 300 of the line" {
+  var floor = floor_with([], [small_pin]), stroke = bump(edit floor, start, past_pin)
+  kept = floor.lines[0].beads.filter(bead => Vector.of(bead).distance(tip(floor)) >= 300.0)
+  to = each(Vector(6500.0, 1000.0), Vector(3000.0, 1500.0), Vector(5000.0, 6200.0))
+  expect follows(edit stroke, edit floor, past_pin, to, each(Pace.all))
+  expect floor.lines[0].beads[..kept.size] == kept
+  expect sharpest_turn(floor.lines) < 0.9
+}
+
+test "a brush that grazed a pin turns away from it, to follow a hand back between line and pin" {
+  hand = Vector(7000.0, 3260.0)
+  var floor = floor_with([], [Pin { at: Point(7000, 5200), reach: 2000 }])
+  var stroke = bump(edit floor, Vector(1000.0, 3260.0), hand)
+  expect follows(edit stroke, edit floor, hand, Vector(4000.0, 3700.0), each(Pace.all))
+}
+
+test "a hand that only slides about in a large pin moves nothing" {
+  var floor = floor_with([], [Pin { at: Point(7000, 3600), reach: 2000 }])
+  var stroke = bump(edit floor, start, Vector(5400.0, 3600.0))
+  stuck = copy floor
+  for y in 2600..=4600 by 50 { lead(edit stroke, edit floor, Vector(5400.0, F64(y))) }
+  lift(edit stroke, edit floor)
+  expect stroke.stage == :stopped and floor == stuck
+}
+
+// Two large pins leave a narrow way between them, and a small one shuts it.
+const dead_end = [
+  Pin { at: Point(6900, 1570), reach: 2000 },
+  Pin { at: Point(6900, 5630), reach: 2000 },
+  small_pin,
+]
+
+test "with no room to turn, the brush stays stopped and takes back none of its line" {
+  var floor = floor_with([], dead_end), stroke = bump(edit floor, start, past_pin)
+  stuck = copy floor
+  to = each(Vector(3000.0, 3600.0), Vector(4000.0, 3000.0), Vector(6700.0, 500.0))
+  _ = follows(edit stroke, edit floor, past_pin, to, each(Pace.all))
+  expect stroke.stage == :stopped and floor == stuck
+}
+
+test "a turn that takes many frames shows nothing until the brush is clear" {
+  var floor = floor_with([7000, 6600, 6200], [small_pin])
+  var stroke = bump(edit floor, start, past_pin), frames = 0
+  stuck = copy floor
+  stroke.lead_to(Vector(5000.0, 1500.0))
+  while stroke.stage == :blocked and stroke.is_busy() {
+    expect floor == stuck
+    stroke.advance(edit floor, 1)
+    frames += 1
+  }
+
+  expect stroke.stage == :painting and frames > 10
+}
+
+test "a loop that the brush has packed against a pin keeps its dot as the brush turns away" {
+  var floor = Floor()
+  _ = paint(edit floor, circle(6000, 3600, 500.0))
+  _ = paint(edit floor, [(6000, 3600)])
+  floor.add_pin(Pin { at: Point(7700, 3600), reach: 1000 })
+  var stroke = bump(edit floor, start, past_pin)
+  expect follows(edit stroke, edit floor, past_pin, Vector(5000.0, 1500.0), each(Pace.all))
+  expect encloses(floor.lines[0], floor.lines[1]) and not encloses(floor.lines[0], floor.lines[2])
+  expect not has_crossing(floor.lines)
 }

@@ -101,6 +101,16 @@ pub fn links(line: Line) -> List<(Vector, Vector)> {
   })
 }
 
+// The angle that a line turns through at each bead.
+pub fn turns(line: Line) -> List<F64> {
+  ways = links(line).map(((a, b)) => b.minus(a))
+  List.filled_by(ways.size - 1, i => ways[i].cross(ways[i + 1]).atan2(ways[i].dot(ways[i + 1])))
+}
+
+pub fn sharpest_turn(lines: [Line]) -> F64 {
+  lines.flat_map(line => turns(line)).map(turn => turn.abs()).max() else 0.0
+}
+
 fn straddles(a: Vector, b: Vector, c: Vector, d: Vector) -> Bool {
   b.minus(a).cross(c.minus(a)) * b.minus(a).cross(d.minus(a)) < 0.0
 }
