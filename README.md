@@ -24,12 +24,19 @@ It's written in Stet, whose pages are experimental. It has been tried only in Ch
 The brief leaves these open, and the page settles them so:
 
 - A band of lines gives way however thick it is, open or closed. The brush stops only where the lines ahead are packed up to a pin or the edge, or it meets one of those itself.
-- A stroke that has stopped keeps what it has painted and pushed so far. While the button is down, it goes on if the hand leads it clear. It doesn't try again within about six degrees of a way that was blocked, so a trembling hand moves nothing.
+- A stroke that has stopped keeps what it has painted and pushed so far. While the button is down, it follows a hand that leads it sideways or back, at whatever angle it met the obstruction. It goes on as the same line, and the same step to undo. If the hand has gone on ahead, the brush takes up the rest of its trail.
+- To turn, a stopped brush may take back up to 300 units of its line. (A wide floor is 12,800 across.) It does so only if it then gets clear, which is 600 units toward the hand, or up with a hand that's nearer. Until then nothing moves.
+- A stopped brush waits until the hand is 320 units from it, or lifts at least 160 from it. It ignores a hand within 80 of the way that was blocked, so trembling moves nothing.
 - A pin holds a round patch. Nothing in that patch moves, and nothing enters it. The floor's edge is an obstruction too.
 - A line pushes its own earlier parts, so a loop closes only at its start. Closing ends the stroke.
 - A brush that comes down on a line lands just beside it, and the lines part. If they can't, nothing is painted.
 - In a thick band or on a crowded floor, the brush may lag behind a fast hand, and then catch up. Undo, a pin, the eraser or a new floor ends it where it has got to.
 - A new floor is wide or tall to suit the window. Tabs share one floor, and the last to save wins. A saved floor that breaks a rule isn't shown.
+
+### What keeps the brush stopped
+
+- **No room to turn.** Turning back takes a space about 200 units wide, somewhere in the line's last 300. If pins, the edge or packed lines leave less than that, the brush stays where it is.
+- **A way that's still blocked.** The brush doesn't look for a way round a pin that the hand has gone through. It may also stay stopped if it's led within about ten degrees of the face of packed lines, or of a pin that it only grazed.
 
 ### What can still stop the brush early
 
@@ -43,13 +50,15 @@ A line is a chain of beads with whole-number coordinates, joined by short straig
 - On every floor, each point of a line's path is more than 110 units from each point of any other's. The widest paint is 100 units. No line's path crosses itself. (`Floor`'s claims, and `crossing.stet`)
 - After a step, each loop is still closed, and every other line's beads and every pin's middle are on the same side of it as before. (`Floor.step`, and `enclosure.stet`)
 - A step moves no pin, and leaves each line with exactly the same beads under the pins. No line begins under a pin. (`Floor.step`, `Floor.add_dot`)
+- Taking back the end of a line moves no other line, removes nothing from under a pin, and leaves every loop with its contents. (`Floor.shorten`)
 - A step that's refused changes nothing. Pinning, unpinning and erasing move no other line.
 
 ### What's only tested
 
 - That the brush gets anywhere. A floor that refused every step would meet the claims above. Tests check that lines bend and bunch, and that loops close and slide. They draw bands of stripes and rings, of any spacing and direction, and check that each gives way into bare floor, and that the brush stops only where the lines are packed up to a pin or the edge. With stripes at a pin, they check that the lines then hold. The physics is a search, so there may be other tangles than those above where a cleverer one would find room.
+- That a stopped brush follows the hand away, takes back no more than 300 units, and moves nothing until it's clear or while the hand trembles. Tests draw pins of any size, met at any angle up to a graze, with up to five stripes in between, and bands of up to twelve at the edge. The limit of 300 and the lack of room to turn are tested only on examples.
 - That a thick band bends as smoothly as a thin one, and that the page draws and answers while the brush catches up. Lines that are crushed against a pin or the edge do wrinkle a little.
-- That a whole stroke keeps the rules about loops and pins. They're proved for each step, and no claim says that the brush moves lines only by steps.
+- That a whole stroke keeps the rules about loops and pins. They're proved for each step and each taking back, and no claim says that the brush changes lines only by those.
 - That the page and the SVG files show the floor's lines. Of the PNG, only its size is tested.
 - The controls, undo, the patterns, and keeping the floor between visits and tabs.
 
