@@ -185,6 +185,7 @@ proof fn shortening_keeps_contents(floor: Floor, index: Size, next: Floor) {
     prove every k in 0..before.size {
       if k != l { keeps_side(before[l], before[k], after[l], after[k]) }
     } by {
+      // A line that's clear of the loop lies all on one side of it.
       is_clear_of_other(floor, l, k)
       part_keeps_side(before[l], before[k], after[k])
     }
