@@ -151,3 +151,10 @@ test "a loop that the brush has packed against a pin keeps its dot as the brush 
   expect encloses(floor.lines[0], floor.lines[1]) and not encloses(floor.lines[0], floor.lines[2])
   expect not has_crossing(floor.lines)
 }
+
+test "a hand that slides out along a large pin's rim doesn't draw the brush into the pin again" {
+  hand = Vector(6620.0, 3600.0)
+  var floor = floor_with([], [Pin { at: Point(8118, 3600), reach: 1718 }])
+  var stroke = bump(edit floor, Vector(6146.0, 3600.0), hand)
+  expect follows(edit stroke, edit floor, hand, Vector(6386.0, 4100.0), :glide)
+}

@@ -21,6 +21,8 @@ pub data Escape {
   aim: Vector,
   range: F64,
   way: Vector,
+  // The beads that it then leaves off, so as to trail the hand as usual.
+  overshoot: Int,
   routes: List<Route>,
   draft: Draft? = none,
 }
@@ -40,18 +42,18 @@ pub data Draft {
 pub fn Escape.new(floor: Floor, hand: Vector, trailing: F64) -> Escape {
   tip = Tip.of(wet_line(floor))
   (way, distance) = (tip.at.toward(hand), tip.at.distance(hand))
-  gain = min(distance - trailing, clearance)
-  heading = tip.heading() else way
-
-  // A hand that's ahead may be in the obstruction, which the brush would then only meet again after
-  // backing off. So it has to get onto the straight way there from where it stopped.
-  (aim, range) = if heading.dot(way) > 0.0 {
-    (tip.at.plus(way.times(gain)), stride)
-  } else {
-    (hand, max(distance - gain, stride))
+  routes = routes_for(floor, tip, hand)
+  if tip.heading() is some(heading) and heading.dot(way) < 0.0 {
+    range = max(distance - clearance, max(trailing, stride))
+    return Escape { hand, aim: hand, range, way, overshoot: 0, routes }
   }
 
-  Escape { hand, aim, range, way, routes: routes_for(floor, tip, hand) }
+  // A hand that's ahead may be in the obstruction, which the brush would then only meet again after
+  // backing off. So it has to get onto the straight way from where it stopped, and right up to a
+  // hand that's near.
+  aim = tip.at.plus(way.times(min(distance, clearance)))
+  overshoot = ((trailing - aim.distance(hand)) / (2.0 * stride)).round().to_int_clamped(0, 2)
+  Escape { hand, aim, range: stride, way, overshoot, routes }
 }
 
 // The routes that change the line least come first.
@@ -93,7 +95,12 @@ pub fn Escape.advance(edit self, edit floor: Floor, edit course: Vector?) -> Out
   step = stride_toward(edit drafted, edit draft.course, goal, draft.manner)
   line = wet_line(drafted)
   if step.is_taken and (line.is_closed or @is_clear(Tip.of(line, draft.course))) {
-    floor = drafted
+    floor = if line.is_closed {
+      drafted
+    } else {
+      backed_off(drafted, min(@overshoot, beads_to_spare(drafted)))
+    }
+
     course = draft.course
     return step
   }
