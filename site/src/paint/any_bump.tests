@@ -43,15 +43,9 @@ type Distance = Int where 500 <= it <= 2400
 data Lead { bearing: Bearing, distance: Distance, pace: Pace }
 
 // A way right along packed stripes, or along a pin that the brush only grazed, may have no room.
-// And in a thick band the brush may still be turning when a short lead ends, which leaves any
-// stroke up to a leash short of the hand.
 fn Lead.with_room(self, drawn: Bump) -> Lead {
   is_hemmed_in = drawn.stripes > 0 or drawn.slant.abs() > 60
-  Lead {
-    ..self,
-    bearing: if is_hemmed_in { @bearing.clamp(-80, 80) } else { @bearing },
-    distance: if drawn.stripes >= 4 { max(@distance, 1000) } else { @distance },
-  }
+  Lead { ..self, bearing: if is_hemmed_in { @bearing.clamp(-80, 80) } else { @bearing } }
 }
 
 fn is_led_away(drawn: Bump, away: Lead) -> Bool {
@@ -59,7 +53,11 @@ fn is_led_away(drawn: Bump, away: Lead) -> Bool {
   patch = beads_under(drawn.pin(), floor)
   var stroke = bump(edit floor, drawn.start(), drawn.way(220.0))
   to = tip(floor).plus(direction(drawn.facing + 180 + away.bearing).times(F64(away.distance)))
-  is_followed = follows(edit stroke, edit floor, drawn.way(220.0), to, away.pace)
+
+  // Among stripes, the brush may still be turning when a short lead ends. Any stroke then stops
+  // where it's trailing, up to 160 from the hand.
+  within = if drawn.stripes > 0 and away.distance < 1000 { 160.0 } else { 100.0 }
+  is_followed = follows(edit stroke, edit floor, drawn.way(220.0), to, away.pace, within: within)
 
   // A hand that goes back by the line's start closes it.
   (is_followed or stroke.stage == :closed) and beads_under(drawn.pin(), floor) == patch

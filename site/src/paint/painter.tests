@@ -44,6 +44,7 @@ pub fn follows(
   from: Vector,
   to: Vector,
   pace: Pace,
+  within: F64 = 100.0,
 ) -> Bool {
   (count, moves) = (floor.lines.size, if pace == :jump { 1 } else { 60 })
   for move in 1..=moves {
@@ -52,7 +53,7 @@ pub fn follows(
   }
 
   lift(edit stroke, edit floor)
-  stroke.stage == :lifted and floor.lines.size == count and tip(floor).distance(to) <= 100.0
+  stroke.stage == :lifted and floor.lines.size == count and tip(floor).distance(to) <= within
 }
 
 pub fn beads_under(pin: Pin, floor: Floor) -> List<Point> {
