@@ -23,6 +23,9 @@ pub type Floor {
   // By the proofs in crossing.stet, these two mean that no lines cross.
   claim are_spaced(@lines)
   claim every line in @lines { is_smooth(line) }
+  // No line is pushed off the edge.
+  claim every line in @lines { lies_on(@shape, line) }
+  claim every method { @shape == old @shape }
 
 pub fn Floor.new(shape: Shape = :wide) -> Floor { Floor { shape, lines: [], pins: [] } }
 
@@ -51,13 +54,15 @@ pub fn Picture.checked(self) -> Floor? { Floor.of(@shape, @lines, @pins) }
 
 fn Shape.has(self, point: Point) -> Bool { point.x <= @width and point.y <= @height }
 
+spec fn lies_on(shape: Shape, line: Line) -> Bool {
+  every bead in line.beads { bead.x <= shape.width and bead.y <= shape.height }
+}
+
 // Begins a new line, as a dot. Returns false if there's no room for it.
 pub fn Floor.add_dot(edit self, at: Point, style: Style) -> Bool {
   claim if not result { identical(self, old self) }
-  claim if result {
-    @lines.size == old @lines.size + 1 and @lines[..old @lines.size] == old @lines
-  }
-
+  claim if result { @lines == old @lines + [Line { beads: [at], style }] }
+  claim @pins == old @pins
   claim if is_held(old @pins, at) { not result }
 
   if is_held(@pins, at) { return false }
@@ -73,7 +78,9 @@ pub fn Floor.step(edit self, motions: [Motion]) -> Bool {
   claim if not result { identical(self, old self) }
   claim @lines.size == old @lines.size and @pins == old @pins
   claim every k in 0..@lines.size { agree_under(@pins, (old @lines)[k], @lines[k]) }
+  claim every k in 0..@lines.size { @lines[k].style == (old @lines)[k].style }
   claim if result { loops_keep_contents(old @lines, @lines, @pins) }
+  claim if result { @lines == motions.map(motion => motion.line) }
 
   if motions.size != @lines.size { return false }
   for k, motion in motions {
@@ -98,6 +105,8 @@ pub fn Floor.shorten(edit self, index: Size) -> Bool {
   claim @lines.size == old @lines.size and @pins == old @pins
   claim every k in 0..@lines.size { k == index or @lines[k] == (old @lines)[k] }
   claim if result { @lines[index].beads == beads[..beads.size - 1] }
+  claim @lines[index].style == (old @lines)[index].style
+  claim @lines[index].is_closed == (old @lines)[index].is_closed
   claim agree_under(@pins, (old @lines)[index], @lines[index])
   claim if result { loops_keep_contents(old @lines, @lines, @pins) }
 
@@ -113,12 +122,13 @@ pub fn Floor.shorten(edit self, index: Size) -> Bool {
 pub fn Floor.remove_line(edit self, index: Size) {
   require index < @lines.size
   claim @lines == (old @lines)[..index] + (old @lines)[index + 1..]
+  claim @pins == old @pins
 
   _ = @lines.remove(index)
 }
 
 pub fn Floor.add_pin(edit self, pin: Pin) {
-  claim @lines == old @lines
+  claim @lines == old @lines and @pins == old @pins + [pin]
 
   @pins.push(pin)
 }
@@ -126,6 +136,7 @@ pub fn Floor.add_pin(edit self, pin: Pin) {
 pub fn Floor.remove_pin(edit self, index: Size) {
   require index < @pins.size
   claim @lines == old @lines
+  claim @pins == (old @pins)[..index] + (old @pins)[index + 1..]
 
   _ = @pins.remove(index)
 }
