@@ -31,6 +31,7 @@ pub fn Floor.new(shape: Shape = :wide) -> Floor { Floor { shape, lines: [], pins
 
 // Returns none if the lines break a rule.
 pub fn Floor.of(shape: Shape, take lines: List<Line>, take pins: List<Pin>) -> Floor? {
+  claim (result is not none) == are_legal(shape, lines)
   claim if result is some(floor) {
     floor.lines == lines and floor.pins == pins and floor.shape == shape
   }
@@ -52,6 +53,13 @@ Picture is Json
 pub fn Floor.picture(self) -> Picture { Picture { shape: @shape, lines: @lines, pins: @pins } }
 pub fn Picture.checked(self) -> Floor? { Floor.of(@shape, @lines, @pins) }
 
+// So no floor is lost on its way to the physics, or when it's opened again.
+pub proof fn picture_gives_floor_back(floor: Floor) { claim floor.picture().checked() == floor }
+
+pub spec fn are_legal(shape: Shape, lines: [Line]) -> Bool {
+  are_spaced(lines) and every line in lines { is_smooth(line) and lies_on(shape, line) }
+}
+
 fn Shape.has(self, point: Point) -> Bool { point.x <= @width and point.y <= @height }
 
 spec fn lies_on(shape: Shape, line: Line) -> Bool {
@@ -60,10 +68,10 @@ spec fn lies_on(shape: Shape, line: Line) -> Bool {
 
 // Begins a new line, as a dot. Returns false if there's no room for it.
 pub fn Floor.add_dot(edit self, at: Point, style: Style) -> Bool {
-  claim if not result { identical(self, old self) }
-  claim if result { @lines == old @lines + [Line { beads: [at], style }] }
+  spec dot = Line { beads: [at], style }
+  claim if result { @lines == old @lines + [dot] } else { identical(self, old self) }
   claim @pins == old @pins
-  claim if is_held(old @pins, at) { not result }
+  claim result == (not is_held(@pins, at) and are_legal(@shape, old @lines + [dot]))
 
   if is_held(@pins, at) { return false }
   next = Floor.of(@shape, @lines + [Line { beads: [at], style }], @pins) else return false
@@ -80,7 +88,11 @@ pub fn Floor.step(edit self, motions: [Motion]) -> Bool {
   claim every k in 0..@lines.size { agree_under(@pins, (old @lines)[k], @lines[k]) }
   claim every k in 0..@lines.size { @lines[k].style == (old @lines)[k].style }
   claim if result { loops_keep_contents(old @lines, @lines, @pins) }
-  claim if result { @lines == motions.map(motion => motion.line) }
+
+  // A step is refused only if it has to be, and otherwise the lines go just where they were sent.
+  spec sent = motions.map(motion => motion.line)
+  claim result == (all_follow(motions, old @lines, @pins) and are_legal(@shape, sent))
+  claim if result { @lines == sent }
 
   if motions.size != @lines.size { return false }
   for k, motion in motions {
@@ -101,6 +113,10 @@ pub fn Floor.step(edit self, motions: [Motion]) -> Bool {
 pub fn Floor.shorten(edit self, index: Size) -> Bool {
   require index < @lines.size
   spec beads = (old @lines)[index].beads
+  claim result
+    == (not (old @lines)[index].is_closed
+      and beads.size > 1
+      and not is_held(@pins, beads[beads.size - 1]))
   claim if not result { identical(self, old self) }
   claim @lines.size == old @lines.size and @pins == old @pins
   claim every k in 0..@lines.size { k == index or @lines[k] == (old @lines)[k] }
@@ -141,6 +157,10 @@ pub fn Floor.remove_pin(edit self, index: Size) {
   _ = @pins.remove(index)
 }
 
+spec fn all_follow(motions: [Motion], lines: [Line], pins: [Pin]) -> Bool {
+  motions.size == lines.size and every k in 0..lines.size { follows(motions[k], lines[k], pins) }
+}
+
 // Every line and every pin is inside just the loops that it was inside before.
 pub spec fn loops_keep_contents(before: [Line], after: [Line], pins: [Pin]) -> Bool {
   after.size == before.size and every l in 0..before.size {
@@ -159,8 +179,8 @@ spec fn loop_keeps_contents(before: [Line], after: [Line], pins: [Pin], l: Size)
 }
 
 proof fn step_keeps_contents(floor: Floor, motions: [Motion], next: Floor) {
-  require motions.size == floor.lines.size and next.lines == motions.map(motion => motion.line)
-  require every k in 0..motions.size { follows(motions[k], floor.lines[k], floor.pins) }
+  require all_follow(motions, floor.lines, floor.pins)
+  require next.lines == motions.map(motion => motion.line)
   claim loops_keep_contents(floor.lines, next.lines, floor.pins)
 
   (before, after, pins) = (floor.lines, next.lines, floor.pins)

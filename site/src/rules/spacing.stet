@@ -26,7 +26,7 @@ pub spec fn are_spaced(lines: [Line]) -> Bool {
 
 // Compares each bead only with those in the cells round it.
 pub fn check_spaced(lines: [Line]) -> Bool {
-  claim if result { are_spaced(lines) }
+  claim result == are_spaced(lines)
 
   cells = sort_into_cells(lines)
   for k in 0..lines.size {
@@ -73,8 +73,18 @@ spec fn are_filed(cells: [List<Bead>], lines: [Line], count: Int) -> Bool {
   }
 }
 
+spec fn hold_only_beads(cells: [List<Bead>], lines: [Line]) -> Bool {
+  every cell in cells {
+    every bead in cell {
+      bead.line < lines.size
+        and bead.index < lines[bead.line].beads.size
+        and bead.at == lines[bead.line].beads[bead.index]
+    }
+  }
+}
+
 fn sort_into_cells(lines: [Line]) -> List<List<Bead>> {
-  claim are_filed(result, lines, lines.size)
+  claim are_filed(result, lines, lines.size) and hold_only_beads(result, lines)
 
   var cells = List.filled(grid_side * grid_side, List<Bead>())
   for k in 0..lines.size {
@@ -89,7 +99,8 @@ fn sort_into_cells(lines: [Line]) -> List<List<Bead>> {
 
 fn check_room(lines: [Line], cells: [List<Bead>], bead: Bead) -> Bool {
   proved require bead.line < lines.size and are_filed(cells, lines, lines.size)
-  claim if result { has_room(lines, bead) }
+  proved require hold_only_beads(cells, lines)
+  claim result == has_room(lines, bead)
 
   prove every l in 0..lines.size {
     every j in 0..lines[l].beads.size { is_found_nearby(bead.at, lines[l].beads[j]) }
