@@ -63,3 +63,19 @@ test "a line can lose its last bead, unless it's a dot or a loop, or the bead is
   expect not floor.shorten(each(1, 2, 3)) and floor.lines == lines
   expect floor.shorten(0) and floor.lines == [level(0, 0, beads: 9)] + lines[1..]
 }
+
+// The middle bead fans out into four, and neither end moves.
+test "a line can't close under a pin, where that would lay a new link" {
+  (start, end) = (Point(945, 990), Point(1055, 990))
+  hook = Line { beads: [start, Point(1000, 1040), end] }
+  fan = [Point(922, 1050), Point(965, 1110), Point(1035, 1110), Point(1078, 1050)]
+  closing = Motion {
+    line: Line { beads: [start, fan[0], fan[1], fan[2], fan[3], end], is_closed: true },
+    ties: List.filled_by(6, to => Tie { from: [0, 1, 1, 1, 1, 2][to], to }),
+  }
+
+  var pinned = floor_with([hook], [Pin { at: Point(1000, 700), reach: 300 }])
+  var free = floor_with([hook])
+  expect free.step([closing])
+  expect not pinned.step([closing])
+}

@@ -36,15 +36,21 @@ pub fn Motion.spans(self, before: Line) -> Bool {
     and last.to + 1 == @line.beads.size
 }
 
-// An open line may close, but a loop never opens.
-pub fn Motion.keeps_kind(self, before: Line) -> Bool {
-  @line.style == before.style and (@line.is_closed or not before.is_closed)
+// A loop never opens. An open line may close, but not from under a pin.
+pub fn Motion.keeps_kind(self, before: Line, pins: [Pin]) -> Bool {
+  if @line.style != before.style { return false }
+  @line.is_closed == before.is_closed or (@line.is_closed and is_free_at_end(before, pins))
+}
+
+// Whether a line has a loose end, which no pin holds.
+pub fn is_free_at_end(line: Line, pins: [Pin]) -> Bool {
+  not line.is_closed and line.beads.last() is some(end) and not is_held(pins, end)
 }
 
 pub spec fn follows(motion: Motion, before: Line, pins: [Pin]) -> Bool {
   ties = motion.ties
   motion.spans(before)
-    and motion.keeps_kind(before)
+    and motion.keeps_kind(before, pins)
     and (every t in 0..ties.size { ties[t].is_allowed(before, motion.line, pins) })
     and every t in 1..ties.size { ties[t - 1].leads_to(ties[t]) }
 }
@@ -57,24 +63,41 @@ pub fn check_follows(motion: Motion, before: Line, pins: [Pin]) -> Bool {
     if t > 0 and not motion.ties[t - 1].leads_to(tie) { return false }
   }
 
-  motion.spans(before) and motion.keeps_kind(before)
+  motion.spans(before) and motion.keeps_kind(before, pins)
 }
 
-// Whether two lines have just the same beads under the pins.
+// Whether two lines have just the same beads under the pins, and the same links between those.
 pub spec fn agree_under(pins: [Pin], before: Line, after: Line) -> Bool {
-  (every bead in before.beads {
-    if is_held(pins, bead) { after.beads.has(bead) }
-  })
-    and every bead in after.beads {
-      if is_held(pins, bead) { before.beads.has(bead) }
-    }
+  is_part_under(pins, before, after) and is_part_under(pins, after, before)
+}
+
+// Whether all that the pins hold of one line is in the other too.
+spec fn is_part_under(pins: [Pin], one: Line, other: Line) -> Bool {
+  (every bead in one.beads {
+    if is_held(pins, bead) { other.beads.has(bead) }
+  }) and every i in 0..one.beads.size { shares_link(pins, one, i, other) }
+}
+
+// Whether the other line has the link from this bead too, if the pins hold both its ends.
+spec fn shares_link(pins: [Pin], one: Line, i: Size, other: Line) -> Bool {
+  require i < one.beads.size
+
+  (start, end) = (one.beads[i], one.beads[one.after(i)])
+  start == end or not is_held(pins, start) or not is_held(pins, end) or has_link(other, start, end)
+}
+
+spec fn has_link(line: Line, start: Point, end: Point) -> Bool {
+  any i in 0..line.beads.size { line.beads[i] == start and line.beads[line.after(i)] == end }
 }
 
 pub proof fn pins_hold(motion: Motion, before: Line, pins: [Pin]) {
   require follows(motion, before, pins)
   claim agree_under(pins, before, motion.line)
 
-  pins_hold_up_to(motion, before, pins, motion.ties.size - 1)
+  last = motion.ties.size - 1
+  pins_hold_up_to(motion, before, pins, last)
+  links_hold_up_to(motion, before, pins, last)
+  link_holds(before, motion.line, pins, motion.ties[last], motion.ties[0])
 }
 
 proof fn pins_hold_up_to(motion: Motion, before: Line, pins: [Pin], t: Size) {
@@ -88,4 +111,29 @@ proof fn pins_hold_up_to(motion: Motion, before: Line, pins: [Pin], t: Size) {
   }
 
   if t > 0 { pins_hold_up_to(motion, before, pins, t - 1) }
+}
+
+proof fn links_hold_up_to(motion: Motion, before: Line, pins: [Pin], t: Size) {
+  require follows(motion, before, pins) and t < motion.ties.size
+  claim every i in 0..motion.ties[t].from { shares_link(pins, before, i, motion.line) }
+  claim every j in 0..motion.ties[t].to { shares_link(pins, motion.line, j, before) }
+
+  if t == 0 { return }
+  links_hold_up_to(motion, before, pins, t - 1)
+  prove motion.ties[t - 1].leads_to(motion.ties[t])
+  link_holds(before, motion.line, pins, motion.ties[t - 1], motion.ties[t])
+}
+
+// A tie that has an end under a pin joins a bead to itself, so two such ties span the same link.
+proof fn link_holds(before: Line, after: Line, pins: [Pin], tie: Tie, next: Tie) {
+  require tie.is_allowed(before, after, pins) and next.is_allowed(before, after, pins)
+  claim if next.from == before.after(tie.from)
+      and (next.to == tie.to or next.to == after.after(tie.to)) {
+    shares_link(pins, before, tie.from, after)
+  }
+
+  claim if next.to == after.after(tie.to)
+      and (next.from == tie.from or next.from == before.after(tie.from)) {
+    shares_link(pins, after, tie.to, before)
+  }
 }
