@@ -3,6 +3,7 @@
 //
 // Nodes sleep until something reaches them. That keeps a step cheap, and leaves the rest of the
 // picture exactly as it was.
+import ../rules/change { keeps_rules }
 import ../rules/floor { Floor, Shape }
 import ./forces { Disc, shift_of }
 import ./mesh { Growth, Mesh, NodeId, Run, least_spacing, spacing, tight_spacing }
@@ -68,6 +69,9 @@ type Crowd {
 
 // Takes one step, if room can be made for it. Otherwise the floor is left as it was.
 pub fn make_room(edit floor: Floor, push: Push) -> Outcome {
+  claim keeps_rules(old floor, floor) and floor.lines.size == old floor.lines.size
+  claim if not result.is_taken { identical(floor, old floor) }
+
   var work = 0
 
   for respacing in push.manner.respacings() {

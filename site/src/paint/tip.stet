@@ -1,4 +1,5 @@
 // The wet end of the newest line, and the small steps by which it grows.
+import ../rules/change { keeps_rules }
 import ../rules/floor { Floor }
 import ../rules/line { Line }
 import ./crowd { Manner, Outcome, Push, make_room }
@@ -80,6 +81,9 @@ pub fn stride_toward(
   goal: Vector,
   manner: Manner,
 ) -> Outcome {
+  claim keeps_rules(old floor, floor) and floor.lines.size == old floor.lines.size
+  claim if not result.is_taken { identical(floor, old floor) }
+
   closing = try_to_close(edit floor, goal, manner)
   if closing.is_taken { return closing }
   tip = Tip.of(wet_line(floor), course)

@@ -1,11 +1,9 @@
 // The floor owns the lines, and only the methods here can change them. Each one checks what it's
 // asked to do, and refuses a change that would break a rule.
 import json { Json }
-import ./enclosure {
-  is_clear_of, keeps_side, line_keeps_side, part_keeps_side, pin_keeps_side, winding,
-}
+import ./change { keeps_rules, parts_keep_contents, step_keeps_contents }
 import ./line { Line, Style, check_smooth, is_smooth }
-import ./motion { Motion, agree_under, check_follows, follows, pins_hold }
+import ./motion { Motion, agree_under, all_follow, check_follows, pins_hold }
 import ./pin { Pin, is_held }
 import ./point { Point, long_side, short_side }
 import ./spacing { are_spaced, check_spaced }
@@ -70,11 +68,12 @@ spec fn lies_on(shape: Shape, line: Line) -> Bool {
 pub fn Floor.add_dot(edit self, at: Point, style: Style) -> Bool {
   spec dot = Line { beads: [at], style }
   claim if result { @lines == old @lines + [dot] } else { identical(self, old self) }
-  claim @pins == old @pins
+  claim keeps_rules(old self, self)
   claim result == (not is_held(@pins, at) and are_legal(@shape, old @lines + [dot]))
 
   if is_held(@pins, at) { return false }
   next = Floor.of(@shape, @lines + [Line { beads: [at], style }], @pins) else return false
+  proof parts_keep_contents(self, next.lines)
   self = next
   true
 }
@@ -84,10 +83,7 @@ pub fn Floor.add_dot(edit self, at: Point, style: Style) -> Bool {
 pub fn Floor.step(edit self, motions: [Motion]) -> Bool {
   // When a step is refused, the old lines hold.
   claim if not result { identical(self, old self) }
-  claim @lines.size == old @lines.size and @pins == old @pins
-  claim every k in 0..@lines.size { agree_under(@pins, (old @lines)[k], @lines[k]) }
-  claim every k in 0..@lines.size { @lines[k].style == (old @lines)[k].style }
-  claim if result { loops_keep_contents(old @lines, @lines, @pins) }
+  claim @lines.size == old @lines.size and keeps_rules(old self, self)
 
   // A step is refused only if it has to be, and otherwise the lines go just where they were sent.
   spec sent = motions.map(motion => motion.line)
@@ -118,19 +114,16 @@ pub fn Floor.shorten(edit self, index: Size) -> Bool {
       and beads.size > 1
       and not is_held(@pins, beads[beads.size - 1]))
   claim if not result { identical(self, old self) }
-  claim @lines.size == old @lines.size and @pins == old @pins
+  claim @lines.size == old @lines.size and keeps_rules(old self, self)
   claim every k in 0..@lines.size { k == index or @lines[k] == (old @lines)[k] }
   claim if result { @lines[index].beads == beads[..beads.size - 1] }
-  claim @lines[index].style == (old @lines)[index].style
   claim @lines[index].is_closed == (old @lines)[index].is_closed
-  claim agree_under(@pins, (old @lines)[index], @lines[index])
-  claim if result { loops_keep_contents(old @lines, @lines, @pins) }
 
   var lines = copy @lines
   end = lines[index].beads.pop() else return false
   if lines[index].is_closed or is_held(@pins, end) { return false }
   next = Floor.of(@shape, lines, @pins) else return false
-  proof shortening_keeps_contents(self, index, next)
+  proof parts_keep_contents(self, next.lines)
   self = next
   true
 }
@@ -155,75 +148,4 @@ pub fn Floor.remove_pin(edit self, index: Size) {
   claim @pins == (old @pins)[..index] + (old @pins)[index + 1..]
 
   _ = @pins.remove(index)
-}
-
-spec fn all_follow(motions: [Motion], lines: [Line], pins: [Pin]) -> Bool {
-  motions.size == lines.size and every k in 0..lines.size { follows(motions[k], lines[k], pins) }
-}
-
-// Every line and every pin is inside just the loops that it was inside before.
-pub spec fn loops_keep_contents(before: [Line], after: [Line], pins: [Pin]) -> Bool {
-  after.size == before.size and every l in 0..before.size {
-    if before[l].is_closed { loop_keeps_contents(before, after, pins, l) }
-  }
-}
-
-spec fn loop_keeps_contents(before: [Line], after: [Line], pins: [Pin], l: Size) -> Bool {
-  require l < before.size and after.size == before.size
-
-  after[l].is_closed
-    and (every k in 0..before.size {
-      k == l or keeps_side(before[l], before[k], after[l], after[k])
-    })
-    and every pin in pins { winding(after[l], pin.at) == winding(before[l], pin.at) }
-}
-
-proof fn step_keeps_contents(floor: Floor, motions: [Motion], next: Floor) {
-  require all_follow(motions, floor.lines, floor.pins)
-  require next.lines == motions.map(motion => motion.line)
-  claim loops_keep_contents(floor.lines, next.lines, floor.pins)
-
-  (before, after, pins) = (floor.lines, next.lines, floor.pins)
-  prove every l in 0..before.size {
-    if before[l].is_closed { loop_keeps_contents(before, after, pins, l) }
-  } by {
-    prove every k in 0..before.size {
-      if k != l { keeps_side(before[l], before[k], after[l], after[k]) }
-    } by {
-      // The line is clear of the loop both before the step and after it.
-      is_clear_of_other(floor, l, k)
-      is_clear_of_other(next, l, k)
-      line_keeps_side(before[l], before[k], motions[l], motions[k], pins)
-    }
-
-    prove every pin in pins { winding(after[l], pin.at) == winding(before[l], pin.at) } by {
-      pin_keeps_side(before[l], motions[l], pins, pin)
-    }
-  }
-}
-
-proof fn shortening_keeps_contents(floor: Floor, index: Size, next: Floor) {
-  require index < floor.lines.size and next.lines.size == floor.lines.size
-  require not floor.lines[index].is_closed
-  require every k in 0..floor.lines.size { k == index or next.lines[k] == floor.lines[k] }
-  require every bead in next.lines[index].beads { floor.lines[index].beads.has(bead) }
-  claim loops_keep_contents(floor.lines, next.lines, floor.pins)
-
-  (before, after, pins) = (floor.lines, next.lines, floor.pins)
-  prove every l in 0..before.size {
-    if before[l].is_closed { loop_keeps_contents(before, after, pins, l) }
-  } by {
-    prove every k in 0..before.size {
-      if k != l { keeps_side(before[l], before[k], after[l], after[k]) }
-    } by {
-      // A line that's clear of the loop lies all on one side of it.
-      is_clear_of_other(floor, l, k)
-      part_keeps_side(before[l], before[k], after[k])
-    }
-  }
-}
-
-proof fn is_clear_of_other(floor: Floor, l: Size, k: Size) {
-  require l < floor.lines.size and k < floor.lines.size and k != l
-  claim every bead in floor.lines[k].beads { is_clear_of(floor.lines[l], bead) }
 }

@@ -55,6 +55,10 @@ pub spec fn follows(motion: Motion, before: Line, pins: [Pin]) -> Bool {
     and every t in 1..ties.size { ties[t - 1].leads_to(ties[t]) }
 }
 
+pub spec fn all_follow(motions: [Motion], lines: [Line], pins: [Pin]) -> Bool {
+  motions.size == lines.size and every k in 0..lines.size { follows(motions[k], lines[k], pins) }
+}
+
 pub fn check_follows(motion: Motion, before: Line, pins: [Pin]) -> Bool {
   claim result == follows(motion, before, pins)
 
@@ -88,6 +92,11 @@ spec fn shares_link(pins: [Pin], one: Line, i: Size, other: Line) -> Bool {
 
 spec fn has_link(line: Line, start: Point, end: Point) -> Bool {
   any i in 0..line.beads.size { line.beads[i] == start and line.beads[line.after(i)] == end }
+}
+
+pub proof fn agreement_carries_over(pins: [Pin], first: Line, second: Line, third: Line) {
+  require agree_under(pins, first, second) and agree_under(pins, second, third)
+  claim agree_under(pins, first, third)
 }
 
 pub proof fn pins_hold(motion: Motion, before: Line, pins: [Pin]) {
