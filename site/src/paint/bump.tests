@@ -158,3 +158,11 @@ test "a hand that slides out along a large pin's rim doesn't draw the brush into
   var stroke = bump(edit floor, Vector(6146.0, 3600.0), hand)
   expect follows(edit stroke, edit floor, hand, Vector(6386.0, 4100.0), :glide)
 }
+
+test "a stopped brush takes back nothing from under a pin that's put on its end" {
+  var floor = floor_with([], [small_pin]), stroke = bump(edit floor, start, past_pin)
+  floor.add_pin(Pin { at: tip(floor).rounded() })
+  stuck = copy floor
+  _ = follows(edit stroke, edit floor, past_pin, Vector(5000.0, 1500.0), each(Pace.all))
+  expect stroke.stage == :stopped and floor == stuck
+}

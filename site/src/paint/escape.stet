@@ -1,12 +1,13 @@
 // Gets a stopped brush going again. It may have to back off and turn, and that may not work. So
 // it's all painted on a draft, which takes the floor's place only once the brush is clear.
+import ../rules/change { keeps_rules }
 import ../rules/floor { Floor, Picture }
 import ./crowd { Manner, Outcome }
-import ./tip { Tip, stride, stride_toward, wet_line }
+import ./tip { Tip, is_wet, stride, stride_toward, wet_line }
 import ./vector { Vector }
 
 // The most of its own line that the brush takes back.
-const max_retreat = 300.0
+const max_retreat = 300
 
 // The brush is clear once it has turned toward the hand, and got this much nearer to it.
 const clearance = 600.0
@@ -22,10 +23,12 @@ pub data Escape {
   range: F64,
   way: Vector,
   // The beads that it then leaves off, so as to trail the hand as usual.
-  overshoot: Int,
+  overshoot: Overshoot,
   routes: List<Route>,
   draft: Draft? = none,
 }
+
+pub type Overshoot = Int where 0 <= it <= 2
 
 // How many beads the brush takes back, and which way it turns, if not the shorter one.
 pub data Route { retreat: Int, side: Side? = none }
@@ -36,6 +39,19 @@ pub data Draft {
   strides: Int = 0,
   manner: Manner = :flowing,
   course: Vector? = none,
+}
+
+// Whether any draft could take this floor's place. A draft is kept from frame to frame, so it might
+// have been made before the floor last changed.
+pub spec fn Escape.fits(self, floor: Floor) -> Bool {
+  if @draft is some(draft) { is_draft_of(floor, draft.picture) }
+}
+
+spec fn is_draft_of(floor: Floor, picture: Picture) -> Bool {
+  picture.is_legal()
+    and picture.lines.size == floor.lines.size
+    and keeps_rules(floor, picture.floor())
+    and is_wet(picture.floor())
 }
 
 // Plans to follow the hand, staying at least `trailing` behind it.
@@ -58,7 +74,7 @@ pub fn Escape.new(floor: Floor, hand: Vector, trailing: F64) -> Escape {
 
 // The routes that change the line least come first.
 fn routes_for(floor: Floor, tip: Tip, hand: Vector) -> List<Route> {
-  most = if tip.must_turn_for(hand) { beads_to_spare(floor) } else { 0 }
+  most = if tip.must_turn_for(hand) { wet_line(floor).beads_to_spare(max_retreat) } else { 0 }
   var routes = List.filled_by(most + 1, retreat => Route { retreat })
 
   // After a glancing bump, the obstruction may lie on the inside of the shorter turn.
@@ -73,34 +89,26 @@ fn routes_for(floor: Floor, tip: Tip, hand: Vector) -> List<Route> {
   routes
 }
 
-fn beads_to_spare(floor: Floor) -> Int {
-  beads = wet_line(floor).beads.reversed().map(bead => Vector.of(bead))
-  var length = 0.0
-  for i in 1..beads.size {
-    length += beads[i - 1].distance(beads[i])
-    if length > max_retreat { return i - 1 }
-  }
-
-  beads.size - 1
-}
-
 pub fn Escape.has_failed(self) -> Bool { @routes.is_empty() }
 
 // Takes one step on the draft. The outcome is taken, and the floor and the brush's course changed,
 // only if that gets the brush clear.
 pub fn Escape.advance(edit self, edit floor: Floor, edit course: Vector?) -> Outcome {
+  // While a turn is being tried, and if it fails, the old lines hold.
+  claim if not result.is_taken { identical(floor, old floor) }
+  claim if is_wet(old floor) and (old self).fits(old floor) {
+    keeps_rules(old floor, floor)
+      and floor.lines.size == old floor.lines.size
+      and (result.is_taken or @fits(floor))
+  }
+
   var draft = @draft.take() else Draft { picture: backed_off(floor, @routes[0].retreat).picture() }
   var drafted = draft.picture.checked() else panic("a draft is a floor's picture")
   goal = @goal(Tip.of(wet_line(drafted), draft.course))
   step = stride_toward(edit drafted, edit draft.course, goal, draft.manner)
   line = wet_line(drafted)
   if step.is_taken and (line.is_closed or @is_clear(Tip.of(line, draft.course))) {
-    floor = if line.is_closed {
-      drafted
-    } else {
-      backed_off(drafted, min(@overshoot, beads_to_spare(drafted)))
-    }
-
+    floor = backed_off(drafted, @overshoot)
     course = draft.course
     return step
   }
@@ -115,13 +123,34 @@ pub fn Escape.advance(edit self, edit floor: Floor, edit course: Vector?) -> Out
   Outcome { ..step, is_taken: false }
 }
 
+// Takes back up to this many beads. A loop gives up none, and a pin keeps what it holds.
 fn backed_off(floor: Floor, beads: Int) -> Floor {
+  require not floor.lines.is_empty()
+  spec taken = wet_line(floor).beads.size - wet_line(result).beads.size
+  claim never panics
+  claim keeps_rules(floor, result) and is_shortened(floor, result)
+  claim wet_line(floor).can_spare(taken, max_retreat)
+
   var shorter = floor
-  for _ in 0..beads {
-    if not shorter.shorten(floor.lines.size - 1) { panic("a wet line is open, and isn't pinned") }
+  for done in 0..min(beads, wet_line(floor).beads_to_spare(max_retreat)) {
+    invariant keeps_rules(floor, shorter) and is_shortened(floor, shorter)
+    invariant wet_line(shorter).beads.size + done == wet_line(floor).beads.size
+
+    if not shorter.shorten(floor.lines.size - 1) { break }
   }
 
   shorter
+}
+
+// Whether the floor is as it was, but for some beads at the end of its newest line.
+spec fn is_shortened(before: Floor, after: Floor) -> Bool {
+  wet = before.lines.size - 1
+  wet >= 0
+    and after.lines.size == before.lines.size
+    and (every k in 0..wet { after.lines[k] == before.lines[k] })
+    and after.lines[wet].is_closed == before.lines[wet].is_closed
+    and after.lines[wet].beads.size <= before.lines[wet].beads.size
+    and after.lines[wet].beads == before.lines[wet].beads[..after.lines[wet].beads.size]
 }
 
 // Without turning, a brush could get nearer to a hand that's behind it just by backing off.

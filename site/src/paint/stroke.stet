@@ -1,12 +1,13 @@
 // One stroke of the brush. The hand leaves a trail, and the brush walks along it in small steps, so
 // a fast hand only makes the trail longer.
+import ../rules/change { keeps_rules }
 import ../rules/floor { Floor }
 import ../rules/line { Style }
 import ./crowd { Manner, Outcome }
 import ./escape { Escape }
 import ./forces { on_floor }
 import ./landing { land }
-import ./tip { Tip, leash, stride_toward, wet_line }
+import ./tip { Tip, is_wet, leash, stride_toward, wet_line }
 import ./vector { Vector }
 
 // The brush doesn't aim any nearer to the edge than this, so that it can still turn round there.
@@ -65,17 +66,56 @@ pub fn Stroke.release(edit self) {
 
 pub fn Stroke.is_busy(self) -> Bool { not @is_waiting and not @stage.is_over }
 
-// Paints until the brush catches up with the hand, or has done about `budget` of work. The stroke's
-// line has to be the floor's newest.
+pub fn Stroke.has_landed(self) -> Bool { @stage is not :landing | :refused }
+
+// Whether the stroke can go on, on this floor. Once it has landed, its line has to be the newest.
+pub spec fn Stroke.fits(self, floor: Floor) -> Bool {
+  match @stage {
+    :landing => @escape is none
+    :painting => @escape is none and @is_painting_on(floor)
+    :blocked => @is_painting_on(floor) and if @escape is some(escape) { escape.fits(floor) }
+    else => true
+  }
+}
+
+spec fn Stroke.is_painting_on(self, floor: Floor) -> Bool {
+  is_wet(floor) and wet_line(floor).style == @style
+}
+
+// What any stretch of a stroke does. It keeps the rules, adds its one line as it lands, and changes
+// nothing unless it does land.
+pub spec fn is_painted(was: Stroke, before: Floor, now: Stroke, after: Floor) -> Bool {
+  keeps_rules(before, after)
+    and now.fits(after)
+    and now.style == was.style
+    and (now.has_landed() or (not was.has_landed() and identical(after, before)))
+    and after.lines.size - before.lines.size == Int(now.has_landed()) - Int(was.has_landed())
+}
+
+// Paints until the brush catches up with the hand, or has done about `budget` of work.
 pub fn Stroke.advance(edit self, edit floor: Floor, budget: Int) {
+  claim if (old self).fits(old floor) { is_painted(old self, old floor, self, floor) }
+
   var work = 0
   for _ in 0..@pace {
+    invariant if (old self).fits(old floor) { is_painted(old self, old floor, self, floor) }
+
     if not @is_busy() or work >= budget { return }
-    work += match @stage {
-      :landing => @come_down(edit floor)
-      :blocked => @get_clear(edit floor)
-      else => @follow_trail(edit floor)
-    }
+    work += @move_once(edit floor)
+  }
+}
+
+fn Stroke.move_once(edit self, edit floor: Floor) -> Int {
+  proved require not @stage.is_over
+  claim if (old self).fits(old floor) { is_painted(old self, old floor, self, floor) }
+
+  // As the brush stops, and for as long as it's stopped, the old lines hold.
+  claim if @stage is :blocked | :stopped { identical(floor, old floor) }
+
+  match @stage {
+    :landing => @come_down(edit floor)
+    :blocked => @get_clear(edit floor)
+    else => @follow_trail(edit floor)
   }
 }
 
@@ -109,6 +149,10 @@ fn stage_of(floor: Floor) -> Stage {
 }
 
 fn Stroke.get_clear(edit self, edit floor: Floor) -> Int {
+  proved require @stage == :blocked
+  claim if (old self).fits(old floor) { is_painted(old self, old floor, self, floor) }
+  claim if @stage is :blocked | :stopped { identical(floor, old floor) }
+
   var escape = @escape.take() else @next_escape(floor) else {
     @rest()
     return 0
@@ -129,6 +173,9 @@ fn Stroke.get_clear(edit self, edit floor: Floor) -> Int {
 // Drops the part of the trail that can't lead a stopped brush anywhere, and plans to follow the
 // rest. The hand's latest place is kept, since lifting there may change what the brush can do.
 fn Stroke.next_escape(edit self, floor: Floor) -> Escape? {
+  claim identical(self, Stroke { ..old self, trail: @trail })
+  claim if result is some(escape) { escape.draft is none }
+
   tip = Tip.of(wet_line(floor)).at
   loop {
     hand = on_floor(@trail[0], floor.shape, turning_room)

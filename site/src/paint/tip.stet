@@ -1,5 +1,5 @@
 // The wet end of the newest line, and the small steps by which it grows.
-import ../rules/change { keeps_rules }
+import ../rules/change { is_unpinned, keeps_rules }
 import ../rules/floor { Floor }
 import ../rules/line { Line }
 import ./crowd { Manner, Outcome, Push, make_room }
@@ -71,6 +71,11 @@ fn Tip.course_after(self, next: Vector) -> Vector {
 }
 
 pub fn wet_line(floor: Floor) -> read Line { floor.lines[floor.lines.size - 1] }
+
+// Whether the newest line can still be painted on.
+pub spec fn is_wet(floor: Floor) -> Bool {
+  floor.lines.last() is some(line) and not line.is_closed and is_unpinned(line, floor.pins)
+}
 
 pub fn can_close(line: Line) -> Bool { not line.is_closed and line.beads.size >= closing_beads }
 

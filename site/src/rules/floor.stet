@@ -54,7 +54,16 @@ pub fn Picture.checked(self) -> Floor? { Floor.of(@shape, @lines, @pins) }
 // So no floor is lost on its way to the physics, or when it's opened again.
 pub proof fn picture_gives_floor_back(floor: Floor) { claim floor.picture().checked() == floor }
 
-pub spec fn are_legal(shape: Shape, lines: [Line]) -> Bool {
+pub spec fn Picture.is_legal(self) -> Bool { are_legal(@shape, @lines) }
+
+// Only for proofs, since it checks nothing.
+pub spec fn Picture.floor(self) -> Floor {
+  require @is_legal()
+
+  Floor { shape: @shape, lines: @lines, pins: @pins }
+}
+
+spec fn are_legal(shape: Shape, lines: [Line]) -> Bool {
   are_spaced(lines) and every line in lines { is_smooth(line) and lies_on(shape, line) }
 }
 

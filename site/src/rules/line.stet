@@ -1,6 +1,6 @@
 // A line is a chain of beads, joined by short straight links.
 import json { Json }
-import ./point { Point, are_within, is_gentle_turn }
+import ./point { Point, are_within, distance_up, is_gentle_turn }
 
 pub const max_link = 120
 pub const min_loop_beads = 6
@@ -57,4 +57,36 @@ pub fn check_smooth(line: Line) -> Bool {
   }
 
   line.beads.size >= (if line.is_closed { min_loop_beads } else { 1 })
+}
+
+// The length of line that goes with its last few beads. Each link is rounded up.
+pub spec fn Line.end_length(self, count: Int) -> Int {
+  require 0 <= count < @beads.size
+
+  if count == 0 { return 0 }
+  first = @beads.size - count
+  @end_length(count - 1) + distance_up(@beads[first - 1], @beads[first])
+}
+
+// Whether a line could lose this many beads from its end, and be at most `length` shorter.
+pub spec fn Line.can_spare(self, count: Int, length: Int) -> Bool {
+  0 <= count < @beads.size and @end_length(count) <= length
+}
+
+pub fn Line.beads_to_spare(self, length: Size) -> Int {
+  require not @beads.is_empty()
+  claim result >= 0 and not @can_spare(result + 1, length)
+  claim every count in 0..=result { @can_spare(count, length) }
+
+  var total = 0
+  for count in 1..@beads.size {
+    invariant total == @end_length(count - 1)
+    invariant every fewer in 0..count { @can_spare(fewer, length) }
+
+    first = @beads.size - count
+    total += distance_up(@beads[first - 1], @beads[first])
+    if total > length { return count - 1 }
+  }
+
+  @beads.size - 1
 }

@@ -16,3 +16,9 @@ test "a line can't be empty, double back, or close across a wide opening" {
   _ = opened.beads.pop()
   expect not check_smooth(opened)
 }
+
+test "a line spares the beads that fit in a length, and always keeps its first" {
+  expect [0, 99, 100, 299, 300, 5000].map(length => level(0, 0).beads_to_spare(length))
+    == [0, 0, 1, 2, 3, 9]
+  expect Line { beads: [Point(0, 0), Point(100, 1)] }.beads_to_spare(100) == 0
+}

@@ -19,6 +19,15 @@ pub fn are_within(a: Point, b: Point, distance: Coordinate) -> Bool {
   distance_squared(a, b) <= distance * distance
 }
 
+// The distance between two points, rounded up.
+pub fn distance_up(a: Point, b: Point) -> Int {
+  claim result >= 0 and result * result >= distance_squared(a, b)
+  claim result == 0 or (result - 1) * (result - 1) < distance_squared(a, b)
+
+  root = distance_squared(a, b).isqrt()
+  if root * root < distance_squared(a, b) { root + 1 } else { root }
+}
+
 // Whether the way from a through b to c turns by less than a right angle.
 pub fn is_gentle_turn(a: Point, b: Point, c: Point) -> Bool {
   (b.x - a.x) * (c.x - b.x) + (b.y - a.y) * (c.y - b.y) > 0
