@@ -1,9 +1,12 @@
 import json
-import test_tabs { css, open_tab, becomes_true }
-import ./doodler { open_bare, draw, stripe, stripe_count }
+import test_tabs { css, open_tab, becomes_true, wait }
+import ./art/outline { path_of }
+import ./doodler { open_bare, draw, hold, stripe, stripe_count }
 import ./rules/floor { Picture }
 import ./rules/line { Line }
+import ./rules/pin { Pin }
 import ./rules/point { Point }
+import ./rules/samples { level }
 
 with test_tabs
 
@@ -79,4 +82,25 @@ test "a saved picture is checked against the rules before it's shown" {
   tab.store(:local, "picture", json.encode(Picture { shape: :wide, lines, pins: [] }))
   tab.reload()
   expect stripe_count(tab) == shown
+}
+
+test "another tab's pin on the end of a stopped brush ends the stroke, and stays" {
+  tab = open_bare()
+  pins = [Pin { at: Point(7000, 3600) }]
+  tab.store(:local, "picture", json.encode(Picture { shape: :wide, lines: [], pins }))
+  hold(tab, [(2000, 3600), (7200, 3600)])
+  expect tab.count(css(".stuck")) == 1
+
+  theirs = Picture {
+    shape: :wide,
+    lines: [level(5800, 3600)],
+    pins: pins + [Pin { at: Point(6700, 3600) }],
+  }
+
+  tab.store(:local, "picture", json.encode(theirs))
+  doodler.point(tab, 5000, 1500)
+  tab.pointer_up()
+  wait(500ms)
+  expect tab.count(css(".brush")) == 0 and tab.count(css(".pin")) == 2
+  expect stripe_count(tab) == 1 and stripe(tab, 1) == path_of(theirs.lines[0])
 }

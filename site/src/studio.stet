@@ -3,9 +3,9 @@ import storage
 import extra/undo
 import ./art/theme { Theme }
 import ./kit
-import ./paint/engine
+import ./paint/easel { Easel }
 import ./paint/starter { Starter }
-import ./paint/stroke { Stage, Stroke }
+import ./paint/stroke { Stage }
 import ./paint/vector { Vector }
 import ./rules/floor { Floor }
 import ./rules/pin { Pin }
@@ -20,11 +20,11 @@ live saved = storage.slot("picture", Floor().picture(), on.outside_change: adopt
 live saved_theme = storage.slot("theme", Theme.playroom)
 
 pub live theme = @saved_theme.value
-pub var floor = @saved.value.checked() else Floor()
 pub var news: News? = none
 
-// The brush is on the first of these. A quick hand may begin more before it has caught up.
-pub var strokes: List<Stroke> = []
+var easel = Easel(@saved.value.checked() else Floor())
+pub live floor = @easel.floor
+pub live strokes = @easel.strokes
 
 // Whether those strokes are a starter's, and not the doodler's.
 pub var is_playing = false
@@ -50,8 +50,7 @@ task greet {
 fn play(starter: Starter) {
   (width, height) = Window.size()
   script = starter.script(if height > width { :tall } else { :wide })
-  @floor = script.floor
-  @strokes = script.strokes
+  @easel = Easel(script.floor, script.strokes)
   @is_playing = not @strokes.is_empty()
 }
 
@@ -63,16 +62,11 @@ pub fn begin_stroke(at: Vector) {
     @floor.lines.last()?.style
   }
 
-  @strokes.push(Stroke(at, kit.style_after(last)))
+  @easel.begin_stroke(at, kit.style_after(last))
 }
 
-pub fn lead_stroke(to: Vector) {
-  if edit @strokes.last() is some(stroke) { stroke.lead_to(to) }
-}
-
-pub fn release_stroke() {
-  if edit @strokes.last() is some(stroke) { stroke.release() }
-}
+pub fn lead_stroke(to: Vector) { @easel.lead_stroke(to) }
+pub fn release_stroke() { @easel.release_stroke() }
 
 task paint {
   run while @strokes.first() is some(stroke) and stroke.is_busy()
@@ -85,14 +79,13 @@ task paint {
 
 fn paint_frame() {
   if @strokes.is_empty() { return }
-  progress = engine.paint_frame(@floor.picture(), @strokes[0])
-  has_landed = @strokes[0].stage == :landing and progress.stroke.stage is not :landing | :refused
-  if has_landed and not @is_playing { @history.record(@floor) }
-  @floor = progress.picture.checked() else panic("the engine returns only a floor's picture")
-  @strokes[0] = progress.stroke
-  if not @is_playing { @news = news_of(progress.stroke.stage) }
-  if @strokes[0].stage.is_over {
-    _ = @strokes.remove(0)
+  frame = @easel.paint_frame()
+  if not @is_playing {
+    if frame.landed_on is some(before) { @history.record(before) }
+    @news = news_of(frame.stage)
+  }
+
+  if frame.stage.is_over {
     if @strokes.is_empty() { @is_playing = false }
     save()
   }
@@ -100,34 +93,29 @@ fn paint_frame() {
 
 pub fn add_pin(pin: Pin) {
   begin_change()
-  @floor.add_pin(pin)
-  save()
+  change_floor((edit it) => it.add_pin(pin))
 }
 
 pub fn remove_pin(index: Size) {
   begin_change()
-  @floor.remove_pin(index)
-  save()
+  change_floor((edit it) => it.remove_pin(index))
 }
 
 pub fn remove_line(index: Size) {
   begin_change()
-  @floor.remove_line(index)
-  save()
+  change_floor((edit it) => it.remove_line(index))
 }
 
 pub fn go_back() {
   if not @can_undo { return }
   end_strokes()
-  @history.undo(edit @floor)
-  save()
+  change_floor((edit it) => { @history.undo(edit it) })
 }
 
 pub fn go_forward() {
   if not @can_redo { return }
   end_strokes()
-  @history.redo(edit @floor)
-  save()
+  change_floor((edit it) => { @history.redo(edit it) })
 }
 
 fn begin_change() {
@@ -135,9 +123,16 @@ fn begin_change() {
   @history.record(@floor)
 }
 
+fn change_floor(change: fn(edit Floor)) {
+  var changed = copy @floor
+  change(edit changed)
+  @easel = Easel(changed)
+  save()
+}
+
 // Any other change ends the strokes where they've got to.
 fn end_strokes() {
-  @strokes = []
+  @easel.end_strokes()
   @is_playing = false
   @news = none
 }
@@ -146,7 +141,7 @@ fn save() { @saved.set(@floor.picture()) }
 
 // Takes up what another tab has painted. Undo would erase that, so the history starts again.
 fn adopt_saved() {
-  @floor = @saved.found?.checked() else return
+  @easel = Easel(@saved.found?.checked() else return)
   end_strokes()
   @history.clear()
 }

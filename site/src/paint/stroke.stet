@@ -66,12 +66,13 @@ pub fn Stroke.release(edit self) {
 
 pub fn Stroke.is_busy(self) -> Bool { not @is_waiting and not @stage.is_over }
 
+pub fn Stroke.is_new(self) -> Bool { @stage == :landing and @escape is none }
 pub fn Stroke.has_landed(self) -> Bool { @stage is not :landing | :refused }
 
 // Whether the stroke can go on, on this floor. Once it has landed, its line has to be the newest.
 pub spec fn Stroke.fits(self, floor: Floor) -> Bool {
   match @stage {
-    :landing => @escape is none
+    :landing => @is_new()
     :painting => @escape is none and @is_painting_on(floor)
     :blocked => @is_painting_on(floor) and if @escape is some(escape) { escape.fits(floor) }
     else => true
@@ -79,7 +80,7 @@ pub spec fn Stroke.fits(self, floor: Floor) -> Bool {
 }
 
 spec fn Stroke.is_painting_on(self, floor: Floor) -> Bool {
-  is_wet(floor) and wet_line(floor).style == @style
+  is_wet(floor) and floor.lines.last()?.style == @style
 }
 
 // What any stretch of a stroke does. It keeps the rules, adds its one line as it lands, and changes
