@@ -4,7 +4,7 @@ import ../rules/floor { Floor }
 import ../rules/line { Line, Style }
 import ../rules/pin { Pin }
 import ../rules/point { Point }
-import ./painter { direction, half_turn, paint, reaches, stripe, tip }
+import ./painter { direction, paint, reaches, ring, stripe, tip }
 import ./stroke { Stroke }
 import ./vector { Vector }
 
@@ -20,15 +20,6 @@ type Slant = Int where -30 <= it <= 30
 data Band { count: Count, gap: Gap, is_closed: Bool, facing: Degrees, slant: Slant }
 
 fn whole(place: Vector) -> (Int, Int) { (Int(place.rounded().x), Int(place.rounded().y)) }
-
-fn ring(centre: Vector, radius: F64) -> Line {
-  count = (radius / 13.0).to_int_clamped(6, 999)
-  beads = List.filled_by(count, i => {
-    centre.plus(Vector.at_angle(2.0 * half_turn * F64(i) / F64(count)).times(radius)).rounded()
-  })
-
-  Line { beads, is_closed: true }
-}
 
 fn Band.pitch(self) -> F64 { F64(min(@gap, 4700 / @count)) }
 

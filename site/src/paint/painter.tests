@@ -84,6 +84,15 @@ pub fn stripe(through: Vector, facing: Int, beads: Size = 21) -> Line {
   }
 }
 
+pub fn ring(centre: Vector, radius: F64) -> Line {
+  count = (radius / 13.0).to_int_clamped(6, 999)
+  beads = List.filled_by(count, i => {
+    centre.plus(Vector.at_angle(2.0 * half_turn * F64(i) / F64(count)).times(radius)).rounded()
+  })
+
+  Line { beads, is_closed: true }
+}
+
 pub fn circle(x: Int, y: Int, radius: F64) -> List<(Int, Int)> {
   List.filled_by(33, i => {
     point = Vector(F64(x), F64(y)).plus(Vector.at_angle(F64(i) * 0.19635).times(radius)).rounded()
@@ -121,13 +130,15 @@ pub fn has_crossing(lines: [Line]) -> Bool {
   all.any(((a, b)) => all.any(((c, d)) => straddles(a, b, c, d) and straddles(c, d, a, b)))
 }
 
-pub fn encloses(ring: Line, line: Line) -> Bool {
-  line.beads.all(bead => {
-    p = Vector.of(bead)
-    hits = links(ring)
-      .count(((a, b)) => (a.y > p.y) != (b.y > p.y) and a.mix(b, (p.y - a.y) / (b.y - a.y)).x > p.x)
-    hits % 2 == 1
-  })
+pub fn surrounds(outline: Line, point: Point) -> Bool {
+  p = Vector.of(point)
+  hits = links(outline)
+    .count(((a, b)) => (a.y > p.y) != (b.y > p.y) and a.mix(b, (p.y - a.y) / (b.y - a.y)).x > p.x)
+  hits % 2 == 1
+}
+
+pub fn encloses(outline: Line, line: Line) -> Bool {
+  line.beads.all(bead => surrounds(outline, bead))
 }
 
 expect has_crossing([
