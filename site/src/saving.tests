@@ -1,12 +1,13 @@
 import json
 import test_tabs { css, open_tab, becomes_true, wait }
 import ./art/outline { path_of }
+import ./art/pixels { Pixels }
 import ./doodler { open_bare, draw, hold, stripe, stripe_count }
-import ./rules/floor { Picture }
-import ./rules/line { Line }
+import ./rules/floor { Picture, Shape }
+import ./rules/line { Line, Style }
 import ./rules/pin { Pin }
 import ./rules/point { Point }
-import ./rules/samples { level }
+import ./rules/samples { level, ring }
 
 with test_tabs
 
@@ -45,6 +46,50 @@ test "a PNG is 2560 by 1440" {
   expect becomes_true(10s, () => tab.downloads().size == 1)
   bytes = tab.downloads()[0].body
   expect bytes[1..4] == "PNG".bytes and bytes.be32(16) == 2560 and bytes.be32(20) == 1440
+}
+
+test "a PNG shows each line in its paint and width, on the palette's ground, and no pins" {
+  set_time_limit(120s)
+  (shape, width, height) = each((Shape.wide, 2560, 1440), (Shape.tall, 1440, 2560))
+  lines = [
+    Line { ..level(6000, 7000), style: Style { paint: 0, weight: :fine } },
+    Line { ..ring(3000, 2000, 600), style: Style { paint: 1, weight: :medium } },
+    Line { beads: [Point(1000, 5000)], style: Style { paint: 4, weight: :bold } },
+  ]
+
+  tab = open_bare()
+  tab.store(:local, "picture", json.encode(Picture {
+    shape,
+    lines,
+    pins: [Pin { at: Point(5000, 4000) }],
+  }))
+
+  tab.click("Palette")
+  tab.click("Midnight")
+  tab.click("Save")
+  tab.click("PNG picture")
+  expect becomes_true(10s, () => tab.downloads().size == 1)
+  png = Pixels.of(tab.downloads()[0].body)
+  expect (png.width, png.height) == (width, height)
+
+  // A pixel is five units. The middle of every link is painted, even the one that closes the loop.
+  for k, paint in ["#ff5d8fff", "#ffc857ff", "#b388ffff"] {
+    for i, bead in lines[k].beads {
+      next = lines[k].beads[lines[k].after(i)]
+      expect png.color_at((bead.x + next.x) / 10, (bead.y + next.y) / 10) == paint
+    }
+  }
+
+  // The fine line is 30 wide, and the bold dot is 100.
+  expect List.filled_by(40, i => png.color_at(1300, 1380 + i)).count(color => color == "#ff5d8fff")
+    == 6
+  expect List.filled_by(40, i => png.color_at(200, 980 + i)).count(color => color != "#15172eff")
+    == 20
+
+  // The ground shows in the corners, inside the loop, and where the pin is.
+  for (x, y) in [(0, 0), (width - 1, height - 1), (600, 400), (1000, 800)] {
+    expect png.color_at(x, y) == "#15172eff"
+  }
 }
 
 test "lines, pins and the palette outlast a reload, and so does an undo" {

@@ -1,6 +1,8 @@
 // The picture as a PNG file, for places that don't take SVG.
 import browser
+import math { tau }
 import ../rules/floor { Floor }
+import ../rules/line { Line }
 import ./outline { path_of }
 import ./theme { Theme }
 
@@ -15,11 +17,21 @@ pub fn png_of(floor: Floor, theme: Theme, name: Str) -> File {
   pen.fill_rect(0, 0, width, height)
   pen.line_cap = :round
   pen.line_join = :round
-  for line in floor.lines {
+  for line in floor.lines { draw(pen, line, theme) }
+  File([await canvas.convert_to_blob()], name)
+}
+
+// Unlike SVG, a canvas draws nothing for a path that has no length, so a dot is filled in.
+fn draw(pen: OffscreenCanvasRenderingContext2D, line: Line, theme: Theme) {
+  (start, width) = (line.beads[0], F64(line.style.weight.width))
+  if line.beads.all(bead => bead == start) {
+    pen.fill_style = theme.color(line.style.paint)
+    pen.begin_path()
+    pen.arc(F64(start.x), F64(start.y), width / 2.0, 0, tau)
+    pen.fill()
+  } else {
     pen.stroke_style = theme.color(line.style.paint)
-    pen.line_width = F64(line.style.weight.width)
+    pen.line_width = width
     pen.stroke(Path2D(path_of(line)))
   }
-
-  File([await canvas.convert_to_blob()], name)
 }
