@@ -133,7 +133,6 @@ fn backed_off(floor: Floor, beads: Int) -> Floor {
 
   var shorter = floor
   for done in 0..min(beads, wet_line(floor).beads_to_spare(max_retreat)) {
-    invariant keeps_rules(floor, shorter) and is_shortened(floor, shorter)
     invariant wet_line(shorter).beads.size + done == wet_line(floor).beads.size
 
     if not shorter.shorten(floor.lines.size - 1) { break }

@@ -99,6 +99,7 @@ pub fn Stroke.advance(edit self, edit floor: Floor, budget: Int) {
 
   var work = 0
   for _ in 0..@pace {
+    // What's true of each move carries over to all of them together.
     invariant if (old self).fits(old floor) { is_painted(old self, old floor, self, floor) }
 
     if not @is_busy() or work >= budget { return }

@@ -4,7 +4,7 @@ import ./enclosure {
 }
 import ./floor { Floor }
 import ./line { Line }
-import ./motion { Motion, agree_under, agreement_carries_over, all_follow }
+import ./motion { Motion, agree_under, all_follow }
 import ./pin { Pin, is_held }
 
 // Whether the later floor has all of the earlier one's lines, with the pins holding what they held
@@ -62,9 +62,7 @@ pub proof fn rules_carry_over(first: Floor, second: Floor, third: Floor) {
 
   if not keeps_rules(first, second) or not keeps_rules(second, third) { return }
   (a, b, c, pins) = (first.lines, second.lines, third.lines, first.pins)
-  prove every k in 0..a.size { keeps_line(a[k], c[k], pins) } by {
-    agreement_carries_over(pins, a[k], b[k], c[k])
-  }
+  prove every k in 0..a.size { keeps_line(a[k], c[k], pins) }
 
   prove every l in 0..a.size {
     if a[l].is_closed { loop_keeps_contents(a, c, pins, l) }

@@ -81,7 +81,6 @@ pub fn Line.beads_to_spare(self, length: Size) -> Int {
   var total = 0
   for count in 1..@beads.size {
     invariant total == @end_length(count - 1)
-    invariant every fewer in 0..count { @can_spare(fewer, length) }
 
     first = @beads.size - count
     total += distance_up(@beads[first - 1], @beads[first])

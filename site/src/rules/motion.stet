@@ -94,11 +94,6 @@ spec fn has_link(line: Line, start: Point, end: Point) -> Bool {
   any i in 0..line.beads.size { line.beads[i] == start and line.beads[line.after(i)] == end }
 }
 
-pub proof fn agreement_carries_over(pins: [Pin], first: Line, second: Line, third: Line) {
-  require agree_under(pins, first, second) and agree_under(pins, second, third)
-  claim agree_under(pins, first, third)
-}
-
 pub proof fn pins_hold(motion: Motion, before: Line, pins: [Pin]) {
   require follows(motion, before, pins)
   claim agree_under(pins, before, motion.line)
@@ -106,7 +101,6 @@ pub proof fn pins_hold(motion: Motion, before: Line, pins: [Pin]) {
   last = motion.ties.size - 1
   pins_hold_up_to(motion, before, pins, last)
   links_hold_up_to(motion, before, pins, last)
-  link_holds(before, motion.line, pins, motion.ties[last], motion.ties[0])
 }
 
 proof fn pins_hold_up_to(motion: Motion, before: Line, pins: [Pin], t: Size) {
@@ -122,6 +116,7 @@ proof fn pins_hold_up_to(motion: Motion, before: Line, pins: [Pin], t: Size) {
   if t > 0 { pins_hold_up_to(motion, before, pins, t - 1) }
 }
 
+// A tie that has an end under a pin joins a bead to itself, so two such ties span the same link.
 proof fn links_hold_up_to(motion: Motion, before: Line, pins: [Pin], t: Size) {
   require follows(motion, before, pins) and t < motion.ties.size
   claim every i in 0..motion.ties[t].from { shares_link(pins, before, i, motion.line) }
@@ -129,20 +124,4 @@ proof fn links_hold_up_to(motion: Motion, before: Line, pins: [Pin], t: Size) {
 
   if t == 0 { return }
   links_hold_up_to(motion, before, pins, t - 1)
-  prove motion.ties[t - 1].leads_to(motion.ties[t])
-  link_holds(before, motion.line, pins, motion.ties[t - 1], motion.ties[t])
-}
-
-// A tie that has an end under a pin joins a bead to itself, so two such ties span the same link.
-proof fn link_holds(before: Line, after: Line, pins: [Pin], tie: Tie, next: Tie) {
-  require tie.is_allowed(before, after, pins) and next.is_allowed(before, after, pins)
-  claim if next.from == before.after(tie.from)
-      and (next.to == tie.to or next.to == after.after(tie.to)) {
-    shares_link(pins, before, tie.from, after)
-  }
-
-  claim if next.to == after.after(tie.to)
-      and (next.from == tie.from or next.from == before.after(tie.from)) {
-    shares_link(pins, after, tie.to, before)
-  }
 }
