@@ -45,21 +45,36 @@ The brief leaves these open, and the page settles them so:
 
 ### What's proved
 
-A line is a chain of beads with whole-number coordinates, joined by short straight links. The brush follows the hand's trail in small steps. For each step the physics proposes where the beads should go. The floor checks every proposal as the page runs, and takes all of it or none. Those checks only measure from bead to bead, and the proofs show that this is enough, whatever the physics proposes.
+A line is a chain of beads with whole-number coordinates, joined by short straight links. The brush follows the hand's trail in small steps. For each step the physics proposes where the beads should go. The floor checks every proposal as the page runs, and takes all of it or none. Those checks ask that links are short and turn gently, that beads keep their distance and stay on the floor, and that each moves only a little, or under a pin not at all. They only measure from bead to bead, and the proofs show that this is enough, whatever the physics proposes.
 
 - On every floor, each point of a line's path is more than 110 units from each point of any other's. The widest paint is 100 units. No line's path crosses itself. (`Floor`'s claims, and `crossing.stet`)
-- After a step, each loop is still closed, and every other line's beads and every pin's middle are on the same side of it as before. (`Floor.step`, and `enclosure.stet`)
-- A step moves no pin, and leaves each line with exactly the same beads under the pins. No line begins under a pin. (`Floor.step`, `Floor.add_dot`)
-- Taking back the end of a line moves no other line, removes nothing from under a pin, and leaves every loop with its contents. (`Floor.shorten`)
-- A step that's refused changes nothing. Pinning, unpinning and erasing move no other line.
+- No line leaves the floor, and no change alters the floor's shape, or a line's paint or width. (`Floor`'s claims, and `keeps_rules`)
+- Through a landing, a step, a turn, a frame, and any number of frames, every loop stays closed, and every other line's beads and every pin's middle stay on the same side of it. No line is lost. (`keeps_rules` in `change.stet`, claimed from `Floor.step` up to `Easel`, and `enclosure.stet`)
+- Through all of those, the pins stay as they are, and each line has exactly the same beads under them, with the same links between those beads. A new line has no bead under a pin. (The same claims, and `motion.stet`)
+- The old lines hold. A step or a landing that's refused changes nothing. Nor does the move in which the brush stops, or any after it until the brush is clear, so a turn that fails leaves no trace. (`make_room`, `land`, `Escape.advance`, `Stroke.move_once`)
+- A stroke adds one line if it lands, in its own paint and width, and otherwise none. It ends if that line closes. The floor that it hands over for Undo is the one from just before it landed. (`Stroke.advance`, `Easel.paint_frame`)
+- Backing off takes at most 300 units from the end of the newest line, moves no other line, and can't panic. No other code may take a bead back. (`backed_off`, and a limit in `package.stet`)
+- The page can't change the floor under a stroke, so a turn's draft is never out of date. (`Easel`)
+- The floor refuses a dot, a step, a taking back or a picture only if it fails those checks, or would shorten a loop or a dot, or add or take a bead under a pin. So a floor's own picture always gives that floor back. (`Floor.of`, and each change)
+- Pinning and unpinning change just that pin, and erasing removes just that line.
+
+### Where the proofs stop
+
+- A pin is proved to hold beads, and the links that have both ends under pins. A link across its rim can still swing about its held end, and one between two free beads can clip the rim.
+- A turn backs off once before it starts. Once it's clear it may back off again, by up to two beads, so as to trail the hand. Each is proved to keep to the 300, but not the two together.
+- The claim about a frame covers the lines that were there when it began. In the frame where a line lands, it's each step's claim that keeps that line in its loop.
+- Undo, redo, a new floor and another tab's save replace the whole floor. It's proved that lines don't cross on the new one, and only tested that it's the right one. The same goes for which pin or line a click picks.
+- The proofs are about the Stet source, and not the JavaScript and Wasm that it's built into.
+
+Besides the floor's own checks, three things are checked as the page runs: a floor that's read from the browser's storage, one that goes to or from the Wasm, and that a pattern's strokes haven't begun when they go on the easel.
 
 ### What's only tested
 
-- That the brush gets anywhere. A floor that refused every step would meet the claims above. Tests check that lines bend and bunch, and that loops close and slide. They draw bands of stripes and rings, of any spacing and direction, and check that each gives way into bare floor, and that the brush stops only where the lines are packed up to a pin or the edge. With stripes at a pin, they check that the lines then hold. The physics is a search, so there may be other tangles than those above where a cleverer one would find room.
-- That a stopped brush follows the hand away, takes back no more than 300 units, and moves nothing until it's clear or while the hand trembles. Tests draw pins of any size, met at any angle up to a graze, with up to five stripes in between, and bands of up to twelve at the edge. The limit of 300 and the lack of room to turn are tested only on examples.
+- That the brush gets anywhere. Physics that never proposed a step that fits would meet the claims above. Tests check that lines bend and bunch, and that loops close and slide. They draw bands of stripes and rings, of any spacing and direction, and check that each gives way into bare floor, and that the brush stops only where the lines are packed up to a pin or the edge. With stripes at a pin, they check that the lines then hold. The physics is a search, so there may be other tangles than those above where a cleverer one would find room.
+- That a stopped brush follows the hand away, and stays stopped while the hand trembles. Tests draw pins of any size, met at any angle up to a graze, with up to five stripes in between, and bands of up to twelve at the edge. That a whole turn changes only the line's last 300, and the lack of room to turn, are tested only on examples.
 - That a thick band bends as smoothly as a thin one, and that the page draws and answers while the brush catches up. Lines that are crushed against a pin or the edge do wrinkle a little.
-- That a whole stroke keeps the rules about loops and pins. They're proved for each step and each taking back, and no claim says that the brush changes lines only by those.
-- That the page and the SVG files show the floor's lines. Of the PNG, only its size is tested.
+- That the claims mean what the rules say. Tests scribble among nested loops and pins, anywhere on either floor, and on a floor that's full from edge to edge. They judge the result by school geometry that shares no code with the rules.
+- That the page and the SVG files show the floor's lines, and that the PNG has a stroke, a loop and a dot in their places, paints and widths.
 - The controls, undo, the patterns, and keeping the floor between visits and tabs.
 
 ## The code
@@ -67,7 +82,7 @@ A line is a chain of beads with whole-number coordinates, joined by short straig
 | In site/src | |
 |-|-|
 | `rules/` | The floor, its checks and their proofs |
-| `paint/` | The physics and the brush, which run as Wasm, and the starting patterns |
+| `paint/` | The physics and the brush, which run as Wasm, the easel that holds the floor and its strokes, and the starting patterns |
 | `art/` | Palettes, paths and the files to download |
 | `studio`, `hand`, `kit` | The page's state: the picture, the gesture and the tools |
 | The rest | Views, keys and page tests |
