@@ -3,6 +3,7 @@ import ../rules/floor { Floor }
 import ../rules/line { Line, Style }
 import ../rules/pin { Pin }
 import ../rules/point { Point }
+import ./picking { ring_radius }
 import ./stroke { Stage, Stroke }
 import ./vector { Vector }
 
@@ -119,6 +120,20 @@ pub fn turns(line: Line) -> List<F64> {
 
 pub fn sharpest_turn(lines: [Line]) -> F64 {
   lines.flat_map(line => turns(line)).map(turn => turn.abs()).max() else 0.0
+}
+
+fn distance_to_link(place: Vector, a: Vector, b: Vector) -> F64 {
+  along = place.minus(a).dot(b.minus(a)) / max(b.minus(a).dot(b.minus(a)), 1.0)
+  a.mix(b, along.clamp(0.0, 1.0)).distance(place)
+}
+
+// The links whose paint shows inside the ring of any pin, in order.
+pub fn links_in_rings(floor: Floor) -> List<(Vector, Vector)> {
+  floor.lines.flat_map(line => {
+    links(line).filter(((a, b)) => floor.pins.any(pin => {
+      distance_to_link(Vector.of(pin.at), a, b) <= F64(ring_radius(pin) + line.style.weight.width / 2)
+    }))
+  })
 }
 
 fn straddles(a: Vector, b: Vector, c: Vector, d: Vector) -> Bool {

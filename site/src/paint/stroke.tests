@@ -1,6 +1,6 @@
 import ../rules/pin { Pin }
 import ../rules/point { Point }
-import ./painter { circle, encloses, has_crossing, left_edge, paint, right_edge }
+import ./painter { circle, encloses, has_crossing, left_edge, links_in_rings, paint, right_edge }
 
 fn with_stripes(count: Int) -> Floor {
   var floor = Floor()
@@ -48,6 +48,14 @@ test "the brush stops at a pinned line, and pushing again moves nothing" {
   stroke.release()
   stroke.advance(edit floor, Int.max_value())
   expect stroke.stage == :stopped and floor == before
+}
+
+test "a line that's pushed just outside a pin doesn't swing inside its ring" {
+  var floor = with_stripes(1)
+  floor.add_pin(Pin { at: Point(2000, 2050) })
+  held = links_in_rings(floor)
+  expect paint(edit floor, [(1000, 2700), (4000, 2700)]) == :lifted
+  expect held.size >= 6 and links_in_rings(floor) == held
 }
 
 test "a stuck brush goes on, if the hand moved clear between its tries" {
