@@ -2,11 +2,10 @@
 import ./art/outline { path_of }
 import ./hand
 import ./keyboard
-import ./paint/picking { ring_radius }
 import ./paint/tip { can_close, closing_ring }
 import ./paint/vector { Vector }
 import ./rules/line { Line }
-import ./rules/pin { Pin }
+import ./rules/pin { Pin, ring_radius }
 import ./studio
 
 pub view FloorView() {

@@ -7,7 +7,7 @@ import ../rules/line { Line, Style }
 import ../rules/pin { Pin }
 import ../rules/point { Point }
 import ./easel { Easel }
-import ./painter { direction, has_crossing, links, ring, stripe, surrounds }
+import ./painter { direction, has_crossing, links, links_in_rings, ring, stripe, surrounds }
 import ./stroke { Stage }
 import ./vector { Vector }
 
@@ -20,11 +20,12 @@ fn sides(floor: Floor, loops: [Int], count: Int) -> List<List<Bool>> {
   })
 }
 
-// The beads and the links that are under the pins, in order.
+// The beads and the links that are under the pins, and the links that show in their rings.
 fn pinned_parts(floor: Floor) -> List<(Vector, Vector)> {
-  floor.lines
-    .flat_map(line => line.beads.map(bead => (Vector.of(bead), Vector.of(bead))) + links(line))
-    .filter(((a, b)) => is_pinned(floor, a) and is_pinned(floor, b))
+  links_in_rings(floor)
+    + floor.lines
+      .flat_map(line => line.beads.map(bead => (Vector.of(bead), Vector.of(bead))) + links(line))
+      .filter(((a, b)) => is_pinned(floor, a) and is_pinned(floor, b))
 }
 
 fn is_pinned(floor: Floor, place: Vector) -> Bool {

@@ -1,9 +1,8 @@
 // A painter's hand and eyes, for the tests of the brush.
 import ../rules/floor { Floor }
 import ../rules/line { Line, Style }
-import ../rules/pin { Pin }
+import ../rules/pin { Pin, ring_radius }
 import ../rules/point { Point }
-import ./picking { ring_radius }
 import ./stroke { Stage, Stroke }
 import ./vector { Vector }
 
@@ -131,7 +130,8 @@ fn distance_to_link(place: Vector, a: Vector, b: Vector) -> F64 {
 pub fn links_in_rings(floor: Floor) -> List<(Vector, Vector)> {
   floor.lines.flat_map(line => {
     links(line).filter(((a, b)) => floor.pins.any(pin => {
-      distance_to_link(Vector.of(pin.at), a, b) <= F64(ring_radius(pin) + line.style.weight.width / 2)
+      distance_to_link(Vector.of(pin.at), a, b)
+        <= F64(ring_radius(pin) + line.style.weight.width / 2)
     }))
   })
 }

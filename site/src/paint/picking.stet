@@ -1,15 +1,10 @@
 // What's under the hand, for the pin and the eraser.
 import ../rules/floor { Floor }
-import ../rules/pin { Pin, max_reach, min_reach }
+import ../rules/pin { Pin, max_reach, min_reach, pin_rim }
 import ../rules/point { Point, are_within, distance_squared }
 import ./vector { Vector }
 
 const pick_range = 150
-
-// A pin holds a little more than its ring shows, so that no paint from outside overlaps the ring.
-const pin_rim = 70
-
-pub fn ring_radius(pin: Pin) -> Int { pin.reach - pin_rim }
 
 // The pin at `at` whose ring passes through the hand, as nearly as it can.
 pub fn pin_through(at: Point, hand: Vector) -> Pin {

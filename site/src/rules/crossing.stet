@@ -1,6 +1,7 @@
 // The code only ever measures from bead to bead. This file proves that that's enough: the links
 // between the beads can't cross either. None of it runs.
 import ./line { Line, Weight, is_smooth, max_link }
+import ./pin { Pin, ring_radius }
 import ./point { Point, are_within, distance_squared, is_gentle_turn }
 import ./spacing { are_spaced, bead_gap }
 
@@ -74,6 +75,28 @@ pub proof fn no_line_crosses_itself(lines: [Line], k: Size, i: Size, j: Size, pi
 
   prove not meet(a, b, c, d, pick)
   squares_are_positive(offset(a.x, b.x, c.x, d.x, pick), offset(a.y, b.y, c.y, d.y, pick))
+}
+
+// A link that a pin holds by neither end shows no paint inside its ring. The other links can't
+// change, so nothing that's seen in the ring does.
+pub proof fn loose_paint_misses_the_ring(pin: Pin, a: Point, b: Point, weight: Weight, pick: Pick) {
+  require is_on_links(pick) and are_within(a, b, max_link) and not pin.holds(a) and not pin.holds(b)
+
+  spec clear = ring_radius(pin) + weight.width / 2
+  claim gap_squared(a, b, pin.at, pin.at, pick) > clear * clear * pick.parts * pick.parts
+
+  (s, n) = (pick.first, pick.parts)
+  mean = (n - s) * distance_squared(a, pin.at) + s * distance_squared(b, pin.at)
+  prove gap_squared(a, b, pin.at, pin.at, pick) == n * mean - s * (n - s) * distance_squared(a, b)
+  mean_is_at_least(
+    distance_squared(a, pin.at),
+    distance_squared(b, pin.at),
+    s,
+    n,
+    pin.reach * pin.reach,
+  )
+  is_at_most_a_quarter(distance_squared(a, b), s, n)
+  prove 4 * pin.reach * pin.reach - max_link * max_link > 4 * clear * clear
 }
 
 spec fn meet(a: Point, b: Point, c: Point, d: Point, pick: Pick) -> Bool {

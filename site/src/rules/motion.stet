@@ -70,7 +70,7 @@ pub fn check_follows(motion: Motion, before: Line, pins: [Pin]) -> Bool {
   motion.spans(before) and motion.keeps_kind(before, pins)
 }
 
-// Whether two lines have just the same beads under the pins, and the same links between those.
+// Whether two lines have just the same beads under the pins, and the same links to those.
 pub spec fn agree_under(pins: [Pin], before: Line, after: Line) -> Bool {
   is_part_under(pins, before, after) and is_part_under(pins, after, before)
 }
@@ -82,12 +82,12 @@ spec fn is_part_under(pins: [Pin], one: Line, other: Line) -> Bool {
   }) and every i in 0..one.beads.size { shares_link(pins, one, i, other) }
 }
 
-// Whether the other line has the link from this bead too, if the pins hold both its ends.
+// Whether the other line has the link from this bead too, if a pin holds either of its ends.
 spec fn shares_link(pins: [Pin], one: Line, i: Size, other: Line) -> Bool {
   require i < one.beads.size
 
   (start, end) = (one.beads[i], one.beads[one.after(i)])
-  start == end or not is_held(pins, start) or not is_held(pins, end) or has_link(other, start, end)
+  start == end or not (is_held(pins, start) or is_held(pins, end)) or has_link(other, start, end)
 }
 
 spec fn has_link(line: Line, start: Point, end: Point) -> Bool {

@@ -5,9 +5,14 @@ import ./point { Point, are_within }
 pub const min_reach = 260
 pub const max_reach = 2000
 
+// A pin holds a little more than its ring shows, so that no paint from outside overlaps the ring.
+pub const pin_rim = 70
+
 pub type Reach = Int where min_reach <= it <= max_reach
 pub data Pin { at: Point, reach: Reach = min_reach }
 Pin is Json
+
+pub fn ring_radius(pin: Pin) -> Int { pin.reach - pin_rim }
 
 pub fn Pin.holds(self, point: Point) -> Bool { are_within(@at, point, @reach) }
 
