@@ -27,7 +27,7 @@ The brief leaves these open, and the page settles them so:
 - A stroke that has stopped keeps what it has painted and pushed so far. While the button is down, it follows a hand that leads it sideways or back, at whatever angle it met the obstruction. It goes on as the same line, and the same step to undo. If the hand has gone on ahead, the brush takes up the rest of its trail.
 - To turn, a stopped brush may take back up to 300 units of its line. (A wide floor is 12,800 across.) It does so only if it then gets clear, which is 600 units toward the hand, or up with a hand that's nearer. Until then nothing moves.
 - A stopped brush waits until the hand is 320 units from it, or lifts at least 160 from it. It ignores a hand within 80 of the way that was blocked, so trembling moves nothing.
-- A pin holds a round patch. Nothing in that patch moves, and nothing enters it. The floor's edge is an obstruction too.
+- A pin holds a round patch. No paint inside its ring moves, and none enters it. A line that runs out of the ring is held for up to 190 units more. The floor's edge is an obstruction too.
 - A line pushes its own earlier parts, so a loop closes only at its start. Closing ends the stroke.
 - A brush that comes down on a line lands just beside it, and the lines part. If they can't, nothing is painted.
 - In a thick band or on a crowded floor, the brush may lag behind a fast hand, and then catch up. Undo, a pin, the eraser or a new floor ends it where it has got to.
@@ -45,22 +45,21 @@ The brief leaves these open, and the page settles them so:
 
 ### What's proved
 
-A line is a chain of beads with whole-number coordinates, joined by short straight links. The brush follows the hand's trail in small steps. For each step the physics proposes where the beads should go. The floor checks every proposal as the page runs, and takes all of it or none. Those checks ask that links are short and turn gently, that beads keep their distance and stay on the floor, and that each moves only a little, or under a pin not at all. They only measure from bead to bead, and the proofs show that this is enough, whatever the physics proposes.
+A line is a chain of beads with whole-number coordinates, joined by short straight links. The brush follows the hand's trail in small steps. For each step the physics proposes where the beads should go. The floor checks every proposal as the page runs, and takes all of it or none. Those checks ask that links are short and turn gently, that beads keep their distance and stay on the floor, and that each moves only a little, or not at all if a pin holds it or the bead next to it. They only measure from bead to bead, and the proofs show that this is enough, whatever the physics proposes.
 
 - On every floor, each point of a line's path is more than 110 units from each point of any other's. The widest paint is 100 units. No line's path crosses itself. (`Floor`'s claims, and `crossing.stet`)
 - No line leaves the floor, and no change alters the floor's shape, or a line's paint or width. (`Floor`'s claims, and `keeps_rules`)
 - Through a landing, a step, a turn, a frame, and any number of frames, every loop stays closed, and every other line's beads and every pin's middle stay on the same side of it. No line is lost. (`keeps_rules` in `change.stet`, claimed from `Floor.step` up to `Easel`, and `enclosure.stet`)
-- Through all of those, the pins stay as they are, and each line has exactly the same beads under them, with the same links between those beads. A new line has no bead under a pin. (The same claims, and `motion.stet`)
+- Through all of those, the pins stay as they are, and each line has exactly the same beads under them, with the same links to those beads. A new line has no bead under a pin. No other link's paint reaches a pin's ring. (The same claims, `motion.stet` and `loose_paint_misses_the_ring`)
 - The old lines hold. A step or a landing that's refused changes nothing. Nor does the move in which the brush stops, or any after it until the brush is clear, so a turn that fails leaves no trace. (`make_room`, `land`, `Escape.advance`, `Stroke.move_once`)
 - A stroke adds one line if it lands, in its own paint and width, and otherwise none. It ends if that line closes. The floor that it hands over for Undo is the one from just before it landed. (`Stroke.advance`, `Easel.paint_frame`)
 - Backing off takes at most 300 units from the end of the newest line, moves no other line, and can't panic. No other code may take a bead back. (`backed_off`, and a limit in `package.stet`)
 - The page can't change the floor under a stroke, so a turn's draft is never out of date. (`Easel`)
-- The floor refuses a dot, a step, a taking back or a picture only if it fails those checks, or would shorten a loop or a dot, or add or take a bead under a pin. So a floor's own picture always gives that floor back. (`Floor.of`, and each change)
+- The floor refuses a dot, a step, a taking back or a picture only if it fails those checks, or would shorten a loop or a dot, or add or take a bead or a link that a pin holds. So a floor's own picture always gives that floor back. (`Floor.of`, and each change)
 - Pinning and unpinning change just that pin, and erasing removes just that line.
 
 ### Where the proofs stop
 
-- A pin is proved to hold beads, and the links that have both ends under pins. A link across its rim can still swing about its held end, and one between two free beads can clip the rim.
 - A turn backs off once before it starts. Once it's clear it may back off again, by up to two beads, so as to trail the hand. Each is proved to keep to the 300, but not the two together.
 - The claim about a frame covers the lines that were there when it began. In the frame where a line lands, it's each step's claim that keeps that line in its loop.
 - Undo, redo, a new floor and another tab's save replace the whole floor. It's proved that lines don't cross on the new one, and only tested that it's the right one. The same goes for which pin or line a click picks.

@@ -42,7 +42,7 @@ pub data Node {
   is_new: Bool = false,
 }
 
-// The brush holds its tip still. Any other node that's fixed is under a pin.
+// The brush holds its tip still. Any other node that's fixed is pinned.
 pub fn Node.is_tip(self) -> Bool { @is_fixed and @is_new }
 
 // One line's nodes.
@@ -109,8 +109,8 @@ fn nodes_of(line: Line, pins: [Pin], may_respace: fn(Point) -> Bool) -> List<Nod
       continue
     }
 
-    node = Node { ..node_from(line, i, i), is_fixed: is_held(pins, line.beads[i]) }
-    nodes.push(node)
+    node = node_from(line, i, i)
+    nodes.push(Node { ..node, is_fixed: line.is_pinned_at(i, pins) })
     if should_respace and should_split(line, i, pins) { nodes.push(node.placed(middle(line, i))) }
     i += 1
   }
@@ -128,7 +128,11 @@ fn should_merge(line: Line, link: Size, pins: [Pin]) -> Bool {
   }
 
   run = length(line, link - 1) + length(line, link) + length(line, link + 1)
-  run < short_run and length(line, link) < short_run / 3.0 and is_free(line, link, pins)
+  run < short_run
+    and length(line, link) < short_run / 3.0
+    and is_free(line, link, pins)
+    and not line.is_pinned_at(link, pins)
+    and not line.is_pinned_at(link + 1, pins)
 }
 
 fn is_free(line: Line, link: Size, pins: [Pin]) -> Bool {

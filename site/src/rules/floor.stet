@@ -114,23 +114,25 @@ pub fn Floor.step(edit self, motions: [Motion]) -> Bool {
   true
 }
 
-// Takes the last bead off a line. Returns false for a loop, a dot, or a bead that's under a pin.
+// Takes the last bead off a line. Returns false for a loop, a dot, or a last link that's pinned.
 pub fn Floor.shorten(edit self, index: Size) -> Bool {
   require index < @lines.size
   spec beads = (old @lines)[index].beads
   claim result
     == (not (old @lines)[index].is_closed
       and beads.size > 1
-      and not is_held(@pins, beads[beads.size - 1]))
+      and not is_held(@pins, beads[beads.size - 1])
+      and not is_held(@pins, beads[beads.size - 2]))
   claim if not result { identical(self, old self) }
   claim @lines.size == old @lines.size and keeps_rules(old self, self)
   claim every k in 0..@lines.size { k == index or @lines[k] == (old @lines)[k] }
   claim if result { @lines[index].beads == beads[..beads.size - 1] }
   claim @lines[index].is_closed == (old @lines)[index].is_closed
 
+  last = @lines[index].beads.size - 1
+  if @lines[index].is_closed or @lines[index].is_pinned_at(last, @pins) { return false }
   var lines = copy @lines
-  end = lines[index].beads.pop() else return false
-  if lines[index].is_closed or is_held(@pins, end) { return false }
+  lines[index].beads.truncate(last)
   next = Floor.of(@shape, lines, @pins) else return false
   proof parts_keep_contents(self, next.lines)
   self = next

@@ -49,6 +49,17 @@ test "a line can't move under a pin, out from it or into it" {
   expect free.step([lowered(line, 20)])
 }
 
+test "a link across a pin's rim can't swing, stretch or be taken back, but the next one can" {
+  line = level(1000, 500, beads: 4)
+  var floor = floor_with([line], [Pin { at: Point(800, 500) }]), motion = lowered(line, 0)
+  motion.line.beads[1] = each(Point(1100, 510), Point(1110, 500))
+  expect not floor.step([motion])
+  motion.line.beads[1] = line.beads[1]
+  motion.line.beads[2] = Point(1200, 510)
+  expect floor.step([motion])
+  expect floor.shorten(0) and floor.shorten(0) and not floor.shorten(0)
+}
+
 test "a step has to account for every line and every bead" {
   line = level(0, 0)
   var floor = floor_with([line]), motion = lowered(line, 10)

@@ -1,5 +1,6 @@
 // A line is a chain of beads, joined by short straight links.
 import json { Json }
+import ./pin { Pin, is_held }
 import ./point { Point, are_within, distance_up, is_gentle_turn }
 
 pub const max_link = 120
@@ -26,6 +27,21 @@ Line is Json
 // a dot has a link.
 pub fn Line.after(self, bead: Size) -> Int {
   if bead + 1 < @beads.size { bead + 1 } else if @is_closed { 0 } else { bead }
+}
+
+// The bead whose link leads to this one. An open line's first bead has only itself.
+pub fn Line.before(self, bead: Size) -> Int {
+  if bead > 0 { bead - 1 } else if @is_closed { @beads.size - 1 } else { bead }
+}
+
+// Whether a bead has to stay where it is, because a pin holds it or the other end of one of its
+// links.
+pub fn Line.is_pinned_at(self, bead: Size, pins: [Pin]) -> Bool {
+  require bead < @beads.size
+
+  is_held(pins, @beads[@before(bead)])
+    or is_held(pins, @beads[bead])
+    or is_held(pins, @beads[@after(bead)])
 }
 
 // Whether two beads are at most two links apart. Only those may be close together.

@@ -28,6 +28,21 @@ pub fn Tie.is_allowed(self, before: Line, after: Line, pins: [Pin]) -> Bool {
     and may_move(before.beads[@from], after.beads[@to], pins)
 }
 
+// Whether the link between two ties stays as it is, if a pin holds either of its ends.
+pub fn Motion.respects_link(self, one: Tie, other: Tie, before: Line, pins: [Pin]) -> Bool {
+  (some(start), some(end)) =
+    (before.beads.get(one.from), before.beads.get(other.from)) else return false
+
+  (@line.beads.get(one.to) == start and @line.beads.get(other.to) == end)
+    or not (is_held(pins, start) or is_held(pins, end))
+}
+
+// The same for the link that closes a loop.
+pub fn Motion.respects_closing_link(self, before: Line, pins: [Pin]) -> Bool {
+  last = @ties.last() else return false
+  not @line.is_closed or @respects_link(last, @ties[0], before, pins)
+}
+
 // Whether the ties begin at both lines' first beads, and end at their last ones.
 pub fn Motion.spans(self, before: Line) -> Bool {
   last = @ties.last() else return false
@@ -36,15 +51,15 @@ pub fn Motion.spans(self, before: Line) -> Bool {
     and last.to + 1 == @line.beads.size
 }
 
-// A loop never opens. An open line may close, but not from under a pin.
+// A loop never opens. An open line may close, but not if a pin holds either end.
 pub fn Motion.keeps_kind(self, before: Line, pins: [Pin]) -> Bool {
   if @line.style != before.style { return false }
-  @line.is_closed == before.is_closed or (@line.is_closed and is_free_at_end(before, pins))
+  @line.is_closed == before.is_closed or (@line.is_closed and has_loose_ends(before, pins))
 }
 
-// Whether a line has a loose end, which no pin holds.
-pub fn is_free_at_end(line: Line, pins: [Pin]) -> Bool {
-  not line.is_closed and line.beads.last() is some(end) and not is_held(pins, end)
+pub fn has_loose_ends(line: Line, pins: [Pin]) -> Bool {
+  end = line.beads.last() else return false
+  not line.is_closed and not is_held(pins, line.beads[0]) and not is_held(pins, end)
 }
 
 pub spec fn follows(motion: Motion, before: Line, pins: [Pin]) -> Bool {
@@ -52,7 +67,9 @@ pub spec fn follows(motion: Motion, before: Line, pins: [Pin]) -> Bool {
   motion.spans(before)
     and motion.keeps_kind(before, pins)
     and (every t in 0..ties.size { ties[t].is_allowed(before, motion.line, pins) })
-    and every t in 1..ties.size { ties[t - 1].leads_to(ties[t]) }
+    and (every t in 1..ties.size { ties[t - 1].leads_to(ties[t]) })
+    and (every t in 1..ties.size { motion.respects_link(ties[t - 1], ties[t], before, pins) })
+    and motion.respects_closing_link(before, pins)
 }
 
 pub spec fn all_follow(motions: [Motion], lines: [Line], pins: [Pin]) -> Bool {
@@ -65,9 +82,12 @@ pub fn check_follows(motion: Motion, before: Line, pins: [Pin]) -> Bool {
   for t, tie in motion.ties {
     if not tie.is_allowed(before, motion.line, pins) { return false }
     if t > 0 and not motion.ties[t - 1].leads_to(tie) { return false }
+    if t > 0 and not motion.respects_link(motion.ties[t - 1], tie, before, pins) { return false }
   }
 
-  motion.spans(before) and motion.keeps_kind(before, pins)
+  motion.spans(before)
+    and motion.keeps_kind(before, pins)
+    and motion.respects_closing_link(before, pins)
 }
 
 // Whether two lines have just the same beads under the pins, and the same links to those.
@@ -116,7 +136,8 @@ proof fn pins_hold_up_to(motion: Motion, before: Line, pins: [Pin], t: Size) {
   if t > 0 { pins_hold_up_to(motion, before, pins, t - 1) }
 }
 
-// A tie that has an end under a pin joins a bead to itself, so two such ties span the same link.
+// If a pin holds either end of a link, both its ties join a bead to itself, so they span the same
+// link.
 proof fn links_hold_up_to(motion: Motion, before: Line, pins: [Pin], t: Size) {
   require follows(motion, before, pins) and t < motion.ties.size
   claim every i in 0..motion.ties[t].from { shares_link(pins, before, i, motion.line) }
