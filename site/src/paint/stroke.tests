@@ -20,6 +20,12 @@ test "a tap leaves a dot, and a stroke goes where the hand went" {
   expect left_edge(floor.lines[1]) == 1000 and right_edge(floor.lines[1]) == 3000
 }
 
+test "a tap at the edge or in a corner leaves a dot too" {
+  var floor = Floor()
+  expect paint(edit floor, [each((50, 3000), (12_790, 7190))]) == :lifted
+  expect floor.lines[0].beads.size == 1
+}
+
 test "a line bends away before the brush reaches it" {
   var floor = with_stripes(1)
   _ = paint(edit floor, [(1000, 2500), (1760, 2500)])
