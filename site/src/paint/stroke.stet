@@ -7,7 +7,7 @@ import ./crowd { Manner, Outcome }
 import ./escape { Escape }
 import ./forces { on_floor }
 import ./landing { land }
-import ./tip { Tip, is_wet, leash, stride_toward, wet_line }
+import ./tip { Tip, is_wet, leash, stride, stride_toward, wet_line }
 import ./vector { Vector }
 
 // The brush doesn't aim any nearer to the edge than this, so that it can still turn round there.
@@ -37,6 +37,8 @@ pub data Stroke {
   // The most steps that one call of `advance` takes.
   pace: Int = Int.max_value(),
   stage: Stage = :landing,
+  // Where the hand pressed, from the brush's landing until the hand moves away from there.
+  press: Vector? = none,
   // How the next try is made. Keeping this lets a second try wait for another frame.
   manner: Manner = :flowing,
   // The way that the brush laid its last link, which may have been dragged since.
@@ -125,6 +127,7 @@ fn Stroke.come_down(edit self, edit floor: Floor) -> Int {
   outcome = land(edit floor, @trail[0], @style, @manner)
   if @will_retry(outcome) { return outcome.work }
   @stage = if outcome.is_taken { :painting } else { :refused }
+  @press = @trail[0]
   outcome.work
 }
 
@@ -215,6 +218,12 @@ fn Stroke.rest(edit self) {
 
 // Drops the part of the trail that the brush has reached, and returns where it should go next.
 fn Stroke.next_goal(edit self, floor: Floor) -> Vector? {
+  // A tap stays a dot, however far from the hand it had to land.
+  if @press is some(press) {
+    @trail.remove_range(0, try @trail.find_where(place => place.distance(press) > leash))
+    @press = none
+  }
+
   tip = Tip.of(wet_line(floor), @course)
   while @trail.size > 1
       and on_floor(@trail[0], floor.shape, turning_room).distance(tip.at) <= leash {
@@ -226,7 +235,7 @@ fn Stroke.next_goal(edit self, floor: Floor) -> Vector? {
 
   // Once the hand lifts, the brush runs on to where it was, if that's still ahead.
   is_ahead = tip.heading_for(goal).dot(tip.at.toward(goal)) > 0.95
-  if distance > leash or (@is_released and is_ahead and distance > tip.near_enough()) {
+  if distance > leash or (@is_released and is_ahead and distance > stride / 2.0) {
     goal
   } else {
     none

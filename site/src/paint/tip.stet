@@ -33,11 +33,6 @@ pub fn Tip.of(line: Line, course: Vector? = none) -> Tip {
   }
 }
 
-// A tap stays a dot, even if it landed a little to one side.
-pub fn Tip.near_enough(self) -> F64 {
-  if @behind is none { leash } else { stride / 2.0 }
-}
-
 // The way that the brush is going, which for a dot is none. A tight band can drag the last link
 // round as fast as the brush turns, so then it goes by its course.
 pub fn Tip.heading(self) -> Vector? {
