@@ -111,6 +111,13 @@ test "a line steps aside for a brush that lands on it, unless it's pinned" {
   expect paint(edit floor, [(2000, 1500)]) == :lifted and floor.lines[0] != before.lines[0]
 }
 
+test "lines that were packed against the edge make room for a tap on their open side" {
+  var floor = with_stripes(3)
+  expect paint(edit floor, [(4000, 2500), (0, 2500)]) == :stopped
+  floor.remove_line(3)
+  expect paint(edit floor, [(each(200, 350), 2500)]) == :lifted
+}
+
 test "wild scribbles cross nothing, and let nothing into or out of a loop" (
   strokes: [[(u8, u8); 4]; 3],
 ) {
