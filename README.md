@@ -29,7 +29,7 @@ The brief leaves these open, and the page settles them so:
 - A stopped brush waits until the hand is 320 units from it, or lifts at least 160 from it. It ignores a hand within 80 of the way that was blocked, so trembling moves nothing.
 - A pin holds a round patch. No paint inside its ring moves, and none enters it. A line that runs out of the ring is held for up to 190 units more. The floor's edge is an obstruction too.
 - A line pushes its own earlier parts, so a loop closes only at its start. Closing ends the stroke.
-- A brush that comes down on a line lands just beside it, and the lines part. If they can't, nothing is painted.
+- A brush that comes down on a line lands just beside it, and the lines part. If those on one side are packed against a pin or the edge, the others make all the room, and the brush lands a little further from the hand. If none can, nothing is painted. A hand that stays within 160 of where it pressed leaves a dot.
 - In a thick band or on a crowded floor, the brush may lag behind a fast hand, and then catch up. Undo, a pin, the eraser or a new floor ends it where it has got to.
 - A new floor is wide or tall to suit the window. Tabs share one floor, and the last to save wins. A saved floor that breaks a rule isn't shown.
 
@@ -41,7 +41,6 @@ The brief leaves these open, and the page settles them so:
 ### What can still stop the brush early
 
 - **A band that's wedged to one side.** The lines that the brush has gathered travel beside it as well as ahead. If they're packed up to a pin or the edge on its flank, it stops, though there may be bare floor straight ahead. The brush doesn't pull lines out lengthwise, or steer a nest of loops round a pin, to get by.
-- **A jam that's open on one side.** Lines part both ways for a brush that comes down among them. Where they're crushed against a pin or the edge, it may refuse to land, though they could all have moved the other way.
 
 ### What's proved
 
@@ -69,7 +68,7 @@ Besides the floor's own checks, three things are checked as the page runs: a flo
 
 ### What's only tested
 
-- That the brush gets anywhere. Physics that never proposed a step that fits would meet the claims above. Tests check that lines bend and bunch, and that loops close and slide. They draw bands of stripes and rings, of any spacing and direction, and check that each gives way into bare floor, and that the brush stops only where the lines are packed up to a pin or the edge. With stripes at a pin, they check that the lines then hold. The physics is a search, so there may be other tangles than those above where a cleverer one would find room.
+- That the brush gets anywhere. Physics that never proposed a step that fits would meet the claims above. Tests check that lines bend and bunch, and that loops close and slide. They draw bands of stripes and rings, of any spacing and direction, and check that each gives way into bare floor, and that the brush stops only where the lines are packed up to a pin or the edge. With stripes at a pin, they check that the lines then hold. They tap in such bands, loose or packed against a pin or the edge, and check that the brush lands. The physics is a search, so there may be other tangles than those above where a cleverer one would find room.
 - That a stopped brush follows the hand away, and stays stopped while the hand trembles. Tests draw pins of any size, met at any angle up to a graze, with up to five stripes in between, and bands of up to twelve at the edge. That a whole turn changes only the line's last 300, and the lack of room to turn, are tested only on examples.
 - That a thick band bends as smoothly as a thin one, and that the page draws and answers while the brush catches up. Lines that are crushed against a pin or the edge do wrinkle a little.
 - That the claims mean what the rules say. Tests scribble among nested loops and pins, anywhere on either floor, and on a floor that's full from edge to edge. They judge the result by school geometry that shares no code with the rules.

@@ -184,6 +184,27 @@ test "any band with bare floor round it parts for a brush that lands in it" (
   expect parts_for_tap(band, depth)
 }
 
+// The same, for a band whose back is packed against a pin or the edge.
+fn gives_way_for_tap(band: Band, is_pinned: Bool, depth: Int) -> Bool {
+  back = band.past(middle, if is_pinned { 1000.0 } else { band.to_edge() - 130.0 })
+  front = band.past(back, -band.thickness())
+  var floor = band.floor(front)
+  if is_pinned {
+    floor.add_pin(Pin { at: band.past(back, 1003.0).rounded(), reach: 1000 })
+  }
+
+  hand = band.past(front, band.thickness() * F64(depth) / 100.0)
+  paint(edit floor, [whole(hand)]) == :lifted and tip(floor).distance(hand) < 250.0
+}
+
+test "a tight band at a pin gives way for a landing on its first line" {
+  expect gives_way_for_tap(
+    Band { count: 8, gap: 142, is_closed: false, facing: 209, slant: 0 },
+    true,
+    2,
+  )
+}
+
 type Jammed = Int where 2 <= it <= 16
 type Pitch = Int where 142 <= it <= 166
 
@@ -196,16 +217,11 @@ test "a band that's packed against a pin or the edge gives way on its open side 
 ) {
   set_time_limit(120s)
   facing = if is_pinned { heading } else { heading / 90 * 90 }
-  band = Band { count, gap, is_closed: false, facing, slant: 0 }
-  back = band.past(middle, if is_pinned { 1000.0 } else { band.to_edge() - 130.0 })
-  front = band.past(back, -band.thickness())
-  var floor = band.floor(front)
-  if is_pinned {
-    floor.add_pin(Pin { at: band.past(back, 1003.0).rounded(), reach: 1000 })
-  }
-
-  hand = band.past(front, band.thickness() * F64(depth) / 100.0)
-  expect paint(edit floor, [whole(hand)]) == :lifted and tip(floor).distance(hand) < 250.0
+  expect gives_way_for_tap(
+    Band { count, gap, is_closed: false, facing, slant: 0 },
+    is_pinned,
+    depth,
+  )
 }
 
 // Pushes until the brush is stuck, and then says whether it moves anything as a trembling hand

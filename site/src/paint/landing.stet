@@ -10,6 +10,10 @@ import ./vector { Vector }
 
 const wedge_growth = 24.0
 
+// A wedge that drifts this much faster than it grows leaves the lines behind it alone, even if its
+// way isn't quite square to them.
+const lean = 1.25
+
 // Adds a dot at the hand, or just beside it. If there's no room, the floor is left as it was.
 pub fn land(edit floor: Floor, hand: Vector, style: Style, manner: Manner) -> Outcome {
   claim keeps_rules(old floor, floor)
@@ -23,17 +27,31 @@ pub fn land(edit floor: Floor, hand: Vector, style: Style, manner: Manner) -> Ou
 
   var outcome = Outcome { is_taken: false, work: 0 }
   spot = roomiest_spot(floor, on_floor(hand, floor.shape)) else return outcome
-  var parted = floor, radius = room_at(floor, spot)
-  while radius < spacing {
-    radius = min(radius + wedge_growth, spacing)
-    parting = make_room(edit parted, Push { wedge: Disc { middle: spot, radius }, manner })
-    outcome.work += parting.work
-    if not parting.is_taken { break }
+  for drift in drifts(manner) {
+    var parted = floor, wedge = Disc { middle: spot, radius: room_at(floor, spot) }
+    while wedge.radius < spacing {
+      radius = min(wedge.radius + wedge_growth, spacing)
+      middle = on_floor(wedge.middle.plus(drift.times(radius - wedge.radius)), floor.shape)
+      parting = make_room(edit parted, Push { wedge: Disc { middle, radius }, manner })
+      outcome.work += parting.work
+      if not parting.is_taken { break }
+      wedge = Disc { middle, radius }
+    }
+
+    if parted.add_dot(wedge.middle.rounded(), style) {
+      floor = parted
+      return Outcome { ..outcome, is_taken: true }
+    }
   }
 
-  outcome.is_taken = parted.add_dot(spot.rounded(), style)
-  if outcome.is_taken { floor = parted }
   outcome
+}
+
+// How the wedge moves as it grows. The lines part both ways if they can. As a last resort, it
+// pushes only those on one side, since the others may be packed against a pin or the edge.
+fn drifts(manner: Manner) -> List<Vector> {
+  ways = if manner == :stiff { 8 } else { 0 }
+  [Vector(0.0, 0.0)] + List.filled_by(ways, way => Vector.at_angle(F64(way) * 0.7854).times(lean))
 }
 
 // A brush that comes down on top of a line slips off to one side.
