@@ -71,6 +71,31 @@ test "however the brush hit a pin, it follows a hand that leads it sideways or b
   expect is_led_away(drawn, away.with_room(drawn))
 }
 
+type Near = Int where 170 <= it <= 900
+
+// A turn toward a hand that's ahead or beside may back off twice, and the claims cover each alone.
+test "a whole turn takes back no more than the line's last 300" (
+  drawn: Bump,
+  bearing: Bearing,
+  distance: Near,
+  is_lifted: Bool,
+) {
+  set_time_limit(120s)
+  bare = Bump { ..drawn, stripes: 0 }
+  var floor = bare.floor(), stroke = bump(edit floor, bare.start(), bare.way(220.0))
+  kept = floor.lines[0].beads.filter(bead => Vector.of(bead).distance(tip(floor)) >= 300.0)
+  stroke.lead_to(
+    tip(floor).plus(direction(bare.facing + bare.slant + bearing).times(F64(distance)))
+  )
+  if is_lifted { stroke.release() }
+  while stroke.stage == :blocked and stroke.is_busy() { stroke.advance(edit floor, 1) }
+
+  // The paint just before the turn may be smoothed by a hair.
+  for i, bead in kept {
+    expect Vector.of(floor.lines[0].beads[i]).distance(Vector.of(bead)) < 10.0
+  }
+}
+
 type Tremble = Int where -70 <= it <= 70
 
 test "however the brush hit a pin, nothing moves while the hand trembles in it" (

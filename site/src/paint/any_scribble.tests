@@ -7,7 +7,10 @@ import ../rules/line { Line, Style }
 import ../rules/pin { Pin }
 import ../rules/point { Point }
 import ./easel { Easel }
-import ./painter { direction, has_crossing, links, links_in_rings, ring, stripe, surrounds }
+import ./forces { on_floor }
+import ./painter {
+  direction, has_crossing, is_bare, links, links_in_rings, ring, stripe, surrounds, tip,
+}
 import ./stroke { Stage }
 import ./vector { Vector }
 
@@ -109,6 +112,23 @@ test "nested loops keep their contents, and pins hold, whatever is doodled on th
   }
 
   expect not has_crossing(floor.lines)
+}
+
+// No claim covers a new line in the frame where it lands, or says where that is.
+test "a stroke that begins on bare floor ends in just the loops that it began in" (
+  scene: Scene,
+  from: (Offset, Offset),
+  to: (Offset, Offset),
+) {
+  set_time_limit(120s)
+  var floor = scene.floor()
+  (before, press) = (copy floor, on_floor(scene.place(from), scene.shape))
+  if not is_bare(floor, press) { return }
+  expect scribble(edit floor, [press, press.mix(scene.place(to), 0.3)]) != :refused
+  for l, line in before.lines {
+    if not line.is_closed { continue }
+    expect surrounds(floor.lines[l], tip(floor).rounded()) == surrounds(line, press.rounded())
+  }
 }
 
 test "a nest that's pinned at its heart is dented from outside and within, and lets nothing out" {

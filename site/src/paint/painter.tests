@@ -126,6 +126,11 @@ fn distance_to_link(place: Vector, a: Vector, b: Vector) -> F64 {
   a.mix(b, along.clamp(0.0, 1.0)).distance(place)
 }
 
+// Whether a place is clear of the widest paint on every line.
+pub fn is_bare(floor: Floor, place: Vector) -> Bool {
+  floor.lines.all(line => links(line).all(((a, b)) => distance_to_link(place, a, b) > 50.0))
+}
+
 // The links whose paint shows inside the ring of any pin, in order.
 pub fn links_in_rings(floor: Floor) -> List<(Vector, Vector)> {
   floor.lines.flat_map(line => {
