@@ -42,6 +42,16 @@ test "undo is answered while the brush is still behind" {
   expect is_idle(tab) and stripe_count(tab) == 22 and stripe(tab, 1) == first
 }
 
+test "a stroke outlasts a reload while the brush is still behind" {
+  set_time_limit(120s)
+  tab = open_stripes()
+  flick(tab, 800, 8000)
+  wait(200ms)
+  expect not is_idle(tab) and stripe_count(tab) == 23
+  tab.reload()
+  expect stripe_count(tab) == 23
+}
+
 test "the page says that there's no room only when the stripes are packed against the edge" {
   set_time_limit(120s)
   tab = open_stripes()
