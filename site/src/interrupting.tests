@@ -1,0 +1,79 @@
+// Whatever comes between the hand and the brush, what the hand has drawn isn't lost.
+import json
+import test_tabs { BrowserTab, css, open_blank_tab, open_tab, wait }
+import ./doodler { extent, hold, is_near, point, stripe_count }
+import ./paint/painter
+import ./paint/vector { Vector }
+import ./rules/floor { Picture }
+
+with test_tabs
+
+const stripes = 30
+
+fn open_band() -> BrowserTab {
+  lines = List.filled_by(stripes, i => {
+    painter.stripe(Vector(1500.0 + 200.0 * F64(i), 3000.0), 0, beads: 61)
+  })
+
+  tab = open_blank_tab()
+  tab.store(:local, "picture", json.encode(Picture { shape: :wide, lines, pins: [] }))
+  tab.visit("/")
+  tab
+}
+
+fn flick(tab: BrowserTab, from: (Int, Int), to: (Int, Int)) {
+  point(tab, from.0, from.1)
+  tab.pointer_down()
+  point(tab, to.0, to.1)
+  tab.pointer_up()
+}
+
+// Leaves the brush on its way through the band to 6000, with a second stroke waiting its turn.
+fn get_ahead(tab: BrowserTab) {
+  flick(tab, (800, 3000), (6000, 3000))
+  wait(20ms)
+  flick(tab, (9000, 6800), (11_000, 6800))
+  expect stripe_count(tab) == stripes + 1 and extent(tab, stripes + 1).right < 4800
+}
+
+type Leaving = reload | close | hide
+
+// Leaves the page, and returns a tab that has just opened it again.
+fn come_back(tab: BrowserTab, leaving: Leaving) -> BrowserTab {
+  match leaving {
+    :reload => {
+      tab.reload()
+      return tab
+    }
+    :close => tab.close()
+    :hide => tab.hide()
+  }
+
+  open_tab("/")
+}
+
+test "however the page is left while the brush is behind, each stroke is kept in full" {
+  set_time_limit(120s)
+  tab = open_band()
+  get_ahead(tab)
+  later = come_back(tab, each(Leaving.all))
+  expect stripe_count(later) == stripes + 2
+  expect is_near(extent(later, stripes + 1).right, 6000)
+  expect is_near(extent(later, stripes + 2).right, 11_000)
+}
+
+test "however the page is left while the button is down, the line so far is kept" {
+  set_time_limit(120s)
+  tab = open_band()
+  hold(tab, [(9000, 6800), (11_000, 6800)])
+  later = come_back(tab, each(Leaving.all))
+  expect stripe_count(later) == stripes + 1 and extent(later, stripes + 1).right > 10_800
+}
+
+test "a tab that's left with nothing new saves nothing over what it hasn't heard of" {
+  set_time_limit(120s)
+  tab = open_band()
+  theirs = Picture { shape: :wide, lines: [painter.stripe(Vector(900.0, 900.0), 0)], pins: [] }
+  tab.store(:local, "picture", json.encode(theirs), is_heard: false)
+  expect stripe_count(come_back(tab, each(Leaving.all))) == 1
+}
