@@ -31,6 +31,7 @@ The brief leaves these open, and the page settles them so:
 - A line pushes its own earlier parts, so a loop closes only at its start. Closing ends the stroke.
 - A brush that comes down on a line lands just beside it, and the lines part. If those on one side are packed against a pin or the edge, the others make all the room, and the brush lands a little further from the hand. If none can, nothing is painted. A hand that stays within 160 of where it pressed leaves a dot.
 - In a thick band or on a crowded floor, the brush may lag behind a fast hand, and then catch up. Undo, a pin, the eraser or a new floor ends it where it has got to.
+- The floor is saved as each stroke ends, and as the page is hidden, reloaded or closed. A brush that's behind then gets a few seconds to catch up.
 - A new floor is wide or tall to suit the window. Tabs share one floor, and the last to save wins. A saved floor that breaks a rule isn't shown.
 
 ### What keeps the brush stopped
@@ -74,7 +75,7 @@ Besides the floor's own checks, three things are checked as the page runs: a flo
 - That a thick band bends as smoothly as a thin one, and that the page draws and answers while the brush catches up. Lines that are crushed against a pin or the edge do wrinkle a little.
 - That the claims mean what the rules say. Tests scribble among nested loops and pins, anywhere on either floor, and on a floor that's full from edge to edge. They judge the result by school geometry that shares no code with the rules.
 - That the page and the SVG files show the floor's lines, and that the PNG has a stroke, a loop and a dot in their places, paints and widths.
-- The controls, undo, the patterns, and keeping the floor between visits and tabs.
+- The controls, undo, the patterns, and keeping the floor between visits and tabs, even when the page is left in the middle of a stroke.
 
 ## The code
 

@@ -16,6 +16,9 @@ pub table News | text: Str {
   closed       | "Loop closed. Whatever is inside it will stay inside."
 }
 
+// As the page is left, the brush gets this many frames' work at once, which takes a few seconds.
+const frames_on_leaving = 200
+
 live saved = storage.slot("picture", Floor().picture(), on.outside_change: adopt_saved())
 live saved_theme = storage.slot("theme", Theme.playroom)
 
@@ -25,6 +28,7 @@ pub var news: News? = none
 var easel = Easel(@saved.value.checked() else Floor())
 pub live floor = @easel.floor
 pub live strokes = @easel.strokes
+live is_brush_busy = @strokes.first() is some(stroke) and stroke.is_busy()
 
 // Whether those strokes are a starter's, and not the doodler's.
 pub var is_playing = false
@@ -69,7 +73,7 @@ pub fn lead_stroke(to: Vector) { @easel.lead_stroke(to) }
 pub fn release_stroke() { @easel.release_stroke() }
 
 task paint {
-  run while @strokes.first() is some(stroke) and stroke.is_busy()
+  run while @is_brush_busy
 
   loop {
     _ = await Window.next_frame()
@@ -77,8 +81,21 @@ task paint {
   }
 }
 
+// A page that's hidden gets no more frames, and may never be shown again.
+task save_on_leaving {
+  loop {
+    await Window.wait_for(["visibilitychange"])
+    if Window.is_visible() or @is_playing or @strokes.is_empty() { continue }
+
+    // The browser may not wait for the brush to catch up.
+    save()
+    for _ in 0..frames_on_leaving { paint_frame() }
+    save()
+  }
+}
+
 fn paint_frame() {
-  if @strokes.is_empty() { return }
+  if not @is_brush_busy { return }
   frame = @easel.paint_frame()
   if not @is_playing {
     if frame.landed_on is some(before) { @history.record(before) }
