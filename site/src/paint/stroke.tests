@@ -80,6 +80,14 @@ test "the brush stops only once the lines are packed against the edge" {
   expect left_edge(floor.lines[3]) < 130 + 3 * 166
 }
 
+test "lines that were packed against the edge stay there while the brush paints far away" {
+  var floor = with_stripes(8)
+  expect paint(edit floor, [(5600, 2500), (0, 2500)]) == :stopped
+  packed = copy floor.lines
+  expect paint(edit floor, [(10_000, 6500), (12_000, 6500)]) == :lifted
+  expect floor.lines[..9] == packed
+}
+
 test "a hand that leaves the floor leads the brush round its corner" {
   var floor = Floor()
   expect paint(edit floor, [(2000, 1000), (1500, -900), (-900, -900), (-900, 2000)]) == :lifted
