@@ -60,6 +60,24 @@ test "any band with bare floor behind it gives way" (band: Band) {
   expect gives_way(band)
 }
 
+test "any band that has been pushed stays exactly as it is while the brush is busy elsewhere" (
+  band: Band,
+  heading: Degrees,
+) {
+  set_time_limit(120s)
+  front = band.past(middle, -2900.0)
+  var floor = band.floor(front)
+  _ = paint(edit floor, [whole(band.way(front, -250.0)), whole(band.way(front, 300.0))])
+  pushed = copy floor.lines
+
+  // In a far corner, one stroke lands on another and pushes it.
+  corner = Vector(11_800.0, 1000.0)
+  expect reaches(edit floor, (11_800, 600), (11_800, 1400))
+  expect paint(edit floor, [whole(corner), whole(corner.plus(direction(heading).times(500.0)))])
+    == :lifted
+  expect floor.lines[..pushed.size] == pushed
+}
+
 test "a band that's too tight to flow gives way" {
   expect gives_way(Band { count: 23, gap: 146, is_closed: false, facing: 203, slant: 0 })
   expect gives_way(Band { count: 19, gap: 146, is_closed: true, facing: 0, slant: 0 })
