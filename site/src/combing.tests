@@ -24,7 +24,7 @@ test "the brush lags behind a flick through 22 stripes, is drawn on its way, and
   set_time_limit(120s)
   tab = open_stripes()
   flick(tab, 800, 8000)
-  wait(200ms)
+  wait(150ms)
   expect 2000 < extent(tab, 23).right < 7000
   expect becomes_true(2s, () => is_idle(tab))
   expect is_near(extent(tab, 23).right, 8000) and status(tab).starts_with("Drag straight")

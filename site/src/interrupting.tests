@@ -58,7 +58,7 @@ test "however the page is left while the brush is behind, each stroke is kept in
   get_ahead(tab)
   later = come_back(tab, each(Leaving.all))
   expect stripe_count(later) == stripes + 2
-  expect extent(later, stripes + 1).right > 5900
+  expect is_near(extent(later, stripes + 1).right, 6000)
   expect is_near(extent(later, stripes + 2).right, 11_000)
 }
 

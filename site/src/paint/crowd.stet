@@ -82,14 +82,16 @@ pub fn make_room(edit floor: Floor, push: Push) -> Outcome {
     }
 
     work += crowd.work
-    if floor.step(crowd.mesh.motions(floor)) { return Outcome { is_taken: true, work } }
+    if floor.step(crowd.mesh.motions(floor, crowd.is_awake)) {
+      return Outcome { is_taken: true, work }
+    }
   }
 
   Outcome { is_taken: false, work }
 }
 
-// In a tight spot anywhere on the floor, respacing may be the only thing that doesn't fit. But the
-// lines in the brush's way can't stretch without it, so they're the last to give it up.
+// In any tight spot that the push reaches, respacing may be the only thing that doesn't fit. But
+// the lines in the brush's way can't stretch without it, so they're the last to give it up.
 type Respacing = everywhere | in_the_way | nowhere
 
 fn Manner.respacings(self) -> [Respacing; 2] {
@@ -123,10 +125,8 @@ fn Crowd.new(floor: Floor, push: Push, take mesh: Mesh) -> Crowd {
     work: 500 + 2 * count,
   }
 
-  for id in 0..count {
-    if crowd.mesh.nodes[id].is_new { crowd.wake(id) }
-  }
-
+  // The brush's own node is the last.
+  if push.growth != :rest { crowd.wake(count - 1) }
   if push.wedge is some(wedge) { crowd.drive_wedge(wedge) }
   if push.manner == :stiff {
     for ram in push.rams(crowd.mesh) {

@@ -166,22 +166,31 @@ fn Mesh.links_between(self, one: NodeId, other: NodeId) -> Int? {
   if run.is_closed { min(links, run.end - run.start - links) } else { links }
 }
 
-// Turns the nodes back into lines, for the floor to check.
-pub fn Mesh.motions(self, floor: Floor) -> List<Motion> {
+// Turns the nodes back into lines, for the floor to check. A split or a merge whose node never woke
+// is undone, so what the push didn't reach keeps the beads that it had.
+pub fn Mesh.motions(self, floor: Floor, is_awake: [Bool]) -> List<Motion> {
   List.filled_by(@runs.size, index => {
-    run = @runs[index]
-    nodes = @nodes[run.start..run.end]
-    beads = nodes.map(node => node.at.rounded())
-    line = Line { beads, is_closed: run.is_closed, style: floor.lines[index].style }
-    Motion { line, ties: ties_of(nodes) }
+    (run, before) = (@runs[index], floor.lines[index])
+    var motion = Motion {
+      line: Line { beads: [], is_closed: run.is_closed, style: before.style },
+      ties: [],
+    }
+
+    for id in run.start..run.end {
+      node = @nodes[id]
+      if is_awake[id] or not node.is_new {
+        add_bead(edit motion, node.at.rounded(), node.first, node.last)
+      } else if node.first != node.last {
+        for bead in node.first..=node.last { add_bead(edit motion, before.beads[bead], bead, bead) }
+      }
+    }
+
+    motion
   })
 }
 
-fn ties_of(nodes: [Node]) -> List<Tie> {
-  var ties = List<Tie>()
-  for to, node in nodes {
-    for from in node.first..=node.last { ties.push(Tie { from, to }) }
-  }
-
-  ties
+// Adds a bead that comes from the old ones from `first` to `last`.
+fn add_bead(edit motion: Motion, at: Point, first: Size, last: Size) {
+  for from in first..=last { motion.ties.push(Tie { from, to: motion.line.beads.size }) }
+  motion.line.beads.push(at)
 }
