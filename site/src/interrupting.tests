@@ -77,3 +77,12 @@ test "a tab that's left with nothing new saves nothing over what it hasn't heard
   tab.store(:local, "picture", json.encode(theirs), is_heard: false)
   expect stripe_count(come_back(tab, each(Leaving.all))) == 1
 }
+
+test "undo takes back only the last stroke, though the brush hasn't got to it" {
+  set_time_limit(120s)
+  tab = open_band()
+  get_ahead(tab)
+  tab.press("ctrl+z")
+  wait(2s)
+  expect stripe_count(tab) == stripes + 1 and is_near(extent(tab, stripes + 1).right, 6000)
+}
