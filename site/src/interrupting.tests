@@ -1,30 +1,32 @@
 // Whatever comes between the hand and the brush, what the hand has drawn isn't lost.
 import json
 import test_tabs { BrowserTab, css, open_blank_tab, open_tab, wait }
-import ./doodler { extent, hold, is_near, point, stripe_count }
+import ./doodler { extent, hold, is_near, stripe_count }
 import ./paint/painter
 import ./paint/vector { Vector }
 import ./rules/floor { Picture }
+import ./rules/pin { Pin }
+import ./rules/point { Point }
 
 with test_tabs
 
 const stripes = 30
 
-fn open_band() -> BrowserTab {
+fn open_band(pins: [Pin] = []) -> BrowserTab {
   lines = List.filled_by(stripes, i => {
     painter.stripe(Vector(1500.0 + 200.0 * F64(i), 3000.0), 0, beads: 61)
   })
 
   tab = open_blank_tab()
-  tab.store(:local, "picture", json.encode(Picture { shape: :wide, lines, pins: [] }))
+  tab.store(:local, "picture", json.encode(Picture { shape: :wide, lines, pins }))
   tab.visit("/")
   tab
 }
 
 fn flick(tab: BrowserTab, from: (Int, Int), to: (Int, Int)) {
-  point(tab, from.0, from.1)
+  doodler.point(tab, from.0, from.1)
   tab.pointer_down()
-  point(tab, to.0, to.1)
+  doodler.point(tab, to.0, to.1)
   tab.pointer_up()
 }
 
@@ -85,4 +87,22 @@ test "undo takes back only the last stroke, though the brush hasn't got to it" {
   tab.press("ctrl+z")
   wait(2s)
   expect stripe_count(tab) == stripes + 1 and is_near(extent(tab, stripes + 1).right, 6000)
+}
+
+test "no tool loses a stroke that's waiting for the brush, and it's still one step to undo" {
+  set_time_limit(120s)
+  (key, (x, y), lines, pins) = each(
+    ("p", (12_000, 3000), stripes + 2, 2),
+    ("p", (12_000, 600), stripes + 2, 0),
+    ("e", (7300, 700), stripes + 1, 1),
+  )
+  tab = open_band(pins: [Pin { at: Point(12_000, 600) }])
+  get_ahead(tab)
+  tab.press(key)
+  flick(tab, (x, y), (x, y))
+  wait(500ms)
+  expect stripe_count(tab) == lines and tab.count(css(".pin")) == pins
+  expect is_near(extent(tab, lines).right, 11_000)
+  tab.click("Undo")
+  expect stripe_count(tab) == lines - 1 and tab.count(css(".pin")) == pins
 }
