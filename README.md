@@ -30,7 +30,7 @@ The brief leaves these open, and the page settles them so:
 - A pin holds a round patch. No paint inside its ring moves, and none enters it. A line that runs out of the ring is held for up to 190 units more. The floor's edge is an obstruction too.
 - A line pushes its own earlier parts, so a loop closes only at its start. Closing ends the stroke.
 - A brush that comes down on a line lands just beside it, and the lines part. If those on one side are packed against a pin or the edge, the others make all the room, and the brush lands a little further from the hand. If none can, nothing is painted. A hand that stays within 160 of where it pressed leaves a dot.
-- In a thick band or on a crowded floor, the brush may lag behind a fast hand, and then catch up. Undo, a pin, the eraser or a new floor ends it where it has got to.
+- In a thick band or on a crowded floor, the brush may lag behind a fast hand, and then catch up. Strokes that are made meanwhile wait their turn. A pin or the eraser ends the brush's stroke where it has got to, and those that are waiting get painted afterward. Undo takes back just the newest stroke, though Redo can't bring back one that was still waiting. A new floor ends them all.
 - The floor is saved as each stroke ends, and as the page is hidden, reloaded or closed. A brush that's behind then gets a few seconds to catch up.
 - A new floor is wide or tall to suit the window. Tabs share one floor, and the last to save wins. A saved floor that breaks a rule isn't shown.
 
@@ -65,7 +65,7 @@ A line is a chain of beads with whole-number coordinates, joined by short straig
 - Undo, redo, a new floor and another tab's save replace the whole floor. It's proved that lines don't cross on the new one, and only tested that it's the right one. The same goes for which pin or line a click picks.
 - The proofs are about the Stet source, and not the JavaScript and Wasm that it's built into.
 
-Besides the floor's own checks, three things are checked as the page runs: a floor that's read from the browser's storage, one that goes to or from the Wasm, and that a pattern's strokes haven't begun when they go on the easel.
+Besides the floor's own checks, three things are checked as the page runs: a floor that's read from the browser's storage, one that goes to or from the Wasm, and that strokes haven't begun when they go on an easel.
 
 ### What's only tested
 

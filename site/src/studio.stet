@@ -5,7 +5,7 @@ import ./art/theme { Theme }
 import ./kit
 import ./paint/easel { Easel }
 import ./paint/starter { Starter }
-import ./paint/stroke { Stage }
+import ./paint/stroke { Stage, Stroke }
 import ./paint/vector { Vector }
 import ./rules/floor { Floor }
 import ./rules/pin { Pin }
@@ -108,22 +108,21 @@ fn paint_frame() {
   }
 }
 
-pub fn add_pin(pin: Pin) {
-  begin_change()
-  change_floor((edit it) => it.add_pin(pin))
-}
+pub fn add_pin(pin: Pin) { use_tool((edit it) => it.add_pin(pin)) }
+pub fn remove_pin(index: Size) { use_tool((edit it) => it.remove_pin(index)) }
+pub fn remove_line(index: Size) { use_tool((edit it) => it.remove_line(index)) }
 
-pub fn remove_pin(index: Size) {
+// The doodler's strokes that are still waiting get painted afterward.
+fn use_tool(change: fn(edit Floor)) {
+  waiting = if @is_playing { List<Stroke>() } else { @easel.waiting_strokes() }
   begin_change()
-  change_floor((edit it) => it.remove_pin(index))
-}
-
-pub fn remove_line(index: Size) {
-  begin_change()
-  change_floor((edit it) => it.remove_line(index))
+  change_floor(change)
+  @easel = Easel(@floor, waiting)
 }
 
 pub fn go_back() {
+  // A stroke isn't in the history until it lands.
+  if not @is_playing and @easel.drop_waiting_stroke() { return }
   if not @can_undo { return }
   end_strokes()
   change_floor((edit it) => { @history.undo(edit it) })

@@ -35,6 +35,18 @@ pub fn Easel.release_stroke(edit self) {
 // Ends the strokes where they've got to.
 pub fn Easel.end_strokes(edit self) { @strokes.clear() }
 
+// The strokes that the brush hasn't come down for yet. They'd fit any floor.
+pub fn Easel.waiting_strokes(self) -> List<Stroke> { @strokes.filter(stroke => stroke.is_new()) }
+
+// Drops the last stroke, if the brush hasn't come down for it yet.
+pub fn Easel.drop_waiting_stroke(edit self) -> Bool {
+  claim result == ((old @strokes).last() is some(stroke) and stroke.is_new())
+  claim identical(@strokes[..], (old @strokes)[..old @strokes.size - Int(result)])
+
+  last = @strokes.last() else return false
+  last.is_new() and @strokes.pop() is not none
+}
+
 // How a frame left its stroke. If the brush came down in it, `landed_on` is the floor to undo to.
 pub data Frame { stage: Stage, landed_on: Floor? }
 
