@@ -1,5 +1,5 @@
 import json
-import test_tabs { css, open_tab, becomes_true, wait }
+import test_tabs { BrowserTab, css, open_tab, becomes_true, wait }
 import ./art/outline { path_of }
 import ./art/pixels { Pixels }
 import ./doodler { open_bare, draw, hold, stripe, stripe_count }
@@ -127,6 +127,19 @@ test "a saved picture is checked against the rules before it's shown" {
   tab.store(:local, "picture", json.encode(Picture { shape: :wide, lines, pins: [] }))
   tab.reload()
   expect stripe_count(tab) == shown
+}
+
+fn is_kept(tab: BrowserTab, text: Str) -> Bool {
+  tab.stored_keys(:local).any(key => tab.stored(:local, key) == text)
+}
+
+test "a saved picture that breaks a rule isn't destroyed by the next stroke" {
+  tab = open_bare()
+  text = json.encode(Picture { shape: :wide, lines: [level(0, 500), level(0, 600)], pins: [] })
+  tab.store(:local, "picture", text)
+  tab.reload()
+  draw(tab, [(5000, 5000)])
+  expect stripe_count(tab) == 1 and is_kept(tab, text)
 }
 
 test "another tab's pin on the end of a stopped brush ends the stroke, and stays" {
