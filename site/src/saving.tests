@@ -142,6 +142,25 @@ test "a saved picture that breaks a rule isn't destroyed by the next stroke" {
   expect stripe_count(tab) == 1 and is_kept(tab, text)
 }
 
+test "whatever is saved that can't be shown stays put until the doodler paints, and is then set aside" {
+  set_time_limit(120s)
+  hook = Line { beads: [Point(0, 0), Point(100, 0), Point(50, 50)] }
+  text = each(
+    "\{\"shape\":\"wide\",\"lin",
+    "\{\"shape\":\"round\",\"lines\":[],\"pins\":[]}",
+    json.encode(Picture { shape: :wide, lines: [level(0, 7300)], pins: [] }),
+    json.encode(Picture { shape: :wide, lines: [hook], pins: [] }),
+    json.encode(Picture { shape: :wide, lines: [Line { beads: [] }], pins: [] }),
+  )
+  tab = open_bare()
+  tab.store(:local, "picture", text)
+  if each(true, false) { tab.reload() }
+  wait(500ms)
+  expect stripe_count(tab) == 0 and tab.stored(:local, "picture") == text
+  draw(tab, [(5000, 5000)])
+  expect stripe_count(tab) == 1 and is_kept(tab, text)
+}
+
 test "another tab's pin on the end of a stopped brush ends the stroke, and stays" {
   tab = open_bare()
   pins = [Pin { at: Point(7000, 3600) }]
