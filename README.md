@@ -32,7 +32,7 @@ The brief leaves these open, and the page settles them so:
 - A brush that comes down on a line lands just beside it, and the lines part. If those on one side are packed against a pin or the edge, the others make all the room, and the brush lands a little further from the hand. If none can, nothing is painted. A hand that stays within 160 of where it pressed leaves a dot.
 - In a thick band or on a crowded floor, the brush may lag behind a fast hand, and then catch up. Strokes that are made meanwhile wait their turn. A pin or the eraser ends the brush's stroke where it has got to, and those that are waiting get painted afterward. Undo takes back just the newest stroke, though Redo can't bring back one that was still waiting. A new floor ends them all.
 - The floor is saved as each stroke ends, and as the page is hidden, reloaded or closed. A brush that's behind then gets a few seconds to catch up.
-- A new floor is wide or tall to suit the window. Tabs share one floor, and the last to save wins. A saved floor that breaks a rule isn't shown.
+- A new floor is wide or tall to suit the window. Tabs share one floor, and the last to save wins. A saved floor that can't be read, or breaks a rule, isn't shown. The next save sets it aside, under `picture.unread` in the browser's storage.
 
 ### What keeps the brush stopped
 

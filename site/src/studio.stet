@@ -1,4 +1,5 @@
 // The picture, and the strokes that are still being painted on it.
+import json
 import storage
 import extra/undo
 import ./art/theme { Theme }
@@ -7,7 +8,7 @@ import ./paint/easel { Easel }
 import ./paint/starter { Starter }
 import ./paint/stroke { Stage, Stroke }
 import ./paint/vector { Vector }
-import ./rules/floor { Floor }
+import ./rules/floor { Floor, Picture }
 import ./rules/pin { Pin }
 
 pub table News | text: Str {
@@ -19,13 +20,19 @@ pub table News | text: Str {
 // As the page is left, the brush gets this many frames' work at once, which takes a few seconds.
 const frames_on_leaving = 200
 
-live saved = storage.slot("picture", Floor().picture(), on.outside_change: adopt_saved())
+live saved = storage.slot(
+  "picture",
+  Floor().picture(),
+  from_text: read_picture,
+  on.outside_change: adopt_saved(),
+)
+
 live saved_theme = storage.slot("theme", Theme.playroom)
 
 pub live theme = @saved_theme.value
 pub var news: News? = none
 
-var easel = Easel(@saved.value.checked() else Floor())
+var easel = Easel(@saved.value.checked() else panic("the slot holds only legal pictures"))
 pub live floor = @easel.floor
 pub live strokes = @easel.strokes
 live is_brush_busy = @strokes.first() is some(stroke) and stroke.is_busy()
@@ -47,7 +54,7 @@ pub fn start_over(starter: Starter) {
 }
 
 task greet {
-  if @saved.found is none { play(:currents) }
+  if @saved.found is none and not @saved.is_unreadable { play(:currents) }
 }
 
 // A new floor takes the shape that suits the window.
@@ -154,6 +161,9 @@ fn end_strokes() {
 }
 
 fn save() { @saved.set(@floor.picture()) }
+
+// A picture that breaks a rule counts as unreadable, so the slot sets it aside at the next save.
+fn read_picture(text: Str) -> Picture? { json.try_decode<Picture>(text)?.checked()?.picture() }
 
 // Takes up what another tab has painted. Undo would erase that, so the history starts again.
 fn adopt_saved() {
