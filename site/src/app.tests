@@ -60,6 +60,15 @@ test "a pin stops the brush and says so, until it's pulled out" {
   expect tab.count(css(".pin")) == 0 and extent(tab, 1).right > 5000
 }
 
+test "a click on a pin's head pulls out that pin, and not a newer one beside it" {
+  tab = open_bare()
+  tab.click("Pin")
+  draw(tab, [(4000, 3000)])
+  draw(tab, [(4200, 3000)])
+  draw(tab, [(4070, 3000)])
+  expect tab.attribute(css(".pin"), "transform") == "translate(4200 3000)"
+}
+
 test "a stuck brush goes on when it's led clear" {
   tab = open_bare()
   tab.click("Pin")
