@@ -1,5 +1,6 @@
 // What's under the hand, for the pin and the eraser.
 import ../rules/floor { Floor }
+import ../rules/line { Line }
 import ../rules/pin { Pin, max_reach, min_reach, pin_rim }
 import ../rules/point { Point, are_within, distance_squared }
 import ./vector { Vector }
@@ -13,13 +14,44 @@ pub fn pin_through(at: Point, hand: Vector) -> Pin {
 }
 
 pub fn pin_at(floor: Floor, at: Point) -> Size? {
+  claim (result is none) == every pin in floor.pins { not are_within(pin.at, at, pick_range) }
+
+  // No other pin is nearer to the hand.
+  claim if result is some(index) {
+    index < floor.pins.size and every pin in floor.pins {
+      distance_squared(floor.pins[index].at, at) <= distance_squared(pin.at, at)
+    }
+  }
+
   floor.pins.find_last_where(pin => are_within(pin.at, at, pick_range))
 }
 
 pub fn line_at(floor: Floor, at: Point) -> Size? {
+  claim (result is none) == are_beyond(floor.lines, at, pick_range * pick_range)
+
+  // No other line has a bead that's nearer to the hand.
+  claim if result is some(index) {
+    index < floor.lines.size and any bead in floor.lines[index].beads {
+      are_beyond(floor.lines, at, distance_squared(bead, at))
+    }
+  }
+
   var found: Size? = none, least = pick_range * pick_range
   for index, line in floor.lines {
-    for bead in line.beads {
+    invariant (found is none) == (least == pick_range * pick_range)
+      and least <= pick_range * pick_range
+    invariant if found is some(k) {
+      k < floor.lines.size
+        and any bead in floor.lines[k].beads { distance_squared(bead, at) == least }
+    }
+
+    invariant every k in 0..index {
+      every bead in floor.lines[k].beads { distance_squared(bead, at) >= least }
+    }
+
+    for i, bead in line.beads {
+      invariant every j in 0..i { distance_squared(line.beads[j], at) >= least }
+
       if distance_squared(bead, at) >= least { continue }
       least = distance_squared(bead, at)
       found = index
@@ -27,4 +59,11 @@ pub fn line_at(floor: Floor, at: Point) -> Size? {
   }
 
   found
+}
+
+// Whether every bead's squared distance from the point is at least this.
+spec fn are_beyond(lines: [Line], at: Point, least: Int) -> Bool {
+  every line in lines {
+    every bead in line.beads { distance_squared(bead, at) >= least }
+  }
 }
