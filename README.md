@@ -56,13 +56,13 @@ A line is a chain of beads with whole-number coordinates, joined by short straig
 - Backing off takes at most 300 units from the end of the newest line, moves no other line, and can't panic. No other code may take a bead back. (`backed_off`, and a limit in `package.stet`)
 - The page can't change the floor under a stroke, so a turn's draft is never out of date. (`Easel`)
 - The floor refuses a dot, a step, a taking back or a picture only if it fails those checks, or would shorten a loop or a dot, or add or take a bead or a link that a pin holds. So a floor's own picture always gives that floor back. (`Floor.of`, and each change)
-- Pinning and unpinning change just that pin, and erasing removes just that line.
+- Pinning and unpinning change just that pin, and erasing removes just that line. A click picks the nearest pin, or the line with the nearest bead, if there's one within 150. (`picking.stet`)
 
 ### Where the proofs stop
 
 - A turn backs off once before it starts. Once it's clear it may back off again, by up to two beads, so as to trail the hand. Each is proved to keep to the 300, but not the two together.
 - The claim about a frame covers the lines that were there when it began. In the frame where a line lands, it's each step's claim that keeps that line in its loop.
-- Undo, redo, a new floor and another tab's save replace the whole floor. It's proved that lines don't cross on the new one, and only tested that it's the right one. The same goes for which pin or line a click picks.
+- Undo, redo, a new floor and another tab's save replace the whole floor. It's proved that lines don't cross on the new one, and only tested that it's the right one. That a click is mapped to the right place on the floor is only tested too.
 - The proofs are about the Stet source, and not the JavaScript and Wasm that it's built into.
 
 Besides the floor's own checks, three things are checked as the page runs: a floor that's read from the browser's storage, one that goes to or from the Wasm, and that strokes haven't begun when they go on an easel.

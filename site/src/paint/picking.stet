@@ -23,7 +23,8 @@ pub fn pin_at(floor: Floor, at: Point) -> Size? {
     }
   }
 
-  floor.pins.find_last_where(pin => are_within(pin.at, at, pick_range))
+  nearest = try floor.pins.min_by(pin => distance_squared(pin.at, at))
+  if are_within(nearest.at, at, pick_range) { floor.pins.find(nearest) } else { none }
 }
 
 pub fn line_at(floor: Floor, at: Point) -> Size? {
