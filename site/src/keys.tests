@@ -1,4 +1,4 @@
-import test_tabs { css, wait }
+import test_tabs { BrowserTab, css, open_tab, wait }
 import ./doodler { extent, hold, is_near, open_bare, point, stripe_count }
 
 with test_tabs
@@ -18,6 +18,31 @@ test "Space and an arrow paint a line, and shortcuts undo and redo it" {
   expect stripe_count(tab) == 0
   tab.press("ctrl+shift+z")
   expect extent(tab, 1) == box
+}
+
+// Starts a bare floor for a window of this size, and comes back to it, all without the pointer.
+fn start_by_keys(tab: BrowserTab, width: Int, height: Int) {
+  tab.resize(width, height)
+  tab.press_in("New", "enter")
+  tab.press("enter")
+  tab.focus(css(".floor"))
+}
+
+fn steer(tab: BrowserTab, key: Str, time: Duration) {
+  tab.key_down(key)
+  wait(time)
+  tab.key_up(key)
+}
+
+test "the keyboard's pin is on the floor, after a wide floor has given way to a tall one" {
+  set_time_limit(120s)
+  tab = open_tab("/")
+  start_by_keys(tab, 1280, 800)
+  steer(tab, "right", 3s)
+  start_by_keys(tab, 400, 800)
+  tab.press("p")
+  tab.press("space")
+  expect tab.attribute(css(".pin"), "transform") == "translate(7070 3600)"
 }
 
 test "a stroke goes on through a change of tool, and a redo that has nothing to do" {
