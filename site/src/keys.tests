@@ -45,6 +45,25 @@ test "the keyboard's pin is on the floor, after a wide floor has given way to a 
   expect tab.attribute(css(".pin"), "transform") == "translate(7070 3600)"
 }
 
+test "the cursor stays on the floor, however that changes its shape" {
+  set_time_limit(120s)
+  (one, other, key) = each(((1280, 800), (400, 800), "right"), ((400, 800), (1280, 800), "down"))
+  tab = open_tab("/")
+  start_by_keys(tab, one.0, one.1)
+  start_by_keys(tab, other.0, other.1)
+  tab.press("ctrl+z")
+  steer(tab, key, 3s)
+  tab.press("ctrl+shift+z")
+  expect is_cursor_on_floor(tab)
+  steer(tab, if key == "right" { "down" } else { "right" }, 5s)
+  tab.press("ctrl+z")
+  expect is_cursor_on_floor(tab)
+}
+
+fn is_cursor_on_floor(tab: BrowserTab) -> Bool {
+  tab.bounding_box(css(".cursor")).overlaps(tab.bounding_box(css(".floor")))
+}
+
 test "a stroke goes on through a change of tool, and a redo that has nothing to do" {
   tab = open_bare()
   hold(tab, [(2000, 1000), (3000, 1000)])
