@@ -18,8 +18,10 @@ table heading_of(key: Str) -> Vector? {
 
 var headings: List<Vector> = []
 
-pub live place =
-  hand.place else Vector(F64(studio.floor.shape.width), F64(studio.floor.shape.height)).times(0.5)
+live middle = Vector(F64(studio.floor.shape.width), F64(studio.floor.shape.height)).times(0.5)
+
+// The floor may have changed its shape since the hand last moved.
+pub live place = on_floor(hand.place else @middle, studio.floor.shape)
 
 // Whether the keys, and not a pointer, were the last to move the hand.
 pub var is_in_use = false
