@@ -50,9 +50,7 @@ pub fn line_at(floor: Floor, at: Point) -> Size? {
       every bead in floor.lines[k].beads { distance_squared(bead, at) >= least }
     }
 
-    for i, bead in line.beads {
-      invariant every j in 0..i { distance_squared(line.beads[j], at) >= least }
-
+    for bead in line.beads {
       if distance_squared(bead, at) >= least { continue }
       least = distance_squared(bead, at)
       found = index

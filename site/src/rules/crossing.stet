@@ -96,6 +96,8 @@ pub proof fn loose_paint_misses_the_ring(pin: Pin, a: Point, b: Point, weight: W
     pin.reach * pin.reach,
   )
   is_at_most_a_quarter(distance_squared(a, b), s, n)
+
+  // The link's middle sags into the patch by less than the rim has to spare.
   prove 4 * pin.reach * pin.reach - max_link * max_link > 4 * clear * clear
 }
 
