@@ -1,5 +1,4 @@
 // The picture, and the strokes that are still being painted on it.
-import json
 import storage
 import extra/undo
 import ./art/theme { Theme }
@@ -8,7 +7,7 @@ import ./paint/easel { Easel }
 import ./paint/starter { Starter }
 import ./paint/stroke { Stage, Stroke }
 import ./paint/vector { Vector }
-import ./rules/floor { Floor, Picture }
+import ./rules/floor { Floor, read_picture }
 import ./rules/pin { Pin }
 
 pub table News | text: Str {
@@ -20,6 +19,7 @@ pub table News | text: Str {
 // As the page is left, the brush gets this many frames' work at once, which takes a few seconds.
 const frames_on_leaving = 200
 
+// A picture that breaks a rule counts as unreadable, so the slot sets it aside at the next save.
 live saved = storage.slot(
   "picture",
   Floor().picture(),
@@ -161,9 +161,6 @@ fn end_strokes() {
 }
 
 fn save() { @saved.set(@floor.picture()) }
-
-// A picture that breaks a rule counts as unreadable, so the slot sets it aside at the next save.
-fn read_picture(text: Str) -> Picture? { json.try_decode<Picture>(text)?.checked()?.picture() }
 
 // Takes up what another tab has painted. Undo would erase that, so the history starts again.
 fn adopt_saved() {

@@ -51,6 +51,12 @@ Picture is Json
 pub fn Floor.picture(self) -> Picture { Picture { shape: @shape, lines: @lines, pins: @pins } }
 pub fn Picture.checked(self) -> Floor? { Floor.of(@shape, @lines, @pins) }
 
+pub fn read_picture(text: Str) -> Picture? {
+  claim if result is some(picture) { picture.is_legal() }
+
+  json.try_decode<Picture>(text)?.checked()?.picture()
+}
+
 // So no floor is lost on its way to the physics, or when it's opened again.
 pub proof fn picture_gives_floor_back(floor: Floor) { claim floor.picture().checked() == floor }
 

@@ -90,3 +90,14 @@ test "a line can't close under a pin, where that would lay a new link" {
   expect free.step([closing])
   expect not pinned.step([closing])
 }
+
+test "a picture is read as the page has always saved it" {
+  text = `{"shape":"tall","lines":[{"beads":[{"x":0,"y":12800},{"x":100,"y":12800}],`
+    + `"is_closed":false,"style":{"paint":4,"weight":"fine"}}],`
+    + `"pins":[{"at":{"x":50,"y":60},"reach":300}]}`
+  expect read_picture(text) == Picture {
+    shape: :tall,
+    lines: [Line { ..level(0, 12_800, beads: 2), style: Style { paint: 4, weight: :fine } }],
+    pins: [Pin { at: Point(50, 60), reach: 300 }],
+  }
+}
