@@ -15,6 +15,15 @@ It's written in Stet, whose pages are experimental. It has been tried only in Ch
     stet prove --thorough
     stet test --thorough --scripts     # needs Node 22.15 or later, and Chromium
 
+## Open questions
+
+The brief doesn't settle these, and each is the owner's to decide.
+
+- **Should a line keep its length?** Lines stretch and shrink like elastic, so one that's pushed along its length can dwindle to a dash of about 400 units. Pushed squarely on its end, a line of 3,000 does, and so do some in ordinary scribbling. Only Undo brings it back. Lines that kept their length, like rope, would take new physics, and would stop the brush sooner.
+- **Should the brush squeeze past a pin on its flank?** See "What can still stop the brush early". On "Stripes to comb", one small pin that's 1,600 to the side of a stroke stops it halfway. Getting by would mean pulling lines out lengthwise.
+- **Is one saved floor enough?** New replaces it without asking, and Undo doesn't outlast a reload or another tab's save. A browser that's killed can lose its last minute of saves. Storage that outlasts a crash would mean moving each saved floor to a place where older builds don't look.
+- **Should the keyboard draw as freely as a mouse?** It reaches every tool and command, but steers in only eight directions, at one speed. A press that's shorter than two frames moves nothing, and the cursor shows only after the first key.
+
 ## The rules
 
 1. No two lines ever cross, however fast the hand moves.
@@ -27,7 +36,7 @@ The brief leaves these open, and the page settles them so:
 - A stroke that has stopped keeps what it has painted and pushed so far. While the button is down, it follows a hand that leads it sideways or back, at whatever angle it met the obstruction. It goes on as the same line, and the same step to undo. If the hand has gone on ahead, the brush takes up the rest of its trail.
 - To turn, a stopped brush may take back up to 300 units of its line. (A wide floor is 12,800 across.) It does so only if it then gets clear, which is 600 units toward the hand, or up with a hand that's nearer. Until then nothing moves.
 - A stopped brush waits until the hand is 320 units from it, or lifts at least 160 from it. It ignores a hand within 80 of the way that was blocked, so trembling moves nothing.
-- A pin holds a round patch. No paint inside its ring moves, and none enters it. A line that runs out of the ring is held for up to 190 units more. The floor's edge is an obstruction too.
+- A pin holds a round patch. No paint inside its ring moves, and none enters it. A line that runs out of the ring is held for up to 190 units more. The floor's edge is an obstruction too, and the brush steers no nearer to it than 300.
 - A line pushes its own earlier parts, so a loop closes only at its start. Closing ends the stroke.
 - A brush that comes down on a line lands just beside it, and the lines part. If those on one side are packed against a pin or the edge, the others make all the room, and the brush lands a little further from the hand. If none can, nothing is painted. A hand that stays within 160 of where it pressed leaves a dot.
 - In a thick band or on a crowded floor, the brush may lag behind a fast hand, and then catch up. Strokes that are made meanwhile wait their turn. A pin or the eraser ends the brush's stroke where it has got to, and those that are waiting get painted afterward. Undo takes back just the newest stroke, though Redo can't bring back one that was still waiting. A new floor ends them all.
@@ -53,13 +62,14 @@ A line is a chain of beads with whole-number coordinates, joined by short straig
 - Through all of those, the pins stay as they are, and each line has exactly the same beads under them, with the same links to those beads. A new line has no bead under a pin. No other link's paint reaches a pin's ring. (The same claims, `motion.stet` and `loose_paint_misses_the_ring`)
 - The old lines hold. A step or a landing that's refused changes nothing. Nor does the move in which the brush stops, or any after it until the brush is clear, so a turn that fails leaves no trace. (`make_room`, `land`, `Escape.advance`, `Stroke.move_once`)
 - A stroke adds one line if it lands, in its own paint and width, and otherwise none. It ends if that line closes. The floor that it hands over for Undo is the one from just before it landed. (`Stroke.advance`, `Easel.paint_frame`)
-- Backing off takes at most 300 units from the end of the newest line, moves no other line, and can't panic. No other code may take a bead back. (`backed_off`, and a limit in `package.stet`)
+- Backing off takes at most 300 units from the end of the newest line, moves no other line, and can't panic. No other code may call `Floor.shorten`, though a step may merge beads. (`backed_off`, and a limit in `package.stet`)
 - The page can't change the floor under a stroke, so a turn's draft is never out of date. (`Easel`)
-- The floor refuses a dot, a step, a taking back or a picture only if it fails those checks, or would shorten a loop or a dot, or add or take a bead or a link that a pin holds. So a floor's own picture always gives that floor back. (`Floor.of`, and each change)
+- The floor refuses a dot, a step, a taking back or a picture only if it fails those checks, or would shorten a loop or a dot, or add or take a bead or a link that a pin holds. So a floor's own picture always gives that floor back, and no picture that breaks a rule is read from storage. (`Floor.of`, and each change)
 - Pinning and unpinning change just that pin, and erasing removes just that line. A click picks the nearest pin, or the line with the nearest bead, if there's one within 150. (`picking.stet`)
 
 ### Where the proofs stop
 
+- No claim says how long a line stays, or how far it moves in a frame. "No line is lost" would hold of one that had shrunk to a dot.
 - A turn backs off once before it starts. Once it's clear it may back off again, by up to two beads, so as to trail the hand. Each is proved to keep to the 300, but not the two together.
 - The claim about a frame covers the lines that were there when it began. In the frame where a line lands, it's each step's claim that keeps that line in its loop.
 - Undo, redo, a new floor and another tab's save replace the whole floor. It's proved that lines don't cross on the new one, and only tested that it's the right one. That a click is mapped to the right place on the floor is only tested too.
@@ -69,7 +79,7 @@ Besides the floor's own checks, three things are checked as the page runs: a flo
 
 ### What's only tested
 
-- That the brush gets anywhere. Physics that never proposed a step that fits would meet the claims above. Tests check that lines bend and bunch, and that loops close and slide. They draw bands of stripes and rings, of any spacing and direction, and check that each gives way into bare floor, and that the brush stops only where the lines are packed up to a pin or the edge. With stripes at a pin, they check that the lines then hold. They tap in such bands, loose or packed against a pin or the edge, and check that the brush lands. The physics is a search, so there may be other tangles than those above where a cleverer one would find room.
+- That the brush gets anywhere. Physics that never proposed a step that fits would meet the claims above. Tests check that lines bend and bunch, and that loops close and slide. They draw bands of stripes and rings, of any spacing and direction, and check that each gives way into bare floor, and that the brush stops only where the lines are packed up to a pin or the edge. With stripes at a pin, they check that the lines then hold. They tap in such bands, loose or packed against a pin or the edge, and check that the brush lands. The physics is a search, so there may be other tangles than those above where a cleverer one would find room. On well-scribbled floors, about one tap in a thousand is refused.
 - That a stroke that begins on bare floor lands in just the loops that the hand was in, and is still in them at its end.
 - That a stopped brush follows the hand away, and stays stopped while the hand trembles. Tests draw pins of any size, met at any angle up to a graze, with up to five stripes in between, and bands of up to twelve at the edge. At bare pins, they check that a whole turn takes back only the line's last 300. (One that goes back along the line also pushes it aside.) The lack of room to turn is tested only on an example.
 - That lines which the push doesn't reach stay exactly as they are.
