@@ -63,7 +63,7 @@ A line is a chain of beads with whole-number coordinates, joined by short straig
 - The old lines hold. A step or a landing that's refused changes nothing. Nor does the move in which the brush stops, or any after it until the brush is clear, so a turn that fails leaves no trace. (`make_room`, `land`, `Escape.advance`, `Stroke.move_once`)
 - A stroke adds one line if it lands, in its own paint and width, and otherwise none. It ends if that line closes. The floor that it hands over for Undo is the one from just before it landed. (`Stroke.advance`, `Easel.paint_frame`)
 - Backing off takes at most 300 units from the end of the newest line, moves no other line, and can't panic. No other code may call `Floor.shorten`, though a step may merge beads. (`backed_off`, and a limit in `package.stet`)
-- The page can't change the floor under a stroke, so a turn's draft is never out of date. (`Easel`)
+- The page can't change the floor under a stroke that has landed, so a turn's draft is never out of date. (`Easel`)
 - The floor refuses a dot, a step, a taking back or a picture only if it fails those checks, or would shorten a loop or a dot, or add or take a bead or a link that a pin holds. So a floor's own picture always gives that floor back, and no picture that breaks a rule is read from storage. (`Floor.of`, and each change)
 - Pinning and unpinning change just that pin, and erasing removes just that line. A click picks the nearest pin, or the line with the nearest bead, if there's one within 150. (`picking.stet`)
 
@@ -84,7 +84,7 @@ Besides the floor's own checks, three things are checked as the page runs: a flo
 - That a stopped brush follows the hand away, and stays stopped while the hand trembles. Tests draw pins of any size, met at any angle up to a graze, with up to five stripes in between, and bands of up to twelve at the edge. At bare pins, they check that a whole turn takes back only the line's last 300. (One that goes back along the line also pushes it aside.) The lack of room to turn is tested only on an example.
 - That lines which the push doesn't reach stay exactly as they are.
 - That a thick band bends as smoothly as a thin one, and that the page draws and answers while the brush catches up. Lines that are crushed against a pin or the edge do wrinkle a little.
-- That the claims mean what the rules say. Tests scribble among nested loops and pins, anywhere on either floor, and on a floor that's full from edge to edge. They judge the result by school geometry that shares no code with the rules.
+- That the claims mean what the rules say. Tests scribble among nested loops and pins, anywhere on either floor, and on a floor that's full from edge to edge. They judge the result by school geometry, which takes only the size of a pin's ring from the rules.
 - That the page and the SVG files show the floor's lines, and that the PNG has a stroke, a loop and a dot in their places, paints and widths.
 - The controls, undo, the patterns, and keeping the floor between visits and tabs, even when the page is left in the middle of a stroke.
 

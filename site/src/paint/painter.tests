@@ -103,7 +103,7 @@ pub fn circle(x: Int, y: Int, radius: F64) -> List<(Int, Int)> {
 pub fn right_edge(line: Line) -> Int { line.beads.map(bead => Int(bead.x)).max() else 0 }
 pub fn left_edge(line: Line) -> Int { line.beads.map(bead => Int(bead.x)).min() else 0 }
 
-// These judge a picture by school geometry, and share no code with the rules.
+// These judge a picture by school geometry, and take only a ring's size from the rules.
 pub fn links(line: Line) -> List<(Vector, Vector)> {
   count = line.beads.size
   List.filled_by(if line.is_closed { count } else { count - 1 }, i => {
