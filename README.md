@@ -79,7 +79,7 @@ Besides the floor's own checks, three things are checked as the page runs: a flo
 
 ### What's only tested
 
-- That the brush gets anywhere. Physics that never proposed a step that fits would meet the claims above. Tests check that lines bend and bunch, and that loops close and slide. They draw bands of stripes and rings, of any spacing and direction, and check that each gives way into bare floor, and that the brush stops only where the lines are packed up to a pin or the edge. With stripes at a pin, they check that the lines then hold. They tap in such bands, loose or packed against a pin or the edge, and check that the brush lands. The physics is a search, so there may be other tangles than those above where a cleverer one would find room. On well-scribbled floors, about one tap in a thousand is refused.
+- That the brush gets anywhere. Physics that never proposed a step that fits would meet the claims above. Tests check that lines bend and bunch, and that loops close and slide. They draw bands of stripes and rings, of any spacing and direction, and check that each gives way into bare floor, and that the brush stops only where the lines are packed up to a pin or the edge. With stripes at a pin, they check that the lines then hold. They tap in such bands, loose or packed against a pin or the edge, and check that the brush lands. The physics is a search, so there may be other tangles than those above where a cleverer one would find room.
 - That a stroke that begins on bare floor lands in just the loops that the hand was in, and is still in them at its end.
 - That a stopped brush follows the hand away, and stays stopped while the hand trembles. Tests draw pins of any size, met at any angle up to a graze, with up to five stripes in between, and bands of up to twelve at the edge. At bare pins, they check that a whole turn takes back only the line's last 300. (One that goes back along the line also pushes it aside.) The lack of room to turn is tested only on an example.
 - That lines which the push doesn't reach stay exactly as they are.
