@@ -1,23 +1,14 @@
 // How the brush fares against a thick band of lines.
 import ../rules/floor { Floor }
-import ../rules/line { Line, Style }
+import ../rules/line { Style }
 import ../rules/pin { Pin }
 import ../rules/point { Point }
 import ./painter {
-  beads_under, circle, encloses, links, paint, reaches, right_edge, sharpest_turn, tip, turns,
+  beads_under, circle, encloses, laid, links, paint, reaches, right_edge, sharpest_turn, tip,
+  wrinkling,
 }
-import ./starter { Starter }
 import ./stroke { Stroke }
 import ./vector { Vector }
-
-fn stripes_to_comb() -> Floor {
-  var script = Starter.stripes.script(:wide)
-  for edit stroke in script.strokes {
-    while stroke.is_busy() { stroke.advance(edit script.floor, Int.max_value()) }
-  }
-
-  script.floor
-}
 
 fn close_stripes(count: Int) -> Floor {
   var floor = Floor()
@@ -39,7 +30,7 @@ fn are_in_order(floor: Floor) -> Bool {
 
 test "a flick combs all 22 stripes, from either side" {
   set_time_limit(120s)
-  var floor = stripes_to_comb()
+  var floor = laid(:stripes)
   (from, to) = each((800, 8000), (12_000, 4800))
   expect reaches(edit floor, (from, 3600), (to, 3600))
   expect floor.lines.size == 23 and are_in_order(floor)
@@ -47,7 +38,7 @@ test "a flick combs all 22 stripes, from either side" {
 
 test "a slow drag combs all 22 stripes, and is never stuck" {
   set_time_limit(120s)
-  var floor = stripes_to_comb(), stroke = Stroke(Vector(800.0, 3600.0), Style {})
+  var floor = laid(:stripes), stroke = Stroke(Vector(800.0, 3600.0), Style {})
   for x in 800..=8000 by 20 {
     stroke.lead_to(Vector(F64(x), 3600.0))
     stroke.advance(edit floor, Int.max_value())
@@ -58,16 +49,6 @@ test "a slow drag combs all 22 stripes, and is never stuck" {
   stroke.advance(edit floor, Int.max_value())
   expect stroke.stage == :lifted and tip(floor).distance(Vector(8000.0, 3600.0)) <= 100.0
   expect floor.lines.size == 23 and are_in_order(floor)
-}
-
-// How much the turn usually changes from one bead to the next. On an even curve, it doesn't.
-fn wrinkling(lines: [Line]) -> F64 {
-  changes = lines.flat_map(line => {
-    angles = turns(line)
-    List.filled_by(angles.size - 1, i => angles[i + 1] - angles[i])
-  })
-
-  (changes.sum(change => change * change) / F64(changes.size)).sqrt()
 }
 
 test "sixteen close stripes give way, and bend as smoothly as four" {
@@ -101,7 +82,7 @@ test "nine rings give way, each still closed and inside the next" {
 
 test "the brush stops only once all 22 stripes are packed against the edge" {
   set_time_limit(120s)
-  var floor = stripes_to_comb()
+  var floor = laid(:stripes)
   expect paint(edit floor, [(800, 3600), (12_400, 3600)]) == :stopped
   expect tip(floor).x > 8800.0 and right_edge(floor.lines[21]) >= 12_500
 }
@@ -109,7 +90,7 @@ test "the brush stops only once all 22 stripes are packed against the edge" {
 test "the brush stops once the stripes are packed against a pin, and then they hold" {
   set_time_limit(120s)
   pin = Pin { at: Point(11_150, 3600) }
-  var floor = stripes_to_comb(), stroke = Stroke(Vector(800.0, 3600.0), Style {})
+  var floor = laid(:stripes), stroke = Stroke(Vector(800.0, 3600.0), Style {})
   floor.add_pin(pin)
   patch = beads_under(pin, floor)
   stroke.lead_to(Vector(12_000.0, 3600.0))

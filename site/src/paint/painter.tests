@@ -3,6 +3,7 @@ import ../rules/floor { Floor }
 import ../rules/line { Line, Style }
 import ../rules/pin { Pin, ring_radius }
 import ../rules/point { Point }
+import ./starter { Starter }
 import ./stroke { Stage, Stroke }
 import ./vector { Vector }
 
@@ -12,6 +13,16 @@ pub fn paint(edit floor: Floor, places: [(Int, Int)]) -> Stage {
   var stroke = Stroke { style: Style {}, trail, is_released: true }
   stroke.advance(edit floor, Int.max_value())
   stroke.stage
+}
+
+// The floor once a pattern has been laid.
+pub fn laid(starter: Starter) -> Floor {
+  var script = starter.script(:wide)
+  for edit stroke in script.strokes {
+    while stroke.is_busy() { stroke.advance(edit script.floor, Int.max_value()) }
+  }
+
+  script.floor
 }
 
 // Pushes from one place toward another, and keeps the button down once the brush has stopped.
@@ -111,6 +122,8 @@ pub fn links(line: Line) -> List<(Vector, Vector)> {
   })
 }
 
+pub fn length(line: Line) -> F64 { links(line).sum(((a, b)) => a.distance(b)) }
+
 // The angle that a line turns through at each bead.
 pub fn turns(line: Line) -> List<F64> {
   ways = links(line).map(((a, b)) => b.minus(a))
@@ -119,6 +132,16 @@ pub fn turns(line: Line) -> List<F64> {
 
 pub fn sharpest_turn(lines: [Line]) -> F64 {
   lines.flat_map(line => turns(line)).map(turn => turn.abs()).max() else 0.0
+}
+
+// How much the turn usually changes from one bead to the next. On an even curve, it doesn't.
+pub fn wrinkling(lines: [Line]) -> F64 {
+  changes = lines.flat_map(line => {
+    angles = turns(line)
+    List.filled_by(angles.size - 1, i => angles[i + 1] - angles[i])
+  })
+
+  (changes.sum(change => change * change) / F64(changes.size)).sqrt()
 }
 
 fn distance_to_link(place: Vector, a: Vector, b: Vector) -> F64 {
