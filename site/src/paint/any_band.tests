@@ -4,7 +4,7 @@ import ../rules/floor { Floor }
 import ../rules/line { Line, Style }
 import ../rules/pin { Pin }
 import ../rules/point { Point }
-import ./painter { direction, paint, reaches, ring, stripe, tip }
+import ./painter { direction, paint, reaches, ring, stripe, tip, whole }
 import ./stroke { Stroke }
 import ./vector { Vector }
 
@@ -18,8 +18,6 @@ type Slant = Int where -30 <= it <= 30
 
 // Stripes or nested rings, that the brush meets at a slant.
 data Band { count: Count, gap: Gap, is_closed: Bool, facing: Degrees, slant: Slant }
-
-fn whole(place: Vector) -> (Int, Int) { (Int(place.rounded().x), Int(place.rounded().y)) }
 
 fn Band.pitch(self) -> F64 { F64(min(@gap, 4700 / @count)) }
 

@@ -3,7 +3,7 @@
 //
 // Nodes sleep until something reaches them. That keeps a step cheap, and leaves the rest of the
 // picture exactly as it was.
-import ../rules/change { keeps_rules }
+import ../rules/change { keeps_painted_lengths, keeps_rules }
 import ../rules/floor { Floor, Shape }
 import ./forces { Disc, shift_of }
 import ./mesh { Growth, Mesh, NodeId, Run, least_spacing, spacing, tight_spacing }
@@ -71,6 +71,11 @@ type Crowd {
 pub fn make_room(edit floor: Floor, push: Push) -> Outcome {
   claim keeps_rules(old floor, floor) and floor.lines.size == old floor.lines.size
   claim if not result.is_taken { identical(floor, old floor) }
+  claim if push.growth == :rest {
+    keeps_painted_lengths(old floor.lines, floor.lines, floor.lines.size)
+  } else {
+    floor.lines.last()?.pushed_from == (old floor).lines.last()?.pushed_from
+  }
 
   var work = 0
 
@@ -82,7 +87,7 @@ pub fn make_room(edit floor: Floor, push: Push) -> Outcome {
     }
 
     work += crowd.work
-    if floor.step(crowd.mesh.motions(floor, crowd.is_awake)) {
+    if floor.step(crowd.mesh.motions(floor, crowd.is_awake), is_painting: push.growth != :rest) {
       return Outcome { is_taken: true, work }
     }
   }

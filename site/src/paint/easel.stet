@@ -56,6 +56,16 @@ pub fn Easel.paint_frame(edit self) -> Frame {
   claim if result.landed_on is some(floor) { identical(floor, old @floor) }
   claim if result.stage is :landing | :refused { identical(@floor, old @floor) }
 
+  // The stroke's own line is painted at the length that it has, so that's right however the stroke
+  // ends. Every other line keeps its painted length, and so at least half of it.
+  claim every k, line in @floor.lines {
+    if k == @floor.lines.size - 1 and result.stage is not :landing | :refused {
+      line.painted_length() == line.length_up()
+    } else {
+      (old @floor).lines.get(k)?.painted_length() == line.painted_length()
+    }
+  }
+
   Progress { picture, stroke } = engine.paint_frame(@floor.picture(), @strokes[0])
   painted = picture.checked() else panic("the engine returns only a floor's picture")
   before = replace(edit @floor, painted)

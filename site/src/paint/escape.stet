@@ -3,7 +3,7 @@
 import ../rules/change { keeps_rules }
 import ../rules/floor { Floor, Picture }
 import ./crowd { Manner, Outcome }
-import ./tip { Tip, is_wet, stride, stride_toward, wet_line }
+import ./tip { Tip, is_fresh, is_wet, stride, stride_toward, wet_line }
 import ./vector { Vector }
 
 // The most of its own line that the brush takes back.
@@ -99,6 +99,7 @@ pub fn Escape.advance(edit self, edit floor: Floor, edit course: Vector?) -> Out
   claim if is_wet(old floor) and (old self).fits(old floor) {
     keeps_rules(old floor, floor)
       and floor.lines.size == old floor.lines.size
+      and is_fresh(floor)
       and (result.is_taken or @fits(floor))
   }
 
@@ -135,7 +136,7 @@ fn backed_off(floor: Floor, beads: Int) -> Floor {
   for done in 0..min(beads, wet_line(floor).beads_to_spare(max_retreat)) {
     invariant wet_line(shorter).beads.size + done == wet_line(floor).beads.size
 
-    if not shorter.shorten(floor.lines.size - 1) { break }
+    if not shorter.shorten() { break }
   }
 
   shorter
@@ -148,6 +149,7 @@ spec fn is_shortened(before: Floor, after: Floor) -> Bool {
     and after.lines.size == before.lines.size
     and (every k in 0..wet { after.lines[k] == before.lines[k] })
     and after.lines[wet].is_closed == before.lines[wet].is_closed
+    and after.lines[wet].pushed_from == before.lines[wet].pushed_from
     and after.lines[wet].beads.size <= before.lines[wet].beads.size
     and after.lines[wet].beads == before.lines[wet].beads[..after.lines[wet].beads.size]
 }

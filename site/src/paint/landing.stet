@@ -1,5 +1,5 @@
 // Putting the brush down. On a crowded floor, the lines have to part first.
-import ../rules/change { keeps_rules }
+import ../rules/change { keeps_painted_lengths, keeps_rules }
 import ../rules/floor { Floor }
 import ../rules/line { Style }
 import ../rules/pin { is_held }
@@ -17,12 +17,14 @@ const lean = 1.25
 // Adds a dot at the hand, or just beside it. If there's no room, the floor is left as it was.
 pub fn land(edit floor: Floor, hand: Vector, style: Style, manner: Manner) -> Outcome {
   claim keeps_rules(old floor, floor)
+  claim keeps_painted_lengths(old floor.lines, floor.lines, old floor.lines.size)
   claim if not result.is_taken { identical(floor, old floor) }
   claim if result.is_taken {
     floor.lines.size == old floor.lines.size + 1
       and floor.lines.last() is some(dot)
       and dot.beads.size == 1
       and dot.style == style
+      and dot.pushed_from is none
   }
 
   var outcome = Outcome { is_taken: false, work: 0 }

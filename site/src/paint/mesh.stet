@@ -48,16 +48,17 @@ pub fn Node.is_tip(self) -> Bool { @is_fixed and @is_new }
 // One line's nodes.
 pub data Run { start: NodeId, end: NodeId, is_closed: Bool }
 
-pub data Mesh { nodes: List<Node> = [], runs: List<Run> = [] }
+// `wet` is the line that the brush is painting in this step, if any.
+pub data Mesh { nodes: List<Node> = [], runs: List<Run> = [], wet: Size? }
 
 // What the brush does to the end of the newest line in one step.
 pub type Growth = rest | slide(to: Vector) | extend(to: Vector) | close(by_way_of: Vector)
 
 pub fn Mesh.of(floor: Floor, growth: Growth, may_respace: fn(Point) -> Bool) -> Mesh {
-  var mesh = Mesh {}
+  var mesh = Mesh { wet: if growth == :rest { none } else { floor.lines.size - 1 } }
   for index, line in floor.lines {
     var nodes = nodes_of(line, floor.pins, may_respace)
-    is_wet = index == floor.lines.size - 1
+    is_wet = mesh.wet == index
     if is_wet { grow(edit nodes, growth) }
     mesh.add_run(nodes, line.is_closed or (is_wet and growth is :close(_)))
   }
@@ -171,10 +172,7 @@ fn Mesh.links_between(self, one: NodeId, other: NodeId) -> Int? {
 pub fn Mesh.motions(self, floor: Floor, is_awake: [Bool]) -> List<Motion> {
   List.filled_by(@runs.size, index => {
     (run, before) = (@runs[index], floor.lines[index])
-    var motion = Motion {
-      line: Line { beads: [], is_closed: run.is_closed, style: before.style },
-      ties: [],
-    }
+    var motion = Motion { line: Line { ..before, beads: [], is_closed: run.is_closed }, ties: [] }
 
     for id in run.start..run.end {
       node = @nodes[id]
@@ -183,6 +181,10 @@ pub fn Mesh.motions(self, floor: Floor, is_awake: [Bool]) -> List<Motion> {
       } else if node.first != node.last {
         for bead in node.first..=node.last { add_bead(edit motion, before.beads[bead], bead, bead) }
       }
+    }
+
+    if motion.line.beads != before.beads and @wet != index {
+      motion.line.pushed_from = before.measure_painted()
     }
 
     motion

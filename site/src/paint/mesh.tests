@@ -8,7 +8,8 @@ fn stepped(
   line = Line { beads: places.map(x => Point(x, 0)) }
   var floor = Floor.of(:wide, [line], pins) else panic("the test's line is legal")
   mesh = Mesh.of(floor, growth, _ => true)
-  is_taken = floor.step(mesh.motions(floor, mesh.nodes.map(_ => is_awake)))
+  is_taken =
+    floor.step(mesh.motions(floor, mesh.nodes.map(_ => is_awake)), is_painting: growth != :rest)
   if is_taken { floor.lines[0].beads.map(bead => Int(bead.x)) } else { [] }
 }
 

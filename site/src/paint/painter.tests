@@ -83,6 +83,8 @@ pub fn reaches(edit floor: Floor, from: (Int, Int), to: (Int, Int)) -> Bool {
     and tip(floor).distance(Vector(F64(to.0), F64(to.1))) <= 100.0
 }
 
+pub fn whole(place: Vector) -> (Int, Int) { (Int(place.rounded().x), Int(place.rounded().y)) }
+
 pub const half_turn = 3.14159265
 
 pub fn direction(degrees: Int) -> Vector { Vector.at_angle(F64(degrees) * half_turn / 180.0) }

@@ -1,13 +1,13 @@
 // One stroke of the brush. The hand leaves a trail, and the brush walks along it in small steps, so
 // a fast hand only makes the trail longer.
-import ../rules/change { keeps_rules }
+import ../rules/change { keeps_painted_lengths, keeps_rules }
 import ../rules/floor { Floor }
 import ../rules/line { Style }
 import ./crowd { Manner, Outcome }
 import ./escape { Escape }
 import ./forces { on_floor }
 import ./landing { land }
-import ./tip { Tip, is_wet, leash, stride, stride_toward, wet_line }
+import ./tip { Tip, is_fresh, is_wet, leash, stride, stride_toward, wet_line }
 import ./vector { Vector }
 
 // The brush doesn't aim any nearer to the edge than this, so that it can still turn round there.
@@ -77,7 +77,8 @@ pub spec fn Stroke.fits(self, floor: Floor) -> Bool {
     :landing => @is_new()
     :painting => @escape is none and @is_painting_on(floor)
     :blocked => @is_painting_on(floor) and if @escape is some(escape) { escape.fits(floor) }
-    else => true
+    :refused => true
+    else => is_fresh(floor)
   }
 }
 
@@ -86,9 +87,10 @@ spec fn Stroke.is_painting_on(self, floor: Floor) -> Bool {
 }
 
 // What any stretch of a stroke does. It keeps the rules, adds its one line as it lands, and changes
-// nothing unless it does land.
+// nothing unless it does land. Every line but its own keeps its painted length.
 pub spec fn is_painted(was: Stroke, before: Floor, now: Stroke, after: Floor) -> Bool {
   keeps_rules(before, after)
+    and keeps_painted_lengths(before.lines, after.lines, before.lines.size - Int(was.has_landed()))
     and now.fits(after)
     and now.style == was.style
     and (now.has_landed() or (not was.has_landed() and identical(after, before)))

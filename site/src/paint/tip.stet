@@ -69,7 +69,15 @@ pub fn wet_line(floor: Floor) -> read Line { floor.lines[floor.lines.size - 1] }
 
 // Whether the newest line can still be painted on.
 pub spec fn is_wet(floor: Floor) -> Bool {
-  floor.lines.last() is some(line) and not line.is_closed and is_unpinned(line, floor.pins)
+  is_fresh(floor)
+    and floor.lines.last() is some(line)
+    and not line.is_closed
+    and is_unpinned(line, floor.pins)
+}
+
+// Whether the newest line counts as painted at just the length that it has.
+pub spec fn is_fresh(floor: Floor) -> Bool {
+  floor.lines.last() is some(line) and line.pushed_from is none
 }
 
 pub fn can_close(line: Line) -> Bool { not line.is_closed and line.beads.size >= closing_beads }
@@ -83,6 +91,7 @@ pub fn stride_toward(
 ) -> Outcome {
   claim keeps_rules(old floor, floor) and floor.lines.size == old floor.lines.size
   claim if not result.is_taken { identical(floor, old floor) }
+  claim if is_fresh(old floor) { is_fresh(floor) }
 
   closing = try_to_close(edit floor, goal, manner)
   if closing.is_taken { return closing }

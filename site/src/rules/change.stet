@@ -8,7 +8,8 @@ import ./motion { Motion, agree_under, all_follow }
 import ./pin { Pin, is_held }
 
 // Whether the later floor has all of the earlier one's lines, with the pins holding what they held
-// and the loops holding what they held. It may have new lines too, but not under a pin.
+// and the loops holding what they held. It may have new lines too, but not under a pin. Only the
+// newest line, which may be wet, can have another painted length.
 pub spec fn keeps_rules(before: Floor, after: Floor) -> Bool {
   after.shape == before.shape
     and after.pins == before.pins
@@ -20,6 +21,14 @@ pub spec fn keeps_rules(before: Floor, after: Floor) -> Bool {
       is_unpinned(after.lines[k], before.pins)
     })
     and loops_keep_contents(before.lines, after.lines, before.pins)
+    and keeps_painted_lengths(before.lines, after.lines, before.lines.size - 1)
+}
+
+// Whether the first `count` lines have the painted lengths that they had.
+pub spec fn keeps_painted_lengths(before: [Line], after: [Line], count: Int) -> Bool {
+  count <= before.size
+    and count <= after.size
+    and every k in 0..count { after[k].painted_length() == before[k].painted_length() }
 }
 
 spec fn keeps_line(before: Line, after: Line, pins: [Pin]) -> Bool {

@@ -1,8 +1,8 @@
 // The floor owns the lines, and only the methods here can change them. Each one checks what it's
 // asked to do, and refuses a change that would break a rule.
 import json { Json }
-import ./change { keeps_rules, parts_keep_contents, step_keeps_contents }
-import ./line { Line, Style, check_smooth, is_smooth }
+import ./change { keeps_painted_lengths, keeps_rules, parts_keep_contents, step_keeps_contents }
+import ./line { Line, Style, check_smooth, is_long_enough, is_smooth }
 import ./motion { Motion, agree_under, all_follow, check_follows, pins_hold }
 import ./pin { Pin, is_held }
 import ./point { Point, long_side, short_side }
@@ -23,6 +23,8 @@ pub type Floor {
   claim every line in @lines { is_smooth(line) }
   // No line is pushed off the edge.
   claim every line in @lines { lies_on(@shape, line) }
+  // No line is worn down to less than half of what was painted.
+  claim every line in @lines { is_long_enough(line) }
   claim every method { @shape == old @shape }
 
 pub fn Floor.new(shape: Shape = :wide) -> Floor { Floor { shape, lines: [], pins: [] } }
@@ -70,7 +72,9 @@ pub spec fn Picture.floor(self) -> Floor {
 }
 
 spec fn are_legal(shape: Shape, lines: [Line]) -> Bool {
-  are_spaced(lines) and every line in lines { is_smooth(line) and lies_on(shape, line) }
+  are_spaced(lines) and every line in lines {
+    is_smooth(line) and lies_on(shape, line) and is_long_enough(line)
+  }
 }
 
 fn Shape.has(self, point: Point) -> Bool { point.x <= @width and point.y <= @height }
@@ -94,15 +98,21 @@ pub fn Floor.add_dot(edit self, at: Point, style: Style) -> Bool {
 }
 
 // Moves and stretches the lines by one small step, given a motion for each. This is the only way
-// that a line ever grows or moves. Returns false if the step would break a rule.
-pub fn Floor.step(edit self, motions: [Motion]) -> Bool {
+// that a line ever grows or moves. Returns false if the step would break a rule. If the brush is
+// painting, its line is the newest.
+pub fn Floor.step(edit self, motions: [Motion], is_painting: Bool = false) -> Bool {
   // When a step is refused, the old lines hold.
   claim if not result { identical(self, old self) }
   claim @lines.size == old @lines.size and keeps_rules(old self, self)
 
   // A step is refused only if it has to be, and otherwise the lines go just where they were sent.
   spec sent = motions.map(motion => motion.line)
-  claim result == (all_follow(motions, old @lines, @pins) and are_legal(@shape, sent))
+  spec pushed = old @lines.size - Int(is_painting)
+  claim result
+    == (all_follow(motions, old @lines, @pins)
+      and are_legal(@shape, sent)
+      and keeps_painted_lengths(old @lines, sent, pushed)
+      and (not is_painting or sent.last()?.pushed_from == (old @lines).last()?.pushed_from))
   claim if result { @lines == sent }
 
   if motions.size != @lines.size { return false }
@@ -120,23 +130,29 @@ pub fn Floor.step(edit self, motions: [Motion]) -> Bool {
   true
 }
 
-// Takes the last bead off a line. Returns false for a loop, a dot, or a last link that's pinned.
-pub fn Floor.shorten(edit self, index: Size) -> Bool {
-  require index < @lines.size
-  spec beads = (old @lines)[index].beads
+// Takes the last bead off the newest line. Returns false for a loop, a dot, a line that another
+// stroke has pushed, or a last link that's pinned.
+pub fn Floor.shorten(edit self) -> Bool {
+  require not @lines.is_empty()
+  spec wet = old @lines.size - 1
+  spec beads = (old @lines)[wet].beads
   claim result
-    == (not (old @lines)[index].is_closed
+    == (not (old @lines)[wet].is_closed
+      and (old @lines)[wet].pushed_from is none
       and beads.size > 1
       and not is_held(@pins, beads[beads.size - 1])
       and not is_held(@pins, beads[beads.size - 2]))
   claim if not result { identical(self, old self) }
   claim @lines.size == old @lines.size and keeps_rules(old self, self)
-  claim every k in 0..@lines.size { k == index or @lines[k] == (old @lines)[k] }
-  claim if result { @lines[index].beads == beads[..beads.size - 1] }
-  claim @lines[index].is_closed == (old @lines)[index].is_closed
+  claim every k in 0..@lines.size { k == wet or @lines[k] == (old @lines)[k] }
+  claim if result { @lines[wet].beads == beads[..beads.size - 1] }
+  claim @lines[wet].is_closed == (old @lines)[wet].is_closed
+  claim @lines[wet].pushed_from == (old @lines)[wet].pushed_from
 
+  index = @lines.size - 1
   last = @lines[index].beads.size - 1
   if @lines[index].is_closed or @lines[index].is_pinned_at(last, @pins) { return false }
+  if @lines[index].pushed_from is not none { return false }
   var lines = copy @lines
   lines[index].beads.truncate(last)
   next = Floor.of(@shape, lines, @pins) else return false

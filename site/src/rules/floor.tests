@@ -53,11 +53,44 @@ test "a link across a pin's rim can't swing, stretch or be taken back, but the n
   line = level(1000, 500, beads: 4)
   var floor = floor_with([line], [Pin { at: Point(800, 500) }]), motion = lowered(line, 0)
   motion.line.beads[1] = each(Point(1100, 510), Point(1110, 500))
-  expect not floor.step([motion])
+  expect not floor.step([motion], is_painting: true)
   motion.line.beads[1] = line.beads[1]
   motion.line.beads[2] = Point(1200, 510)
-  expect floor.step([motion])
-  expect floor.shorten(0) and floor.shorten(0) and not floor.shorten(0)
+  expect floor.step([motion], is_painting: true)
+  expect floor.shorten() and floor.shorten() and not floor.shorten()
+}
+
+// Moves the last bead of a two-bead line along, and notes this as its painted length.
+fn stretched(line: Line, to: Int, painted: Size?) -> Motion {
+  var motion = lowered(line, 0)
+  motion.line.beads[1] = Point(to, 0)
+  motion.line.pushed_from = painted
+  motion
+}
+
+test "a line can be pushed down to half its painted length, in any number of steps, and no further" {
+  line = level(0, 0, beads: 2)
+  var floor = floor_with([line])
+  expect not floor.step([stretched(line, 49, 100)])
+  for to in [120, 70, 50] { expect floor.step([stretched(line, to, 100)]) }
+  expect not floor.step([stretched(line, 49, 100)])
+}
+
+test "a step can't forget or alter a painted length, except for a line that's still wet" {
+  line = level(0, 0, beads: 2)
+  var floor = floor_with([line])
+  expect not floor.step([stretched(line, 90, each(none, 90))])
+  expect floor.step([stretched(line, 40, none)], is_painting: true)
+  expect floor.step([stretched(line, 30, 40)])
+  expect not floor.step([stretched(line, 25, each(none, 30))], is_painting: each(true, false))
+}
+
+test "a loop's length is all the way round" {
+  square = [(0, 50), (50, 0), (150, 0), (200, 50), (200, 150), (150, 200), (50, 200), (0, 150)]
+  line = Line { beads: square.map(((x, y)) => Point(x, y)), is_closed: true }
+  expect line.measure_painted() == 4 * 100 + 4 * 71
+  expect Floor.of(:wide, [Line { ..line, pushed_from: 1360 }], []) is not none
+  expect Floor.of(:wide, [Line { ..line, pushed_from: 1361 }], []) is none
 }
 
 test "a step has to account for every line and every bead" {
@@ -68,11 +101,13 @@ test "a step has to account for every line and every bead" {
   expect not floor.step([])
 }
 
-test "a line can lose its last bead, unless it's a dot or a loop, or the bead is pinned" {
-  lines = [level(0, 0), level(0, 500, beads: 1), ring(2000, 2000, 300), level(0, 1000)]
-  var floor = floor_with(lines, [Pin { at: Point(1100, 1000) }])
-  expect not floor.shorten(each(1, 2, 3)) and floor.lines == lines
-  expect floor.shorten(0) and floor.lines == [level(0, 0, beads: 9)] + lines[1..]
+test "the newest line can lose its last bead, unless it's a dot, a loop, pinned there or pushed" {
+  pushed = Line { ..level(0, 3000), pushed_from: 900 }
+  kept = each(level(0, 500, beads: 1), ring(2000, 2000, 300), level(0, 1000), pushed)
+  var floor = floor_with([level(0, 0), kept], [Pin { at: Point(1100, 1000) }])
+  expect not floor.shorten() and floor.lines == [level(0, 0), kept]
+  floor = floor_with([kept, level(0, 0)], floor.pins)
+  expect floor.shorten() and floor.lines == [kept, level(0, 0, beads: 9)]
 }
 
 // The middle bead fans out into four, and neither end moves.
@@ -87,8 +122,8 @@ test "a line can't close under a pin, where that would lay a new link" {
 
   var pinned = floor_with([hook], [Pin { at: Point(1000, 700), reach: 300 }])
   var free = floor_with([hook])
-  expect free.step([closing])
-  expect not pinned.step([closing])
+  expect free.step([closing], is_painting: true)
+  expect not pinned.step([closing], is_painting: true)
 }
 
 test "a picture is read as the page has always saved it" {

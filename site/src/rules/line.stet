@@ -1,7 +1,7 @@
 // A line is a chain of beads, joined by short straight links.
 import json { Json }
 import ./pin { Pin, is_held }
-import ./point { Point, are_within, distance_up, is_gentle_turn }
+import ./point { Point, are_within, distance_down, distance_up, is_gentle_turn }
 
 pub const max_link = 120
 pub const min_loop_beads = 6
@@ -17,7 +17,15 @@ pub table Weight | label: Str | width: Int {
 }
 
 pub data Style { paint: Paint = 0, weight: Weight = :bold }
-pub data Line { beads: List<Point>, is_closed: Bool = false, style: Style = Style {} }
+
+pub data Line {
+  beads: List<Point>,
+  is_closed: Bool = false,
+  style: Style = Style {},
+  // Its painted length, which is noted when another stroke first pushes it. So there's nothing to
+  // do when its own stroke ends, or when a floor that was saved without this is opened.
+  pushed_from: Size? = none,
+}
 
 Weight is Json
 Style is Json
@@ -73,6 +81,59 @@ pub fn check_smooth(line: Line) -> Bool {
   }
 
   line.beads.size >= (if line.is_closed { min_loop_beads } else { 1 })
+}
+
+// The length of a line's first few links, with each one rounded down, and with each rounded up. So
+// its true length is between the two.
+spec fn Line.length_bounds(self, links: Int) -> (Int, Int) {
+  require 0 <= links <= @beads.size
+  claim 0 <= result.0 <= result.1 <= 2 * result.0
+
+  if links == 0 { return (0, 0) }
+  (start, end) = (@beads[links - 1], @beads[@after(links - 1)])
+  (down, up) = @length_bounds(links - 1)
+  (down + distance_down(start, end), up + distance_up(start, end))
+}
+
+// The length along a line's path, which for a loop is all the way round.
+pub spec fn Line.length_down(self) -> Int { @length_bounds(@beads.size).0 }
+pub spec fn Line.length_up(self) -> Int { @length_bounds(@beads.size).1 }
+
+// The length that a line had when its stroke ended. While it's wet, that's its length so far.
+pub spec fn Line.painted_length(self) -> Int { @pushed_from else @length_up() }
+
+pub fn Line.measure_painted(self) -> Int {
+  claim result == @painted_length()
+
+  if @pushed_from is some(painted) { return painted }
+  var total = 0
+  for i, bead in @beads {
+    invariant total == @length_bounds(i).1
+
+    total += distance_up(bead, @beads[@after(i)])
+  }
+
+  total
+}
+
+// Whether a line has at least half of its painted length. The rounding only asks more of it.
+pub spec fn is_long_enough(line: Line) -> Bool { 2 * line.length_down() >= line.painted_length() }
+
+pub fn check_long_enough(line: Line) -> Bool {
+  claim result == is_long_enough(line)
+
+  painted = line.pushed_from else return true
+  var missing: Int = painted
+  for i, bead in line.beads {
+    invariant missing <= painted
+    invariant max(missing, 0) == max(painted - 2 * line.length_bounds(i).0, 0)
+
+    if missing > 0 {
+      missing -= 2 * distance_down(bead, line.beads[line.after(i)])
+    }
+  }
+
+  missing <= 0
 }
 
 // The length of line that goes with its last few beads. Each link is rounded up.

@@ -57,6 +57,12 @@ pub fn Motion.keeps_kind(self, before: Line, pins: [Pin]) -> Bool {
   @line.is_closed == before.is_closed or (@line.is_closed and has_loose_ends(before, pins))
 }
 
+// Only a line's own stroke may change its painted length, and only until another has pushed it.
+pub fn Motion.keeps_record(self, before: Line, is_wet: Bool) -> Bool {
+  if is_wet { return @line.pushed_from == before.pushed_from }
+  @line == before or @line.measure_painted() == before.measure_painted()
+}
+
 pub fn has_loose_ends(line: Line, pins: [Pin]) -> Bool {
   end = line.beads.last() else return false
   not line.is_closed and not is_held(pins, line.beads[0]) and not is_held(pins, end)

@@ -19,12 +19,20 @@ pub fn are_within(a: Point, b: Point, distance: Coordinate) -> Bool {
   distance_squared(a, b) <= distance * distance
 }
 
+// The distance between two points, rounded down.
+pub fn distance_down(a: Point, b: Point) -> Int {
+  claim result >= 0 and result * result <= distance_squared(a, b)
+  claim (result + 1) * (result + 1) > distance_squared(a, b)
+
+  distance_squared(a, b).isqrt()
+}
+
 // The distance between two points, rounded up.
 pub fn distance_up(a: Point, b: Point) -> Int {
   claim result >= 0 and result * result >= distance_squared(a, b)
   claim result == 0 or (result - 1) * (result - 1) < distance_squared(a, b)
 
-  root = distance_squared(a, b).isqrt()
+  root = distance_down(a, b)
   if root * root < distance_squared(a, b) { root + 1 } else { root }
 }
 
