@@ -2,7 +2,7 @@
 // asked to do, and refuses a change that would break a rule.
 import json { Json }
 import ./change { keeps_painted_lengths, keeps_rules, parts_keep_contents, step_keeps_contents }
-import ./line { Line, Style, check_smooth, is_long_enough, is_smooth }
+import ./line { Line, Style, check_long_enough, check_smooth, is_long_enough, is_smooth }
 import ./motion { Motion, agree_under, all_follow, check_follows, pins_hold }
 import ./pin { Pin, is_held }
 import ./point { Point, long_side, short_side }
@@ -41,6 +41,7 @@ pub fn Floor.of(shape: Shape, take lines: List<Line>, take pins: List<Pin>) -> F
   }
 
   if not check_spaced(lines) { return none }
+  if not lines.all(check_long_enough) { return none }
   Floor { shape, lines, pins }
 }
 
@@ -118,6 +119,9 @@ pub fn Floor.step(edit self, motions: [Motion], is_painting: Bool = false) -> Bo
   if motions.size != @lines.size { return false }
   for k, motion in motions {
     if not check_follows(motion, @lines[k], @pins) { return false }
+    if not motion.keeps_record(@lines[k], is_wet: is_painting and k == @lines.size - 1) {
+      return false
+    }
   }
 
   next = Floor.of(@shape, motions.map(motion => motion.line), @pins) else return false
