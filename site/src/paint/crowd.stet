@@ -8,6 +8,7 @@ import ../rules/floor { Floor, Shape }
 import ./forces { Disc, shift_of }
 import ./mesh { Growth, Mesh, NodeId, Run, least_spacing, spacing, tight_spacing }
 import ./nearby { Nearby }
+import ./rope { Rope, firm_share, tight_share }
 import ./shove { Ram, Shove, sliding_fade }
 import ./vector { Vector }
 
@@ -23,16 +24,19 @@ const stir = 1.2
 const momentum = 0.6
 const loop_firmness = 0.4
 
+// A line's shortfall is shared among its nodes, so it counts for less than an overlap does.
+const rope_strain = 0.2
+
 // Relaxing carries a push smoothly through this many lines. A thicker band is shoved first.
 const thin_band = 4
 
 // The crowd relaxes toward these limits, until no correction is over `tolerance`.
 table Phase | gap: F64 | link: F64 | cosine: F64 | tolerance: F64 | min_rounds: Int
-    | max_rounds: Int {
-  flow   | spacing       | 114.0 | 0.7 | 7.0 | 10 | 40
-  settle | tight_spacing | 115.0 | 0.3 | 2.0 | 1  | 30
+    | max_rounds: Int | length_share: F64 {
+  flow   | spacing       | 114.0 | 0.7 | 7.0 | 10 | 40 | firm_share
+  settle | tight_spacing | 115.0 | 0.3 | 2.0 | 1  | 30 | tight_share
   // Stiff lines may be at the least spacing, which leaves less room for error.
-  yield  | tight_spacing | 115.0 | 0.3 | 0.5 | 1  | 30
+  yield  | tight_spacing | 115.0 | 0.3 | 0.5 | 1  | 30 | tight_share
 }
 
 // Lines that flow spread out and smooth themselves, which in a tight band can take more room than
@@ -56,6 +60,7 @@ data Mover { id: NodeId, was_at: Vector }
 type Crowd {
   mesh: Mesh,
   nearby: Nearby,
+  ropes: List<Rope>,
   shape: Shape,
   discs: List<Disc>,
   manner: Manner,
@@ -122,6 +127,7 @@ fn Crowd.new(floor: Floor, push: Push, take mesh: Mesh) -> Crowd {
   count = mesh.nodes.size
   var crowd = Crowd {
     nearby: Nearby(mesh.nodes),
+    ropes: Rope.all(floor, mesh),
     mesh,
     shape: floor.shape,
     discs: floor.pins.map(pin => Disc { middle: Vector.of(pin.at), radius: F64(pin.reach) + 2.0 }),
@@ -229,7 +235,7 @@ fn Crowd.wake(edit self, id: NodeId) {
 fn Crowd.relax(edit self, phase: Phase) {
   for round in 1..=phase.max_rounds {
     if phase == :flow { @glide() }
-    strain = max(@shape_lines(phase), max(@separate(phase), @confine()))
+    strain = max(max(@keep_lengths(phase), @shape_lines(phase)), max(@separate(phase), @confine()))
     @work += @movers.size
     if round >= phase.min_rounds and strain < phase.tolerance { return }
   }
@@ -263,6 +269,22 @@ fn Crowd.slide_loop(edit self, run: Run) {
     edit node = @mesh.nodes[id]
     node.at = node.at.mix(node.home.plus(drift), loop_firmness)
   }
+}
+
+fn Crowd.keep_lengths(edit self, phase: Phase) -> F64 {
+  var strain = 0.0
+  for index in 0..@ropes.size {
+    edit rope = @ropes[index]
+    if not @is_awake[rope.run.start..rope.run.end].has(true) { continue }
+    shortfall = rope.shortfall(@mesh.nodes, phase.length_share)
+    if shortfall <= 0.0 { continue }
+    if rope.swells.is_empty() { rope.plan(@mesh.nodes, @is_awake, @shape, @discs) }
+    rope.grow(edit @mesh.nodes, shortfall)
+    for id in rope.swells.map(swell => swell.id) { @wake(id) }
+    strain = max(strain, shortfall * rope_strain)
+  }
+
+  strain
 }
 
 fn Crowd.shape_lines(edit self, phase: Phase) -> F64 {
