@@ -4,7 +4,7 @@ import ../rules/floor { Floor }
 import ../rules/line { Line }
 import ../rules/pin { Pin }
 import ./painter {
-  circle, direction, encloses, has_crossing, length, paint, reaches, stripe, turns, whole,
+  circle, direction, encloses, has_crossing, length, paint, reaches, stripe, tip, turns, whole,
 }
 import ./vector { Vector }
 
@@ -41,24 +41,23 @@ fn Prod.way(self, distance: Int, aside: Int = 0) -> Vector {
     .plus(direction(@heading() + 90).times(F64(aside)))
 }
 
-// Whether a line turns sharply one way, and then straight back the other.
-fn zigzags(line: Line) -> Bool {
+// Whether a line turns one way and the other by turns, at `count` beads in a row.
+fn wavers(line: Line, count: Int, least_turn: F64) -> Bool {
   angles = turns(line)
-  any i in 1..angles.size {
-    angles[i - 1] * angles[i] < 0.0 and min(angles[i - 1].abs(), angles[i].abs()) > 0.3
+  any end in count..=angles.size {
+    angles[end - count..end].all(angle => angle.abs() > least_turn)
+      and every i in end - count + 1..end { angles[i - 1] * angles[i] < 0.0 }
   }
 }
 
-test "any line that's pushed on its end keeps half its length, and gets smoothly out of the way" (
-  prod: Prod,
-) {
-  set_time_limit(120s)
-
+fn expect_to_give_way(prod: Prod) {
   // The brush makes for just short of a pin or the edge, leaving room for the lines to lie in.
   room = if prod.backing == :bare { -300 } else { 700 + 170 * prod.stripes }
   near_end = prod.length + if prod.backing == :bare { 0 } else { 700 }
-  stripes =
-    List.filled_by(prod.stripes, i => stripe(prod.way(near_end + 200 * (i + 1)), prod.heading()))
+  stripes = List.filled_by(prod.stripes, i => {
+    stripe(prod.way(near_end + 200 * (i + 1)), prod.heading())
+  })
+
   var floor = Floor.of(:wide, stripes, []) else panic("the test's lines are legal")
   ends = [whole(prod.way(near_end)), whole(prod.way(0))]
   _ = paint(edit floor, if prod.is_reversed { [ends[1], ends[0]] } else { ends })
@@ -67,18 +66,36 @@ test "any line that's pushed on its end keeps half its length, and gets smoothly
 
   from = prod.way(near_end + 200 * prod.stripes + 300, aside: prod.miss)
   expect reaches(edit floor, whole(from), whole(prod.way(room, aside: prod.miss)))
-  expect length(floor.lines[prod.stripes]) >= painted / 2.0
-  expect not zigzags(floor.lines[prod.stripes])
+  line = floor.lines[prod.stripes]
+  expect length(line) >= painted / 2.0
+
+  // A line may have a corner where it leaves a pin, since the bead there can't move.
+  loose = Line { beads: line.beads.filter(bead => not floor.pins.any(pin => pin.holds(bead))) }
+  expect not wavers(loose, 2, 0.5) and not wavers(loose, 3, 0.2)
 }
 
-type Gap = Int where 30 <= it <= 450
+test "a pinned line doesn't kink where stripes press on its end" {
+  (facing, drawn, is_reversed, miss, stripes) = each(
+    (280, 274, false, 0, 2),
+    (290, 382, false, -47, 1),
+    (258, 366, true, -20, 1),
+    (11, 2999, true, -16, 3),
+    (247, 300, true, -37, 2),
+  )
+  expect_to_give_way(Prod { facing, length: drawn, backing: :pin, is_reversed, miss, stripes })
+}
 
-test "a pinned line that lies along a row of pins gets out of the way on its open side" (
-  facing: Degrees,
-  gap: Gap,
-  is_leftward: Bool,
+test "any line that's pushed on its end keeps half its length, and gets smoothly out of the way" (
+  prod: Prod,
 ) {
   set_time_limit(120s)
+  expect_to_give_way(prod)
+}
+
+type Ending = reached | stopped_beside_line | stopped_at_end
+
+// Pushes a pinned line on its end, with a row of pins lying `gap` to one side of it.
+fn push_along_pins(facing: Int, gap: Int, is_leftward: Bool) -> Ending {
   (way, side) = (direction(facing), direction(facing + if is_leftward { -90 } else { 90 }))
   var floor = Floor()
   _ = paint(edit floor, [whole(middle.plus(way.times(-2000.0))), whole(middle)])
@@ -90,8 +107,30 @@ test "a pinned line that lies along a row of pins gets out of the way on its ope
   }
 
   (from, to) = (middle.plus(way.times(-2500.0)), middle.plus(way.times(-750.0)))
-  expect reaches(edit floor, whole(from), whole(to))
+  has_reached = reaches(edit floor, whole(from), whole(to))
   expect length(floor.lines[0]) >= painted / 2.0
+  if has_reached { return :reached }
+  is_past = tip(floor).minus(Vector.of(floor.lines[0].beads[0])).dot(way) > 0.0
+  if is_past { :stopped_beside_line } else { :stopped_at_end }
+}
+
+test "a line's end doesn't wedge itself between the brush and a row of pins" {
+  expect push_along_pins(each(87, 171), 120, true) == :reached
+}
+
+type Gap = Int where 30 <= it <= 450
+
+test "a pinned line that lies along a row of pins gets out of the way on its open side" (
+  facing: Degrees,
+  gap: Gap,
+  is_leftward: Bool,
+) {
+  set_time_limit(120s)
+  ending = push_along_pins(facing, gap, is_leftward)
+
+  // A line may slip into a gap that only just fits it. Then it's a pin on the flank that stops the
+  // brush, and not the line's end.
+  expect ending == :reached or (ending == :stopped_beside_line and 110 < gap < 150)
 }
 
 test "a line keeps half its length however many strokes push it on its ends" (

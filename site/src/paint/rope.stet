@@ -1,7 +1,7 @@
 // A line that's getting too short makes up elsewhere what a push takes from it. Its ends run on and
 // its bends swell, so it slides or folds into whatever room there is.
 import ../rules/floor { Floor, Shape }
-import ./forces { Disc, off_obstacles }
+import ./forces { Disc, off_obstacles, open_corner, shift_of }
 import ./mesh { Mesh, Node, NodeId, Run }
 import ./vector { Vector }
 
@@ -17,11 +17,12 @@ const step_loss = 200.0
 const recovery = 4.0
 
 // An end veers as it runs on, or a straight line that's pushed squarely would never bend. It looks
-// this far to each side for a pin or the edge.
-const veer = 0.6
+// to each side for a pin or the edge that's near, or that it touches.
+const veer = 0.4
 const veer_range = 300.0
+const touch_range = 20.0
 
-// Each blur shares a node's move with its neighbors. With none, the line would grow by zigzagging.
+// Each blur shares a node's move with its neighbors. Without them, wrinkles would swell fastest.
 const blurs = 16
 
 // No node goes further than this in one round.
@@ -61,7 +62,7 @@ pub fn Rope.plan(edit self, nodes: [Node], is_awake: [Bool], shape: Shape, discs
   if not is_loose.has(true) { return }
   var ways = List.filled_by(is_loose.size, i => outward(nodes, start + i))
   if not @run.is_closed {
-    for i in [0, ways.size - 1] { ways[i] = veered(nodes[start + i].at, ways[i], shape, discs) }
+    for i in [0, ways.size - 1] { ways[i] = veered(nodes[start + i], ways[i], shape, discs) }
   }
 
   for _ in 0..blurs {
@@ -88,6 +89,9 @@ pub fn Rope.grow(self, edit nodes: List<Node>, length: F64) {
   if gain <= 0.0 { return }
   move = min(length / gain, max_move)
   for Swell { id, way } in @swells { nodes[id].at = nodes[id].at.plus(way.times(move)) }
+
+  // Easing every corner keeps the line from kinking where it's pressed.
+  for swell in @swells { _ = open_corner(edit nodes, swell.id, 1.0) }
 }
 
 // The way to move a node that lengthens its line most, and by how much for each unit.
@@ -100,14 +104,22 @@ fn outward(nodes: [Node], id: NodeId) -> Vector {
   total
 }
 
-// Turns an end's way toward the side that has more room.
-fn veered(end: Vector, way: Vector, shape: Shape, discs: [Disc]) -> Vector {
-  side = [Vector(-way.y, way.x), Vector(way.y, -way.x)].min_by(it => {
-    place = end.plus(it.times(veer_range))
-    off_obstacles(place, shape, discs).distance(place)
-  })
+// Turns an end's way toward the side that has more room, or else the one that it's slipping to. One
+// that's up against a pin or the edge only steps away. If it ran on, it could wedge itself between
+// that and the brush.
+fn veered(end: Node, way: Vector, shape: Shape, discs: [Disc]) -> Vector {
+  left = Vector(-way.y, way.x)
+  on_left = depth_in(end.at.plus(left.times(veer_range)), shape, discs)
+  on_right = depth_in(end.at.minus(left.times(veer_range)), shape, discs)
+  is_left = if on_left == on_right { shift_of(end).dot(left) >= 0.0 } else { on_left < on_right }
+  side = if is_left { left } else { left.times(-1.0) }
+  is_walled = depth_in(end.at.minus(side.times(touch_range)), shape, discs) > 0.0
+  if is_walled { side.times(veer) } else { way.plus(side.times(veer)) }
+}
 
-  way.plus((side else panic("there are two sides")).times(veer))
+// How far a place is inside a pin, or beyond the edge.
+fn depth_in(place: Vector, shape: Shape, discs: [Disc]) -> F64 {
+  off_obstacles(place, shape, discs).distance(place)
 }
 
 // Which nodes can be got to along the line from one that's awake, without passing a pin.
