@@ -1,5 +1,7 @@
 // A doodler's hand and eyes, for the page tests. Places are in the floor's units.
 import test_tabs { BrowserTab, css, open_tab, wait }
+import ./rules/line { Line }
+import ./rules/point { Point }
 
 pub fn open_bare() -> BrowserTab {
   tab = open_tab("/")
@@ -36,10 +38,22 @@ pub fn stripe(tab: BrowserTab, number: Int, attribute: Str = "d") -> Text {
 
 pub data Extent { left: Int, top: Int, right: Int, bottom: Int }
 
+fn corners(path: Str) -> List<(Int, Int)> {
+  path.replace("M", "").replace("Z", "").split(' ').list().map(pair => {
+    [x, y] = pair.split(',').list().filter_map(part => part.to_int()) else panic("not a point")
+    (x, y)
+  })
+}
+
+// A line as the page draws it.
+pub fn shown(tab: BrowserTab, number: Int) -> Line {
+  path = stripe(tab, number)
+  Line { beads: corners(path).map(((x, y)) => Point(x, y)), is_closed: path.ends_with("Z") }
+}
+
 pub fn extent(tab: BrowserTab, number: Int) -> Extent {
   var box = Extent { left: 99_999, top: 99_999, right: 0, bottom: 0 }
-  for pair in stripe(tab, number).replace("M", "").replace("Z", "").split(' ') {
-    [x, y] = pair.split(',').list().filter_map(part => part.to_int()) else panic("not a point")
+  for (x, y) in corners(stripe(tab, number)) {
     box = Extent {
       left: min(box.left, x),
       top: min(box.top, y),
