@@ -9,6 +9,7 @@ import ./forces { Disc, shift_of }
 import ./mesh { Growth, Mesh, NodeId, Run, least_spacing, spacing, tight_spacing }
 import ./nearby { Nearby }
 import ./rope { Rope, firm_share, tight_share }
+import ./seam { round_seam }
 import ./shove { Ram, Shove, sliding_fade }
 import ./vector { Vector }
 
@@ -138,6 +139,7 @@ fn Crowd.new(floor: Floor, push: Push, take mesh: Mesh) -> Crowd {
 
   // The brush's own node is the last.
   if push.growth != :rest { crowd.wake(count - 1) }
+  if push.growth is :close(_) { crowd.close_loop() }
   if push.wedge is some(wedge) { crowd.drive_wedge(wedge) }
   if push.manner == :stiff {
     for ram in push.rams(crowd.mesh) {
@@ -158,6 +160,11 @@ fn Crowd.nodes_within(self, place: Vector, radius: F64) -> List<NodeId> {
   })
 
   found
+}
+
+fn Crowd.close_loop(edit self) {
+  run = copy @mesh.runs[@mesh.runs.size - 1]
+  for id in round_seam(edit @mesh.nodes, run, @shape, @discs) { @wake(id) }
 }
 
 fn Crowd.drive_wedge(edit self, wedge: Disc) {

@@ -1,10 +1,11 @@
 // A ring is as round where it closed as anywhere else.
 import ../rules/floor { Floor }
 import ../rules/line { Line, Style }
-import ./painter { circle, direction, half_turn, laid, lead, lift, paint, turns }
+import ./painter {
+  circle, direction, half_turn, laid, lead, lift, paint, sharpest_turn, turns, whole,
+}
 import ./starter { Starter }
 import ./stroke { Stroke }
-import ./vector { Vector }
 
 // How many degrees more sharply a loop turns, within five beads of its seam, than it usually does.
 fn pointedness(ring: Line) -> F64 {
@@ -26,6 +27,33 @@ test "the patterns' rings have no points" {
   rings = laid(each(Starter.currents, Starter.garden)).lines.filter(line => line.is_closed)
   expect rings.size >= 6
   for ring in rings { expect pointedness(ring) <= 5.0 }
+}
+
+test "a square keeps its shape, whether it closes at a corner or along a side" {
+  (side, along) = each((600, 0), (2000, 0), (2000, 700), (2000, 1000))
+  start = (1000 + along, 1000)
+  far = 1000 + side
+  var floor = Floor()
+  expect paint(edit floor, [start, (far, 1000), (far, far), (1000, far), (1000, 1000), start])
+    == :closed
+
+  // The brush cuts a corner in about three beads.
+  square = floor.lines[0]
+  expect turns(square).count(turn => turn.abs() > 0.15) <= 4 * 3
+  expect square.beads.all(bead => bead.x > 980 and bead.y > 980)
+}
+
+test "an oval that closes at one end is as round there as at the other" {
+  (long, short) = each((1000.0, 500.0), (600.0, 350.0), (1200.0, 400.0))
+  var floor = Floor()
+  expect paint(edit floor, List.filled_by(125, i => {
+    whole(Vector(6400.0 + long * direction(3 * i).x, 3600.0 + short * direction(3 * i).y))
+  })) == :closed
+
+  beads = floor.lines[0].beads
+  (seam, far_end) =
+    (Line { beads: beads[beads.size - 6..] + beads[..6] }, Line { beads: beads[6..beads.size - 6] })
+  expect sharpest_turn([seam]) <= sharpest_turn([far_end])
 }
 
 type Radius = Int where 300 <= it <= 2500
