@@ -286,7 +286,7 @@ fn Crowd.keep_lengths(edit self, phase: Phase) -> F64 {
     shortfall = rope.shortfall(@mesh.nodes, phase.length_share)
     if shortfall <= 0.0 { continue }
     if rope.swells.is_empty() { rope.plan(@mesh.nodes, @is_awake, @shape, @discs) }
-    rope.grow(edit @mesh.nodes, shortfall)
+    rope.grow(edit @mesh.nodes, phase.length_share)
     for id in rope.swells.map(swell => swell.id) { @wake(id) }
     strain = max(strain, shortfall * rope_strain)
   }

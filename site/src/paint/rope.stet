@@ -84,14 +84,13 @@ pub fn Rope.plan(edit self, nodes: [Node], is_awake: [Bool], shape: Shape, discs
   }
 }
 
-pub fn Rope.grow(self, edit nodes: List<Node>, length: F64) {
+pub fn Rope.grow(self, edit nodes: List<Node>, share: F64) {
+  // Easing every corner keeps the line from kinking. It shortens it too, so it has to come first.
+  for swell in @swells { _ = open_corner(edit nodes, swell.id, 1.0) }
   gain = @swells.sum(swell => swell.way.dot(outward(nodes, swell.id)))
   if gain <= 0.0 { return }
-  move = min(length / gain, max_move)
+  move = (@shortfall(nodes, share) / gain).clamp(0.0, max_move)
   for Swell { id, way } in @swells { nodes[id].at = nodes[id].at.plus(way.times(move)) }
-
-  // Easing every corner keeps the line from kinking where it's pressed.
-  for swell in @swells { _ = open_corner(edit nodes, swell.id, 1.0) }
 }
 
 // The way to move a node that lengthens its line most, and by how much for each unit.

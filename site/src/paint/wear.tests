@@ -1,10 +1,11 @@
 // A line that's pushed along its length keeps at least half of it, and gets out of the way.
 import ../rules/floor { Floor }
+import ../rules/line { Line }
 import ../rules/pin { Pin }
 import ../rules/point { Point }
 import ./painter {
-  beads_under, bump, laid, lead, length, lift, links_in_rings, paint, reaches, sharpest_turn,
-  wrinkling,
+  beads_under, bump, laid, lead, length, lift, links_in_rings, paint, reaches, ring, sharpest_turn,
+  whole, wrinkling,
 }
 import ./vector { Vector }
 
@@ -76,4 +77,17 @@ test "a line that has been squeezed stays as it is while the brush paints far aw
   squeezed = copy floor.lines
   expect reaches(edit floor, (10_000, 6500), (12_000, 6500))
   expect floor.lines[..2] == squeezed
+}
+
+test "a small loop that has been shortened still slides, however far it's pushed" {
+  small = ring(Vector(1500.0, 3600.0), 120.0)
+  lines = [Line { ..small, pushed_from: (length(small) * 1.8).to_int_clamped(0, 9999) }]
+  var floor = Floor.of(:wide, lines, []) else panic("the test's loop is legal")
+  for _ in 0..20 {
+    at = whole(Vector.of(floor.lines[0].beads[4]))
+    expect reaches(edit floor, (at.0 - 300, at.1), (at.0 + 300, at.1))
+    floor.remove_line(1)
+  }
+
+  expect length(floor.lines[0]) >= length(small)
 }
