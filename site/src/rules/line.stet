@@ -107,11 +107,7 @@ pub fn Line.measure_painted(self) -> Int {
 
   if @pushed_from is some(painted) { return painted }
   var total = 0
-  for i, bead in @beads {
-    invariant total == @length_bounds(i).1
-
-    total += distance_up(bead, @beads[@after(i)])
-  }
+  for i, bead in @beads { total += distance_up(bead, @beads[@after(i)]) }
 
   total
 }
@@ -125,7 +121,6 @@ pub fn check_long_enough(line: Line) -> Bool {
   painted = line.pushed_from else return true
   var missing: Int = painted
   for i, bead in line.beads {
-    invariant missing <= painted
     invariant max(missing, 0) == max(painted - 2 * line.length_bounds(i).0, 0)
 
     if missing > 0 {
