@@ -150,6 +150,11 @@ test "whatever is saved that can't be shown stays put until the doodler paints, 
     "\{\"shape\":\"round\",\"lines\":[],\"pins\":[]}",
     json.encode(Picture { shape: :wide, lines: [level(0, 7300)], pins: [] }),
     json.encode(Picture { shape: :wide, lines: [hook], pins: [] }),
+    json.encode(Picture {
+      shape: :wide,
+      lines: [Line { ..level(0, 0), pushed_from: 1801 }],
+      pins: [],
+    }),
     json.encode(Picture { shape: :wide, lines: [Line { beads: [] }], pins: [] }),
   )
   tab = open_bare()
