@@ -15,29 +15,24 @@ It's written in Stet, whose pages are experimental. It has been tried only in Ch
     stet prove --thorough
     stet test --thorough --scripts     # needs Node 22.15 or later, and Chromium
 
-## Open questions
-
-The brief doesn't settle these, and each is the owner's to decide.
-
-- **Should a line keep its length?** Lines stretch and shrink like elastic, so one that's pushed along its length can dwindle to a dash of about 400 units. Pushed squarely on its end, a line of 3,000 does, and so do some in ordinary scribbling. Only Undo brings it back. Lines that kept their length, like rope, would take new physics, and would stop the brush sooner.
-- **Should the brush squeeze past a pin on its flank?** See "What can still stop the brush early". On "Stripes to comb", one small pin that's 1,600 to the side of a stroke stops it halfway. Getting by would mean pulling lines out lengthwise.
-- **Is one saved floor enough?** New replaces it without asking, and Undo doesn't outlast a reload or another tab's save. A browser that's killed can lose its last minute of saves. Storage that outlasts a crash would mean moving each saved floor to a place where older builds don't look.
-- **Should the keyboard draw as freely as a mouse?** It reaches every tool and command, but steers in only eight directions, at one speed. A press that's shorter than two frames moves nothing, and the cursor shows only after the first key.
-
 ## The rules
 
 1. No two lines ever cross, however fast the hand moves.
 2. Anything inside a closed loop stays inside it.
 3. When pushing would move a pin or break the minimum gap, the new stroke stops and the old lines hold.
+4. No pushing leaves a line or a loop with less than half its painted length.
+5. A line that has bare floor to move into gets out of the way, even when it's pushed on its end.
 
-The brief leaves these open, and the page settles them so:
+The page settles the details so:
 
+- A line's painted length is its length along its path when its stroke ended, or a pattern laid it. It lasts through undo, redo, a reload and another tab. On a floor that was saved without painted lengths, each line counts as painted at the length that it has.
+- Pushing may stretch a line, or shorten it. From about three fifths of its painted length, it resists: its ends run on and slip aside, and its bends swell into folds. That may move all of it, as far as a pin, and it pushes other lines as it goes. Where it has no room, the brush stops as it does at a pin.
 - A band of lines gives way however thick it is, open or closed. The brush stops only where the lines ahead are packed up to a pin or the edge, or it meets one of those itself.
 - A stroke that has stopped keeps what it has painted and pushed so far. While the button is down, it follows a hand that leads it sideways or back, at whatever angle it met the obstruction. It goes on as the same line, and the same step to undo. If the hand has gone on ahead, the brush takes up the rest of its trail.
 - To turn, a stopped brush may take back up to 300 units of its line. (A wide floor is 12,800 across.) It does so only if it then gets clear, which is 600 units toward the hand, or up with a hand that's nearer. Until then nothing moves.
 - A stopped brush waits until the hand is 320 units from it, or lifts at least 160 from it. It ignores a hand within 80 of the way that was blocked, so trembling moves nothing.
 - A pin holds a round patch. No paint inside its ring moves, and none enters it. A line that runs out of the ring is held for up to 190 units more. The floor's edge is an obstruction too, and the brush steers no nearer to it than 300.
-- A line pushes its own earlier parts, so a loop closes only at its start. Closing ends the stroke.
+- A line pushes its own earlier parts, so a loop closes only at its start. Closing ends the stroke, and rounds off the seam, which moves the paint within about 800 of it by less than 80. A sharp corner between straight sides stays a corner, unless it lies a few hundred units from the seam, where it may be softened.
 - A brush that comes down on a line lands just beside it, and the lines part. If those on one side are packed against a pin or the edge, the others make all the room, and the brush lands a little further from the hand. If none can, nothing is painted. A hand that stays within 160 of where it pressed leaves a dot.
 - In a thick band or on a crowded floor, the brush may lag behind a fast hand, and then catch up. Strokes that are made meanwhile wait their turn. A pin or the eraser ends the brush's stroke where it has got to, and those that are waiting get painted afterward. Undo takes back just the newest stroke, though Redo can't bring back one that was still waiting. A new floor ends them all.
 - The floor is saved as each stroke ends, and as the page is hidden, reloaded or closed. A brush that's behind then gets a few seconds to catch up.
@@ -50,13 +45,23 @@ The brief leaves these open, and the page settles them so:
 
 ### What can still stop the brush early
 
-- **A band that's wedged to one side.** The lines that the brush has gathered travel beside it as well as ahead. If they're packed up to a pin or the edge on its flank, it stops, though there may be bare floor straight ahead. The brush doesn't pull lines out lengthwise, or steer a nest of loops round a pin, to get by.
+- **A band that's wedged to one side.** The lines that the brush has gathered travel beside it as well as ahead. If they're packed up to a pin or the edge on its flank, it stops, though there may be bare floor straight ahead. The brush doesn't pull lines out lengthwise, or steer a nest of loops round a pin, to get by. On "Stripes to comb", one small pin that's 1,600 to the side of a stroke stops it halfway.
+- **Folds that are packed against a pin or the edge.** A line that can't get shorter folds where it is, and doesn't look for bare floor further off. So folded lines and flattened loops pile up in front of the brush, which stops when the pile reaches a pin or the edge, though there may be room to either side of it. On floors of 70 random doodles, that stops about one more stroke in a hundred than if lines could dwindle, nearly all of them once the floor is crowded.
+- **A gap that only just fits a line.** A line whose end is pushed may slip between the brush and a pin that's about 130 to one side, and jam there.
+
+### Other limits
+
+- One floor is saved. New replaces it without asking, and Undo doesn't outlast a reload or another tab's save. A browser that's killed can lose its last minute of saves.
+- The keyboard reaches every tool and command, but steers in only eight directions, at one speed. A press that's shorter than two frames moves nothing, and the cursor shows only after the first key.
+- A ring that was saved with a pointed seam keeps it. If an older build of the page saves the floor, its lines' painted lengths are forgotten.
 
 ### What's proved
 
-A line is a chain of beads with whole-number coordinates, joined by short straight links. The brush follows the hand's trail in small steps. For each step the physics proposes where the beads should go. The floor checks every proposal as the page runs, and takes all of it or none. Those checks ask that links are short and turn gently, that beads keep their distance and stay on the floor, and that each moves only a little, or not at all if a pin holds it or the bead next to it. They only measure from bead to bead, and the proofs show that this is enough, whatever the physics proposes.
+A line is a chain of beads with whole-number coordinates, joined by short straight links. The brush follows the hand's trail in small steps. For each step the physics proposes where the beads should go. The floor checks every proposal as the page runs, and takes all of it or none. Those checks ask that links are short and turn gently, that beads keep their distance and stay on the floor, and that each moves only a little, or not at all if a pin holds it or the bead next to it. They also ask that each line keeps its painted length on record, and has half of it. They only measure from bead to bead, and the proofs show that this is enough, whatever the physics proposes.
 
 - On every floor, each point of a line's path is more than 110 units from each point of any other's. The widest paint is 100 units. No line's path crosses itself. (`Floor`'s claims, and `crossing.stet`)
+- On every floor, each line and loop has at least half its painted length. Links are measured in whole units, with the painted length rounded up and the present one down, so the true lengths keep to this too. (`Floor`'s claims, and `is_long_enough`)
+- In each frame, the stroke's own line counts as painted at the length that it has, and every other line keeps the painted length that it had. So no change to the physics can wear a line away, however many strokes push it. A line that's saved with no painted length always passes the check. (`Easel.paint_frame`, and `check_long_enough`)
 - No line leaves the floor, and no change alters the floor's shape, or a line's paint or width. (`Floor`'s claims, and `keeps_rules`)
 - Through a landing, a step, a turn, a frame, and any number of frames, every loop stays closed, and every other line's beads and every pin's middle stay on the same side of it. No line is lost. (`keeps_rules` in `change.stet`, claimed from `Floor.step` up to `Easel`, and `enclosure.stet`)
 - Through all of those, the pins stay as they are, and each line has exactly the same beads under them, with the same links to those beads. A new line has no bead under a pin. No other link's paint reaches a pin's ring. (The same claims, `motion.stet` and `loose_paint_misses_the_ring`)
@@ -64,15 +69,15 @@ A line is a chain of beads with whole-number coordinates, joined by short straig
 - A stroke adds one line if it lands, in its own paint and width, and otherwise none. It ends if that line closes. The floor that it hands over for Undo is the one from just before it landed. (`Stroke.advance`, `Easel.paint_frame`)
 - Backing off takes at most 300 units from the end of the newest line, moves no other line, and can't panic. No other code may call `Floor.shorten`, though a step may merge beads. (`backed_off`, and a limit in `package.stet`)
 - The page can't change the floor under a stroke that has landed, so a turn's draft is never out of date. (`Easel`)
-- The floor refuses a dot, a step, a taking back or a picture only if it fails those checks, or would shorten a loop or a dot, or add or take a bead or a link that a pin holds. So a floor's own picture always gives that floor back, and no picture that breaks a rule is read from storage. (`Floor.of`, and each change)
+- The floor refuses a dot, a step, a taking back or a picture only if it fails those checks, or would take a bead off a loop, a dot or a line that another stroke has pushed, or add or take a bead or a link that a pin holds. So a floor's own picture always gives that floor back, and no picture that breaks a rule is read from storage. (`Floor.of`, and each change)
 - Pinning and unpinning change just that pin, and erasing removes just that line. A click picks the nearest pin, or the line with the nearest bead, if there's one within 150. (`picking.stet`)
 
 ### Where the proofs stop
 
-- No claim says how long a line stays, or how far it moves in a frame. "No line is lost" would hold of one that had shrunk to a dot.
+- No claim says how far a line moves in a frame, or how much it stretches. A line has no least length until its stroke ends, so a stroke that pushes its own earlier parts may shorten them.
 - A turn backs off once before it starts. Once it's clear it may back off again, by up to two beads, so as to trail the hand. Each is proved to keep to the 300, but not the two together.
 - The claim about a frame covers the lines that were there when it began. In the frame where a line lands, it's each step's claim that keeps that line in its loop.
-- Undo, redo, a new floor and another tab's save replace the whole floor. It's proved that lines don't cross on the new one, and only tested that it's the right one. That a click is mapped to the right place on the floor is only tested too.
+- Undo, redo, a new floor and another tab's save replace the whole floor. It's proved that lines don't cross on the new one, and have half the painted lengths that it records. It's only tested that it's the right floor, with the right painted lengths. That a click is mapped to the right place on the floor is only tested too.
 - The proofs are about the Stet source, and not the JavaScript and Wasm that it's built into.
 
 Besides the floor's own checks, three things are checked as the page runs: a floor that's read from the browser's storage, one that goes to or from the Wasm, and that strokes haven't begun when they go on an easel.
@@ -80,11 +85,13 @@ Besides the floor's own checks, three things are checked as the page runs: a flo
 ### What's only tested
 
 - That the brush gets anywhere. Physics that never proposed a step that fits would meet the claims above. Tests check that lines bend and bunch, and that loops close and slide. They draw bands of stripes and rings, of any spacing and direction, and check that each gives way into bare floor, and that the brush stops only where the lines are packed up to a pin or the edge. With stripes at a pin, they check that the lines then hold. They tap in such bands, loose or packed against a pin or the edge, and check that the brush lands. The physics is a search, so there may be other tangles than those above where a cleverer one would find room.
+- That a line which can't get shorter makes room, and without zigzagging. Tests push straight lines on their ends, at any angle, through up to three stripes, with bare floor, a pin or the edge behind them, or a row of pins beside them. A line may have a corner where it leaves a pin.
+- That a ring is round at its seam, to within 5 degrees of its usual turn. Tests draw circles with a radius of 300 to 2,500 on a bare floor, and check the patterns' rings, some ovals and some squares.
 - That a stroke that begins on bare floor lands in just the loops that the hand was in, and is still in them at its end.
 - That a stopped brush follows the hand away, and stays stopped while the hand trembles. Tests draw pins of any size, met at any angle up to a graze, with up to five stripes in between, and bands of up to twelve at the edge. At bare pins, they check that a whole turn takes back only the line's last 300. (One that goes back along the line also pushes it aside.) The lack of room to turn is tested only on an example.
 - That lines which the push doesn't reach stay exactly as they are.
 - That a thick band bends as smoothly as a thin one, and that the page draws and answers while the brush catches up. Lines that are crushed against a pin or the edge do wrinkle a little.
-- That the claims mean what the rules say. Tests scribble among nested loops and pins, anywhere on either floor, and on a floor that's full from edge to edge. They judge the result by school geometry, which takes only the size of a pin's ring from the rules.
+- That the claims mean what the rules say. Tests scribble among nested loops and pins, anywhere on either floor, and on a floor that's full from edge to edge, and measure every line through fifty doodles and eight combings. They judge the result by school geometry, which takes only the size of a pin's ring from the rules.
 - That the page and the SVG files show the floor's lines, and that the PNG has a stroke, a loop and a dot in their places, paints and widths.
 - The controls, undo, the patterns, and keeping the floor between visits and tabs, even when the page is left in the middle of a stroke.
 
