@@ -5,8 +5,9 @@ A page to doodle on, where your wet line shoulders every earlier line aside. Old
 - **Brush.** Drag to paint, or tap for a dot. Come back to your start to close a loop.
 - **Pin.** Click to hold a spot still, or drag out a larger patch. Click a pin's head to pull it out.
 - **Eraser.** Click a line to remove it.
-- **New** gives a bare floor or a pattern to start from, and **Palette** recolors everything.
-- **Save** downloads an SVG in color, an SVG of thin black lines for a plotter, or a PNG. The floor is also kept in the browser.
+- **New** starts another picture, from a bare floor or a pattern, and **Palette** recolors the open one.
+- **Pictures** is the shelf, which is kept in the browser. Open, rename, duplicate or delete any picture there, or open a file.
+- **Save** downloads an SVG in color, which can be opened again, an SVG of thin black lines for a plotter, or a PNG.
 - **Keys.** On the floor, the arrows steer and Space presses. `?` lists the shortcuts.
 
 It's written in Stet, whose pages are experimental. It has been tried only in Chromium.
@@ -22,10 +23,12 @@ It's written in Stet, whose pages are experimental. It has been tried only in Ch
 3. When pushing would move a pin or break the minimum gap, the new stroke stops and the old lines hold.
 4. No pushing leaves a line or a loop with less than half its painted length.
 5. A line that has bare floor to move into gets out of the way, even when it's pushed on its end.
+6. A picture comes back, from the shelf or from its file, exactly as it was left, whatever has been done to the others.
+7. Whatever is opened keeps to rules 1 to 4.
 
 The page settles the details so:
 
-- A line's painted length is its length along its path when its stroke ended, or a pattern laid it. It lasts through undo, redo, a reload and another tab. On a floor that was saved without painted lengths, each line counts as painted at the length that it has.
+- A line's painted length is its length along its path when its stroke ended, or a pattern laid it. It lasts through undo, redo, a reload, another tab, the shelf and a file. On a floor that was saved without painted lengths, each line counts as painted at the length that it has.
 - Pushing may stretch a line, or shorten it. From about three fifths of its painted length, it resists: its ends run on and slip aside, and its bends swell into folds. That may move all of it, as far as a pin, and it pushes other lines as it goes. Where it has no room, the brush stops as it does at a pin.
 - A band of lines gives way however thick it is, open or closed. The brush stops only where the lines ahead are packed up to a pin or the edge, or it meets one of those itself.
 - A stroke that has stopped keeps what it has painted and pushed so far. While the button is down, it follows a hand that leads it sideways or back, at whatever angle it met the obstruction. It goes on as the same line, and the same step to undo. If the hand has gone on ahead, the brush takes up the rest of its trail.
@@ -34,9 +37,28 @@ The page settles the details so:
 - A pin holds a round patch. No paint inside its ring moves, and none enters it. A line that runs out of the ring is held for up to 190 units more. The floor's edge is an obstruction too, and the brush steers no nearer to it than 300.
 - A line pushes its own earlier parts, so a loop closes only at its start. Closing ends the stroke, and rounds off the seam, which moves the paint within about 800 of it by less than 80. A sharp corner between straight sides stays a corner, unless it lies a few hundred units from the seam, where it may be softened.
 - A brush that comes down on a line lands just beside it, and the lines part. If those on one side are packed against a pin or the edge, the others make all the room, and the brush lands a little further from the hand. If none can, nothing is painted. A hand that stays within 160 of where it pressed leaves a dot.
-- In a thick band or on a crowded floor, the brush may lag behind a fast hand, and then catch up. Strokes that are made meanwhile wait their turn. A pin or the eraser ends the brush's stroke where it has got to, and those that are waiting get painted afterward. Undo takes back just the newest stroke, though Redo can't bring back one that was still waiting. A new floor ends them all.
+- In a thick band or on a crowded floor, the brush may lag behind a fast hand, and then catch up. Strokes that are made meanwhile wait their turn. A pin or the eraser ends the brush's stroke where it has got to, and those that are waiting get painted afterward. Undo takes back just the newest stroke, though Redo can't bring back one that was still waiting. Going to another picture ends them all where they've got to, in the picture where they began.
 - The floor is saved as each stroke ends, and as the page is hidden, reloaded or closed. A brush that's behind then gets a few seconds to catch up.
-- A new floor is wide or tall to suit the window. Tabs share one floor, and the last to save wins. A saved floor that can't be read, or breaks a rule, isn't shown. The next save sets it aside, under `picture.unread` in the browser's storage.
+- A new floor is wide or tall to suit the window.
+
+### The shelf
+
+- A picture is a name, a palette and a floor. A change to any of them moves it to the front of the shelf. Opening, duplicating or downloading it doesn't.
+- A new picture takes the present palette, and is named "Picture N", where N is above both the number of pictures and any such name on the shelf. A name has 1 to 60 characters (Unicode code points), not all blank. A duplicate of "Egg" is "Egg copy", and isn't opened. Downloads are named after the picture.
+- A new floor is kept once a stroke lands on it, or a pin, the eraser, a palette or a name changes it. Until then only its own tab lists it. It outlasts a reload, and is dropped on going to another.
+- Undo and redo work on the open picture's floor, and start afresh with each picture. New isn't a step to undo.
+- Delete asks first. Deleting the open picture opens the most recently changed, or else a bare floor.
+- Each tab keeps its own picture open, through a reload too. A fresh tab opens the most recently changed. Two tabs on one picture share it, and the last to save wins. A picture that another tab deletes stays on the screen, and its next change keeps it again.
+- If the browser can't keep a change, the page says so until it can, and asks before going to another picture. It tries again at each change, and when a picture is deleted. It never drops a picture to make room.
+- A kept picture that can't be read, or breaks a rule, is listed last, as damaged, until it's deleted. If it's open in a tab, that tab's next change is kept as another picture.
+- The one floor that the page kept before it had a shelf becomes the first picture, in its palette.
+
+### Files
+
+- "Open a file" takes an SVG in color that the page saved, and adds it as a new picture. Its name, pins and painted lengths are in the file, where other programs don't show them.
+- One that was saved before there was a shelf is named after its file. It has no pins, and its lines count as painted at the length that they have.
+- A file opens only if it's just what the page would write for the picture that it shows, apart from its line endings and any blank space round it. So one with a line deleted or moved opens as it now looks, and one that a drawing program has saved again is refused.
+- A refusal says why, and changes nothing. Nothing in a file or a name is ever run or fetched.
 
 ### What keeps the brush stopped
 
@@ -51,9 +73,9 @@ The page settles the details so:
 
 ### Other limits
 
-- One floor is saved. New replaces it without asking, and Undo doesn't outlast a reload or another tab's save. A browser that's killed can lose its last minute of saves.
+- Undo doesn't outlast a reload, or another tab's change to the same floor. A browser that's killed can lose its last minute of saves.
 - The keyboard reaches every tool and command, but steers in only eight directions, at one speed. A press that's shorter than two frames moves nothing, and the cursor shows only after the first key.
-- A ring that was saved with a pointed seam keeps it. If an older build of the page saves the floor, its lines' painted lengths are forgotten.
+- A ring that was saved with a pointed seam keeps it. An older build of the page doesn't see the shelf. A floor that it saves becomes another picture.
 
 ### What's proved
 
