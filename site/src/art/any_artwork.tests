@@ -1,0 +1,34 @@
+// Pictures for the tests of what's kept and what's saved, with every part generated.
+import ../rules/floor { Floor, Shape }
+import ../rules/line { Line, Style }
+import ../rules/pin { Pin }
+import ../rules/point { Point }
+import ../rules/samples { level, ring }
+import ./artwork { Artwork, Name }
+import ./theme { Theme }
+
+pub type Figure = dot | stripe | circle
+pub data Mark { figure: Figure, style: Style, nudge: u8, is_pushed: Bool }
+pub data Recipe { name: Text, theme: Theme, shape: Shape, marks: List<Mark>, pins: List<Pin> }
+
+// Each mark gets a square of the floor to itself.
+pub fn Recipe.artwork(self) -> Artwork {
+  var lines = List<Line>()
+  for i, mark in @marks[..min(@marks.size, 16)] {
+    (x, y) = (500 + 1500 * (i % 4) + mark.nudge, 500 + 1500 * (i / 4) + mark.nudge)
+    line = match mark.figure {
+      :dot => Line { beads: [Point(x, y)] }
+      :stripe => level(x, y, beads: 5)
+      :circle => ring(x, y, 300)
+    }
+
+    pushed_from = if mark.is_pushed { some(line.measure_painted() * 3 / 2) } else { none }
+    lines.push(Line { ..line, style: mark.style, pushed_from })
+  }
+
+  Artwork {
+    name: Name.of(@name) else "Egg",
+    theme: @theme,
+    floor: Floor.of(@shape, lines, @pins) else panic("the marks are far apart"),
+  }
+}
