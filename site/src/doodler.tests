@@ -1,13 +1,38 @@
 // A doodler's hand and eyes, for the page tests. Places are in the floor's units.
+import json
 import test_tabs { BrowserTab, css, open_tab, wait }
+import ./art/artwork { Artwork }
+import ./rules/floor { Picture }
 import ./rules/line { Line }
 import ./rules/point { Point }
+import ./shelf/packing { Kept, pack }
 
 pub fn open_bare() -> BrowserTab {
   tab = open_tab("/")
-  tab.click("New")
-  tab.click("Bare floor")
+  choose(tab, "New", "Bare floor")
   tab
+}
+
+pub fn choose(tab: BrowserTab, menu: Str, item: Str) {
+  tab.click(menu)
+  tab.click(item)
+}
+
+// The key in the browser's storage of the picture that a tab has open.
+pub fn open_key(tab: BrowserTab) -> Text {
+  bookmark = tab.stored(:session, "open") else panic("a tab always has a picture open")
+  json.parse(bookmark).at("id").text()
+}
+
+pub fn shelf_keys(tab: BrowserTab) -> List<Text> {
+  tab.stored_keys(:local).filter(key => key.starts_with("picture"))
+}
+
+// Keeps this floor as the tab's open picture, as another tab would.
+pub fn store_open(tab: BrowserTab, picture: Picture, is_heard: Bool = true) {
+  floor = picture.checked() else panic("the floor is legal")
+  kept = Kept { artwork: Artwork { name: "Theirs", theme: :playroom, floor }, changed: 1 }
+  tab.store(:local, open_key(tab), pack(kept), is_heard: is_heard)
 }
 
 pub fn point(tab: BrowserTab, x: Int, y: Int) { tab.point_at(css(".floor"), F64(x), F64(y)) }
@@ -34,6 +59,21 @@ pub fn stripe_count(tab: BrowserTab) -> Int { tab.count(css(".stripe")) }
 
 pub fn stripe(tab: BrowserTab, number: Int, attribute: Str = "d") -> Text {
   tab.attribute(css(".stripe:nth-of-type({number})"), attribute) else panic("no such attribute")
+}
+
+// All that the floor shows: its shape and ground, each line's path, paint and width, and each pin.
+pub fn scene(tab: BrowserTab) -> List<Text> {
+  var parts = ["viewBox", "style"].filter_map(name => tab.attribute(css(".floor"), name))
+  for n in 1..=stripe_count(tab) {
+    parts.extend(["d", "stroke", "stroke-width"].map(name => stripe(tab, n, name)))
+  }
+
+  for n in 1..=tab.count(css(".pin")) {
+    parts.push(tab.attribute(css(".pin:nth-of-type({n})"), "transform") else "")
+    parts.push(tab.attribute(css(".pin:nth-of-type({n}) .pin-ring"), "r") else "")
+  }
+
+  parts
 }
 
 pub data Extent { left: Int, top: Int, right: Int, bottom: Int }

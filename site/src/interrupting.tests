@@ -1,7 +1,7 @@
 // Whatever comes between the hand and the brush, what the hand has drawn isn't lost.
 import json
 import test_tabs { BrowserTab, css, open_blank_tab, open_tab, wait }
-import ./doodler { extent, hold, is_near, stripe_count }
+import ./doodler { extent, hold, is_near, store_open, stripe_count }
 import ./paint/painter
 import ./paint/vector { Vector }
 import ./rules/floor { Picture }
@@ -76,7 +76,7 @@ test "a tab that's left with nothing new saves nothing over what it hasn't heard
   set_time_limit(120s)
   tab = open_band()
   theirs = Picture { shape: :wide, lines: [painter.stripe(Vector(900.0, 900.0), 0)], pins: [] }
-  tab.store(:local, "picture", json.encode(theirs), is_heard: false)
+  store_open(tab, theirs, is_heard: false)
   expect stripe_count(come_back(tab, each(Leaving.all))) == 1
 }
 

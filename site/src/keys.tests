@@ -1,5 +1,6 @@
 import test_tabs { BrowserTab, css, open_tab, wait }
-import ./doodler { extent, hold, is_near, open_bare, point, stripe_count }
+import ./doodler { extent, hold, is_near, open_bare, point, store_open, stripe_count }
+import ./rules/floor { Picture, Shape }
 
 with test_tabs
 
@@ -50,14 +51,16 @@ test "the cursor stays on the floor, however that changes its shape" {
   (one, other, key) = each(((1280, 800), (400, 800), "right"), ((400, 800), (1280, 800), "down"))
   tab = open_tab("/")
   start_by_keys(tab, one.0, one.1)
-  start_by_keys(tab, other.0, other.1)
-  tab.press("ctrl+z")
   steer(tab, key, 3s)
-  tab.press("ctrl+shift+z")
+  store_open(tab, Picture { shape: shape_for(other), lines: [], pins: [] })
   expect is_cursor_on_floor(tab)
   steer(tab, if key == "right" { "down" } else { "right" }, 5s)
-  tab.press("ctrl+z")
+  store_open(tab, Picture { shape: shape_for(one), lines: [], pins: [] })
   expect is_cursor_on_floor(tab)
+}
+
+fn shape_for(window: (Int, Int)) -> Shape {
+  if window.1 > window.0 { :tall } else { :wide }
 }
 
 fn is_cursor_on_floor(tab: BrowserTab) -> Bool {

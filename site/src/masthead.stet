@@ -6,6 +6,7 @@ import ./art/line_art { Finish, svg_of }
 import ./art/snapshot { png_of }
 import ./art/theme { Theme }
 import ./commands { show_help }
+import ./keeping
 import ./paint/starter { Starter }
 import ./rules/line { paint_count }
 import ./studio
@@ -49,7 +50,7 @@ view NewMenu() {
       <span class="wide-only">"New"</span>
     }
     for starter in Starter.all {
-      <menus.MenuItem on.click={studio.start_over(starter)}>{starter.label}</menus.MenuItem>
+      <menus.MenuItem on.click={keeping.start_over(starter)}>{starter.label}</menus.MenuItem>
     }
   </menus.Menu>
 }

@@ -1,5 +1,5 @@
 import test_tabs { becomes_true, css, open_blank_tab, open_tab, wait }
-import ./doodler { draw, extent, is_near, open_bare, stripe, stripe_count }
+import ./doodler { choose, draw, extent, is_near, open_bare, scene, stripe_count }
 
 with test_tabs
 
@@ -12,16 +12,14 @@ test "a first visit paints a pattern, until the doodler takes over" {
   expect stripe_count(tab) == count and is_near(extent(tab, count).right, 3000)
 }
 
-test "a new floor is one step to undo, even while its pattern is being painted" {
+test "a new floor isn't a step to undo, and the last picture stays as it was" {
   tab = open_bare()
   draw(tab, [(1000, 6500), (3000, 6500)])
-  mine = stripe(tab, 1)
-  tab.click("New")
-  tab.click("Rock garden")
+  mine = scene(tab)
+  choose(tab, "New", "Rock garden")
   expect becomes_true(5s, () => stripe_count(tab) >= 2) and tab.count(css(".pin")) == 3
-  tab.click("Undo")
-  wait(500ms)
-  expect stripe_count(tab) == 1 and stripe(tab, 1) == mine and tab.count(css(".pin")) == 0
+  expect tab.is_disabled("Undo") and tab.is_disabled("Redo")
+  expect scene(open_tab("/")) == mine
 }
 
 test "a phone gets a tall floor, which fits and takes a stroke where it's drawn" {

@@ -2,7 +2,7 @@ import json
 import test_tabs { BrowserTab, css, open_tab, becomes_true, wait }
 import ./art/outline { path_of }
 import ./art/pixels { Pixels }
-import ./doodler { open_bare, draw, hold, stripe, stripe_count }
+import ./doodler { open_bare, draw, hold, store_open, stripe, stripe_count }
 import ./rules/floor { Picture, Shape }
 import ./rules/line { Line, Style }
 import ./rules/pin { Pin }
@@ -58,11 +58,7 @@ test "a PNG shows each line in its paint and width, on the palette's ground, and
   ]
 
   tab = open_bare()
-  tab.store(:local, "picture", json.encode(Picture {
-    shape,
-    lines,
-    pins: [Pin { at: Point(5000, 4000) }],
-  }))
+  store_open(tab, Picture { shape, lines, pins: [Pin { at: Point(5000, 4000) }] })
 
   tab.click("Palette")
   tab.click("Midnight")
@@ -111,26 +107,21 @@ test "lines, pins and the palette outlast a reload, and so does an undo" {
   expect stripe_count(tab) == 1 and stripe(tab, 1) == kept
 }
 
-test "two tabs share a floor, and one can't undo the other's work" {
+test "two tabs on one picture share it, and one can't undo the other's work" {
   first = open_bare()
-  second = open_tab("/")
   draw(first, [(1000, 1000)])
+  second = open_tab("/")
   draw(second, [(2000, 1000)])
   expect stripe_count(first) == 2 and stripe_count(second) == 2 and first.is_disabled("Undo")
 }
 
 test "a saved picture is checked against the rules before it's shown" {
   tab = open_bare()
-  draw(tab, [(1000, 1000)])
   (x, shown) = each((1141, 2), (1140, 0))
   lines = [1000, x].map(at => Line { beads: [Point(at, 500)] })
   tab.store(:local, "picture", json.encode(Picture { shape: :wide, lines, pins: [] }))
   tab.reload()
   expect stripe_count(tab) == shown
-}
-
-fn is_kept(tab: BrowserTab, text: Str) -> Bool {
-  tab.stored_keys(:local).any(key => tab.stored(:local, key) == text)
 }
 
 test "a saved picture that breaks a rule isn't destroyed by the next stroke" {
@@ -139,10 +130,10 @@ test "a saved picture that breaks a rule isn't destroyed by the next stroke" {
   tab.store(:local, "picture", text)
   tab.reload()
   draw(tab, [(5000, 5000)])
-  expect stripe_count(tab) == 1 and is_kept(tab, text)
+  expect stripe_count(tab) == 1 and tab.stored(:local, "picture") == text
 }
 
-test "whatever is saved that can't be shown stays put until the doodler paints, and is then set aside" {
+test "whatever is saved that can't be shown stays put, even when the doodler paints" {
   set_time_limit(120s)
   hook = Line { beads: [Point(0, 0), Point(100, 0), Point(50, 50)] }
   text = each(
@@ -163,13 +154,13 @@ test "whatever is saved that can't be shown stays put until the doodler paints, 
   wait(500ms)
   expect stripe_count(tab) == 0 and tab.stored(:local, "picture") == text
   draw(tab, [(5000, 5000)])
-  expect stripe_count(tab) == 1 and is_kept(tab, text)
+  expect stripe_count(tab) == 1 and tab.stored(:local, "picture") == text
 }
 
 test "another tab's pin on the end of a stopped brush ends the stroke, and stays" {
   tab = open_bare()
   pins = [Pin { at: Point(7000, 3600) }]
-  tab.store(:local, "picture", json.encode(Picture { shape: :wide, lines: [], pins }))
+  store_open(tab, Picture { shape: :wide, lines: [], pins })
   hold(tab, [(2000, 3600), (7200, 3600)])
   expect tab.count(css(".stuck")) == 1
 
@@ -179,7 +170,7 @@ test "another tab's pin on the end of a stopped brush ends the stroke, and stays
     pins: pins + [Pin { at: Point(6700, 3600) }],
   }
 
-  tab.store(:local, "picture", json.encode(theirs))
+  store_open(tab, theirs)
   doodler.point(tab, 5000, 1500)
   tab.pointer_up()
   wait(500ms)

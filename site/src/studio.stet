@@ -1,13 +1,14 @@
-// The picture, and the strokes that are still being painted on it.
-import storage
+// The open picture, and the strokes that are still being painted on it.
 import extra/undo
+import ./art/artwork { Artwork, Name }
 import ./art/theme { Theme }
+import ./keeping { save }
 import ./kit
 import ./paint/easel { Easel }
 import ./paint/starter { Starter }
 import ./paint/stroke { Stage, Stroke }
 import ./paint/vector { Vector }
-import ./rules/floor { Floor, read_picture }
+import ./rules/floor { Floor }
 import ./rules/pin { Pin }
 
 pub table News | text: Str {
@@ -19,20 +20,11 @@ pub table News | text: Str {
 // As the page is left, the brush gets this many frames' work at once, which takes a few seconds.
 const frames_on_leaving = 200
 
-// A picture that breaks a rule counts as unreadable, so the slot sets it aside at the next save.
-live saved = storage.slot(
-  "picture",
-  Floor().picture(),
-  from_text: read_picture,
-  on.outside_change: adopt_saved(),
-)
-
-live saved_theme = storage.slot("theme", Theme.playroom)
-
-pub live theme = @saved_theme.value
+pub var name: Name = "Picture 1"
+pub var theme = Theme.playroom
 pub var news: News? = none
 
-var easel = Easel(@saved.value.checked() else panic("the slot holds only legal pictures"))
+var easel = Easel(Floor())
 pub live floor = @easel.floor
 pub live strokes = @easel.strokes
 live is_brush_busy = @strokes.first() is some(stroke) and stroke.is_busy()
@@ -45,24 +37,37 @@ var history = undo.History<Floor>.new(max_steps: 100)
 pub live can_undo = @history.can_undo()
 pub live can_redo = @history.can_redo()
 
-pub fn pick_theme(picked: Theme) { @saved_theme.set(picked) }
+pub fn artwork() -> Artwork { Artwork { name: @name, theme: @theme, floor: @floor } }
 
-pub fn start_over(starter: Starter) {
-  begin_change()
-  play(starter)
-  save()
+// Undo would bring back another picture, or erase another tab's work, so the history starts again.
+pub fn show(shown: Artwork) {
+  relabel(shown.name, shown.theme)
+  @easel = Easel(shown.floor)
+  end_strokes()
+  @history.clear()
 }
 
-task greet {
-  if @saved.found is none and not @saved.is_unreadable { play(:currents) }
+pub fn relabel(new_name: Name, new_theme: Theme) {
+  @name = new_name
+  @theme = new_theme
 }
 
 // A new floor takes the shape that suits the window.
-fn play(starter: Starter) {
+pub fn play(starter: Starter, new_name: Name, new_theme: Theme) {
   (width, height) = Window.size()
   script = starter.script(if height > width { :tall } else { :wide })
+  show(Artwork { name: new_name, theme: new_theme, floor: script.floor })
   @easel = Easel(script.floor, script.strokes)
   @is_playing = not @strokes.is_empty()
+}
+
+pub fn pick_theme(picked: Theme) {
+  // The floor is saved with its palette, so it mustn't be older than another tab's.
+  keeping.catch_up()
+  if picked == @theme { return }
+  @theme = picked
+  keeping.touch()
+  save()
 }
 
 pub fn begin_stroke(at: Vector) {
@@ -105,7 +110,7 @@ fn paint_frame() {
   if not @is_brush_busy { return }
   frame = @easel.paint_frame()
   if not @is_playing {
-    if frame.landed_on is some(before) { @history.record(before) }
+    if frame.landed_on is some(before) { begin_step(before) }
     @news = news_of(frame.stage)
   }
 
@@ -143,7 +148,12 @@ pub fn go_forward() {
 
 fn begin_change() {
   end_strokes()
-  @history.record(@floor)
+  begin_step(@floor)
+}
+
+fn begin_step(before: Floor) {
+  @history.record(before)
+  keeping.touch()
 }
 
 fn change_floor(change: fn(edit Floor)) {
@@ -158,15 +168,6 @@ fn end_strokes() {
   @easel.end_strokes()
   @is_playing = false
   @news = none
-}
-
-fn save() { @saved.set(@floor.picture()) }
-
-// Takes up what another tab has painted. Undo would erase that, so the history starts again.
-fn adopt_saved() {
-  @easel = Easel(@saved.found?.checked() else return)
-  end_strokes()
-  @history.clear()
 }
 
 table news_of(stage: Stage) -> News? {

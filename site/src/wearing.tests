@@ -21,8 +21,8 @@ type Interlude = reload | undo_and_redo | other_tab | eraser
 test "a line's painted length outlasts whatever comes between two pushes" {
   set_time_limit(120s)
   var tab = open_bare()
-  other = open_tab("/")
   draw(tab, [(4000, 3600), (7000, 3600)])
+  other = open_tab("/")
   draw(tab, [(2000, 3600), (4850, 3600)])
   expect length(shown(tab, 1)) < 2100.0
   match each(Interlude.all) {

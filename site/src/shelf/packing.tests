@@ -3,7 +3,6 @@ import ../art/artwork { Artwork }
 import ../rules/floor { Floor }
 import ../rules/line { Line }
 import ../rules/point { Point }
-import ../rules/samples { level }
 
 fn kept_with(lines: [Line]) -> Kept {
   floor = Floor.of(:wide, lines, []) else panic("the lines are legal")

@@ -1,0 +1,127 @@
+// Which picture this tab has open, and keeping it on the shelf.
+import json { Json }
+import storage
+import ./art/artwork { Artwork }
+import ./art/theme { Theme }
+import ./paint/starter { Starter }
+import ./shelf/packing { Kept, pack, unpack }
+import ./shelf/shelf
+import ./studio
+
+pub type Standing = kept | untouched | deleted
+Standing is Json
+
+pub var open_id = ""
+
+// The open picture as the shelf last had it.
+var shelved: Artwork? = none
+var is_touched = false
+
+pub live standing: Standing = if not @is_touched {
+  :untouched
+} else if @shelved is not none and not shelf.has(@open_id) {
+  :deleted
+} else {
+  :kept
+}
+
+// What a tab needs to come back after a reload. It has a copy of a picture that the shelf lacks.
+data Bookmark { id: Text, standing: Standing, packed: Text? }
+Bookmark is Json { is_saved = true }
+
+const bookmark_key = "open"
+
+task start {
+  shelf.read_all()
+  old_floor = shelf.move_old_floor()
+  if read_bookmark() is some(mark) and (old_floor is none or mark.standing != :untouched) {
+    if resume(mark) { return }
+  }
+
+  if not open_newest() {
+    open_new(if shelf.is_empty() { :currents } else { :bare }, shelf.old_theme.value)
+  }
+}
+
+fn read_bookmark() -> Bookmark? {
+  json.try_decode<Bookmark>(try Storage.get(:session, bookmark_key))
+}
+
+fn resume(mark: Bookmark) -> Bool {
+  if open(mark.id) { return true }
+  own = unpack(mark.packed else return false) else return false
+  studio.show(own.artwork)
+  track(
+    mark.id,
+    if mark.standing == :deleted { own.artwork } else { none },
+    mark.standing != :untouched,
+  )
+  true
+}
+
+// Returns false if the picture is damaged, or has gone.
+pub fn open(id: Str) -> Bool {
+  kept = shelf.get(id) else return false
+  studio.show(kept.artwork)
+  track(id, kept.artwork, true)
+  true
+}
+
+pub fn open_newest() -> Bool { open(copy shelf.newest_first.first() else return false) }
+
+pub fn open_new(starter: Starter, theme: Theme) {
+  studio.play(starter, shelf.new_name(), theme)
+  track(shelf.new_id(), none, false)
+}
+
+fn track(id: Str, on_shelf: Artwork?, touched: Bool) {
+  @open_id = id
+  @shelved = on_shelf
+  @is_touched = touched
+  save()
+}
+
+pub fn start_over(starter: Starter) {
+  save()
+  open_new(starter, studio.theme)
+}
+
+// The doodler has changed the picture, so it belongs on the shelf.
+pub fn touch() { @is_touched = true }
+
+// A picture that hasn't changed stays where it is on the shelf, or stays deleted.
+pub fn save() {
+  artwork = studio.artwork()
+  if @is_touched and @shelved != artwork and shelf.keep(@open_id, artwork) { @shelved = artwork }
+  packed = if @standing == :kept {
+    none
+  } else {
+    some(pack(Kept { artwork, changed: shelf.new_stamp() }))
+  }
+
+  _ = Storage.set(:session, bookmark_key, json.encode(Bookmark {
+    id: @open_id,
+    standing: @standing,
+    packed,
+  }))
+}
+
+live other_tabs = storage.watch(shelf.old_key, on.outside_change: catch_up())
+
+// Takes up what other tabs have done. A new name or palette doesn't disturb the brush.
+pub fn catch_up() {
+  was = @standing
+  shelf.read_all()
+  if shelf.get(@open_id)?.artwork is some(theirs) and @shelved != theirs {
+    if @shelved?.floor == theirs.floor {
+      studio.relabel(theirs.name, theirs.theme)
+    } else {
+      studio.show(theirs)
+    }
+
+    @shelved = theirs
+    @is_touched = true
+  }
+
+  if @standing != was { save() }
+}
