@@ -59,6 +59,23 @@
 .hint { flex-basis: 100%; height: 1lh; margin: 0; text-align: center; font-size: 0.9rem; color: var(--muted-foreground) }
 .hint.news { color: var(--foreground); font-weight: 600 }
 
+/* The heading stays put while the pictures scroll. */
+.shelf[open] { display: flex; flex-direction: column; gap: 0.75rem; width: min(62rem, 100vw - 1rem); max-width: none; overflow: hidden }
+.shelf > * { margin: 0 }
+.shelf header { display: flex; align-items: center; gap: 0.25rem }
+.shelf h2 { margin: 0 auto 0 0; font-weight: 800; letter-spacing: -0.02em }
+.shelf ul { display: grid; grid-template-columns: repeat(auto-fill, minmax(min(12.5rem, 45%), 1fr)); gap: 0.75rem; margin: -6px; padding: 6px; overflow-y: auto; list-style: none; outline: none }
+.shelved { display: flex; flex-direction: column; min-width: 0; margin: 0; padding: 6px; border-radius: 16px; background: var(--card); box-shadow: 0 0 0 1px #8884 }
+.shelved[aria-current="true"] { box-shadow: 0 0 0 2px #e4502e }
+.cover { display: flex; flex: 1; flex-direction: column; align-items: stretch; justify-content: start; gap: 0.4rem; padding: 0; border-radius: 10px; background: none; text-align: start }
+.cover .name { padding-inline: 6px; font-weight: 600; line-height: 1.25; white-space: normal; overflow-wrap: anywhere }
+.likeness { flex: none; width: 100%; height: auto; aspect-ratio: 16 / 10; border-radius: 10px; box-shadow: 0 0 0 1px #8883; fill: none; stroke-linecap: round; stroke-linejoin: round }
+button.cover:hover .likeness { box-shadow: 0 0 0 2px var(--foreground) }
+.damaged { display: grid; place-content: center; justify-items: center; gap: 0.25rem; background: var(--muted); color: var(--muted-foreground); font-size: 0.8rem }
+.commands { display: flex; align-items: center; justify-content: end; color: var(--muted-foreground) }
+.commands .badge { margin-inline: 4px auto }
+dialog.confirm { overflow-wrap: anywhere }
+
 @media (max-width: 48rem) {
   .studio { padding-inline: 0.5rem }
   .masthead { gap: 0 }

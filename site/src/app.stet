@@ -1,9 +1,11 @@
 import site
+import widgets/dialog
 import widgets/tooltips
 import ./commands { Help, run_shortcut }
 import ./dock { Dock }
 import ./floor_view { FloorView }
 import ./masthead { Masthead }
+import ./shelf_view { ShelfView }
 
 const config = site.Config { base: "./", wasm: ["site/src/paint/engine"] }
 
@@ -12,7 +14,9 @@ view Page() {
     <Masthead/>
     <main class="stage"><FloorView/></main>
     <Dock/>
+    <ShelfView/>
     <Help/>
+    <dialog.ConfirmDialog/>
     <tooltips.Tooltips/>
   </div>
 }

@@ -1,5 +1,6 @@
 // The tools and paints, below the floor.
 import icons { Icon }
+import ./keeping
 import ./kit { Tool }
 import ./rules/line { Weight, paint_count }
 import ./studio
@@ -16,6 +17,8 @@ pub view Dock() {
     <p class="hint" class.news={studio.news is not none} role="status">
       if studio.is_playing {
         "Watch the lines make room, or drag anywhere to take the brush."
+      } else if keeping.standing == :deleted and studio.news is none {
+        "This picture is no longer on the shelf. Your next change keeps it again."
       } else {
         {studio.news?.text else kit.tool.hint}
       }

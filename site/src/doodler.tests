@@ -18,6 +18,26 @@ pub fn choose(tab: BrowserTab, menu: Str, item: Str) {
   tab.click(item)
 }
 
+// The names on the shelf, in order. The open picture's has a star.
+pub fn shelf_names(tab: BrowserTab) -> List<Text> {
+  tab.click("Pictures")
+  var names = tab.texts(css(".shelved .name"))
+  for i in 0..names.size {
+    if tab.count(css(".shelved:nth-child({i + 1}) .badge", text: "Open")) == 1 { names[i].add("*") }
+  }
+
+  tab.click("Close")
+  names
+}
+
+pub fn open_picture(tab: BrowserTab, name: Str) { choose(tab, "Pictures", "Open {name}") }
+
+pub fn delete_picture(tab: BrowserTab, name: Str, answer: Str = "Delete") {
+  choose(tab, "Pictures", "Delete {name}")
+  tab.click(answer)
+  tab.click("Close")
+}
+
 // The key in the browser's storage of the picture that a tab has open.
 pub fn open_key(tab: BrowserTab) -> Text {
   bookmark = tab.stored(:session, "open") else panic("a tab always has a picture open")

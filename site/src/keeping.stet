@@ -3,6 +3,7 @@ import json { Json }
 import storage
 import ./art/artwork { Artwork }
 import ./art/theme { Theme }
+import ./hand
 import ./paint/starter { Starter }
 import ./shelf/packing { Kept, pack, unpack }
 import ./shelf/shelf
@@ -23,6 +24,18 @@ pub live standing: Standing = if not @is_touched {
   :deleted
 } else {
   :kept
+}
+
+// The shelf as this tab shows it. A new floor is there too, so that it can be named.
+pub live listed = if @standing == :untouched {
+  [@open_id] + shelf.newest_first
+} else {
+  shelf.newest_first
+}
+
+// Returns none if the picture is damaged, or has gone.
+pub fn artwork_of(id: Str) -> Artwork? {
+  if id == @open_id { some(studio.artwork()) } else { shelf.get(id)?.artwork }
 }
 
 // What a tab needs to come back after a reload. It has a copy of a picture that the shelf lacks.
@@ -67,14 +80,15 @@ pub fn open(id: Str) -> Bool {
   true
 }
 
-pub fn open_newest() -> Bool { open(copy shelf.newest_first.first() else return false) }
+fn open_newest() -> Bool { open(copy shelf.newest_first.first() else return false) }
 
-pub fn open_new(starter: Starter, theme: Theme) {
+fn open_new(starter: Starter, theme: Theme) {
   studio.play(starter, shelf.new_name(), theme)
   track(shelf.new_id(), none, false)
 }
 
 fn track(id: Str, on_shelf: Artwork?, touched: Bool) {
+  hand.let_go()
   @open_id = id
   @shelved = on_shelf
   @is_touched = touched
@@ -86,11 +100,20 @@ pub fn start_over(starter: Starter) {
   open_new(starter, studio.theme)
 }
 
+// Returns false if the browser refuses.
+pub fn delete(id: Str) -> Bool {
+  catch_up()
+  if not shelf.remove(id) { return false }
+  if id == @open_id and not open_newest() { open_new(:bare, studio.theme) }
+  true
+}
+
 // The doodler has changed the picture, so it belongs on the shelf.
 pub fn touch() { @is_touched = true }
 
 // A picture that hasn't changed stays where it is on the shelf, or stays deleted.
 pub fn save() {
+  avoid_damage()
   artwork = studio.artwork()
   if @is_touched and @shelved != artwork and shelf.keep(@open_id, artwork) { @shelved = artwork }
   packed = if @standing == :kept {
@@ -106,12 +129,19 @@ pub fn save() {
   }))
 }
 
+// A damaged picture stays until it's deleted, so the one on the screen can't be kept in its place.
+fn avoid_damage() {
+  shelf.read_one(@open_id)
+  if shelf.is_damaged(@open_id) { @open_id = shelf.new_id() }
+}
+
 live other_tabs = storage.watch(shelf.old_key, on.outside_change: catch_up())
 
 // Takes up what other tabs have done. A new name or palette doesn't disturb the brush.
 pub fn catch_up() {
   was = @standing
   shelf.read_all()
+  avoid_damage()
   if shelf.get(@open_id)?.artwork is some(theirs) and @shelved != theirs {
     if @shelved?.floor == theirs.floor {
       studio.relabel(theirs.name, theirs.theme)

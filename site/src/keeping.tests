@@ -1,8 +1,8 @@
 import test_tabs { BrowserTab, becomes_true, css, open_blank_tab, open_tab, wait }
 import ./before_shelf { old_floor, old_stripes, old_theme }
 import ./doodler {
-  choose, draw, extent, hold, is_near, open_bare, open_key, point, scene, shelf_keys, store_open,
-  stripe, stripe_count,
+  choose, delete_picture, shelf_names, draw, extent, hold, is_near, open_bare, open_key, point,
+  scene, shelf_keys, store_open, stripe, stripe_count,
 }
 import ./rules/floor { Picture }
 import ./rules/samples { level }
@@ -94,7 +94,7 @@ test "a palette isn't saved over a floor that the tab hasn't heard of" {
   expect stripe_count(tab) == 2 and stripe(tab, 1, "stroke") == "#ff8a65"
 }
 
-pub fn open_old() -> BrowserTab {
+fn open_old() -> BrowserTab {
   tab = open_blank_tab()
   tab.store(:local, "picture", old_floor)
   tab.store(:local, "theme", old_theme)
@@ -102,7 +102,7 @@ pub fn open_old() -> BrowserTab {
   tab
 }
 
-test "the floor from before the shelf becomes the first picture, once" {
+test "the floor from before the shelf becomes the first picture, once, until it's deleted" {
   set_time_limit(120s)
   tab = open_old()
   for _ in 0..3 {
@@ -112,7 +112,11 @@ test "the floor from before the shelf becomes the first picture, once" {
   }
 
   kept = unpack(tab.stored(:local, open_key(tab)) else "") else panic("it's kept")
-  expect kept.artwork.name == "Picture 1" and kept.artwork.floor.lines[0].pushed_from == 600
+  expect kept.artwork.floor.lines[0].pushed_from == 600 and shelf_names(tab) == ["Picture 1*"]
+
+  delete_picture(tab, "Picture 1")
+  tab.reload()
+  expect stripe_count(tab) == 0 and shelf_keys(open_tab("/")) == []
 }
 
 test "a floor that an older build saves later is another picture" {

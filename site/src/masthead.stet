@@ -5,6 +5,7 @@ import widgets/menus
 import ./art/line_art { Finish, svg_of }
 import ./art/snapshot { png_of }
 import ./art/theme { Theme }
+import ./browsing
 import ./commands { show_help }
 import ./keeping
 import ./paint/starter { Starter }
@@ -36,6 +37,10 @@ pub view Masthead() {
     </button>
     <button class="ghost icon" aria-label="Help" data-tip="Help" on.click={show_help()}>
       <Icon name={icons.info}/>
+    </button>
+    <button class="ghost" aria-label="Pictures" on.click={browsing.show()}>
+      <Icon name={icons.images}/>
+      <span class="wide-only">"Pictures"</span>
     </button>
     <NewMenu/>
     <PaletteMenu/>

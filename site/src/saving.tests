@@ -2,7 +2,7 @@ import json
 import test_tabs { BrowserTab, css, open_tab, becomes_true, wait }
 import ./art/outline { path_of }
 import ./art/pixels { Pixels }
-import ./doodler { open_bare, draw, hold, store_open, stripe, stripe_count }
+import ./doodler { open_bare, draw, hold, shelf_names, store_open, stripe, stripe_count }
 import ./rules/floor { Picture, Shape }
 import ./rules/line { Line, Style }
 import ./rules/pin { Pin }
@@ -133,7 +133,7 @@ test "a saved picture that breaks a rule isn't destroyed by the next stroke" {
   expect stripe_count(tab) == 1 and tab.stored(:local, "picture") == text
 }
 
-test "whatever is saved that can't be shown stays put, even when the doodler paints" {
+test "whatever is saved that can't be shown is listed as damaged, and stays put when the doodler paints" {
   set_time_limit(120s)
   hook = Line { beads: [Point(0, 0), Point(100, 0), Point(50, 50)] }
   text = each(
@@ -155,6 +155,7 @@ test "whatever is saved that can't be shown stays put, even when the doodler pai
   expect stripe_count(tab) == 0 and tab.stored(:local, "picture") == text
   draw(tab, [(5000, 5000)])
   expect stripe_count(tab) == 1 and tab.stored(:local, "picture") == text
+  expect shelf_names(tab) == ["Picture 1*", "Damaged picture"]
 }
 
 test "another tab's pin on the end of a stopped brush ends the stroke, and stays" {

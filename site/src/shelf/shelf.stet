@@ -24,6 +24,7 @@ pub fn new_id() -> Text { "{prefix}{page.uuid()}" }
 
 pub fn is_empty() -> Bool { @entries.is_empty() }
 pub fn has(id: Str) -> Bool { @entries.has(id) }
+pub fn is_damaged(id: Str) -> Bool { @entries.get(id) is some(entry) and entry.kept is none }
 pub fn get(id: Str) -> Kept? { @entries.get(id)?.kept }
 
 // The damaged ones come last.
@@ -48,6 +49,13 @@ pub fn keep(id: Str, artwork: Artwork) -> Bool {
   true
 }
 
+// Returns false if the picture is still there.
+pub fn remove(id: Str) -> Bool {
+  _ = Storage.set(:local, id, none)
+  read_one(id)
+  not has(id)
+}
+
 // Takes in what other tabs have kept or deleted.
 pub fn read_all() {
   ids = Storage.keys(:local).filter(key => key == old_key or key.starts_with(prefix))
@@ -55,7 +63,7 @@ pub fn read_all() {
   for id in ids { read_one(id) }
 }
 
-fn read_one(id: Str) {
+pub fn read_one(id: Str) {
   text = Storage.get(:local, id) else {
     _ = @entries.swap_remove(id)
     return
@@ -81,7 +89,6 @@ pub fn move_old_floor() -> Text? {
   // Tabs that start together pick the same id, so it's on the shelf only once.
   id = "{prefix}old-{crc.crc32(0, text)}"
   if not has(id) and not keep(id, artwork) { return none }
-  _ = Storage.set(:local, old_key, none)
-  read_one(old_key)
+  _ = remove(old_key)
   id
 }

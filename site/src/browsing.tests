@@ -1,0 +1,141 @@
+import test_tabs { BrowserTab, becomes_true, css, open_tab, wait }
+import ./doodler {
+  choose, delete_picture, draw, open_bare, open_key, open_picture, point, scene, shelf_keys,
+  shelf_names, status, stripe, stripe_count,
+}
+import ./paint/painter { circle }
+
+with test_tabs
+
+// A fine ring with a bold dot in it, and a pin on the ring.
+fn open_egg() -> BrowserTab {
+  tab = open_bare()
+  tab.click("Fine")
+  draw(tab, circle(6000, 3600, 900.0))
+  tab.click("Bold")
+  draw(tab, [(6000, 3600)])
+  tab.click("Pin")
+  draw(tab, [(6900, 3600)])
+  tab.click("Brush")
+  expect stripe(tab, 1).ends_with("Z") and stripe_count(tab) == 2 and tab.count(css(".pin")) == 1
+  tab
+}
+
+fn is_idle(tab: BrowserTab) -> Bool { tab.count(css(".brush")) == 0 }
+
+fn lay_stripes(tab: BrowserTab) {
+  choose(tab, "New", "Stripes to comb")
+  expect becomes_true(10s, () => stripe_count(tab) == 22 and is_idle(tab))
+}
+
+test "a picture comes back as it was, and floors that weren't touched are dropped" {
+  set_time_limit(120s)
+  tab = open_egg()
+  egg = scene(tab)
+  lay_stripes(tab)
+  choose(tab, "Palette", "Midnight")
+  draw(tab, [(800, 3600), (8000, 3600)])
+  expect becomes_true(5s, () => is_idle(tab))
+  combed = scene(tab)
+  choose(tab, "New", "Whirlpool")
+  wait(300ms)
+  choose(tab, "New", "Bare floor")
+  expect shelf_names(tab) == ["Picture 3*", "Picture 2", "Picture 1"]
+
+  open_picture(tab, "Picture 1")
+  tab.press("ctrl+z")
+  expect scene(tab) == egg and tab.is_disabled("Undo")
+  tab.reload()
+  expect scene(tab) == egg and shelf_names(tab) == ["Picture 2", "Picture 1*"]
+  open_picture(tab, "Picture 2")
+  expect scene(tab) == combed and stripe(tab, 1, "stroke") == "#ff5d8f"
+}
+
+test "each likeness has its own picture's lines and palette" {
+  set_time_limit(120s)
+  tab = open_egg()
+  ring = stripe(tab, 1)
+  choose(tab, "New", "Bare floor")
+  choose(tab, "Palette", "Midnight")
+  draw(tab, [(1000, 1000)])
+  tab.click("Pictures")
+  expect tab.count(css(".likeness path")) == 3
+  expect tab.attribute(css(".shelved:nth-child(1) .likeness path"), "stroke") == "#ff5d8f"
+  expect tab.attribute(css(".shelved:nth-child(2) path[stroke='#e4502e']"), "d") == ring
+}
+
+test "Delete asks first, and then opens the most recently changed, or else a bare floor" {
+  set_time_limit(120s)
+  tab = open_egg()
+  egg = scene(tab)
+  for x in [2000, 3000] {
+    choose(tab, "New", "Bare floor")
+    draw(tab, [(x, 1000)])
+  }
+
+  delete_picture(tab, "Picture 3", answer: "Keep it")
+  expect shelf_names(tab) == ["Picture 3*", "Picture 2", "Picture 1"]
+  delete_picture(tab, "Picture 3")
+  expect shelf_names(tab) == ["Picture 2*", "Picture 1"] and stripe_count(tab) == 1
+  open_picture(tab, "Picture 1")
+  delete_picture(tab, "Picture 2")
+  expect scene(tab) == egg
+  delete_picture(tab, "Picture 1")
+  wait(500ms)
+  expect stripe_count(tab) == 0 and shelf_keys(tab) == [] and tab.is_disabled("Undo")
+}
+
+test "a picture that another tab deletes stays on the screen, and the next change keeps it again" {
+  set_time_limit(120s)
+  first = open_egg()
+  egg = scene(first)
+  second = open_bare()
+  draw(second, [(1000, 1000)])
+  delete_picture(second, "Picture 1")
+  if each(true, false) { first.reload() }
+  expect scene(first) == egg and status(first).starts_with("This picture is no longer")
+  expect shelf_names(first) == ["Picture 2"]
+
+  draw(first, [(1000, 1000)])
+  expect shelf_names(second) == ["Picture 1", "Picture 2*"]
+  open_picture(second, "Picture 1")
+  expect scene(second) == scene(first) and stripe_count(second) == 3
+}
+
+test "strokes that the brush is behind on end where they've got to, in their own picture" {
+  set_time_limit(120s)
+  tab = open_egg()
+  egg = scene(tab)
+  lay_stripes(tab)
+  for y in [3600, 2000, 5000] {
+    point(tab, 800, y)
+    tab.pointer_down()
+    point(tab, 8000, y)
+    tab.pointer_up()
+  }
+
+  tab.click("Pictures")
+  had_got = scene(tab)
+  expect not is_idle(tab) and 23 <= stripe_count(tab) < 25
+  tab.click("Open Picture 1")
+  expect scene(tab) == egg
+  wait(3s)
+  expect scene(tab) == egg
+
+  open_picture(tab, "Picture 2")
+  wait(1s)
+  expect scene(tab) == had_got
+}
+
+test "a damaged picture is listed until it's deleted, even if it was open" {
+  set_time_limit(120s)
+  tab = open_egg()
+  key = open_key(tab)
+  tab.store(:local, key, "scribble", is_heard: each(true, false))
+  draw(tab, [(1000, 1000)])
+  tab.reload()
+  expect stripe_count(tab) == 3 and tab.stored(:local, key) == "scribble"
+  expect shelf_names(tab) == ["Picture 1*", "Damaged picture"]
+  delete_picture(tab, "Damaged picture")
+  expect shelf_names(tab) == ["Picture 1*"] and stripe_count(tab) == 3
+}
