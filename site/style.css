@@ -17,7 +17,10 @@
 }
 
 .masthead { display: flex; align-items: center; gap: 0.25rem }
-.masthead h1 { margin: 0 auto 0 0; font-size: 1.3rem; font-weight: 800; letter-spacing: -0.02em }
+.masthead hgroup { display: flex; flex: 1; align-items: baseline; gap: 0 0.75rem; min-width: 0; margin: 0 }
+.masthead hgroup > * { white-space: nowrap }
+.masthead hgroup p { margin: 0; overflow: hidden; text-overflow: ellipsis; color: var(--muted-foreground) }
+.masthead h1 { margin: 0; font-size: 1.3rem; font-weight: 800; letter-spacing: -0.02em }
 .sample { flex: none; width: 60px; height: 24px; border-radius: 6px; box-shadow: 0 0 0 1px #8884; fill: none; stroke-width: 5.5; stroke-linecap: round }
 
 /* The floor is as large as fits, and keeps its shape, so that the pointer maps onto it exactly. */
@@ -65,7 +68,7 @@
 .shelf header { display: flex; align-items: center; gap: 0.25rem }
 .shelf h2 { margin: 0 auto 0 0; font-weight: 800; letter-spacing: -0.02em }
 .shelf ul { display: grid; grid-template-columns: repeat(auto-fill, minmax(min(12.5rem, 45%), 1fr)); gap: 0.75rem; margin: -6px; padding: 6px; overflow-y: auto; list-style: none; outline: none }
-.shelved { display: flex; flex-direction: column; min-width: 0; margin: 0; padding: 6px; border-radius: 16px; background: var(--card); box-shadow: 0 0 0 1px #8884 }
+.shelved { position: relative; display: flex; flex-direction: column; min-width: 0; margin: 0; padding: 6px; border-radius: 16px; background: var(--card); box-shadow: 0 0 0 1px #8884 }
 .shelved[aria-current="true"] { box-shadow: 0 0 0 2px #e4502e }
 .cover { display: flex; flex: 1; flex-direction: column; align-items: stretch; justify-content: start; gap: 0.4rem; padding: 0; border-radius: 10px; background: none; text-align: start }
 .cover .name { padding-inline: 6px; font-weight: 600; line-height: 1.25; white-space: normal; overflow-wrap: anywhere }
@@ -73,12 +76,14 @@
 button.cover:hover .likeness { box-shadow: 0 0 0 2px var(--foreground) }
 .damaged { display: grid; place-content: center; justify-items: center; gap: 0.25rem; background: var(--muted); color: var(--muted-foreground); font-size: 0.8rem }
 .commands { display: flex; align-items: center; justify-content: end; color: var(--muted-foreground) }
-.commands .badge { margin-inline: 4px auto }
+.shelved > .badge { position: absolute; inset: 12px auto auto 12px; background: var(--foreground); color: var(--background); pointer-events: none }
 dialog.confirm { overflow-wrap: anywhere }
 
 @media (max-width: 48rem) {
   .studio { padding-inline: 0.5rem }
-  .masthead { gap: 0 }
+  .masthead { flex-wrap: wrap; justify-content: space-between; gap: 0.2rem 0 }
+  .masthead hgroup { flex-basis: 100%; justify-content: space-between; padding-inline: 0.4rem; font-size: 0.9rem }
+  .shelf[open] { padding: 0.75rem }
   .masthead h1 { font-size: 0.95rem; line-height: 1.1 }
   .hint { height: 2lh; font-size: 0.8rem }
 }

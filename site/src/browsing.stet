@@ -1,7 +1,7 @@
 // What the doodler does at the shelf, and the questions that come first.
 import widgets/dialog
-import ./keeping
-import ./shelf/shelf
+import ./art/artwork { Name }
+import ./keeping { Snag }
 
 pub const damaged_name = "Damaged picture"
 
@@ -23,12 +23,20 @@ pub fn open(id: Str) {
     keeping.save()
     keeping.catch_up()
     if not keeping.open(id) {
-      @notice = "That picture has been deleted or damaged."
+      @notice = Snag.gone.text
       return
     }
   }
 
   close()
+}
+
+pub fn rename(id: Str, name: Name) { attempt(() => keeping.rename(id, name)) }
+pub fn duplicate(id: Str) { attempt(() => keeping.duplicate(id)) }
+
+fn attempt(command: fn() fails Snag) {
+  @notice = ""
+  command() catch snag { @notice = snag.text }
 }
 
 pub action delete(id: Text) {
@@ -47,6 +55,6 @@ pub action delete(id: Text) {
     decline: "Keep it",
     is_destructive: true,
   ) {
-    @notice = if keeping.delete(id) { "" } else { "The browser wouldn't delete that picture." }
+    attempt(() => keeping.delete(id))
   }
 }

@@ -1,7 +1,7 @@
 import test_tabs { BrowserTab, becomes_true, css, open_tab, wait }
 import ./doodler {
-  choose, delete_picture, draw, open_bare, open_key, open_picture, point, scene, shelf_keys,
-  shelf_names, status, stripe, stripe_count,
+  choose, delete_picture, draw, open_bare, open_key, open_picture, point, rename_picture, scene,
+  shelf_keys, shelf_names, status, stripe, stripe_count,
 }
 import ./paint/painter { circle }
 
@@ -18,6 +18,7 @@ fn open_egg() -> BrowserTab {
   draw(tab, [(6900, 3600)])
   tab.click("Brush")
   expect stripe(tab, 1).ends_with("Z") and stripe_count(tab) == 2 and tab.count(css(".pin")) == 1
+  rename_picture(tab, "Picture 1", "Egg")
   tab
 }
 
@@ -40,13 +41,13 @@ test "a picture comes back as it was, and floors that weren't touched are droppe
   choose(tab, "New", "Whirlpool")
   wait(300ms)
   choose(tab, "New", "Bare floor")
-  expect shelf_names(tab) == ["Picture 3*", "Picture 2", "Picture 1"]
+  expect shelf_names(tab) == ["Picture 3*", "Picture 2", "Egg"]
 
-  open_picture(tab, "Picture 1")
+  open_picture(tab, "Egg")
   tab.press("ctrl+z")
   expect scene(tab) == egg and tab.is_disabled("Undo")
   tab.reload()
-  expect scene(tab) == egg and shelf_names(tab) == ["Picture 2", "Picture 1*"]
+  expect scene(tab) == egg and shelf_names(tab) == ["Picture 2", "Egg*"]
   open_picture(tab, "Picture 2")
   expect scene(tab) == combed and stripe(tab, 1, "stroke") == "#ff5d8f"
 }
@@ -74,13 +75,13 @@ test "Delete asks first, and then opens the most recently changed, or else a bar
   }
 
   delete_picture(tab, "Picture 3", answer: "Keep it")
-  expect shelf_names(tab) == ["Picture 3*", "Picture 2", "Picture 1"]
+  expect shelf_names(tab) == ["Picture 3*", "Picture 2", "Egg"]
   delete_picture(tab, "Picture 3")
-  expect shelf_names(tab) == ["Picture 2*", "Picture 1"] and stripe_count(tab) == 1
-  open_picture(tab, "Picture 1")
+  expect shelf_names(tab) == ["Picture 2*", "Egg"] and stripe_count(tab) == 1
+  open_picture(tab, "Egg")
   delete_picture(tab, "Picture 2")
   expect scene(tab) == egg
-  delete_picture(tab, "Picture 1")
+  delete_picture(tab, "Egg")
   wait(500ms)
   expect stripe_count(tab) == 0 and shelf_keys(tab) == [] and tab.is_disabled("Undo")
 }
@@ -91,14 +92,14 @@ test "a picture that another tab deletes stays on the screen, and the next chang
   egg = scene(first)
   second = open_bare()
   draw(second, [(1000, 1000)])
-  delete_picture(second, "Picture 1")
+  delete_picture(second, "Egg")
   if each(true, false) { first.reload() }
   expect scene(first) == egg and status(first).starts_with("This picture is no longer")
   expect shelf_names(first) == ["Picture 2"]
 
   draw(first, [(1000, 1000)])
-  expect shelf_names(second) == ["Picture 1", "Picture 2*"]
-  open_picture(second, "Picture 1")
+  expect shelf_names(second) == ["Egg", "Picture 2*"]
+  open_picture(second, "Egg")
   expect scene(second) == scene(first) and stripe_count(second) == 3
 }
 
@@ -117,7 +118,7 @@ test "strokes that the brush is behind on end where they've got to, in their own
   tab.click("Pictures")
   had_got = scene(tab)
   expect not is_idle(tab) and 23 <= stripe_count(tab) < 25
-  tab.click("Open Picture 1")
+  tab.click("Open Egg")
   expect scene(tab) == egg
   wait(3s)
   expect scene(tab) == egg
@@ -135,7 +136,89 @@ test "a damaged picture is listed until it's deleted, even if it was open" {
   draw(tab, [(1000, 1000)])
   tab.reload()
   expect stripe_count(tab) == 3 and tab.stored(:local, key) == "scribble"
-  expect shelf_names(tab) == ["Picture 1*", "Damaged picture"]
+  expect shelf_names(tab) == ["Egg*", "Damaged picture"]
   delete_picture(tab, "Damaged picture")
-  expect shelf_names(tab) == ["Picture 1*"] and stripe_count(tab) == 3
+  expect shelf_names(tab) == ["Egg*"] and stripe_count(tab) == 3
+}
+
+test "a duplicate is a picture of its own, and making one doesn't change the original" {
+  set_time_limit(120s)
+  tab = open_egg()
+  egg = scene(tab)
+  choose(tab, "New", "Bare floor")
+  draw(tab, [(1000, 1000)])
+  choose(tab, "Pictures", "Duplicate Egg")
+  tab.click("Open Egg copy")
+  expect scene(tab) == egg
+  tab.click("Eraser")
+  draw(tab, [(6000, 3600)])
+  choose(tab, "Palette", "Clay")
+  expect stripe_count(tab) == 1 and stripe(tab, 1, "stroke") == "#b5482a"
+  open_picture(tab, "Egg")
+  expect scene(tab) == egg
+
+  open_picture(tab, "Egg copy")
+  delete_picture(tab, "Egg copy", answer: "Keep it")
+  expect shelf_names(tab) == ["Egg copy*", "Picture 2", "Egg"]
+  delete_picture(tab, "Egg copy")
+  expect shelf_names(tab) == ["Picture 2*", "Egg"] and stripe_count(tab) == 1
+}
+
+test "a name has 1 to 60 characters, not all blank, and needn't differ from another" {
+  set_time_limit(120s)
+  tab = open_bare()
+  choose(tab, "Pictures", "Rename Picture 1")
+  for refused in ["", "   ", "🥚".repeat(61)] {
+    tab.type("Name", refused)
+    tab.press("enter")
+    expect tab.is_disabled("Rename") and shelf_keys(tab) == []
+  }
+
+  tab.click("Cancel")
+  tab.click("Close")
+  name = "🥚".repeat(60)
+  rename_picture(tab, "Picture 1", name)
+  choose(tab, "New", "Bare floor")
+  rename_picture(tab, "Picture 2", name)
+  tab.reload()
+  expect shelf_names(tab) == ["{name}*", name]
+}
+
+test "renaming another picture brings it to the front, and reaches the tab that has it open" {
+  set_time_limit(120s)
+  first = open_egg()
+  egg = scene(first)
+  second = open_bare()
+  draw(second, [(1000, 1000)])
+  rename_picture(second, "Egg", "Hen")
+  expect shelf_names(second) == ["Hen", "Picture 2*"]
+  expect first.texts(css("hgroup p")) == ["Hen"] and scene(first) == egg
+  for choice in ["SVG, in color", "SVG, thin black lines", "PNG picture"] {
+    choose(first, "Save", choice)
+  }
+
+  expect becomes_true(10s, () => first.downloads().size == 3)
+  expect first.downloads().map(file => file.name) == ["Hen.svg", "Hen.svg", "Hen.png"]
+}
+
+test "the keys alone rename, duplicate, open and delete" {
+  set_time_limit(120s)
+  tab = open_bare()
+  tab.press_in("Pictures", "enter")
+  expect tab.is_focused("Open Picture 1")
+  for key in ["tab", "enter", "escape"] { tab.press(key) }
+
+  expect tab.is_focused("Rename Picture 1")
+  for key in ["enter", "e", "b", "enter"] { tab.press(key) }
+
+  expect tab.is_focused("Rename eb")
+  for key in ["tab", "enter"] { tab.press(key) }
+
+  expect tab.texts(css(".name")) == ["eb copy", "eb"]
+  for key in ["tab", "enter"] { tab.press(key) }
+
+  tab.press_in("Delete", "enter")
+  expect tab.texts(css(".name")) == ["eb copy"]
+  tab.press_in("Open eb copy", "enter")
+  expect tab.is_focused("Pictures") and tab.texts(css("hgroup p")) == ["eb copy"]
 }

@@ -23,7 +23,7 @@ pub fn shelf_names(tab: BrowserTab) -> List<Text> {
   tab.click("Pictures")
   var names = tab.texts(css(".shelved .name"))
   for i in 0..names.size {
-    if tab.count(css(".shelved:nth-child({i + 1}) .badge", text: "Open")) == 1 { names[i].add("*") }
+    if tab.count(css(".shelved:nth-child({i + 1}) .badge")) == 1 { names[i].add("*") }
   }
 
   tab.click("Close")
@@ -31,6 +31,13 @@ pub fn shelf_names(tab: BrowserTab) -> List<Text> {
 }
 
 pub fn open_picture(tab: BrowserTab, name: Str) { choose(tab, "Pictures", "Open {name}") }
+
+pub fn rename_picture(tab: BrowserTab, was: Str, name: Str) {
+  choose(tab, "Pictures", "Rename {was}")
+  tab.type("Name", name)
+  tab.press("enter")
+  tab.click("Close")
+}
 
 pub fn delete_picture(tab: BrowserTab, name: Str, answer: Str = "Delete") {
   choose(tab, "Pictures", "Delete {name}")

@@ -1,7 +1,7 @@
 // Which picture this tab has open, and keeping it on the shelf.
 import json { Json }
 import storage
-import ./art/artwork { Artwork }
+import ./art/artwork { Artwork, Name, copy_name }
 import ./art/theme { Theme }
 import ./hand
 import ./paint/starter { Starter }
@@ -100,12 +100,43 @@ pub fn start_over(starter: Starter) {
   open_new(starter, studio.theme)
 }
 
-// Returns false if the browser refuses.
-pub fn delete(id: Str) -> Bool {
+// Why a command changed nothing.
+pub table Snag | text: Str {
+  gone | "That picture has been deleted or damaged."
+  no_room | "The browser has no room to keep that. Delete a picture, and try again."
+  not_deleted | "The browser wouldn't delete that picture."
+}
+
+pub fn pick_theme(theme: Theme) {
+  // The floor is saved with its palette and name, so it mustn't be older than another tab's.
   catch_up()
-  if not shelf.remove(id) { return false }
+  relabel(studio.name, theme)
+}
+
+pub fn rename(id: Str, name: Name) {
+  catch_up()
+  if id == @open_id { return relabel(name, studio.theme) }
+  artwork = artwork_of(id) else fail Snag.gone
+  if name != artwork.name and not shelf.keep(id, Artwork { ..artwork, name }) { fail Snag.no_room }
+}
+
+fn relabel(name: Name, theme: Theme) {
+  if name == studio.name and theme == studio.theme { return }
+  studio.relabel(name, theme)
+  touch()
+  save()
+}
+
+pub fn duplicate(id: Str) {
+  catch_up()
+  artwork = artwork_of(id) else fail Snag.gone
+  if not shelf.keep(shelf.new_id(), Artwork { ..artwork, name: copy_name(artwork.name) }) { fail Snag.no_room }
+}
+
+pub fn delete(id: Str) {
+  catch_up()
+  if not shelf.remove(id) { fail Snag.not_deleted }
   if id == @open_id and not open_newest() { open_new(:bare, studio.theme) }
-  true
 }
 
 // The doodler has changed the picture, so it belongs on the shelf.

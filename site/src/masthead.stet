@@ -12,11 +12,12 @@ import ./paint/starter { Starter }
 import ./rules/line { paint_count }
 import ./studio
 
-const file_name = "lines-that-make-room"
-
 pub view Masthead() {
   <header class="masthead">
-    <h1>"Lines That Make Room"</h1>
+    <hgroup>
+      <h1>"Lines That Make Room"</h1>
+      <p dir="auto">{studio.name}</p>
+    </hgroup>
     <button
       class="ghost icon"
       aria-label="Undo"
@@ -67,7 +68,7 @@ view PaletteMenu() {
       <span class="wide-only">"Palette"</span>
     }
     for theme in Theme.all {
-      <menus.RadioItem checked={studio.theme == theme} on.click={studio.pick_theme(theme)}>
+      <menus.RadioItem checked={studio.theme == theme} on.click={keeping.pick_theme(theme)}>
         <svg
           class="sample"
           viewBox="0 0 60 24"
@@ -97,11 +98,11 @@ view SaveMenu() {
 }
 
 fn save_svg(finish: Finish) {
-  Files.download(Files.from_bytes("{file_name}.svg", "image/svg+xml", svg_of(studio.floor, finish)))
+  Files.download(Files.from_bytes("{studio.name}.svg", "image/svg+xml", svg_of(studio.floor, finish)))
 }
 
 action save_png() {
   queue if running
 
-  Files.download(await png_of(studio.floor, studio.theme, "{file_name}.png"))
+  Files.download(await png_of(studio.floor, studio.theme, "{studio.name}.png"))
 }

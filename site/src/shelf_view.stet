@@ -1,7 +1,8 @@
 // The shelf of pictures, in a dialog.
+import browser
 import icons { Icon }
 import widgets/dialog
-import ./art/artwork { Artwork }
+import ./art/artwork { Artwork, Name, max_name }
 import ./art/outline { path_of }
 import ./browsing
 import ./keeping
@@ -24,6 +25,7 @@ pub view ShelfView() {
 }
 
 view Card(id: Str) {
+  var is_renaming = false
   live is_open = id == keeping.open_id
   live artwork = keeping.artwork_of(id)
 
@@ -39,13 +41,47 @@ view Card(id: Str) {
         <span class="name">{browsing.damaged_name}</span>
       </div>
     }
+    if @is_open { <span class="badge">"Open now"</span> }
     <div class="commands">
-      if @is_open { <span class="badge primary">"Open"</span> }
-      <button class="ghost icon" aria-label="Delete {@artwork?.name else browsing.damaged_name}" data-tip="Delete" on.click={browsing.delete(id)}>
+      if @artwork is some(shown) {
+        <Command verb="Rename" name={shown.name} on.click={@is_renaming = true}><Icon name={icons.pencil}/></Command>
+        <Command verb="Duplicate" name={shown.name} on.click={browsing.duplicate(id)}><Icon name={icons.files}/></Command>
+      }
+      <Command verb="Delete" name={@artwork?.name else browsing.damaged_name} on.click={browsing.delete(id)}>
         <Icon name={icons.trash_2}/>
-      </button>
+      </Command>
     </div>
+    if @is_renaming and @artwork is some(shown) {
+      <Renaming was={shown.name} on.rename={browsing.rename(id, value)} on.close={@is_renaming = false}/>
+    }
   </li>
+}
+
+view Command(verb: Str, name: Str, children: view(), on.click) {
+  <button class="ghost icon" aria-label="{verb} {name}" data-tip={verb} on.click={on.click()}>children()</button>
+}
+
+view Renaming(was: Str, on.rename: Name, on.close) {
+  var typed: Text = was
+  live name = Name.of(@typed)
+
+  <dialog.Dialog aria-label="Rename this picture" on.close={on.close()}>
+    <form on.submit={
+      on.rename(@name else return)
+      on.close()
+    }>
+      <h2>"Rename this picture"</h2>
+      <label>
+        "Name"
+        <input aria-label="Name" dir="auto" autocomplete="off" autofocus aria-invalid={@name is none} value={edit @typed} on.mount={element.select()}/>
+        <small class.danger={@name is none}>"1 to {max_name} characters, not all blank"</small>
+      </label>
+      <footer>
+        <button type="button" on.click={on.close()}>"Cancel"</button>
+        <button class="primary" disabled={@name is none}>"Rename"</button>
+      </footer>
+    </form>
+  </dialog.Dialog>
 }
 
 view Likeness(artwork: Artwork) {

@@ -61,15 +61,6 @@ pub fn play(starter: Starter, new_name: Name, new_theme: Theme) {
   @is_playing = not @strokes.is_empty()
 }
 
-pub fn pick_theme(picked: Theme) {
-  // The floor is saved with its palette, so it mustn't be older than another tab's.
-  keeping.catch_up()
-  if picked == @theme { return }
-  @theme = picked
-  keeping.touch()
-  save()
-}
-
 pub fn begin_stroke(at: Vector) {
   if @is_playing { end_strokes() }
   last = if @strokes.last() is some(stroke) {

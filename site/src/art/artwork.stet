@@ -16,6 +16,13 @@ pub fn next_name(taken: [Name]) -> Name {
 
 fn number_in(name: Name) -> Int? { Int(try u32.of(try name.strip_prefix("Picture ")?.to_int())) }
 
+pub fn copy_name(name: Name) -> Name {
+  Name.of("{name.first_chars(max_name - 5)} copy") else panic("it's short enough, and not blank")
+}
+
+expect copy_name("Egg") == "Egg copy"
+expect copy_name("🥚".repeat(60)) == "🥚".repeat(55) + " copy"
+
 expect next_name([]) == "Picture 1"
 expect next_name(["Egg"]) == "Picture 2"
 expect next_name(["Picture 7", "Picture 3"]) == "Picture 8"
