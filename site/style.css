@@ -24,7 +24,7 @@
 .sample { flex: none; width: 60px; height: 24px; border-radius: 6px; box-shadow: 0 0 0 1px #8884; fill: none; stroke-width: 5.5; stroke-linecap: round }
 
 /* The floor is as large as fits, and keeps its shape, so that the pointer maps onto it exactly. */
-.stage { container-type: size; display: grid; place-items: center }
+.stage { position: relative; container-type: size; display: grid; place-items: center }
 .floor-wide { aspect-ratio: 16 / 9; width: min(100cqw, 100cqh * 16 / 9) }
 .floor-tall { aspect-ratio: 9 / 16; width: min(100cqw, 100cqh * 9 / 16) }
 
@@ -41,6 +41,9 @@
 
 /* Browsers outline a focused SVG even after a click. */
 .floor:focus:not(:focus-visible) { outline: none }
+
+/* It lies over the floor, since taking room would resize that in the middle of a stroke. */
+.unkept { position: absolute; top: 0.5rem; max-width: calc(100% - 1rem); margin: 0; padding: 0.4rem 0.9rem; border-radius: 14px; background: #9c2b12; color: #fff; font-size: 0.9rem; text-align: center; pointer-events: none }
 
 .stripe.doomed { opacity: 0.3 }
 .pin-ring { fill: currentColor; fill-opacity: 0.08; stroke: currentColor; stroke-width: 14; stroke-dasharray: 1 44 }

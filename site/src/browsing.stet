@@ -2,6 +2,8 @@
 import widgets/dialog
 import ./art/artwork { Name }
 import ./keeping { Snag }
+import ./paint/starter { Starter }
+import ./studio
 
 pub const damaged_name = "Damaged picture"
 
@@ -18,17 +20,31 @@ pub fn show() {
 
 pub fn close() { @is_showing = false }
 
-pub fn open(id: Str) {
-  if id != keeping.open_id {
-    keeping.save()
-    keeping.catch_up()
-    if not keeping.open(id) {
-      @notice = Snag.gone.text
-      return
-    }
-  }
+pub action open(id: Text) {
+  skip if running
 
-  close()
+  if id == keeping.open_id { return close() }
+  if not await may_leave() { return }
+  keeping.catch_up()
+  if keeping.open(id) { close() } else { @notice = Snag.gone.text }
+}
+
+pub action start_over(starter: Starter) {
+  skip if running
+
+  if await may_leave() { keeping.open_new(starter, studio.theme) }
+}
+
+// Keeps the open picture as far as the brush has got, or else asks whether it may be lost.
+fn may_leave() -> Bool {
+  keeping.save()
+  keeping.standing != :unkept or await dialog.confirm(
+    "Leave “{studio.name}”?",
+    detail: "The browser couldn't keep its latest changes, so they'll be lost. To keep them, stay and save an SVG in color, or delete another picture.",
+    accept: "Leave anyway",
+    decline: "Stay",
+    is_destructive: true,
+  )
 }
 
 pub fn rename(id: Str, name: Name) { attempt(() => keeping.rename(id, name)) }

@@ -9,7 +9,7 @@ import ./shelf/packing { Kept, pack, unpack }
 import ./shelf/shelf
 import ./studio
 
-pub type Standing = kept | untouched | deleted
+pub type Standing = kept | untouched | deleted | unkept
 Standing is Json
 
 pub var open_id = ""
@@ -17,18 +17,21 @@ pub var open_id = ""
 // The open picture as the shelf last had it.
 var shelved: Artwork? = none
 var is_touched = false
+var has_failed = false
 
 pub live standing: Standing = if not @is_touched {
   :untouched
+} else if @has_failed {
+  :unkept
 } else if @shelved is not none and not shelf.has(@open_id) {
   :deleted
 } else {
   :kept
 }
 
-// The shelf as this tab shows it. A new floor is there too, so that it can be named.
-pub live listed = if @standing == :untouched {
-  [@open_id] + shelf.newest_first
+// The shelf as this tab shows it. The open picture is there even if it has yet to be kept.
+pub live listed = if @standing is :untouched | :unkept {
+  [@open_id] + shelf.newest_first.filter(id => id != @open_id)
 } else {
   shelf.newest_first
 }
@@ -61,14 +64,14 @@ fn read_bookmark() -> Bookmark? {
 }
 
 fn resume(mark: Bookmark) -> Bool {
-  if open(mark.id) { return true }
-  own = unpack(mark.packed else return false) else return false
+  own = unpack(mark.packed else return open(mark.id)) else return open(mark.id)
+  on_shelf = copy shelf.get(mark.id)
+  if on_shelf is some(theirs) and (mark.standing != :unkept or theirs.changed >= own.changed) {
+    return open(mark.id)
+  }
+
   studio.show(own.artwork)
-  track(
-    mark.id,
-    if mark.standing == :deleted { own.artwork } else { none },
-    mark.standing != :untouched,
-  )
+  track(mark.id, if mark.standing == :deleted { own.artwork } else { on_shelf?.artwork }, mark.standing != :untouched)
   true
 }
 
@@ -82,7 +85,7 @@ pub fn open(id: Str) -> Bool {
 
 fn open_newest() -> Bool { open(copy shelf.newest_first.first() else return false) }
 
-fn open_new(starter: Starter, theme: Theme) {
+pub fn open_new(starter: Starter, theme: Theme) {
   studio.play(starter, shelf.new_name(), theme)
   track(shelf.new_id(), none, false)
 }
@@ -93,11 +96,6 @@ fn track(id: Str, on_shelf: Artwork?, touched: Bool) {
   @shelved = on_shelf
   @is_touched = touched
   save()
-}
-
-pub fn start_over(starter: Starter) {
-  save()
-  open_new(starter, studio.theme)
 }
 
 // Why a command changed nothing.
@@ -136,7 +134,12 @@ pub fn duplicate(id: Str) {
 pub fn delete(id: Str) {
   catch_up()
   if not shelf.remove(id) { fail Snag.not_deleted }
-  if id == @open_id and not open_newest() { open_new(:bare, studio.theme) }
+  if id != @open_id {
+    // There may be room for it now.
+    if @has_failed { save() }
+  } else if not open_newest() {
+    open_new(:bare, studio.theme)
+  }
 }
 
 // The doodler has changed the picture, so it belongs on the shelf.
@@ -146,7 +149,9 @@ pub fn touch() { @is_touched = true }
 pub fn save() {
   avoid_damage()
   artwork = studio.artwork()
-  if @is_touched and @shelved != artwork and shelf.keep(@open_id, artwork) { @shelved = artwork }
+  is_changed = @is_touched and @shelved != artwork
+  @has_failed = is_changed and not shelf.keep(@open_id, artwork)
+  if is_changed and not @has_failed { @shelved = artwork }
   packed = if @standing == :kept {
     none
   } else {
@@ -184,5 +189,5 @@ pub fn catch_up() {
     @is_touched = true
   }
 
-  if @standing != was { save() }
+  if @standing != was or @has_failed { save() }
 }

@@ -56,7 +56,7 @@ view NewMenu() {
       <span class="wide-only">"New"</span>
     }
     for starter in Starter.all {
-      <menus.MenuItem on.click={keeping.start_over(starter)}>{starter.label}</menus.MenuItem>
+      <menus.MenuItem on.click={browsing.start_over(starter)}>{starter.label}</menus.MenuItem>
     }
   </menus.Menu>
 }

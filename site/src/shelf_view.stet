@@ -41,7 +41,7 @@ view Card(id: Str) {
         <span class="name">{browsing.damaged_name}</span>
       </div>
     }
-    if @is_open { <span class="badge">"Open now"</span> }
+    if @is_open { <span class="badge">if keeping.standing == :unkept { "Open, not kept" } else { "Open now" }</span> }
     <div class="commands">
       if @artwork is some(shown) {
         <Command verb="Rename" name={shown.name} on.click={@is_renaming = true}><Icon name={icons.pencil}/></Command>

@@ -1,0 +1,108 @@
+// The browser refuses to store any more.
+import test_tabs { BrowserTab, css, open_blank_tab, open_tab, wait }
+import ./before_shelf { old_floor, old_stripes, old_theme }
+import ./doodler {
+  choose, delete_picture, draw, open_bare, open_key, open_picture, rename_picture, scene,
+  shelf_keys, shelf_names, stripe, stripe_count,
+}
+
+with test_tabs
+
+// Two pictures of one dot each. The second is open.
+fn open_two() -> BrowserTab {
+  tab = open_tab("/")
+  for x in [1000, 2000] {
+    choose(tab, "New", "Bare floor")
+    draw(tab, [(x, 3000)])
+  }
+
+  tab
+}
+
+fn stored(tab: BrowserTab) -> List<Text?> { shelf_keys(tab).map(key => tab.stored(:local, key)) }
+
+fn says_unkept(tab: BrowserTab) -> Bool {
+  tab.texts(css(".unkept")).any(text => text.contains("isn't kept"))
+}
+
+test "the page says that a change isn't kept, still downloads it, and asks before leaving it" {
+  set_time_limit(120s)
+  tab = open_two()
+  before = stored(tab)
+  tab.set_storage_full(true)
+  expect not says_unkept(tab)
+  draw(tab, [(4000, 3000), (5000, 3000)])
+  wait(10s)
+  mine = scene(tab)
+  expect says_unkept(tab)
+  choose(tab, "Save", "SVG, in color")
+  expect tab.downloads()[0].text().contains(stripe(tab, 2))
+
+  choose(tab, "New", "Whirlpool")
+  tab.click("Stay")
+  open_picture(tab, "Picture 1")
+  tab.click("Stay")
+  expect scene(tab) == mine and tab.texts(css(".badge")) == ["Open, not kept"]
+  tab.click("Open Picture 1")
+  tab.click("Leave anyway")
+  expect stripe_count(tab) == 1 and not says_unkept(tab) and stored(tab) == before
+}
+
+test "a stroke that's still under way can't be left without asking either" {
+  set_time_limit(120s)
+  tab = open_two()
+  tab.set_storage_full(true)
+  doodler.hold(tab, [(4000, 3000), (5000, 3000)])
+  tab.press_in("New", "enter")
+  tab.press("enter")
+  expect tab.is_visible("Leave anyway") and stripe_count(tab) == 2
+}
+
+test "a rename or a duplicate that can't be kept says so, and changes nothing" {
+  set_time_limit(120s)
+  tab = open_two()
+  before = stored(tab)
+  tab.set_storage_full(true)
+  choose(tab, "Pictures", "Duplicate Picture 1")
+  expect tab.has_text(css(".shelf .alert"), "no room")
+  tab.click("Close")
+  choose(tab, "Pictures", "Rename Picture 1")
+  expect not tab.has_text(css(".shelf .alert"), "no room")
+  tab.type("Name", "A longer name")
+  tab.press("enter")
+  expect tab.has_text(css(".shelf .alert"), "no room") and stored(tab) == before
+}
+
+// Uses up all that Chromium allows a site, which leaves each tab's own storage working.
+fn fill_up(tab: BrowserTab) {
+  used = tab.stored_keys(:local).sum(key => key.size + (tab.stored(:local, key)?.size else 0))
+  tab.store(:local, "x", "x".repeat(5_242_880 - used - 1))
+}
+
+test "a change that isn't kept outlasts a reload, and is kept once a delete has made room" {
+  set_time_limit(120s)
+  tab = open_two()
+  fill_up(tab)
+  draw(tab, [(4000, 3000), (5000, 3000)])
+  mine = scene(tab)
+  tab.reload()
+  expect scene(tab) == mine and says_unkept(tab)
+  delete_picture(tab, "Picture 1")
+  expect not says_unkept(tab) and scene(open_tab("/")) == mine
+}
+
+test "the floor from before the shelf opens, and stays, when there's no room to move it" {
+  set_time_limit(120s)
+  tab = open_blank_tab()
+  tab.store(:local, "picture", old_floor)
+  tab.store(:local, "theme", old_theme)
+  tab.set_storage_full(true)
+  tab.visit("/")
+  expect scene(tab)[2..11] == old_stripes and shelf_names(tab) == ["Picture 1*"]
+  expect tab.stored(:local, "picture") == old_floor
+
+  tab.set_storage_full(false)
+  draw(tab, [(1000, 1000)])
+  tab.reload()
+  expect stripe_count(tab) == 4 and shelf_names(tab) == ["Picture 1*"]
+}
