@@ -34,3 +34,13 @@ pub const old_stripes: List<Text> = [
   "#4ce0b3",
   "64",
 ]
+
+pub const old_svg = """
+  <svg xmlns='http://www.w3.org/2000/svg' width='1280' height='720'
+    viewBox='0 0 12800 7200' fill='none' stroke-linecap='round' stroke-linejoin='round'>
+  <rect width='12800' height='7200' fill='#15172e'/>
+  <path d='M{line}' stroke='#ff5d8f' stroke-width='100'/>
+  <path d='M{ring}Z' stroke='#ffc857' stroke-width='30'/>
+  <path d='M4700,3600Z' stroke='#4ce0b3' stroke-width='64'/>
+  </svg>
+  """

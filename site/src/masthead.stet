@@ -2,7 +2,7 @@
 import browser
 import icons { Icon }
 import widgets/menus
-import ./art/line_art { Finish, svg_of }
+import ./art/line_art { color_svg_of, svg_of }
 import ./art/snapshot { png_of }
 import ./art/theme { Theme }
 import ./browsing
@@ -91,14 +91,14 @@ view SaveMenu() {
       <Icon name={icons.download}/>
       <span class="wide-only">"Save"</span>
     }
-    <menus.MenuItem on.click={save_svg(:painted(studio.theme))}>"SVG, in color"</menus.MenuItem>
-    <menus.MenuItem on.click={save_svg(:pen)}>"SVG, thin black lines"</menus.MenuItem>
+    <menus.MenuItem on.click={save_svg(color_svg_of(studio.artwork()))}>"SVG, in color"</menus.MenuItem>
+    <menus.MenuItem on.click={save_svg(svg_of(studio.floor, :pen))}>"SVG, thin black lines"</menus.MenuItem>
     <menus.MenuItem on.click={save_png()}>"PNG picture"</menus.MenuItem>
   </menus.Menu>
 }
 
-fn save_svg(finish: Finish) {
-  Files.download(Files.from_bytes("{studio.name}.svg", "image/svg+xml", svg_of(studio.floor, finish)))
+fn save_svg(text: Str) {
+  Files.download(Files.from_bytes("{studio.name}.svg", "image/svg+xml", text))
 }
 
 action save_png() {

@@ -11,7 +11,7 @@ import ./rules/samples { level, ring }
 
 with test_tabs
 
-test "each SVG has the lines that are on the floor, and no pins" {
+test "each SVG has the lines that are on the floor, and shows no pins" {
   tab = open_bare()
   expect tab.is_disabled("Save")
   draw(tab, [(4000, 1000), (4000, 3000)])
@@ -28,9 +28,11 @@ test "each SVG has the lines that are on the floor, and no pins" {
 
   [painted, pen] = tab.downloads().map(file => file.body.utf8_lossy()) else panic("two files")
   expect painted.contains("<rect width='12800' height='7200' fill='#15172e'/>")
-  expect painted.contains("<path d='{stripe(tab, 1)}' stroke='#ff5d8f' stroke-width='100'/>")
+  expect painted.contains(
+    "<path d='{stripe(tab, 1)}' stroke='#ff5d8f' stroke-width='100' data-painted="
+  )
   expect painted.contains("<path d='{stripe(tab, 2)}' stroke='#ffc857' stroke-width='100'/>")
-  expect painted.lines().size == 6
+  expect painted.lines().size == 7 and painted.lines()[2].starts_with("<defs>")
   for n in 1..=2 {
     expect pen.contains("<path d='{stripe(tab, n)}' stroke='#000000' stroke-width='20'/>")
   }

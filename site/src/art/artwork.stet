@@ -16,6 +16,15 @@ pub fn next_name(taken: [Name]) -> Name {
 
 fn number_in(name: Name) -> Int? { Int(try u32.of(try name.strip_prefix("Picture ")?.to_int())) }
 
+// A file's name without its extension, if that leaves anything.
+pub fn name_of_file(file_name: Str) -> Name? {
+  (stem, extension) = file_name.cut_last('.')
+  Name.of((if extension?.lower_ascii() == "svg" { stem } else { file_name }).first_chars(max_name))
+}
+
+expect name_of_file("v1.2.SVG") == "v1.2" and name_of_file("v1.2") == "v1.2"
+expect name_of_file("é".repeat(70) + ".svg") == "é".repeat(60) and name_of_file(" .svg") is none
+
 pub fn copy_name(name: Name) -> Name {
   Name.of("{name.first_chars(max_name - 5)} copy") else panic("it's short enough, and not blank")
 }

@@ -1,26 +1,45 @@
-// The picture as an SVG file. Pins are scaffolding, so they're left out.
+// The picture as an SVG file. Pins are scaffolding, so they don't show.
+import codec
+import json { Json }
 import markup
 import ../rules/floor { Floor }
+import ../rules/pin { Pin }
+import ./artwork { Artwork, Name }
 import ./outline { path_of }
 import ./theme { Theme }
 
-// A pen plotter wants one thin black path for each line, and no background.
-pub type Finish = painted(Theme) | pen
+// What a file needs, besides its lines, to be opened again. It's written as base64, so that no name
+// can be taken for markup, or have a character that XML forbids.
+pub data Notes { name: Name, pins: List<Pin> }
+Notes is Json { is_saved = true }
+
+// A pen plotter wants one thin black path for each line, and no background. A file in color that
+// was saved before there was a shelf has no notes.
+pub type Finish = painted(Theme, Notes?) | pen
+
+pub fn color_svg_of(artwork: Artwork) -> Text {
+  svg_of(artwork.floor, :painted(artwork.theme, Notes { name: artwork.name, pins: artwork.floor.pins }))
+}
 
 pub fn svg_of(floor: Floor, finish: Finish) -> Text {
   (width, height) = (floor.shape.width, floor.shape.height)
   var parts = List<Html>()
-  if finish is :painted(theme) {
+  if finish is :painted(theme, notes) {
+    if notes is some(written) {
+      parts.push("<defs><desc>{codec.base64(json.encode(written))}</desc></defs>\n")
+    }
     parts.push("<rect width='{width}' height='{height}' fill='{theme.ground}'/>\n")
   }
 
   for line in floor.lines {
     (color, thickness): (Literal, Int) = match finish {
-      :painted(theme) => (theme.color(line.style.paint), line.style.weight.width)
+      :painted(theme, _) => (theme.color(line.style.paint), line.style.weight.width)
       :pen => ("#000000", 20)
     }
 
-    parts.push("<path d='{path_of(line)}' stroke='{color}' stroke-width='{thickness}'/>\n")
+    // A painted length goes with its line, so it's still right if another line is deleted.
+    painted: Int? = if finish is :painted(_, some(_)) { line.pushed_from.map(length => Int(length)) } else { none }
+    parts.push("<path d='{path_of(line)}' stroke='{color}' stroke-width='{thickness}' data-painted='{painted}'/>\n")
   }
 
   file: Html = """

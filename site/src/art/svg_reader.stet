@@ -1,0 +1,101 @@
+// Opens an SVG in color again. The file is only ever searched as text, and it's taken only if it's
+// just what the page would write for the picture that was found. So nothing can be hiding in it
+// that would make it look different.
+import codec
+import json
+import ../rules/floor { Floor, Shape }
+import ../rules/line { Line, Style, Weight, paint_count }
+import ../rules/point { Coordinate, Point }
+import ./artwork { Artwork, Name }
+import ./line_art { Notes, color_svg_of, svg_of }
+import ./theme { Theme }
+
+pub table Refusal | text: Str {
+  unreadable      | "The browser couldn't read it."
+  empty           | "It's empty."
+  not_svg         | "It isn't an SVG. Only an “SVG, in color” that this page saved can be opened."
+  no_colors       | "It has none of this page's palettes. Only an “SVG, in color” can be opened, and not one of thin black lines."
+  cut_short       | "It's cut short, so part of the picture is missing."
+  foreign         | "Another program made it or changed it, in a way that this page can't follow."
+  breaks_rule     | "Its lines break the rules of the floor. One crosses or crowds another, has a kink or a jump, leaves the floor, or has lost over half its length."
+}
+
+// A file from before the shelf has no name in it, and is given `spare_name`.
+pub fn read_svg(file: Str, spare_name: Name) -> Artwork fails Refusal {
+  text = tidied(file)
+  if text.is_empty() { fail Refusal.empty }
+  if not text.contains("<svg") { fail Refusal.not_svg }
+  if not text.contains("</svg>") { fail Refusal.cut_short }
+
+  shape = shape_in(text) else fail Refusal.foreign
+  theme = theme_in(text) else fail Refusal.no_colors
+  lines = lines_in(text, theme) else fail Refusal.foreign
+  notes = notes_in(text)
+  floor = Floor.of(shape, lines, notes?.pins else []) else fail Refusal.breaks_rule
+  if svg_of(floor, :painted(theme, notes)) != text { fail Refusal.foreign }
+  Artwork { name: notes?.name else spare_name, theme, floor }
+}
+
+// Editors and mail change these without being asked.
+fn tidied(file: Str) -> Text { file.trim().replace("\r\n", "\n") }
+
+// The text between the first `start` and the next `end`.
+fn between(text: Str, start: Str, end: Str) -> Text? {
+  (inside, rest) = (try text.cut_text(start).1).cut_text(end)
+  if rest is none { none } else { inside }
+}
+
+fn attribute(tag: Str, name: Str) -> Text? { between(tag, " {name}='", "'") }
+
+fn shape_in(text: Str) -> Shape? {
+  Shape.all.first_where(shape => attribute(text, "viewBox") == "0 0 {shape.width} {shape.height}")
+}
+
+fn theme_in(text: Str) -> Theme? {
+  ground = try attribute(try between(text, "<rect", ">"), "fill")
+  Theme.all.first_where(theme => theme.ground == ground)
+}
+
+fn notes_in(text: Str) -> Notes? {
+  bytes = try codec.from_base64(try between(text, "<desc>", "</desc>"))
+  json.try_decode<Notes>(try bytes.utf8())
+}
+
+fn lines_in(text: Str, theme: Theme) -> List<Line>? {
+  var lines = List<Line>()
+  for tag in text.split('<') {
+    if tag.starts_with("path ") { lines.push(try line_in(tag, theme)) }
+  }
+
+  lines
+}
+
+fn line_in(tag: Str, theme: Theme) -> Line? {
+  path = try attribute(tag, "d")?.strip_prefix("M")
+  var beads = List<Point>()
+  for place in (path.strip_suffix("Z") else path).split(' ') { beads.push(try point_in(place)) }
+
+  Line {
+    is_closed: path.ends_with("Z") and beads.size > 1,
+    beads,
+    style: try style_in(tag, theme),
+    pushed_from: painted_length_in(tag),
+  }
+}
+
+fn point_in(place: Str) -> Point? {
+  (x, y) = place.cut(',')
+  Point(try Coordinate.of(try x.to_int()), try Coordinate.of(try y?.to_int()))
+}
+
+fn style_in(tag: Str, theme: Theme) -> Style? {
+  (color, width) = (try attribute(tag, "stroke"), try attribute(tag, "stroke-width")?.to_int())
+  weight = try Weight.all.first_where(it => it.width == width)
+  for paint in 0..paint_count {
+    if theme.color(paint) == color { return Style { paint, weight } }
+  }
+
+  none
+}
+
+fn painted_length_in(tag: Str) -> Size? { Size.of(try attribute(tag, "data-painted")?.to_int()) }

@@ -1,0 +1,110 @@
+import ../before_shelf { old_floor, old_svg }
+import ../rules/floor { read_picture }
+import ../rules/pin { Pin }
+import ./any_artwork { Recipe }
+
+fn old_artwork() -> Artwork {
+  floor = read_picture(old_floor)?.checked() else panic("the old floor is legal")
+  Artwork { name: `Tom & "Jo" <b>`, theme: :midnight, floor }
+}
+
+test "any picture comes back from its file" (recipe: Recipe) {
+  artwork = recipe.artwork()
+  expect read_svg(color_svg_of(artwork), "Spare") == artwork
+}
+
+test "no name shows in the file's markup, and each comes back" {
+  name: Name = each("</desc><script>alert(1)</script>", "\u{1}\u{ffff}\r\n", " ]]> &amp; '🥚' ")
+  artwork = Artwork { ..old_artwork(), name }
+  file = color_svg_of(artwork)
+  expect read_svg(file, "Spare") == artwork
+  expect file.bytes.count(byte => byte == '<') == 10 and not file.has('&')
+}
+
+test "a file has only its notes and its painted lengths more than it had before the shelf" {
+  lines = color_svg_of(old_artwork()).replace(" data-painted='600'", "").lines()
+  expect lines.filter(line => not line.starts_with("<defs>")) == old_svg.lines()
+}
+
+test "a file from before the shelf has its palette, no pins, and lines as long as they were painted" {
+  was = old_artwork().floor
+  opened = read_svg(old_svg, "Spare")
+  expect opened.name == "Spare" and opened.theme == :midnight and opened.floor.pins == List<Pin>()
+  expect opened.floor.lines == was.lines.map(line => Line { ..line, pushed_from: none })
+}
+
+test "a file that's had its line endings changed is the same picture" {
+  expect read_svg(color_svg_of(old_artwork()).replace("\n", "\r\n") + "\r\n", "Spare")
+    == old_artwork()
+}
+
+test "a file that's had a line deleted opens without it, and the others keep their painted lengths" {
+  gone = each(0..3)
+  var rows = color_svg_of(old_artwork()).lines(), expected = old_artwork()
+  _ = rows.remove(4 + gone)
+  expected.floor.remove_line(gone)
+  expect read_svg(rows.join("\n"), "Spare") == expected
+}
+
+test "other kinds of file are refused, each with its reason" {
+  whole = color_svg_of(old_artwork())
+  expect read_svg(" \n", "Spare") fails Refusal.empty
+  expect read_svg(old_floor, "Spare") fails Refusal.not_svg
+  expect read_svg(svg_of(old_artwork().floor, :pen), "Spare") fails Refusal.no_colors
+  expect read_svg(`<svg viewBox="0 0 9 9"></svg>`, "Spare") fails Refusal.foreign
+  for size in 4..whole.size {
+    expect read_svg(whole[..size], "Spare") fails Refusal.cut_short
+  }
+}
+
+test "a file whose lines break a rule is refused" {
+  (part, edited) = each(
+    (
+      "</svg>",
+      "<path d='M4200,3500 4200,3600 4200,3700' stroke='#ff5d8f' stroke-width='30'/>\n</svg>",
+    ),
+    ("</svg>", "<path d='M4200,0 4200,7000' stroke='#ff5d8f' stroke-width='30'/>\n</svg>"),
+    ("M4700,3600Z", "M4673,3600Z"),
+    ("M4700,3600Z", "M4700,7201Z"),
+    ("4533,3600'", "4533,3600Z'"),
+    ("'600'", "'1067'"),
+  )
+  expect read_svg(
+    color_svg_of(old_artwork()).replace(part, edited),
+    "Spare",
+  ) fails Refusal.breaks_rule
+}
+
+test "a file with anything else that could change its look is refused" {
+  (part, edited) = each(
+    ("</svg>", "<circle r='900' fill='red'/></svg>"),
+    ("</svg>", "<script>alert(1)</script></svg>"),
+    ("</svg>", "<image href='https://example.com/a.png'/></svg>"),
+    ("<path d='M4700", "<path transform='scale(2)' d='M4700"),
+    (
+      "<path d='M4700,3600Z' stroke='#4ce0b3' stroke-width='64'/>",
+      "<!--<path d='M4700,3600Z' stroke='#4ce0b3' stroke-width='64'/>-->",
+    ),
+    ("fill='none'", "fill='black'"),
+    ("#4ce0b3", "#4ce0b4"),
+    ("'64'", "'65'"),
+    ("M4700,3600Z", "M4700,3600"),
+    ("<desc>", "<desc>AAAA"),
+    ("'600'", "'-1'"),
+  )
+  expect read_svg(color_svg_of(old_artwork()).replace(part, edited), "Spare") fails Refusal.foreign
+}
+
+type Digit = u8 where '0' <= it <= '9'
+
+test "whichever digit of a file is changed, it opens as it now is, or is refused" (
+  at: u16,
+  digit: Digit,
+) {
+  var bytes = color_svg_of(old_artwork()).into_bytes()
+  places = List.filled_by(bytes.size, i => i).filter(i => bytes[i].is_digit())
+  bytes[places[Int(at) % places.size]] = digit
+  edited = bytes.utf8_lossy()
+  opened = read_svg(edited, "Spare") catch _ { return }
+  expect color_svg_of(opened) == edited
+}
