@@ -80,7 +80,7 @@ button.cover:hover .likeness { box-shadow: 0 0 0 2px var(--foreground) }
 .damaged { display: grid; place-content: center; justify-items: center; gap: 0.25rem; background: var(--muted); color: var(--muted-foreground); font-size: 0.8rem }
 .commands { display: flex; align-items: center; justify-content: end; color: var(--muted-foreground) }
 .shelved > .badge { position: absolute; inset: 12px auto auto 12px; background: var(--foreground); color: var(--background); pointer-events: none }
-dialog.confirm { overflow-wrap: anywhere }
+dialog.confirm, .shelf .alert { overflow-wrap: anywhere }
 
 @media (max-width: 48rem) {
   .studio { padding-inline: 0.5rem }

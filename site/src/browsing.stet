@@ -1,8 +1,11 @@
 // What the doodler does at the shelf, and the questions that come first.
+import browser
 import widgets/dialog
-import ./art/artwork { Name }
+import ./art/artwork { Artwork, Name, name_of_file }
+import ./art/svg_reader { Refusal, read_svg }
 import ./keeping { Snag }
 import ./paint/starter { Starter }
+import ./shelf/shelf
 import ./studio
 
 pub const damaged_name = "Damaged picture"
@@ -33,6 +36,28 @@ pub action start_over(starter: Starter) {
   skip if running
 
   if await may_leave() { keeping.open_new(starter, studio.theme) }
+}
+
+pub action open_file(file: File) {
+  queue if running
+
+  @notice = ""
+  artwork = await read_file(file) catch refusal {
+    @notice = "“{Files.name(file)}” wasn't opened. {refusal.text}"
+    return
+  }
+
+  if not await may_leave() { return }
+  keeping.add(artwork)
+  close()
+}
+
+fn read_file(file: File) -> Artwork fails Refusal {
+  // A look at its start saves reading the whole of a film.
+  start = await Files.read_bytes(Files.slice(file, 0, 4096)) else fail Refusal.unreadable
+  if start.size < Files.size(file) and not start.contains("<svg") { fail Refusal.not_svg }
+  text = await Files.read_text(file) else fail Refusal.not_svg
+  read_svg(text, name_of_file(Files.name(file)) else shelf.new_name())
 }
 
 // Keeps the open picture as far as the brush has got, or else asks whether it may be lost.

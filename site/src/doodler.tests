@@ -32,6 +32,13 @@ pub fn shelf_names(tab: BrowserTab) -> List<Text> {
 
 pub fn open_picture(tab: BrowserTab, name: Str) { choose(tab, "Pictures", "Open {name}") }
 
+pub fn open_file(tab: BrowserTab, name: Str, contents: [u8]) {
+  tab.add_file(name, "image/svg+xml", contents)
+  tab.click("Pictures")
+  tab.type(css("input[type=file]"), name)
+  wait(200ms)
+}
+
 pub fn rename_picture(tab: BrowserTab, was: Str, name: Str) {
   choose(tab, "Pictures", "Rename {was}")
   tab.type("Name", name)
@@ -50,6 +57,8 @@ pub fn open_key(tab: BrowserTab) -> Text {
   bookmark = tab.stored(:session, "open") else panic("a tab always has a picture open")
   json.parse(bookmark).at("id").text()
 }
+
+pub fn shelf_texts(tab: BrowserTab) -> List<Text?> { shelf_keys(tab).map(key => tab.stored(:local, key)) }
 
 pub fn shelf_keys(tab: BrowserTab) -> List<Text> {
   tab.stored_keys(:local).filter(key => key.starts_with("picture"))

@@ -1,9 +1,9 @@
 // The browser refuses to store any more.
 import test_tabs { BrowserTab, css, open_blank_tab, open_tab, wait }
-import ./before_shelf { old_floor, old_stripes, old_theme }
+import ./before_shelf { old_floor, old_stripes, old_svg, old_theme }
 import ./doodler {
-  choose, delete_picture, draw, open_bare, open_key, open_picture, rename_picture, scene,
-  shelf_keys, shelf_names, stripe, stripe_count,
+  choose, delete_picture, draw, open_file, open_picture, rename_picture, scene, shelf_keys,
+  shelf_names, shelf_texts, stripe, stripe_count,
 }
 
 with test_tabs
@@ -19,8 +19,6 @@ fn open_two() -> BrowserTab {
   tab
 }
 
-fn stored(tab: BrowserTab) -> List<Text?> { shelf_keys(tab).map(key => tab.stored(:local, key)) }
-
 fn says_unkept(tab: BrowserTab) -> Bool {
   tab.texts(css(".unkept")).any(text => text.contains("isn't kept"))
 }
@@ -28,7 +26,7 @@ fn says_unkept(tab: BrowserTab) -> Bool {
 test "the page says that a change isn't kept, still downloads it, and asks before leaving it" {
   set_time_limit(120s)
   tab = open_two()
-  before = stored(tab)
+  before = shelf_texts(tab)
   tab.set_storage_full(true)
   expect not says_unkept(tab)
   draw(tab, [(4000, 3000), (5000, 3000)])
@@ -45,7 +43,7 @@ test "the page says that a change isn't kept, still downloads it, and asks befor
   expect scene(tab) == mine and tab.texts(css(".badge")) == ["Open, not kept"]
   tab.click("Open Picture 1")
   tab.click("Leave anyway")
-  expect stripe_count(tab) == 1 and not says_unkept(tab) and stored(tab) == before
+  expect stripe_count(tab) == 1 and not says_unkept(tab) and shelf_texts(tab) == before
 }
 
 test "a stroke that's still under way can't be left without asking either" {
@@ -61,7 +59,7 @@ test "a stroke that's still under way can't be left without asking either" {
 test "a rename or a duplicate that can't be kept says so, and changes nothing" {
   set_time_limit(120s)
   tab = open_two()
-  before = stored(tab)
+  before = shelf_texts(tab)
   tab.set_storage_full(true)
   choose(tab, "Pictures", "Duplicate Picture 1")
   expect tab.has_text(css(".shelf .alert"), "no room")
@@ -70,7 +68,18 @@ test "a rename or a duplicate that can't be kept says so, and changes nothing" {
   expect not tab.has_text(css(".shelf .alert"), "no room")
   tab.type("Name", "A longer name")
   tab.press("enter")
-  expect tab.has_text(css(".shelf .alert"), "no room") and stored(tab) == before
+  expect tab.has_text(css(".shelf .alert"), "no room") and shelf_texts(tab) == before
+}
+
+test "a file opens when it can't be kept, and opening another asks first" {
+  set_time_limit(120s)
+  tab = open_two()
+  tab.set_storage_full(true)
+  open_file(tab, "old.svg", old_svg)
+  expect stripe_count(tab) == 3 and says_unkept(tab)
+  open_file(tab, "other.svg", old_svg)
+  tab.click("Stay")
+  expect tab.texts(css(".name")) == ["old", "Picture 2", "Picture 1"]
 }
 
 // Uses up all that Chromium allows a site, which leaves each tab's own storage working.

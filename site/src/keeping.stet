@@ -90,6 +90,12 @@ pub fn open_new(starter: Starter, theme: Theme) {
   track(shelf.new_id(), none, false)
 }
 
+// Opens a picture from outside as a new one.
+pub fn add(artwork: Artwork) {
+  studio.show(artwork)
+  track(shelf.new_id(), none, true)
+}
+
 fn track(id: Str, on_shelf: Artwork?, touched: Bool) {
   hand.let_go()
   @open_id = id

@@ -1,6 +1,7 @@
 // The shelf of pictures, in a dialog.
 import browser
 import icons { Icon }
+import uploads
 import widgets/dialog
 import ./art/artwork { Artwork, Name, max_name }
 import ./art/outline { path_of }
@@ -12,6 +13,10 @@ pub view ShelfView() {
   <dialog.Dialog class="shelf" aria-label="Your pictures" on.close={browsing.close()}>
     <header>
       <h2>"Your pictures"</h2>
+      <uploads.FileButton accept=".svg,image/svg+xml" multiple={false} on.files={for file in value { browsing.open_file(file) }}>
+        <Icon name={icons.folder_open}/>
+        "Open a file"
+      </uploads.FileButton>
       <button class="ghost icon" aria-label="Close" on.click={browsing.close()}>
         <Icon name={icons.x}/>
       </button>
