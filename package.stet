@@ -3,6 +3,8 @@ stet 56 sha384:658c0ceddce032c2ec93ad0d6c2df790ca35b82e3f3ce2910de0543e517042ed5
 // The sites that the page may load from or send to. It checks each address against this as it runs (stet doc NEEDS, Pages).
 limits site
   may connect to self
+  // So nothing in a file or a name can be fetched.
+  nobody may use Http, Nav, Dom.load, Dom.link
   // Backing off is the one way to take paint back, and it's proved to keep to its limit.
   only site/src/paint/escape may use site/src/rules/floor.Floor.shorten
 

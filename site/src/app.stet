@@ -1,14 +1,21 @@
 import site
 import widgets/dialog
 import widgets/tooltips
+import ./browsing
 import ./commands { Help, run_shortcut }
 import ./dock { Dock }
 import ./floor_view { FloorView }
 import ./keeping
 import ./masthead { Masthead }
 import ./shelf_view { ShelfView }
+import ./shelf/shelf
 
 const config = site.Config { base: "./", wasm: ["site/src/paint/engine"] }
+
+// Only Delete removes a picture, apart from the old floor once that has been moved.
+claim never uses keeping.delete except [browsing.delete]
+claim never uses shelf.remove except [keeping.delete, shelf.move_old_floor]
+claim never uses Storage.set except [shelf.keep, shelf.remove, keeping.mark_place]
 
 view Page() {
   <div class="studio" on.keydown={run_shortcut(event)}>

@@ -63,13 +63,14 @@ fn read_file(file: File) -> Artwork fails Refusal {
 // Keeps the open picture as far as the brush has got, or else asks whether it may be lost.
 fn may_leave() -> Bool {
   keeping.save()
-  keeping.standing != :unkept or await dialog.confirm(
-    "Leave “{studio.name}”?",
-    detail: "The browser couldn't keep its latest changes, so they'll be lost. To keep them, stay and save an SVG in color, or delete another picture.",
-    accept: "Leave anyway",
-    decline: "Stay",
-    is_destructive: true,
-  )
+  keeping.standing != :unkept
+    or await dialog.confirm(
+      "Leave “{studio.name}”?",
+      detail: "The browser couldn't keep its latest changes, so they'll be lost. To keep them, stay and save an SVG in color, or delete another picture.",
+      accept: "Leave anyway",
+      decline: "Stay",
+      is_destructive: true,
+    )
 }
 
 pub fn rename(id: Str, name: Name) { attempt(() => keeping.rename(id, name)) }

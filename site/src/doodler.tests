@@ -58,7 +58,9 @@ pub fn open_key(tab: BrowserTab) -> Text {
   json.parse(bookmark).at("id").text()
 }
 
-pub fn shelf_texts(tab: BrowserTab) -> List<Text?> { shelf_keys(tab).map(key => tab.stored(:local, key)) }
+pub fn shelf_texts(tab: BrowserTab) -> List<Text?> {
+  shelf_keys(tab).map(key => tab.stored(:local, key))
+}
 
 pub fn shelf_keys(tab: BrowserTab) -> List<Text> {
   tab.stored_keys(:local).filter(key => key.starts_with("picture"))

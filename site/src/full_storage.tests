@@ -71,6 +71,14 @@ test "a rename or a duplicate that can't be kept says so, and changes nothing" {
   expect tab.has_text(css(".shelf .alert"), "no room") and shelf_texts(tab) == before
 }
 
+test "a picture can be deleted while nothing more can be stored" {
+  set_time_limit(120s)
+  tab = open_two()
+  tab.set_storage_full(true)
+  delete_picture(tab, "Picture 1")
+  expect shelf_names(tab) == ["Picture 2*"] and shelf_keys(tab).size == 1
+}
+
 test "a file opens when it can't be kept, and opening another asks first" {
   set_time_limit(120s)
   tab = open_two()

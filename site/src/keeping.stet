@@ -71,7 +71,11 @@ fn resume(mark: Bookmark) -> Bool {
   }
 
   studio.show(own.artwork)
-  track(mark.id, if mark.standing == :deleted { own.artwork } else { on_shelf?.artwork }, mark.standing != :untouched)
+  track(
+    mark.id,
+    if mark.standing == :deleted { own.artwork } else { on_shelf?.artwork },
+    mark.standing != :untouched,
+  )
   true
 }
 
@@ -106,9 +110,9 @@ fn track(id: Str, on_shelf: Artwork?, touched: Bool) {
 
 // Why a command changed nothing.
 pub table Snag | text: Str {
-  gone | "That picture has been deleted or damaged."
-  no_room | "The browser has no room to keep that. Delete a picture, and try again."
-  not_deleted | "The browser wouldn't delete that picture."
+  gone         | "That picture has been deleted or damaged."
+  no_room      | "The browser has no room to keep that. Delete a picture, and try again."
+  not_deleted  | "The browser wouldn't delete that picture."
 }
 
 pub fn pick_theme(theme: Theme) {
@@ -134,7 +138,9 @@ fn relabel(name: Name, theme: Theme) {
 pub fn duplicate(id: Str) {
   catch_up()
   artwork = artwork_of(id) else fail Snag.gone
-  if not shelf.keep(shelf.new_id(), Artwork { ..artwork, name: copy_name(artwork.name) }) { fail Snag.no_room }
+  if not shelf.keep(shelf.new_id(), Artwork { ..artwork, name: copy_name(artwork.name) }) {
+    fail Snag.no_room
+  }
 }
 
 pub fn delete(id: Str) {
@@ -158,6 +164,12 @@ pub fn save() {
   is_changed = @is_touched and @shelved != artwork
   @has_failed = is_changed and not shelf.keep(@open_id, artwork)
   if is_changed and not @has_failed { @shelved = artwork }
+  mark_place(artwork)
+}
+
+pub fn mark_place(artwork: Artwork) {
+  claim before Storage.set(area, _, _) { area == :session }
+
   packed = if @standing == :kept {
     none
   } else {

@@ -91,8 +91,12 @@ view SaveMenu() {
       <Icon name={icons.download}/>
       <span class="wide-only">"Save"</span>
     }
-    <menus.MenuItem on.click={save_svg(color_svg_of(studio.artwork()))}>"SVG, in color"</menus.MenuItem>
-    <menus.MenuItem on.click={save_svg(svg_of(studio.floor, :pen))}>"SVG, thin black lines"</menus.MenuItem>
+    <menus.MenuItem on.click={save_svg(color_svg_of(studio.artwork()))}>
+      "SVG, in color"
+    </menus.MenuItem>
+    <menus.MenuItem on.click={save_svg(svg_of(studio.floor, :pen))}>
+      "SVG, thin black lines"
+    </menus.MenuItem>
     <menus.MenuItem on.click={save_png()}>"PNG picture"</menus.MenuItem>
   </menus.Menu>
 }

@@ -13,7 +13,11 @@ pub view ShelfView() {
   <dialog.Dialog class="shelf" aria-label="Your pictures" on.close={browsing.close()}>
     <header>
       <h2>"Your pictures"</h2>
-      <uploads.FileButton accept=".svg,image/svg+xml" multiple={false} on.files={for file in value { browsing.open_file(file) }}>
+      <uploads.FileButton
+        accept=".svg,image/svg+xml"
+        multiple={false}
+        on.files={for file in value { browsing.open_file(file) }}
+      >
         <Icon name={icons.folder_open}/>
         "Open a file"
       </uploads.FileButton>
@@ -21,11 +25,15 @@ pub view ShelfView() {
         <Icon name={icons.x}/>
       </button>
     </header>
-    <p class="alert warning" class.sr-only={browsing.notice.is_empty()} role="alert">{browsing.notice}</p>
+    <p class="alert warning" class.sr-only={browsing.notice.is_empty()} role="alert">
+      {browsing.notice}
+    </p>
     <ul tabindex="-1">
       for id in keeping.listed { <Card id={id}/> }
     </ul>
-    if keeping.listed.is_empty() { <p class="empty">"The shelf is empty. Paint something, and it's kept here."</p> }
+    if keeping.listed.is_empty() {
+      <p class="empty">"The shelf is empty. Paint something, and it's kept here."</p>
+    }
   </dialog.Dialog>
 }
 
@@ -36,7 +44,13 @@ view Card(id: Str) {
 
   <li class="shelved" aria-current={@is_open}>
     if @artwork is some(shown) {
-      <button class="plain cover" aria-label="Open {shown.name}" aria-current={@is_open} autofocus={@is_open} on.click={browsing.open(id)}>
+      <button
+        class="plain cover"
+        aria-label="Open {shown.name}"
+        aria-current={@is_open}
+        autofocus={@is_open}
+        on.click={browsing.open(id)}
+      >
         <Likeness artwork={shown}/>
         <span class="name" dir="auto">{shown.name}</span>
       </button>
@@ -46,24 +60,42 @@ view Card(id: Str) {
         <span class="name">{browsing.damaged_name}</span>
       </div>
     }
-    if @is_open { <span class="badge">if keeping.standing == :unkept { "Open, not kept" } else { "Open now" }</span> }
+    if @is_open {
+      <span class="badge">
+        if keeping.standing == :unkept { "Open, not kept" } else { "Open now" }
+      </span>
+    }
     <div class="commands">
       if @artwork is some(shown) {
-        <Command verb="Rename" name={shown.name} on.click={@is_renaming = true}><Icon name={icons.pencil}/></Command>
-        <Command verb="Duplicate" name={shown.name} on.click={browsing.duplicate(id)}><Icon name={icons.files}/></Command>
+        <Command verb="Rename" name={shown.name} on.click={@is_renaming = true}>
+          <Icon name={icons.pencil}/>
+        </Command>
+        <Command verb="Duplicate" name={shown.name} on.click={browsing.duplicate(id)}>
+          <Icon name={icons.files}/>
+        </Command>
       }
-      <Command verb="Delete" name={@artwork?.name else browsing.damaged_name} on.click={browsing.delete(id)}>
+      <Command
+        verb="Delete"
+        name={@artwork?.name else browsing.damaged_name}
+        on.click={browsing.delete(id)}
+      >
         <Icon name={icons.trash_2}/>
       </Command>
     </div>
     if @is_renaming and @artwork is some(shown) {
-      <Renaming was={shown.name} on.rename={browsing.rename(id, value)} on.close={@is_renaming = false}/>
+      <Renaming
+        was={shown.name}
+        on.rename={browsing.rename(id, value)}
+        on.close={@is_renaming = false}
+      />
     }
   </li>
 }
 
 view Command(verb: Str, name: Str, children: view(), on.click) {
-  <button class="ghost icon" aria-label="{verb} {name}" data-tip={verb} on.click={on.click()}>children()</button>
+  <button class="ghost icon" aria-label="{verb} {name}" data-tip={verb} on.click={on.click()}>
+    children()
+  </button>
 }
 
 view Renaming(was: Str, on.rename: Name, on.close) {
@@ -71,14 +103,24 @@ view Renaming(was: Str, on.rename: Name, on.close) {
   live name = Name.of(@typed)
 
   <dialog.Dialog aria-label="Rename this picture" on.close={on.close()}>
-    <form on.submit={
-      on.rename(@name else return)
-      on.close()
-    }>
+    <form
+      on.submit={
+        on.rename(@name else return)
+        on.close()
+      }
+    >
       <h2>"Rename this picture"</h2>
       <label>
         "Name"
-        <input aria-label="Name" dir="auto" autocomplete="off" autofocus aria-invalid={@name is none} value={edit @typed} on.mount={element.select()}/>
+        <input
+          aria-label="Name"
+          dir="auto"
+          autocomplete="off"
+          autofocus
+          aria-invalid={@name is none}
+          value={edit @typed}
+          on.mount={element.select()}
+        />
         <small class.danger={@name is none}>"1 to {max_name} characters, not all blank"</small>
       </label>
       <footer>
@@ -91,6 +133,7 @@ view Renaming(was: Str, on.rename: Name, on.close) {
 
 view Likeness(artwork: Artwork) {
   (floor, theme) = (artwork.floor, artwork.theme)
+
   <svg
     class="likeness"
     viewBox="0 0 {floor.shape.width} {floor.shape.height}"
@@ -98,7 +141,11 @@ view Likeness(artwork: Artwork) {
     style.background-color={theme.ground}
   >
     for index, line in floor.lines key index {
-      <path d={path_of(line)} stroke={theme.color(line.style.paint)} stroke-width={line.style.weight.width}/>
+      <path
+        d={path_of(line)}
+        stroke={theme.color(line.style.paint)}
+        stroke-width={line.style.weight.width}
+      />
     }
     for index, pin in floor.pins key index {
       <circle cx={pin.at.x} cy={pin.at.y} r="100" fill={theme.ink}/>

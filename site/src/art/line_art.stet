@@ -18,7 +18,10 @@ Notes is Json { is_saved = true }
 pub type Finish = painted(Theme, Notes?) | pen
 
 pub fn color_svg_of(artwork: Artwork) -> Text {
-  svg_of(artwork.floor, :painted(artwork.theme, Notes { name: artwork.name, pins: artwork.floor.pins }))
+  svg_of(artwork.floor, :painted(artwork.theme, Notes {
+    name: artwork.name,
+    pins: artwork.floor.pins,
+  }))
 }
 
 pub fn svg_of(floor: Floor, finish: Finish) -> Text {
@@ -28,6 +31,7 @@ pub fn svg_of(floor: Floor, finish: Finish) -> Text {
     if notes is some(written) {
       parts.push("<defs><desc>{codec.base64(json.encode(written))}</desc></defs>\n")
     }
+
     parts.push("<rect width='{width}' height='{height}' fill='{theme.ground}'/>\n")
   }
 
@@ -38,8 +42,15 @@ pub fn svg_of(floor: Floor, finish: Finish) -> Text {
     }
 
     // A painted length goes with its line, so it's still right if another line is deleted.
-    painted: Int? = if finish is :painted(_, some(_)) { line.pushed_from.map(length => Int(length)) } else { none }
-    parts.push("<path d='{path_of(line)}' stroke='{color}' stroke-width='{thickness}' data-painted='{painted}'/>\n")
+    painted: Int? = if finish is :painted(_, some(_)) {
+      line.pushed_from.map(length => Int(length))
+    } else {
+      none
+    }
+
+    parts.push(
+      "<path d='{path_of(line)}' stroke='{color}' stroke-width='{thickness}' data-painted='{painted}'/>\n"
+    )
   }
 
   file: Html = """

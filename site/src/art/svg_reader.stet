@@ -22,6 +22,12 @@ pub table Refusal | text: Str {
 
 // A file from before the shelf has no name in it, and is given `spare_name`.
 pub fn read_svg(file: Str, spare_name: Name) -> Artwork fails Refusal {
+  // The picture that opens is the one that the file shows.
+  claim if succeeds {
+    color_svg_of(result) == tidied(file)
+      or svg_of(result.floor, :painted(result.theme, none)) == tidied(file)
+  }
+
   text = tidied(file)
   if text.is_empty() { fail Refusal.empty }
   if not text.contains("<svg") { fail Refusal.not_svg }

@@ -33,42 +33,92 @@ data Packed {
 Packed is Json { is_saved = true }
 
 pub fn pack(kept: Kept) -> Text {
+  // A picture comes back exactly as it was left.
+  claim unpack(result) == kept
+
   Artwork { name, theme, floor } = kept.artwork
-  json.encode(Packed {
+  packed = Packed {
     name,
     theme,
     changed: kept.changed,
     shape: floor.shape,
     pins: floor.pins,
     lines: floor.lines.map(pack_line),
-  })
+  }
+
+  text = json.encode(packed)
+  prove json.try_decode<Packed>(text) == packed
+  prove every k in 0..floor.lines.size { unpack_line(packed.lines[k]) == floor.lines[k] }
+  prove unpack_lines(packed.lines) == floor.lines
+  text
 }
 
 // Returns none if the text can't be read, or its lines break a rule.
 pub fn unpack(text: Str) -> Kept? {
   Packed { name, theme, changed, shape, pins, lines } = try json.try_decode<Packed>(text)
-  var unpacked = List<Line>()
-  for line in lines { unpacked.push(try unpack_line(line)) }
+  floor = try Floor.of(shape, try unpack_lines(lines), pins)
+  Kept { artwork: Artwork { name, theme, floor }, changed }
+}
 
-  Kept { artwork: Artwork { name, theme, floor: try Floor.of(shape, unpacked, pins) }, changed }
+fn unpack_lines(packed: [PackedLine]) -> List<Line>? {
+  claim (result is not none) == every line in packed { unpack_line(line) is not none }
+  claim if result is some(lines) {
+    lines.size == packed.size and every k in 0..packed.size { unpack_line(packed[k]) == lines[k] }
+  }
+
+  var lines = List<Line>()
+  for line in packed { lines.push(try unpack_line(line)) }
+
+  lines
 }
 
 fn pack_line(line: Line) -> PackedLine {
-  var beads = List<u8>()
-  for bead in line.beads {
-    beads.put_be16(u16(bead.x))
-    beads.put_be16(u16(bead.y))
-  }
+  claim unpack_line(result) == line
 
-  PackedLine { beads, is_closed: line.is_closed, style: line.style, pushed_from: line.pushed_from }
+  PackedLine {
+    beads: pack_beads(line.beads),
+    is_closed: line.is_closed,
+    style: line.style,
+    pushed_from: line.pushed_from,
+  }
 }
 
 fn unpack_line(line: PackedLine) -> Line? {
-  if line.beads.size % 4 != 0 { return none }
-  var beads = List<Point>()
-  for i in 0..line.beads.size / 4 { beads.push(try bead_at(line.beads, i)) }
+  Line {
+    beads: try unpack_beads(line.beads),
+    is_closed: line.is_closed,
+    style: line.style,
+    pushed_from: line.pushed_from,
+  }
+}
 
-  Line { beads, is_closed: line.is_closed, style: line.style, pushed_from: line.pushed_from }
+fn pack_beads(beads: [Point]) -> List<u8> {
+  claim result.size == 4 * beads.size
+    and every i in 0..beads.size { bead_at(result, i) == beads[i] }
+
+  var bytes = List<u8>()
+  for done, bead in beads {
+    invariant bytes.size == 4 * done and every i in 0..done { bead_at(bytes, i) == beads[i] }
+
+    bytes.put_be16(u16(bead.x))
+    bytes.put_be16(u16(bead.y))
+  }
+
+  bytes
+}
+
+fn unpack_beads(bytes: [u8]) -> List<Point>? {
+  claim (result is not none)
+    == (bytes.size % 4 == 0 and every i in 0..bytes.size / 4 { bead_at(bytes, i) is not none })
+  claim if result is some(beads) {
+    beads.size == bytes.size / 4 and every i in 0..beads.size { bead_at(bytes, i) == beads[i] }
+  }
+
+  if bytes.size % 4 != 0 { return none }
+  var beads = List<Point>()
+  for i in 0..bytes.size / 4 { beads.push(try bead_at(bytes, i)) }
+
+  beads
 }
 
 fn bead_at(bytes: [u8], index: Size) -> Point? {

@@ -32,7 +32,9 @@ pub live newest_first = @entries.keys().sorted_by(id => -(changed(id) else -1))
 
 fn changed(id: Str) -> Int? { Int(try @entries.get(id)?.kept?.changed) }
 
-pub fn new_name() -> Name { next_name(@entries.values().filter_map(entry => entry.kept?.artwork.name)) }
+pub fn new_name() -> Name {
+  next_name(@entries.values().filter_map(entry => entry.kept?.artwork.name))
+}
 
 // A change comes after all the others, even if the clock has been put back.
 pub fn new_stamp() -> Stamp {
@@ -42,6 +44,11 @@ pub fn new_stamp() -> Stamp {
 
 // Returns false, and changes nothing, if the browser refuses.
 pub fn keep(id: Str, artwork: Artwork) -> Bool {
+  // It writes just this picture, and never removes one to make room.
+  claim before Storage.set(area, key, value) {
+    area == :local and key == id and value is some(text) and unpack(text)?.artwork == artwork
+  }
+
   kept = Kept { artwork, changed: new_stamp() }
   text = pack(kept)
   if not Storage.set(:local, id, text) { return false }
@@ -51,9 +58,11 @@ pub fn keep(id: Str, artwork: Artwork) -> Bool {
 
 // Returns false if the picture is still there.
 pub fn remove(id: Str) -> Bool {
-  _ = Storage.set(:local, id, none)
-  read_one(id)
-  not has(id)
+  claim before Storage.set(_, key, _) { key == id }
+
+  if not Storage.set(:local, id, none) { return false }
+  _ = @entries.swap_remove(id)
+  true
 }
 
 // Takes in what other tabs have kept or deleted.
@@ -71,7 +80,10 @@ pub fn read_one(id: Str) {
 
   if @entries.get(id)?.text == text { return }
   kept = unpack(text)
-  @entries[id] = Entry { text, kept: if kept is none and id == old_key { read_old_floor() } else { kept } }
+  @entries[id] = Entry {
+    text,
+    kept: if kept is none and id == old_key { read_old_floor() } else { kept },
+  }
 }
 
 fn read_old_floor() -> Kept? {
@@ -83,6 +95,10 @@ fn read_old_floor() -> Kept? {
 // Moves the old floor out of the reach of an older build, and returns its new id. If it's damaged,
 // or there's no room, it's listed where it is.
 pub fn move_old_floor() -> Text? {
+  claim before remove(removed) {
+    removed == old_key and (has returned true or keep returned true)
+  }
+
   Entry { text, kept } = try copy @entries.get(old_key)
   artwork = try kept?.artwork
 
