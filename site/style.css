@@ -82,11 +82,19 @@ button.cover:hover .likeness { box-shadow: 0 0 0 2px var(--foreground) }
 .shelved > .badge { position: absolute; inset: 12px auto auto 12px; background: var(--foreground); color: var(--background); pointer-events: none }
 dialog.confirm, .shelf .alert { overflow-wrap: anywhere }
 
+@media (max-width: 58rem) {
+  .masthead h1 { font-size: 0.95rem; line-height: 1.1 }
+}
+
 @media (max-width: 48rem) {
   .studio { padding-inline: 0.5rem }
-  .masthead { flex-wrap: wrap; justify-content: space-between; gap: 0.2rem 0 }
-  .masthead hgroup { flex-basis: 100%; justify-content: space-between; padding-inline: 0.4rem; font-size: 0.9rem }
+  .masthead { gap: 0 }
   .shelf[open] { padding: 0.75rem }
-  .masthead h1 { font-size: 0.95rem; line-height: 1.1 }
   .hint { height: 2lh; font-size: 0.8rem }
+}
+
+/* The title and the picture's name get a row above the buttons. */
+@media (max-width: 37rem) {
+  .masthead { flex-wrap: wrap; justify-content: space-between; row-gap: 0.2rem }
+  .masthead hgroup { flex-basis: 100%; justify-content: space-between; padding-inline: 0.4rem; font-size: 0.9rem }
 }

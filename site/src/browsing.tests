@@ -1,4 +1,4 @@
-import test_tabs { BrowserTab, becomes_true, css, open_tab, wait }
+import test_tabs { BrowserTab, becomes_true, css, open_blank_tab, open_tab, wait }
 import ./doodler {
   choose, delete_picture, draw, open_bare, open_key, open_picture, point, rename_picture, scene,
   shelf_keys, shelf_names, status, stripe, stripe_count,
@@ -221,4 +221,21 @@ test "the keys alone rename, duplicate, open and delete" {
   expect tab.texts(css(".name")) == ["eb copy"]
   tab.press_in("Open eb copy", "enter")
   expect tab.is_focused("Pictures") and tab.texts(css("hgroup p")) == ["eb copy"]
+}
+
+test "the shelf fits a phone, and answers to a finger" {
+  set_time_limit(120s)
+  tab = open_blank_tab()
+  tab.add_touch_screen()
+  tab.resize(340, 700)
+  tab.visit("/")
+  rename_picture(tab, "Picture 1", "W".repeat(60))
+  expect not tab.overflows_horizontally(css("html"))
+  for target in ["Pictures", "Duplicate {"W".repeat(60)}"] { tab.tap(target) }
+
+  expect not tab.overflows_horizontally(css(".shelf ul"))
+  expect tab.bounding_boxes(css(".shelf button"))
+    .all(box => box.x >= 0.0 and box.x + box.width <= 340.0)
+  tab.tap("Open {"W".repeat(55)} copy")
+  expect tab.texts(css("hgroup p")) == ["{"W".repeat(55)} copy"]
 }

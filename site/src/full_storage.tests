@@ -1,10 +1,12 @@
 // The browser refuses to store any more.
 import test_tabs { BrowserTab, css, open_blank_tab, open_tab, wait }
+import ./art/artwork { Artwork }
 import ./before_shelf { old_floor, old_stripes, old_svg, old_theme }
 import ./doodler {
-  choose, delete_picture, draw, open_file, open_picture, rename_picture, scene, shelf_keys,
-  shelf_names, shelf_texts, stripe, stripe_count,
+  choose, delete_picture, draw, open_file, open_key, open_picture, rename_picture, scene,
+  shelf_keys, shelf_names, shelf_texts, stripe, stripe_count,
 }
+import ./shelf/packing { Kept, last_stamp, pack, unpack }
 
 with test_tabs
 
@@ -106,6 +108,20 @@ test "a change that isn't kept outlasts a reload, and is kept once a delete has 
   expect scene(tab) == mine and says_unkept(tab)
   delete_picture(tab, "Picture 1")
   expect not says_unkept(tab) and scene(open_tab("/")) == mine
+}
+
+test "a change that isn't kept doesn't overwrite what another tab kept while this one was away" {
+  set_time_limit(120s)
+  tab = open_two()
+  fill_up(tab)
+  draw(tab, [(4000, 3000), (5000, 3000)])
+  expect says_unkept(tab)
+  theirs = unpack(tab.stored(:local, open_key(tab)) else "") else panic("it was kept before")
+  later = Kept { artwork: Artwork { ..theirs.artwork, name: "Theirs" }, changed: last_stamp }
+  tab.store(:local, "x", none, is_heard: false)
+  tab.store(:local, open_key(tab), pack(later), is_heard: false)
+  tab.reload()
+  expect stripe_count(tab) == 1 and shelf_names(tab) == ["Theirs*", "Picture 1"]
 }
 
 test "the floor from before the shelf opens, and stays, when there's no room to move it" {

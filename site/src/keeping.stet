@@ -65,6 +65,8 @@ fn read_bookmark() -> Bookmark? {
 
 fn resume(mark: Bookmark) -> Bool {
   own = unpack(mark.packed else return open(mark.id)) else return open(mark.id)
+
+  // The shelf's copy wins, unless this tab has a later change that couldn't be kept.
   on_shelf = copy shelf.get(mark.id)
   if on_shelf is some(theirs) and (mark.standing != :unkept or theirs.changed >= own.changed) {
     return open(mark.id)
@@ -145,7 +147,7 @@ pub fn duplicate(id: Str) {
 
 pub fn delete(id: Str) {
   catch_up()
-  if not shelf.remove(id) { fail Snag.not_deleted }
+  if shelf.has(id) and not shelf.remove(id) { fail Snag.not_deleted }
   if id != @open_id {
     // There may be room for it now.
     if @has_failed { save() }
