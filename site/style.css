@@ -83,6 +83,7 @@ button.cover:hover .likeness { box-shadow: 0 0 0 2px var(--foreground) }
 dialog.confirm, .shelf .alert { overflow-wrap: anywhere }
 
 @media (max-width: 58rem) {
+  .masthead hgroup { flex-direction: column; align-items: stretch; font-size: 0.85rem; line-height: 1.3 }
   .masthead h1 { font-size: 0.95rem; line-height: 1.1 }
 }
 
@@ -96,5 +97,5 @@ dialog.confirm, .shelf .alert { overflow-wrap: anywhere }
 /* The title and the picture's name get a row above the buttons. */
 @media (max-width: 37rem) {
   .masthead { flex-wrap: wrap; justify-content: space-between; row-gap: 0.2rem }
-  .masthead hgroup { flex-basis: 100%; justify-content: space-between; padding-inline: 0.4rem; font-size: 0.9rem }
+  .masthead hgroup { flex: 100%; flex-direction: row; align-items: baseline; justify-content: space-between; padding-inline: 0.4rem }
 }
