@@ -74,6 +74,8 @@ The page settles the details so:
 ### Other limits
 
 - Undo doesn't outlast a reload, or another tab's change to the same floor. A browser that's killed can lose its last minute of saves.
+- The shelf is in this browser alone, and goes if the site's data is cleared. In Chromium it has room for about 150 floors that are crowded with fifty long strokes. With thirty of those, the page and the shelf each take about a quarter of a second to open.
+- A change that the browser couldn't keep outlasts a reload only if the tab's own storage has room. It's lost, with no question, if the tab is closed or another tab keeps a change to the same floor.
 - The keyboard reaches every tool and command, but steers in only eight directions, at one speed. A press that's shorter than two frames moves nothing, and the cursor shows only after the first key.
 - A ring that was saved with a pointed seam keeps it. An older build of the page doesn't see the shelf. A floor that it saves becomes another picture.
 
@@ -92,6 +94,10 @@ A line is a chain of beads with whole-number coordinates, joined by short straig
 - Backing off takes at most 300 units from the end of the newest line, moves no other line, and can't panic. No other code may call `Floor.shorten`, though a step may merge beads. (`backed_off`, and a limit in `package.stet`)
 - The page can't change the floor under a stroke that has landed, so a turn's draft is never out of date. (`Easel`)
 - The floor refuses a dot, a step, a taking back or a picture only if it fails those checks, or would take a bead off a loop, a dot or a line that another stroke has pushed, or add or take a bead or a link that a pin holds. So a floor's own picture always gives that floor back, and no picture that breaks a rule is read from storage. (`Floor.of`, and each change)
+- Any picture's text for the shelf is read back as that same picture: its name, palette, shape and pins, and each line's beads, paint, width and painted length. (`pack`)
+- Keeping a picture writes that text under the key that it's given, and writes or removes nothing else. Removing one touches just its key, and only Delete and the move of the old floor can do it. (`shelf.keep`, `shelf.remove`, and the claims in `app.stet`)
+- Whatever is opened, from the shelf or a file, is a `Floor`, so all of the above holds on it. Its name has 1 to 60 characters, not all blank. (`Artwork`)
+- The page has no code that sends a request, follows a link or has its markup load an address. (A limit in `package.stet`)
 - Pinning and unpinning change just that pin, and erasing removes just that line. A click picks the nearest pin, or the line with the nearest bead, if there's one within 150. (`picking.stet`)
 
 ### Where the proofs stop
@@ -99,10 +105,10 @@ A line is a chain of beads with whole-number coordinates, joined by short straig
 - No claim says how far a line moves in a frame, or how much it stretches. A line has no least length until its stroke ends, so a stroke that pushes its own earlier parts may shorten them.
 - A turn backs off once before it starts. Once it's clear it may back off again, by up to two beads, so as to trail the hand. Each is proved to keep to the 300, but not the two together.
 - The claim about a frame covers the lines that were there when it began. In the frame where a line lands, it's each step's claim that keeps that line in its loop.
-- Undo, redo, a new floor and another tab's save replace the whole floor. It's proved that lines don't cross on the new one, and have half the painted lengths that it records. It's only tested that it's the right floor, with the right painted lengths. That a click is mapped to the right place on the floor is only tested too.
+- Undo, redo, another picture and another tab's save replace the whole floor. It's proved that lines don't cross on the new one, and have half the painted lengths that it records. It's only tested that it's the right floor, with the right painted lengths. That a click is mapped to the right place on the floor is only tested too.
 - The proofs are about the Stet source, and not the JavaScript and Wasm that it's built into.
 
-Besides the floor's own checks, three things are checked as the page runs: a floor that's read from the browser's storage, one that goes to or from the Wasm, and that strokes haven't begun when they go on an easel.
+Besides the floor's own checks, four things are checked as the page runs: a floor that's read from the browser's storage or a file, one that goes to or from the Wasm, that strokes haven't begun when they go on an easel, and that a file is just what the page would write for the picture that was read from it.
 
 ### What's only tested
 
@@ -115,7 +121,9 @@ Besides the floor's own checks, three things are checked as the page runs: a flo
 - That a thick band bends as smoothly as a thin one, and that the page draws and answers while the brush catches up. Lines that are crushed against a pin or the edge do wrinkle a little.
 - That the claims mean what the rules say. Tests scribble among nested loops and pins, anywhere on either floor, and on a floor that's full from edge to edge, and measure every line through fifty doodles and eight combings. They judge the result by school geometry, which takes only the size of a pin's ring from the rules.
 - That the page and the SVG files show the floor's lines, and that the PNG has a stroke, a loop and a dot in their places, paints and widths.
-- The controls, undo, the patterns, and keeping the floor between visits and tabs, even when the page is left in the middle of a stroke.
+- That any picture comes back from its color SVG, and that one from before the shelf opens.
+- That the page keeps the right picture under the right key, at the right times: between visits and tabs, when it's left in the middle of a stroke, and when storage is full or damaged. So are the shelf's order and names, and that Delete asks first.
+- The controls, undo and the patterns.
 
 ## The code
 
@@ -123,8 +131,10 @@ Besides the floor's own checks, three things are checked as the page runs: a flo
 |-|-|
 | `rules/` | The floor, its checks and their proofs |
 | `paint/` | The physics and the brush, which run as Wasm, the easel that holds the floor and its strokes, and the starting patterns |
-| `art/` | Palettes, paths and the files to download |
+| `art/` | Palettes, names, paths, and the files to download and to open |
+| `shelf/` | The pictures in the browser's storage, and their packed text |
+| `keeping`, `browsing` | Which picture a tab has open and when it's kept, and the shelf's commands and questions |
 | `studio`, `hand`, `kit` | The page's state: the picture, the gesture and the tools |
 | The rest | Views, keys and page tests |
 
-The page uses Stet's look, icons, menus, dialog, shortcuts, tooltips and undo. It leaves out toasts, since the brush's news changes in the middle of a stroke and has to be taken back at once, which suits a status line. It leaves out extra/zoomable, since that pans on a drag, and here a drag paints.
+The page uses Stet's look, icons, menus, dialog, shortcuts, tooltips, undo and uploads' file button. It leaves out toasts, since the brush's news changes in the middle of a stroke and has to be taken back at once, which suits a status line. A refusal shows in the shelf itself, and the warning that a change isn't kept has to last as long as that's true. It leaves out extra/data_table, since the shelf is a gallery in one order, with no columns to sort or filter. It keeps pictures as text, and not in `storage.records`, since a record that's written as the page closes may not reach the disk. It leaves out extra/zoomable, since that pans on a drag, and here a drag paints.
