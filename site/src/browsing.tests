@@ -239,3 +239,10 @@ test "the shelf fits a phone, and answers to a finger" {
   tab.tap("Open {"W".repeat(55)} copy")
   expect tab.texts(css("hgroup p")) == ["{"W".repeat(55)} copy"]
 }
+
+test "random use of the shelf doesn't break the page" {
+  set_time_limit(240s)
+  tab = open_egg()
+  choose(tab, "Pictures", "Duplicate Egg")
+  tab.run_random_steps(60)
+}

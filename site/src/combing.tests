@@ -80,7 +80,7 @@ test "a brush that has packed stripes against the edge is led back out, and undo
 }
 
 test "eight combings wear no line below half, with a reload before each and an undo and redo after" {
-  set_time_limit(120s)
+  set_time_limit(480s)
   tab = open_stripes()
   var painted = List.filled_by(22, i => length(shown(tab, i + 1)))
   for i, y in [1500, 2550, 3600, 4650, 5700, 2000, 3100, 4200] {

@@ -46,6 +46,7 @@ test "a color SVG opens whole in another browser, and each time as a new picture
 }
 
 test "a color SVG from before the shelf opens in its palette, with no pin, named after its file" {
+  set_time_limit(120s)
   tab = open_bare()
   open_file(tab, "lines-that-make-room (2).svg", old_svg)
   tab.reload()

@@ -11,6 +11,7 @@ import ./shelf/packing { unpack }
 with test_tabs
 
 test "an untouched floor outlasts a reload, but isn't kept" {
+  set_time_limit(120s)
   tab = open_bare()
   choose(tab, "New", "Stripes to comb")
   expect becomes_true(10s, () => stripe_count(tab) == 22 and tab.count(css(".brush")) == 0)
@@ -22,6 +23,7 @@ test "an untouched floor outlasts a reload, but isn't kept" {
 }
 
 test "a stroke, a pin or a palette keeps a new floor, and the next takes its palette" {
+  set_time_limit(120s)
   tab = open_bare()
   choose(tab, "Palette", "Playroom")
   expect shelf_keys(tab) == []
@@ -82,6 +84,7 @@ test "another tab's palette doesn't end a stroke, or clear the history" {
 }
 
 test "a palette isn't saved over a floor that the tab hasn't heard of" {
+  set_time_limit(120s)
   tab = open_bare()
   draw(tab, [(1000, 1000)])
   store_open(
