@@ -28,18 +28,24 @@ It's written in Stet, whose pages are experimental. It has been tried only in Ch
 
 The page settles the details so:
 
-- A line's painted length is its length along its path when its stroke ended, or a pattern laid it. It lasts through undo, redo, a reload, another tab, the shelf and a file. On a floor that was saved without painted lengths, each line counts as painted at the length that it has.
+- A line's painted length is its length along its links when its stroke ended, or a pattern laid it. It lasts through undo, redo, a reload, another tab, the shelf and a file. On a floor that was saved without painted lengths, each line counts as painted at the length that it has.
 - Pushing may stretch a line, or shorten it. From about three fifths of its painted length, it resists: its ends run on and slip aside, and its bends swell into folds. That may move all of it, as far as a pin, and it pushes other lines as it goes. Where it has no room, the brush stops as it does at a pin.
 - A band of lines gives way however thick it is, open or closed. The brush stops only where the lines ahead are packed up to a pin or the edge, or it meets one of those itself.
 - A stroke that has stopped keeps what it has painted and pushed so far. While the button is down, it follows a hand that leads it sideways or back, at whatever angle it met the obstruction. It goes on as the same line, and the same step to undo. If the hand has gone on ahead, the brush takes up the rest of its trail.
 - To turn, a stopped brush may take back up to 300 units of its line. (A wide floor is 12,800 across.) It does so only if it then gets clear, which is 600 units toward the hand, or up with a hand that's nearer. Until then nothing moves.
 - A stopped brush waits until the hand is 320 units from it, or lifts at least 160 from it. It ignores a hand within 80 of the way that was blocked, so trembling moves nothing.
 - A pin holds a round patch. No paint inside its ring moves, and none enters it. A line that runs out of the ring is held for up to 190 units more. The floor's edge is an obstruction too, and the brush steers no nearer to it than 300.
-- A line pushes its own earlier parts, so a loop closes only at its start. Closing ends the stroke, and rounds off the seam, which moves the paint within about 800 of it by less than 80. A sharp corner between straight sides stays a corner, unless it lies a few hundred units from the seam, where it may be softened.
+- A line pushes its own earlier parts, so a loop closes only at its start. Closing ends the stroke, and rounds off the seam, which moves the paint within about 800 of it by less than 80. A sharp corner between straight sides stays a tight bend, unless it lies a few hundred units from the seam, where it may be softened.
 - A brush that comes down on a line lands just beside it, and the lines part. If those on one side are packed against a pin or the edge, the others make all the room, and the brush lands a little further from the hand. If none can, nothing is painted. A hand that stays within 160 of where it pressed leaves a dot.
 - In a thick band or on a crowded floor, the brush may lag behind a fast hand, and then catch up. Strokes that are made meanwhile wait their turn. A pin or the eraser ends the brush's stroke where it has got to, and those that are waiting get painted afterward. Undo takes back just the newest stroke, though Redo can't bring back one that was still waiting. Going to another picture ends them all where they've got to, in the picture where they began.
 - The floor is saved as each stroke ends, and as the page is hidden, reloaded or closed. A brush that's behind then gets a few seconds to catch up.
 - A new floor is wide or tall to suit the window.
+
+### Curves
+
+- Every line is drawn as one smooth curve, with no corner along it or at a loop's seam. A corner that's painted on purpose is a tight bend. It's the same curve on the floor, in the shelf's likenesses, in both SVGs and in the PNG, for old pictures too.
+- The brush and the rules work on a chain of beads, joined by short straight links. The curve runs through the middle of each link, and turns all the way from there to the middle of the next. It's never more than 25 units from the links, and an open line's ends are its first and last beads.
+- In an SVG each line is one path, and the file is at most three times the size that it would be with straight links.
 
 ### The shelf
 
@@ -56,8 +62,9 @@ The page settles the details so:
 ### Files
 
 - "Open a file" takes an SVG in color that the page saved, and adds it as a new picture. Its name, pins and painted lengths are in the file, where other programs don't show them.
+- One that was saved before lines were curves opens as the same picture, drawn in curves.
 - One that was saved before there was a shelf is named after its file. It has no pins, and its lines count as painted at the length that they have.
-- A file opens only if it's just what the page would write for the picture that it shows, apart from its line endings and any blank space round it. So one with a line deleted or moved opens as it now looks, and one that a drawing program has saved again is refused.
+- A file opens only if it's just what the page would write for the picture that it shows, or wrote before lines were curves, apart from its line endings and any blank space round it. So one with a line deleted or moved opens as it now looks, and one that a drawing program has saved again is refused.
 - A refusal says why, and changes nothing. Nothing in a file or a name is ever run or fetched.
 
 ### What keeps the brush stopped
