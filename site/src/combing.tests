@@ -1,8 +1,8 @@
 import test_tabs { BrowserTab, becomes_true, css, open_tab, wait }
+import ./art/tracing { places_on }
 import ./doodler {
-  draw, extent, hold, is_near, open_bare, point, shown, status, stripe, stripe_count,
+  draw, extent, hold, is_near, open_bare, point, shown_length, status, stripe, stripe_count,
 }
-import ./paint/painter { length }
 
 with test_tabs
 
@@ -82,23 +82,23 @@ test "a brush that has packed stripes against the edge is led back out, and undo
 test "eight combings wear no line below half, with a reload before each and an undo and redo after" {
   set_time_limit(480s)
   tab = open_stripes()
-  var painted = List.filled_by(22, i => length(shown(tab, i + 1)))
+  var painted = List.filled_by(22, i => shown_length(tab, i + 1))
   for i, y in [1500, 2550, 3600, 4650, 5700, 2000, 3100, 4200] {
     (from, to) = if i % 2 == 0 { (800, 8800) } else { (12_000, 4000) }
     tab.reload()
     draw(tab, [(from, y), (to, y)])
     expect becomes_true(5s, () => is_idle(tab))
-    line = shown(tab, 23 + i)
     if i < 2 {
-      expect line.beads.last() is some(end) and is_near(end.x, to) and is_near(end.y, y)
+      end = places_on(stripe(tab, 23 + i)).last()?.rounded() else panic("a line has an end")
+      expect is_near(end.x, to) and is_near(end.y, y)
       expect not status(tab).starts_with("No more room")
     }
 
-    painted.push(length(line))
+    painted.push(shown_length(tab, 23 + i))
     tab.click("Undo")
     tab.click("Redo")
     for k, was in painted {
-      expect length(shown(tab, k + 1)) >= max(was / 2.0, if k < 22 { 3100.0 } else { 0.0 })
+      expect shown_length(tab, k + 1) >= max(was / 2.0, if k < 22 { 3100.0 } else { 0.0 })
     }
   }
 }

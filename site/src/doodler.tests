@@ -2,8 +2,8 @@
 import json
 import test_tabs { BrowserTab, css, open_tab, wait }
 import ./art/artwork { Artwork }
+import ./art/tracing { length_of, places_on }
 import ./rules/floor { Picture }
-import ./rules/line { Line }
 import ./rules/point { Point }
 import ./shelf/packing { Kept, pack }
 
@@ -116,22 +116,13 @@ pub fn scene(tab: BrowserTab) -> List<Text> {
 
 pub data Extent { left: Int, top: Int, right: Int, bottom: Int }
 
-fn corners(path: Str) -> List<(Int, Int)> {
-  path.replace("M", "").replace("Z", "").split(' ').list().map(pair => {
-    [x, y] = pair.split(',').list().filter_map(part => part.to_int()) else panic("not a point")
-    (x, y)
-  })
-}
-
-// A line as the page draws it.
-pub fn shown(tab: BrowserTab, number: Int) -> Line {
-  path = stripe(tab, number)
-  Line { beads: corners(path).map(((x, y)) => Point(x, y)), is_closed: path.ends_with("Z") }
-}
+// The length of a line as the page draws it, along its curve.
+pub fn shown_length(tab: BrowserTab, number: Int) -> F64 { length_of(stripe(tab, number)) }
 
 pub fn extent(tab: BrowserTab, number: Int) -> Extent {
   var box = Extent { left: 99_999, top: 99_999, right: 0, bottom: 0 }
-  for (x, y) in corners(stripe(tab, number)) {
+  for place in places_on(stripe(tab, number)) {
+    Point { x, y } = place.rounded()
     box = Extent {
       left: min(box.left, x),
       top: min(box.top, y),

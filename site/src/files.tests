@@ -1,10 +1,9 @@
 import test_tabs { BrowserTab, becomes_true, css, open_tab }
-import ./before_shelf { old_stripes, old_svg }
+import ./before_shelf { links_svg, old_stripes, old_svg }
 import ./doodler {
   choose, draw, open_bare, open_file, open_picture, rename_picture, scene, shelf_names, shelf_texts,
-  shown, stripe_count,
+  shown_length, stripe_count,
 }
-import ./paint/painter { length }
 import ./shelf/packing { unpack }
 
 with test_tabs
@@ -23,7 +22,7 @@ test "a color SVG opens whole in another browser, and each time as a new picture
   draw(tab, [(2000, 3600), (4800, 3600)])
   tab.click("Eraser")
   draw(tab, [(3000, 3600)])
-  expect stripe_count(tab) == 1 and length(shown(tab, 1)) < 2150.0
+  expect stripe_count(tab) == 1 and shown_length(tab, 1) < 2150.0
   tab.click("Pin")
   draw(tab, [(10_000, 1000)])
   choose(tab, "Palette", "Lagoon")
@@ -36,7 +35,7 @@ test "a color SVG opens whole in another browser, and each time as a new picture
   expect scene(other) == scene(tab) and shelf_names(other) == ["{name}*"]
   expect download(other, "SVG, in color") == file
   draw(other, [(2000, 3600), (8000, 3600)])
-  expect length(shown(other, 1)) >= 1500.0
+  expect shown_length(other, 1) >= 1500.0
   pushed = scene(other)
 
   open_file(other, "anything.svg", file)
@@ -51,6 +50,14 @@ test "a color SVG from before the shelf opens in its palette, with no pin, named
   open_file(tab, "lines-that-make-room (2).svg", old_svg)
   tab.reload()
   expect scene(tab)[2..] == old_stripes and shelf_names(tab) == ["lines-that-make-room (2)*"]
+}
+
+test "a color SVG from before lines were curves opens whole, and is drawn in curves" {
+  set_time_limit(120s)
+  tab = open_bare()
+  open_file(tab, "old.svg", links_svg)
+  expect scene(tab)[2..] == old_stripes + ["translate(10000 1000)", "190"]
+  expect shelf_names(tab) == [`Tom & "Jo" <b>*`]
 }
 
 test "a file that's refused says why, and changes nothing" {

@@ -1,6 +1,7 @@
 import test_tabs { BrowserTab, open_tab }
-import ./doodler { draw, extent, is_near, open_bare, shown, status, stripe_count }
-import ./paint/painter { length }
+import ./art/outline { path_of }
+import ./doodler { draw, extent, is_near, open_bare, shown_length, status, stripe, stripe_count }
+import ./rules/line { Line }
 import ./rules/point { Point }
 
 with test_tabs
@@ -12,7 +13,7 @@ test "a line that's pushed on its end makes room, and keeps half its length" {
   draw(tab, [(4000, 3600), (7000, 3600)])
   draw(tab, [(2000, 3600), (8000, 3600)])
   expect is_near(extent(tab, 2).right, 8000) and is_hint_usual(tab)
-  expect length(shown(tab, 1)) >= 1500.0
+  expect shown_length(tab, 1) >= 1500.0
 }
 
 type Interlude = reload | undo_and_redo | other_tab | eraser
@@ -24,7 +25,7 @@ test "a line's painted length outlasts whatever comes between two pushes" {
   draw(tab, [(4000, 3600), (7000, 3600)])
   other = open_tab("/")
   draw(tab, [(2000, 3600), (4850, 3600)])
-  expect length(shown(tab, 1)) < 2100.0
+  expect shown_length(tab, 1) < 2100.0
   match each(Interlude.all) {
     :reload => tab.reload()
     :undo_and_redo => for button in ["Undo", "Redo"] { tab.click(button) }
@@ -39,7 +40,7 @@ test "a line's painted length outlasts whatever comes between two pushes" {
 
   draw(tab, [(9000, 3600), (6000, 3600)])
   expect is_near(extent(tab, stripe_count(tab)).left, 6000) and is_hint_usual(tab)
-  expect length(shown(tab, 1)) >= 1500.0
+  expect shown_length(tab, 1) >= 1500.0
 }
 
 // A level line, as the page saved it before lines had a painted length.
@@ -56,10 +57,10 @@ test "a floor that was saved with a stub opens as it was, and the stub counts as
   tab.store(:local, "picture", `{"shape":"wide","lines":[` + lines + `],"pins":[]}`)
   tab.reload()
   expect stripe_count(tab) == 2
-  expect shown(tab, 1).beads == stub.map(x => Point(x, 3600))
-  expect shown(tab, 2).beads == stroke.map(x => Point(x, 3600))
+  expect stripe(tab, 1) == path_of(Line { beads: stub.map(x => Point(x, 3600)) })
+  expect stripe(tab, 2) == path_of(Line { beads: stroke.map(x => Point(x, 3600)) })
 
   draw(tab, [(10_000, 3600), (3000, 3600)])
   expect is_near(extent(tab, 3).left, 3000) and is_hint_usual(tab)
-  expect length(shown(tab, 1)) >= 192.0 and length(shown(tab, 2)) >= 3000.0
+  expect shown_length(tab, 1) >= 192.0 and shown_length(tab, 2) >= 3000.0
 }

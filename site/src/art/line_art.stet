@@ -5,7 +5,7 @@ import markup
 import ../rules/floor { Floor }
 import ../rules/pin { Pin }
 import ./artwork { Artwork, Name }
-import ./outline { path_of }
+import ./outline { links_path_of, path_of }
 import ./theme { Theme }
 
 // What a file needs, besides its lines, to be opened again. It's written as base64, so that no name
@@ -17,14 +17,15 @@ Notes is Json { is_saved = true }
 // was saved before there was a shelf has no notes.
 pub type Finish = painted(Theme, Notes?) | pen
 
-pub fn color_svg_of(artwork: Artwork) -> Text {
-  svg_of(artwork.floor, :painted(artwork.theme, Notes {
-    name: artwork.name,
-    pins: artwork.floor.pins,
-  }))
+// The page saves only curves, but it has to know the files that it once saved with straight links.
+pub type Outline = curves | links
+
+pub fn color_svg_of(artwork: Artwork, outline: Outline = :curves) -> Text {
+  notes = Notes { name: artwork.name, pins: artwork.floor.pins }
+  svg_of(artwork.floor, :painted(artwork.theme, notes), outline: outline)
 }
 
-pub fn svg_of(floor: Floor, finish: Finish) -> Text {
+pub fn svg_of(floor: Floor, finish: Finish, outline: Outline = :curves) -> Text {
   (width, height) = (floor.shape.width, floor.shape.height)
   var parts = List<Html>()
   if finish is :painted(theme, notes) {
@@ -48,8 +49,9 @@ pub fn svg_of(floor: Floor, finish: Finish) -> Text {
       none
     }
 
+    path = if outline == :curves { path_of(line) } else { links_path_of(line) }
     parts.push(
-      "<path d='{path_of(line)}' stroke='{color}' stroke-width='{thickness}' data-painted='{painted}'/>\n"
+      "<path d='{path}' stroke='{color}' stroke-width='{thickness}' data-painted='{painted}'/>\n"
     )
   }
 

@@ -1,13 +1,13 @@
 // Opens an SVG in color again. The file is only ever searched as text, and it's taken only if it's
-// just what the page would write for the picture that was found. So nothing can be hiding in it
-// that would make it look different.
+// just what the page would write for the picture that was found, or wrote before lines were curves.
+// So nothing can be hiding in it that would make it look different.
 import codec
 import json
 import ../rules/floor { Floor, Shape }
 import ../rules/line { Line, Style, Weight, paint_count }
 import ../rules/point { Coordinate, Point }
 import ./artwork { Artwork, Name }
-import ./line_art { Notes, color_svg_of, svg_of }
+import ./line_art { Finish, Notes, Outline, color_svg_of, svg_of }
 import ./theme { Theme }
 
 pub table Refusal | text: Str {
@@ -24,8 +24,10 @@ pub table Refusal | text: Str {
 pub fn read_svg(file: Str, spare_name: Name) -> Artwork fails Refusal {
   // The picture that opens is the one that the file shows.
   claim if succeeds {
-    color_svg_of(result) == tidied(file)
-      or svg_of(result.floor, :painted(result.theme, none)) == tidied(file)
+    any outline: Outline {
+      color_svg_of(result, outline: outline) == tidied(file)
+        or svg_of(result.floor, :painted(result.theme, none), outline: outline) == tidied(file)
+    }
   }
 
   text = tidied(file)
@@ -38,7 +40,11 @@ pub fn read_svg(file: Str, spare_name: Name) -> Artwork fails Refusal {
   lines = lines_in(text, theme) else fail Refusal.foreign
   notes = notes_in(text)
   floor = Floor.of(shape, lines, notes?.pins else []) else fail Refusal.breaks_rule
-  if svg_of(floor, :painted(theme, notes)) != text { fail Refusal.foreign }
+  finish = Finish.painted(theme, notes)
+  if Outline.all.all(outline => svg_of(floor, finish, outline: outline) != text) {
+    fail Refusal.foreign
+  }
+
   Artwork { name: notes?.name else spare_name, theme, floor }
 }
 
@@ -79,7 +85,7 @@ fn lines_in(text: Str, theme: Theme) -> List<Line>? {
 fn line_in(tag: Str, theme: Theme) -> Line? {
   path = try attribute(tag, "d")?.strip_prefix("M")
   var beads = List<Point>()
-  for place in (path.strip_suffix("Z") else path).split(' ') { beads.push(try point_in(place)) }
+  for place in bead_places(path.strip_suffix("Z") else path) { beads.push(try point_in(place)) }
 
   Line {
     is_closed: path.ends_with("Z") and beads.size > 1,
@@ -87,6 +93,14 @@ fn line_in(tag: Str, theme: Theme) -> Line? {
     style: try style_in(tag, theme),
     pushed_from: painted_length_in(tag),
   }
+}
+
+// A curve's beads are its control points, and an open one's ends. A path of links has only beads.
+fn bead_places(path: Str) -> List<Str> {
+  if not path.has('Q') { return path.split(' ').list() }
+  controls = path.split('Q').list()[1..].map(bend => bend.cut(' ').0)
+  last = path.cut_last('L').1 else return controls
+  [path.cut('L').0] + controls + [last]
 }
 
 fn point_in(place: Str) -> Point? {

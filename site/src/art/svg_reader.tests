@@ -1,4 +1,4 @@
-import ../before_shelf { old_floor, old_svg }
+import ../before_shelf { links_svg, old_floor, old_svg }
 import ../rules/floor { read_picture }
 import ../rules/pin { Pin }
 import ./any_artwork { Recipe }
@@ -8,9 +8,12 @@ fn old_artwork() -> Artwork {
   Artwork { name: `Tom & "Jo" <b>`, theme: :midnight, floor }
 }
 
-test "any picture comes back from its file" (recipe: Recipe) {
+test "any picture comes back from its file, in curves or in links" (
+  recipe: Recipe,
+  outline: Outline,
+) {
   artwork = recipe.artwork()
-  expect read_svg(color_svg_of(artwork), "Spare") == artwork
+  expect read_svg(color_svg_of(artwork, outline: outline), "Spare") == artwork
 }
 
 test "no name shows in the file's markup, and each comes back" {
@@ -21,9 +24,13 @@ test "no name shows in the file's markup, and each comes back" {
   expect file.bytes.count(byte => byte == '<') == 10 and not file.has('&')
 }
 
-test "a file has only its notes and its painted lengths more than it had before the shelf" {
-  lines = color_svg_of(old_artwork()).replace(" data-painted='600'", "").lines()
+test "a file of links has only its notes and its painted lengths more than it had before the shelf" {
+  lines = color_svg_of(old_artwork(), outline: :links).replace(" data-painted='600'", "").lines()
   expect lines.filter(line => not line.starts_with("<defs>")) == old_svg.lines()
+}
+
+test "a file from before lines were curves is the same picture" {
+  expect read_svg(links_svg, "Spare") == old_artwork()
 }
 
 test "a file from before the shelf has its palette, no pins, and lines as long as they were painted" {
@@ -67,10 +74,12 @@ test "a file whose lines break a rule is refused" {
     ("M4700,3600Z", "M4673,3600Z"),
     ("M4700,3600Z", "M4700,7201Z"),
     ("4533,3600'", "4533,3600Z'"),
+    ("4225,3600", "4225,3700"),
+    ("Z' stroke='#ffc857'", "' stroke='#ffc857'"),
     ("'600'", "'1067'"),
   )
   expect read_svg(
-    color_svg_of(old_artwork()).replace(part, edited),
+    color_svg_of(old_artwork(), outline: each(Outline.all)).replace(part, edited),
     "Spare",
   ) fails Refusal.breaks_rule
 }
@@ -92,7 +101,25 @@ test "a file with anything else that could change its look is refused" {
     ("<desc>", "<desc>AAAA"),
     ("'600'", "'-1'"),
   )
+  file = color_svg_of(old_artwork(), outline: each(Outline.all))
+  expect read_svg(file.replace(part, edited), "Spare") fails Refusal.foreign
+}
+
+test "a file whose curves aren't the page's own is refused" {
+  (part, edited) = each(
+    ("4115.5,3600", "4115.5,3000"),
+    ("Q4153,3600", "Q4153,3601"),
+    ("Q4153,3600", "Q4153.5,3600"),
+    ("Q4153,3600 ", "Q"),
+    ("M7193,2930.5", "M7207,2968"),
+    ("L4533,3600", ""),
+  )
   expect read_svg(color_svg_of(old_artwork()).replace(part, edited), "Spare") fails Refusal.foreign
+}
+
+test "a file that's had a bend replaced by a straight piece or a gap has a jump in its line" {
+  file = color_svg_of(old_artwork()).replace("Q4153,3600 ", each("L4153,3600 ", "M4153,3600 "))
+  expect read_svg(file, "Spare") fails Refusal.breaks_rule
 }
 
 type Digit = u8 where '0' <= it <= '9'
