@@ -1,6 +1,6 @@
 // A doodler's hand and eyes, for the page tests. Places are in the floor's units.
 import json
-import test_tabs { BrowserTab, css, open_tab, wait }
+import test_tabs { BrowserTab, becomes_true, css, open_tab, wait }
 import ./art/artwork { Artwork }
 import ./art/tracing { length_of, places_on }
 import ./rules/floor { Picture }
@@ -37,6 +37,13 @@ pub fn open_file(tab: BrowserTab, name: Str, contents: [u8]) {
   tab.click("Pictures")
   tab.type(css("input[type=file]"), name)
   wait(200ms)
+}
+
+pub fn download(tab: BrowserTab, choice: Str) -> List<u8> {
+  count = tab.downloads().size
+  choose(tab, "Save", choice)
+  expect becomes_true(10s, () => tab.downloads().size > count)
+  tab.downloads()[count].body
 }
 
 pub fn rename_picture(tab: BrowserTab, was: Str, name: Str) {

@@ -1,19 +1,12 @@
-import test_tabs { BrowserTab, becomes_true, css, open_tab }
+import test_tabs { css, open_tab }
 import ./before_shelf { links_svg, old_stripes, old_svg }
 import ./doodler {
-  choose, draw, open_bare, open_file, open_picture, rename_picture, scene, shelf_names, shelf_texts,
-  shown_length, stripe_count,
+  choose, download, draw, open_bare, open_file, open_picture, rename_picture, scene, shelf_names,
+  shelf_texts, shown_length, stripe_count,
 }
 import ./shelf/packing { unpack }
 
 with test_tabs
-
-fn download(tab: BrowserTab, choice: Str) -> List<u8> {
-  count = tab.downloads().size
-  choose(tab, "Save", choice)
-  expect becomes_true(10s, () => tab.downloads().size > count)
-  tab.downloads()[count].body
-}
 
 test "a color SVG opens whole in another browser, and each time as a new picture" {
   set_time_limit(120s)

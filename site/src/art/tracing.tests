@@ -54,3 +54,64 @@ expect length_of("M0,0 30,0L30,40Z") == 120.0 and length_of("M5,5Z") == 0.0
 
 expect places_on("M0,0Q8,0 8,8.5", each_piece: 2)
   == [Vector(0.0, 0.0), Vector(6.0, 2.125), Vector(8.0, 8.5)]
+
+// Places along the path that are ten units apart.
+fn walk(path: Str) -> List<Vector> {
+  places = places_on(path, each_piece: 64)
+  var steps: List<Vector> = [places[0]], to_go = 10.0
+  for i in 1..places.size {
+    span = places[i - 1].distance(places[i])
+    while to_go <= span {
+      steps.push(places[i - 1].mix(places[i], to_go / span))
+      to_go += 10.0
+    }
+
+    to_go -= span
+  }
+
+  steps
+}
+
+fn degrees_between(into: Vector, out: Vector) -> F64 {
+  into.cross(out).atan2(into.dot(out)).abs() * 180.0 / 3.14159265
+}
+
+// The change of direction from each step of ten units to the next, in degrees. A loop is walked
+// twice, so as to cross its seam.
+pub fn turning(path: Str) -> List<F64> {
+  steps = walk(if path.ends_with("Z") { path + " " + path[1..] } else { path })
+  List.filled_by(max(steps.size - 2, 0), i => {
+    degrees_between(steps[i + 1].minus(steps[i]), steps[i + 2].minus(steps[i + 1]))
+  })
+}
+
+// The change of direction wherever two pieces meet, in degrees.
+pub fn corners(path: Str) -> List<F64> {
+  all = pieces(path)
+  List.filled_by(if path.ends_with("Z") { all.size } else { all.size - 1 }, i => {
+    (one, next) = (all[i], all[(i + 1) % all.size])
+    degrees_between(one.to.minus(one.control), next.control.minus(next.from))
+  })
+}
+
+fn distance_from(place: Vector, places: [Vector]) -> F64 {
+  var least = place.distance(places[0])
+  for i in 1..places.size {
+    (a, way) = (places[i - 1], places[i].minus(places[i - 1]))
+    along = place.minus(a).dot(way) / max(way.dot(way), 1e-9)
+    least = min(least, a.plus(way.times(along.clamp(0.0, 1.0))).distance(place))
+  }
+
+  least
+}
+
+// The furthest that either path gets from the other.
+pub fn straying(one: Str, other: Str) -> F64 {
+  (these, those) = (places_on(one), places_on(other))
+  (these.map(it => distance_from(it, those)) + those.map(it => distance_from(it, these))).max()
+    else 0.0
+}
+
+expect turning("M0,0 20,0 20,20").map(turn => turn.round()) == [0.0, 90.0, 0.0]
+expect corners("M0,0 20,0 20,20Z").map(turn => turn.round()) == [90.0, 135.0, 135.0]
+expect straying("M0,0 40,0", "M0,0 20,7 40,0") == 7.0

@@ -1,0 +1,134 @@
+// Lines are drawn as curves, wherever they're shown.
+import test_tabs { BrowserTab, css, wait }
+import ./art/outline { links_path_of }
+import ./art/pixels { Pixels }
+import ./art/tracing { corners, places_on, straying, turning }
+import ./doodler { download, draw, hold, open_bare, open_key, store_open, stripe }
+import ./paint/painter { circle, half_turn }
+import ./paint/vector { Vector }
+import ./rules/floor { Picture }
+import ./rules/line { Line, Style }
+import ./rules/point { Point }
+import ./shelf/packing { unpack }
+
+with test_tabs
+
+const ground = "#fbf3e2ff"
+const first_paint = "#e4502eff"
+
+fn open_fine() -> BrowserTab {
+  tab = open_bare()
+  tab.click("Fine")
+  tab
+}
+
+fn waves() -> List<(Int, Int)> {
+  List.filled_by(61, i => {
+    swing = 400.0 * (half_turn * F64(i) / 10.0).sin()
+    (3000 + 50 * i, 2000 + swing.round().to_int_clamped(-400, 400))
+  })
+}
+
+// The first line as it was drawn before lines were curves.
+fn in_links(tab: BrowserTab) -> Text {
+  kept = unpack(tab.stored(:local, open_key(tab)) else "") else panic("the picture is kept")
+  links_path_of(kept.artwork.floor.lines[0])
+}
+
+fn is_smooth(path: Str, most_turn: F64) -> Bool {
+  corners(path).all(turn => turn == 0.0) and turning(path).all(turn => turn <= most_turn)
+}
+
+test "a small ring turns evenly all the way round, and at its seam" {
+  set_time_limit(120s)
+  tab = open_fine()
+  draw(tab, circle(2000, 2000, 300.0))
+  expect stripe(tab, 1).ends_with("Z") and is_smooth(stripe(tab, 1), 6.0)
+  expect turning(stripe(tab, 1)).all(turn => turn > 1.0)
+  expect turning(in_links(tab)).any(turn => turn > 15.0)
+}
+
+test "a wave is smooth while it's painted and afterward, and keeps its ends and its course" {
+  set_time_limit(120s)
+  tab = open_fine()
+  hold(tab, waves()[..31])
+  expect places_on(stripe(tab, 1)).any(place => place.x > 4300.0)
+  expect is_smooth(stripe(tab, 1), 15.0)
+  for (x, y) in waves()[31..] { doodler.point(tab, x, y) }
+  tab.pointer_up()
+  wait(500ms)
+
+  (path, was) = (stripe(tab, 1), in_links(tab))
+  expect is_smooth(path, 15.0) and turning(was).any(turn => turn > 30.0)
+  expect places_on(path).first() == places_on(was).first()
+  expect places_on(path).last() == places_on(was).last() and straying(path, was) <= 25.0
+}
+
+test "a corner that's painted on purpose is a tight bend, after a straight side" {
+  set_time_limit(120s)
+  tab = open_fine()
+  draw(tab, [(1500, 3000), (3000, 3000), (3000, 4500)])
+  expect is_smooth(stripe(tab, 1), 15.0)
+  side = places_on(stripe(tab, 1)).filter(place => place.x <= 2500.0)
+  expect side[0] == Vector(1500.0, 3000.0) and side.all(place => place.y == 3000.0)
+}
+
+test "a straight line stays straight, and a dot stays round" {
+  set_time_limit(120s)
+  tab = open_fine()
+  draw(tab, [(8000, 1000), (11_000, 1000)])
+  draw(tab, [(9000, 3000)])
+  places = places_on(stripe(tab, 1))
+  expect places.first() == Vector(8000.0, 1000.0) and places.last() == Vector(11_000.0, 1000.0)
+  expect places.all(place => place.y == 1000.0)
+  expect stripe(tab, 2) == "M9000,3000Z" and stripe(tab, 2, "stroke-width") == "30"
+}
+
+fn paths_in(svg: [u8]) -> List<Text> {
+  svg.utf8_lossy().split_text("<path d='").list()[1..].map(rest => rest.cut('\'').0)
+}
+
+// A pixel is five units.
+fn color_at(png: Pixels, place: Vector) -> Text {
+  png.color_at(place.rounded().x / 5, place.rounded().y / 5)
+}
+
+test "the likeness, both SVGs and the PNG have the floor's curves" {
+  set_time_limit(120s)
+  tab = open_fine()
+  tab.click("Paint 1")
+  draw(tab, circle(2000, 2000, 300.0))
+  draw(tab, waves())
+  draw(tab, [(1500, 3000), (3000, 3000), (3000, 4500)])
+  draw(tab, [(8000, 1000), (11_000, 1000)])
+  draw(tab, [(9000, 3000)])
+  paths = List.filled_by(5, i => stripe(tab, i + 1))
+
+  tab.click("Pictures")
+  expect tab.count(css(".likeness path")) == 5
+  for i, path in paths {
+    expect tab.attribute(css(".likeness path:nth-of-type({i + 1})"), "d") == path
+  }
+
+  tab.click("Close")
+  expect paths_in(download(tab, "SVG, in color")) == paths
+  expect paths_in(download(tab, "SVG, thin black lines")) == paths
+  png = Pixels.of(download(tab, "PNG picture"))
+  expect paths.flat_map(path => places_on(path)).all(place => color_at(png, place) == first_paint)
+}
+
+// At most bends the paint covers both the curve and the corner that it cuts, so this one is sharp.
+test "the PNG goes round a bend, and not into its corner" {
+  set_time_limit(120s)
+  beads = [Point(919, 1087), Point(1002, 1002), Point(1089, 1084)]
+  tab = open_bare()
+  store_open(tab, Picture {
+    shape: :wide,
+    lines: [Line { beads, style: Style { weight: :fine } }],
+    pins: [],
+  })
+
+  png = Pixels.of(download(tab, "PNG picture"))
+  expect color_at(png, Vector(1002.0, 1002.0)) == ground
+  expect color_at(png, Vector(1002.0, 1032.0)) == first_paint
+}
