@@ -84,6 +84,27 @@ test "a straight line stays straight, and a dot stays round" {
   expect stripe(tab, 2) == "M9000,3000Z" and stripe(tab, 2, "stroke-width") == "30"
 }
 
+// The places on the first line whose paint shows in the ring of a small pin.
+fn in_ring(tab: BrowserTab, pin: Vector) -> List<Vector> {
+  places_on(stripe(tab, 1), each_piece: 32).filter(place => place.distance(pin) <= 190.0 + 15.0)
+}
+
+test "a curve that's pushed just outside a pin holds still in its ring" {
+  set_time_limit(120s)
+  tab = open_fine()
+  draw(tab, waves())
+  pin = Vector(4000.0, 2000.0)
+  (path, held) = (stripe(tab, 1), in_ring(tab, pin))
+  tab.click("Pin")
+  draw(tab, [(4000, 2000)])
+  expect stripe(tab, 1) == path
+
+  tab.click("Brush")
+  draw(tab, [(4300, 900), (4300, 2600)])
+  expect straying(stripe(tab, 1), path) > 300.0 and corners(stripe(tab, 1)).all(turn => turn == 0.0)
+  expect held.size > 100 and in_ring(tab, pin) == held
+}
+
 fn paths_in(svg: [u8]) -> List<Text> {
   svg.utf8_lossy().split_text("<path d='").list()[1..].map(rest => rest.cut('\'').0)
 }

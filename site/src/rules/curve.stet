@@ -16,6 +16,10 @@ pub spec data Offset { x: Int, y: Int }
 
 pub spec fn Offset.squared(self) -> Int { @x * @x + @y * @y }
 
+pub spec fn Offset.minus(self, other: Offset) -> Offset {
+  Offset { x: @x - other.x, y: @y - other.y }
+}
+
 // The way to a place from another, times both their scales.
 pub spec fn Place.from(self, other: Place) -> Offset {
   Offset { x: @x * other.scale - other.x * @scale, y: @y * other.scale - other.y * @scale }
