@@ -4,9 +4,11 @@ import ./bend { Bend, middle_of }
 import ./crossing { min_gap }
 import ./curve { Blend, Offset, Place, place_on, product_is_at_most }
 import ./line { Line, Weight, is_smooth, max_link }
-import ./pin { Pin, ring_radius }
+import ./motion { agree_under, shares_link }
+import ./pin { Pin, is_held, ring_radius }
 import ./point { Point, are_within, distance_squared }
 import ./spacing { are_spaced, bead_gap }
+import ./untangled { beads_differ }
 
 // A bend's squared distance from anywhere is at most this much less than that of its three beads.
 const sag = max_link * max_link / 4
@@ -36,6 +38,27 @@ pub proof fn curves_keep_the_gap(
   far_bends_keep_the_gap(one, other, first, second)
 }
 
+// Wherever a held bead has got to in its line, it has the same bend.
+pub proof fn held_bend_stays(
+  pins: [Pin],
+  before: [Line],
+  after: [Line],
+  k: Size,
+  i: Size,
+  j: Size,
+) {
+  require k < before.size and are_spaced(before) and is_smooth(before[k])
+  require k < after.size and are_spaced(after) and is_smooth(after[k])
+  require agree_under(pins, before[k], after[k])
+  require i < before[k].beads.size and j < after[k].beads.size
+  require before[k].beads.size >= 3 and after[k].beads.size >= 3
+  require before[k].beads[i] == after[k].beads[j] and is_held(pins, before[k].beads[i])
+  claim Bend.at(before[k], i) == Bend.at(after[k], j)
+
+  held_links_stay(pins, before, after, k, i, j)
+  held_links_stay(pins, after, before, k, j, i)
+}
+
 // How far inside a pin's ring the paint of a loose bend may reach. A link that leaves the ring is
 // held, but the next one isn't, and the curve has begun to turn toward it.
 table overhang(weight: Weight) -> Int {
@@ -43,7 +66,7 @@ table overhang(weight: Weight) -> Int {
   :bold            => 9
 }
 
-// A bend whose bead is held can't change, since both its links are held. Any other bend paints no
+// A bend whose bead isn't held paints no
 // more of the ring than its two ends do. Those are the middles of links, which either are held, or
 // miss the ring by `loose_paint_misses_the_ring`.
 pub proof fn loose_bend_misses_the_ring(
@@ -77,6 +100,24 @@ pub proof fn loose_bend_misses_the_ring(
     place.scale * place.scale,
   )
   corner_is_beyond(bend, blend, place, half * half)
+}
+
+proof fn held_links_stay(pins: [Pin], one: [Line], other: [Line], k: Size, i: Size, j: Size) {
+  require k < one.size and k < other.size and are_spaced(other) and is_smooth(other[k])
+  require agree_under(pins, one[k], other[k]) and other[k].beads.size >= 3
+  require i < one[k].beads.size and j < other[k].beads.size
+  require one[k].beads[i] == other[k].beads[j] and is_held(pins, one[k].beads[i])
+
+  spec bend = Bend.at(one[k], i)
+  claim bend.before == bend.bead or bend.before == Bend.at(other[k], j).before
+  claim bend.after == bend.bead or bend.after == Bend.at(other[k], j).after
+
+  prove every m in 0..other[k].beads.size { m == j or other[k].beads[m] != bend.bead } by {
+    if m != j { beads_differ(other, k, m, j) }
+  }
+
+  prove shares_link(pins, one[k], i, other[k])
+    and shares_link(pins, one[k], one[k].before(i), other[k])
 }
 
 spec fn has_short_links(bend: Bend) -> Bool {

@@ -112,7 +112,7 @@ proof fn far_eye_faces(eye: Point, a: Point, b: Point) {
     == distance_squared(a, eye) + distance_squared(b, eye) - distance_squared(a, b)
 }
 
-proof fn beads_differ(lines: [Line], k: Size, i: Size, j: Size) {
+pub proof fn beads_differ(lines: [Line], k: Size, i: Size, j: Size) {
   require k < lines.size and are_spaced(lines) and is_smooth(lines[k]) and lines[k].beads.size >= 3
   require i < lines[k].beads.size and j < lines[k].beads.size and i != j
   claim lines[k].beads[i] != lines[k].beads[j]
