@@ -7,7 +7,7 @@ import ../rules/floor { Floor, Shape }
 import ../rules/line { Line, Style, Weight, paint_count }
 import ../rules/point { Coordinate, Point }
 import ./artwork { Artwork, Name }
-import ./line_art { Finish, Notes, Outline, color_svg_of, svg_of }
+import ./line_art { Notes, Outline, color_svg_of, svg_of }
 import ./theme { Theme }
 
 pub table Refusal | text: Str {
@@ -23,11 +23,10 @@ pub table Refusal | text: Str {
 // A file from before the shelf has no name in it, and is given `spare_name`.
 pub fn read_svg(file: Str, spare_name: Name) -> Artwork fails Refusal {
   // The picture that opens is the one that the file shows.
+  spec written_in = outline_in(tidied(file))
   claim if succeeds {
-    any outline: Outline {
-      color_svg_of(result, outline: outline) == tidied(file)
-        or svg_of(result.floor, :painted(result.theme, none), outline: outline) == tidied(file)
-    }
+    color_svg_of(result, outline: written_in) == tidied(file)
+      or svg_of(result.floor, :painted(result.theme, none), outline: written_in) == tidied(file)
   }
 
   text = tidied(file)
@@ -40,8 +39,7 @@ pub fn read_svg(file: Str, spare_name: Name) -> Artwork fails Refusal {
   lines = lines_in(text, theme) else fail Refusal.foreign
   notes = notes_in(text)
   floor = Floor.of(shape, lines, notes?.pins else []) else fail Refusal.breaks_rule
-  finish = Finish.painted(theme, notes)
-  if Outline.all.all(outline => svg_of(floor, finish, outline: outline) != text) {
+  if svg_of(floor, :painted(theme, notes), outline: outline_in(text)) != text {
     fail Refusal.foreign
   }
 
@@ -71,6 +69,12 @@ fn theme_in(text: Str) -> Theme? {
 fn notes_in(text: Str) -> Notes? {
   bytes = try codec.from_base64(try between(text, "<desc>", "</desc>"))
   json.try_decode<Notes>(try bytes.utf8())
+}
+
+// A file that has only dots and single links is the same either way.
+fn outline_in(text: Str) -> Outline {
+  paths = text.cut_text("<path ").1 else return :curves
+  if paths.has('Q') { :curves } else { :links }
 }
 
 fn lines_in(text: Str, theme: Theme) -> List<Line>? {
