@@ -4,7 +4,7 @@ import ./bend { Bend, middle_of }
 import ./crossing { min_gap }
 import ./curve { Blend, Offset, Place, place_on, product_is_at_most }
 import ./line { Line, Weight, is_smooth, max_link }
-import ./motion { agree_under, shares_link }
+import ./motion { agree_under }
 import ./pin { Pin, is_held, ring_radius }
 import ./point { Point, are_within, distance_squared }
 import ./spacing { are_spaced, bead_gap }
@@ -33,8 +33,6 @@ pub proof fn curves_keep_the_gap(
   spec other = Bend.at(lines[l], j)
   claim place_on(one, first).is_beyond(place_on(other, second), min_gap * min_gap)
 
-  links_are_short(lines[k], i)
-  links_are_short(lines[l], j)
   far_bends_keep_the_gap(one, other, first, second)
 }
 
@@ -90,15 +88,8 @@ pub proof fn loose_bend_misses_the_ring(
 
   if not Place.of_halves(bend.start()).is_beyond(place, half * half) { return }
   if not Place.of_halves(bend.end()).is_beyond(place, half * half) { return }
-  links_are_short(line, bead)
   rim = pin.reach - inside
   rim_lies_between(pin.at, bend.bead, place, inside, rim)
-  product_is_at_most(
-    half * half + sag,
-    rim * rim,
-    place.scale * place.scale,
-    place.scale * place.scale,
-  )
   corner_is_beyond(bend, blend, place, half * half)
 }
 
@@ -115,20 +106,10 @@ proof fn held_links_stay(pins: [Pin], one: [Line], other: [Line], k: Size, i: Si
   prove every m in 0..other[k].beads.size { m == j or other[k].beads[m] != bend.bead } by {
     if m != j { beads_differ(other, k, m, j) }
   }
-
-  prove shares_link(pins, one[k], i, other[k])
-    and shares_link(pins, one[k], one[k].before(i), other[k])
 }
 
 spec fn has_short_links(bend: Bend) -> Bool {
   are_within(bend.before, bend.bead, max_link) and are_within(bend.bead, bend.after, max_link)
-}
-
-proof fn links_are_short(line: Line, bead: Size) {
-  require is_smooth(line) and bead < line.beads.size
-  claim has_short_links(Bend.at(line, bead))
-
-  prove line.flows_at(bead) and line.flows_at(line.before(bead))
 }
 
 spec fn is_spaced_from(bend: Bend, point: Point) -> Bool {
@@ -146,6 +127,8 @@ proof fn far_bends_keep_the_gap(one: Bend, other: Bend, first: Blend, second: Bl
   claim place_on(one, first).is_beyond(place_on(other, second), min_gap * min_gap)
 
   (place, least) = (place_on(other, second), min_gap * min_gap + sag)
+
+  // The place on the other bend is far from all three of this one's beads.
   bend_is_beyond_point(other, second, one.before, least)
   bend_is_beyond_point(other, second, one.bead, least)
   bend_is_beyond_point(other, second, one.after, least)
@@ -182,10 +165,7 @@ proof fn middle_is_beyond(a: Point, b: Point, place: Place, least: Int) {
   require Place.of(a).is_beyond(place, least + sag) and Place.of(b).is_beyond(place, least + sag)
   claim Place.of_halves(middle_of(a, b)).is_beyond(place, least)
 
-  (u, v) = (Place.of(a).from(place), Place.of(b).from(place))
   link_is_short(a, b, place)
-  prove Place.of_halves(middle_of(a, b)).from(place).squared()
-    == 2 * u.squared() + 2 * v.squared() - u.minus(v).squared()
 }
 
 proof fn link_is_short(a: Point, b: Point, place: Place) {
@@ -193,14 +173,6 @@ proof fn link_is_short(a: Point, b: Point, place: Place) {
 
   spec link = Place.of(a).from(place).minus(Place.of(b).from(place))
   claim link.squared() <= 4 * sag * place.scale * place.scale
-
-  prove link.squared() == distance_squared(a, b) * place.scale * place.scale
-  product_is_at_most(
-    distance_squared(a, b),
-    4 * sag,
-    place.scale * place.scale,
-    place.scale * place.scale,
-  )
 }
 
 proof fn corner_is_beyond(bend: Bend, blend: Blend, place: Place, least: Int) {
@@ -257,9 +229,6 @@ proof fn blend_is_long(
 
 proof fn legs_span_little(u: Offset, v: Offset, w: Offset) {
   claim u.minus(w).squared() <= 2 * u.minus(v).squared() + 2 * w.minus(v).squared()
-
-  fold = u.minus(v).minus(v.minus(w))
-  prove u.minus(w).squared() + fold.squared() == 2 * u.minus(v).squared() + 2 * w.minus(v).squared()
 }
 
 proof fn mean_is_over(x: Int, y: Int, z: Int, blend: Blend, least: Int, leg: Int) {
@@ -267,19 +236,12 @@ proof fn mean_is_over(x: Int, y: Int, z: Int, blend: Blend, least: Int, leg: Int
 
   spec n = blend.total()
   claim n * (blend.start * x + blend.bead * y + blend.end * z) > n * (n * least + blend.bead * leg)
-
-  prove blend.start * x + blend.bead * y + blend.end * z > n * least + blend.bead * leg
 }
 
 proof fn spread_is_at_most(x: Int, y: Int, z: Int, blend: Blend, leg: Int) {
   require blend.is_in_corner() and 0 <= x <= leg and 0 <= y <= leg and 0 <= z <= 4 * leg
   claim blend.start * blend.bead * x + blend.end * blend.bead * y + blend.start * blend.end * z
     <= blend.total() * blend.bead * leg
-
-  (a, b, c) = (blend.start, blend.bead, blend.end)
-  product_is_at_most(a * b, a * b, x, leg)
-  product_is_at_most(c * b, c * b, y, leg)
-  product_is_at_most(4 * a * c, b * b, z, 4 * leg)
 }
 
 // The triangle inequality.
@@ -292,13 +254,6 @@ proof fn rim_lies_between(middle: Point, bead: Point, place: Place, inside: Int,
   (u, v, k) = (Place.of(middle).from(place), Place.of(bead).from(place), place.scale)
   if Place.of(bead).is_beyond(place, rim * rim) { return }
   difference_is_short(u, v, inside * k, rim * k)
-  prove u.minus(v).squared() == distance_squared(middle, bead) * k * k
-  product_is_at_most(
-    (inside + rim) * (inside + rim) + 1,
-    distance_squared(middle, bead),
-    k * k,
-    k * k,
-  )
 }
 
 proof fn difference_is_short(u: Offset, v: Offset, a: Int, b: Int) {

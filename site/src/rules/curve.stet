@@ -86,8 +86,6 @@ pub proof fn bends_join_smoothly(line: Line, bead: Size) {
   spec next = Bend.at(line, line.after(bead))
   claim one.end() == next.start()
   claim heading(one, 1, 1) == heading(next, 0, 1) and heading(one, 1, 1) != (0, 0)
-
-  prove line.flows_at(bead) and line.flows_at(line.before(bead))
 }
 
 // A parabola could only have a corner where it stopped and turned back.
@@ -96,8 +94,6 @@ pub proof fn no_bend_has_a_corner(line: Line, bead: Size, step: Int, steps: Int)
   require bead < line.beads.size and line.before(bead) != bead and line.after(bead) != bead
   claim heading(Bend.at(line, bead), step, steps) != (0, 0)
 
-  prove line.flows_at(line.before(bead))
-
   (a, b, c) = (line.beads[line.before(bead)], line.beads[bead], line.beads[line.after(bead)])
   gentle_turn_goes_on(b.x - a.x, b.y - a.y, c.x - b.x, c.y - b.y, steps - step, step)
 }
@@ -105,10 +101,6 @@ pub proof fn no_bend_has_a_corner(line: Line, bead: Size, step: Int, steps: Int)
 proof fn gentle_turn_goes_on(ux: Int, uy: Int, vx: Int, vy: Int, s: Int, t: Int) {
   require ux * vx + uy * vy > 0 and s >= 0 and t >= 0 and s + t > 0
   claim s * ux + t * vx != 0 or s * uy + t * vy != 0
-
-  (x, y) = (s * ux + t * vx, s * uy + t * vy)
-  prove ux * ux + uy * uy > 0 and vx * vx + vy * vy > 0
-  prove x * ux + y * uy == s * (ux * ux + uy * uy) + t * (ux * vx + uy * vy)
 }
 
 pub proof fn open_line_keeps_its_ends(line: Line) {
@@ -128,7 +120,6 @@ pub proof fn curve_keeps_its_course(line: Line, bead: Size, step: Int, steps: In
   claim not place_on(bend, Blend.on_curve(step, steps))
     .is_beyond(place_on(bend, Blend.on_links(step, steps)), max_stray * max_stray)
 
-  prove line.flows_at(bead) and line.flows_at(line.before(bead))
   (a, b, c) = (bend.before, bend.bead, bend.after)
   (x, y) = (a.x + c.x - 2 * b.x, a.y + c.y - 2 * b.y)
   prove x * x + y * y <= 2 * max_link * max_link
@@ -150,15 +141,7 @@ proof fn stray_is_small(stray: Offset, way: Offset, near: Int, n: Int) {
   claim stray.squared() <= max_stray * max_stray * 16 * n * n * n * n * n * n
 
   prove stray.squared() == factor * factor * way.squared()
-  prove 4 * near * near <= n * n
-  prove 0 <= 2 * factor <= n * n * n
   product_is_at_most(2 * factor, n * n * n, 2 * factor, n * n * n)
-  product_is_at_most(
-    4 * factor * factor,
-    n * n * n * n * n * n,
-    way.squared(),
-    2 * max_link * max_link,
-  )
 }
 
 pub proof fn product_is_at_most(x: Int, most_x: Int, y: Int, most_y: Int) {

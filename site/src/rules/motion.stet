@@ -109,7 +109,7 @@ spec fn is_part_under(pins: [Pin], one: Line, other: Line) -> Bool {
 }
 
 // Whether the other line has the link from this bead too, if a pin holds either of its ends.
-pub spec fn shares_link(pins: [Pin], one: Line, i: Size, other: Line) -> Bool {
+spec fn shares_link(pins: [Pin], one: Line, i: Size, other: Line) -> Bool {
   require i < one.beads.size
 
   (start, end) = (one.beads[i], one.beads[one.after(i)])

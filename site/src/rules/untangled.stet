@@ -86,30 +86,10 @@ proof fn link_is_aside(lines: [Line], k: Size, i: Size, j: Size) {
   claim facing(lines[k].beads[j], lines[k].beads[i], lines[k].beads[lines[k].after(i)]) > 0
 
   chain = lines[k]
-  (eye, a, b) = (chain.beads[j], chain.beads[i], chain.beads[chain.after(i)])
   prove chain.flows_at(i) and chain.flows_at(j)
-  if chain.after(j) == i {
-    gentle_turn_faces(eye, a, b)
-  } else if chain.after(chain.after(i)) == j {
-    gentle_turn_faces(eye, b, a)
-  } else {
+  if chain.after(j) != i and chain.after(chain.after(i)) != j {
     prove not chain.are_neighbors(i, j) or not chain.are_neighbors(chain.after(i), j)
-    far_eye_faces(eye, a, b)
   }
-}
-
-proof fn gentle_turn_faces(eye: Point, near: Point, far: Point) {
-  require is_gentle_turn(eye, near, far)
-  claim facing(eye, near, far) > 0
-}
-
-proof fn far_eye_faces(eye: Point, a: Point, b: Point) {
-  require are_within(a, b, max_link)
-  require not are_within(a, eye, bead_gap) or not are_within(b, eye, bead_gap)
-  claim facing(eye, a, b) > 0
-
-  prove 2 * facing(eye, a, b)
-    == distance_squared(a, eye) + distance_squared(b, eye) - distance_squared(a, b)
 }
 
 pub proof fn beads_differ(lines: [Line], k: Size, i: Size, j: Size) {
