@@ -34,7 +34,7 @@ The page settles the details so:
 - A stroke that has stopped keeps what it has painted and pushed so far. While the button is down, it follows a hand that leads it sideways or back, at whatever angle it met the obstruction. It goes on as the same line, and the same step to undo. If the hand has gone on ahead, the brush takes up the rest of its trail.
 - To turn, a stopped brush may take back up to 300 units of its line. (A wide floor is 12,800 across.) It does so only if it then gets clear, which is 600 units toward the hand, or up with a hand that's nearer. Until then nothing moves.
 - A stopped brush waits until the hand is 320 units from it, or lifts at least 160 from it. It ignores a hand within 80 of the way that was blocked, so trembling moves nothing.
-- A pin holds a round patch. No paint inside its ring moves, and none enters it. A line that runs out of the ring is held for up to 190 units more. The floor's edge is an obstruction too, and the brush steers no nearer to it than 300.
+- A pin holds a round patch. No paint inside its ring moves, and none enters it, but for a hair's breadth of bold paint at the ring itself (see Other limits). A line that runs out of the ring is held for up to 190 units more. The floor's edge is an obstruction too, and the brush steers no nearer to it than 300.
 - A line pushes its own earlier parts, so a loop closes only at its start. Closing ends the stroke, and rounds off the seam, which moves the paint within about 800 of it by less than 80. A sharp corner between straight sides stays a tight bend, unless it lies a few hundred units from the seam, where it may be softened.
 - A brush that comes down on a line lands just beside it, and the lines part. If those on one side are packed against a pin or the edge, the others make all the room, and the brush lands a little further from the hand. If none can, nothing is painted. A hand that stays within 160 of where it pressed leaves a dot.
 - In a thick band or on a crowded floor, the brush may lag behind a fast hand, and then catch up. Strokes that are made meanwhile wait their turn. A pin or the eraser ends the brush's stroke where it has got to, and those that are waiting get painted afterward. Undo takes back just the newest stroke, though Redo can't bring back one that was still waiting. Going to another picture ends them all where they've got to, in the picture where they began.
@@ -45,7 +45,7 @@ The page settles the details so:
 
 - Every line is drawn as one smooth curve, with no corner along it or at a loop's seam. A corner that's painted on purpose is a tight bend. It's the same curve on the floor, in the shelf's likenesses, in both SVGs and in the PNG, for old pictures too.
 - The brush and the rules work on a chain of beads, joined by short straight links. The curve runs through the middle of each link, and turns all the way from there to the middle of the next. It's never more than 25 units from the links, and an open line's ends are its first and last beads.
-- In an SVG each line is one path, and the file is at most three times the size that it would be with straight links.
+- In an SVG each line is one path, and the file is at most three times the size that it would be with straight links. It's usually a little over twice.
 
 ### The shelf
 
@@ -84,18 +84,21 @@ The page settles the details so:
 - The shelf is in this browser alone, and goes if the site's data is cleared. In Chromium it has room for about 150 floors that are crowded with fifty long strokes. With thirty of those, the page and the shelf each take about a quarter of a second to open.
 - A change that the browser couldn't keep outlasts a reload only if the tab's own storage has room. It's lost, with no question, if the tab is closed or another tab keeps a change to the same floor.
 - The keyboard reaches every tool and command, but steers in only eight directions, at one speed. A press that's shorter than two frames moves nothing, and the cursor shows only after the first key.
-- A ring that was saved with a pointed seam keeps it. An older build of the page doesn't see the shelf. A floor that it saves becomes another picture.
+- Where a bold line leaves a pin's ring on a link that's been stretched past 97 units, the curve has already begun to turn toward a bead that's loose. So the edge of its paint can shift by about one unit, a tenth of a pixel, in the ring's outermost 9. Preventing that would take flat stretches between the bends, a smaller ring, or a pin that holds more.
+- A sharp turn beside a very short link, as where a zigzag closes, is a bend with a radius of as little as 10 units. It looks like a corner until it's enlarged, and any bend that's tighter than half the paint's width has a crease on its inner edge.
+- A ring that was saved with a pointed seam has a tight bend there. An older build of the page can't open an SVG with curves, and one from before the shelf doesn't see the shelf. A floor that it saves becomes another picture.
 
 ### What's proved
 
-A line is a chain of beads with whole-number coordinates, joined by short straight links. The brush follows the hand's trail in small steps. For each step the physics proposes where the beads should go. The floor checks every proposal as the page runs, and takes all of it or none. Those checks ask that links are short and turn gently, that beads keep their distance and stay on the floor, and that each moves only a little, or not at all if a pin holds it or the bead next to it. They also ask that each line keeps its painted length on record, and has half of it. They only measure from bead to bead, and the proofs show that this is enough, whatever the physics proposes.
+A line is a chain of beads with whole-number coordinates, joined by short straight links, and is drawn as a curve with one bend for each bead. The brush follows the hand's trail in small steps. For each step the physics proposes where the beads should go. The floor checks every proposal as the page runs, and takes all of it or none. Those checks ask that links are short and turn gently, that beads keep their distance and stay on the floor, and that each moves only a little, or not at all if a pin holds it or the bead next to it. They also ask that each line keeps its painted length on record, and has half of it. They only measure from bead to bead, and the proofs show that this is enough, whatever the physics proposes.
 
-- On every floor, each point of a line's path is more than 110 units from each point of any other's. The widest paint is 100 units. No line's path crosses itself. (`Floor`'s claims, and `crossing.stet`)
-- On every floor, each line and loop has at least half its painted length. Links are measured in whole units, with the painted length rounded up and the present one down, so the true lengths keep to this too. (`Floor`'s claims, and `is_long_enough`)
+- On every floor, each point of a line's curve is more than 110 units from each point of any other's. The widest paint is 100 units. No two bends of one line meet, except where one ends and the next begins. The same goes for the links, and for the corners that the curves cut off, so rounding takes nothing into a loop or out of it. (`Floor`'s claims, `crossing.stet`, `clearance.stet` and `untangled.stet`)
+- A curve has no corner, within a bend, between two, or at a loop's seam. Each point of it is within 25 units of the line's links, and each point of those is within 25 of it. An open line's curve starts and ends at its first and last beads. (`curve.stet`)
+- On every floor, each line and loop has at least half its painted length. Links are measured in whole units, with the painted length rounded up and the present one down, so the links' true lengths keep to this too. (`Floor`'s claims, and `is_long_enough`)
 - In each frame, the stroke's own line counts as painted at the length that it has, and every other line keeps the painted length that it had. So no change to the physics can wear a line away, however many strokes push it. A line that's saved with no painted length always passes the check. (`Easel.paint_frame`, and `check_long_enough`)
 - No line leaves the floor, and no change alters the floor's shape, or a line's paint or width. (`Floor`'s claims, and `keeps_rules`)
 - Through a landing, a step, a turn, a frame, and any number of frames, every loop stays closed, and every other line's beads and every pin's middle stay on the same side of it. No line is lost. (`keeps_rules` in `change.stet`, claimed from `Floor.step` up to `Easel`, and `enclosure.stet`)
-- Through all of those, the pins stay as they are, and each line has exactly the same beads under them, with the same links to those beads. A new line has no bead under a pin. No other link's paint reaches a pin's ring. (The same claims, `motion.stet` and `loose_paint_misses_the_ring`)
+- Through all of those, the pins stay as they are, and each line has exactly the same beads under them, with the same links to those beads. A new line has no bead under a pin. So each of those beads keeps its bend. No other bend paints any more of a pin's ring than the middles of those links do, apart from bold paint in the ring's outermost 9 units. (The same claims, `motion.stet`, `loose_paint_misses_the_ring` and `clearance.stet`)
 - The old lines hold. A step or a landing that's refused changes nothing. Nor does the move in which the brush stops, or any after it until the brush is clear, so a turn that fails leaves no trace. (`make_room`, `land`, `Escape.advance`, `Stroke.move_once`)
 - A stroke adds one line if it lands, in its own paint and width, and otherwise none. It ends if that line closes. The floor that it hands over for Undo is the one from just before it landed. (`Stroke.advance`, `Easel.paint_frame`)
 - Backing off takes at most 300 units from the end of the newest line, moves no other line, and can't panic. No other code may call `Floor.shorten`, though a step may merge beads. (`backed_off`, and a limit in `package.stet`)
@@ -109,26 +112,29 @@ A line is a chain of beads with whole-number coordinates, joined by short straig
 
 ### Where the proofs stop
 
+- The claims about curves are about the bends that a path is written from. Writing them out as the path's text is only tested.
+- Lengths are measured along the links. A curve is a little shorter, and more so where it's folded, so it's only tested that a pushed line's curve keeps half of the length that it was drawn with.
 - No claim says how far a line moves in a frame, or how much it stretches. A line has no least length until its stroke ends, so a stroke that pushes its own earlier parts may shorten them.
 - A turn backs off once before it starts. Once it's clear it may back off again, by up to two beads, so as to trail the hand. Each is proved to keep to the 300, but not the two together.
 - The claim about a frame covers the lines that were there when it began. In the frame where a line lands, it's each step's claim that keeps that line in its loop.
 - Undo, redo, another picture and another tab's save replace the whole floor. It's proved that lines don't cross on the new one, and have half the painted lengths that it records. It's only tested that it's the right floor, with the right painted lengths. That a click is mapped to the right place on the floor is only tested too.
 - The proofs are about the Stet source, and not the JavaScript and Wasm that it's built into.
 
-Besides the floor's own checks, four things are checked as the page runs: a floor that's read from the browser's storage or a file, one that goes to or from the Wasm, that strokes haven't begun when they go on an easel, and that a file is just what the page would write for the picture that was read from it.
+Besides the floor's own checks, four things are checked as the page runs: a floor that's read from the browser's storage or a file, one that goes to or from the Wasm, that strokes haven't begun when they go on an easel, and that a file is just what the page would write, in curves or in links, for the picture that was read from it.
 
 ### What's only tested
 
 - That the brush gets anywhere. Physics that never proposed a step that fits would meet the claims above. Tests check that lines bend and bunch, and that loops close and slide. They draw bands of stripes and rings, of any spacing and direction, and check that each gives way into bare floor, and that the brush stops only where the lines are packed up to a pin or the edge. With stripes at a pin, they check that the lines then hold. They tap in such bands, loose or packed against a pin or the edge, and check that the brush lands. The physics is a search, so there may be other tangles than those above where a cleverer one would find room.
-- That a line which can't get shorter makes room, and without zigzagging. Tests push straight lines on their ends, at any angle, through up to three stripes, with bare floor, a pin or the edge behind them, or a row of pins beside them. A line may have a corner where it leaves a pin.
+- That a line which can't get shorter makes room, and without zigzagging. Tests push straight lines on their ends, at any angle, through up to three stripes, with bare floor, a pin or the edge behind them, or a row of pins beside them. A line may have a tight bend where it leaves a pin.
 - That a ring is round at its seam, to within 5 degrees of its usual turn. Tests draw circles with a radius of 300 to 2,500 on a bare floor, and check the patterns' rings, some ovals and some squares.
 - That a stroke that begins on bare floor lands in just the loops that the hand was in, and is still in them at its end.
 - That a stopped brush follows the hand away, and stays stopped while the hand trembles. Tests draw pins of any size, met at any angle up to a graze, with up to five stripes in between, and bands of up to twelve at the edge. At bare pins, they check that a whole turn takes back only the line's last 300. (One that goes back along the line also pushes it aside.) The lack of room to turn is tested only on an example.
 - That lines which the push doesn't reach stay exactly as they are.
 - That a thick band bends as smoothly as a thin one, and that the page draws and answers while the brush catches up. Lines that are crushed against a pin or the edge do wrinkle a little.
 - That the claims mean what the rules say. Tests scribble among nested loops and pins, anywhere on either floor, and on a floor that's full from edge to edge, and measure every line through fifty doodles and eight combings. They judge the result by school geometry, which takes only the size of a pin's ring from the rules.
-- That the page and the SVG files show the floor's lines, and that the PNG has a stroke, a loop and a dot in their places, paints and widths.
-- That any picture comes back from its color SVG, and that one from before the shelf opens.
+- That the page, the likenesses and the SVG files show the floor's lines as the same curves, and that the PNG has those curves, a loop and a dot in their places, paints and widths.
+- That bends turn evenly, straight lines stay straight, and a path is at most three times as long as one of links. Tests follow the paths' text in steps of 10 units, for a painted ring, wave and corner, and for generated rings. They check the corners, course and size of generated lines.
+- That any picture comes back from its color SVG, and that one from before the curves or the shelf opens.
 - That the page keeps the right picture under the right key, at the right times: between visits and tabs, when it's left in the middle of a stroke, and when storage is full or damaged. So are the shelf's order and names, and that Delete asks first.
 - The controls, undo and the patterns.
 
@@ -136,7 +142,7 @@ Besides the floor's own checks, four things are checked as the page runs: a floo
 
 | In site/src | |
 |-|-|
-| `rules/` | The floor, its checks and their proofs |
+| `rules/` | The floor, its checks, its lines' bends, and their proofs |
 | `paint/` | The physics and the brush, which run as Wasm, the easel that holds the floor and its strokes, and the starting patterns |
 | `art/` | Palettes, names, paths, and the files to download and to open |
 | `shelf/` | The pictures in the browser's storage, and their packed text |

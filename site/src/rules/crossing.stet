@@ -1,5 +1,6 @@
 // The code only ever measures from bead to bead. This file proves that that's enough: the links
-// between the beads can't cross either. None of it runs.
+// between the beads can't cross either. clearance.stet and untangled.stet do the same for the
+// curves that are drawn. None of it runs.
 import ./line { Line, Weight, is_smooth, max_link }
 import ./pin { Pin, ring_radius }
 import ./point { Point, are_within, distance_squared, is_gentle_turn }
@@ -77,8 +78,8 @@ pub proof fn no_line_crosses_itself(lines: [Line], k: Size, i: Size, j: Size, pi
   squares_are_positive(offset(a.x, b.x, c.x, d.x, pick), offset(a.y, b.y, c.y, d.y, pick))
 }
 
-// A link that a pin holds by neither end shows no paint inside its ring. The other links can't
-// change, so nothing that's seen in the ring does.
+// A link that a pin holds by neither end would show no paint inside its ring. The other links can't
+// change.
 pub proof fn loose_paint_misses_the_ring(pin: Pin, a: Point, b: Point, weight: Weight, pick: Pick) {
   require is_on_links(pick) and are_within(a, b, max_link) and not pin.holds(a) and not pin.holds(b)
 
