@@ -92,7 +92,7 @@ The page settles the details so:
 
 A line is a chain of beads with whole-number coordinates, joined by short straight links, and is drawn as a curve with one bend for each bead. The brush follows the hand's trail in small steps. For each step the physics proposes where the beads should go. The floor checks every proposal as the page runs, and takes all of it or none. Those checks ask that links are short and turn gently, that beads keep their distance and stay on the floor, and that each moves only a little, or not at all if a pin holds it or the bead next to it. They also ask that each line keeps its painted length on record, and has half of it. They only measure from bead to bead, and the proofs show that this is enough, whatever the physics proposes.
 
-- On every floor, each point of a line's curve is more than 110 units from each point of any other's. The widest paint is 100 units. No two bends of one line meet, except where one ends and the next begins. The same goes for the links, and for the corners that the curves cut off, so rounding takes nothing into a loop or out of it. (`Floor`'s claims, `crossing.stet`, `clearance.stet` and `untangled.stet`)
+- On every floor, each point of a line's curve is more than 110 units from each point of any other's. The widest paint is 100 units. No two bends of one line meet, except where one ends and the next begins. The same goes for the links, and for the corners that the curves cut off, so rounding takes no line into a loop or out of it. (`Floor`'s claims, `crossing.stet`, `clearance.stet` and `untangled.stet`)
 - A curve has no corner, within a bend, between two, or at a loop's seam. Each point of it is within 25 units of the line's links, and each point of those is within 25 of it. An open line's curve starts and ends at its first and last beads. (`curve.stet`)
 - On every floor, each line and loop has at least half its painted length. Links are measured in whole units, with the painted length rounded up and the present one down, so the links' true lengths keep to this too. (`Floor`'s claims, and `is_long_enough`)
 - In each frame, the stroke's own line counts as painted at the length that it has, and every other line keeps the painted length that it had. So no change to the physics can wear a line away, however many strokes push it. A line that's saved with no painted length always passes the check. (`Easel.paint_frame`, and `check_long_enough`)
