@@ -85,46 +85,53 @@ The page settles the details so:
 - A change that the browser couldn't keep outlasts a reload only if the tab's own storage has room. It's lost, with no question, if the tab is closed or another tab keeps a change to the same floor.
 - The keyboard reaches every tool and command, but steers in only eight directions, at one speed. A press that's shorter than two frames moves nothing, and the cursor shows only after the first key.
 - Where a bold line leaves a pin's ring on a link that's been stretched past 97 units, the curve has already begun to turn toward a bead that's loose. So the edge of its paint can shift by about one unit, a tenth of a pixel, in the ring's outermost 9. Preventing that would take flat stretches between the bends, a smaller ring, or a pin that holds more.
-- A sharp turn beside a very short link, as where a zigzag closes, is a bend with a radius of as little as 10 units. It looks like a corner until it's enlarged, and any bend that's tighter than half the paint's width has a crease on its inner edge.
+- A sharp turn beside a very short link, as where a zigzag closes, is a bend with a radius of as little as 5 units. It looks like a corner until it's enlarged, and any bend that's tighter than half the paint's width has a crease on its inner edge. Pushing can leave a far sharper one, which is a bug (see REVIEWS.md).
 - A ring that was saved with a pointed seam has a tight bend there. An older build of the page can't open an SVG with curves, and one from before the shelf doesn't see the shelf. A floor that it saves becomes another picture.
 
 ### What's proved
 
-A line is a chain of beads with whole-number coordinates, joined by short straight links, and is drawn as a curve with one bend for each bead. The brush follows the hand's trail in small steps. For each step the physics proposes where the beads should go. The floor checks every proposal as the page runs, and takes all of it or none. Those checks ask that links are short and turn gently, that beads keep their distance and stay on the floor, and that each moves only a little, or not at all if a pin holds it or the bead next to it. They also ask that each line keeps its painted length on record, and has half of it. They only measure from bead to bead, and the proofs show that this is enough, whatever the physics proposes.
+A line is a chain of beads with whole-number coordinates, joined by short straight links, and is drawn as a curve with one bend for each bead. The brush follows the hand in small steps. For each step the physics proposes where the beads should go, and the floor checks that proposal as the page runs, and takes all of it or none. The checks look only at beads and links. The proofs show that this is enough for what follows, whatever the physics proposes.
 
-- On every floor, each point of a line's curve is more than 110 units from each point of any other's. The widest paint is 100 units. No two bends of one line meet, except where one ends and the next begins. The same goes for the links, and for the corners that the curves cut off, so rounding takes no line into a loop or out of it. (`Floor`'s claims, `crossing.stet`, `clearance.stet` and `untangled.stet`)
-- A curve has no corner, within a bend, between two, or at a loop's seam. Each point of it is within 25 units of the line's links, and each point of those is within 25 of it. An open line's curve starts and ends at its first and last beads. (`curve.stet`)
-- On every floor, each line and loop has at least half its painted length. Links are measured in whole units, with the painted length rounded up and the present one down, so the links' true lengths keep to this too. (`Floor`'s claims, and `is_long_enough`)
-- In each frame, the stroke's own line counts as painted at the length that it has, and every other line keeps the painted length that it had. So no change to the physics can wear a line away, however many strokes push it. A line that's saved with no painted length always passes the check. (`Easel.paint_frame`, and `check_long_enough`)
-- No line leaves the floor, and no change alters the floor's shape, or a line's paint or width. (`Floor`'s claims, and `keeps_rules`)
-- Through a landing, a step, a turn, a frame, and any number of frames, every loop stays closed, and every other line's beads and every pin's middle stay on the same side of it. No line is lost. (`keeps_rules` in `change.stet`, claimed from `Floor.step` up to `Easel`, and `enclosure.stet`)
-- Through all of those, the pins stay as they are, and each line has exactly the same beads under them, with the same links to those beads. A new line has no bead under a pin. So each of those beads keeps its bend. No other bend paints any more of a pin's ring than the middles of those links do, apart from bold paint in the ring's outermost 9 units. (The same claims, `motion.stet`, `loose_paint_misses_the_ring` and `clearance.stet`)
-- The old lines hold. A step or a landing that's refused changes nothing. Nor does the move in which the brush stops, or any after it until the brush is clear, so a turn that fails leaves no trace. (`make_room`, `land`, `Escape.advance`, `Stroke.move_once`)
-- A stroke adds one line if it lands, in its own paint and width, and otherwise none. It ends if that line closes. The floor that it hands over for Undo is the one from just before it landed. (`Stroke.advance`, `Easel.paint_frame`)
-- Backing off takes at most 300 units from the end of the newest line, moves no other line, and can't panic. No other code may call `Floor.shorten`, though a step may merge beads. (`backed_off`, and a limit in `package.stet`)
-- The page can't change the floor under a stroke that has landed, so a turn's draft is never out of date. (`Easel`)
-- The floor refuses a dot, a step, a taking back or a picture only if it fails those checks, or would take a bead off a loop, a dot or a line that another stroke has pushed, or add or take a bead or a link that a pin holds. So a floor's own picture always gives that floor back, and no picture that breaks a rule is read from storage. (`Floor.of`, and each change)
-- Any picture's text for the shelf is read back as that same picture: its name, palette, shape and pins, and each line's beads, paint, width and painted length. (`pack`)
-- Keeping a picture writes that text under the key that it's given, and writes or removes nothing else. Removing one touches just its key, and only Delete and the move of the old floor can do it. (`shelf.keep`, `shelf.remove`, and the claims in `app.stet`)
-- Whatever is opened, from the shelf or a file, is a `Floor`, so all of the above holds on it. Its name has 1 to 60 characters, not all blank. (`Artwork`)
+**Lines**
+
+- No line crosses another, or itself. Two different lines are always more than 110 units apart, and the widest paint is 100. That's true of the curves and of the links. (`Floor`'s claims, `crossing.stet`, `clearance.stet` and `untangled.stet`)
+- While you paint, every loop stays closed, and every other line and every pin's middle stays on its own side of it. No line is lost, leaves the floor, or changes its paint or width, and the floor keeps its shape. (`keeps_rules` in `change.stet`, `enclosure.stet`, and `Floor`'s claims)
+- While you paint, the pins stay put, the paint in their rings holds still, and no new paint enters them. The exception is bold paint in a ring's outermost 9 units. (`keeps_rules`, `motion.stet`, `loose_paint_misses_the_ring` and `clearance.stet`)
+- Every line and loop keeps at least half its painted length, measured along its links, however many strokes push it. Only a line's own stroke sets that length. A line that was saved without one is never refused as too short. (`is_long_enough`, `check_long_enough` and `Easel.paint_frame`)
+- A curve never changes direction at a single point, even at a loop's seam. **Nothing limits how tight a bend is,** so one can still look like a corner. (`curve.stet`)
+- A curve and its links stay within 25 units of each other, and an open line's curve ends just where its links do. (`curve.stet`)
+
+**The brush and the tools**
+
+- The old lines hold. Nothing moves when the brush is refused a landing or a step, or while it's stopped, so a turn that fails leaves no trace. (`make_room`, `land`, `Escape.advance` and `Stroke.move_once`)
+- A stroke adds one line if it lands, in its own paint and width, and otherwise none. It ends if that line closes. The floor that it hands to Undo is the one from just before it landed. (`Stroke.advance` and `Easel.paint_frame`)
+- Each time the brush backs off, it takes at most 300 units from the end of the newest line, moves no other line, and can't panic. (`backed_off`, and a limit in `package.stet`)
+- Nothing else can change the floor under a stroke that has landed, without ending that stroke. (`Easel`)
+- The floor refuses a change only if it fails the checks above, or would take back paint that has to stay. So a floor that was painted is never refused when it's opened again. (`Floor.of`, and each change)
+- Pinning and unpinning change just that pin, and erasing removes just that line. A click picks the nearest pin, or the line with the nearest bead, if there's one within 150. (`Floor`'s claims, and `picking.stet`)
+
+**The shelf and files**
+
+- The text that the shelf makes of a picture reads back as exactly that picture: its name, palette, shape and pins, and each line's beads, paint, width and painted length. (`pack`)
+- Keeping a picture can write only that picture, and only under the key that it's given. Removing one touches only its own key. Nothing removes a picture but Delete, and moving the floor from before the shelf onto it. **That a picture does get written is only tested.** (`shelf.keep`, `shelf.remove`, and the claims in `app.stet`)
+- Whatever is opened, from the shelf or a file, has passed the floor's checks, so all of the above holds on it. Its name has 1 to 60 characters, not all blank. (`Artwork`)
 - The page has no code that sends a request, follows a link or has its markup load an address. (A limit in `package.stet`)
-- Pinning and unpinning change just that pin, and erasing removes just that line. A click picks the nearest pin, or the line with the nearest bead, if there's one within 150. (`picking.stet`)
 
 ### Where the proofs stop
 
-- The claims about curves are about the bends that a path is written from. Writing them out as the path's text is only tested.
-- Lengths are measured along the links. A curve is a little shorter, and more so where it's folded, so it's only tested that a pushed line's curve keeps half of the length that it was drawn with.
-- No claim says how far a line moves in a frame, or how much it stretches. A line has no least length until its stroke ends, so a stroke that pushes its own earlier parts may shorten them.
-- A turn backs off once before it starts. Once it's clear it may back off again, by up to two beads, so as to trail the hand. Each is proved to keep to the 300, but not the two together.
-- The claim about a frame covers the lines that were there when it began. In the frame where a line lands, it's each step's claim that keeps that line in its loop.
-- Undo, redo, another picture and another tab's save replace the whole floor. It's proved that lines don't cross on the new one, and have half the painted lengths that it records. It's only tested that it's the right floor, with the right painted lengths. That a click is mapped to the right place on the floor is only tested too.
+- No claim says that lines do make room (rule 5), or that the brush stops only when it has to (rule 3). Nor does one say how far a line moves or stretches.
+- The proofs cover the floor and its curves, and not what the page does with them. It's only tested that a click reaches the right place and tool, and that the curves are written out correctly for the screen and for files.
+- Undo, redo, opening a picture and another tab's save replace the whole floor. The new floor is proved to pass the checks. That it's the right floor, with the right painted lengths, is only tested.
+- A curve is a little shorter than its links, so a short line that's been folded can be drawn at just under half its painted length. A line has no least length until its stroke ends, so a stroke may shorten its own earlier parts by pushing them.
+- A turn can back off twice: before it starts, and by up to two beads once it's clear. Each is proved to keep to the 300, but not the two together.
+- In the frame where a line lands, staying in its loop is proved for each step, but not for the frame as a whole.
 - The proofs are about the Stet source, and not the JavaScript and Wasm that it's built into.
 
-Besides the floor's own checks, four things are checked as the page runs: a floor that's read from the browser's storage or a file, one that goes to or from the Wasm, that strokes haven't begun when they go on an easel, and that a file is just what the page would write, in curves or in links, for the picture that was read from it.
+Some things are checked each time, as the page runs: any floor that's read from storage or a file, or goes to or from the Wasm; that the strokes which wait through a change of floor haven't begun; and that a file is just what the page would write for the picture that was read from it.
 
 ### What's only tested
 
-- That the brush gets anywhere. Physics that never proposed a step that fits would meet the claims above. Tests check that lines bend and bunch, and that loops close and slide. They draw bands of stripes and rings, of any spacing and direction, and check that each gives way into bare floor, and that the brush stops only where the lines are packed up to a pin or the edge. With stripes at a pin, they check that the lines then hold. They tap in such bands, loose or packed against a pin or the edge, and check that the brush lands. The physics is a search, so there may be other tangles than those above where a cleverer one would find room.
+- That the brush gets anywhere. Physics that never proposed a step that fits would meet the claims above. Tests check that lines bend and bunch, and that loops close and slide. They draw bands of stripes and rings, of any spacing and direction, and check that each gives way into bare floor, and that the brush stops only where the lines are packed up to a pin or the edge. With stripes at a pin, they check that the lines then hold. They tap in such bands, loose or packed against a pin or the edge, and check that the brush lands. The physics is a search, and it can miss room that's there. REVIEWS.md has a case on a bare floor, which is a bug.
 - That a line which can't get shorter makes room, and without zigzagging. Tests push straight lines on their ends, at any angle, through up to three stripes, with bare floor, a pin or the edge behind them, or a row of pins beside them. A line may have a tight bend where it leaves a pin.
 - That a ring is round at its seam, to within 5 degrees of its usual turn. Tests draw circles with a radius of 300 to 2,500 on a bare floor, and check the patterns' rings, some ovals and some squares.
 - That a stroke that begins on bare floor lands in just the loops that the hand was in, and is still in them at its end.
