@@ -33,7 +33,7 @@ It needn't be near the edge. These four leave the second line with a hook at (10
 
 README.md names each of these, so they aren't counted as bugs.
 
-- **Strokes that wait for the brush can be lost, with no warning.** On "Stripes to comb", I made twelve quick strokes across the stripes. Left alone, the brush painted nine, and had no room for the rest. With a reload straight after the last, five were kept. After six such strokes, New kept only three.
+- **Strokes that wait for the brush can be lost, with no warning.** On "Stripes to comb", I made twelve quick strokes across the stripes. Left alone, the brush paints all twelve, and is about ten seconds behind the last. With a reload straight after the last, five were kept. After six such strokes, New kept only three.
 - **A change that storage has no room for is lost with no question** when the tab is closed, or when another tab erases a line of the same picture. In the second case, the stroke and the warning both just vanish.
 - **A pin well to one side stops the brush.** On "Stripes to comb", with a small pin at (6400, 2000), a drag from (800, 3600) to (9000, 3600) stops at x = 5640.
 - **A curve can be just under half its painted length,** since rule 4 is kept along the links. The least on 2,000 crowded floors, in the command, was 48.7%, for a dash of 160 units.
