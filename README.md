@@ -90,7 +90,7 @@ The page settles the details so:
 
 ### What's proved
 
-A line is a chain of beads with whole-number coordinates, joined by short straight links, and is drawn as a curve with one bend for each bead. The brush follows the hand in small steps. For each step the physics proposes where the beads should go, and the floor checks that proposal as the page runs, and takes all of it or none. The checks look only at beads and links. The proofs show that this is enough for what follows, whatever the physics proposes.
+A line is a chain of beads with whole-number coordinates, joined by short straight links, and is drawn as a curve with one bend for each bead. The brush follows the hand in small steps. For each step the physics proposes where the beads should go, and the floor checks that proposal as the page runs, and takes all of it or none. The checks ask that links are short and turn gently, that beads keep their distance and move only a little, or not at all at a pin, and that no line gets too short. The proofs show that this is enough for what follows, whatever the physics proposes.
 
 **Lines**
 
@@ -107,7 +107,7 @@ A line is a chain of beads with whole-number coordinates, joined by short straig
 - A stroke adds one line if it lands, in its own paint and width, and otherwise none. It ends if that line closes. The floor that it hands to Undo is the one from just before it landed. (`Stroke.advance` and `Easel.paint_frame`)
 - Each time the brush backs off, it takes at most 300 units from the end of the newest line, moves no other line, and can't panic. (`backed_off`, and a limit in `package.stet`)
 - Nothing else can change the floor under a stroke that has landed, without ending that stroke. (`Easel`)
-- The floor refuses a change only if it fails the checks above, or would take back paint that has to stay. So a floor that was painted is never refused when it's opened again. (`Floor.of`, and each change)
+- The floor refuses a change only if it fails a check, or would take back paint that has to stay. So a floor that was painted is never refused when it's opened again. (`Floor.of`, and each change)
 - Pinning and unpinning change just that pin, and erasing removes just that line. A click picks the nearest pin, or the line with the nearest bead, if there's one within 150. (`Floor`'s claims, and `picking.stet`)
 
 **The shelf and files**
