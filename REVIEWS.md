@@ -45,3 +45,44 @@ README.md names each of these, so they aren't counted as bugs.
 - **The shelf:** two tabs on one picture, a new palette in the middle of the other's stroke, a frozen tab, going Back to a page that had missed changes, a delete from another tab, storage that's really full or is cleared, and Ctrl+Z in the dialogs.
 - **Files and names:** a crowded floor through its SVG and back, and files with a byte order mark, CRLF, a path deleted, the end cut off, or the picture twice. Names with markup, slashes, a change of direction, or sixty emoji.
 - A hundred pins on a crowded floor, and two fingers on a phone's screen.
+
+## 2027-01-09, of 61ed084, a second look
+
+Two more bugs, both seen in the built page in Chromium, in a window of 1366 by 800. The code is the same as in the review above, whose bugs still stand.
+
+### 3. Double-clicking a picture on the shelf changes it, and can erase a line
+
+1. Choose New, "Stripes to comb", and let it finish. Pick another palette, so that it's kept as "Picture 1", with 22 lines.
+2. Choose New, "Bare floor", and paint a line.
+3. Pick the Eraser, open Pictures, and double-click the likeness of "Picture 1", at (582, 406) in the window.
+
+**Right:** the picture opens with its 22 lines, and stays second on the shelf. Rule 6 says that it comes back "exactly as it was left", and README.md that opening it doesn't move it to the front. A double click is how many people open a thumbnail, and this one was aimed at the shelf.
+
+**Seen:** it opens with 21 lines, is saved so at once, and moves to the front. The page says nothing. Undo can bring the line back, but after going to another picture it's gone for good. Whether a line goes depends on what lies under the pointer: one did at 6 of 10 places across the likeness.
+
+With the Brush, the picture gains a dot, and with the Pin, a pin. Both are there after a reload, with clicks 120 or 300 ms apart. A double tap on a phone's screen adds a dot too. So does a double click on Help's "Keep painting". One on New's "Stripes to comb" stops the pattern after 2 of its 22 stripes, adds a dot, and keeps that on the shelf.
+
+### 4. A loop that starts near the floor's edge doesn't close
+
+On a bare wide floor, paint a circle of radius 1000 round (6400, 1100), clockwise from (6400, 100), and back to just that place.
+
+**Right:** the loop closes. README.md and the page's hint both say "Come back to your start to close a loop", and the page draws its dashed ring round the start. README.md says that the brush steers no nearer to the edge than 300, but not that a line which it lets start there can't close.
+
+**Seen:** the line stays open, from (6420, 130) to (6397, 300), and the page says nothing. Holding the hand at the very middle of the dashed ring doesn't close it, and nor does going on round. The same circle 100 lower closes. A border round the whole floor, from (100, 100) and back, stays open too. So neither is a loop that has to keep its contents.
+
+With the physics built as a command, and circles of radius 400 to 2,500, none of 180 closed that started within 130 of the edge (about 12 pixels). At 150, 35 of 60 did, and from 170 to 300, all of 240.
+
+### For the owner to decide
+
+- **The brush can be minutes behind the hand.** README.md says that it may lag, but not for how long. On "Currents", I scribbled for 30 seconds, in circles of radius 1200 at one and a half a second, while drifting from (3000, 3600) to (9800, 3600). The brush finished 54 seconds after the hand in one run, and 187 in another. Later strokes wait for all of that, and the floor stood still for nine seconds at a time. Even on a bare floor, 15 seconds of it left the brush 25 behind. So the loss of waiting strokes, above, has a much longer time in which to happen.
+- **Undo goes back only 100 steps,** which README.md doesn't say. After 105 dots, five can't be undone.
+- **A double click with the eraser can take two lines:** the one under it, and then its neighbor. On "Currents", it did at 10 of 51 places on the paint.
+
+### What I tried, and found sound
+
+- **Real saves from older builds.** I built the page at 5c07f22, dab6d99, 2da0189 and a5f80fb, and painted wide and tall floors in each. Their color SVGs, and the stored floors of the last three, open with the same beads. Opening a file twice gives two pictures.
+- **A tall floor,** through thirty random strokes on "Rock garden", some of them off the edge. No two curves came within 128, and nothing left a loop or the floor. The thin black SVG has the floor's paths, and the PNG looks right.
+- **The hand:** letting go outside the floor, resizing the window or pressing Ctrl+Z in the middle of a stroke, a scrolled page, a touch that's canceled or takes over from a pattern, a loop painted by keyboard, and opening Help with keys held.
+- **The shelf:** renaming while another tab reorders it or paints on that picture, shortcut letters typed in a name or a menu, a double click on Duplicate or Delete, Enter twice on Delete, and storage that's forbidden.
+- **Files that are refused:** a thin black SVG, a PNG, an empty file and an SVG of 88 MB. Each gives a fitting reason within two seconds.
+- **The physics as a command,** on about 9,000 floors. Away from the edge of a bare floor, every circle and triangle closed. No brush was stopped by its own line, by one other line, or by a ring that it started in.
