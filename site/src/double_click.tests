@@ -86,3 +86,72 @@ test "a double click that closes Help leaves no dot, and two quick taps on the f
   wait(100ms)
   expect stripe_count(tab) == 2
 }
+
+// Each way for a click to take away something that lies over the floor.
+type Dismissal =
+  | likeness
+  | shelf_close
+  | beside_shelf
+  | help_close
+  | beside_help
+  | pattern
+  | palette
+  | download
+  | stay
+  | leave
+
+// Brings it up, and returns what to press and how far across that.
+fn bring_up(tab: BrowserTab, dismissal: Dismissal) -> (Text, F64) {
+  if dismissal is :stay | :leave {
+    tab.set_storage_full(true)
+    draw(tab, [(2000 + 500 * tab.count(css(".pin")), 6000)])
+    choose(tab, "New", "Bare floor")
+  }
+
+  (opener, target, across): (Str?, Text, F64) = match dismissal {
+    :likeness => ("Pictures", css(".cover[aria-current=true]"), 0.5)
+    :shelf_close => ("Pictures", "Close", 0.5)
+    :beside_shelf => ("Pictures", css("dialog[open]"), -0.03)
+    :help_close => ("Help", "Keep painting", 0.5)
+    :beside_help => ("Help", css("dialog[open]"), -0.3)
+    :pattern => ("New", "Bare floor", 0.5)
+    :palette => ("Palette", "Clay", 0.5)
+    :download => ("Save", "SVG, thin black lines", 0.1)
+    :stay => (none, "Stay", 0.5)
+    :leave => (none, "Leave anyway", 0.5)
+  }
+
+  if opener is some(button) { tab.click(button) }
+  (target, across)
+}
+
+// Presses once on what's brought up, and again this much later and this many pixels lower. Returns
+// whether that reached the floor, where it would leave a pin.
+fn reaches_floor(
+  tab: BrowserTab,
+  dismissal: Dismissal,
+  pointer: Pointer,
+  pause: Duration,
+  slip: F64,
+) -> Bool {
+  (target, across) = bring_up(tab, dismissal)
+  at = place_on(tab, target, across: across)
+  press(tab, pointer, target, at)
+  wait(pause)
+  pins = tab.count(css(".pin"))
+  press(tab, pointer, css(".studio"), at.plus(Vector(0.0, slip)))
+  tab.count(css(".pin")) != pins
+}
+
+test "whatever a click takes off the floor, only a press that's later or elsewhere gets through" {
+  set_time_limit(240s)
+  (tab, dismissal) = (open_bare(), each(Dismissal.all))
+  draw(tab, [(1000, 1000)])
+  tab.click("Pin")
+  for (pointer, slip) in [(Pointer.mouse, 4.0), (Pointer.finger, 25.0)] {
+    expect not reaches_floor(tab, dismissal, pointer, 0ms, 0.0)
+    expect not reaches_floor(tab, dismissal, pointer, 450ms, slip)
+    expect reaches_floor(tab, dismissal, pointer, 500ms, 0.0)
+    expect reaches_floor(tab, dismissal, pointer, 50ms, 2.0 * slip + 20.0)
+  }
+}
