@@ -39,6 +39,7 @@ The page settles the details so:
 - A brush that comes down on a line lands just beside it, and the lines part. If those on one side are packed against a pin or the edge, the others make all the room, and the brush lands a little further from the hand. If none can, nothing is painted. A hand that stays within 160 of where it pressed leaves a dot.
 - In a thick band or on a crowded floor, the brush may lag behind a fast hand, and then catch up. Strokes that are made meanwhile wait their turn. A pin or the eraser ends the brush's stroke where it has got to, and those that are waiting get painted afterward. Undo takes back just the newest stroke, though Redo can't bring back one that was still waiting. Going to another picture ends them all where they've got to, in the picture where they began.
 - The floor is saved as each stroke ends, and as the page is hidden, reloaded or closed. A brush that's behind then gets a few seconds to catch up.
+- The second press of a double click or a double tap on the shelf, a menu or a dialog never reaches the floor. That's a press within half a second of the first one's end, and within 10 pixels of it, or 40 for a finger or a pen.
 - A new floor is wide or tall to suit the window.
 
 ### Curves

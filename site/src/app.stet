@@ -4,6 +4,7 @@ import widgets/tooltips
 import ./browsing
 import ./commands { Help, run_shortcut }
 import ./dock { Dock }
+import ./double_click
 import ./floor_view { FloorView }
 import ./keeping
 import ./masthead { Masthead }
@@ -18,7 +19,11 @@ claim never uses shelf.remove except [keeping.delete, shelf.move_old_floor]
 claim never uses Storage.set except [shelf.keep, shelf.remove, keeping.mark_place]
 
 view Page() {
-  <div class="studio" on.keydown={run_shortcut(event)}>
+  <div
+    class="studio"
+    on.keydown={run_shortcut(event)}
+    on.pointerup={double_click.note_first(event)}
+  >
     <Masthead/>
     <main class="stage">
       <FloorView/>

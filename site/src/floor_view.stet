@@ -1,5 +1,6 @@
 // Draws the floor, and listens to the pointer on it.
 import ./art/outline { path_of }
+import ./double_click
 import ./hand
 import ./keyboard
 import ./paint/tip { can_close, closing_ring }
@@ -20,12 +21,20 @@ pub view FloorView() {
     tabindex="0"
     style.background-color={studio.theme.ground}
     style.color={studio.theme.ink}
-    on.pointerdown={if event.button == 0 { hand.press(event.id, place_of(event)) }}
+    on.pointerdown={
+      if event.button == 0 and not double_click.is_second(event) {
+        hand.press(event.id, place_of(event))
+      }
+    }
     on.pointermove={
       keyboard.stand_down()
       hand.move(event.id, place_of(event))
     }
-    on.pointerup={hand.release(event.id)}
+    on.pointerup={
+      // Two quick presses on the floor itself both count.
+      event.stop_propagation()
+      hand.release(event.id)
+    }
     on.pointercancel={hand.cancel(event.id)}
     on.pointerleave={hand.leave()}
     on.keydown={keyboard.key_down(event)}
