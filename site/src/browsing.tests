@@ -128,6 +128,27 @@ test "strokes that the brush is behind on end where they've got to, in their own
   expect scene(tab) == had_got
 }
 
+// Flicks through the stripes, and opens the shelf while the brush is still behind.
+fn comb_and_browse(tab: BrowserTab) {
+  point(tab, 800, 3600)
+  tab.pointer_down()
+  point(tab, 11_000, 3600)
+  tab.pointer_up()
+  wait(50ms)
+  tab.click("Pictures")
+  expect not is_idle(tab)
+}
+
+test "the open picture is listed while its first stroke catches up, and stays where it is" {
+  set_time_limit(120s)
+  tab = open_egg()
+  lay_stripes(tab)
+  comb_and_browse(tab)
+  expect tab.texts(css(".shelved")) == ["Picture 2 Open now", "Egg"]
+  expect becomes_true(10s, () => is_idle(tab))
+  expect tab.texts(css(".shelved")) == ["Picture 2 Open now", "Egg"]
+}
+
 test "a damaged picture is listed until it's deleted, even if it was open" {
   set_time_limit(120s)
   tab = open_egg()
