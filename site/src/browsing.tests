@@ -149,6 +149,31 @@ test "the open picture is listed while its first stroke catches up, and stays wh
   expect tab.texts(css(".shelved")) == ["Picture 2 Open now", "Egg"]
 }
 
+type Past = untouched | newest | older | deleted | unkept
+
+test "whatever the open picture's past, it's listed first while the brush is behind, and no card moves" {
+  set_time_limit(120s)
+  (tab, past) = (open_bare(), each(Past.all))
+  draw(tab, [(1000, 1000)])
+  lay_stripes(tab)
+  if past != :untouched { choose(tab, "Palette", "Midnight") }
+  match past {
+    :older => rename_picture(tab, "Picture 1", "Egg")
+    :deleted => tab.store(:local, open_key(tab), none)
+    :unkept => tab.set_storage_full(true)
+    else => {}
+  }
+
+  comb_and_browse(tab)
+  names = tab.texts(css(".shelved .name"))
+  expect names.size == 2 and names[0] == "Picture 2"
+  expect tab.count(css(".shelved:nth-child(1) .badge")) == 1
+  while not is_idle(tab) {
+    wait(50ms)
+    expect tab.texts(css(".shelved .name")) == names
+  }
+}
+
 test "a damaged picture is listed until it's deleted, even if it was open" {
   set_time_limit(120s)
   tab = open_egg()
