@@ -50,7 +50,7 @@ The page settles the details so:
 
 ### The shelf
 
-- A picture is a name, a palette and a floor. A change to any of them moves it to the front of the shelf. Opening, duplicating or downloading it doesn't.
+- A picture is a name, a palette and a floor. A change to any of them moves it to the front of the shelf. Opening, duplicating or downloading it doesn't. While a stroke is under way, the open picture is listed first already, so no card moves when that stroke ends.
 - A new picture takes the present palette, and is named "Picture N", where N is above both the number of pictures and any such name on the shelf. A name has 1 to 60 characters (Unicode code points), not all blank. A duplicate of "Egg" is "Egg copy", and isn't opened. Downloads are named after the picture.
 - A new floor is kept once a stroke lands on it, or a pin, the eraser, a palette or a name changes it. Until then only its own tab lists it. It outlasts a reload, and is dropped on going to another.
 - Undo and redo work on the open picture's floor, and start afresh with each picture. New isn't a step to undo.

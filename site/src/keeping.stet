@@ -29,8 +29,9 @@ pub live standing: Standing = if not @is_touched {
   :kept
 }
 
-// The shelf as this tab shows it. The open picture is there even if it has yet to be kept.
-pub live listed = if @standing is :untouched | :unkept {
+// The shelf as this tab shows it. The open picture is there even if it has yet to be kept. With
+// a stroke under way it's first already, so that no card moves when that stroke is saved.
+pub live listed = if @standing is :untouched | :unkept or not studio.strokes.is_empty() {
   [@open_id] + shelf.newest_first.filter(id => id != @open_id)
 } else {
   shelf.newest_first
