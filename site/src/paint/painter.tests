@@ -106,10 +106,11 @@ pub fn ring(centre: Vector, radius: F64) -> Line {
   Line { beads, is_closed: true }
 }
 
-pub fn circle(x: Int, y: Int, radius: F64) -> List<(Int, Int)> {
-  List.filled_by(33, i => {
-    point = Vector(F64(x), F64(y)).plus(Vector.at_angle(F64(i) * 0.19635).times(radius)).rounded()
-    (Int(point.x), Int(point.y))
+// Clockwise, from the place that's `from` degrees round.
+pub fn circle(x: Int, y: Int, radius: F64, moves: Size = 32, from: Int = 0) -> List<(Int, Int)> {
+  List.filled_by(moves + 1, i => {
+    angle = F64(from) * half_turn / 180.0 + 6.2832 * F64(i) / F64(moves)
+    whole(Vector(F64(x), F64(y)).plus(Vector.at_angle(angle).times(radius)))
   })
 }
 

@@ -111,6 +111,16 @@ test "a loop slides away from the brush, and takes its dot along" {
   expect encloses(floor.lines[0], floor.lines[1]) and not encloses(floor.lines[0], floor.lines[2])
 }
 
+test "a small loop with a dash in it gets out of the way" {
+  var floor = Floor()
+  expect paint(edit floor, circle(6400, 3600, 350.0, moves: each(24, 32, 38, 60))) == :closed
+  expect paint(edit floor, [(6350, 3850), (6450, 3700)]) == :lifted
+  moves = each(1, 50)
+  expect paint(edit floor, List.filled_by(moves + 1, i => (7800 - 3000 * i / moves, 3600)))
+    == :lifted
+  expect left_edge(floor.lines[2]) <= 4820 and encloses(floor.lines[0], floor.lines[1])
+}
+
 test "a line steps aside for a brush that lands on it, unless it's pinned" {
   var floor = with_stripes(1)
   floor.add_pin(Pin { at: Point(2000, 3500) })
