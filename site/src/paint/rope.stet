@@ -65,7 +65,8 @@ pub fn Rope.plan(edit self, nodes: [Node], is_awake: [Bool], shape: Shape, discs
     for i in [0, ways.size - 1] { ways[i] = veered(nodes[start + i], ways[i], shape, discs) }
   }
 
-  for _ in 0..blurs {
+  // A dash gets fewer, or its two ends' ways would cancel out, and it would drift and never grow.
+  for _ in 0..min(blurs, (ways.size - 2) * (ways.size - 2)) {
     ways = List.filled_by(ways.size, i => {
       (previous, next) = (nodes[start + i].previous - start, nodes[start + i].next - start)
       if is_loose[i] {
