@@ -94,6 +94,27 @@ pub fn corners(path: Str) -> List<F64> {
   })
 }
 
+// The least radius of a piece, from its speed and its change of speed at a hundred places along it.
+fn Piece.least_radius(self) -> F64 {
+  (into, out) = (@control.minus(@from).times(2.0), @to.minus(@control).times(2.0))
+  var least = 1e9
+  for i in 0..=100 {
+    way = into.mix(out, F64(i) / 100.0)
+    swerve = way.cross(out.minus(into)).abs()
+    if swerve > 0.0 { least = min(least, way.dot(way) * way.length() / swerve) }
+  }
+
+  least
+}
+
+// The pieces that bend with a radius under 10.
+pub fn tight_bends(path: Str) -> List<Piece> {
+  pieces(path).filter(piece => piece.least_radius() < 10.0)
+}
+
+// A right angle whose legs are n long has a radius of n / √2.
+expect tight_bends("M0,0Q14,0 14,14").size == 1 and tight_bends("M0,0Q15,0 15,15L15,16") == []
+
 fn distance_from(place: Vector, places: [Vector]) -> F64 {
   var least = place.distance(places[0])
   for i in 1..places.size {
