@@ -2,7 +2,8 @@
 import ../art/outline { path_of }
 import ../art/tracing { Piece, tight_bends }
 import ../rules/floor { Floor }
-import ./painter { paint }
+import ./painter { laid, paint }
+import ./starter { Starter }
 
 fn kinks(floor: Floor) -> List<Piece> { floor.lines.flat_map(line => tight_bends(path_of(line))) }
 
@@ -32,4 +33,24 @@ test "a short line that's pushed about gets no hook" {
     [(2300, 2000), (1300, 400)],
     [(2100, 1400), (2000, 2000), (900, 1900)],
   ])
+}
+
+test "no pattern has a kink" {
+  set_time_limit(120s)
+  expect kinks(laid(each(Starter.all))) == []
+}
+
+type Hundreds = Int where 0 <= it <= 20
+
+// The floor would refuse a kink, so this also checks that the lines find another way.
+test "scribbles on top of each other leave no kink, and none is stopped" (
+  strokes: [[(Hundreds, Hundreds); 3]; 5],
+) {
+  set_time_limit(120s)
+  var floor = Floor()
+  for places in strokes {
+    expect paint(edit floor, places.map(((x, y)) => (5400 + 100 * x, 2600 + 100 * y))) is :lifted
+      | :closed
+    expect kinks(floor) == []
+  }
 }

@@ -25,3 +25,40 @@ pub fn Bend.at(line: Line, bead: Size) -> Bend {
 
 pub fn Bend.start(self) -> Halves { middle_of(@before, @bead) }
 pub fn Bend.end(self) -> Halves { middle_of(@bead, @after) }
+
+// No stroke leaves a bend with a smaller radius than this.
+pub const min_radius = 10
+
+// Whether the radius is at least that all along the bend, as radius.stet proves.
+pub fn Bend.is_round(self) -> Bool {
+  (ux, uy) = (@bead.x - @before.x, @bead.y - @before.y)
+  (vx, vy) = (@after.x - @bead.x, @after.y - @bead.y)
+  is_wide_turn(i32(ux * ux + uy * uy), i32(vx * vx + vy * vy), i32(ux * vx + uy * vy))
+}
+
+// Takes the squares of two links, and their dot product. A parabola is tightest at its vertex, or
+// if that's beyond the bend, at the end that has the shorter link.
+pub fn is_wide_turn(first: i32, second: i32, dot: i32) -> Bool {
+  (shorter, change) = (i128(min(first, second)), i128(first) + second - 2 * i128(dot))
+  cross_squared = i128(first) * second - i128(dot) * dot
+  if dot >= shorter {
+    shorter * shorter * shorter >= min_radius * min_radius * cross_squared
+  } else {
+    cross_squared * cross_squared >= min_radius * min_radius * change * change * change
+  }
+}
+
+pub spec fn has_no_kink(line: Line) -> Bool {
+  every i in 0..line.beads.size { Bend.at(line, i).is_round() }
+}
+
+// A picture that was saved with a tighter bend may keep it, but only exactly as it is.
+pub spec fn gains_no_kink(before: Line, after: Line) -> Bool {
+  every i in 0..after.beads.size {
+    Bend.at(after, i).is_round() or has_bend(before, Bend.at(after, i))
+  }
+}
+
+fn has_bend(line: Line, bend: Bend) -> Bool {
+  any i in 0..line.beads.size { Bend.at(line, i) == bend }
+}

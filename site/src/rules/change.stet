@@ -1,4 +1,5 @@
 // What painting may do to a floor, over one step or any number of them. None of it runs.
+import ./bend { gains_no_kink, has_no_kink }
 import ./enclosure {
   is_clear_of, keeps_side, line_keeps_side, part_keeps_side, pin_keeps_side, winding,
 }
@@ -9,7 +10,7 @@ import ./pin { Pin, is_held }
 
 // Whether the later floor has all of the earlier one's lines, with the pins holding what they held
 // and the loops holding what they held. It may have new lines too, but not under a pin. Only the
-// newest line, which may be wet, can have another painted length.
+// newest line, which may be wet, can have another painted length. No line has a new tight bend.
 pub spec fn keeps_rules(before: Floor, after: Floor) -> Bool {
   after.shape == before.shape
     and after.pins == before.pins
@@ -18,7 +19,7 @@ pub spec fn keeps_rules(before: Floor, after: Floor) -> Bool {
       keeps_line(before.lines[k], after.lines[k], before.pins)
     })
     and (every k in before.lines.size..after.lines.size {
-      is_unpinned(after.lines[k], before.pins)
+      is_unpinned(after.lines[k], before.pins) and has_no_kink(after.lines[k])
     })
     and loops_keep_contents(before.lines, after.lines, before.pins)
     and keeps_painted_lengths(before.lines, after.lines, before.lines.size - 1)
@@ -32,7 +33,7 @@ pub spec fn keeps_painted_lengths(before: [Line], after: [Line], count: Int) -> 
 }
 
 spec fn keeps_line(before: Line, after: Line, pins: [Pin]) -> Bool {
-  after.style == before.style and agree_under(pins, before, after)
+  after.style == before.style and agree_under(pins, before, after) and gains_no_kink(before, after)
 }
 
 pub spec fn is_unpinned(line: Line, pins: [Pin]) -> Bool {

@@ -16,6 +16,9 @@ pub spec data Offset { x: Int, y: Int }
 
 pub spec fn Offset.squared(self) -> Int { @x * @x + @y * @y }
 
+pub spec fn Offset.dot(self, other: Offset) -> Int { @x * other.x + @y * other.y }
+pub spec fn Offset.cross(self, other: Offset) -> Int { @x * other.y - @y * other.x }
+
 pub spec fn Offset.minus(self, other: Offset) -> Offset {
   Offset { x: @x - other.x, y: @y - other.y }
 }
@@ -69,11 +72,13 @@ pub proof fn corner_has_curve_and_links(step: Int, steps: Int) {
 }
 
 // The way that the curve is going, which is its derivative.
-spec fn heading(bend: Bend, step: Int, steps: Int) -> (Int, Int) {
-  (
-    (steps - step) * (2 * bend.bead.x - bend.start().x) + step * (bend.end().x - 2 * bend.bead.x),
-    (steps - step) * (2 * bend.bead.y - bend.start().y) + step * (bend.end().y - 2 * bend.bead.y),
-  )
+pub spec fn heading(bend: Bend, step: Int, steps: Int) -> Offset {
+  Offset {
+    x: (steps - step) * (2 * bend.bead.x - bend.start().x)
+      + step * (bend.end().x - 2 * bend.bead.x),
+    y: (steps - step) * (2 * bend.bead.y - bend.start().y)
+      + step * (bend.end().y - 2 * bend.bead.y),
+  }
 }
 
 // Each bend begins where the last one ended, and goes on in just the same direction. That includes
@@ -85,14 +90,14 @@ pub proof fn bends_join_smoothly(line: Line, bead: Size) {
   spec one = Bend.at(line, bead)
   spec next = Bend.at(line, line.after(bead))
   claim one.end() == next.start()
-  claim heading(one, 1, 1) == heading(next, 0, 1) and heading(one, 1, 1) != (0, 0)
+  claim heading(one, 1, 1) == heading(next, 0, 1) and heading(one, 1, 1) != Offset { x: 0, y: 0 }
 }
 
 // A parabola could only have a corner where it stopped and turned back.
 pub proof fn no_bend_has_a_corner(line: Line, bead: Size, step: Int, steps: Int) {
   require is_smooth(line) and 0 <= step <= steps and steps > 0
   require bead < line.beads.size and line.before(bead) != bead and line.after(bead) != bead
-  claim heading(Bend.at(line, bead), step, steps) != (0, 0)
+  claim heading(Bend.at(line, bead), step, steps) != Offset { x: 0, y: 0 }
 
   (a, b, c) = (line.beads[line.before(bead)], line.beads[bead], line.beads[line.after(bead)])
   gentle_turn_goes_on(b.x - a.x, b.y - a.y, c.x - b.x, c.y - b.y, steps - step, step)
