@@ -45,6 +45,7 @@ The page settles the details so:
 ### Curves
 
 - Every line is drawn as one smooth curve, with no corner along it or at a loop's seam. A corner that's painted on purpose is a tight bend. It's the same curve on the floor, in the shelf's likenesses, in both SVGs and in the PNG, for old pictures too.
+- No stroke or pattern leaves a bend with a radius under 10, in its own line or in one that it pushes. A tighter bend in a picture that was saved earlier stays until a push reaches it, and then opens out.
 - The brush and the rules work on a chain of beads, joined by short straight links. The curve runs through the middle of each link, and turns all the way from there to the middle of the next. It's never more than 25 units from the links, and an open line's ends are its first and last beads.
 - In an SVG each line is one path, and the file is at most three times the size that it would be with straight links. It's usually a little over twice.
 
@@ -86,7 +87,7 @@ The page settles the details so:
 - A change that the browser couldn't keep outlasts a reload only if the tab's own storage has room. It's lost, with no question, if the tab is closed or another tab keeps a change to the same floor.
 - The keyboard reaches every tool and command, but steers in only eight directions, at one speed. A press that's shorter than two frames moves nothing, and the cursor shows only after the first key.
 - Where a bold line leaves a pin's ring on a link that's been stretched past 97 units, the curve has already begun to turn toward a bead that's loose. So the edge of its paint can shift by about one unit, a tenth of a pixel, in the ring's outermost 9. Preventing that would take flat stretches between the bends, a smaller ring, or a pin that holds more.
-- A sharp turn beside a very short link, as where a zigzag closes, is a bend with a radius of as little as 5 units. It looks like a corner until it's enlarged, and any bend that's tighter than half the paint's width has a crease on its inner edge. Pushing can leave a far sharper one, which is a bug (see REVIEWS.md).
+- A bend with a radius near 10 looks like a corner until it's enlarged, and any bend that's tighter than half the paint's width has a crease on its inner edge.
 - A ring that was saved with a pointed seam has a tight bend there. An older build of the page can't open an SVG with curves, and one from before the shelf doesn't see the shelf. A floor that it saves becomes another picture.
 
 ### What's proved

@@ -16,6 +16,10 @@ pub const tight_spacing = 146.0
 // What the rules ask, with some to spare for rounding.
 pub const least_spacing = F64(gap_rule.bead_gap) + 2.0
 
+// No link is squeezed below this. With the turns that the crowd allows, that keeps every bend
+// round.
+pub const least_link = 38.0
+
 // A link that's longer than this is split in two.
 const long_link = 108.0
 

@@ -59,6 +59,18 @@ pub spec fn gains_no_kink(before: Line, after: Line) -> Bool {
   }
 }
 
+pub fn check_bends(before: Line, after: Line) -> Bool {
+  claim result == gains_no_kink(before, after)
+
+  if after == before { return true }
+  for i in 0..after.beads.size {
+    bend = Bend.at(after, i)
+    if not bend.is_round() and not has_bend(before, bend) { return false }
+  }
+
+  true
+}
+
 fn has_bend(line: Line, bend: Bend) -> Bool {
   any i in 0..line.beads.size { Bend.at(line, i) == bend }
 }

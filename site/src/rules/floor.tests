@@ -60,6 +60,23 @@ test "a link across a pin's rim can't swing, stretch or be taken back, but the n
   expect floor.shorten() and floor.shorten() and not floor.shorten()
 }
 
+// A level link, and then one that's this much further across and down.
+fn elbow(across: Int, down: Int) -> Line {
+  Line { beads: [Point(0, 0), Point(100, 0), Point(100 + across, down)] }
+}
+
+test "a step can't leave a tight bend, except one that was there already and hasn't moved" {
+  var floor = floor_with([elbow(60, 0)])
+  expect not floor.step([lowered(elbow(18, 18), 0)], is_painting: true)
+  expect floor.step([lowered(elbow(19, 19), 0)], is_painting: true)
+
+  floor = floor_with([elbow(3, 3)])
+  expect floor.step([lowered(elbow(3, 3), 0)])
+  expect not floor.step([lowered(elbow(3, 3), 1)])
+  expect not floor.step([lowered(elbow(4, 3), 0)], is_painting: true)
+  expect floor.step([lowered(elbow(40, 3), 0)], is_painting: true)
+}
+
 // Moves the last bead of a two-bead line along, and notes this as its painted length.
 fn stretched(line: Line, to: Int, painted: Size?) -> Motion {
   var motion = lowered(line, 0)
