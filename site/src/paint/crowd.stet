@@ -62,6 +62,7 @@ type Crowd {
   mesh: Mesh,
   nearby: Nearby,
   ropes: List<Rope>,
+  stubs: List<NodeId>,
   shape: Shape,
   discs: List<Disc>,
   manner: Manner,
@@ -129,6 +130,7 @@ fn Crowd.new(floor: Floor, push: Push, take mesh: Mesh) -> Crowd {
   var crowd = Crowd {
     nearby: Nearby(mesh.nodes),
     ropes: Rope.all(floor, mesh),
+    stubs: mesh.stubs(),
     mesh,
     shape: floor.shape,
     discs: floor.pins.map(pin => Disc { middle: Vector.of(pin.at), radius: F64(pin.reach) + 2.0 }),
@@ -243,6 +245,7 @@ fn Crowd.relax(edit self, phase: Phase) {
   for round in 1..=phase.max_rounds {
     if phase == :flow { @glide() }
     strain = max(max(@keep_lengths(phase), @shape_lines(phase)), max(@separate(phase), @confine()))
+    @wake_stubs()
     @work += @movers.size
     if round >= phase.min_rounds and strain < phase.tolerance { return }
   }
@@ -292,6 +295,16 @@ fn Crowd.keep_lengths(edit self, phase: Phase) -> F64 {
   }
 
   strain
+}
+
+// A stub has to open out if either of its bends moves at all, even by too little to wake it.
+fn Crowd.wake_stubs(edit self) {
+  for index in 0..@stubs.size {
+    id = @stubs[index]
+    (previous, next) = (@mesh.nodes[id].previous, @mesh.nodes[id].next)
+    bends = [previous, id, next, @mesh.nodes[next].next]
+    if bends.any(it => @mesh.nodes[it].at != @mesh.nodes[it].home) { @wake(id) }
+  }
 }
 
 fn Crowd.shape_lines(edit self, phase: Phase) -> F64 {

@@ -2,8 +2,11 @@
 import ../art/outline { path_of }
 import ../art/tracing { Piece, tight_bends }
 import ../rules/floor { Floor }
-import ./painter { laid, paint }
+import ../rules/line { Line }
+import ../rules/pin { Pin }
+import ./painter { direction, laid, paint, reaches, whole }
 import ./starter { Starter }
+import ./vector { Vector }
 
 fn kinks(floor: Floor) -> List<Piece> { floor.lines.flat_map(line => tight_bends(path_of(line))) }
 
@@ -53,4 +56,58 @@ test "scribbles on top of each other leave no kink, and none is stopped" (
       | :closed
     expect kinks(floor) == []
   }
+}
+
+type Degrees = Int where 0 <= it < 360
+type Stub = Int where 2 <= it <= 30
+type Turn = Int where 20 <= it <= 44
+
+// A line from an old picture, which turns at each end of one very short link in its middle.
+data Crook { facing: Degrees, stub: Stub, turn: Turn }
+
+const corner = Vector(6400.0, 3600.0)
+
+fn Crook.line(self) -> Line {
+  end = corner.plus(direction(@facing).times(F64(@stub)))
+  into =
+    List.filled_by(20, i => corner.minus(direction(@facing - @turn).times(100.0 * F64(19 - i))))
+  out = List.filled_by(20, i => end.plus(direction(@facing + @turn).times(100.0 * F64(i))))
+  Line { beads: (into + out).map(place => place.rounded()) }
+}
+
+// Pushes the line sideways at one of its beads.
+fn gives_way(crook: Crook, bead: Size, is_leftward: Bool, pins: [Pin]) -> Bool {
+  line = crook.line()
+  var floor = Floor.of(:wide, [line], pins) else panic("the test's line is legal")
+  (was, at) = (kinks(floor), Vector.of(line.beads[bead]))
+  side = direction(
+    crook.facing
+      + (if bead < 20 { -crook.turn } else { crook.turn })
+      + if is_leftward { -90 } else { 90 }
+  )
+  reaches(edit floor, whole(at.minus(side.times(300.0))), whole(at.plus(side.times(500.0))))
+    and kinks(floor).all(kink => was.has(kink))
+}
+
+type Bead = Int where 0 <= it < 40
+
+test "a line that was saved with a kink gives way anywhere, and gains no other" (
+  crook: Crook,
+  bead: Bead,
+  is_leftward: Bool,
+) {
+  set_time_limit(120s)
+  expect gives_way(crook, bead, is_leftward, [])
+}
+
+type Overlap = Int where -120 <= it <= 120
+
+test "a line that has a kink at the rim of a pin gives way too" (
+  crook: Crook,
+  overlap: Overlap,
+  is_leftward: Bool,
+) {
+  set_time_limit(120s)
+  at = corner.minus(direction(crook.facing - crook.turn).times(F64(260 - overlap)))
+  expect gives_way(crook, 29, is_leftward, [Pin { at: at.rounded() }])
 }

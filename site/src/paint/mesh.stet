@@ -20,6 +20,10 @@ pub const least_spacing = F64(gap_rule.bead_gap) + 2.0
 // round.
 pub const least_link = 38.0
 
+// A link that's shorter than this is a stub. An old picture may have one, with a tight bend at its
+// end, and the floor lets that bend move only if it opens out.
+const stub_length = 35.0
+
 // A link that's longer than this is split in two.
 const long_link = 108.0
 
@@ -115,7 +119,7 @@ fn nodes_of(line: Line, pins: [Pin], may_respace: fn(Point) -> Bool) -> List<Nod
     }
 
     node = node_from(line, i, i)
-    nodes.push(Node { ..node, is_fixed: line.is_pinned_at(i, pins) })
+    nodes.push(Node { ..node, is_fixed: must_stay(line, i, pins) })
     if should_respace and should_split(line, i, pins) { nodes.push(node.placed(middle(line, i))) }
     i += 1
   }
@@ -124,7 +128,10 @@ fn nodes_of(line: Line, pins: [Pin], may_respace: fn(Point) -> Bool) -> List<Nod
 }
 
 fn should_split(line: Line, link: Size, pins: [Pin]) -> Bool {
-  length(line, link) > long_link and is_free(line, link, pins)
+  length(line, link) > long_link
+    and is_free(line, link, pins)
+    and not is_pinned_stub(line, line.before(link), pins)
+    and not is_pinned_stub(line, line.after(link), pins)
 }
 
 fn should_merge(line: Line, link: Size, pins: [Pin]) -> Bool {
@@ -136,8 +143,23 @@ fn should_merge(line: Line, link: Size, pins: [Pin]) -> Bool {
   run < short_run
     and length(line, link) < short_run / 3.0
     and is_free(line, link, pins)
-    and not line.is_pinned_at(link, pins)
-    and not line.is_pinned_at(link + 1, pins)
+    and not must_stay(line, link, pins)
+    and not must_stay(line, link + 1, pins)
+}
+
+// A stub that's pinned can't open out, so the bead beyond each end of it has to stay too.
+fn must_stay(line: Line, bead: Size, pins: [Pin]) -> Bool {
+  if pins.is_empty() { return false }
+  line.is_pinned_at(bead, pins)
+    or is_pinned_stub(line, line.after(bead), pins)
+    or is_pinned_stub(line, line.before(line.before(bead)), pins)
+}
+
+fn is_pinned_stub(line: Line, link: Size, pins: [Pin]) -> Bool {
+  line.after(link) != link
+    and length(line, link) < stub_length
+    and line.is_pinned_at(link, pins)
+    and line.is_pinned_at(line.after(link), pins)
 }
 
 fn is_free(line: Line, link: Size, pins: [Pin]) -> Bool {
@@ -151,6 +173,17 @@ fn length(line: Line, link: Size) -> F64 {
 
 fn middle(line: Line, link: Size) -> Vector {
   Vector.of(line.beads[link]).mix(Vector.of(line.beads[line.after(link)]), 0.5)
+}
+
+// The node at the start of each stub.
+pub fn Mesh.stubs(self) -> List<NodeId> {
+  var found = List<NodeId>()
+  for id, node in @nodes {
+    link = @nodes[node.next].home.minus(node.home)
+    if node.next != id and link.dot(link) < stub_length * stub_length { found.push(id) }
+  }
+
+  found
 }
 
 // How far apart two nodes like to lie, or none if they're neighbors on a line.
