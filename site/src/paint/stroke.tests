@@ -102,6 +102,13 @@ test "a line closes if it comes back to its start, even at a corner, but not if 
   ]) == :lifted
 }
 
+test "a loop that starts near the edge closes, and so does a border round the floor" {
+  set_time_limit(120s)
+  border: List<(Int, Int)> = [(100, 100), (12_700, 100), (12_700, 7100), (100, 7100), (100, 100)]
+  var floor = Floor()
+  expect paint(edit floor, each(circle(6400, 1100, 1000.0, from: 270), border)) == :closed
+}
+
 test "a loop slides away from the brush, and takes its dot along" {
   var floor = Floor()
   _ = paint(edit floor, circle(2000, 2000, 400.0))
