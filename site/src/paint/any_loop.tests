@@ -1,6 +1,8 @@
-// A loop gives way on a bare floor, however small it is and whatever is in it.
-import ../rules/floor { Floor }
-import ./painter { circle, direction, encloses, paint, reaches, whole }
+// A loop closes wherever it starts, and gives way on a bare floor whatever is in it.
+import ../rules/floor { Floor, Shape }
+import ../rules/line { Style }
+import ./painter { circle, direction, encloses, lift, paint, reaches, whole }
+import ./stroke { Stage, Stroke }
 import ./vector { Vector }
 
 const middle = Vector(6400.0, 3600.0)
@@ -43,4 +45,77 @@ test "any loop stretches for the marks that are made in it, and gives way with t
   }
 
   expect floor.lines[1..].map(line => encloses(floor.lines[0], line)) == sides
+}
+
+type Inset = Int where 0 <= it <= 500
+type Side = Int where 1200 <= it <= 3000
+type Figure = box | wedge | ring
+
+// A figure that starts near one of the floor's corners, or else along the edge from there.
+data Outline {
+  figure: Figure,
+  across: Inset,
+  down: Inset,
+  is_along: Bool,
+  width: Side,
+  height: Side,
+  is_reversed: Bool,
+}
+
+// It's laid out from the top left corner.
+fn Outline.trail(self) -> List<Vector> {
+  start = Vector(F64(@across + if @is_along or @figure == :ring { 3000 } else { 0 }), F64(@down))
+  (w, h) = (F64(@width), F64(@height))
+  offsets: List<Vector> = match @figure {
+    :box => [Vector(w, 0.0), Vector(w, h), Vector(0.0, h)]
+    :wedge => [Vector(w, 0.0), Vector(w, h)]
+    :ring =>
+      List.filled_by(35, i => Vector(0.0, h / 2.0).plus(direction(280 + 10 * i).times(h / 2.0)))
+  }
+
+  places = offsets.map(offset => start.plus(offset))
+  [start] + (if @is_reversed { places.reversed() } else { places }) + [start]
+}
+
+// A hand that's slow makes forty moves for each leg, and the brush keeps up with it.
+fn follow(edit floor: Floor, trail: [Vector], is_slow: Bool) -> Stage {
+  var stroke = Stroke(trail[0], Style {})
+  moves = if is_slow { 40 } else { 1 }
+  for i in 1..trail.size {
+    for move in 1..=moves {
+      stroke.lead_to(trail[i - 1].mix(trail[i], F64(move) / F64(moves)))
+      if is_slow { stroke.advance(edit floor, Int.max_value()) }
+    }
+  }
+
+  lift(edit stroke, edit floor)
+  stroke.stage
+}
+
+test "wherever a stroke starts, by any edge or corner of either floor, coming back closes it" (
+  outline: Outline,
+  shape: Shape,
+  flips: [Bool; 3],
+  is_slow: Bool,
+) {
+  set_time_limit(120s)
+  trail = outline.trail().map(place => {
+    (x, y) = if flips[0] { (place.y, place.x) } else { (place.x, place.y) }
+    Vector(
+      if flips[1] { F64(shape.width) - x } else { x },
+      if flips[2] { F64(shape.height) - y } else { y },
+    )
+  })
+
+  var floor = Floor(shape)
+  expect follow(edit floor, trail, is_slow) == :closed
+}
+
+test "a line that starts at the edge stays there, if the hand stops short of its ring" (
+  is_slow: Bool,
+) {
+  places = [(6400, 100), (6400, 2000), (4000, 2000), (4000, 420), (6150, 420)]
+  var floor = Floor()
+  expect follow(edit floor, places.map(((x, y)) => Vector(F64(x), F64(y))), is_slow) == :lifted
+  expect whole(Vector.of(floor.lines[0].beads[0])) == (6400, 130)
 }
