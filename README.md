@@ -36,6 +36,7 @@ The page settles the details so:
 - A stopped brush waits until the hand is 320 units from it, or lifts at least 160 from it. It ignores a hand within 80 of the way that was blocked, so trembling moves nothing.
 - A pin holds a round patch. No paint inside its ring moves, and none enters it, but for a hair's breadth of bold paint at the ring itself (see Other limits). A line that runs out of the ring is held for up to 190 units more. The floor's edge is an obstruction too, and the brush steers no nearer to it than 300.
 - A line pushes its own earlier parts, so a loop closes only at its start. Closing ends the stroke, and rounds off the seam, which moves the paint within about 800 of it by less than 80. A sharp corner between straight sides stays a tight bend, unless it lies a few hundred units from the seam, where it may be softened.
+- A loop closes wherever it starts. If that's nearer to the edge than the brush steers, then as the hand comes back, the line's first stretch is drawn in to 300 from the edge, to meet the brush. It stays there if the hand then turns away.
 - A brush that comes down on a line lands just beside it, and the lines part. If those on one side are packed against a pin or the edge, the others make all the room, and the brush lands a little further from the hand. If none can, nothing is painted. A hand that stays within 160 of where it pressed leaves a dot.
 - In a thick band or on a crowded floor, the brush may lag behind a fast hand, and then catch up. Strokes that are made meanwhile wait their turn. A pin or the eraser ends the brush's stroke where it has got to, and those that are waiting get painted afterward. Undo takes back just the newest stroke, though Redo can't bring back one that was still waiting. Going to another picture ends them all where they've got to, in the picture where they began.
 - The floor is saved as each stroke ends, and as the page is hidden, reloaded or closed. A brush that's behind then gets a few seconds to catch up.

@@ -111,6 +111,11 @@ test "wherever a stroke starts, by any edge or corner of either floor, coming ba
   expect follow(edit floor, trail, is_slow) == :closed
 }
 
+test "a thin wedge closes, though its way back along the edge meets its way out" {
+  var floor = Floor()
+  expect paint(edit floor, [(3000, 0), (5989, 1200), (5989, 0), (3000, 0)]) == :closed
+}
+
 test "a line that starts at the edge stays there, if the hand stops short of its ring" (
   is_slow: Bool,
 ) {

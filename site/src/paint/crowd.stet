@@ -5,7 +5,7 @@
 // picture exactly as it was.
 import ../rules/change { keeps_painted_lengths, keeps_rules }
 import ../rules/floor { Floor, Shape }
-import ./forces { Disc, shift_of }
+import ./forces { Disc, on_floor, shift_of, turning_room }
 import ./mesh { Growth, Mesh, NodeId, Run, least_link, least_spacing, spacing, tight_spacing }
 import ./nearby { Nearby }
 import ./rope { Rope, firm_share, tight_share }
@@ -19,6 +19,9 @@ const contact_range = 236.0
 // How far ahead of the brush the lines begin to bend, and how hard they're pushed at its tip.
 const wave_range = 520.0
 const wave_push = 26.0
+
+// How far a line's start is drawn in from the edge, in one step.
+const tuck = 40.0
 
 // A node that has moved by less than this doesn't wake others.
 const stir = 1.2
@@ -141,6 +144,7 @@ fn Crowd.new(floor: Floor, push: Push, take mesh: Mesh) -> Crowd {
 
   // The brush's own node is the last.
   if push.growth != :rest { crowd.wake(count - 1) }
+  if push.growth == :tuck { crowd.tuck_in() }
   if push.growth is :close(_) { crowd.close_loop() }
   if push.wedge is some(wedge) { crowd.drive_wedge(wedge) }
   if push.manner == :stiff {
@@ -167,6 +171,18 @@ fn Crowd.nodes_within(self, place: Vector, radius: F64) -> List<NodeId> {
 fn Crowd.close_loop(edit self) {
   run = copy @mesh.runs[@mesh.runs.size - 1]
   for id in round_seam(edit @mesh.nodes, run, @shape, @discs) { @wake(id) }
+}
+
+// Draws the wet line in, from its start to where it first gets as far in as the brush steers.
+fn Crowd.tuck_in(edit self) {
+  run = copy @mesh.runs[@mesh.runs.size - 1]
+  for id in run.start..run.end - 1 {
+    home = @mesh.nodes[id].home
+    berth = on_floor(home, @shape, turning_room)
+    if berth == home { return }
+    @mesh.nodes[id].at = home.mix(berth, min(tuck / home.distance(berth), 1.0))
+    @wake(id)
+  }
 }
 
 fn Crowd.drive_wedge(edit self, wedge: Disc) {

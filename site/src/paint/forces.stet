@@ -7,6 +7,9 @@ import ./vector { Vector }
 // Paint stays this far from the floor's edge.
 const margin = 130.0
 
+// The brush doesn't aim any nearer to the edge than this, so that it can still turn round there.
+pub const turning_room = 300.0
+
 // A place where no free node may be.
 pub data Disc { middle: Vector, radius: F64 }
 

@@ -50,7 +50,7 @@ pub data Node {
   is_new: Bool = false,
 }
 
-// The brush holds its tip still. Any other node that's fixed is pinned.
+// The brush holds its tip still. While it strides, any other node that's fixed is pinned.
 pub fn Node.is_tip(self) -> Bool { @is_fixed and @is_new }
 
 // One line's nodes.
@@ -59,8 +59,8 @@ pub data Run { start: NodeId, end: NodeId, is_closed: Bool }
 // `wet` is the line that the brush is painting in this step, if any.
 pub data Mesh { nodes: List<Node> = [], runs: List<Run> = [], wet: Size? }
 
-// What the brush does to the end of the newest line in one step.
-pub type Growth = rest | slide(to: Vector) | extend(to: Vector) | close(by_way_of: Vector)
+// What the brush does to an end of the newest line in one step.
+pub type Growth = rest | slide(to: Vector) | extend(to: Vector) | tuck | close(by_way_of: Vector)
 
 pub fn Mesh.of(floor: Floor, growth: Growth, may_respace: fn(Point) -> Bool) -> Mesh {
   var mesh = Mesh { wet: if growth == :rest { none } else { floor.lines.size - 1 } }
@@ -92,6 +92,7 @@ fn grow(edit nodes: List<Node>, growth: Growth) {
     :rest => return
     :slide(to) => nodes[nodes.size - 1] = Node { ..tip.placed(to), is_fixed: true }
     :extend(to) => nodes.push(Node { ..tip.placed(to), is_fixed: true })
+    :tuck => for end in [0, nodes.size - 1] { nodes[end].is_fixed = true }
     :close(by_way_of) => nodes.push(tip.placed(by_way_of))
   }
 }

@@ -5,13 +5,10 @@ import ../rules/floor { Floor }
 import ../rules/line { Style }
 import ./crowd { Manner, Outcome }
 import ./escape { Escape }
-import ./forces { on_floor }
+import ./forces { on_floor, turning_room }
 import ./landing { land }
 import ./tip { Tip, is_fresh, is_wet, leash, stride, stride_toward, wet_line }
 import ./vector { Vector }
-
-// The brush doesn't aim any nearer to the edge than this, so that it can still turn round there.
-const turning_room = 300.0
 
 // A hand that strays no further than this from a way or a place that's blocked is only trembling.
 const tremble = 80.0

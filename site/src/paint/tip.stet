@@ -3,7 +3,8 @@ import ../rules/change { is_unpinned, keeps_rules }
 import ../rules/floor { Floor }
 import ../rules/line { Line }
 import ./crowd { Manner, Outcome, Push, make_room }
-import ./forces { on_floor }
+import ./forces { on_floor, turning_room }
+import ./mesh { Growth }
 import ./vector { Vector }
 
 pub const stride = 40.0
@@ -20,6 +21,10 @@ pub const leash = 160.0
 pub const closing_ring = 150.0
 const closing_reach = 220.0
 const closing_beads = 12
+
+// A start is tucked in once the hand is this near, however far behind the brush is. Any later, and
+// the brush could meet its own line first and push the start away.
+const tucking_reach = 280.0
 
 // The wet end of a line, and the bead before it. `course` is the way that the brush laid that link.
 pub data Tip { at: Vector, behind: Vector?, course: Vector? }
@@ -109,13 +114,30 @@ pub fn stride_toward(
 }
 
 fn try_to_close(edit floor: Floor, goal: Vector, manner: Manner) -> Outcome {
-  (start, tip) = (Vector.of(wet_line(floor).beads[0]), Tip.of(wet_line(floor)).at)
-  (way, home) = (tip.toward(goal), start.minus(tip))
-  is_coming_home =
-    home.length() <= closing_reach and way.dot(home) > 0.0 and way.cross(home).abs() <= closing_ring
-  if not is_coming_home or not can_close(wet_line(floor)) {
-    return Outcome { is_taken: false, work: 0 }
-  }
+  growth = closing_step(floor, goal) else return Outcome { is_taken: false, work: 0 }
+  make_room(edit floor, Push { growth, manner })
+}
 
-  make_room(edit floor, Push { growth: :close(tip.mix(start, 0.34)), manner })
+// A line may start nearer to the edge than the brush steers. So as the hand comes back there, the
+// start is tucked in to meet the brush.
+fn closing_step(floor: Floor, goal: Vector) -> Growth? {
+  line = wet_line(floor)
+  if not can_close(line) { return none }
+  (start, tip) = (Vector.of(line.beads[0]), Tip.of(line))
+  if tip.is_coming_to(start, goal, closing_reach) { return :close(tip.at.mix(start, 0.34)) }
+
+  berth = on_floor(start, floor.shape, turning_room)
+  is_hand_at_edge = on_floor(goal, floor.shape, turning_room + 1.0) != goal
+  reach = tip.at.distance(goal) + tucking_reach
+  if berth != start and is_hand_at_edge and tip.is_coming_to(berth, goal, reach) {
+    :tuck
+  } else {
+    none
+  }
+}
+
+// Whether a place is within reach, and the way to the goal passes through the ring round it.
+fn Tip.is_coming_to(self, place: Vector, goal: Vector, reach: F64) -> Bool {
+  (way, ahead) = (@at.toward(goal), place.minus(@at))
+  ahead.length() <= reach and way.dot(ahead) > 0.0 and way.cross(ahead).abs() <= closing_ring
 }
