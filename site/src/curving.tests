@@ -2,7 +2,7 @@
 import test_tabs { BrowserTab, css, wait }
 import ./art/outline { links_path_of }
 import ./art/pixels { Pixels }
-import ./art/tracing { corners, places_on, straying, turning }
+import ./art/tracing { corners, places_on, paint_round_ring, straying, turning }
 import ./doodler { download, draw, hold, open_bare, open_key, store_open, stripe }
 import ./paint/painter { circle, half_turn }
 import ./paint/vector { Vector }
@@ -84,9 +84,9 @@ test "a straight line stays straight, and a dot stays round" {
   expect stripe(tab, 2) == "M9000,3000Z" and stripe(tab, 2, "stroke-width") == "30"
 }
 
-// The places on the first line whose paint shows in the ring of a small pin.
-fn in_ring(tab: BrowserTab, pin: Vector) -> List<Vector> {
-  places_on(stripe(tab, 1), each_piece: 32).filter(place => place.distance(pin) <= 190.0 + 15.0)
+// The places on a path that are in the ring of a small pin, or so near that fine paint would show.
+fn in_ring(path: Str, pin: Vector) -> List<Vector> {
+  places_on(path, each_piece: 32).filter(place => place.distance(pin) <= 190.0 + 15.0)
 }
 
 test "a curve that's pushed just outside a pin holds still in its ring" {
@@ -94,7 +94,7 @@ test "a curve that's pushed just outside a pin holds still in its ring" {
   tab = open_fine()
   draw(tab, waves())
   pin = Vector(4000.0, 2000.0)
-  (path, held) = (stripe(tab, 1), in_ring(tab, pin))
+  (path, held) = (stripe(tab, 1), in_ring(stripe(tab, 1), pin))
   tab.click("Pin")
   draw(tab, [(4000, 2000)])
   expect stripe(tab, 1) == path
@@ -102,7 +102,25 @@ test "a curve that's pushed just outside a pin holds still in its ring" {
   tab.click("Brush")
   draw(tab, [(4300, 900), (4300, 2600)])
   expect straying(stripe(tab, 1), path) > 300.0 and corners(stripe(tab, 1)).all(turn => turn == 0.0)
-  expect held.size > 100 and in_ring(tab, pin) == held
+  expect held.size > 100 and in_ring(stripe(tab, 1), pin) == held
+}
+
+test "a bold line bends away from the brush, and all its paint in a pin's ring stays" {
+  set_time_limit(120s)
+  tab = open_bare()
+  draw(tab, [(6400, 1000), (6400, 6200)])
+  tab.click("Pin")
+  draw(tab, [(6400, 3600)])
+  (was, pin) = (stripe(tab, 1), Vector(6400.0, 3600.0))
+  radius = tab.attribute(css(".pin-ring"), "r")?.to_int() else panic("the pin has a ring")
+
+  tab.click("Brush")
+  draw(tab, [(4000, 2600), (9000, 2600)])
+  expect straying(stripe(tab, 1), was) > 2000.0
+  expect paint_round_ring(was, 100, pin, radius).size > 500
+  expect paint_round_ring(stripe(tab, 1), 100, pin, radius)
+    == paint_round_ring(was, 100, pin, radius)
+  expect in_ring(stripe(tab, 1), pin) == in_ring(was, pin)
 }
 
 fn paths_in(svg: [u8]) -> List<Text> {

@@ -126,6 +126,15 @@ fn distance_from(place: Vector, places: [Vector]) -> F64 {
   least
 }
 
+// Which of many places, just inside a ring and all the way round it, a path of this width paints.
+pub fn paint_round_ring(path: Str, width: Int, middle: Vector, radius: Int) -> List<Int> {
+  places = places_on(path, each_piece: 32)
+  List.filled_by(3600, i => i).filter(i => {
+    place = middle.plus(Vector.at_angle(F64(i) * 3.14159265 / 1800.0).times(F64(radius) - 0.1))
+    distance_from(place, places) <= F64(width) / 2.0
+  })
+}
+
 // The furthest that either path gets from the other.
 pub fn straying(one: Str, other: Str) -> F64 {
   (these, those) = (places_on(one), places_on(other))
