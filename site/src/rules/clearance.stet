@@ -1,17 +1,14 @@
-// Rounding a line's corners takes it no nearer to other lines than its links may be, and doesn't
-// let it swing about inside a pin. None of it runs.
+// Rounding a line's corners takes it no nearer to other lines than its links may be. None of it
+// runs.
 import ./bend { Bend, middle_of }
 import ./crossing { min_gap }
-import ./curve { Blend, Offset, Place, place_on, product_is_at_most }
-import ./line { Line, Weight, is_smooth, max_link }
-import ./motion { agree_under }
-import ./pin { Pin, is_held, ring_radius }
-import ./point { Point, are_within, distance_squared }
+import ./curve { Blend, Offset, Place, place_on }
+import ./line { Line, is_smooth, max_link }
+import ./point { Point, are_within }
 import ./spacing { are_spaced, bead_gap }
-import ./untangled { beads_differ }
 
 // A bend's squared distance from anywhere is at most this much less than that of its three beads.
-const sag = max_link * max_link / 4
+pub const sag = max_link * max_link / 4
 
 // This covers the corners that the curves cut off too. So in rounding them a loop sweeps over no
 // other line, and its curve has the same lines inside it as its links do.
@@ -36,79 +33,7 @@ pub proof fn curves_keep_the_gap(
   far_bends_keep_the_gap(one, other, first, second)
 }
 
-// Wherever a held bead has got to in its line, it has the same bend.
-pub proof fn held_bend_stays(
-  pins: [Pin],
-  before: [Line],
-  after: [Line],
-  k: Size,
-  i: Size,
-  j: Size,
-) {
-  require k < before.size and are_spaced(before) and is_smooth(before[k])
-  require k < after.size and are_spaced(after) and is_smooth(after[k])
-  require agree_under(pins, before[k], after[k])
-  require i < before[k].beads.size and j < after[k].beads.size
-  require before[k].beads.size >= 3 and after[k].beads.size >= 3
-  require before[k].beads[i] == after[k].beads[j] and is_held(pins, before[k].beads[i])
-  claim Bend.at(before[k], i) == Bend.at(after[k], j)
-
-  held_links_stay(pins, before, after, k, i, j)
-  held_links_stay(pins, after, before, k, j, i)
-}
-
-// How far inside a pin's ring the paint of a loose bend may reach. A link that leaves the ring is
-// held, but the next one isn't, and the curve has begun to turn toward it.
-table overhang(weight: Weight) -> Int {
-  :fine or :medium => 0
-  :bold            => 9
-}
-
-// A bend whose bead isn't held paints no
-// more of the ring than its two ends do. Those are the middles of links, which either are held, or
-// miss the ring by `loose_paint_misses_the_ring`.
-pub proof fn loose_bend_misses_the_ring(
-  pin: Pin,
-  line: Line,
-  bead: Size,
-  blend: Blend,
-  place: Place,
-) {
-  spec inside = ring_radius(pin) - overhang(line.style.weight)
-  spec half = line.style.weight.width / 2
-
-  require is_smooth(line) and bead < line.beads.size and not pin.holds(line.beads[bead])
-  require blend.is_in_corner() and place.scale > 0
-  require not Place.of(pin.at).is_beyond(place, inside * inside)
-
-  spec bend = Bend.at(line, bead)
-  claim place_on(bend, blend).is_beyond(place, half * half)
-    or not Place.of_halves(bend.start()).is_beyond(place, half * half)
-    or not Place.of_halves(bend.end()).is_beyond(place, half * half)
-
-  if not Place.of_halves(bend.start()).is_beyond(place, half * half) { return }
-  if not Place.of_halves(bend.end()).is_beyond(place, half * half) { return }
-  rim = pin.reach - inside
-  rim_lies_between(pin.at, bend.bead, place, inside, rim)
-  corner_is_beyond(bend, blend, place, half * half)
-}
-
-proof fn held_links_stay(pins: [Pin], one: [Line], other: [Line], k: Size, i: Size, j: Size) {
-  require k < one.size and k < other.size and are_spaced(other) and is_smooth(other[k])
-  require agree_under(pins, one[k], other[k]) and other[k].beads.size >= 3
-  require i < one[k].beads.size and j < other[k].beads.size
-  require one[k].beads[i] == other[k].beads[j] and is_held(pins, one[k].beads[i])
-
-  spec bend = Bend.at(one[k], i)
-  claim bend.before == bend.bead or bend.before == Bend.at(other[k], j).before
-  claim bend.after == bend.bead or bend.after == Bend.at(other[k], j).after
-
-  prove every m in 0..other[k].beads.size { m == j or other[k].beads[m] != bend.bead } by {
-    if m != j { beads_differ(other, k, m, j) }
-  }
-}
-
-spec fn has_short_links(bend: Bend) -> Bool {
+pub spec fn has_short_links(bend: Bend) -> Bool {
   are_within(bend.before, bend.bead, max_link) and are_within(bend.bead, bend.after, max_link)
 }
 
@@ -160,7 +85,7 @@ proof fn bend_is_beyond(bend: Bend, blend: Blend, place: Place, least: Int) {
   corner_is_beyond(bend, blend, place, least)
 }
 
-proof fn middle_is_beyond(a: Point, b: Point, place: Place, least: Int) {
+pub proof fn middle_is_beyond(a: Point, b: Point, place: Place, least: Int) {
   require are_within(a, b, max_link)
   require Place.of(a).is_beyond(place, least + sag) and Place.of(b).is_beyond(place, least + sag)
   claim Place.of_halves(middle_of(a, b)).is_beyond(place, least)
@@ -175,7 +100,7 @@ proof fn link_is_short(a: Point, b: Point, place: Place) {
   claim link.squared() <= 4 * sag * place.scale * place.scale
 }
 
-proof fn corner_is_beyond(bend: Bend, blend: Blend, place: Place, least: Int) {
+pub proof fn corner_is_beyond(bend: Bend, blend: Blend, place: Place, least: Int) {
   require has_short_links(bend) and blend.is_in_corner()
   require Place.of_halves(bend.start()).is_beyond(place, least)
   require Place.of(bend.bead).is_beyond(place, least + sag)
@@ -242,31 +167,4 @@ proof fn spread_is_at_most(x: Int, y: Int, z: Int, blend: Blend, leg: Int) {
   require blend.is_in_corner() and 0 <= x <= leg and 0 <= y <= leg and 0 <= z <= 4 * leg
   claim blend.start * blend.bead * x + blend.end * blend.bead * y + blend.start * blend.end * z
     <= blend.total() * blend.bead * leg
-}
-
-// The triangle inequality.
-proof fn rim_lies_between(middle: Point, bead: Point, place: Place, inside: Int, rim: Int) {
-  require inside >= 0 and rim >= 0 and place.scale > 0
-  require distance_squared(middle, bead) > (inside + rim) * (inside + rim)
-  require not Place.of(middle).is_beyond(place, inside * inside)
-  claim Place.of(bead).is_beyond(place, rim * rim)
-
-  (u, v, k) = (Place.of(middle).from(place), Place.of(bead).from(place), place.scale)
-  if Place.of(bead).is_beyond(place, rim * rim) { return }
-  difference_is_short(u, v, inside * k, rim * k)
-}
-
-proof fn difference_is_short(u: Offset, v: Offset, a: Int, b: Int) {
-  require a >= 0 and b >= 0 and u.squared() <= a * a and v.squared() <= b * b
-  claim u.minus(v).squared() <= (a + b) * (a + b)
-
-  (dot, cross) = (u.x * v.x + u.y * v.y, u.x * v.y - u.y * v.x)
-  prove dot * dot + cross * cross == u.squared() * v.squared()
-  product_is_at_most(u.squared(), a * a, v.squared(), b * b)
-  root_is_at_most(-dot, a * b)
-}
-
-proof fn root_is_at_most(x: Int, most: Int) {
-  require most >= 0 and x * x <= most * most
-  claim x <= most
 }
