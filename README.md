@@ -34,7 +34,7 @@ The page settles the details so:
 - A stroke that has stopped keeps what it has painted and pushed so far. While the button is down, it follows a hand that leads it sideways or back, at whatever angle it met the obstruction. It goes on as the same line, and the same step to undo. If the hand has gone on ahead, the brush takes up the rest of its trail.
 - To turn, a stopped brush may take back up to 300 units of its line. (A wide floor is 12,800 across.) It does so only if it then gets clear, which is 600 units toward the hand, or up with a hand that's nearer. Until then nothing moves.
 - A stopped brush waits until the hand is 320 units from it, or lifts at least 160 from it. It ignores a hand within 80 of the way that was blocked, so trembling moves nothing.
-- A pin holds a round patch. No paint inside its ring moves, and none enters it, but for a hair's breadth of bold paint at the ring itself (see Other limits). A line that runs out of the ring is held for up to 190 units more. The floor's edge is an obstruction too, and the brush steers no nearer to it than 300.
+- A pin holds a round patch. No paint inside its ring moves, and none enters it. A line that runs out of the ring is held for up to 200 units more, or a link further where an old picture has a tight bend just there. The floor's edge is an obstruction too, and the brush steers no nearer to it than 300.
 - A line pushes its own earlier parts, so a loop closes only at its start. Closing ends the stroke, and rounds off the seam, which moves the paint within about 800 of it by less than 80. A sharp corner between straight sides stays a tight bend, unless it lies a few hundred units from the seam, where it may be softened.
 - A loop closes wherever it starts. If that's nearer to the edge than the brush steers, then as the hand comes back, the line's first stretch is drawn in to 300 from the edge, to meet the brush. It stays there if the hand then turns away.
 - A brush that comes down on a line lands just beside it, and the lines part. If those on one side are packed against a pin or the edge, the others make all the room, and the brush lands a little further from the hand. If none can, nothing is painted. A hand that stays within 160 of where it pressed leaves a dot.
@@ -87,7 +87,6 @@ The page settles the details so:
 - The shelf is in this browser alone, and goes if the site's data is cleared. In Chromium it has room for about 150 floors that are crowded with fifty long strokes. With thirty of those, the page and the shelf each take about a quarter of a second to open.
 - A change that the browser couldn't keep outlasts a reload only if the tab's own storage has room. It's lost, with no question, if the tab is closed or another tab keeps a change to the same floor.
 - The keyboard reaches every tool and command, but steers in only eight directions, at one speed. A press that's shorter than two frames moves nothing, and the cursor shows only after the first key.
-- Where a bold line leaves a pin's ring on a link that's been stretched past 97 units, the curve has already begun to turn toward a bead that's loose. So the edge of its paint can shift by about one unit, a tenth of a pixel, in the ring's outermost 9. Preventing that would take flat stretches between the bends, a smaller ring, or a pin that holds more.
 - A bend with a radius near 10 looks like a corner until it's enlarged, and any bend that's tighter than half the paint's width has a crease on its inner edge.
 - A ring that was saved with a pointed seam has a tight bend there. An older build of the page can't open an SVG with curves, and one from before the shelf doesn't see the shelf. A floor that it saves becomes another picture.
 
@@ -99,7 +98,7 @@ A line is a chain of beads with whole-number coordinates, joined by short straig
 
 - No line crosses another, or itself. Two different lines are always more than 110 units apart, and the widest paint is 100. That's true of the curves and of the links. (`Floor`'s claims, `crossing.stet`, `clearance.stet` and `untangled.stet`)
 - While you paint, every loop stays closed, and every other line and every pin's middle stays on its own side of it. No line is lost, leaves the floor, or changes its paint or width, and the floor keeps its shape. (`keeps_rules` in `change.stet`, `enclosure.stet`, and `Floor`'s claims)
-- While you paint, the pins stay put, the paint in their rings holds still, and no new paint enters them. The exception is bold paint in a ring's outermost 9 units. (`keeps_rules`, `motion.stet`, `loose_paint_misses_the_ring` and `clearance.stet`)
+- While you paint, the pins stay put, no paint inside their rings moves, and none enters them. That's true of the curves at every width: each place in a ring is covered by just the line that covered it before. (`keeps_rules`, and `ring_keeps_its_paint` in `ring.stet`)
 - Every line and loop keeps at least half its painted length, measured along its links, however many strokes push it. Only a line's own stroke sets that length. A line that was saved without one is never refused as too short. (`is_long_enough`, `check_long_enough` and `Easel.paint_frame`)
 - A curve never changes direction at a single point, even at a loop's seam. **Nothing limits how tight a bend is,** so one can still look like a corner. (`curve.stet`)
 - A curve and its links stay within 25 units of each other, and an open line's curve ends just where its links do. (`curve.stet`)

@@ -49,7 +49,7 @@ test "a color SVG from before lines were curves opens whole, and is drawn in cur
   set_time_limit(120s)
   tab = open_bare()
   open_file(tab, "old.svg", links_svg)
-  expect scene(tab)[2..] == old_stripes + ["translate(10000 1000)", "190"]
+  expect scene(tab)[2..] == old_stripes + ["translate(10000 1000)", "181"]
   expect shelf_names(tab) == [`Tom & "Jo" <b>*`]
 }
 

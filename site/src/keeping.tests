@@ -109,7 +109,7 @@ test "the floor from before the shelf becomes the first picture, once, until it'
   set_time_limit(120s)
   tab = open_old()
   for _ in 0..3 {
-    expect scene(tab)[2..] == old_stripes + ["translate(10000 1000)", "190"]
+    expect scene(tab)[2..] == old_stripes + ["translate(10000 1000)", "181"]
     expect shelf_keys(tab) == [open_key(tab)]
     tab.reload()
   }

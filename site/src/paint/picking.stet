@@ -1,17 +1,23 @@
 // What's under the hand, for the pin and the eraser.
 import ../rules/floor { Floor }
 import ../rules/line { Line }
-import ../rules/pin { Pin, max_reach, min_reach, pin_rim }
+import ../rules/pin { Pin, max_reach, min_reach }
 import ../rules/point { Point, are_within, distance_squared }
 import ./vector { Vector }
 
 const pick_range = 150
 
-// The pin at `at` whose ring passes through the hand, as nearly as it can.
+// A pin that's dragged out holds this far beyond the hand, so its ring passes just inside it.
+const overreach = 70.0
+
+// The pin at `at` that's dragged out to the hand, as nearly as it can be.
 pub fn pin_through(at: Point, hand: Vector) -> Pin {
-  reach = Vector.of(at).distance(hand) + F64(pin_rim)
+  reach = Vector.of(at).distance(hand) + overreach
   Pin { at, reach: reach.to_int_clamped(min_reach, max_reach) }
 }
+
+expect [0.0, 600.0, 3000.0].map(x => pin_through(Point(0, 0), Vector(x, 0.0)).reach)
+  == [260, 670, 2000]
 
 pub fn pin_at(floor: Floor, at: Point) -> Size? {
   claim (result is none) == every pin in floor.pins { not are_within(pin.at, at, pick_range) }

@@ -5,8 +5,8 @@ import ./point { Point, are_within }
 pub const min_reach = 260
 pub const max_reach = 2000
 
-// A pin holds a little more than its ring shows, so that no paint from outside overlaps the ring.
-pub const pin_rim = 70
+// A pin holds a little more than its ring shows, so that no paint that can move overlaps the ring.
+const pin_rim = 79
 
 pub type Reach = Int where min_reach <= it <= max_reach
 pub data Pin { at: Point, reach: Reach = min_reach }
