@@ -6,7 +6,7 @@
 import ../rules/change { keeps_painted_lengths, keeps_rules }
 import ../rules/floor { Floor, Shape }
 import ./forces { Disc, on_floor, shift_of, turning_room }
-import ./mesh { Growth, Mesh, NodeId, Run, least_link, least_spacing, spacing, tight_spacing }
+import ./mesh { Growth, Mesh, NodeId, Run, least_spacing, spacing, tight_spacing }
 import ./nearby { Nearby }
 import ./rope { Rope, firm_share, tight_share }
 import ./seam { round_seam }
@@ -333,11 +333,7 @@ fn Crowd.shape_lines(edit self, phase: Phase) -> F64 {
       @wake(next)
     }
 
-    strain = max(strain, forces.pull_together(edit @mesh.nodes, id, next, phase.link))
-    if next != id {
-      strain = max(strain, forces.push_apart(edit @mesh.nodes, id, next, least_link))
-    }
-
+    strain = max(strain, forces.fit_link(edit @mesh.nodes, id, phase.link))
     strain = max(strain, forces.open_corner(edit @mesh.nodes, id, phase.cosine))
   }
 

@@ -1,7 +1,7 @@
 // The small corrections that the crowd repeats. Those that return a number say how much they found
 // to correct.
 import ../rules/floor { Shape }
-import ./mesh { Node, NodeId }
+import ./mesh { Node, NodeId, least_link }
 import ./vector { Vector }
 
 // Paint stays this far from the floor's edge.
@@ -41,12 +41,15 @@ pub fn push_apart(edit nodes: List<Node>, one: NodeId, other: NodeId, least: F64
   least - distance
 }
 
-pub fn pull_together(edit nodes: List<Node>, one: NodeId, other: NodeId, most: F64) -> F64 {
-  between = nodes[other].at.minus(nodes[one].at)
-  if between.dot(between) <= most * most { return 0.0 }
-  distance = between.length()
-  spread(edit nodes, one, other, between.times(most / distance - 1.0))
-  distance - most
+// Keeps the link from a node no longer than `most`, and no shorter than the least.
+pub fn fit_link(edit nodes: List<Node>, id: NodeId, most: F64) -> F64 {
+  next = nodes[id].next
+  link = nodes[next].at.minus(nodes[id].at)
+  if least_link * least_link <= link.dot(link) <= most * most or next == id { return 0.0 }
+  length = max(link.length(), 1.0)
+  fitted = length.clamp(least_link, most)
+  spread(edit nodes, id, next, link.times(fitted / length - 1.0))
+  (length - fitted).abs()
 }
 
 // Opens the corner at a node, if the cosine of its turn is under `least_cosine`.

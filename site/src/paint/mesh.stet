@@ -4,7 +4,7 @@ import ../rules/floor { Floor }
 import ../rules/line { Line, min_loop_beads }
 import ../rules/motion { Motion, Tie, max_shift }
 import ../rules/pin { Pin, is_held }
-import ../rules/point { Point }
+import ../rules/point { Point, are_within }
 import ../rules/spacing as gap_rule
 import ./vector { Vector }
 
@@ -20,9 +20,9 @@ pub const least_spacing = F64(gap_rule.bead_gap) + 2.0
 // round.
 pub const least_link = 38.0
 
-// A link that's shorter than this is a stub. An old picture may have one, with a tight bend at its
-// end, and the floor lets that bend move only if it opens out.
-const stub_length = 35.0
+// A link that's no longer than this is a stub. An old picture may have one, with a tight bend at
+// its end, and the floor lets that bend move only if it opens out.
+const stub_length = 35
 
 // A link that's longer than this is split in two.
 const long_link = 108.0
@@ -140,9 +140,8 @@ fn should_merge(line: Line, link: Size, pins: [Pin]) -> Bool {
     return false
   }
 
-  run = length(line, link - 1) + length(line, link) + length(line, link + 1)
-  run < short_run
-    and length(line, link) < short_run / 3.0
+  length(line, link) < short_run / 3.0
+    and length(line, link - 1) + length(line, link) + length(line, link + 1) < short_run
     and is_free(line, link, pins)
     and not must_stay(line, link, pins)
     and not must_stay(line, link + 1, pins)
@@ -157,10 +156,11 @@ fn must_stay(line: Line, bead: Size, pins: [Pin]) -> Bool {
 }
 
 fn is_pinned_stub(line: Line, link: Size, pins: [Pin]) -> Bool {
-  line.after(link) != link
-    and length(line, link) < stub_length
+  end = line.after(link)
+  end != link
+    and are_within(line.beads[link], line.beads[end], stub_length)
     and line.is_pinned_at(link, pins)
-    and line.is_pinned_at(line.after(link), pins)
+    and line.is_pinned_at(end, pins)
 }
 
 fn is_free(line: Line, link: Size, pins: [Pin]) -> Bool {
@@ -181,7 +181,7 @@ pub fn Mesh.stubs(self) -> List<NodeId> {
   var found = List<NodeId>()
   for id, node in @nodes {
     link = @nodes[node.next].home.minus(node.home)
-    if node.next != id and link.dot(link) < stub_length * stub_length { found.push(id) }
+    if node.next != id and link.dot(link) <= F64(stub_length * stub_length) { found.push(id) }
   }
 
   found
