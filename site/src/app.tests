@@ -1,5 +1,6 @@
-import test_tabs { css, open_tab, wait }
+import test_tabs { becomes_true, css, open_tab, wait }
 import ./doodler { open_bare, draw, extent, hold, is_near, point, status, stripe, stripe_count }
+import ./paint/painter { circle }
 
 with test_tabs
 
@@ -106,6 +107,20 @@ test "a loop closes, and the rest of that drag paints nothing" {
   ])
   expect stripe_count(tab) == 1 and stripe(tab, 1).ends_with("Z") and extent(tab, 1).right < 4200
   expect status(tab).starts_with("Loop closed")
+}
+
+test "a border round the floor closes, and a small loop with a dash in it gives way" {
+  set_time_limit(120s)
+  tab = open_bare()
+  draw(tab, [(100, 100), (12_700, 100), (12_700, 7100), (100, 7100), (100, 100)])
+  expect becomes_true(5s, () => status(tab).starts_with("Loop closed"))
+  border = extent(tab, 1)
+  expect stripe(tab, 1).ends_with("Z") and is_near(border.left, 300) and is_near(border.top, 300)
+
+  draw(tab, circle(6400, 3600, 350.0))
+  draw(tab, [(6350, 3850), (6450, 3700)])
+  draw(tab, [(7800, 3600), (4800, 3600)])
+  expect is_near(extent(tab, 4).left, 4800) and status(tab).starts_with("Drag straight")
 }
 
 test "the eraser takes the line that it's on, and nothing from bare floor" {
