@@ -36,7 +36,7 @@ The page settles the details so:
 - A stopped brush waits until the hand is 320 units from it, or lifts at least 160 from it. It ignores a hand within 80 of the way that was blocked, so trembling moves nothing.
 - A pin holds a round patch. No paint inside its ring moves, and none enters it. A line that runs out of the ring is held for up to 200 units more, or a link further where an old picture has a tight bend just there. The floor's edge is an obstruction too, and the brush steers no nearer to it than 300.
 - A line pushes its own earlier parts, so a loop closes only at its start. Closing ends the stroke, and rounds off the seam, which moves the paint within about 800 of it by less than 80. A sharp corner between straight sides stays a tight bend, unless it lies a few hundred units from the seam, where it may be softened.
-- A loop closes wherever it starts. If that's nearer to the edge than the brush steers, then as the hand comes back, the line's first stretch is drawn in to 300 from the edge, to meet the brush. It stays there if the hand then turns away.
+- A loop closes wherever it starts, unless the brush has carried another line in between its ends. If it starts nearer to the edge than the brush steers, then as the hand comes back, the line's first stretch is drawn in to 300 from the edge, to meet the brush. It stays there if the hand then turns away.
 - A brush that comes down on a line lands just beside it, and the lines part. If those on one side are packed against a pin or the edge, the others make all the room, and the brush lands a little further from the hand. If none can, nothing is painted. A hand that stays within 160 of where it pressed leaves a dot.
 - In a thick band or on a crowded floor, the brush may lag behind a fast hand, and then catch up. Strokes that are made meanwhile wait their turn. A pin or the eraser ends the brush's stroke where it has got to, and those that are waiting get painted afterward. Undo takes back just the newest stroke, though Redo can't bring back one that was still waiting. Going to another picture ends them all where they've got to, in the picture where they began.
 - The floor is saved as each stroke ends, and as the page is hidden, reloaded or closed. A brush that's behind then gets a few seconds to catch up.
@@ -83,7 +83,10 @@ The page settles the details so:
 
 ### Other limits
 
-- Undo doesn't outlast a reload, or another tab's change to the same floor. A browser that's killed can lose its last minute of saves.
+- After long, fast scribbling, the brush can be a minute or more behind. Strokes that are still waiting are lost on going to another picture, and on a reload if the brush can't get to them in its few seconds.
+- The half of its painted length that a line keeps is measured along its links. A curve is a little shorter, so a short line that's been folded can be drawn at just under half.
+- Two clicks of the eraser on the floor are two erasings, however quick, so a double click can take a neighboring line too.
+- Undo goes back 100 steps. It doesn't outlast a reload, or another tab's change to the same floor. A browser that's killed can lose its last minute of saves.
 - The shelf is in this browser alone, and goes if the site's data is cleared. In Chromium it has room for about 150 floors that are crowded with fifty long strokes. With thirty of those, the page and the shelf each take about a quarter of a second to open.
 - A change that the browser couldn't keep outlasts a reload only if the tab's own storage has room. It's lost, with no question, if the tab is closed or another tab keeps a change to the same floor.
 - The keyboard reaches every tool and command, but steers in only eight directions, at one speed. A press that's shorter than two frames moves nothing, and the cursor shows only after the first key.
@@ -92,7 +95,7 @@ The page settles the details so:
 
 ### What's proved
 
-A line is a chain of beads with whole-number coordinates, joined by short straight links, and is drawn as a curve with one bend for each bead. The brush follows the hand in small steps. For each step the physics proposes where the beads should go, and the floor checks that proposal as the page runs, and takes all of it or none. The checks ask that links are short and turn gently, that beads keep their distance and move only a little, or not at all at a pin, and that no line gets too short. The proofs show that this is enough for what follows, whatever the physics proposes.
+A line is a chain of beads with whole-number coordinates, joined by short straight links, and is drawn as a curve with one bend for each bead. The brush follows the hand in small steps. For each step the physics proposes where the beads should go, and the floor checks that proposal as the page runs, and takes all of it or none. The checks ask that links are short and turn gently, that no bend becomes tight, that beads keep their distance and move only a little, or not at all at a pin, and that no line gets too short. The proofs show that this is enough for what follows, whatever the physics proposes.
 
 **Lines**
 
@@ -100,7 +103,8 @@ A line is a chain of beads with whole-number coordinates, joined by short straig
 - While you paint, every loop stays closed, and every other line and every pin's middle stays on its own side of it. No line is lost, leaves the floor, or changes its paint or width, and the floor keeps its shape. (`keeps_rules` in `change.stet`, `enclosure.stet`, and `Floor`'s claims)
 - While you paint, the pins stay put, no paint inside their rings moves, and none enters them. That's true of the curves at every width: each place in a ring is covered by just the line that covered it before. (`keeps_rules`, and `ring_keeps_its_paint` in `ring.stet`)
 - Every line and loop keeps at least half its painted length, measured along its links, however many strokes push it. Only a line's own stroke sets that length. A line that was saved without one is never refused as too short. (`is_long_enough`, `check_long_enough` and `Easel.paint_frame`)
-- A curve never changes direction at a single point, even at a loop's seam. **Nothing limits how tight a bend is,** so one can still look like a corner. (`curve.stet`)
+- A curve never changes direction at a single point, even at a loop's seam. (`curve.stet`)
+- No stroke or pattern leaves a bend with a radius under 10, anywhere on any curve, unless that very bend was already there and hasn't moved. (`keeps_rules`, and `radius.stet`)
 - A curve and its links stay within 25 units of each other, and an open line's curve ends just where its links do. (`curve.stet`)
 
 **The brush and the tools**
@@ -124,7 +128,7 @@ A line is a chain of beads with whole-number coordinates, joined by short straig
 - No claim says that lines do make room (rule 5), or that the brush stops only when it has to (rule 3). Nor does one say how far a line moves or stretches.
 - The proofs cover the floor and its curves, and not what the page does with them. It's only tested that a click reaches the right place and tool, and that the curves are written out correctly for the screen and for files.
 - Undo, redo, opening a picture and another tab's save replace the whole floor. The new floor is proved to pass the checks. That it's the right floor, with the right painted lengths, is only tested.
-- A curve is a little shorter than its links, so a short line that's been folded can be drawn at just under half its painted length. A line has no least length until its stroke ends, so a stroke may shorten its own earlier parts by pushing them.
+- The drawn curve's length is only tested. A line has no least length until its stroke ends, so a stroke may shorten its own earlier parts by pushing them.
 - A turn can back off twice: before it starts, and by up to two beads once it's clear. Each is proved to keep to the 300, but not the two together.
 - In the frame where a line lands, staying in its loop is proved for each step, but not for the frame as a whole.
 - The proofs are about the Stet source, and not the JavaScript and Wasm that it's built into.
@@ -133,7 +137,10 @@ Some things are checked each time, as the page runs: any floor that's read from 
 
 ### What's only tested
 
-- That the brush gets anywhere. Physics that never proposed a step that fits would meet the claims above. Tests check that lines bend and bunch, and that loops close and slide. They draw bands of stripes and rings, of any spacing and direction, and check that each gives way into bare floor, and that the brush stops only where the lines are packed up to a pin or the edge. With stripes at a pin, they check that the lines then hold. They tap in such bands, loose or packed against a pin or the edge, and check that the brush lands. The physics is a search, and it can miss room that's there. REVIEWS.md has a case on a bare floor, which is a bug.
+- That the brush gets anywhere. Physics that never proposed a step that fits would meet the claims above. Tests check that lines bend and bunch, and that loops close and slide. They draw bands of stripes and rings, of any spacing and direction, and check that each gives way into bare floor, and that the brush stops only where the lines are packed up to a pin or the edge. With stripes at a pin, they check that the lines then hold. They tap in such bands, loose or packed against a pin or the edge, and check that the brush lands. The physics is a search, and it can miss room that's there.
+- That a loop gives way with its contents. Tests make five dots or dashes in a loop with a radius of 250 to 600, and push it from four sides.
+- That keeping bends round doesn't stop the brush. Tests scribble strokes on top of each other, and push lines that were saved with a tight bend, in the open or at a pin's rim.
+- That a loop closes wherever it starts. Tests draw boxes, wedges and rings, fast and slowly, from any edge or corner of either bare floor.
 - That a line which can't get shorter makes room, and without zigzagging. Tests push straight lines on their ends, at any angle, through up to three stripes, with bare floor, a pin or the edge behind them, or a row of pins beside them. A line may have a tight bend where it leaves a pin.
 - That a ring is round at its seam, to within 5 degrees of its usual turn. Tests draw circles with a radius of 300 to 2,500 on a bare floor, and check the patterns' rings, some ovals and some squares.
 - That a stroke that begins on bare floor lands in just the loops that the hand was in, and is still in them at its end.
@@ -144,8 +151,8 @@ Some things are checked each time, as the page runs: any floor that's read from 
 - That the page, the likenesses and the SVG files show the floor's lines as the same curves, and that the PNG has those curves, a loop and a dot in their places, paints and widths.
 - That bends turn evenly, straight lines stay straight, and a path is at most three times as long as one of links. Tests follow the paths' text in steps of 10 units, for a painted ring, wave and corner, and for generated rings. They check the corners, course and size of generated lines.
 - That any picture comes back from its color SVG, and that one from before the curves or the shelf opens.
-- That the page keeps the right picture under the right key, at the right times: between visits and tabs, when it's left in the middle of a stroke, and when storage is full or damaged. So are the shelf's order and names, and that Delete asks first.
-- The controls, undo and the patterns.
+- That the page keeps the right picture under the right key, at the right times: between visits and tabs, when it's left in the middle of a stroke, and when storage is full or damaged. So are the shelf's order and names, that no card moves as a stroke ends, and that Delete asks first.
+- The controls, undo and the patterns, and that a double click on the shelf, a menu or a dialog stays off the floor.
 
 ## The code
 
@@ -156,7 +163,7 @@ Some things are checked each time, as the page runs: any floor that's read from 
 | `art/` | Palettes, names, paths, and the files to download and to open |
 | `shelf/` | The pictures in the browser's storage, and their packed text |
 | `keeping`, `browsing` | Which picture a tab has open and when it's kept, and the shelf's commands and questions |
-| `studio`, `hand`, `kit` | The page's state: the picture, the gesture and the tools |
+| `studio`, `hand`, `kit`, `double_click` | The page's state: the picture, the gesture, the tools and the last click off the floor |
 | The rest | Views, keys and page tests |
 
 The page uses Stet's look, icons, menus, dialog, shortcuts, tooltips, undo and uploads' file button. It leaves out toasts, since the brush's news changes in the middle of a stroke and has to be taken back at once, which suits a status line. A refusal shows in the shelf itself, and the warning that a change isn't kept has to last as long as that's true. It leaves out extra/data_table, since the shelf is a gallery in one order, with no columns to sort or filter. It keeps pictures as text, and not in `storage.records`, since a record that's written as the page closes may not reach the disk. It leaves out extra/zoomable, since that pans on a drag, and here a drag paints.

@@ -1,5 +1,7 @@
 # Reviews
 
+Bugs 1 to 4 below have since been fixed. What was left for the owner to decide stays as it is, and README.md gives each as a limit.
+
 ## 2027-01-09, of 4925c6e
 
 Two bugs, both seen in the built page in Chromium. Places are in the floor's units, on a bare wide floor with no pins. Each drag goes straight from one place to the next.

@@ -49,6 +49,7 @@ proof fn wide_turn_is_fast(
 
   (shorter, bound) = (min(first, second), min_radius * min_radius * cross_squared)
   if dot >= shorter {
+    // The curve is nowhere slower than at the end that has the shorter link.
     prove speed >= shorter * m
     cubes_compare(speed, 1, shorter, m, bound)
   } else {

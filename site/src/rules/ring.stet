@@ -121,6 +121,7 @@ proof fn loose_bead_is_far(pin: Pin, bead: Point, weight: Weight, place: Place) 
 
   claim Place.of(bead).is_beyond(place, half * half + sag)
 
+  // With bold paint, a rim of 78 would be too narrow.
   rim = pin.reach - ring_radius(pin)
   prove rim * rim >= half * half + sag
   rim_lies_between(pin.at, bead, place, ring_radius(pin), rim)
