@@ -114,6 +114,9 @@ pub fn Escape.advance(edit self, edit floor: Floor, edit course: Vector?) -> Out
     return step
   }
 
+  // The draft's line is still open, and the step has kept it out of the pins.
+  prove if is_wet(old floor) and (old self).fits(old floor) { is_wet(drafted) }
+
   (manner, strides) = (draft.manner.after(step), draft.strides + Int(step.is_taken))
   if manner == :stiff or (step.is_taken and strides < max_strides) {
     @draft = Draft { ..draft, picture: drafted.picture(), strides, manner }
