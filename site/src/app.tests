@@ -1,5 +1,7 @@
-import test_tabs { becomes_true, css, open_tab, wait }
-import ./doodler { open_bare, draw, extent, hold, is_near, point, status, stripe, stripe_count }
+import test_tabs { becomes_true, css, wait }
+import ./doodler {
+  draw, extent, hold, is_hint_usual, is_near, move_to, open_bare, status, stripe, stripe_count,
+}
 import ./paint/painter { circle }
 
 with test_tabs
@@ -7,7 +9,7 @@ with test_tabs
 test "a stripe is drawn where the pointer went, and hovering draws nothing" {
   tab = open_bare()
   draw(tab, [(2000, 1000), (6000, 4000)])
-  point(tab, 9000, 6000)
+  move_to(tab, 9000, 6000)
   wait(200ms)
   box = extent(tab, 1)
   expect stripe_count(tab) == 1
@@ -50,7 +52,7 @@ test "a pin stops the brush and says so, until it's pulled out" {
   tab.pointer_up()
   wait(3200ms)
   expect stripe(tab, 1) == pinned and is_near(extent(tab, 2).right, 3310)
-  expect status(tab).starts_with("Drag straight")
+  expect is_hint_usual(tab)
   draw(tab, [(4300, 3000)])
   expect stripe_count(tab) == 2 and status(tab).starts_with("There's no room")
 
@@ -77,7 +79,7 @@ test "a stuck brush goes on when it's led clear" {
   tab.click("Brush")
   hold(tab, [(2000, 2370), (6000, 2370)])
   expect tab.count(css(".stuck")) == 1
-  point(tab, 6000, 600)
+  move_to(tab, 6000, 600)
   wait(300ms)
   expect tab.count(css(".stuck")) == 0 and extent(tab, 1).right > 5500
 }
@@ -89,9 +91,9 @@ test "a brush that hits a pin squarely is led away as one line, which is one ste
   tab.click("Brush")
   hold(tab, [(2000, 3600), (7200, 3600)])
   expect status(tab).starts_with("No more room")
-  point(tab, 6500, 1000)
+  move_to(tab, 6500, 1000)
   wait(300ms)
-  expect tab.count(css(".stuck")) == 0 and status(tab).starts_with("Drag straight")
+  expect tab.count(css(".stuck")) == 0 and is_hint_usual(tab)
   tab.pointer_up()
   wait(100ms)
   box = extent(tab, 1)
@@ -120,7 +122,7 @@ test "a border round the floor closes, and a small loop with a dash in it gives 
   draw(tab, circle(6400, 3600, 350.0))
   draw(tab, [(6350, 3850), (6450, 3700)])
   draw(tab, [(7800, 3600), (4800, 3600)])
-  expect is_near(extent(tab, 4).left, 4800) and status(tab).starts_with("Drag straight")
+  expect is_near(extent(tab, 4).left, 4800) and is_hint_usual(tab)
 }
 
 test "the eraser takes the line that it's on, and nothing from bare floor" {

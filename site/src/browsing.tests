@@ -1,7 +1,7 @@
-import test_tabs { BrowserTab, becomes_true, css, open_blank_tab, open_tab, wait }
+import test_tabs { BrowserTab, becomes_true, css, open_blank_tab, wait }
 import ./doodler {
-  choose, delete_picture, draw, open_bare, open_key, open_picture, point, rename_picture, scene,
-  shelf_keys, shelf_names, status, stripe, stripe_count,
+  choose, delete_picture, draw, flick, is_idle, lay_stripes, open_bare, open_key, open_picture,
+  rename_picture, scene, shelf_keys, shelf_names, status, stripe, stripe_count,
 }
 import ./paint/painter { circle }
 
@@ -20,13 +20,6 @@ fn open_egg() -> BrowserTab {
   expect stripe(tab, 1).ends_with("Z") and stripe_count(tab) == 2 and tab.count(css(".pin")) == 1
   rename_picture(tab, "Picture 1", "Egg")
   tab
-}
-
-fn is_idle(tab: BrowserTab) -> Bool { tab.count(css(".brush")) == 0 }
-
-fn lay_stripes(tab: BrowserTab) {
-  choose(tab, "New", "Stripes to comb")
-  expect becomes_true(10s, () => stripe_count(tab) == 22 and is_idle(tab))
 }
 
 test "a picture comes back as it was, and floors that weren't touched are dropped" {
@@ -108,12 +101,7 @@ test "strokes that the brush is behind on end where they've got to, in their own
   tab = open_egg()
   egg = scene(tab)
   lay_stripes(tab)
-  for y in [3600, 2000, 5000] {
-    point(tab, 800, y)
-    tab.pointer_down()
-    point(tab, 8000, y)
-    tab.pointer_up()
-  }
+  for y in [3600, 2000, 5000] { flick(tab, (800, y), (8000, y)) }
 
   tab.click("Pictures")
   had_got = scene(tab)
@@ -130,10 +118,7 @@ test "strokes that the brush is behind on end where they've got to, in their own
 
 // Flicks through the stripes, and opens the shelf while the brush is still behind.
 fn comb_and_browse(tab: BrowserTab) {
-  point(tab, 800, 3600)
-  tab.pointer_down()
-  point(tab, 11_000, 3600)
-  tab.pointer_up()
+  flick(tab, (800, 3600), (11_000, 3600))
   wait(50ms)
   tab.click("Pictures")
   expect not is_idle(tab)

@@ -1,36 +1,26 @@
-import test_tabs { BrowserTab, becomes_true, css, open_tab, wait }
+import test_tabs { BrowserTab, becomes_true, open_tab, wait }
 import ./art/tracing { places_on }
 import ./doodler {
-  draw, extent, hold, is_near, open_bare, point, shown_length, status, stripe, stripe_count,
+  draw, extent, flick, hold, is_hint_usual, is_idle, is_near, lay_stripes, move_to, open_bare,
+  shown_length, status, stripe, stripe_count,
 }
 
 with test_tabs
 
 fn open_stripes() -> BrowserTab {
   tab = open_tab("/")
-  tab.click("New")
-  tab.click("Stripes to comb")
-  expect becomes_true(10s, () => stripe_count(tab) == 22 and is_idle(tab))
+  lay_stripes(tab)
   tab
-}
-
-fn is_idle(tab: BrowserTab) -> Bool { tab.count(css(".brush")) == 0 }
-
-fn flick(tab: BrowserTab, from: Int, to: Int) {
-  point(tab, from, 3600)
-  tab.pointer_down()
-  point(tab, to, 3600)
-  tab.pointer_up()
 }
 
 test "the brush lags behind a flick through 22 stripes, is drawn on its way, and catches up" {
   set_time_limit(120s)
   tab = open_stripes()
-  flick(tab, 800, 8000)
+  flick(tab, (800, 3600), (8000, 3600))
   wait(150ms)
   expect 2000 < extent(tab, 23).right < 7000
   expect becomes_true(2s, () => is_idle(tab))
-  expect is_near(extent(tab, 23).right, 8000) and status(tab).starts_with("Drag straight")
+  expect is_near(extent(tab, 23).right, 8000) and is_hint_usual(tab)
   for n in 2..=22 { expect extent(tab, n - 1).right < extent(tab, n).right }
 }
 
@@ -38,7 +28,7 @@ test "undo is answered while the brush is still behind" {
   set_time_limit(120s)
   tab = open_stripes()
   first = stripe(tab, 1)
-  flick(tab, 800, 8000)
+  flick(tab, (800, 3600), (8000, 3600))
   wait(200ms)
   expect not is_idle(tab) and stripe(tab, 1) != first
   tab.click("Undo")
@@ -48,7 +38,7 @@ test "undo is answered while the brush is still behind" {
 test "a stroke outlasts a reload while the brush is still behind" {
   set_time_limit(120s)
   tab = open_stripes()
-  flick(tab, 800, 8000)
+  flick(tab, (800, 3600), (8000, 3600))
   wait(200ms)
   expect not is_idle(tab) and stripe_count(tab) == 23
   tab.reload()
@@ -70,11 +60,11 @@ test "a brush that has packed stripes against the edge is led back out, and undo
   last = stripe(tab, 7)
   hold(tab, [(8000, 3600), (12_700, 3600)])
   expect becomes_true(2s, () => status(tab).starts_with("No more room"))
-  point(tab, 10_500, 1500)
+  move_to(tab, 10_500, 1500)
   tab.pointer_up()
   expect becomes_true(2s, () => is_idle(tab))
   expect stripe_count(tab) == 8 and is_near(extent(tab, 8).top, 1500)
-  expect status(tab).starts_with("Drag straight")
+  expect is_hint_usual(tab)
   tab.click("Undo")
   expect stripe_count(tab) == 7 and stripe(tab, 7) == last
 }

@@ -2,14 +2,13 @@
 import test_tabs { BrowserTab, css, wait }
 import ./art/outline { links_path_of }
 import ./art/pixels { Pixels }
-import ./art/tracing { corners, places_on, paint_round_ring, straying, turning }
-import ./doodler { download, draw, hold, open_bare, open_key, store_open, stripe }
+import ./art/tracing { corners, paint_round_ring, places_on, straying, turning }
+import ./doodler { download, draw, hold, move_to, open_bare, store_open, stored_open, stripe }
 import ./paint/painter { circle, half_turn }
 import ./paint/vector { Vector }
 import ./rules/floor { Picture }
 import ./rules/line { Line, Style }
 import ./rules/point { Point }
-import ./shelf/packing { unpack }
 
 with test_tabs
 
@@ -30,10 +29,7 @@ fn waves() -> List<(Int, Int)> {
 }
 
 // The first line as it was drawn before lines were curves.
-fn in_links(tab: BrowserTab) -> Text {
-  kept = unpack(tab.stored(:local, open_key(tab)) else "") else panic("the picture is kept")
-  links_path_of(kept.artwork.floor.lines[0])
-}
+fn in_links(tab: BrowserTab) -> Text { links_path_of(stored_open(tab).floor.lines[0]) }
 
 fn is_smooth(path: Str, most_turn: F64) -> Bool {
   corners(path).all(turn => turn == 0.0) and turning(path).all(turn => turn <= most_turn)
@@ -54,7 +50,7 @@ test "a wave is smooth while it's painted and afterward, and keeps its ends and 
   hold(tab, waves()[..31])
   expect places_on(stripe(tab, 1)).any(place => place.x > 4300.0)
   expect is_smooth(stripe(tab, 1), 15.0)
-  for (x, y) in waves()[31..] { doodler.point(tab, x, y) }
+  for (x, y) in waves()[31..] { move_to(tab, x, y) }
   tab.pointer_up()
   wait(500ms)
 

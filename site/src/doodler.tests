@@ -1,11 +1,11 @@
 // A doodler's hand and eyes, for the page tests. Places are in the floor's units.
 import json
-import test_tabs { BrowserTab, becomes_true, css, open_tab, wait }
-import ./art/artwork { Artwork }
+import test_tabs { BrowserTab, becomes_true, css, open_blank_tab, open_tab, wait }
+import ./art/artwork { Artwork, Name }
 import ./art/tracing { length_of, places_on }
 import ./rules/floor { Picture }
 import ./rules/point { Point }
-import ./shelf/packing { Kept, pack }
+import ./shelf/packing { Kept, pack, unpack }
 
 pub fn open_bare() -> BrowserTab {
   tab = open_tab("/")
@@ -13,9 +13,27 @@ pub fn open_bare() -> BrowserTab {
   tab
 }
 
+// Opens the page with this floor as the one picture on the shelf.
+pub fn open_floor(picture: Picture) -> BrowserTab {
+  tab = open_blank_tab()
+  tab.store(:local, "picture/given", packed("Picture 1", picture))
+  tab.visit("/")
+  tab
+}
+
+fn packed(name: Name, picture: Picture) -> Text {
+  floor = picture.checked() else panic("the floor is legal")
+  pack(Kept { artwork: Artwork { name, theme: :playroom, floor }, changed: 1 })
+}
+
 pub fn choose(tab: BrowserTab, menu: Str, item: Str) {
   tab.click(menu)
   tab.click(item)
+}
+
+pub fn lay_stripes(tab: BrowserTab) {
+  choose(tab, "New", "Stripes to comb")
+  expect becomes_true(10s, () => stripe_count(tab) == 22 and is_idle(tab))
 }
 
 // The names on the shelf, in order. The open picture's has a star.
@@ -65,6 +83,11 @@ pub fn open_key(tab: BrowserTab) -> Text {
   json.parse(bookmark).at("id").text()
 }
 
+// The open picture as the browser has it.
+pub fn stored_open(tab: BrowserTab) -> Artwork {
+  unpack(tab.stored(:local, open_key(tab)) else "")?.artwork else panic("the picture is kept")
+}
+
 pub fn shelf_texts(tab: BrowserTab) -> List<Text?> {
   shelf_keys(tab).map(key => tab.stored(:local, key))
 }
@@ -75,17 +98,15 @@ pub fn shelf_keys(tab: BrowserTab) -> List<Text> {
 
 // Keeps this floor as the tab's open picture, as another tab would.
 pub fn store_open(tab: BrowserTab, picture: Picture, is_heard: Bool = true) {
-  floor = picture.checked() else panic("the floor is legal")
-  kept = Kept { artwork: Artwork { name: "Theirs", theme: :playroom, floor }, changed: 1 }
-  tab.store(:local, open_key(tab), pack(kept), is_heard: is_heard)
+  tab.store(:local, open_key(tab), packed("Theirs", picture), is_heard: is_heard)
 }
 
-pub fn point(tab: BrowserTab, x: Int, y: Int) { tab.point_at(css(".floor"), F64(x), F64(y)) }
+pub fn move_to(tab: BrowserTab, x: Int, y: Int) { tab.point_at(css(".floor"), F64(x), F64(y)) }
 
 // Presses at the first place, and moves through the rest without letting go.
 pub fn hold(tab: BrowserTab, places: [(Int, Int)]) {
   for i, (x, y) in places {
-    point(tab, x, y)
+    move_to(tab, x, y)
     if i == 0 { tab.pointer_down() }
   }
 
@@ -98,7 +119,18 @@ pub fn draw(tab: BrowserTab, places: [(Int, Int)]) {
   wait(100ms)
 }
 
+// A straight drag, or a click, that's over before the brush's next frame.
+pub fn flick(tab: BrowserTab, from: (Int, Int), to: (Int, Int)) {
+  move_to(tab, from.0, from.1)
+  tab.pointer_down()
+  move_to(tab, to.0, to.1)
+  tab.pointer_up()
+}
+
+pub fn is_idle(tab: BrowserTab) -> Bool { tab.count(css(".brush")) == 0 }
+
 pub fn status(tab: BrowserTab) -> Text { tab.texts(css(".hint")).join("") }
+pub fn is_hint_usual(tab: BrowserTab) -> Bool { status(tab).starts_with("Drag straight") }
 
 pub fn stripe_count(tab: BrowserTab) -> Int { tab.count(css(".stripe")) }
 

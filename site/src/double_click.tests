@@ -1,6 +1,8 @@
 // The first of two clicks closes the shelf, a menu or a dialog, and leaves the floor beneath.
 import test_tabs { BrowserTab, becomes_true, css, wait }
-import ./doodler { choose, draw, open_bare, scene, shelf_names, stripe_count }
+import ./doodler {
+  choose, download, draw, flick, is_idle, lay_stripes, open_bare, scene, shelf_names, stripe_count,
+}
 import ./paint/vector { Vector }
 
 with test_tabs
@@ -37,13 +39,10 @@ fn press_twice(tab: BrowserTab, pointer: Pointer, target: Str, across: F64 = 0.5
   wait(100ms)
 }
 
-fn is_idle(tab: BrowserTab) -> Bool { tab.count(css(".brush")) == 0 }
-
 test "a double click on a likeness opens its picture as it was, with any tool" {
   set_time_limit(240s)
   tab = open_bare()
-  choose(tab, "New", "Stripes to comb")
-  expect becomes_true(10s, () => stripe_count(tab) == 22 and is_idle(tab))
+  lay_stripes(tab)
   choose(tab, "Palette", "Midnight")
   stripes = scene(tab)
   choose(tab, "New", "Bare floor")
@@ -77,11 +76,7 @@ test "a double click that closes Help leaves no dot, and two quick taps on the f
   press_twice(tab, :mouse, "Keep painting")
   expect stripe_count(tab) == 0
 
-  for x in [3000, 5000] {
-    doodler.point(tab, x, 3000)
-    tab.pointer_down()
-    tab.pointer_up()
-  }
+  for x in [3000, 5000] { flick(tab, (x, 3000), (x, 3000)) }
 
   wait(100ms)
   expect stripe_count(tab) == 2

@@ -3,10 +3,10 @@ import test_tabs { BrowserTab, css, open_blank_tab, open_tab, wait }
 import ./art/artwork { Artwork }
 import ./before_shelf { old_floor, old_stripes, old_svg, old_theme }
 import ./doodler {
-  choose, delete_picture, draw, open_file, open_key, open_picture, rename_picture, scene,
-  shelf_keys, shelf_names, shelf_texts, stripe, stripe_count,
+  choose, delete_picture, draw, hold, open_file, open_key, open_picture, scene, shelf_keys,
+  shelf_names, shelf_texts, stored_open, stripe, stripe_count,
 }
-import ./shelf/packing { Kept, last_stamp, pack, unpack }
+import ./shelf/packing { Kept, last_stamp, pack }
 
 with test_tabs
 
@@ -52,7 +52,7 @@ test "a stroke that's still under way can't be left without asking either" {
   set_time_limit(120s)
   tab = open_two()
   tab.set_storage_full(true)
-  doodler.hold(tab, [(4000, 3000), (5000, 3000)])
+  hold(tab, [(4000, 3000), (5000, 3000)])
   tab.press_in("New", "enter")
   tab.press("enter")
   expect tab.is_visible("Leave anyway") and stripe_count(tab) == 2
@@ -116,8 +116,7 @@ test "a change that isn't kept doesn't overwrite what another tab kept while thi
   fill_up(tab)
   draw(tab, [(4000, 3000), (5000, 3000)])
   expect says_unkept(tab)
-  theirs = unpack(tab.stored(:local, open_key(tab)) else "") else panic("it was kept before")
-  later = Kept { artwork: Artwork { ..theirs.artwork, name: "Theirs" }, changed: last_stamp }
+  later = Kept { artwork: Artwork { ..stored_open(tab), name: "Theirs" }, changed: last_stamp }
   tab.store(:local, "x", none, is_heard: false)
   tab.store(:local, open_key(tab), pack(later), is_heard: false)
   tab.reload()

@@ -1,6 +1,5 @@
-import json
-import test_tabs { css, open_tab, wait }
-import ./doodler { open_bare, draw, hold, point, stripe, stripe_count }
+import test_tabs { css, wait }
+import ./doodler { draw, hold, move_to, open_bare, open_floor, stripe, stripe_count }
 import ./rules/floor { Picture }
 import ./rules/samples { level }
 
@@ -31,10 +30,8 @@ test "a pin is a step to undo, and a stroke that found no room isn't" {
 }
 
 test "a landing that takes two frames is one step to undo" {
-  tab = open_bare()
   lines = List.filled_by(40, i => level(500, 500 + 143 * i, beads: 110))
-  tab.store(:local, "picture", json.encode(Picture { shape: :wide, lines, pins: [] }))
-  tab.reload()
+  tab = open_floor(Picture { shape: :wide, lines, pins: [] })
   draw(tab, [(6000, 1050)])
   expect stripe_count(tab) == 41
   tab.click("Undo")
@@ -47,7 +44,7 @@ test "undo in the middle of a stroke takes it away, and the rest of the drag doe
   first = stripe(tab, 1)
   hold(tab, [(3000, 3000), (4000, 3000)])
   tab.press_in("Undo", "enter")
-  point(tab, 6000, 3000)
+  move_to(tab, 6000, 3000)
   tab.pointer_up()
   wait(300ms)
   expect stripe_count(tab) == 1 and stripe(tab, 1) == first

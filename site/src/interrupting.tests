@@ -1,7 +1,6 @@
 // Whatever comes between the hand and the brush, what the hand has drawn isn't lost.
-import json
-import test_tabs { BrowserTab, css, open_blank_tab, open_tab, wait }
-import ./doodler { extent, hold, is_near, store_open, stripe_count }
+import test_tabs { BrowserTab, css, open_tab, wait }
+import ./doodler { extent, flick, hold, is_near, open_floor, store_open, stripe_count }
 import ./paint/painter
 import ./paint/vector { Vector }
 import ./rules/floor { Picture }
@@ -17,17 +16,7 @@ fn open_band(pins: [Pin] = []) -> BrowserTab {
     painter.stripe(Vector(1500.0 + 200.0 * F64(i), 3000.0), 0, beads: 61)
   })
 
-  tab = open_blank_tab()
-  tab.store(:local, "picture", json.encode(Picture { shape: :wide, lines, pins }))
-  tab.visit("/")
-  tab
-}
-
-fn flick(tab: BrowserTab, from: (Int, Int), to: (Int, Int)) {
-  doodler.point(tab, from.0, from.1)
-  tab.pointer_down()
-  doodler.point(tab, to.0, to.1)
-  tab.pointer_up()
+  open_floor(Picture { shape: :wide, lines, pins })
 }
 
 // Leaves the brush on its way through the band to 6000, with a second stroke waiting its turn.

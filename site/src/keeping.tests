@@ -1,20 +1,18 @@
-import test_tabs { BrowserTab, becomes_true, css, open_blank_tab, open_tab, wait }
+import test_tabs { BrowserTab, open_blank_tab, open_tab, wait }
 import ./before_shelf { old_floor, old_stripes, old_theme }
 import ./doodler {
-  choose, delete_picture, shelf_names, draw, extent, hold, is_near, open_bare, open_key, point,
-  scene, shelf_keys, store_open, stripe, stripe_count,
+  choose, delete_picture, draw, extent, hold, is_near, lay_stripes, move_to, open_bare, open_key,
+  scene, shelf_keys, shelf_names, store_open, stored_open, stripe, stripe_count,
 }
 import ./rules/floor { Picture }
 import ./rules/samples { level }
-import ./shelf/packing { unpack }
 
 with test_tabs
 
 test "an untouched floor outlasts a reload, but isn't kept" {
   set_time_limit(120s)
   tab = open_bare()
-  choose(tab, "New", "Stripes to comb")
-  expect becomes_true(10s, () => stripe_count(tab) == 22 and tab.count(css(".brush")) == 0)
+  lay_stripes(tab)
   stripes = scene(tab)
   tab.reload()
   expect scene(tab) == stripes
@@ -76,7 +74,7 @@ test "another tab's palette doesn't end a stroke, or clear the history" {
   second = open_tab("/")
   hold(first, [(1000, 3000), (2000, 3000)])
   choose(second, "Palette", "Lagoon")
-  point(first, 4000, 3000)
+  move_to(first, 4000, 3000)
   first.pointer_up()
   wait(300ms)
   expect is_near(extent(first, 2).right, 4000) and stripe(first, 1, "stroke") == "#ff8a65"
@@ -114,8 +112,7 @@ test "the floor from before the shelf becomes the first picture, once, until it'
     tab.reload()
   }
 
-  kept = unpack(tab.stored(:local, open_key(tab)) else "") else panic("it's kept")
-  expect kept.artwork.floor.lines[0].pushed_from == 600 and shelf_names(tab) == ["Picture 1*"]
+  expect stored_open(tab).floor.lines[0].pushed_from == 600 and shelf_names(tab) == ["Picture 1*"]
 
   delete_picture(tab, "Picture 1")
   tab.reload()

@@ -1,5 +1,5 @@
 import test_tabs { BrowserTab, css, open_tab, wait }
-import ./doodler { extent, hold, is_near, open_bare, point, store_open, stripe_count }
+import ./doodler { extent, hold, is_near, move_to, open_bare, store_open, stripe_count }
 import ./rules/floor { Picture, Shape }
 
 with test_tabs
@@ -72,7 +72,7 @@ test "a stroke goes on through a change of tool, and a redo that has nothing to 
   hold(tab, [(2000, 1000), (3000, 1000)])
   tab.press("p")
   tab.press("ctrl+shift+z")
-  point(tab, 5000, 1000)
+  move_to(tab, 5000, 1000)
   tab.pointer_up()
   wait(300ms)
   expect is_near(extent(tab, 1).right, 5000) and tab.count(css(".pin")) == 0

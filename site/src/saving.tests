@@ -1,8 +1,11 @@
 import json
-import test_tabs { BrowserTab, css, open_tab, becomes_true, wait }
+import test_tabs { css, open_tab, wait }
 import ./art/outline { path_of }
 import ./art/pixels { Pixels }
-import ./doodler { open_bare, draw, hold, shelf_names, store_open, stripe, stripe_count }
+import ./doodler {
+  choose, download, draw, hold, is_idle, move_to, open_bare, shelf_names, store_open, stripe,
+  stripe_count,
+}
 import ./rules/floor { Picture, Shape }
 import ./rules/line { Line, Style }
 import ./rules/pin { Pin }
@@ -18,13 +21,9 @@ test "each SVG has the lines that are on the floor, and shows no pins" {
   draw(tab, [(3000, 2000), (5000, 2000)])
   tab.click("Pin")
   draw(tab, [(8000, 3000)])
-  tab.click("Palette")
-  tab.click("Midnight")
+  choose(tab, "Palette", "Midnight")
   expect stripe(tab, 2, "stroke") == "#ffc857"
-  for choice in ["SVG, in color", "SVG, thin black lines"] {
-    tab.click("Save")
-    tab.click(choice)
-  }
+  for choice in ["SVG, in color", "SVG, thin black lines"] { choose(tab, "Save", choice) }
 
   [painted, pen] = tab.downloads().map(file => file.body.utf8_lossy()) else panic("two files")
   expect painted.contains("<rect width='12800' height='7200' fill='#15172e'/>")
@@ -43,10 +42,7 @@ test "each SVG has the lines that are on the floor, and shows no pins" {
 test "a PNG is 2560 by 1440" {
   tab = open_bare()
   draw(tab, [(4000, 1000)])
-  tab.click("Save")
-  tab.click("PNG picture")
-  expect becomes_true(10s, () => tab.downloads().size == 1)
-  bytes = tab.downloads()[0].body
+  bytes = download(tab, "PNG picture")
   expect bytes[1..4] == "PNG".bytes and bytes.be32(16) == 2560 and bytes.be32(20) == 1440
 }
 
@@ -62,12 +58,8 @@ test "a PNG shows each line in its paint and width, on the palette's ground, and
   tab = open_bare()
   store_open(tab, Picture { shape, lines, pins: [Pin { at: Point(5000, 4000) }] })
 
-  tab.click("Palette")
-  tab.click("Midnight")
-  tab.click("Save")
-  tab.click("PNG picture")
-  expect becomes_true(10s, () => tab.downloads().size == 1)
-  png = Pixels.of(tab.downloads()[0].body)
+  choose(tab, "Palette", "Midnight")
+  png = Pixels.of(download(tab, "PNG picture"))
   expect (png.width, png.height) == (width, height)
 
   // A pixel is five units. The middle of every link is painted, even the one that closes the loop.
@@ -97,8 +89,7 @@ test "lines, pins and the palette outlast a reload, and so does an undo" {
   tab.click("Brush")
   draw(tab, [(4000, 1000), (4000, 3000)])
   kept = stripe(tab, 1)
-  tab.click("Palette")
-  tab.click("Lagoon")
+  choose(tab, "Palette", "Lagoon")
   tab.reload()
   expect stripe(tab, 1) == kept and stripe(tab, 1, "stroke") == "#ff8a65"
   expect tab.count(css(".pin")) == 1
@@ -174,9 +165,9 @@ test "another tab's pin on the end of a stopped brush ends the stroke, and stays
   }
 
   store_open(tab, theirs)
-  doodler.point(tab, 5000, 1500)
+  move_to(tab, 5000, 1500)
   tab.pointer_up()
   wait(500ms)
-  expect tab.count(css(".brush")) == 0 and tab.count(css(".pin")) == 2
+  expect is_idle(tab) and tab.count(css(".pin")) == 2
   expect stripe_count(tab) == 1 and stripe(tab, 1) == path_of(theirs.lines[0])
 }

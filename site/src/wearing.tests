@@ -1,12 +1,12 @@
-import test_tabs { BrowserTab, open_tab }
+import test_tabs { open_tab }
 import ./art/outline { path_of }
-import ./doodler { draw, extent, is_near, open_bare, shown_length, status, stripe, stripe_count }
+import ./doodler {
+  draw, extent, is_hint_usual, is_near, open_bare, shown_length, stripe, stripe_count,
+}
 import ./rules/line { Line }
 import ./rules/point { Point }
 
 with test_tabs
-
-fn is_hint_usual(tab: BrowserTab) -> Bool { status(tab).starts_with("Drag straight") }
 
 test "a line that's pushed on its end makes room, and keeps half its length" {
   tab = open_bare()
