@@ -1,23 +1,24 @@
 import test_tabs { becomes_true, css, wait }
 import ./doodler {
-  draw, extent, hold, is_hint_usual, is_near, move_to, open_bare, status, stripe, stripe_count,
+  draw, extent, hold, is_hint_usual, is_near, line_count, move_to, open_bare, shown_paint,
+  shown_path, shown_width, status,
 }
 import ./paint/painter { circle }
 
 with test_tabs
 
-test "a stripe is drawn where the pointer went, and hovering draws nothing" {
+test "a line is drawn where the pointer went, and hovering draws nothing" {
   tab = open_bare()
   draw(tab, [(2000, 1000), (6000, 4000)])
   move_to(tab, 9000, 6000)
   wait(200ms)
   box = extent(tab, 1)
-  expect stripe_count(tab) == 1
+  expect line_count(tab) == 1
   expect is_near(box.left, 2000) and is_near(box.top, 1000)
   expect is_near(box.right, 6000) and is_near(box.bottom, 4000)
 }
 
-test "a flick across an old stripe pushes it ahead" {
+test "a flick across an old line pushes it ahead" {
   tab = open_bare()
   draw(tab, [(4000, 1000), (4000, 5000)])
   draw(tab, [(2000, 3000), (6000, 3000)])
@@ -33,15 +34,14 @@ test "paints come in turn until one is picked, and a width sticks" {
   tab.click("Fine")
   draw(tab, [(3000, 1000)])
   draw(tab, [(4000, 1000)])
-  expect [1, 2, 3, 4].map(n => stripe(tab, n, "stroke"))
-    == ["#e4502e", "#f5a623", "#25316b", "#25316b"]
-  expect [1, 2, 3, 4].map(n => stripe(tab, n, "stroke-width")) == ["100", "100", "30", "30"]
+  expect [1, 2, 3, 4].map(n => shown_paint(tab, n)) == ["#e4502e", "#f5a623", "#25316b", "#25316b"]
+  expect [1, 2, 3, 4].map(n => shown_width(tab, n)) == ["100", "100", "30", "30"]
 }
 
 test "a pin stops the brush and says so, until it's pulled out" {
   tab = open_bare()
   draw(tab, [(4000, 2600), (4000, 3400)])
-  pinned = stripe(tab, 1)
+  pinned = shown_path(tab, 1)
   tab.click("Pin")
   draw(tab, [(4000, 3000), (4600, 3000)])
   expect is_near(tab.attribute(css(".pin-ring"), "r")?.to_int() else 0, 600)
@@ -51,10 +51,10 @@ test "a pin stops the brush and says so, until it's pulled out" {
   expect tab.count(css(".stuck")) == 1 and status(tab).starts_with("No more room")
   tab.pointer_up()
   wait(3200ms)
-  expect stripe(tab, 1) == pinned and is_near(extent(tab, 2).right, 3310)
+  expect shown_path(tab, 1) == pinned and is_near(extent(tab, 2).right, 3310)
   expect is_hint_usual(tab)
   draw(tab, [(4300, 3000)])
-  expect stripe_count(tab) == 2 and status(tab).starts_with("There's no room")
+  expect line_count(tab) == 2 and status(tab).starts_with("There's no room")
 
   tab.click("Pin")
   draw(tab, [(4000, 3000)])
@@ -97,9 +97,9 @@ test "a brush that hits a pin squarely is led away as one line, which is one ste
   tab.pointer_up()
   wait(100ms)
   box = extent(tab, 1)
-  expect stripe_count(tab) == 1 and is_near(box.left, 2000) and is_near(box.top, 1000)
+  expect line_count(tab) == 1 and is_near(box.left, 2000) and is_near(box.top, 1000)
   tab.click("Undo")
-  expect stripe_count(tab) == 0 and tab.count(css(".pin")) == 1
+  expect line_count(tab) == 0 and tab.count(css(".pin")) == 1
 }
 
 test "a loop closes, and the rest of that drag paints nothing" {
@@ -107,7 +107,7 @@ test "a loop closes, and the rest of that drag paints nothing" {
   draw(tab, [
     (3000, 2000), (4000, 2000), (4000, 3000), (2000, 3000), (2000, 2000), (3000, 2000), (9000, 500),
   ])
-  expect stripe_count(tab) == 1 and stripe(tab, 1).ends_with("Z") and extent(tab, 1).right < 4200
+  expect line_count(tab) == 1 and shown_path(tab, 1).ends_with("Z") and extent(tab, 1).right < 4200
   expect status(tab).starts_with("Loop closed")
 }
 
@@ -117,7 +117,9 @@ test "a border round the floor closes, and a small loop with a dash in it gives 
   draw(tab, [(100, 100), (12_700, 100), (12_700, 7100), (100, 7100), (100, 100)])
   expect becomes_true(5s, () => status(tab).starts_with("Loop closed"))
   border = extent(tab, 1)
-  expect stripe(tab, 1).ends_with("Z") and is_near(border.left, 300) and is_near(border.top, 300)
+  expect shown_path(tab, 1).ends_with("Z")
+    and is_near(border.left, 300)
+    and is_near(border.top, 300)
 
   draw(tab, circle(6400, 3600, 350.0))
   draw(tab, [(6350, 3850), (6450, 3700)])
@@ -131,9 +133,9 @@ test "the eraser takes the line that it's on, and nothing from bare floor" {
   draw(tab, [(2000, 2000), (4000, 2000)])
   tab.click("Eraser")
   draw(tab, [(3000, 1500)])
-  expect stripe_count(tab) == 2
+  expect line_count(tab) == 2
   draw(tab, [(3000, 1050)])
-  expect stripe_count(tab) == 1 and is_near(extent(tab, 1).top, 2000)
+  expect line_count(tab) == 1 and is_near(extent(tab, 1).top, 2000)
 }
 
 test "a second finger doesn't disturb a stroke" {
@@ -145,6 +147,6 @@ test "a second finger doesn't disturb a stroke" {
   tab.finger_move(css(".floor"), 4000.0, 1000.0)
   tab.finger_up()
   wait(300ms)
-  expect stripe_count(tab) == 1
+  expect line_count(tab) == 1
   expect is_near(extent(tab, 1).bottom, 1000) and is_near(extent(tab, 1).right, 4000)
 }

@@ -34,7 +34,7 @@ const ring_curve = "M7193,2930.5Q7207,2968 7206,3008.5Q7205,3049 7188,3085.5Q717
   + "Q7124,2834 7151.5,2863.5Q7179,2893 7193,2930.5Z"
 
 // Each line's path, paint and width, as they're drawn now.
-pub const old_stripes: List<Text> = [
+pub const old_lines: List<Text> = [
   line_curve,
   "#ff5d8f",
   "100",

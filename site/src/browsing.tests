@@ -1,7 +1,7 @@
 import test_tabs { BrowserTab, becomes_true, css, open_blank_tab, wait }
 import ./doodler {
-  choose, delete_picture, draw, flick, is_idle, lay_stripes, open_bare, open_key, open_picture,
-  rename_picture, scene, shelf_keys, shelf_names, status, stripe, stripe_count,
+  choose, delete_picture, draw, flick, is_idle, lay_stripes, line_count, open_bare, open_key,
+  open_picture, rename_picture, scene, shelf_keys, shelf_names, shown_paint, shown_path, status,
 }
 import ./paint/painter { circle }
 
@@ -17,7 +17,7 @@ fn open_egg() -> BrowserTab {
   tab.click("Pin")
   draw(tab, [(6900, 3600)])
   tab.click("Brush")
-  expect stripe(tab, 1).ends_with("Z") and stripe_count(tab) == 2 and tab.count(css(".pin")) == 1
+  expect shown_path(tab, 1).ends_with("Z") and line_count(tab) == 2 and tab.count(css(".pin")) == 1
   rename_picture(tab, "Picture 1", "Egg")
   tab
 }
@@ -42,13 +42,13 @@ test "a picture comes back as it was, and floors that weren't touched are droppe
   tab.reload()
   expect scene(tab) == egg and shelf_names(tab) == ["Picture 2", "Egg*"]
   open_picture(tab, "Picture 2")
-  expect scene(tab) == combed and stripe(tab, 1, "stroke") == "#ff5d8f"
+  expect scene(tab) == combed and shown_paint(tab, 1) == "#ff5d8f"
 }
 
 test "each likeness has its own picture's lines and palette" {
   set_time_limit(120s)
   tab = open_egg()
-  ring = stripe(tab, 1)
+  ring = shown_path(tab, 1)
   choose(tab, "New", "Bare floor")
   choose(tab, "Palette", "Midnight")
   draw(tab, [(1000, 1000)])
@@ -70,13 +70,13 @@ test "Delete asks first, and then opens the most recently changed, or else a bar
   delete_picture(tab, "Picture 3", answer: "Keep it")
   expect shelf_names(tab) == ["Picture 3*", "Picture 2", "Egg"]
   delete_picture(tab, "Picture 3")
-  expect shelf_names(tab) == ["Picture 2*", "Egg"] and stripe_count(tab) == 1
+  expect shelf_names(tab) == ["Picture 2*", "Egg"] and line_count(tab) == 1
   open_picture(tab, "Egg")
   delete_picture(tab, "Picture 2")
   expect scene(tab) == egg
   delete_picture(tab, "Egg")
   wait(500ms)
-  expect stripe_count(tab) == 0 and shelf_keys(tab) == [] and tab.is_disabled("Undo")
+  expect line_count(tab) == 0 and shelf_keys(tab) == [] and tab.is_disabled("Undo")
 }
 
 test "a picture that another tab deletes stays on the screen, and the next change keeps it again" {
@@ -93,7 +93,7 @@ test "a picture that another tab deletes stays on the screen, and the next chang
   draw(first, [(1000, 1000)])
   expect shelf_names(second) == ["Egg", "Picture 2*"]
   open_picture(second, "Egg")
-  expect scene(second) == scene(first) and stripe_count(second) == 3
+  expect scene(second) == scene(first) and line_count(second) == 3
 }
 
 test "strokes that the brush is behind on end where they've got to, in their own picture" {
@@ -105,7 +105,7 @@ test "strokes that the brush is behind on end where they've got to, in their own
 
   tab.click("Pictures")
   had_got = scene(tab)
-  expect not is_idle(tab) and 23 <= stripe_count(tab) < 25
+  expect not is_idle(tab) and 23 <= line_count(tab) < 25
   tab.click("Open Egg")
   expect scene(tab) == egg
   wait(3s)
@@ -166,10 +166,10 @@ test "a damaged picture is listed until it's deleted, even if it was open" {
   tab.store(:local, key, "scribble", is_heard: each(true, false))
   draw(tab, [(1000, 1000)])
   tab.reload()
-  expect stripe_count(tab) == 3 and tab.stored(:local, key) == "scribble"
+  expect line_count(tab) == 3 and tab.stored(:local, key) == "scribble"
   expect shelf_names(tab) == ["Egg*", "Damaged picture"]
   delete_picture(tab, "Damaged picture")
-  expect shelf_names(tab) == ["Egg*"] and stripe_count(tab) == 3
+  expect shelf_names(tab) == ["Egg*"] and line_count(tab) == 3
 }
 
 test "a duplicate is a picture of its own, and making one doesn't change the original" {
@@ -184,7 +184,7 @@ test "a duplicate is a picture of its own, and making one doesn't change the ori
   tab.click("Eraser")
   draw(tab, [(6000, 3600)])
   choose(tab, "Palette", "Clay")
-  expect stripe_count(tab) == 1 and stripe(tab, 1, "stroke") == "#b5482a"
+  expect line_count(tab) == 1 and shown_paint(tab, 1) == "#b5482a"
   open_picture(tab, "Egg")
   expect scene(tab) == egg
 
@@ -192,7 +192,7 @@ test "a duplicate is a picture of its own, and making one doesn't change the ori
   delete_picture(tab, "Egg copy", answer: "Keep it")
   expect shelf_names(tab) == ["Egg copy*", "Picture 2", "Egg"]
   delete_picture(tab, "Egg copy")
-  expect shelf_names(tab) == ["Picture 2*", "Egg"] and stripe_count(tab) == 1
+  expect shelf_names(tab) == ["Picture 2*", "Egg"] and line_count(tab) == 1
 }
 
 test "a name has 1 to 60 characters, not all blank, and needn't differ from another" {

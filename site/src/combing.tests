@@ -1,8 +1,8 @@
 import test_tabs { BrowserTab, becomes_true, open_tab, wait }
 import ./art/tracing { places_on }
 import ./doodler {
-  draw, extent, flick, hold, is_hint_usual, is_idle, is_near, lay_stripes, move_to, open_bare,
-  shown_length, status, stripe, stripe_count,
+  draw, extent, flick, hold, is_hint_usual, is_idle, is_near, lay_stripes, line_count, move_to,
+  open_bare, shown_length, shown_path, status,
 }
 
 with test_tabs
@@ -27,12 +27,12 @@ test "the brush lags behind a flick through 22 stripes, is drawn on its way, and
 test "undo is answered while the brush is still behind" {
   set_time_limit(120s)
   tab = open_stripes()
-  first = stripe(tab, 1)
+  first = shown_path(tab, 1)
   flick(tab, (800, 3600), (8000, 3600))
   wait(200ms)
-  expect not is_idle(tab) and stripe(tab, 1) != first
+  expect not is_idle(tab) and shown_path(tab, 1) != first
   tab.click("Undo")
-  expect is_idle(tab) and stripe_count(tab) == 22 and stripe(tab, 1) == first
+  expect is_idle(tab) and line_count(tab) == 22 and shown_path(tab, 1) == first
 }
 
 test "a stroke outlasts a reload while the brush is still behind" {
@@ -40,9 +40,9 @@ test "a stroke outlasts a reload while the brush is still behind" {
   tab = open_stripes()
   flick(tab, (800, 3600), (8000, 3600))
   wait(200ms)
-  expect not is_idle(tab) and stripe_count(tab) == 23
+  expect not is_idle(tab) and line_count(tab) == 23
   tab.reload()
-  expect stripe_count(tab) == 23
+  expect line_count(tab) == 23
 }
 
 test "the page says that there's no room only when the stripes are packed against the edge" {
@@ -57,16 +57,16 @@ test "a brush that has packed stripes against the edge is led back out, and undo
   set_time_limit(120s)
   tab = open_bare()
   for x in 9600..=12_000 by 400 { draw(tab, [(x, 600), (x, 6600)]) }
-  last = stripe(tab, 7)
+  last = shown_path(tab, 7)
   hold(tab, [(8000, 3600), (12_700, 3600)])
   expect becomes_true(2s, () => status(tab).starts_with("No more room"))
   move_to(tab, 10_500, 1500)
   tab.pointer_up()
   expect becomes_true(2s, () => is_idle(tab))
-  expect stripe_count(tab) == 8 and is_near(extent(tab, 8).top, 1500)
+  expect line_count(tab) == 8 and is_near(extent(tab, 8).top, 1500)
   expect is_hint_usual(tab)
   tab.click("Undo")
-  expect stripe_count(tab) == 7 and stripe(tab, 7) == last
+  expect line_count(tab) == 7 and shown_path(tab, 7) == last
 }
 
 test "eight combings wear no line below half, with a reload before each and an undo and redo after" {
@@ -79,7 +79,7 @@ test "eight combings wear no line below half, with a reload before each and an u
     draw(tab, [(from, y), (to, y)])
     expect becomes_true(5s, () => is_idle(tab))
     if i < 2 {
-      end = places_on(stripe(tab, 23 + i)).last()?.rounded() else panic("a line has an end")
+      end = places_on(shown_path(tab, 23 + i)).last()?.rounded() else panic("a line has an end")
       expect is_near(end.x, to) and is_near(end.y, y)
       expect not status(tab).starts_with("No more room")
     }

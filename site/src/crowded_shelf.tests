@@ -2,7 +2,7 @@ import test_tabs { becomes_true, css, open_blank_tab, wait }
 import ./art/artwork { Artwork }
 import ./art/line_art { color_svg_of }
 import ./art/theme { Theme }
-import ./doodler { choose, draw, open_picture, shelf_texts, stripe_count }
+import ./doodler { choose, draw, line_count, open_picture, shelf_texts }
 import ./rules/floor { Floor }
 import ./rules/line { Line, Style, paint_count }
 import ./rules/point { Point }
@@ -53,5 +53,5 @@ test "thirty crowded floors each open as they were, and one that's damaged leave
   expect tab.downloads().map(file => file.text()) == artworks[..29].map(color_svg_of)
   expect shelf_texts(tab) == kept
   draw(tab, [(6000, 7100)])
-  expect becomes_true(5s, () => stripe_count(tab) == 49) and tab.count(css(".unkept")) == 0
+  expect becomes_true(5s, () => line_count(tab) == 49) and tab.count(css(".unkept")) == 0
 }

@@ -3,7 +3,9 @@ import test_tabs { BrowserTab, css, wait }
 import ./art/outline { links_path_of }
 import ./art/pixels { Pixels }
 import ./art/tracing { corners, paint_round_ring, places_on, straying, turning }
-import ./doodler { download, draw, hold, move_to, open_bare, store_open, stored_open, stripe }
+import ./doodler {
+  download, draw, hold, move_to, open_bare, shown_path, shown_width, store_open, stored_open,
+}
 import ./paint/painter { circle, half_turn }
 import ./paint/vector { Vector }
 import ./rules/floor { Picture }
@@ -39,8 +41,8 @@ test "a small ring turns evenly all the way round, and at its seam" {
   set_time_limit(120s)
   tab = open_fine()
   draw(tab, circle(2000, 2000, 300.0))
-  expect stripe(tab, 1).ends_with("Z") and is_smooth(stripe(tab, 1), 6.0)
-  expect turning(stripe(tab, 1)).all(turn => turn > 1.0)
+  expect shown_path(tab, 1).ends_with("Z") and is_smooth(shown_path(tab, 1), 6.0)
+  expect turning(shown_path(tab, 1)).all(turn => turn > 1.0)
   expect turning(in_links(tab)).any(turn => turn > 15.0)
 }
 
@@ -48,13 +50,13 @@ test "a wave is smooth while it's painted and afterward, and keeps its ends and 
   set_time_limit(120s)
   tab = open_fine()
   hold(tab, waves()[..31])
-  expect places_on(stripe(tab, 1)).any(place => place.x > 4300.0)
-  expect is_smooth(stripe(tab, 1), 15.0)
+  expect places_on(shown_path(tab, 1)).any(place => place.x > 4300.0)
+  expect is_smooth(shown_path(tab, 1), 15.0)
   for (x, y) in waves()[31..] { move_to(tab, x, y) }
   tab.pointer_up()
   wait(500ms)
 
-  (path, was) = (stripe(tab, 1), in_links(tab))
+  (path, was) = (shown_path(tab, 1), in_links(tab))
   expect is_smooth(path, 15.0) and turning(was).any(turn => turn > 30.0)
   expect places_on(path).first() == places_on(was).first()
   expect places_on(path).last() == places_on(was).last() and straying(path, was) <= 25.0
@@ -64,8 +66,8 @@ test "a corner that's painted on purpose is a tight bend, after a straight side"
   set_time_limit(120s)
   tab = open_fine()
   draw(tab, [(1500, 3000), (3000, 3000), (3000, 4500)])
-  expect is_smooth(stripe(tab, 1), 15.0)
-  side = places_on(stripe(tab, 1)).filter(place => place.x <= 2500.0)
+  expect is_smooth(shown_path(tab, 1), 15.0)
+  side = places_on(shown_path(tab, 1)).filter(place => place.x <= 2500.0)
   expect side[0] == Vector(1500.0, 3000.0) and side.all(place => place.y == 3000.0)
 }
 
@@ -74,10 +76,10 @@ test "a straight line stays straight, and a dot stays round" {
   tab = open_fine()
   draw(tab, [(8000, 1000), (11_000, 1000)])
   draw(tab, [(9000, 3000)])
-  places = places_on(stripe(tab, 1))
+  places = places_on(shown_path(tab, 1))
   expect places.first() == Vector(8000.0, 1000.0) and places.last() == Vector(11_000.0, 1000.0)
   expect places.all(place => place.y == 1000.0)
-  expect stripe(tab, 2) == "M9000,3000Z" and stripe(tab, 2, "stroke-width") == "30"
+  expect shown_path(tab, 2) == "M9000,3000Z" and shown_width(tab, 2) == "30"
 }
 
 // The places on a path that are in the ring of a small pin, or so near that fine paint would show.
@@ -90,15 +92,16 @@ test "a curve that's pushed just outside a pin holds still in its ring" {
   tab = open_fine()
   draw(tab, waves())
   pin = Vector(4000.0, 2000.0)
-  (path, held) = (stripe(tab, 1), in_ring(stripe(tab, 1), pin))
+  (path, held) = (shown_path(tab, 1), in_ring(shown_path(tab, 1), pin))
   tab.click("Pin")
   draw(tab, [(4000, 2000)])
-  expect stripe(tab, 1) == path
+  expect shown_path(tab, 1) == path
 
   tab.click("Brush")
   draw(tab, [(4300, 900), (4300, 2600)])
-  expect straying(stripe(tab, 1), path) > 300.0 and corners(stripe(tab, 1)).all(turn => turn == 0.0)
-  expect held.size > 100 and in_ring(stripe(tab, 1), pin) == held
+  expect straying(shown_path(tab, 1), path) > 300.0
+    and corners(shown_path(tab, 1)).all(turn => turn == 0.0)
+  expect held.size > 100 and in_ring(shown_path(tab, 1), pin) == held
 }
 
 test "a bold line bends away from the brush, and all its paint in a pin's ring stays" {
@@ -107,16 +110,16 @@ test "a bold line bends away from the brush, and all its paint in a pin's ring s
   draw(tab, [(6400, 1000), (6400, 6200)])
   tab.click("Pin")
   draw(tab, [(6400, 3600)])
-  (was, pin) = (stripe(tab, 1), Vector(6400.0, 3600.0))
+  (was, pin) = (shown_path(tab, 1), Vector(6400.0, 3600.0))
   radius = tab.attribute(css(".pin-ring"), "r")?.to_int() else panic("the pin has a ring")
 
   tab.click("Brush")
   draw(tab, [(4000, 2600), (9000, 2600)])
-  expect straying(stripe(tab, 1), was) > 2000.0
+  expect straying(shown_path(tab, 1), was) > 2000.0
   expect paint_round_ring(was, 100, pin, radius).size > 500
-  expect paint_round_ring(stripe(tab, 1), 100, pin, radius)
+  expect paint_round_ring(shown_path(tab, 1), 100, pin, radius)
     == paint_round_ring(was, 100, pin, radius)
-  expect in_ring(stripe(tab, 1), pin) == in_ring(was, pin)
+  expect in_ring(shown_path(tab, 1), pin) == in_ring(was, pin)
 }
 
 fn paths_in(svg: [u8]) -> List<Text> {
@@ -137,7 +140,7 @@ test "the likeness, both SVGs and the PNG have the floor's curves" {
   draw(tab, [(1500, 3000), (3000, 3000), (3000, 4500)])
   draw(tab, [(8000, 1000), (11_000, 1000)])
   draw(tab, [(9000, 3000)])
-  paths = List.filled_by(5, i => stripe(tab, i + 1))
+  paths = List.filled_by(5, i => shown_path(tab, i + 1))
 
   tab.click("Pictures")
   expect tab.count(css(".likeness path")) == 5

@@ -33,7 +33,7 @@ pub fn choose(tab: BrowserTab, menu: Str, item: Str) {
 
 pub fn lay_stripes(tab: BrowserTab) {
   choose(tab, "New", "Stripes to comb")
-  expect becomes_true(10s, () => stripe_count(tab) == 22 and is_idle(tab))
+  expect becomes_true(10s, () => line_count(tab) == 22 and is_idle(tab))
 }
 
 // The names on the shelf, in order. The open picture's has a star.
@@ -132,17 +132,25 @@ pub fn is_idle(tab: BrowserTab) -> Bool { tab.count(css(".brush")) == 0 }
 pub fn status(tab: BrowserTab) -> Text { tab.texts(css(".hint")).join("") }
 pub fn is_hint_usual(tab: BrowserTab) -> Bool { status(tab).starts_with("Drag straight") }
 
-pub fn stripe_count(tab: BrowserTab) -> Int { tab.count(css(".stripe")) }
+// The floor's lines have the class "stripe", and are numbered from 1, the oldest first.
+pub fn line_count(tab: BrowserTab) -> Int { tab.count(css(".stripe")) }
 
-pub fn stripe(tab: BrowserTab, number: Int, attribute: Str = "d") -> Text {
-  tab.attribute(css(".stripe:nth-of-type({number})"), attribute) else panic("no such attribute")
+fn line_attribute(tab: BrowserTab, number: Int, name: Str) -> Text {
+  tab.attribute(css(".stripe:nth-of-type({number})"), name) else panic("no such attribute")
+}
+
+pub fn shown_path(tab: BrowserTab, number: Int) -> Text { line_attribute(tab, number, "d") }
+pub fn shown_paint(tab: BrowserTab, number: Int) -> Text { line_attribute(tab, number, "stroke") }
+
+pub fn shown_width(tab: BrowserTab, number: Int) -> Text {
+  line_attribute(tab, number, "stroke-width")
 }
 
 // All that the floor shows: its shape and ground, each line's path, paint and width, and each pin.
 pub fn scene(tab: BrowserTab) -> List<Text> {
   var parts = ["viewBox", "style"].filter_map(name => tab.attribute(css(".floor"), name))
-  for n in 1..=stripe_count(tab) {
-    parts.extend(["d", "stroke", "stroke-width"].map(name => stripe(tab, n, name)))
+  for n in 1..=line_count(tab) {
+    parts.extend([shown_path(tab, n), shown_paint(tab, n), shown_width(tab, n)])
   }
 
   for n in 1..=tab.count(css(".pin")) {
@@ -156,11 +164,11 @@ pub fn scene(tab: BrowserTab) -> List<Text> {
 pub data Extent { left: Int, top: Int, right: Int, bottom: Int }
 
 // The length of a line as the page draws it, along its curve.
-pub fn shown_length(tab: BrowserTab, number: Int) -> F64 { length_of(stripe(tab, number)) }
+pub fn shown_length(tab: BrowserTab, number: Int) -> F64 { length_of(shown_path(tab, number)) }
 
 pub fn extent(tab: BrowserTab, number: Int) -> Extent {
   var box = Extent { left: 99_999, top: 99_999, right: 0, bottom: 0 }
-  for place in places_on(stripe(tab, number)) {
+  for place in places_on(shown_path(tab, number)) {
     Point { x, y } = place.rounded()
     box = Extent {
       left: min(box.left, x),

@@ -1,7 +1,7 @@
 // The first of two clicks closes the shelf, a menu or a dialog, and leaves the floor beneath.
 import test_tabs { BrowserTab, becomes_true, css, wait }
 import ./doodler {
-  choose, download, draw, flick, is_idle, lay_stripes, open_bare, scene, shelf_names, stripe_count,
+  choose, download, draw, flick, is_idle, lay_stripes, line_count, open_bare, scene, shelf_names,
 }
 import ./paint/vector { Vector }
 
@@ -53,7 +53,7 @@ test "a double click on a likeness opens its picture as it was, with any tool" {
     for (pointer, across) in [(Pointer.mouse, 0.2), (Pointer.mouse, 0.5), (Pointer.finger, 0.8)] {
       tab.click("Pictures")
       press_twice(tab, pointer, "Open Picture 1", across: across)
-      expect stripe_count(tab) == 22 and tab.count(css(".pin")) == 0
+      expect line_count(tab) == 22 and tab.count(css(".pin")) == 0
       expect shelf_names(tab) == ["Picture 2", "Picture 1*"]
     }
   }
@@ -66,7 +66,7 @@ test "a double click on a pattern lays all of it" {
   tab = open_bare()
   tab.click("New")
   press_twice(tab, :mouse, "Stripes to comb")
-  expect becomes_true(10s, () => is_idle(tab) and stripe_count(tab) == 22)
+  expect becomes_true(10s, () => is_idle(tab) and line_count(tab) == 22)
 }
 
 test "a double click that closes Help leaves no dot, and two quick taps on the floor leave two" {
@@ -74,12 +74,12 @@ test "a double click that closes Help leaves no dot, and two quick taps on the f
   tab = open_bare()
   tab.click("Help")
   press_twice(tab, :mouse, "Keep painting")
-  expect stripe_count(tab) == 0
+  expect line_count(tab) == 0
 
   for x in [3000, 5000] { flick(tab, (x, 3000), (x, 3000)) }
 
   wait(100ms)
-  expect stripe_count(tab) == 2
+  expect line_count(tab) == 2
 }
 
 // Each way for a click to take away something that lies over the floor.

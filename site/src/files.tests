@@ -1,10 +1,9 @@
 import test_tabs { css, open_tab }
-import ./before_shelf { links_svg, old_stripes, old_svg }
+import ./before_shelf { links_svg, old_lines, old_svg }
 import ./doodler {
-  choose, download, draw, open_bare, open_file, open_picture, rename_picture, scene, shelf_names,
-  shelf_texts, shown_length, stripe_count,
+  choose, download, draw, line_count, open_bare, open_file, rename_picture, scene, shelf_names,
+  shelf_texts, shown_length,
 }
-import ./shelf/packing { unpack }
 
 with test_tabs
 
@@ -15,7 +14,7 @@ test "a color SVG opens whole in another browser, and each time as a new picture
   draw(tab, [(2000, 3600), (4800, 3600)])
   tab.click("Eraser")
   draw(tab, [(3000, 3600)])
-  expect stripe_count(tab) == 1 and shown_length(tab, 1) < 2150.0
+  expect line_count(tab) == 1 and shown_length(tab, 1) < 2150.0
   tab.click("Pin")
   draw(tab, [(10_000, 1000)])
   choose(tab, "Palette", "Lagoon")
@@ -42,14 +41,14 @@ test "a color SVG from before the shelf opens in its palette, with no pin, named
   tab = open_bare()
   open_file(tab, "lines-that-make-room (2).svg", old_svg)
   tab.reload()
-  expect scene(tab)[2..] == old_stripes and shelf_names(tab) == ["lines-that-make-room (2)*"]
+  expect scene(tab)[2..] == old_lines and shelf_names(tab) == ["lines-that-make-room (2)*"]
 }
 
 test "a color SVG from before lines were curves opens whole, and is drawn in curves" {
   set_time_limit(120s)
   tab = open_bare()
   open_file(tab, "old.svg", links_svg)
-  expect scene(tab)[2..] == old_stripes + ["translate(10000 1000)", "181"]
+  expect scene(tab)[2..] == old_lines + ["translate(10000 1000)", "181"]
   expect shelf_names(tab) == [`Tom & "Jo" <b>*`]
 }
 

@@ -42,7 +42,7 @@ pub view FloorView() {
     on.blur={keyboard.stand_down()}
   >
     for index, line in studio.floor.lines key index {
-      <Stripe line={line} is_doomed={hand.line_to_erase == index}/>
+      <LineMark line={line} is_doomed={hand.line_to_erase == index}/>
     }
     for index, pin in studio.floor.pins key index { <PinMark pin={pin}/> }
     if hand.gesture is :pinning(pin) { <PinMark pin={pin}/> }
@@ -53,7 +53,7 @@ pub view FloorView() {
   </svg>
 }
 
-view Stripe(line: Line, is_doomed: Bool) {
+view LineMark(line: Line, is_doomed: Bool) {
   <path
     class="stripe"
     class.doomed={is_doomed}

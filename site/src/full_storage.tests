@@ -1,10 +1,10 @@
 // The browser refuses to store any more.
 import test_tabs { BrowserTab, css, open_blank_tab, open_tab, wait }
 import ./art/artwork { Artwork }
-import ./before_shelf { old_floor, old_stripes, old_svg, old_theme }
+import ./before_shelf { old_floor, old_lines, old_svg, old_theme }
 import ./doodler {
-  choose, delete_picture, draw, hold, open_file, open_key, open_picture, scene, shelf_keys,
-  shelf_names, shelf_texts, stored_open, stripe, stripe_count,
+  choose, delete_picture, draw, hold, line_count, open_file, open_key, open_picture, scene,
+  shelf_keys, shelf_names, shelf_texts, shown_path, stored_open,
 }
 import ./shelf/packing { Kept, last_stamp, pack }
 
@@ -36,7 +36,7 @@ test "the page says that a change isn't kept, still downloads it, and asks befor
   mine = scene(tab)
   expect says_unkept(tab)
   choose(tab, "Save", "SVG, in color")
-  expect tab.downloads()[0].text().contains(stripe(tab, 2))
+  expect tab.downloads()[0].text().contains(shown_path(tab, 2))
 
   choose(tab, "New", "Whirlpool")
   tab.click("Stay")
@@ -45,7 +45,7 @@ test "the page says that a change isn't kept, still downloads it, and asks befor
   expect scene(tab) == mine and tab.texts(css(".badge")) == ["Open, not kept"]
   tab.click("Open Picture 1")
   tab.click("Leave anyway")
-  expect stripe_count(tab) == 1 and not says_unkept(tab) and shelf_texts(tab) == before
+  expect line_count(tab) == 1 and not says_unkept(tab) and shelf_texts(tab) == before
 }
 
 test "a stroke that's still under way can't be left without asking either" {
@@ -55,7 +55,7 @@ test "a stroke that's still under way can't be left without asking either" {
   hold(tab, [(4000, 3000), (5000, 3000)])
   tab.press_in("New", "enter")
   tab.press("enter")
-  expect tab.is_visible("Leave anyway") and stripe_count(tab) == 2
+  expect tab.is_visible("Leave anyway") and line_count(tab) == 2
 }
 
 test "a rename or a duplicate that can't be kept says so, and changes nothing" {
@@ -86,7 +86,7 @@ test "a file opens when it can't be kept, and opening another asks first" {
   tab = open_two()
   tab.set_storage_full(true)
   open_file(tab, "old.svg", old_svg)
-  expect stripe_count(tab) == 3 and says_unkept(tab)
+  expect line_count(tab) == 3 and says_unkept(tab)
   open_file(tab, "other.svg", old_svg)
   tab.click("Stay")
   expect tab.texts(css(".name")) == ["old", "Picture 2", "Picture 1"]
@@ -120,7 +120,7 @@ test "a change that isn't kept doesn't overwrite what another tab kept while thi
   tab.store(:local, "x", none, is_heard: false)
   tab.store(:local, open_key(tab), pack(later), is_heard: false)
   tab.reload()
-  expect stripe_count(tab) == 1 and shelf_names(tab) == ["Theirs*", "Picture 1"]
+  expect line_count(tab) == 1 and shelf_names(tab) == ["Theirs*", "Picture 1"]
 }
 
 test "the floor from before the shelf opens, and stays, when there's no room to move it" {
@@ -130,11 +130,11 @@ test "the floor from before the shelf opens, and stays, when there's no room to 
   tab.store(:local, "theme", old_theme)
   tab.set_storage_full(true)
   tab.visit("/")
-  expect scene(tab)[2..11] == old_stripes and shelf_names(tab) == ["Picture 1*"]
+  expect scene(tab)[2..11] == old_lines and shelf_names(tab) == ["Picture 1*"]
   expect tab.stored(:local, "picture") == old_floor
 
   tab.set_storage_full(false)
   draw(tab, [(1000, 1000)])
   tab.reload()
-  expect stripe_count(tab) == 4 and shelf_names(tab) == ["Picture 1*"]
+  expect line_count(tab) == 4 and shelf_names(tab) == ["Picture 1*"]
 }

@@ -1,5 +1,5 @@
 import test_tabs { css, wait }
-import ./doodler { draw, hold, move_to, open_bare, open_floor, stripe, stripe_count }
+import ./doodler { draw, hold, line_count, move_to, open_bare, open_floor, shown_path }
 import ./rules/floor { Picture }
 import ./rules/samples { level }
 
@@ -8,14 +8,14 @@ with test_tabs
 test "undo puts back the lines that a stroke pushed, and redo pushes them again" {
   tab = open_bare()
   draw(tab, [(4000, 1000), (4000, 5000)])
-  straight = stripe(tab, 1)
+  straight = shown_path(tab, 1)
   draw(tab, [(3000, 3000), (5000, 3000)])
-  bent = stripe(tab, 1)
+  bent = shown_path(tab, 1)
   expect bent != straight and tab.is_disabled("Redo")
   tab.click("Undo")
-  expect stripe_count(tab) == 1 and stripe(tab, 1) == straight
+  expect line_count(tab) == 1 and shown_path(tab, 1) == straight
   tab.click("Redo")
-  expect stripe_count(tab) == 2 and stripe(tab, 1) == bent
+  expect line_count(tab) == 2 and shown_path(tab, 1) == bent
 }
 
 test "a pin is a step to undo, and a stroke that found no room isn't" {
@@ -33,19 +33,19 @@ test "a landing that takes two frames is one step to undo" {
   lines = List.filled_by(40, i => level(500, 500 + 143 * i, beads: 110))
   tab = open_floor(Picture { shape: :wide, lines, pins: [] })
   draw(tab, [(6000, 1050)])
-  expect stripe_count(tab) == 41
+  expect line_count(tab) == 41
   tab.click("Undo")
-  expect stripe_count(tab) == 40 and tab.is_disabled("Undo")
+  expect line_count(tab) == 40 and tab.is_disabled("Undo")
 }
 
 test "undo in the middle of a stroke takes it away, and the rest of the drag does nothing" {
   tab = open_bare()
   draw(tab, [(1000, 1000), (2000, 1000)])
-  first = stripe(tab, 1)
+  first = shown_path(tab, 1)
   hold(tab, [(3000, 3000), (4000, 3000)])
   tab.press_in("Undo", "enter")
   move_to(tab, 6000, 3000)
   tab.pointer_up()
   wait(300ms)
-  expect stripe_count(tab) == 1 and stripe(tab, 1) == first
+  expect line_count(tab) == 1 and shown_path(tab, 1) == first
 }

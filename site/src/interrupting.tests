@@ -1,6 +1,6 @@
 // Whatever comes between the hand and the brush, what the hand has drawn isn't lost.
 import test_tabs { BrowserTab, css, open_tab, wait }
-import ./doodler { extent, flick, hold, is_near, open_floor, store_open, stripe_count }
+import ./doodler { extent, flick, hold, is_near, line_count, open_floor, store_open }
 import ./paint/painter
 import ./paint/vector { Vector }
 import ./rules/floor { Picture }
@@ -24,7 +24,7 @@ fn get_ahead(tab: BrowserTab) {
   flick(tab, (800, 3000), (6000, 3000))
   wait(20ms)
   flick(tab, (9000, 6800), (11_000, 6800))
-  expect stripe_count(tab) == stripes + 1 and extent(tab, stripes + 1).right < 4800
+  expect line_count(tab) == stripes + 1 and extent(tab, stripes + 1).right < 4800
 }
 
 type Leaving = reload | close | hide
@@ -48,7 +48,7 @@ test "however the page is left while the brush is behind, each stroke is kept in
   tab = open_band()
   get_ahead(tab)
   later = come_back(tab, each(Leaving.all))
-  expect stripe_count(later) == stripes + 2
+  expect line_count(later) == stripes + 2
   expect is_near(extent(later, stripes + 1).right, 6000)
   expect is_near(extent(later, stripes + 2).right, 11_000)
 }
@@ -58,7 +58,7 @@ test "however the page is left while the button is down, the line so far is kept
   tab = open_band()
   hold(tab, [(9000, 6800), (11_000, 6800)])
   later = come_back(tab, each(Leaving.all))
-  expect stripe_count(later) == stripes + 1 and extent(later, stripes + 1).right > 10_800
+  expect line_count(later) == stripes + 1 and extent(later, stripes + 1).right > 10_800
 }
 
 test "a tab that's left with nothing new saves nothing over what it hasn't heard of" {
@@ -66,7 +66,7 @@ test "a tab that's left with nothing new saves nothing over what it hasn't heard
   tab = open_band()
   theirs = Picture { shape: :wide, lines: [painter.stripe(Vector(900.0, 900.0), 0)], pins: [] }
   store_open(tab, theirs, is_heard: false)
-  expect stripe_count(come_back(tab, each(Leaving.all))) == 1
+  expect line_count(come_back(tab, each(Leaving.all))) == 1
 }
 
 test "undo takes back only the last stroke, though the brush hasn't got to it" {
@@ -75,7 +75,7 @@ test "undo takes back only the last stroke, though the brush hasn't got to it" {
   get_ahead(tab)
   tab.press("ctrl+z")
   wait(2s)
-  expect stripe_count(tab) == stripes + 1 and is_near(extent(tab, stripes + 1).right, 6000)
+  expect line_count(tab) == stripes + 1 and is_near(extent(tab, stripes + 1).right, 6000)
 }
 
 test "no tool loses a stroke that's waiting for the brush, and it's still one step to undo" {
@@ -90,8 +90,8 @@ test "no tool loses a stroke that's waiting for the brush, and it's still one st
   tab.press(key)
   flick(tab, (x, y), (x, y))
   wait(500ms)
-  expect stripe_count(tab) == lines and tab.count(css(".pin")) == pins
+  expect line_count(tab) == lines and tab.count(css(".pin")) == pins
   expect is_near(extent(tab, lines).right, 11_000)
   tab.click("Undo")
-  expect stripe_count(tab) == lines - 1 and tab.count(css(".pin")) == pins
+  expect line_count(tab) == lines - 1 and tab.count(css(".pin")) == pins
 }

@@ -1,8 +1,8 @@
 import test_tabs { BrowserTab, open_blank_tab, open_tab, wait }
-import ./before_shelf { old_floor, old_stripes, old_theme }
+import ./before_shelf { old_floor, old_lines, old_theme }
 import ./doodler {
-  choose, delete_picture, draw, extent, hold, is_near, lay_stripes, move_to, open_bare, open_key,
-  scene, shelf_keys, shelf_names, store_open, stored_open, stripe, stripe_count,
+  choose, delete_picture, draw, extent, hold, is_near, lay_stripes, line_count, move_to, open_bare,
+  open_key, scene, shelf_keys, shelf_names, shown_paint, shown_path, store_open, stored_open,
 }
 import ./rules/floor { Picture }
 import ./rules/samples { level }
@@ -32,7 +32,7 @@ test "a stroke, a pin or a palette keeps a new floor, and the next takes its pal
     draw(tab, [(1000, 1000)])
   }
 
-  expect shelf_keys(tab).size == 3 and stripe(tab, 1, "stroke") == "#ff5d8f"
+  expect shelf_keys(tab).size == 3 and shown_paint(tab, 1) == "#ff5d8f"
 }
 
 test "each tab keeps its own picture, and a fresh one opens the most recently changed" {
@@ -47,8 +47,8 @@ test "each tab keeps its own picture, and a fresh one opens the most recently ch
   first.reload()
   second.reload()
   expect scene(first) == upper and scene(second) == lower and scene(open_tab("/")) == upper
-  expect stripe_count(first) == 2 and is_near(extent(first, 2).top, 1000)
-  expect stripe_count(second) == 2 and is_near(extent(second, 2).top, 5000)
+  expect line_count(first) == 2 and is_near(extent(first, 2).top, 1000)
+  expect line_count(second) == 2 and is_near(extent(second, 2).top, 5000)
 }
 
 test "two tabs that paint at once each keep their own picture" {
@@ -63,7 +63,7 @@ test "two tabs that paint at once each keep their own picture" {
   wait(100ms)
   for i, tab in tabs {
     tab.reload()
-    expect stripe_count(tab) == 1 and is_near(extent(tab, 1).top, 1000 + 4000 * i)
+    expect line_count(tab) == 1 and is_near(extent(tab, 1).top, 1000 + 4000 * i)
   }
 }
 
@@ -77,7 +77,7 @@ test "another tab's palette doesn't end a stroke, or clear the history" {
   move_to(first, 4000, 3000)
   first.pointer_up()
   wait(300ms)
-  expect is_near(extent(first, 2).right, 4000) and stripe(first, 1, "stroke") == "#ff8a65"
+  expect is_near(extent(first, 2).right, 4000) and shown_paint(first, 1) == "#ff8a65"
   expect scene(second) == scene(first) and first.is_enabled("Undo")
 }
 
@@ -92,7 +92,7 @@ test "a palette isn't saved over a floor that the tab hasn't heard of" {
   )
   choose(tab, "Palette", "Lagoon")
   tab.reload()
-  expect stripe_count(tab) == 2 and stripe(tab, 1, "stroke") == "#ff8a65"
+  expect line_count(tab) == 2 and shown_paint(tab, 1) == "#ff8a65"
 }
 
 fn open_old() -> BrowserTab {
@@ -107,7 +107,7 @@ test "the floor from before the shelf becomes the first picture, once, until it'
   set_time_limit(120s)
   tab = open_old()
   for _ in 0..3 {
-    expect scene(tab)[2..] == old_stripes + ["translate(10000 1000)", "181"]
+    expect scene(tab)[2..] == old_lines + ["translate(10000 1000)", "181"]
     expect shelf_keys(tab) == [open_key(tab)]
     tab.reload()
   }
@@ -116,7 +116,7 @@ test "the floor from before the shelf becomes the first picture, once, until it'
 
   delete_picture(tab, "Picture 1")
   tab.reload()
-  expect stripe_count(tab) == 0 and shelf_keys(open_tab("/")) == []
+  expect line_count(tab) == 0 and shelf_keys(open_tab("/")) == []
 }
 
 test "a floor that an older build saves later is another picture" {
@@ -127,5 +127,5 @@ test "a floor that an older build saves later is another picture" {
   tab.store(:local, "picture", old_floor.replace("4700", "4800"))
   tab.reload()
   expect scene(tab) == mine and shelf_keys(tab).size == 2
-  expect stripe(open_tab("/"), 3) == "M4800,3600Z"
+  expect shown_path(open_tab("/"), 3) == "M4800,3600Z"
 }

@@ -1,5 +1,5 @@
 import test_tabs { BrowserTab, css, open_tab, wait }
-import ./doodler { extent, hold, is_near, move_to, open_bare, store_open, stripe_count }
+import ./doodler { extent, hold, is_near, line_count, move_to, open_bare, store_open }
 import ./rules/floor { Picture, Shape }
 
 with test_tabs
@@ -16,7 +16,7 @@ test "Space and an arrow paint a line, and shortcuts undo and redo it" {
   box = extent(tab, 1)
   expect (box.left, box.top, box.bottom) == (6400, 3600, 3600) and 8500 < box.right < 8700
   tab.press("ctrl+z")
-  expect stripe_count(tab) == 0
+  expect line_count(tab) == 0
   tab.press("ctrl+shift+z")
   expect extent(tab, 1) == box
 }

@@ -1,15 +1,15 @@
 import test_tabs { becomes_true, css, open_blank_tab, open_tab, wait }
-import ./doodler { choose, draw, extent, is_near, open_bare, scene, stripe_count }
+import ./doodler { choose, draw, extent, is_near, line_count, open_bare, scene }
 
 with test_tabs
 
 test "a first visit paints a pattern, until the doodler takes over" {
   tab = open_tab("/")
-  expect becomes_true(2s, () => stripe_count(tab) >= 3)
+  expect becomes_true(2s, () => line_count(tab) >= 3)
   draw(tab, [(1000, 6500), (3000, 6500)])
-  count = stripe_count(tab)
+  count = line_count(tab)
   wait(1s)
-  expect stripe_count(tab) == count and is_near(extent(tab, count).right, 3000)
+  expect line_count(tab) == count and is_near(extent(tab, count).right, 3000)
 }
 
 test "a new floor isn't a step to undo, and the last picture stays as it was" {
@@ -17,7 +17,7 @@ test "a new floor isn't a step to undo, and the last picture stays as it was" {
   draw(tab, [(1000, 6500), (3000, 6500)])
   mine = scene(tab)
   choose(tab, "New", "Rock garden")
-  expect becomes_true(5s, () => stripe_count(tab) >= 2) and tab.count(css(".pin")) == 3
+  expect becomes_true(5s, () => line_count(tab) >= 2) and tab.count(css(".pin")) == 3
   expect tab.is_disabled("Undo") and tab.is_disabled("Redo")
   expect scene(open_tab("/")) == mine
 }
@@ -28,6 +28,6 @@ test "a phone gets a tall floor, which fits and takes a stroke where it's drawn"
   tab.visit("/")
   draw(tab, [(6000, 9000), (6000, 12_000)])
   expect tab.attribute(css(".floor"), "viewBox") == "0 0 7200 12800"
-  expect is_near(extent(tab, stripe_count(tab)).bottom, 12_000)
+  expect is_near(extent(tab, line_count(tab)).bottom, 12_000)
   expect not tab.overflows_horizontally(css("html"))
 }

@@ -3,8 +3,8 @@ import test_tabs { css, open_tab, wait }
 import ./art/outline { path_of }
 import ./art/pixels { Pixels }
 import ./doodler {
-  choose, download, draw, hold, is_idle, move_to, open_bare, shelf_names, store_open, stripe,
-  stripe_count,
+  choose, download, draw, hold, is_idle, line_count, move_to, open_bare, shelf_names, shown_paint,
+  shown_path, store_open,
 }
 import ./rules/floor { Picture, Shape }
 import ./rules/line { Line, Style }
@@ -22,18 +22,18 @@ test "each SVG has the lines that are on the floor, and shows no pins" {
   tab.click("Pin")
   draw(tab, [(8000, 3000)])
   choose(tab, "Palette", "Midnight")
-  expect stripe(tab, 2, "stroke") == "#ffc857"
+  expect shown_paint(tab, 2) == "#ffc857"
   for choice in ["SVG, in color", "SVG, thin black lines"] { choose(tab, "Save", choice) }
 
   [painted, pen] = tab.downloads().map(file => file.body.utf8_lossy()) else panic("two files")
   expect painted.contains("<rect width='12800' height='7200' fill='#15172e'/>")
   expect painted.contains(
-    "<path d='{stripe(tab, 1)}' stroke='#ff5d8f' stroke-width='100' data-painted="
+    "<path d='{shown_path(tab, 1)}' stroke='#ff5d8f' stroke-width='100' data-painted="
   )
-  expect painted.contains("<path d='{stripe(tab, 2)}' stroke='#ffc857' stroke-width='100'/>")
+  expect painted.contains("<path d='{shown_path(tab, 2)}' stroke='#ffc857' stroke-width='100'/>")
   expect painted.lines().size == 7 and painted.lines()[2].starts_with("<defs>")
   for n in 1..=2 {
-    expect pen.contains("<path d='{stripe(tab, n)}' stroke='#000000' stroke-width='20'/>")
+    expect pen.contains("<path d='{shown_path(tab, n)}' stroke='#000000' stroke-width='20'/>")
   }
 
   expect pen.lines().size == 5
@@ -88,16 +88,16 @@ test "lines, pins and the palette outlast a reload, and so does an undo" {
   draw(tab, [(8000, 3000)])
   tab.click("Brush")
   draw(tab, [(4000, 1000), (4000, 3000)])
-  kept = stripe(tab, 1)
+  kept = shown_path(tab, 1)
   choose(tab, "Palette", "Lagoon")
   tab.reload()
-  expect stripe(tab, 1) == kept and stripe(tab, 1, "stroke") == "#ff8a65"
+  expect shown_path(tab, 1) == kept and shown_paint(tab, 1) == "#ff8a65"
   expect tab.count(css(".pin")) == 1
 
   draw(tab, [(3000, 2000), (5000, 2000)])
   tab.click("Undo")
   tab.reload()
-  expect stripe_count(tab) == 1 and stripe(tab, 1) == kept
+  expect line_count(tab) == 1 and shown_path(tab, 1) == kept
 }
 
 test "two tabs on one picture share it, and one can't undo the other's work" {
@@ -105,7 +105,7 @@ test "two tabs on one picture share it, and one can't undo the other's work" {
   draw(first, [(1000, 1000)])
   second = open_tab("/")
   draw(second, [(2000, 1000)])
-  expect stripe_count(first) == 2 and stripe_count(second) == 2 and first.is_disabled("Undo")
+  expect line_count(first) == 2 and line_count(second) == 2 and first.is_disabled("Undo")
 }
 
 test "a saved picture is checked against the rules before it's shown" {
@@ -114,7 +114,7 @@ test "a saved picture is checked against the rules before it's shown" {
   lines = [1000, x].map(at => Line { beads: [Point(at, 500)] })
   tab.store(:local, "picture", json.encode(Picture { shape: :wide, lines, pins: [] }))
   tab.reload()
-  expect stripe_count(tab) == shown
+  expect line_count(tab) == shown
 }
 
 test "a saved picture that breaks a rule isn't destroyed by the next stroke" {
@@ -123,7 +123,7 @@ test "a saved picture that breaks a rule isn't destroyed by the next stroke" {
   tab.store(:local, "picture", text)
   tab.reload()
   draw(tab, [(5000, 5000)])
-  expect stripe_count(tab) == 1 and tab.stored(:local, "picture") == text
+  expect line_count(tab) == 1 and tab.stored(:local, "picture") == text
 }
 
 test "whatever is saved that can't be shown is listed as damaged, and stays put when the doodler paints" {
@@ -145,9 +145,9 @@ test "whatever is saved that can't be shown is listed as damaged, and stays put 
   tab.store(:local, "picture", text)
   if each(true, false) { tab.reload() }
   wait(500ms)
-  expect stripe_count(tab) == 0 and tab.stored(:local, "picture") == text
+  expect line_count(tab) == 0 and tab.stored(:local, "picture") == text
   draw(tab, [(5000, 5000)])
-  expect stripe_count(tab) == 1 and tab.stored(:local, "picture") == text
+  expect line_count(tab) == 1 and tab.stored(:local, "picture") == text
   expect shelf_names(tab) == ["Picture 1*", "Damaged picture"]
 }
 
@@ -169,5 +169,5 @@ test "another tab's pin on the end of a stopped brush ends the stroke, and stays
   tab.pointer_up()
   wait(500ms)
   expect is_idle(tab) and tab.count(css(".pin")) == 2
-  expect stripe_count(tab) == 1 and stripe(tab, 1) == path_of(theirs.lines[0])
+  expect line_count(tab) == 1 and shown_path(tab, 1) == path_of(theirs.lines[0])
 }

@@ -1,7 +1,7 @@
 import test_tabs { open_tab }
 import ./art/outline { path_of }
 import ./doodler {
-  draw, extent, is_hint_usual, is_near, open_bare, shown_length, stripe, stripe_count,
+  draw, extent, is_hint_usual, is_near, line_count, open_bare, shown_length, shown_path,
 }
 import ./rules/line { Line }
 import ./rules/point { Point }
@@ -33,13 +33,13 @@ test "a line's painted length outlasts whatever comes between two pushes" {
     :eraser => {
       tab.click("Eraser")
       draw(tab, [(3000, 3600)])
-      expect stripe_count(tab) == 1
+      expect line_count(tab) == 1
       tab.click("Brush")
     }
   }
 
   draw(tab, [(9000, 3600), (6000, 3600)])
-  expect is_near(extent(tab, stripe_count(tab)).left, 6000) and is_hint_usual(tab)
+  expect is_near(extent(tab, line_count(tab)).left, 6000) and is_hint_usual(tab)
   expect shown_length(tab, 1) >= 1500.0
 }
 
@@ -56,9 +56,9 @@ test "a floor that was saved with a stub opens as it was, and the stub counts as
   tab = open_bare()
   tab.store(:local, "picture", `{"shape":"wide","lines":[` + lines + `],"pins":[]}`)
   tab.reload()
-  expect stripe_count(tab) == 2
-  expect stripe(tab, 1) == path_of(Line { beads: stub.map(x => Point(x, 3600)) })
-  expect stripe(tab, 2) == path_of(Line { beads: stroke.map(x => Point(x, 3600)) })
+  expect line_count(tab) == 2
+  expect shown_path(tab, 1) == path_of(Line { beads: stub.map(x => Point(x, 3600)) })
+  expect shown_path(tab, 2) == path_of(Line { beads: stroke.map(x => Point(x, 3600)) })
 
   draw(tab, [(10_000, 3600), (3000, 3600)])
   expect is_near(extent(tab, 3).left, 3000) and is_hint_usual(tab)
