@@ -1,5 +1,5 @@
 import test_tabs { becomes_true, css, wait }
-import ./doodler {
+import ./page_tests/doodler {
   draw, extent, hold, is_hint_usual, is_near, line_count, move_to, open_bare, shown_paint,
   shown_path, shown_width, status,
 }

@@ -1,7 +1,7 @@
-import ../before_shelf { links_svg, old_floor, old_svg }
 import ../rules/floor { read_picture }
 import ../rules/pin { Pin }
 import ./any_artwork { Recipe }
+import ./old_saves { old_floor, svg_before_curves, svg_before_shelf }
 
 fn old_artwork() -> Artwork {
   floor = read_picture(old_floor)?.checked() else panic("the old floor is legal")
@@ -26,16 +26,16 @@ test "no name shows in the file's markup, and each comes back" {
 
 test "a file of links has only its notes and its painted lengths more than it had before the shelf" {
   lines = color_svg_of(old_artwork(), outline: :links).replace(" data-painted='600'", "").lines()
-  expect lines.filter(line => not line.starts_with("<defs>")) == old_svg.lines()
+  expect lines.filter(line => not line.starts_with("<defs>")) == svg_before_shelf.lines()
 }
 
 test "a file from before lines were curves is the same picture" {
-  expect read_svg(links_svg, "Spare") == old_artwork()
+  expect read_svg(svg_before_curves, "Spare") == old_artwork()
 }
 
 test "a file from before the shelf has its palette, no pins, and lines as long as they were painted" {
   was = old_artwork().floor
-  opened = read_svg(old_svg, "Spare")
+  opened = read_svg(svg_before_shelf, "Spare")
   expect opened.name == "Spare" and opened.theme == :midnight and opened.floor.pins == List<Pin>()
   expect opened.floor.lines == was.lines.map(line => Line { ..line, pushed_from: none })
 }

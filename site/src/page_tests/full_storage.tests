@@ -1,12 +1,12 @@
 // The browser refuses to store any more.
 import test_tabs { BrowserTab, css, open_blank_tab, open_tab, wait }
-import ./art/artwork { Artwork }
-import ./before_shelf { old_floor, old_lines, old_svg, old_theme }
+import ../art/artwork { Artwork }
+import ../art/old_saves { old_floor, old_lines, old_theme, svg_before_shelf }
+import ../shelf/packing { Kept, last_stamp, pack }
 import ./doodler {
   choose, delete_picture, draw, hold, line_count, open_file, open_key, open_picture, scene,
   shelf_keys, shelf_names, shelf_texts, shown_path, stored_open,
 }
-import ./shelf/packing { Kept, last_stamp, pack }
 
 with test_tabs
 
@@ -85,9 +85,9 @@ test "a file opens when it can't be kept, and opening another asks first" {
   set_time_limit(120s)
   tab = open_two()
   tab.set_storage_full(true)
-  open_file(tab, "old.svg", old_svg)
+  open_file(tab, "old.svg", svg_before_shelf)
   expect line_count(tab) == 3 and says_unkept(tab)
-  open_file(tab, "other.svg", old_svg)
+  open_file(tab, "other.svg", svg_before_shelf)
   tab.click("Stay")
   expect tab.texts(css(".name")) == ["old", "Picture 2", "Picture 1"]
 }

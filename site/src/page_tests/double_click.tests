@@ -1,9 +1,9 @@
 // The first of two clicks closes the shelf, a menu or a dialog, and leaves the floor beneath.
 import test_tabs { BrowserTab, becomes_true, css, wait }
+import ../paint/vector { Vector }
 import ./doodler {
   choose, download, draw, flick, is_idle, lay_stripes, line_count, open_bare, scene, shelf_names,
 }
-import ./paint/vector { Vector }
 
 with test_tabs
 

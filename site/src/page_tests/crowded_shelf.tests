@@ -1,12 +1,12 @@
 import test_tabs { becomes_true, css, open_blank_tab, wait }
-import ./art/artwork { Artwork }
-import ./art/line_art { color_svg_of }
-import ./art/theme { Theme }
+import ../art/artwork { Artwork }
+import ../art/line_art { color_svg_of }
+import ../art/theme { Theme }
+import ../rules/floor { Floor }
+import ../rules/line { Line, Style, paint_count }
+import ../rules/point { Point }
+import ../shelf/packing { Kept, pack }
 import ./doodler { choose, draw, line_count, open_picture, shelf_texts }
-import ./rules/floor { Floor }
-import ./rules/line { Line, Style, paint_count }
-import ./rules/point { Point }
-import ./shelf/packing { Kept, pack }
 
 with test_tabs
 

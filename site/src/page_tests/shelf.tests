@@ -1,9 +1,9 @@
 import test_tabs { BrowserTab, becomes_true, css, open_blank_tab, wait }
+import ../paint/painter { circle }
 import ./doodler {
   choose, delete_picture, draw, flick, is_idle, lay_stripes, line_count, open_bare, open_key,
   open_picture, rename_picture, scene, shelf_keys, shelf_names, shown_paint, shown_path, status,
 }
-import ./paint/painter { circle }
 
 with test_tabs
 

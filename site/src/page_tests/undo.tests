@@ -1,7 +1,7 @@
 import test_tabs { css, wait }
+import ../rules/floor { Picture }
+import ../rules/samples { level }
 import ./doodler { draw, hold, line_count, move_to, open_bare, open_floor, shown_path }
-import ./rules/floor { Picture }
-import ./rules/samples { level }
 
 with test_tabs
 

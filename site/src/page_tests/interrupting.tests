@@ -1,11 +1,11 @@
 // Whatever comes between the hand and the brush, what the hand has drawn isn't lost.
 import test_tabs { BrowserTab, css, open_tab, wait }
+import ../paint/painter
+import ../paint/vector { Vector }
+import ../rules/floor { Picture }
+import ../rules/pin { Pin }
+import ../rules/point { Point }
 import ./doodler { extent, flick, hold, is_near, line_count, open_floor, store_open }
-import ./paint/painter
-import ./paint/vector { Vector }
-import ./rules/floor { Picture }
-import ./rules/pin { Pin }
-import ./rules/point { Point }
 
 with test_tabs
 

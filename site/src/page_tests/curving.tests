@@ -1,16 +1,16 @@
 // Lines are drawn as curves, wherever they're shown.
 import test_tabs { BrowserTab, css, wait }
-import ./art/outline { links_path_of }
-import ./art/pixels { Pixels }
-import ./art/tracing { corners, paint_round_ring, places_on, straying, turning }
+import ../art/outline { links_path_of }
+import ../art/pixels { Pixels }
+import ../art/tracing { corners, paint_round_ring, places_on, straying, turning }
+import ../paint/painter { circle, half_turn }
+import ../paint/vector { Vector }
+import ../rules/floor { Picture }
+import ../rules/line { Line, Style }
+import ../rules/point { Point }
 import ./doodler {
   download, draw, hold, move_to, open_bare, shown_path, shown_width, store_open, stored_open,
 }
-import ./paint/painter { circle, half_turn }
-import ./paint/vector { Vector }
-import ./rules/floor { Picture }
-import ./rules/line { Line, Style }
-import ./rules/point { Point }
 
 with test_tabs
 

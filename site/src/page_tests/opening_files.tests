@@ -1,5 +1,5 @@
 import test_tabs { css, open_tab }
-import ./before_shelf { links_svg, old_lines, old_svg }
+import ../art/old_saves { old_lines, svg_before_curves, svg_before_shelf }
 import ./doodler {
   choose, download, draw, line_count, open_bare, open_file, rename_picture, scene, shelf_names,
   shelf_texts, shown_length,
@@ -39,7 +39,7 @@ test "a color SVG opens whole in another browser, and each time as a new picture
 test "a color SVG from before the shelf opens in its palette, with no pin, named after its file" {
   set_time_limit(120s)
   tab = open_bare()
-  open_file(tab, "lines-that-make-room (2).svg", old_svg)
+  open_file(tab, "lines-that-make-room (2).svg", svg_before_shelf)
   tab.reload()
   expect scene(tab)[2..] == old_lines and shelf_names(tab) == ["lines-that-make-room (2)*"]
 }
@@ -47,7 +47,7 @@ test "a color SVG from before the shelf opens in its palette, with no pin, named
 test "a color SVG from before lines were curves opens whole, and is drawn in curves" {
   set_time_limit(120s)
   tab = open_bare()
-  open_file(tab, "old.svg", links_svg)
+  open_file(tab, "old.svg", svg_before_curves)
   expect scene(tab)[2..] == old_lines + ["translate(10000 1000)", "181"]
   expect shelf_names(tab) == [`Tom & "Jo" <b>*`]
 }

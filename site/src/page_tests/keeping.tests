@@ -1,11 +1,11 @@
 import test_tabs { BrowserTab, open_blank_tab, open_tab, wait }
-import ./before_shelf { old_floor, old_lines, old_theme }
+import ../art/old_saves { old_floor, old_lines, old_theme }
+import ../rules/floor { Picture }
+import ../rules/samples { level }
 import ./doodler {
   choose, delete_picture, draw, extent, hold, is_near, lay_stripes, line_count, move_to, open_bare,
   open_key, scene, shelf_keys, shelf_names, shown_paint, shown_path, store_open, stored_open,
 }
-import ./rules/floor { Picture }
-import ./rules/samples { level }
 
 with test_tabs
 

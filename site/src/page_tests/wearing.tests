@@ -1,10 +1,10 @@
 import test_tabs { open_tab }
-import ./art/outline { path_of }
+import ../art/outline { path_of }
+import ../rules/line { Line }
+import ../rules/point { Point }
 import ./doodler {
   draw, extent, is_hint_usual, is_near, line_count, open_bare, shown_length, shown_path,
 }
-import ./rules/line { Line }
-import ./rules/point { Point }
 
 with test_tabs
 

@@ -1,16 +1,16 @@
 import json
 import test_tabs { css, open_tab, wait }
-import ./art/outline { path_of }
-import ./art/pixels { Pixels }
+import ../art/outline { path_of }
+import ../art/pixels { Pixels }
+import ../rules/floor { Picture, Shape }
+import ../rules/line { Line, Style }
+import ../rules/pin { Pin }
+import ../rules/point { Point }
+import ../rules/samples { level, ring }
 import ./doodler {
   choose, download, draw, hold, is_idle, line_count, move_to, open_bare, shelf_names, shown_paint,
   shown_path, store_open,
 }
-import ./rules/floor { Picture, Shape }
-import ./rules/line { Line, Style }
-import ./rules/pin { Pin }
-import ./rules/point { Point }
-import ./rules/samples { level, ring }
 
 with test_tabs
 

@@ -1,6 +1,6 @@
 import test_tabs { BrowserTab, css, open_tab, wait }
+import ../rules/floor { Picture, Shape }
 import ./doodler { extent, hold, is_near, line_count, move_to, open_bare, store_open }
-import ./rules/floor { Picture, Shape }
 
 with test_tabs
 

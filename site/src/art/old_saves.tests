@@ -1,5 +1,5 @@
-// What the last build without a shelf kept in the browser, and the SVG that it saved. The picture
-// is in Midnight, and has a line that's been pushed, a fine ring, a medium dot and a pin.
+// One picture, as older builds kept it in the browser and saved it as a file. It's in Midnight, and
+// has a line that's been pushed, a fine ring, a medium dot and a pin.
 
 const line =
   "4000,3600 4078,3600 4153,3600 4225,3600 4297,3600 4366,3600 4431,3600 4489,3600 4533,3600"
@@ -11,6 +11,7 @@ fn beads(places: Str) -> Text {
   `{"beads":[{"x":` + places.replace(",", `,"y":`).replace(" ", `},{"x":`) + `}],`
 }
 
+// What the last build without a shelf kept under the keys "picture" and "theme".
 pub const old_floor = `{"shape":"wide","lines":[`
   + beads(line)
   + `"is_closed":false,"style":{"paint":0,"weight":"bold"},"pushed_from":600},`
@@ -46,7 +47,8 @@ pub const old_lines: List<Text> = [
   "64",
 ]
 
-pub const old_svg = """
+// From that same build.
+pub const svg_before_shelf = """
   <svg xmlns='http://www.w3.org/2000/svg' width='1280' height='720'
     viewBox='0 0 12800 7200' fill='none' stroke-linecap='round' stroke-linejoin='round'>
   <rect width='12800' height='7200' fill='#15172e'/>
@@ -56,8 +58,8 @@ pub const old_svg = """
   </svg>
   """
 
-// The same picture's SVG from the last build that drew straight links, which had a shelf.
-pub const links_svg = """
+// From the last build that drew straight links, which had a shelf.
+pub const svg_before_curves = """
   <svg xmlns='http://www.w3.org/2000/svg' width='1280' height='720'
     viewBox='0 0 12800 7200' fill='none' stroke-linecap='round' stroke-linejoin='round'>
   <defs><desc>eyJuYW1lIjoiVG9tICYgXCJKb1wiIDxiPiIsInBpbnMiOlt7ImF0Ijp7IngiOjEwMDAwLCJ5IjoxMDAwfSwicmVhY2giOjI2MH1dfQ==</desc></defs>

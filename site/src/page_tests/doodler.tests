@@ -1,11 +1,11 @@
 // A doodler's hand and eyes, for the page tests. Places are in the floor's units.
 import json
 import test_tabs { BrowserTab, becomes_true, css, open_blank_tab, open_tab, wait }
-import ./art/artwork { Artwork, Name }
-import ./art/tracing { length_of, places_on }
-import ./rules/floor { Picture }
-import ./rules/point { Point }
-import ./shelf/packing { Kept, pack, unpack }
+import ../art/artwork { Artwork, Name }
+import ../art/tracing { length_of, places_on }
+import ../rules/floor { Picture }
+import ../rules/point { Point }
+import ../shelf/packing { Kept, pack, unpack }
 
 pub fn open_bare() -> BrowserTab {
   tab = open_tab("/")

@@ -1,5 +1,5 @@
 import test_tabs { BrowserTab, becomes_true, open_tab, wait }
-import ./art/tracing { places_on }
+import ../art/tracing { places_on }
 import ./doodler {
   draw, extent, flick, hold, is_hint_usual, is_idle, is_near, lay_stripes, line_count, move_to,
   open_bare, shown_length, shown_path, status,
