@@ -3,6 +3,7 @@ import json
 import test_tabs { BrowserTab, becomes_true, css, open_blank_tab, open_tab, wait }
 import ../art/artwork { Artwork, Name }
 import ../art/tracing { length_of, places_on }
+import ../paint/painter { circle }
 import ../rules/floor { Picture }
 import ../rules/point { Point }
 import ../shelf/packing { Kept, pack, unpack }
@@ -24,6 +25,21 @@ pub fn open_floor(picture: Picture) -> BrowserTab {
 fn packed(name: Name, picture: Picture) -> Text {
   floor = picture.checked() else panic("the floor is legal")
   pack(Kept { artwork: Artwork { name, theme: :playroom, floor }, changed: 1 })
+}
+
+// A fine ring with a bold dot in it, and a pin on the ring.
+pub fn open_egg() -> BrowserTab {
+  tab = open_bare()
+  tab.click("Fine")
+  draw(tab, circle(6000, 3600, 900.0))
+  tab.click("Bold")
+  draw(tab, [(6000, 3600)])
+  tab.click("Pin")
+  draw(tab, [(6900, 3600)])
+  tab.click("Brush")
+  expect shown_path(tab, 1).ends_with("Z") and line_count(tab) == 2 and tab.count(css(".pin")) == 1
+  rename_picture(tab, "Picture 1", "Egg")
+  tab
 }
 
 pub fn choose(tab: BrowserTab, menu: Str, item: Str) {

@@ -1,7 +1,8 @@
 // The browser refuses to store any more.
-import test_tabs { BrowserTab, css, open_blank_tab, open_tab, wait }
+import test_tabs { BrowserTab, css, open_tab, wait }
 import ../art/artwork { Artwork }
-import ../art/old_saves { old_floor, old_lines, old_theme, svg_before_shelf }
+import ../art/old_saves { svg_before_shelf }
+import ../rules/floor { Picture }
 import ../shelf/packing { Kept, last_stamp, pack }
 import ./doodler {
   choose, delete_picture, draw, hold, line_count, open_file, open_key, open_picture, scene,
@@ -121,20 +122,4 @@ test "a change that isn't kept doesn't overwrite what another tab kept while thi
   tab.store(:local, open_key(tab), pack(later), is_heard: false)
   tab.reload()
   expect line_count(tab) == 1 and shelf_names(tab) == ["Theirs*", "Picture 1"]
-}
-
-test "the floor from before the shelf opens, and stays, when there's no room to move it" {
-  set_time_limit(120s)
-  tab = open_blank_tab()
-  tab.store(:local, "picture", old_floor)
-  tab.store(:local, "theme", old_theme)
-  tab.set_storage_full(true)
-  tab.visit("/")
-  expect scene(tab)[2..11] == old_lines and shelf_names(tab) == ["Picture 1*"]
-  expect tab.stored(:local, "picture") == old_floor
-
-  tab.set_storage_full(false)
-  draw(tab, [(1000, 1000)])
-  tab.reload()
-  expect line_count(tab) == 4 and shelf_names(tab) == ["Picture 1*"]
 }

@@ -1,5 +1,8 @@
+// A first visit, and starting another picture with New.
 import test_tabs { becomes_true, css, open_blank_tab, open_tab, wait }
-import ./doodler { choose, draw, extent, is_near, line_count, open_bare, scene }
+import ./doodler {
+  choose, draw, extent, is_near, lay_stripes, line_count, open_bare, scene, shelf_keys, shown_paint,
+}
 
 with test_tabs
 
@@ -20,6 +23,32 @@ test "a new floor isn't a step to undo, and the last picture stays as it was" {
   expect becomes_true(5s, () => line_count(tab) >= 2) and tab.count(css(".pin")) == 3
   expect tab.is_disabled("Undo") and tab.is_disabled("Redo")
   expect scene(open_tab("/")) == mine
+}
+
+test "an untouched floor outlasts a reload, but isn't kept" {
+  set_time_limit(120s)
+  tab = open_bare()
+  lay_stripes(tab)
+  stripes = scene(tab)
+  tab.reload()
+  expect scene(tab) == stripes
+  choose(tab, "New", "Bare floor")
+  expect shelf_keys(tab) == []
+}
+
+test "a stroke, a pin or a palette keeps a new floor, and the next takes its palette" {
+  set_time_limit(120s)
+  tab = open_bare()
+  choose(tab, "Palette", "Playroom")
+  expect shelf_keys(tab) == []
+  choose(tab, "Palette", "Midnight")
+  for tool in ["Pin", "Brush"] {
+    choose(tab, "New", "Bare floor")
+    tab.click(tool)
+    draw(tab, [(1000, 1000)])
+  }
+
+  expect shelf_keys(tab).size == 3 and shown_paint(tab, 1) == "#ff5d8f"
 }
 
 test "a phone gets a tall floor, which fits and takes a stroke where it's drawn" {

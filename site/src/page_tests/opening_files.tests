@@ -1,3 +1,4 @@
+// Opening an SVG from the shelf.
 import test_tabs { css, open_tab }
 import ../art/old_saves { old_lines, svg_before_curves, svg_before_shelf }
 import ./doodler {

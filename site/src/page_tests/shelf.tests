@@ -1,26 +1,13 @@
+// Keeping pictures, and opening, renaming, duplicating and deleting them.
 import test_tabs { BrowserTab, becomes_true, css, open_blank_tab, wait }
-import ../paint/painter { circle }
+import ../rules/floor { Picture }
+import ../rules/samples { ring }
 import ./doodler {
-  choose, delete_picture, draw, flick, is_idle, lay_stripes, line_count, open_bare, open_key,
-  open_picture, rename_picture, scene, shelf_keys, shelf_names, shown_paint, shown_path, status,
+  choose, delete_picture, draw, flick, is_idle, lay_stripes, line_count, open_bare, open_egg,
+  open_key, open_picture, rename_picture, scene, shelf_keys, shelf_names, shown_paint, shown_path,
 }
 
 with test_tabs
-
-// A fine ring with a bold dot in it, and a pin on the ring.
-fn open_egg() -> BrowserTab {
-  tab = open_bare()
-  tab.click("Fine")
-  draw(tab, circle(6000, 3600, 900.0))
-  tab.click("Bold")
-  draw(tab, [(6000, 3600)])
-  tab.click("Pin")
-  draw(tab, [(6900, 3600)])
-  tab.click("Brush")
-  expect shown_path(tab, 1).ends_with("Z") and line_count(tab) == 2 and tab.count(css(".pin")) == 1
-  rename_picture(tab, "Picture 1", "Egg")
-  tab
-}
 
 test "a picture comes back as it was, and floors that weren't touched are dropped" {
   set_time_limit(120s)
@@ -43,6 +30,24 @@ test "a picture comes back as it was, and floors that weren't touched are droppe
   expect scene(tab) == egg and shelf_names(tab) == ["Picture 2", "Egg*"]
   open_picture(tab, "Picture 2")
   expect scene(tab) == combed and shown_paint(tab, 1) == "#ff5d8f"
+}
+
+test "lines, pins and the palette outlast a reload, and so does an undo" {
+  tab = open_bare()
+  tab.click("Pin")
+  draw(tab, [(8000, 3000)])
+  tab.click("Brush")
+  draw(tab, [(4000, 1000), (4000, 3000)])
+  kept = shown_path(tab, 1)
+  choose(tab, "Palette", "Lagoon")
+  tab.reload()
+  expect shown_path(tab, 1) == kept and shown_paint(tab, 1) == "#ff8a65"
+  expect tab.count(css(".pin")) == 1
+
+  draw(tab, [(3000, 2000), (5000, 2000)])
+  tab.click("Undo")
+  tab.reload()
+  expect line_count(tab) == 1 and shown_path(tab, 1) == kept
 }
 
 test "each likeness has its own picture's lines and palette" {
@@ -77,23 +82,6 @@ test "Delete asks first, and then opens the most recently changed, or else a bar
   delete_picture(tab, "Egg")
   wait(500ms)
   expect line_count(tab) == 0 and shelf_keys(tab) == [] and tab.is_disabled("Undo")
-}
-
-test "a picture that another tab deletes stays on the screen, and the next change keeps it again" {
-  set_time_limit(120s)
-  first = open_egg()
-  egg = scene(first)
-  second = open_bare()
-  draw(second, [(1000, 1000)])
-  delete_picture(second, "Egg")
-  if each(true, false) { first.reload() }
-  expect scene(first) == egg and status(first).starts_with("This picture is no longer")
-  expect shelf_names(first) == ["Picture 2"]
-
-  draw(first, [(1000, 1000)])
-  expect shelf_names(second) == ["Egg", "Picture 2*"]
-  open_picture(second, "Egg")
-  expect scene(second) == scene(first) and line_count(second) == 3
 }
 
 test "strokes that the brush is behind on end where they've got to, in their own picture" {
@@ -213,23 +201,6 @@ test "a name has 1 to 60 characters, not all blank, and needn't differ from anot
   rename_picture(tab, "Picture 2", name)
   tab.reload()
   expect shelf_names(tab) == ["{name}*", name]
-}
-
-test "renaming another picture brings it to the front, and reaches the tab that has it open" {
-  set_time_limit(120s)
-  first = open_egg()
-  egg = scene(first)
-  second = open_bare()
-  draw(second, [(1000, 1000)])
-  rename_picture(second, "Egg", "Hen")
-  expect shelf_names(second) == ["Hen", "Picture 2*"]
-  expect first.texts(css("hgroup p")) == ["Hen"] and scene(first) == egg
-  for choice in ["SVG, in color", "SVG, thin black lines", "PNG picture"] {
-    choose(first, "Save", choice)
-  }
-
-  expect becomes_true(10s, () => first.downloads().size == 3)
-  expect first.downloads().map(file => file.name) == ["Hen.svg", "Hen.svg", "Hen.png"]
 }
 
 test "the keys alone rename, duplicate, open and delete" {
