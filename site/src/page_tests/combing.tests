@@ -1,4 +1,5 @@
-import test_tabs { BrowserTab, becomes_true, open_tab, wait }
+// Pushing through many stripes at once.
+import test_tabs { becomes_true, open_tab, wait }
 import ../art/tracing { places_on }
 import ./doodler {
   draw, extent, flick, hold, is_hint_usual, is_idle, is_near, lay_stripes, line_count, move_to,
@@ -7,15 +8,10 @@ import ./doodler {
 
 with test_tabs
 
-fn open_stripes() -> BrowserTab {
-  tab = open_tab("/")
-  lay_stripes(tab)
-  tab
-}
-
 test "the brush lags behind a flick through 22 stripes, is drawn on its way, and catches up" {
   set_time_limit(120s)
-  tab = open_stripes()
+  tab = open_tab("/")
+  lay_stripes(tab)
   flick(tab, (800, 3600), (8000, 3600))
   wait(150ms)
   expect 2000 < extent(tab, 23).right < 7000
@@ -24,30 +20,10 @@ test "the brush lags behind a flick through 22 stripes, is drawn on its way, and
   for n in 2..=22 { expect extent(tab, n - 1).right < extent(tab, n).right }
 }
 
-test "undo is answered while the brush is still behind" {
-  set_time_limit(120s)
-  tab = open_stripes()
-  first = shown_path(tab, 1)
-  flick(tab, (800, 3600), (8000, 3600))
-  wait(200ms)
-  expect not is_idle(tab) and shown_path(tab, 1) != first
-  tab.click("Undo")
-  expect is_idle(tab) and line_count(tab) == 22 and shown_path(tab, 1) == first
-}
-
-test "a stroke outlasts a reload while the brush is still behind" {
-  set_time_limit(120s)
-  tab = open_stripes()
-  flick(tab, (800, 3600), (8000, 3600))
-  wait(200ms)
-  expect not is_idle(tab) and line_count(tab) == 23
-  tab.reload()
-  expect line_count(tab) == 23
-}
-
 test "the page says that there's no room only when the stripes are packed against the edge" {
   set_time_limit(120s)
-  tab = open_stripes()
+  tab = open_tab("/")
+  lay_stripes(tab)
   hold(tab, [(800, 3600), (12_400, 3600)])
   expect becomes_true(3s, () => status(tab).starts_with("No more room"))
   expect extent(tab, 23).right > 8800 and extent(tab, 22).right >= 12_500
@@ -71,7 +47,8 @@ test "a brush that has packed stripes against the edge is led back out, and undo
 
 test "eight combings wear no line below half, with a reload before each and an undo and redo after" {
   set_time_limit(480s)
-  tab = open_stripes()
+  tab = open_tab("/")
+  lay_stripes(tab)
   var painted = List.filled_by(22, i => shown_length(tab, i + 1))
   for i, y in [1500, 2550, 3600, 4650, 5700, 2000, 3100, 4200] {
     (from, to) = if i % 2 == 0 { (800, 8800) } else { (12_000, 4000) }

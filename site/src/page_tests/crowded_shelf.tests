@@ -1,3 +1,4 @@
+// A shelf with many large pictures on it.
 import test_tabs { becomes_true, css, open_blank_tab, wait }
 import ../art/artwork { Artwork }
 import ../art/line_art { color_svg_of }

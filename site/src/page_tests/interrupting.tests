@@ -5,7 +5,10 @@ import ../paint/vector { Vector }
 import ../rules/floor { Picture }
 import ../rules/pin { Pin }
 import ../rules/point { Point }
-import ./doodler { extent, flick, hold, is_near, line_count, open_floor, store_open }
+import ./doodler {
+  extent, flick, hold, is_idle, is_near, lay_stripes, line_count, open_floor, shown_path,
+  store_open,
+}
 
 with test_tabs
 
@@ -43,6 +46,17 @@ fn come_back(tab: BrowserTab, leaving: Leaving) -> BrowserTab {
   open_tab("/")
 }
 
+test "a stroke outlasts a reload while the brush is still behind" {
+  set_time_limit(120s)
+  tab = open_tab("/")
+  lay_stripes(tab)
+  flick(tab, (800, 3600), (8000, 3600))
+  wait(200ms)
+  expect not is_idle(tab) and line_count(tab) == 23
+  tab.reload()
+  expect line_count(tab) == 23
+}
+
 test "however the page is left while the brush is behind, each stroke is kept in full" {
   set_time_limit(120s)
   tab = open_band()
@@ -67,6 +81,18 @@ test "a tab that's left with nothing new saves nothing over what it hasn't heard
   theirs = Picture { shape: :wide, lines: [painter.stripe(Vector(900.0, 900.0), 0)], pins: [] }
   store_open(tab, theirs, is_heard: false)
   expect line_count(come_back(tab, each(Leaving.all))) == 1
+}
+
+test "undo is answered while the brush is still behind" {
+  set_time_limit(120s)
+  tab = open_tab("/")
+  lay_stripes(tab)
+  first = shown_path(tab, 1)
+  flick(tab, (800, 3600), (8000, 3600))
+  wait(200ms)
+  expect not is_idle(tab) and shown_path(tab, 1) != first
+  tab.click("Undo")
+  expect is_idle(tab) and line_count(tab) == 22 and shown_path(tab, 1) == first
 }
 
 test "undo takes back only the last stroke, though the brush hasn't got to it" {

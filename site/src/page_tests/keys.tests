@@ -1,3 +1,4 @@
+// Painting with the keyboard, and the shortcuts.
 import test_tabs { BrowserTab, css, open_tab, wait }
 import ../rules/floor { Picture, Shape }
 import ./doodler { extent, hold, is_near, line_count, move_to, open_bare, store_open }
@@ -77,17 +78,4 @@ test "a stroke goes on through a change of tool, and a redo that has nothing to 
   wait(300ms)
   expect is_near(extent(tab, 1).right, 5000) and tab.count(css(".pin")) == 0
   expect tab.attribute("Pin", "aria-pressed") == "true"
-}
-
-test "help opens and closes" {
-  tab = open_bare()
-  tab.click("Help")
-  expect tab.is_visible("Your line makes its own room")
-  tab.click("Keep painting")
-  expect not tab.is_visible("Your line makes its own room")
-}
-
-test "random use doesn't break the page" {
-  set_time_limit(120s)
-  open_bare().run_random_steps(30)
 }

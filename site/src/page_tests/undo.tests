@@ -1,3 +1,4 @@
+// Undo and Redo. interrupting.tests has them while the brush is behind the hand.
 import test_tabs { css, wait }
 import ../rules/floor { Picture }
 import ../rules/samples { level }

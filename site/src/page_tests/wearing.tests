@@ -1,3 +1,4 @@
+// A line that's pushed keeps half of its painted length.
 import test_tabs { open_tab }
 import ./doodler { draw, extent, is_hint_usual, is_near, line_count, open_bare, shown_length }
 
