@@ -9,7 +9,8 @@ import ../rules/floor { Picture }
 import ../rules/line { Line, Style }
 import ../rules/point { Point }
 import ./doodler {
-  download, draw, hold, move_to, open_bare, shown_path, shown_width, store_open, stored_open,
+  download, draw, hold, move_to, open_bare, shown_path, shown_ring, shown_width, store_open,
+  stored_open,
 }
 
 with test_tabs
@@ -111,7 +112,7 @@ test "a bold line bends away from the brush, and all its paint in a pin's ring s
   tab.click("Pin")
   draw(tab, [(6400, 3600)])
   (was, pin) = (shown_path(tab, 1), Vector(6400.0, 3600.0))
-  radius = tab.attribute(css(".pin-ring"), "r")?.to_int() else panic("the pin has a ring")
+  radius = shown_ring(tab)
 
   tab.click("Brush")
   draw(tab, [(4000, 2600), (9000, 2600)])

@@ -162,6 +162,11 @@ pub fn shown_width(tab: BrowserTab, number: Int) -> Text {
   line_attribute(tab, number, "stroke-width")
 }
 
+// The radius of the ring of the floor's only pin.
+pub fn shown_ring(tab: BrowserTab) -> Int {
+  tab.attribute(css(".pin-ring"), "r")?.to_int() else panic("the pin has a ring")
+}
+
 // All that the floor shows: its shape and ground, each line's path, paint and width, and each pin.
 pub fn scene(tab: BrowserTab) -> List<Text> {
   var parts = ["viewBox", "style"].filter_map(name => tab.attribute(css(".floor"), name))

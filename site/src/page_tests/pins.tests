@@ -1,8 +1,8 @@
 // Placing pins and pulling them out, and what the brush does at one.
 import test_tabs { css, wait }
-import ../rules/samples { ring }
 import ./doodler {
-  draw, extent, hold, is_hint_usual, is_near, line_count, move_to, open_bare, shown_path, status,
+  draw, extent, hold, is_hint_usual, is_near, line_count, move_to, open_bare, scene, shown_path,
+  shown_ring, status,
 }
 
 with test_tabs
@@ -13,7 +13,7 @@ test "a pin stops the brush and says so, until it's pulled out" {
   pinned = shown_path(tab, 1)
   tab.click("Pin")
   draw(tab, [(4000, 3000), (4600, 3000)])
-  expect is_near(tab.attribute(css(".pin-ring"), "r")?.to_int() else 0, 600)
+  expect is_near(shown_ring(tab), 600)
 
   tab.click("Brush")
   hold(tab, [(2000, 3000), (6000, 3000)])
@@ -39,6 +39,23 @@ test "a click on a pin's head pulls out that pin, and not a newer one beside it"
   draw(tab, [(4200, 3000)])
   draw(tab, [(4070, 3000)])
   expect tab.attribute(css(".pin"), "transform") == "translate(4200 3000)"
+}
+
+test "a pin is dragged out only so far, and one that's being sized goes as the window loses focus" {
+  tab = open_bare()
+  tab.click("Pin")
+  draw(tab, [(3000, 3600), (6500, 3600)])
+  expect shown_ring(tab) == 1921
+  first = scene(tab)
+  hold(tab, [(9000, 3600), (9600, 3600)])
+  expect tab.count(css(".pin")) == 2
+
+  // A tab loses the focus as it's hidden.
+  tab.hide()
+  tab.show()
+  tab.pointer_up()
+  wait(100ms)
+  expect scene(tab) == first
 }
 
 test "a stuck brush goes on when it's led clear" {

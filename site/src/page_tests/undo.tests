@@ -2,7 +2,10 @@
 import test_tabs { css, wait }
 import ../rules/floor { Picture }
 import ../rules/samples { level }
-import ./doodler { draw, hold, line_count, move_to, open_bare, open_floor, shown_path }
+import ./doodler {
+  choose, draw, flick, hold, line_count, move_to, open_bare, open_floor, scene, shown_paint,
+  shown_path,
+}
 
 with test_tabs
 
@@ -49,4 +52,33 @@ test "undo in the middle of a stroke takes it away, and the rest of the drag doe
   tab.pointer_up()
   wait(300ms)
   expect line_count(tab) == 1 and shown_path(tab, 1) == first
+}
+
+test "undo goes back 100 steps and no further, and redo brings them all back" {
+  set_time_limit(480s)
+  tab = open_bare()
+  for i in 0..105 {
+    place = (1000 + 700 * (i % 15), 1000 + 700 * (i / 15))
+    flick(tab, place, place)
+    wait(50ms)
+  }
+
+  dots = scene(tab)
+  expect line_count(tab) == 105
+  for _ in 0..100 { tab.click("Undo") }
+  expect line_count(tab) == 5 and tab.is_disabled("Undo")
+  for n in 1..=5 { expect shown_path(tab, n) == "M{300 + 700 * n},1000Z" }
+  for _ in 0..100 { tab.click("Redo") }
+  expect scene(tab) == dots and tab.is_disabled("Redo")
+}
+
+test "undo and redo change the floor, and leave the palette as it is" {
+  tab = open_bare()
+  for x in [1000, 2000] { draw(tab, [(x, 1000)]) }
+  choose(tab, "Palette", "Midnight")
+  tab.click("Undo")
+  expect line_count(tab) == 1 and shown_paint(tab, 1) == "#ff5d8f"
+  choose(tab, "Palette", "Clay")
+  tab.click("Redo")
+  expect line_count(tab) == 2 and [1, 2].map(n => shown_paint(tab, n)) == ["#b5482a", "#dd8b4b"]
 }
