@@ -1,9 +1,10 @@
 // Pictures for the tests of what's kept and what's saved, with every part generated.
-import ../rules/floor { Floor, Shape }
+import ../paint/vector { Vector }
+import ../rules/floor { Shape }
 import ../rules/line { Line, Style }
 import ../rules/pin { Pin }
 import ../rules/point { Point }
-import ../rules/samples { level, ring }
+import ../rules/samples { floor_of, level, ring, stripe }
 import ./artwork { Artwork, Name }
 import ./theme { Theme }
 
@@ -19,7 +20,7 @@ pub fn Recipe.artwork(self) -> Artwork {
     line = match mark.figure {
       :dot => Line { beads: [Point(x, y)] }
       :stripe => level(x, y, beads: 5)
-      :circle => ring(x, y, 300)
+      :circle => ring(Vector(F64(x), F64(y)), 300.0)
     }
 
     pushed_from = if mark.is_pushed { some(line.measure_painted() * 3 / 2) } else { none }
@@ -29,6 +30,6 @@ pub fn Recipe.artwork(self) -> Artwork {
   Artwork {
     name: Name.of(@name) else "Egg",
     theme: @theme,
-    floor: Floor.of(@shape, lines, @pins) else panic("the marks are far apart"),
+    floor: floor_of(lines, @pins, shape: @shape),
   }
 }

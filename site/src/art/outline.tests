@@ -1,13 +1,12 @@
 // The curves of any lines that the floor allows, measured from their paths' text.
-import ../paint/painter { direction }
 import ../paint/vector { Vector }
 import ../rules/floor { Floor }
+import ../rules/samples { Degrees, direction, floor_of, ring }
 import ./line_art { svg_of }
 import ./tracing { corners, places_on, straying, turning }
 
 type Link = Int where 3 <= it <= 119
 type Turn = Int where -88 <= it <= 88
-type Degrees = Int where 0 <= it < 360
 
 // Numbers are shortest near the floor's corner, where a path grows most.
 type Start = Int where 0 <= it <= 1200
@@ -49,7 +48,7 @@ test "any open line has no corner, and keeps its course and its ends" (walk: Wal
 type Radius = Int where 80 <= it <= 900
 
 test "any ring has no corner, keeps its course, and turns evenly" (radius: Radius) {
-  line = painter.ring(Vector(F64(radius), F64(radius)), F64(radius))
+  line = ring(Vector(F64(radius), F64(radius)), F64(radius))
   expect is_legal(line)
   check_curve(line)
 
@@ -60,7 +59,7 @@ test "any ring has no corner, keeps its course, and turns evenly" (radius: Radiu
 
 test "a file is at most three times as large, even where its numbers are shortest" {
   edge = List.filled_by(16, i => Point(i % 2, 61 * i))
-  floor = Floor.of(:wide, [Line { beads: edge }], []) else panic("the line is legal")
+  floor = floor_of([Line { beads: edge }])
   check_curve(floor.lines[0])
   expect svg_of(floor, :pen).size <= 3 * svg_of(floor, :pen, outline: :links).size
 }

@@ -3,9 +3,9 @@ import test_tabs { becomes_true, css, open_blank_tab, wait }
 import ../art/artwork { Artwork }
 import ../art/line_art { color_svg_of }
 import ../art/theme { Theme }
-import ../rules/floor { Floor }
 import ../rules/line { Line, Style, paint_count }
 import ../rules/point { Point }
+import ../rules/samples { floor_of }
 import ../shelf/packing { Kept, pack }
 import ./doodler { choose, draw, line_count, open_picture, shelf_texts }
 
@@ -19,7 +19,7 @@ fn crowded(number: Size) -> Artwork {
     pushed_from: 12_000 + row,
   })
 
-  floor = Floor.of(:wide, lines, []) else panic("the rows are far enough apart")
+  floor = floor_of(lines)
   Artwork { name: "Floor {number}", theme: Theme.all[number % Theme.all.size], floor }
 }
 

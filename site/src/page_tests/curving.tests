@@ -3,11 +3,12 @@ import test_tabs { BrowserTab, css, wait }
 import ../art/outline { links_path_of }
 import ../art/pixels { Pixels }
 import ../art/tracing { corners, paint_round_ring, places_on, straying, turning }
-import ../paint/painter { circle, half_turn }
+import ../paint/painter { circle }
 import ../paint/vector { Vector }
 import ../rules/floor { Picture }
 import ../rules/line { Line, Style }
 import ../rules/point { Point }
+import ../rules/samples { half_turn }
 import ./doodler {
   download, draw, hold, move_to, open_bare, shown_path, shown_ring, shown_width, store_open,
   stored_open,

@@ -1,6 +1,7 @@
 // The files that Save downloads. curving.tests checks the curves in them.
 import test_tabs
 import ../art/pixels { Pixels }
+import ../paint/vector { Vector }
 import ../rules/floor { Picture, Shape }
 import ../rules/line { Line, Style }
 import ../rules/pin { Pin }
@@ -47,7 +48,7 @@ test "a PNG shows each line in its paint and width, on the palette's ground, and
   (shape, width, height) = each((Shape.wide, 2560, 1440), (Shape.tall, 1440, 2560))
   lines = [
     Line { ..level(6000, 7000), style: Style { paint: 0, weight: :fine } },
-    Line { ..ring(3000, 2000, 600), style: Style { paint: 1, weight: :medium } },
+    Line { ..ring(Vector(3000.0, 2000.0), 600.0), style: Style { paint: 1, weight: :medium } },
     Line { beads: [Point(1000, 5000)], style: Style { paint: 4, weight: :bold } },
   ]
 

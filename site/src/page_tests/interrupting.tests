@@ -1,10 +1,10 @@
 // Whatever comes between the hand and the brush, what the hand has drawn isn't lost.
 import test_tabs { BrowserTab, css, open_tab, wait }
-import ../paint/painter
 import ../paint/vector { Vector }
 import ../rules/floor { Picture }
 import ../rules/pin { Pin }
 import ../rules/point { Point }
+import ../rules/samples { stripe }
 import ./doodler {
   extent, flick, hold, is_idle, is_near, lay_stripes, line_count, open_floor, shown_path,
   store_open,
@@ -16,7 +16,7 @@ const stripes = 30
 
 fn open_band(pins: [Pin] = []) -> BrowserTab {
   lines = List.filled_by(stripes, i => {
-    painter.stripe(Vector(1500.0 + 200.0 * F64(i), 3000.0), 0, beads: 61)
+    stripe(Vector(1500.0 + 200.0 * F64(i), 3000.0), 0, beads: 61)
   })
 
   open_floor(Picture { shape: :wide, lines, pins })
@@ -78,7 +78,7 @@ test "however the page is left while the button is down, the line so far is kept
 test "a tab that's left with nothing new saves nothing over what it hasn't heard of" {
   set_time_limit(120s)
   tab = open_band()
-  theirs = Picture { shape: :wide, lines: [painter.stripe(Vector(900.0, 900.0), 0)], pins: [] }
+  theirs = Picture { shape: :wide, lines: [stripe(Vector(900.0, 900.0), 0)], pins: [] }
   store_open(tab, theirs, is_heard: false)
   expect line_count(come_back(tab, each(Leaving.all))) == 1
 }

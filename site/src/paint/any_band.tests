@@ -4,7 +4,8 @@ import ../rules/floor { Floor }
 import ../rules/line { Line, Style }
 import ../rules/pin { Pin }
 import ../rules/point { Point }
-import ./painter { direction, paint, reaches, ring, stripe, tip, whole }
+import ../rules/samples { Degrees, direction, floor_of, ring, stripe }
+import ./painter { paint, reaches, tip, whole }
 import ./stroke { Stroke }
 import ./vector { Vector }
 
@@ -13,7 +14,6 @@ const middle = Vector(6400.0, 3600.0)
 // This many lines lie across the brush's way, which is as many as fit at every angle.
 type Count = Int where 1 <= it <= 32
 type Gap = Int where 142 <= it <= 260
-type Degrees = Int where 0 <= it < 360
 type Slant = Int where -30 <= it <= 30
 
 // Stripes or nested rings, that the brush meets at a slant.
@@ -39,7 +39,7 @@ fn Band.floor(self, front: Vector) -> Floor {
     List.filled_by(@count, i => stripe(@past(front, @pitch() * F64(i)), @facing))
   }
 
-  Floor.of(:wide, lines, []) else panic("the band's lines are legal")
+  floor_of(lines)
 }
 
 // The place on the brush's way that's this far beyond the band's front.
@@ -85,7 +85,7 @@ test "a band as thick as the floor can hold gives way" {
   set_time_limit(120s)
   stripes = List.filled_by(72, i => stripe(Vector(500.0 + 150.0 * F64(i), 3600.0), 0))
   rings = List.filled_by(22, i => ring(Vector(4000.0, 3600.0), 200.0 + 150.0 * F64(i)))
-  var floor = Floor.of(:wide, each(stripes, rings), []) else panic("the test's lines are legal")
+  var floor = floor_of(each(stripes, rings))
   expect reaches(edit floor, (300, 3600), (1400, 3600))
 }
 
@@ -136,7 +136,7 @@ fn with_tight_spot(floor: Floor) -> Floor {
   })
 
   pins = [270, 1530].map(y => Pin { at: Point(654, y), reach: 620 })
-  Floor.of(:wide, floor.lines + row, floor.pins + pins) else panic("the corner is free")
+  floor_of(floor.lines + row, floor.pins + pins)
 }
 
 // Stripes that are pinned at their ends have to stretch to give way.
@@ -146,7 +146,7 @@ fn pinned_stripes(count: Int, facing: Int) -> Floor {
   })
 
   pins = lines.flat_map(line => [Pin { at: line.beads[0] }, Pin { at: line.beads[40] }])
-  Floor.of(:wide, lines, pins) else panic("the test's lines are legal")
+  floor_of(lines, pins)
 }
 
 test "a tight spot in a far corner doesn't stop the brush" {

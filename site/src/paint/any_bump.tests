@@ -2,13 +2,13 @@
 // one that goes on pushing.
 import ../rules/floor { Floor }
 import ../rules/pin { Pin, Reach }
-import ./painter { Pace, beads_under, bump, direction, follows, lead, lift, stripe, tip }
+import ../rules/samples { Degrees, direction, floor_of, stripe }
+import ./painter { Pace, beads_under, bump, follows, lead, lift, tip }
 import ./vector { Vector }
 
 // The place on the pin's rim that the brush makes for.
 const contact = Vector(6400.0, 3600.0)
 
-type Degrees = Int where 0 <= it < 360
 type Slant = Int where -75 <= it <= 75
 type Stripes = Int where 0 <= it <= 5
 type RunUp = Int where 200 <= it <= 1200
@@ -25,7 +25,7 @@ fn Bump.floor(self) -> Floor {
     stripe(contact.plus(direction(@facing).times(100.0 - 200.0 * F64(i))), @facing, beads: 41)
   })
 
-  Floor.of(:wide, lines, [@pin()]) else panic("the test's lines are legal")
+  floor_of(lines, [@pin()])
 }
 
 // A brush that glances off a band slips along it, so with stripes the slant is a third as much.
@@ -125,7 +125,7 @@ test "a brush that has packed a thick band against the edge turns through it to 
   set_time_limit(120s)
   front = 12_000.0 - 200.0 * F64(count)
   lines = List.filled_by(count, i => stripe(Vector(front + 200.0 * F64(i), 3600.0), 0, beads: 61))
-  var floor = Floor.of(:wide, lines, []) else panic("the test's lines are legal")
+  var floor = floor_of(lines)
   hand = Vector(12_700.0, 3600.0)
   var stroke = bump(edit floor, Vector(front - 250.0, 3600.0), hand)
   to = tip(floor).plus(direction(if is_leftward { -turn } else { turn }).times(1200.0))

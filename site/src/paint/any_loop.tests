@@ -1,13 +1,13 @@
 // A loop closes wherever it starts, and gives way on a bare floor whatever is in it.
 import ../rules/floor { Floor, Shape }
 import ../rules/line { Style }
-import ./painter { circle, direction, encloses, lift, paint, reaches, whole }
+import ../rules/samples { Degrees, direction, ring }
+import ./painter { circle, encloses, lift, paint, reaches, whole }
 import ./stroke { Stage, Stroke }
 import ./vector { Vector }
 
 const middle = Vector(6400.0, 3600.0)
 
-type Degrees = Int where 0 <= it < 360
 type Radius = Int where 250 <= it <= 600
 type Percent = Int where 0 <= it <= 100
 type Length = Int where 0 <= it <= 400

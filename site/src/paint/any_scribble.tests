@@ -6,11 +6,10 @@ import ../rules/floor { Floor, Shape }
 import ../rules/line { Line, Style }
 import ../rules/pin { Pin }
 import ../rules/point { Point }
+import ../rules/samples { direction, floor_of, ring, stripe }
 import ./easel { Easel }
 import ./forces { on_floor }
-import ./painter {
-  direction, has_crossing, is_bare, links, links_in_rings, ring, stripe, surrounds, tip,
-}
+import ./painter { has_crossing, is_bare, links, links_in_rings, surrounds, tip }
 import ./stroke { Stage }
 import ./vector { Vector }
 
@@ -87,7 +86,7 @@ fn Scene.place(self, offset: (Offset, Offset)) -> Vector {
 
 fn Scene.floor(self) -> Floor {
   wrapping = List.filled_by(@layers, i => ring(@middle(), 1025.0 + 145.0 * F64(i)))
-  Floor.of(@shape, nest(@middle()) + wrapping, []) else panic("the scene's lines are legal")
+  floor_of(nest(@middle()) + wrapping, shape: @shape)
 }
 
 type Doodle =
@@ -151,7 +150,7 @@ fn crowded_floor() -> Floor {
 
   nests = [1300.0, 3600.0, 5900.0].flat_map(y => nest(Vector(6400.0, y)))
   pins = [(6400, 3600), (7200, 1300), (5000, 5000)].map(((x, y)) => Pin { at: Point(x, y) })
-  Floor.of(:wide, stripes + nests, pins) else panic("the crowd's lines are legal")
+  floor_of(stripes + nests, pins)
 }
 
 test "on a floor that's full from edge to edge, scribbles cross nothing and the loops and pins hold" {

@@ -1,7 +1,8 @@
 // Wherever the brush comes down, a hand that only trembles leaves a dot.
-import ../rules/floor { Floor, Shape }
+import ../rules/floor { Shape }
 import ../rules/line { Line, Style }
-import ./painter { lead, lift, stripe, tip }
+import ../rules/samples { floor_of, stripe }
+import ./painter { lead, lift, tip }
 import ./stroke { Stroke }
 import ./vector { Vector }
 
@@ -25,7 +26,7 @@ test "a trembling tap leaves one dot near the hand, at the edge or on a line" (
 ) {
   hand = if is_on_line { place.at().mix(Vector(3600.0, 3600.0), 0.5) } else { place.at() }
   lines: List<Line> = if is_on_line { [stripe(hand, place.across)] } else { [] }
-  var floor = Floor.of(place.shape, lines, []) else panic("the test's line is legal")
+  var floor = floor_of(lines, shape: place.shape)
   var stroke = Stroke(hand, Style {})
   for (x, y) in trembles {
     lead(edit stroke, edit floor, hand.plus(Vector(F64(x), F64(y))))

@@ -3,14 +3,12 @@ import random
 import ../rules/floor { Floor }
 import ../rules/line { Line }
 import ../rules/pin { Pin }
-import ./painter {
-  circle, direction, encloses, has_crossing, length, paint, reaches, stripe, tip, turns, whole,
-}
+import ../rules/samples { Degrees, direction, floor_of, stripe }
+import ./painter { circle, encloses, has_crossing, length, paint, reaches, tip, turns, whole }
 import ./vector { Vector }
 
 const middle = Vector(6400.0, 3600.0)
 
-type Degrees = Int where 0 <= it < 360
 type Length = Int where 200 <= it <= 3000
 type Miss = Int where -60 <= it <= 60
 type Stripes = Int where 0 <= it <= 3
@@ -58,7 +56,7 @@ fn expect_to_give_way(prod: Prod) {
     stripe(prod.way(near_end + 200 * (i + 1)), prod.heading())
   })
 
-  var floor = Floor.of(:wide, stripes, []) else panic("the test's lines are legal")
+  var floor = floor_of(stripes)
   ends = [whole(prod.way(near_end)), whole(prod.way(0))]
   _ = paint(edit floor, if prod.is_reversed { [ends[1], ends[0]] } else { ends })
   painted = length(floor.lines[prod.stripes])

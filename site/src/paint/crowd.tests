@@ -1,12 +1,12 @@
 import ../rules/line { Line }
 import ../rules/pin { Pin }
 import ../rules/point { Point }
-import ../rules/samples { level }
+import ../rules/samples { floor_of, level }
 
 // Three level lines, the last of them far off, and a dot just above the first.
 fn dot_above_lines(pins: [Pin]) -> Floor {
   lines = [level(500, 1000), level(500, 1166), level(500, 3000), level(900, 834, beads: 1)]
-  Floor.of(:wide, lines, pins) else panic("the test's lines are legal")
+  floor_of(lines, pins)
 }
 
 const downward = Push { growth: :extend(Vector(900.0, 874.0)) }

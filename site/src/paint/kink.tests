@@ -4,7 +4,8 @@ import ../art/tracing { Piece, tight_bends }
 import ../rules/floor { Floor }
 import ../rules/line { Line }
 import ../rules/pin { Pin }
-import ./painter { direction, laid, paint, reaches, whole }
+import ../rules/samples { Degrees, direction, floor_of }
+import ./painter { laid, paint, reaches, whole }
 import ./starter { Starter }
 import ./vector { Vector }
 
@@ -58,7 +59,6 @@ test "scribbles on top of each other leave no kink, and none is stopped" (
   }
 }
 
-type Degrees = Int where 0 <= it < 360
 type Stub = Int where 2 <= it <= 30
 type Turn = Int where 20 <= it <= 44
 
@@ -78,7 +78,7 @@ fn Crook.line(self) -> Line {
 // Pushes the line sideways at one of its beads.
 fn gives_way(crook: Crook, bead: Size, is_leftward: Bool, pins: [Pin]) -> Bool {
   line = crook.line()
-  var floor = Floor.of(:wide, [line], pins) else panic("the test's line is legal")
+  var floor = floor_of([line], pins)
   (was, at) = (kinks(floor), Vector.of(line.beads[bead]))
   side = direction(
     crook.facing

@@ -1,4 +1,6 @@
 // The places of a level line's beads, after the floor has taken a step that was made from a mesh.
+import ../rules/samples { floor_of }
+
 fn stepped(
   places: [Int],
   growth: Growth = :rest,
@@ -6,7 +8,7 @@ fn stepped(
   is_awake: Bool = true,
 ) -> List<Int> {
   line = Line { beads: places.map(x => Point(x, 0)) }
-  var floor = Floor.of(:wide, [line], pins) else panic("the test's line is legal")
+  var floor = floor_of([line], pins)
   mesh = Mesh.of(floor, growth, _ => true)
   is_taken =
     floor.step(mesh.motions(floor, mesh.nodes.map(_ => is_awake)), is_painting: growth != :rest)

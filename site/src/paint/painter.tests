@@ -3,6 +3,7 @@ import ../rules/floor { Floor }
 import ../rules/line { Line, Style }
 import ../rules/pin { Pin, ring_radius }
 import ../rules/point { Point }
+import ../rules/samples { half_turn }
 import ./starter { Starter }
 import ./stroke { Stage, Stroke }
 import ./vector { Vector }
@@ -84,27 +85,6 @@ pub fn reaches(edit floor: Floor, from: (Int, Int), to: (Int, Int)) -> Bool {
 }
 
 pub fn whole(place: Vector) -> (Int, Int) { (Int(place.rounded().x), Int(place.rounded().y)) }
-
-pub const half_turn = 3.14159265
-
-pub fn direction(degrees: Int) -> Vector { Vector.at_angle(F64(degrees) * half_turn / 180.0) }
-
-pub fn stripe(through: Vector, facing: Int, beads: Size = 21) -> Line {
-  Line {
-    beads: List.filled_by(beads, i => {
-      through.plus(direction(facing + 90).times(80.0 * F64(i - beads / 2))).rounded()
-    }),
-  }
-}
-
-pub fn ring(centre: Vector, radius: F64) -> Line {
-  count = (radius / 13.0).to_int_clamped(6, 999)
-  beads = List.filled_by(count, i => {
-    centre.plus(Vector.at_angle(2.0 * half_turn * F64(i) / F64(count)).times(radius)).rounded()
-  })
-
-  Line { beads, is_closed: true }
-}
 
 // Clockwise, from the place that's `from` degrees round.
 pub fn circle(x: Int, y: Int, radius: F64, moves: Size = 32, from: Int = 0) -> List<(Int, Int)> {

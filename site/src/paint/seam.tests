@@ -1,9 +1,8 @@
 // A ring is as round where it closed as anywhere else.
 import ../rules/floor { Floor }
 import ../rules/line { Line, Style }
-import ./painter {
-  circle, direction, half_turn, laid, lead, lift, paint, sharpest_turn, turns, whole,
-}
+import ../rules/samples { Degrees, direction, half_turn, ring }
+import ./painter { circle, laid, lead, lift, paint, sharpest_turn, turns, whole }
 import ./starter { Starter }
 import ./stroke { Stroke }
 
@@ -57,7 +56,6 @@ test "an oval that closes at one end is as round there as at the other" {
 }
 
 type Radius = Int where 300 <= it <= 2500
-type Degrees = Int where 0 <= it < 360
 
 // How far outside its start the hand comes round.
 type Miss = Int where -100 <= it <= 100

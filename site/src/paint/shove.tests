@@ -1,10 +1,9 @@
-import ../rules/floor { Floor }
 import ../rules/line { Line }
-import ../rules/samples { level, ring }
+import ../rules/samples { floor_of, level, ring }
 
 // The shoves from a ram that goes 40 down, from just above a first line at y = 1000.
 fn shoves_on(lines: [Line], loop_fade: F64 = bending_fade) -> (Mesh, List<Shove>) {
-  floor = Floor.of(:wide, lines, []) else panic("the test's lines are legal")
+  floor = floor_of(lines)
   mesh = Mesh.of(floor, :rest, _ => false)
   ram = Ram { from: Vector(900.0, 834.0), heading: Vector(0.0, 1.0), distance: 40.0 }
   shoves = ram.shoves(mesh, Nearby(mesh.nodes), loop_fade: loop_fade)
@@ -20,8 +19,8 @@ test "each line passes on a shove less the room ahead of it, and takes its own b
 }
 
 test "a shove dents a loop, or with the sliding fade moves all of it" {
-  (mesh, denting) = shoves_on([ring(900, 1800, 800)])
-  (_, sliding) = shoves_on([ring(900, 1800, 800)], loop_fade: sliding_fade)
+  (mesh, denting) = shoves_on([ring(Vector(900.0, 1800.0), 800.0)])
+  (_, sliding) = shoves_on([ring(Vector(900.0, 1800.0), 800.0)], loop_fade: sliding_fade)
   expect 0 < denting.size < mesh.nodes.size / 2
   expect sliding.size == mesh.nodes.size and sliding.all(shove => shove.distance > 30.0)
 }

@@ -3,9 +3,10 @@ import ../rules/floor { Floor }
 import ../rules/line { Line }
 import ../rules/pin { Pin }
 import ../rules/point { Point }
+import ../rules/samples { floor_of, ring }
 import ./painter {
-  beads_under, bump, laid, lead, length, lift, links_in_rings, paint, reaches, ring, sharpest_turn,
-  whole, wrinkling,
+  beads_under, bump, laid, lead, length, lift, links_in_rings, paint, reaches, sharpest_turn, whole,
+  wrinkling,
 }
 import ./vector { Vector }
 
@@ -82,7 +83,7 @@ test "a line that has been squeezed stays as it is while the brush paints far aw
 test "a small loop that has been shortened still slides, however far it's pushed" {
   small = ring(Vector(1500.0, 3600.0), 120.0)
   lines = [Line { ..small, pushed_from: (length(small) * 1.8).to_int_clamped(0, 9999) }]
-  var floor = Floor.of(:wide, lines, []) else panic("the test's loop is legal")
+  var floor = floor_of(lines)
   for _ in 0..20 {
     at = whole(Vector.of(floor.lines[0].beads[4]))
     expect reaches(edit floor, (at.0 - 300, at.1), (at.0 + 300, at.1))

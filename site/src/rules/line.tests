@@ -1,7 +1,8 @@
+import ../paint/vector { Vector }
 import ./samples { level, ring }
 
 test "dots, strokes and loops are smooth" {
-  expect check_smooth(each(level(0, 0, beads: 1), level(0, 0), ring(500, 500, 300)))
+  expect check_smooth(each(level(0, 0, beads: 1), level(0, 0), ring(Vector(500.0, 500.0), 300.0)))
 }
 
 test "a link may be 120 long, and no longer" {
@@ -12,7 +13,7 @@ test "a link may be 120 long, and no longer" {
 test "a line can't be empty, double back, or close across a wide opening" {
   expect not check_smooth(Line { beads: [] })
   expect not check_smooth(Line { beads: [Point(0, 0), Point(100, 0), Point(50, 10)] })
-  var opened = ring(500, 500, 300)
+  var opened = ring(Vector(500.0, 500.0), 300.0)
   _ = opened.beads.pop()
   expect not check_smooth(opened)
 }

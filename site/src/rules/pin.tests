@@ -1,9 +1,9 @@
 import ../art/outline { path_of }
 import ../art/tracing { paint_round_ring }
 import ../paint/vector { Vector }
-import ./floor { Floor }
 import ./line { Line, Style, Weight }
 import ./motion { Motion, Tie }
+import ./samples { floor_of }
 
 // The line leaves the pin at a slant, by the longest link there is. Then its next link swings.
 test "paint of any width holds still at the very rim of a pin's ring" {
@@ -14,7 +14,7 @@ test "paint of any width holds still at the very rim of a pin's ring" {
     style: Style { weight },
   }
 
-  var floor = Floor.of(:wide, [line], [pin]) else panic("the test's line is legal")
+  var floor = floor_of([line], [pin])
   var swung = Motion { line, ties: List.filled_by(4, i => Tie { from: i, to: i }) }
   swung.line.beads[3] = Point(x + 95, y - 70)
   expect floor.step([swung], is_painting: true)

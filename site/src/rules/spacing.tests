@@ -1,3 +1,4 @@
+import ../paint/vector { Vector }
 import ./samples { level, ring }
 
 test "beads of two lines have to be more than 140 apart" {
@@ -6,7 +7,7 @@ test "beads of two lines have to be more than 140 apart" {
 }
 
 test "a line's ends may only be close if it's a loop" {
-  closed = ring(500, 500, 300)
+  closed = ring(Vector(500.0, 500.0), 300.0)
   expect check_spaced([closed])
   expect not check_spaced([Line { ..closed, is_closed: false }])
 }

@@ -1,11 +1,11 @@
 import ../art/any_artwork { Recipe }
 import ../art/artwork { Artwork }
-import ../rules/floor { Floor }
 import ../rules/line { Line }
 import ../rules/point { Point }
+import ../rules/samples { floor_of }
 
 fn kept_with(lines: [Line]) -> Kept {
-  floor = Floor.of(:wide, lines, []) else panic("the lines are legal")
+  floor = floor_of(lines)
   Kept { artwork: Artwork { name: "Egg", theme: :clay, floor }, changed: 5 }
 }
 
