@@ -84,26 +84,27 @@ test "a straight line stays straight, and a dot stays round" {
   expect shown_path(tab, 2) == "M9000,3000Z" and shown_width(tab, 2) == "30"
 }
 
-// The places on a path that are in the ring of a small pin, or so near that fine paint would show.
-fn in_ring(path: Str, pin: Vector) -> List<Vector> {
-  places_on(path, each_piece: 32).filter(place => place.distance(pin) <= 190.0 + 15.0)
+// The places on the first line that are in the pin's ring, or so near that bold paint would show.
+fn in_ring(tab: BrowserTab, pin: Vector) -> List<Vector> {
+  reach = F64(shown_ring(tab)) + 50.0
+  places_on(shown_path(tab, 1), each_piece: 32).filter(place => place.distance(pin) <= reach)
 }
 
 test "a curve that's pushed just outside a pin holds still in its ring" {
   set_time_limit(120s)
   tab = open_fine()
   draw(tab, waves())
-  pin = Vector(4000.0, 2000.0)
-  (path, held) = (shown_path(tab, 1), in_ring(shown_path(tab, 1), pin))
+  (path, pin) = (shown_path(tab, 1), Vector(4000.0, 2000.0))
   tab.click("Pin")
   draw(tab, [(4000, 2000)])
   expect shown_path(tab, 1) == path
+  held = in_ring(tab, pin)
 
   tab.click("Brush")
   draw(tab, [(4300, 900), (4300, 2600)])
   expect straying(shown_path(tab, 1), path) > 300.0
     and corners(shown_path(tab, 1)).all(turn => turn == 0.0)
-  expect held.size > 100 and in_ring(shown_path(tab, 1), pin) == held
+  expect held.size > 100 and in_ring(tab, pin) == held
 }
 
 test "a bold line bends away from the brush, and all its paint in a pin's ring stays" {
@@ -113,7 +114,7 @@ test "a bold line bends away from the brush, and all its paint in a pin's ring s
   tab.click("Pin")
   draw(tab, [(6400, 3600)])
   (was, pin) = (shown_path(tab, 1), Vector(6400.0, 3600.0))
-  radius = shown_ring(tab)
+  (radius, held) = (shown_ring(tab), in_ring(tab, pin))
 
   tab.click("Brush")
   draw(tab, [(4000, 2600), (9000, 2600)])
@@ -121,7 +122,7 @@ test "a bold line bends away from the brush, and all its paint in a pin's ring s
   expect paint_round_ring(was, 100, pin, radius).size > 500
   expect paint_round_ring(shown_path(tab, 1), 100, pin, radius)
     == paint_round_ring(was, 100, pin, radius)
-  expect in_ring(shown_path(tab, 1), pin) == in_ring(was, pin)
+  expect in_ring(tab, pin) == held
 }
 
 fn paths_in(svg: [u8]) -> List<Text> {

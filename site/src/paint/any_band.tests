@@ -5,7 +5,7 @@ import ../rules/line { Line, Style }
 import ../rules/pin { Pin }
 import ../rules/point { Point }
 import ../rules/samples { Degrees, direction, floor_of, ring, stripe }
-import ./painter { paint, reaches, tip, whole }
+import ./painter { lead, paint, reaches, tip, whole }
 import ./stroke { Stroke }
 import ./vector { Vector }
 
@@ -248,14 +248,11 @@ fn holds_once_stuck(count: Int, facing: Int) -> Bool {
   var floor = band.floor(front)
   floor.add_pin(Pin { at: band.past(front, band.thickness() + 900.0).rounded(), reach: 800 })
   var stroke = Stroke(band.way(front, -250.0), Style {})
-  stroke.lead_to(band.way(front, 3000.0))
-  stroke.advance(edit floor, Int.max_value())
+  lead(edit stroke, edit floor, band.way(front, 3000.0))
   stuck = copy floor
   for i in 0..30 {
-    stroke.lead_to(
-      band.way(front, 3000.0 + 20.0 * F64(i)).plus(Vector.at_angle(F64(i)).times(30.0))
-    )
-    stroke.advance(edit floor, Int.max_value())
+    tremble = Vector.at_angle(F64(i)).times(30.0)
+    lead(edit stroke, edit floor, band.way(front, 3000.0 + 20.0 * F64(i)).plus(tremble))
   }
 
   stroke.stage == :blocked and floor == stuck

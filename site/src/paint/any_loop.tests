@@ -1,9 +1,7 @@
 // A loop closes wherever it starts, and gives way on a bare floor whatever is in it.
 import ../rules/floor { Floor, Shape }
-import ../rules/line { Style }
 import ../rules/samples { Degrees, direction, ring }
-import ./painter { circle, encloses, lift, paint, reaches, whole }
-import ./stroke { Stage, Stroke }
+import ./painter { circle, drag, encloses, paint, reaches, whole }
 import ./vector { Vector }
 
 const middle = Vector(6400.0, 3600.0)
@@ -77,21 +75,6 @@ fn Outline.trail(self) -> List<Vector> {
   [start] + (if @is_reversed { places.reversed() } else { places }) + [start]
 }
 
-// A hand that's slow makes forty moves for each leg, and the brush keeps up with it.
-fn follow(edit floor: Floor, trail: [Vector], is_slow: Bool) -> Stage {
-  var stroke = Stroke(trail[0], Style {})
-  moves = if is_slow { 40 } else { 1 }
-  for i in 1..trail.size {
-    for move in 1..=moves {
-      stroke.lead_to(trail[i - 1].mix(trail[i], F64(move) / F64(moves)))
-      if is_slow { stroke.advance(edit floor, Int.max_value()) }
-    }
-  }
-
-  lift(edit stroke, edit floor)
-  stroke.stage
-}
-
 test "wherever a stroke starts, by any edge or corner of either floor, coming back closes it" (
   outline: Outline,
   shape: Shape,
@@ -108,7 +91,7 @@ test "wherever a stroke starts, by any edge or corner of either floor, coming ba
   })
 
   var floor = Floor(shape)
-  expect follow(edit floor, trail, is_slow) == :closed
+  expect drag(edit floor, trail, moves: if is_slow { 40 } else { 1 }, waits: is_slow) == :closed
 }
 
 test "a thin wedge closes, though its way back along the edge meets its way out" {
@@ -120,7 +103,8 @@ test "a line that starts at the edge stays there, if the hand stops short of its
   is_slow: Bool,
 ) {
   places = [(6400, 100), (6400, 2000), (4000, 2000), (4000, 420), (6150, 420)]
+  trail = places.map(((x, y)) => Vector(F64(x), F64(y)))
   var floor = Floor()
-  expect follow(edit floor, places.map(((x, y)) => Vector(F64(x), F64(y))), is_slow) == :lifted
+  expect drag(edit floor, trail, moves: if is_slow { 40 } else { 1 }, waits: is_slow) == :lifted
   expect whole(Vector.of(floor.lines[0].beads[0])) == (6400, 130)
 }

@@ -4,20 +4,13 @@ import ../rules/line { Style }
 import ../rules/pin { Pin }
 import ../rules/point { Point }
 import ./painter {
-  beads_under, circle, encloses, laid, links, paint, reaches, right_edge, sharpest_turn, tip,
-  wrinkling,
+  beads_under, circle, encloses, laid, lead, lift, links, paint, painted_stripes, reaches,
+  right_edge, sharpest_turn, tip, wrinkling,
 }
 import ./stroke { Stroke }
 import ./vector { Vector }
 
-fn close_stripes(count: Int) -> Floor {
-  var floor = Floor()
-  for i in 0..count {
-    _ = paint(edit floor, [(1500 + 250 * i, 600), (1500 + 250 * i, 6600)])
-  }
-
-  floor
-}
+const close_places = List.filled_by(16, i => 1500 + 250 * i)
 
 // Whether each of the older lines passes through y = 3600, to the right of the one before.
 fn are_in_order(floor: Floor) -> Bool {
@@ -40,20 +33,18 @@ test "a slow drag combs all 22 stripes, and is never stuck" {
   set_time_limit(120s)
   var floor = laid(:stripes), stroke = Stroke(Vector(800.0, 3600.0), Style {})
   for x in 800..=8000 by 20 {
-    stroke.lead_to(Vector(F64(x), 3600.0))
-    stroke.advance(edit floor, Int.max_value())
+    lead(edit stroke, edit floor, Vector(F64(x), 3600.0))
     expect stroke.stage == :painting
   }
 
-  stroke.release()
-  stroke.advance(edit floor, Int.max_value())
+  lift(edit stroke, edit floor)
   expect stroke.stage == :lifted and tip(floor).distance(Vector(8000.0, 3600.0)) <= 100.0
   expect floor.lines.size == 23 and are_in_order(floor)
 }
 
 test "sixteen close stripes give way, and bend as smoothly as four" {
   set_time_limit(120s)
-  var thick = close_stripes(16), thin = close_stripes(4)
+  var thick = painted_stripes(close_places), thin = painted_stripes(close_places[..4])
   expect reaches(edit thin, (800, 3600), (8000, 3600))
   expect reaches(edit thick, (800, 3600), (8000, 3600))
   expect sharpest_turn(thick.lines) < 1.15 * sharpest_turn(thin.lines)
@@ -61,7 +52,7 @@ test "sixteen close stripes give way, and bend as smoothly as four" {
 }
 
 test "a flick through four stripes takes no more than eight frames' work" {
-  var floor = close_stripes(4), stroke = Stroke(Vector(800.0, 3600.0), Style {})
+  var floor = painted_stripes(close_places[..4]), stroke = Stroke(Vector(800.0, 3600.0), Style {})
   stroke.lead_to(Vector(8000.0, 3600.0))
   stroke.release()
   for _ in 0..8 { stroke.advance(edit floor, 150_000) }
@@ -93,14 +84,12 @@ test "the brush stops once the stripes are packed against a pin, and then they h
   var floor = laid(:stripes), stroke = Stroke(Vector(800.0, 3600.0), Style {})
   floor.add_pin(pin)
   patch = beads_under(pin, floor)
-  stroke.lead_to(Vector(12_000.0, 3600.0))
-  stroke.advance(edit floor, Int.max_value())
+  lead(edit stroke, edit floor, Vector(12_000.0, 3600.0))
   expect stroke.stage == :blocked and tip(floor).x > 7200.0
   expect patch.size >= 6 and beads_under(pin, floor) == patch
 
   stopped = copy floor
   stroke.lead_to(Vector(12_400.0, 3600.0))
-  stroke.release()
-  stroke.advance(edit floor, Int.max_value())
+  lift(edit stroke, edit floor)
   expect stroke.stage == :stopped and floor == stopped
 }

@@ -26,6 +26,14 @@ pub fn laid(starter: Starter) -> Floor {
   script.floor
 }
 
+// A floor with an upright stripe painted at each of these places across it, in that order.
+pub fn painted_stripes(places: [Int], top: Int = 600, bottom: Int = 6600) -> Floor {
+  var floor = Floor()
+  for x in places { _ = paint(edit floor, [(x, top), (x, bottom)]) }
+
+  floor
+}
+
 // Pushes from one place toward another, and keeps the button down once the brush has stopped.
 pub fn bump(edit floor: Floor, from: Vector, to: Vector) -> Stroke {
   var stroke = Stroke(from, Style {})
@@ -45,9 +53,32 @@ pub fn lift(edit stroke: Stroke, edit floor: Floor) {
   stroke.advance(edit floor, Int.max_value())
 }
 
-// How a hand gets somewhere: in one move, in many that the brush keeps up with, or in many that
-// are all over before the brush's next step.
-pub type Pace = jump | glide | flick
+// Leads the brush from the trail's first place through the rest, in this many moves for each leg,
+// and lifts. Unless the hand waits for the brush, it's all over before the brush's next step.
+fn finish(edit stroke: Stroke, edit floor: Floor, trail: [Vector], moves: Int, waits: Bool) {
+  for i in 1..trail.size {
+    for move in 1..=moves {
+      to = trail[i - 1].mix(trail[i], F64(move) / F64(moves))
+      if waits { lead(edit stroke, edit floor, to) } else { stroke.lead_to(to) }
+    }
+  }
+
+  lift(edit stroke, edit floor)
+}
+
+// Paints a whole stroke in that way.
+pub fn drag(edit floor: Floor, trail: [Vector], moves: Int = 1, waits: Bool = false) -> Stage {
+  var stroke = Stroke(trail[0], Style {})
+  finish(edit stroke, edit floor, trail, moves, waits)
+  stroke.stage
+}
+
+// How a hand gets somewhere.
+pub table Pace | moves: Int | waits: Bool {
+  jump         | 1          | true
+  glide        | 60         | true
+  flick        | 60         | false
+}
 
 // Leads the brush along a straight leg and lifts, and says whether it ended at the hand.
 pub fn follows(
@@ -58,13 +89,8 @@ pub fn follows(
   pace: Pace,
   within: F64 = 100.0,
 ) -> Bool {
-  (count, moves) = (floor.lines.size, if pace == :jump { 1 } else { 60 })
-  for move in 1..=moves {
-    stroke.lead_to(from.mix(to, F64(move) / F64(moves)))
-    if pace != :flick { stroke.advance(edit floor, Int.max_value()) }
-  }
-
-  lift(edit stroke, edit floor)
+  count = floor.lines.size
+  finish(edit stroke, edit floor, [from, to], pace.moves, pace.waits)
   stroke.stage == :lifted and floor.lines.size == count and tip(floor).distance(to) <= within
 }
 

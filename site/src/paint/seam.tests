@@ -1,10 +1,9 @@
 // A ring is as round where it closed as anywhere else.
 import ../rules/floor { Floor }
-import ../rules/line { Line, Style }
+import ../rules/line { Line }
 import ../rules/samples { Degrees, direction, half_turn, ring }
-import ./painter { circle, laid, lead, lift, paint, sharpest_turn, turns, whole }
+import ./painter { circle, drag, laid, paint, sharpest_turn, turns, whole }
 import ./starter { Starter }
-import ./stroke { Stroke }
 
 // How many degrees more sharply a loop turns, within five beads of its seam, than it usually does.
 fn pointedness(ring: Line) -> F64 {
@@ -73,11 +72,7 @@ test "any ring that's drawn round is round at its seam, however fast, and if the
     Vector(6400.0, 3600.0).plus(way.times(F64(radius) + F64(miss * i) / 120.0))
   })
 
-  var floor = Floor(), stroke = Stroke(trail[0], Style {})
-  for place in trail[1..] {
-    if is_fast { stroke.lead_to(place) } else { lead(edit stroke, edit floor, place) }
-  }
-
-  lift(edit stroke, edit floor)
-  expect stroke.stage == :closed and pointedness(floor.lines[0]) <= 5.0
+  var floor = Floor()
+  expect drag(edit floor, trail, waits: not is_fast) == :closed
+  expect pointedness(floor.lines[0]) <= 5.0
 }

@@ -1,14 +1,8 @@
 import ../rules/pin { Pin }
 import ../rules/point { Point }
-import ./painter { circle, encloses, has_crossing, left_edge, links_in_rings, paint, right_edge }
-
-fn with_stripes(count: Int) -> Floor {
-  var floor = Floor()
-  for i in 0..count {
-    _ = paint(edit floor, [(2000 + 400 * i, 1000), (2000 + 400 * i, 4000)])
-  }
-
-  floor
+import ./painter {
+  circle, encloses, has_crossing, lead, left_edge, lift, links_in_rings, paint, painted_stripes,
+  right_edge,
 }
 
 test "a tap leaves a dot, and a stroke goes where the hand went" {
@@ -27,13 +21,13 @@ test "a tap at the edge or in a corner leaves a dot too" {
 }
 
 test "a line bends away before the brush reaches it" {
-  var floor = with_stripes(1)
+  var floor = painted_stripes([2000], top: 1000, bottom: 4000)
   _ = paint(edit floor, [(1000, 2500), (1760, 2500)])
   expect right_edge(floor.lines[0]) > 2020
 }
 
 test "a flick across four stripes gathers them into a close band" {
-  var floor = with_stripes(4)
+  var floor = painted_stripes([2000, 2400, 2800, 3200], top: 1000, bottom: 4000)
   expect paint(edit floor, [(1000, 2500), (4000, 2500)]) == :lifted
   expect right_edge(floor.lines[0]) > 4140 and not has_crossing(floor.lines)
   for i in 1..4 {
@@ -42,22 +36,20 @@ test "a flick across four stripes gathers them into a close band" {
 }
 
 test "the brush stops at a pinned line, and pushing again moves nothing" {
-  var floor = with_stripes(2)
+  var floor = painted_stripes([2000, 2400], top: 1000, bottom: 4000)
   floor.add_pin(Pin { at: Point(2400, 2500), reach: 400 })
   var stroke = Stroke(Vector(1000.0, 2500.0), Style {})
-  stroke.lead_to(Vector(4000.0, 2500.0))
-  stroke.advance(edit floor, Int.max_value())
+  lead(edit stroke, edit floor, Vector(4000.0, 2500.0))
   expect stroke.stage == :blocked and 1800 < right_edge(floor.lines[2]) < 1900
 
   before = copy floor
   stroke.lead_to(Vector(5000.0, 2500.0))
-  stroke.release()
-  stroke.advance(edit floor, Int.max_value())
+  lift(edit stroke, edit floor)
   expect stroke.stage == :stopped and floor == before
 }
 
 test "a line that's pushed just outside a pin doesn't swing inside its ring" {
-  var floor = with_stripes(1)
+  var floor = painted_stripes([2000], top: 1000, bottom: 4000)
   floor.add_pin(Pin { at: Point(2000, 2050) })
   held = links_in_rings(floor)
   expect paint(edit floor, [(1000, 2700), (4000, 2700)]) == :lifted
@@ -69,19 +61,18 @@ test "a stuck brush goes on, if the hand moved clear between its tries" {
   floor.add_pin(Pin { at: Point(4000, 3000), reach: 670 })
   stroke.lead_to(Vector(6000.0, 2370.0))
   while stroke.manner == :flowing { stroke.advance(edit floor, 1) }
-  stroke.lead_to(Vector(6000.0, 600.0))
-  stroke.advance(edit floor, Int.max_value())
+  lead(edit stroke, edit floor, Vector(6000.0, 600.0))
   expect stroke.stage == :painting and right_edge(floor.lines[0]) > 5500
 }
 
 test "the brush stops only once the lines are packed against the edge" {
-  var floor = with_stripes(3)
+  var floor = painted_stripes([2000, 2400, 2800], top: 1000, bottom: 4000)
   expect paint(edit floor, [(4000, 2500), (0, 2500)]) == :stopped
   expect left_edge(floor.lines[3]) < 130 + 3 * 166
 }
 
 test "lines that were packed against the edge stay there while the brush paints far away" {
-  var floor = with_stripes(8)
+  var floor = painted_stripes(List.filled_by(8, i => 2000 + 400 * i), top: 1000, bottom: 4000)
   expect paint(edit floor, [(5600, 2500), (0, 2500)]) == :stopped
   packed = copy floor.lines
   expect paint(edit floor, [(10_000, 6500), (12_000, 6500)]) == :lifted
@@ -129,7 +120,7 @@ test "a small loop with a dash in it gets out of the way" {
 }
 
 test "a line steps aside for a brush that lands on it, unless it's pinned" {
-  var floor = with_stripes(1)
+  var floor = painted_stripes([2000], top: 1000, bottom: 4000)
   floor.add_pin(Pin { at: Point(2000, 3500) })
   before = copy floor
   expect paint(edit floor, [(2000, 3500)]) == :refused and floor == before
@@ -137,7 +128,7 @@ test "a line steps aside for a brush that lands on it, unless it's pinned" {
 }
 
 test "lines that were packed against the edge make room for a tap on their open side" {
-  var floor = with_stripes(3)
+  var floor = painted_stripes([2000, 2400, 2800], top: 1000, bottom: 4000)
   expect paint(edit floor, [(4000, 2500), (0, 2500)]) == :stopped
   floor.remove_line(3)
   expect paint(edit floor, [(each(200, 350), 2500)]) == :lifted
