@@ -1,10 +1,10 @@
-import ../rules/floor { read_picture }
+import ../rules/floor { read_floor }
 import ../rules/pin { Pin }
 import ./any_artwork { Recipe }
 import ./old_saves { old_floor, svg_before_curves, svg_before_shelf }
 
 fn old_artwork() -> Artwork {
-  floor = read_picture(old_floor)?.checked() else panic("the old floor is legal")
+  floor = read_floor(old_floor)?.checked() else panic("the old floor is legal")
   Artwork { name: `Tom & "Jo" <b>`, theme: :midnight, floor }
 }
 

@@ -5,10 +5,9 @@ import ../art/pixels { Pixels }
 import ../art/tracing { corners, paint_round_ring, places_on, straying, turning }
 import ../paint/painter { circle }
 import ../paint/vector { Vector }
-import ../rules/floor { Picture }
 import ../rules/line { Line, Style }
 import ../rules/point { Point }
-import ../rules/samples { half_turn }
+import ../rules/samples { floor_of, half_turn }
 import ./doodler {
   download, draw, hold, move_to, open_bare, shown_path, shown_ring, shown_width, store_open,
   stored_open,
@@ -163,11 +162,7 @@ test "the PNG goes round a bend, and not into its corner" {
   set_time_limit(120s)
   beads = [Point(919, 1087), Point(1002, 1002), Point(1089, 1084)]
   tab = open_bare()
-  store_open(tab, Picture {
-    shape: :wide,
-    lines: [Line { beads, style: Style { weight: :fine } }],
-    pins: [],
-  })
+  store_open(tab, floor_of([Line { beads, style: Style { weight: :fine } }]))
 
   png = Pixels.of(download(tab, "PNG picture"))
   expect color_at(png, Vector(1002.0, 1002.0)) == ground

@@ -4,7 +4,7 @@ import test_tabs { BrowserTab, becomes_true, css, open_blank_tab, open_tab, wait
 import ../art/artwork { Artwork, Name }
 import ../art/tracing { length_of, places_on }
 import ../paint/painter { circle }
-import ../rules/floor { Picture }
+import ../rules/floor { Floor }
 import ../rules/point { Point }
 import ../shelf/packing { Kept, pack, unpack }
 
@@ -15,15 +15,14 @@ pub fn open_bare() -> BrowserTab {
 }
 
 // Opens the page with this floor as the one picture on the shelf.
-pub fn open_floor(picture: Picture) -> BrowserTab {
+pub fn open_floor(floor: Floor) -> BrowserTab {
   tab = open_blank_tab()
-  tab.store(:local, "picture/given", packed("Picture 1", picture))
+  tab.store(:local, "picture/given", packed("Picture 1", floor))
   tab.visit("/")
   tab
 }
 
-fn packed(name: Name, picture: Picture) -> Text {
-  floor = picture.checked() else panic("the floor is legal")
+fn packed(name: Name, floor: Floor) -> Text {
   pack(Kept { artwork: Artwork { name, theme: :playroom, floor }, changed: 1 })
 }
 
@@ -113,8 +112,8 @@ pub fn shelf_keys(tab: BrowserTab) -> List<Text> {
 }
 
 // Keeps this floor as the tab's open picture, as another tab would.
-pub fn store_open(tab: BrowserTab, picture: Picture, is_heard: Bool = true) {
-  tab.store(:local, open_key(tab), packed("Theirs", picture), is_heard: is_heard)
+pub fn store_open(tab: BrowserTab, floor: Floor, is_heard: Bool = true) {
+  tab.store(:local, open_key(tab), packed("Theirs", floor), is_heard: is_heard)
 }
 
 pub fn move_to(tab: BrowserTab, x: Int, y: Int) { tab.point_at(css(".floor"), F64(x), F64(y)) }

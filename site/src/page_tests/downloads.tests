@@ -2,11 +2,11 @@
 import test_tabs
 import ../art/pixels { Pixels }
 import ../paint/vector { Vector }
-import ../rules/floor { Picture, Shape }
+import ../rules/floor { Shape }
 import ../rules/line { Line, Style }
 import ../rules/pin { Pin }
 import ../rules/point { Point }
-import ../rules/samples { level, ring }
+import ../rules/samples { floor_of, level, ring }
 import ./doodler { choose, download, draw, open_bare, shown_paint, shown_path, store_open }
 
 with test_tabs
@@ -53,7 +53,7 @@ test "a PNG shows each line in its paint and width, on the palette's ground, and
   ]
 
   tab = open_bare()
-  store_open(tab, Picture { shape, lines, pins: [Pin { at: Point(5000, 4000) }] })
+  store_open(tab, floor_of(lines, [Pin { at: Point(5000, 4000) }], shape: shape))
 
   choose(tab, "Palette", "Midnight")
   png = Pixels.of(download(tab, "PNG picture"))

@@ -2,7 +2,6 @@
 import test_tabs { BrowserTab, css, open_tab, wait }
 import ../art/artwork { Artwork }
 import ../art/old_saves { svg_before_shelf }
-import ../rules/floor { Picture }
 import ../shelf/packing { Kept, last_stamp, pack }
 import ./doodler {
   choose, delete_picture, draw, hold, line_count, open_file, open_key, open_picture, scene,

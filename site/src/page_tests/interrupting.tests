@@ -1,10 +1,9 @@
 // Whatever comes between the hand and the brush, what the hand has drawn isn't lost.
 import test_tabs { BrowserTab, css, open_tab, wait }
 import ../paint/vector { Vector }
-import ../rules/floor { Picture }
 import ../rules/pin { Pin }
 import ../rules/point { Point }
-import ../rules/samples { stripe }
+import ../rules/samples { floor_of, stripe }
 import ./doodler {
   extent, flick, hold, is_idle, is_near, lay_stripes, line_count, open_floor, shown_path,
   store_open,
@@ -19,7 +18,7 @@ fn open_band(pins: [Pin] = []) -> BrowserTab {
     stripe(Vector(1500.0 + 200.0 * F64(i), 3000.0), 0, beads: 61)
   })
 
-  open_floor(Picture { shape: :wide, lines, pins })
+  open_floor(floor_of(lines, pins))
 }
 
 // Leaves the brush on its way through the band to 6000, with a second stroke waiting its turn.
@@ -78,7 +77,7 @@ test "however the page is left while the button is down, the line so far is kept
 test "a tab that's left with nothing new saves nothing over what it hasn't heard of" {
   set_time_limit(120s)
   tab = open_band()
-  theirs = Picture { shape: :wide, lines: [stripe(Vector(900.0, 900.0), 0)], pins: [] }
+  theirs = floor_of([stripe(Vector(900.0, 900.0), 0)])
   store_open(tab, theirs, is_heard: false)
   expect line_count(come_back(tab, each(Leaving.all))) == 1
 }

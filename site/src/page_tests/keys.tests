@@ -1,6 +1,7 @@
 // Painting with the keyboard, and the shortcuts.
 import test_tabs { BrowserTab, css, open_tab, wait }
-import ../rules/floor { Picture, Shape }
+import ../rules/floor { Shape }
+import ../rules/samples { floor_of }
 import ./doodler { extent, hold, is_near, line_count, move_to, open_bare, store_open }
 
 with test_tabs
@@ -53,10 +54,10 @@ test "the cursor stays on the floor, however that changes its shape" {
   tab = open_tab("/")
   start_by_keys(tab, one.0, one.1)
   steer(tab, key, 3s)
-  store_open(tab, Picture { shape: shape_for(other), lines: [], pins: [] })
+  store_open(tab, floor_of([], shape: shape_for(other)))
   expect is_cursor_on_floor(tab)
   steer(tab, if key == "right" { "down" } else { "right" }, 5s)
-  store_open(tab, Picture { shape: shape_for(one), lines: [], pins: [] })
+  store_open(tab, floor_of([], shape: shape_for(one)))
   expect is_cursor_on_floor(tab)
 }
 

@@ -3,7 +3,7 @@ import json
 import test_tabs { BrowserTab, open_blank_tab, open_tab, wait }
 import ../art/old_saves { old_floor, old_lines, old_theme }
 import ../art/outline { path_of }
-import ../rules/floor { Picture }
+import ../rules/floor { UncheckedFloor }
 import ../rules/line { Line }
 import ../rules/point { Point }
 import ../rules/samples { level }
@@ -69,14 +69,15 @@ test "a floor from before the shelf is checked against the rules before it's sho
   tab = open_bare()
   (x, shown) = each((1141, 2), (1140, 0))
   lines = [1000, x].map(at => Line { beads: [Point(at, 500)] })
-  tab.store(:local, "picture", json.encode(Picture { shape: :wide, lines, pins: [] }))
+  tab.store(:local, "picture", json.encode(UncheckedFloor { shape: :wide, lines, pins: [] }))
   tab.reload()
   expect line_count(tab) == shown
 }
 
 test "a floor from before the shelf that breaks a rule isn't destroyed by the next stroke" {
   tab = open_bare()
-  text = json.encode(Picture { shape: :wide, lines: [level(0, 500), level(0, 600)], pins: [] })
+  text =
+    json.encode(UncheckedFloor { shape: :wide, lines: [level(0, 500), level(0, 600)], pins: [] })
   tab.store(:local, "picture", text)
   tab.reload()
   draw(tab, [(5000, 5000)])
@@ -89,14 +90,14 @@ test "whatever is under the key from before the shelf and can't be shown is list
   text = each(
     "\{\"shape\":\"wide\",\"lin",
     "\{\"shape\":\"round\",\"lines\":[],\"pins\":[]}",
-    json.encode(Picture { shape: :wide, lines: [level(0, 7300)], pins: [] }),
-    json.encode(Picture { shape: :wide, lines: [hook], pins: [] }),
-    json.encode(Picture {
+    json.encode(UncheckedFloor { shape: :wide, lines: [level(0, 7300)], pins: [] }),
+    json.encode(UncheckedFloor { shape: :wide, lines: [hook], pins: [] }),
+    json.encode(UncheckedFloor {
       shape: :wide,
       lines: [Line { ..level(0, 0), pushed_from: 1801 }],
       pins: [],
     }),
-    json.encode(Picture { shape: :wide, lines: [Line { beads: [] }], pins: [] }),
+    json.encode(UncheckedFloor { shape: :wide, lines: [Line { beads: [] }], pins: [] }),
   )
   tab = open_bare()
   tab.store(:local, "picture", text)

@@ -1,6 +1,5 @@
 // Keeping pictures, and opening, renaming, duplicating and deleting them.
 import test_tabs { BrowserTab, becomes_true, css, open_blank_tab, wait }
-import ../rules/floor { Picture }
 import ../rules/samples { ring }
 import ./doodler {
   choose, delete_picture, draw, flick, is_idle, lay_stripes, line_count, open_bare, open_egg,

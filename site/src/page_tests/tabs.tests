@@ -1,10 +1,9 @@
 // Several tabs, on one picture or each on its own.
 import test_tabs { becomes_true, css, open_tab, wait }
 import ../art/outline { path_of }
-import ../rules/floor { Picture }
 import ../rules/pin { Pin }
 import ../rules/point { Point }
-import ../rules/samples { level }
+import ../rules/samples { floor_of, level }
 import ./doodler {
   choose, delete_picture, draw, extent, hold, is_idle, is_near, line_count, move_to, open_bare,
   open_egg, open_picture, rename_picture, scene, shelf_names, shown_paint, shown_path, status,
@@ -71,11 +70,7 @@ test "a palette isn't saved over a floor that the tab hasn't heard of" {
   set_time_limit(120s)
   tab = open_bare()
   draw(tab, [(1000, 1000)])
-  store_open(
-    tab,
-    Picture { shape: :wide, lines: [level(0, 0), level(0, 500)], pins: [] },
-    is_heard: false,
-  )
+  store_open(tab, floor_of([level(0, 0), level(0, 500)]), is_heard: false)
   choose(tab, "Palette", "Lagoon")
   tab.reload()
   expect line_count(tab) == 2 and shown_paint(tab, 1) == "#ff8a65"
@@ -84,15 +79,11 @@ test "a palette isn't saved over a floor that the tab hasn't heard of" {
 test "another tab's pin on the end of a stopped brush ends the stroke, and stays" {
   tab = open_bare()
   pins = [Pin { at: Point(7000, 3600) }]
-  store_open(tab, Picture { shape: :wide, lines: [], pins })
+  store_open(tab, floor_of([], pins))
   hold(tab, [(2000, 3600), (7200, 3600)])
   expect tab.count(css(".stuck")) == 1
 
-  theirs = Picture {
-    shape: :wide,
-    lines: [level(5800, 3600)],
-    pins: pins + [Pin { at: Point(6700, 3600) }],
-  }
+  theirs = floor_of([level(5800, 3600)], pins + [Pin { at: Point(6700, 3600) }])
 
   store_open(tab, theirs)
   move_to(tab, 5000, 1500)

@@ -1,7 +1,6 @@
 // Undo and Redo. interrupting.tests has them while the brush is behind the hand.
 import test_tabs { css, wait }
-import ../rules/floor { Picture }
-import ../rules/samples { level }
+import ../rules/samples { floor_of, level }
 import ./doodler {
   choose, draw, flick, hold, line_count, move_to, open_bare, open_floor, scene, shown_paint,
   shown_path,
@@ -35,7 +34,7 @@ test "a pin is a step to undo, and a stroke that found no room isn't" {
 
 test "a landing that takes two frames is one step to undo" {
   lines = List.filled_by(40, i => level(500, 500 + 143 * i, beads: 110))
-  tab = open_floor(Picture { shape: :wide, lines, pins: [] })
+  tab = open_floor(floor_of(lines))
   draw(tab, [(6000, 1050)])
   expect line_count(tab) == 41
   tab.click("Undo")

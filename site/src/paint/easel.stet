@@ -66,8 +66,8 @@ pub fn Easel.paint_frame(edit self) -> Frame {
     }
   }
 
-  Progress { picture, stroke } = engine.paint_frame(@floor.picture(), @strokes[0])
-  painted = picture.checked() else panic("the engine returns only a floor's picture")
+  Progress { floor, stroke } = engine.paint_frame(@floor.unchecked(), @strokes[0])
+  painted = floor.checked() else panic("the engine returns only a legal floor")
   before = replace(edit @floor, painted)
   has_landed = stroke.has_landed() and not @strokes[0].has_landed()
   frame = Frame { stage: stroke.stage, landed_on: if has_landed { before } else { none } }

@@ -1,7 +1,7 @@
 // Gets a stopped brush going again. It may have to back off and turn, and that may not work. So
 // it's all painted on a draft, which takes the floor's place only once the brush is clear.
 import ../rules/change { keeps_rules }
-import ../rules/floor { Floor, Picture }
+import ../rules/floor { Floor, UncheckedFloor }
 import ./crowd { Manner, Outcome }
 import ./tip { Tip, is_fresh, is_wet, stride, stride_toward, wet_line }
 import ./vector { Vector }
@@ -35,7 +35,7 @@ pub data Route { retreat: Int, side: Side? = none }
 pub type Side = left | right
 
 pub data Draft {
-  picture: Picture,
+  floor: UncheckedFloor,
   strides: Int = 0,
   manner: Manner = :flowing,
   course: Vector? = none,
@@ -44,14 +44,14 @@ pub data Draft {
 // Whether any draft could take this floor's place. A draft is kept from frame to frame, so it might
 // have been made before the floor last changed.
 pub spec fn Escape.fits(self, floor: Floor) -> Bool {
-  if @draft is some(draft) { is_draft_of(floor, draft.picture) }
+  if @draft is some(draft) { is_draft_of(floor, draft.floor) }
 }
 
-spec fn is_draft_of(floor: Floor, picture: Picture) -> Bool {
-  picture.is_legal()
-    and picture.lines.size == floor.lines.size
-    and keeps_rules(floor, picture.floor())
-    and is_wet(picture.floor())
+spec fn is_draft_of(floor: Floor, drafted: UncheckedFloor) -> Bool {
+  drafted.is_legal()
+    and drafted.lines.size == floor.lines.size
+    and keeps_rules(floor, drafted.assumed())
+    and is_wet(drafted.assumed())
 }
 
 // Plans to follow the hand, staying at least `trailing` behind it.
@@ -103,8 +103,8 @@ pub fn Escape.advance(edit self, edit floor: Floor, edit course: Vector?) -> Out
       and (result.is_taken or @fits(floor))
   }
 
-  var draft = @draft.take() else Draft { picture: backed_off(floor, @routes[0].retreat).picture() }
-  var drafted = draft.picture.checked() else panic("a draft is a floor's picture")
+  var draft = @draft.take() else Draft { floor: backed_off(floor, @routes[0].retreat).unchecked() }
+  var drafted = draft.floor.checked() else panic("a draft is a legal floor")
   goal = @goal(Tip.of(wet_line(drafted), draft.course))
   step = stride_toward(edit drafted, edit draft.course, goal, draft.manner)
   line = wet_line(drafted)
@@ -119,7 +119,7 @@ pub fn Escape.advance(edit self, edit floor: Floor, edit course: Vector?) -> Out
 
   (manner, strides) = (draft.manner.after(step), draft.strides + Int(step.is_taken))
   if manner == :stiff or (step.is_taken and strides < max_strides) {
-    @draft = Draft { ..draft, picture: drafted.picture(), strides, manner }
+    @draft = Draft { ..draft, floor: drafted.unchecked(), strides, manner }
   } else {
     _ = @routes.remove(0)
   }

@@ -47,27 +47,30 @@ pub fn Floor.of(shape: Shape, take lines: List<Line>, take pins: List<Pin>) -> F
 }
 
 // A floor's parts as plain data, to save or to send. It has to be checked to be a floor again.
-pub data Picture { shape: Shape, lines: List<Line>, pins: List<Pin> }
+pub data UncheckedFloor { shape: Shape, lines: List<Line>, pins: List<Pin> }
 
 Shape is Json
-Picture is Json
+UncheckedFloor is Json
 
-pub fn Floor.picture(self) -> Picture { Picture { shape: @shape, lines: @lines, pins: @pins } }
-pub fn Picture.checked(self) -> Floor? { Floor.of(@shape, @lines, @pins) }
+pub fn Floor.unchecked(self) -> UncheckedFloor {
+  UncheckedFloor { shape: @shape, lines: @lines, pins: @pins }
+}
 
-pub fn read_picture(text: Str) -> Picture? {
-  claim if result is some(picture) { picture.is_legal() }
+pub fn UncheckedFloor.checked(self) -> Floor? { Floor.of(@shape, @lines, @pins) }
 
-  json.try_decode<Picture>(text)?.checked()?.picture()
+pub fn read_floor(text: Str) -> UncheckedFloor? {
+  claim if result is some(floor) { floor.is_legal() }
+
+  json.try_decode<UncheckedFloor>(text)?.checked()?.unchecked()
 }
 
 // So no floor is lost on its way to the physics, or when it's opened again.
-pub proof fn picture_gives_floor_back(floor: Floor) { claim floor.picture().checked() == floor }
+pub proof fn checking_gives_floor_back(floor: Floor) { claim floor.unchecked().checked() == floor }
 
-pub spec fn Picture.is_legal(self) -> Bool { are_legal(@shape, @lines) }
+pub spec fn UncheckedFloor.is_legal(self) -> Bool { are_legal(@shape, @lines) }
 
 // Only for proofs, since it checks nothing.
-pub spec fn Picture.floor(self) -> Floor {
+pub spec fn UncheckedFloor.assumed(self) -> Floor {
   require @is_legal()
 
   Floor { shape: @shape, lines: @lines, pins: @pins }

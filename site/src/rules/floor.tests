@@ -140,11 +140,11 @@ test "a line can't close under a pin, where that would lay a new link" {
   expect not pinned.step([closing], is_painting: true)
 }
 
-test "a picture is read as the page has always saved it" {
+test "a floor is read as the page saved it before the shelf" {
   text = `{"shape":"tall","lines":[{"beads":[{"x":0,"y":12800},{"x":100,"y":12800}],`
     + `"is_closed":false,"style":{"paint":4,"weight":"fine"}}],`
     + `"pins":[{"at":{"x":50,"y":60},"reach":300}]}`
-  expect read_picture(text) == Picture {
+  expect read_floor(text) == UncheckedFloor {
     shape: :tall,
     lines: [Line { ..level(0, 12_800, beads: 2), style: Style { paint: 4, weight: :fine } }],
     pins: [Pin { at: Point(50, 60), reach: 300 }],

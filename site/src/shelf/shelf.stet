@@ -5,12 +5,12 @@ import page
 import storage
 import ../art/artwork { Artwork, Name, next_name }
 import ../art/theme { Theme }
-import ../rules/floor { Floor, read_picture }
+import ../rules/floor { Floor, read_floor }
 import ./packing { Kept, Stamp, last_stamp, pack, unpack }
 
 // Before there was a shelf, the page kept one floor and one palette.
 pub const old_key = "picture"
-live old_floor = storage.slot(old_key, Floor().picture(), from_text: read_picture)
+live old_floor = storage.slot(old_key, Floor().unchecked(), from_text: read_floor)
 pub live old_theme = storage.slot("theme", Theme.playroom)
 
 const prefix = "{old_key}/"
