@@ -1,7 +1,7 @@
 // What the doodler does at the shelf, and the questions that come first.
 import browser
 import widgets/dialog
-import ./art/artwork { Artwork, Name, name_of_file }
+import ./art/picture { Name, Picture, name_of_file }
 import ./art/svg_reader { Refusal, read_svg }
 import ./keeping { Snag }
 import ./paint/starter { Starter }
@@ -42,17 +42,17 @@ pub action open_file(file: File) {
   queue if running
 
   @notice = ""
-  artwork = await read_file(file) catch refusal {
+  picture = await read_file(file) catch refusal {
     @notice = "“{Files.name(file)}” wasn't opened. {refusal.text}"
     return
   }
 
   if not await may_leave() { return }
-  keeping.add(artwork)
+  keeping.add(picture)
   close()
 }
 
-fn read_file(file: File) -> Artwork fails Refusal {
+fn read_file(file: File) -> Picture fails Refusal {
   // A look at its start saves reading the whole of a film.
   start = await Files.read_bytes(Files.slice(file, 0, 4096)) else fail Refusal.unreadable
   if start.size < Files.size(file) and not start.contains("<svg") { fail Refusal.not_svg }
@@ -84,8 +84,8 @@ fn attempt(command: fn() fails Snag) {
 pub action delete(id: Text) {
   skip if running
 
-  title = if keeping.artwork_of(id) is some(artwork) {
-    "Delete “{artwork.name}”?"
+  title = if keeping.picture_of(id) is some(picture) {
+    "Delete “{picture.name}”?"
   } else {
     "Delete this damaged picture?"
   }

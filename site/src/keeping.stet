@@ -1,7 +1,7 @@
 // Which picture this tab has open, and keeping it on the shelf.
 import json { Json }
 import storage
-import ./art/artwork { Artwork, Name, copy_name }
+import ./art/picture { Name, Picture, copy_name }
 import ./art/theme { Theme }
 import ./hand
 import ./paint/starter { Starter }
@@ -15,7 +15,7 @@ Standing is Json
 pub var open_id = ""
 
 // The open picture as the shelf last had it.
-var shelved: Artwork? = none
+var shelved: Picture? = none
 var is_touched = false
 var has_failed = false
 
@@ -38,8 +38,8 @@ pub live listed = if @standing is :untouched | :unkept or not studio.strokes.is_
 }
 
 // Returns none if the picture is damaged, or has gone.
-pub fn artwork_of(id: Str) -> Artwork? {
-  if id == @open_id { some(studio.artwork()) } else { shelf.get(id)?.artwork }
+pub fn picture_of(id: Str) -> Picture? {
+  if id == @open_id { some(studio.picture()) } else { shelf.get(id)?.picture }
 }
 
 // What a tab needs to come back after a reload. It has a copy of a picture that the shelf lacks.
@@ -73,10 +73,10 @@ fn resume(mark: Bookmark) -> Bool {
     return open(mark.id)
   }
 
-  studio.show(own.artwork)
+  studio.show(own.picture)
   track(
     mark.id,
-    if mark.standing == :deleted { own.artwork } else { on_shelf?.artwork },
+    if mark.standing == :deleted { own.picture } else { on_shelf?.picture },
     mark.standing != :untouched,
   )
   true
@@ -85,8 +85,8 @@ fn resume(mark: Bookmark) -> Bool {
 // Returns false if the picture is damaged, or has gone.
 pub fn open(id: Str) -> Bool {
   kept = shelf.get(id) else return false
-  studio.show(kept.artwork)
-  track(id, kept.artwork, true)
+  studio.show(kept.picture)
+  track(id, kept.picture, true)
   true
 }
 
@@ -98,12 +98,12 @@ pub fn open_new(starter: Starter, theme: Theme) {
 }
 
 // Opens a picture from outside as a new one.
-pub fn add(artwork: Artwork) {
-  studio.show(artwork)
+pub fn add(picture: Picture) {
+  studio.show(picture)
   track(shelf.new_id(), none, true)
 }
 
-fn track(id: Str, on_shelf: Artwork?, touched: Bool) {
+fn track(id: Str, on_shelf: Picture?, touched: Bool) {
   hand.let_go()
   @open_id = id
   @shelved = on_shelf
@@ -127,8 +127,8 @@ pub fn pick_theme(theme: Theme) {
 pub fn rename(id: Str, name: Name) {
   catch_up()
   if id == @open_id { return relabel(name, studio.theme) }
-  artwork = artwork_of(id) else fail Snag.gone
-  if name != artwork.name and not shelf.keep(id, Artwork { ..artwork, name }) { fail Snag.no_room }
+  picture = picture_of(id) else fail Snag.gone
+  if name != picture.name and not shelf.keep(id, Picture { ..picture, name }) { fail Snag.no_room }
 }
 
 fn relabel(name: Name, theme: Theme) {
@@ -140,8 +140,8 @@ fn relabel(name: Name, theme: Theme) {
 
 pub fn duplicate(id: Str) {
   catch_up()
-  artwork = artwork_of(id) else fail Snag.gone
-  if not shelf.keep(shelf.new_id(), Artwork { ..artwork, name: copy_name(artwork.name) }) {
+  picture = picture_of(id) else fail Snag.gone
+  if not shelf.keep(shelf.new_id(), Picture { ..picture, name: copy_name(picture.name) }) {
     fail Snag.no_room
   }
 }
@@ -163,20 +163,20 @@ pub fn touch() { @is_touched = true }
 // A picture that hasn't changed stays where it is on the shelf, or stays deleted.
 pub fn save() {
   avoid_damage()
-  artwork = studio.artwork()
-  is_changed = @is_touched and @shelved != artwork
-  @has_failed = is_changed and not shelf.keep(@open_id, artwork)
-  if is_changed and not @has_failed { @shelved = artwork }
-  mark_place(artwork)
+  picture = studio.picture()
+  is_changed = @is_touched and @shelved != picture
+  @has_failed = is_changed and not shelf.keep(@open_id, picture)
+  if is_changed and not @has_failed { @shelved = picture }
+  mark_place(picture)
 }
 
-pub fn mark_place(artwork: Artwork) {
+pub fn mark_place(picture: Picture) {
   claim before Storage.set(area, _, _) { area == :session }
 
   packed = if @standing == :kept {
     none
   } else {
-    some(pack(Kept { artwork, changed: shelf.new_stamp() }))
+    some(pack(Kept { picture, changed: shelf.new_stamp() }))
   }
 
   _ = Storage.set(:session, bookmark_key, json.encode(Bookmark {
@@ -199,7 +199,7 @@ pub fn catch_up() {
   was = @standing
   shelf.read_all()
   avoid_damage()
-  if shelf.get(@open_id)?.artwork is some(theirs) and @shelved != theirs {
+  if shelf.get(@open_id)?.picture is some(theirs) and @shelved != theirs {
     if @shelved?.floor == theirs.floor {
       studio.relabel(theirs.name, theirs.theme)
     } else {

@@ -91,7 +91,7 @@ view SaveMenu() {
       <Icon name={icons.download}/>
       <span class="wide-only">"Save"</span>
     }
-    <menus.MenuItem on.click={save_svg(color_svg_of(studio.artwork()))}>
+    <menus.MenuItem on.click={save_svg(color_svg_of(studio.picture()))}>
       "SVG, in color"
     </menus.MenuItem>
     <menus.MenuItem on.click={save_svg(svg_of(studio.floor, :pen))}>

@@ -3,8 +3,8 @@ import browser
 import icons { Icon }
 import uploads
 import widgets/dialog
-import ./art/artwork { Artwork, Name, max_name }
 import ./art/outline { path_of }
+import ./art/picture { Name, Picture, max_name }
 import ./browsing
 import ./keeping
 
@@ -40,10 +40,10 @@ pub view ShelfView() {
 view Card(id: Str) {
   var is_renaming = false
   live is_open = id == keeping.open_id
-  live artwork = keeping.artwork_of(id)
+  live picture = keeping.picture_of(id)
 
   <li class="shelved" aria-current={@is_open}>
-    if @artwork is some(shown) {
+    if @picture is some(shown) {
       <button
         class="plain cover"
         aria-label="Open {shown.name}"
@@ -51,7 +51,7 @@ view Card(id: Str) {
         autofocus={@is_open}
         on.click={browsing.open(id)}
       >
-        <Likeness artwork={shown}/>
+        <Likeness picture={shown}/>
         <span class="name" dir="auto">{shown.name}</span>
       </button>
     } else {
@@ -66,7 +66,7 @@ view Card(id: Str) {
       </span>
     }
     <div class="commands">
-      if @artwork is some(shown) {
+      if @picture is some(shown) {
         <Command verb="Rename" name={shown.name} on.click={@is_renaming = true}>
           <Icon name={icons.pencil}/>
         </Command>
@@ -76,13 +76,13 @@ view Card(id: Str) {
       }
       <Command
         verb="Delete"
-        name={@artwork?.name else browsing.damaged_name}
+        name={@picture?.name else browsing.damaged_name}
         on.click={browsing.delete(id)}
       >
         <Icon name={icons.trash_2}/>
       </Command>
     </div>
-    if @is_renaming and @artwork is some(shown) {
+    if @is_renaming and @picture is some(shown) {
       <Renaming
         was={shown.name}
         on.rename={browsing.rename(id, value)}
@@ -131,8 +131,8 @@ view Renaming(was: Str, on.rename: Name, on.close) {
   </dialog.Dialog>
 }
 
-view Likeness(artwork: Artwork) {
-  (floor, theme) = (artwork.floor, artwork.theme)
+view Likeness(picture: Picture) {
+  (floor, theme) = (picture.floor, picture.theme)
 
   <svg
     class="likeness"

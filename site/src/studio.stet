@@ -1,6 +1,6 @@
 // The open picture, and the strokes that are still being painted on it.
 import extra/undo
-import ./art/artwork { Artwork, Name }
+import ./art/picture { Name, Picture }
 import ./art/theme { Theme }
 import ./keeping { save }
 import ./kit
@@ -37,10 +37,10 @@ var history = undo.History<Floor>.new(max_steps: 100)
 pub live can_undo = @history.can_undo()
 pub live can_redo = @history.can_redo()
 
-pub fn artwork() -> Artwork { Artwork { name: @name, theme: @theme, floor: @floor } }
+pub fn picture() -> Picture { Picture { name: @name, theme: @theme, floor: @floor } }
 
 // Undo would bring back another picture, or erase another tab's work, so the history starts again.
-pub fn show(shown: Artwork) {
+pub fn show(shown: Picture) {
   relabel(shown.name, shown.theme)
   @easel = Easel(shown.floor)
   end_strokes()
@@ -56,7 +56,7 @@ pub fn relabel(new_name: Name, new_theme: Theme) {
 pub fn play(starter: Starter, new_name: Name, new_theme: Theme) {
   (width, height) = Window.size()
   script = starter.script(if height > width { :tall } else { :wide })
-  show(Artwork { name: new_name, theme: new_theme, floor: script.floor })
+  show(Picture { name: new_name, theme: new_theme, floor: script.floor })
   @easel = Easel(script.floor, script.strokes)
   @is_playing = not @strokes.is_empty()
 }

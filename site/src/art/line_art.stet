@@ -4,8 +4,8 @@ import json { Json }
 import markup
 import ../rules/floor { Floor }
 import ../rules/pin { Pin }
-import ./artwork { Artwork, Name }
 import ./outline { links_path_of, path_of }
+import ./picture { Name, Picture }
 import ./theme { Theme }
 
 // What a file needs, besides its lines, to be opened again. It's written as base64, so that no name
@@ -20,9 +20,9 @@ pub type Finish = painted(Theme, Notes?) | pen
 // The page saves only curves, but it has to know the files that it once saved with straight links.
 pub type Outline = curves | links
 
-pub fn color_svg_of(artwork: Artwork, outline: Outline = :curves) -> Text {
-  notes = Notes { name: artwork.name, pins: artwork.floor.pins }
-  svg_of(artwork.floor, :painted(artwork.theme, notes), outline: outline)
+pub fn color_svg_of(picture: Picture, outline: Outline = :curves) -> Text {
+  notes = Notes { name: picture.name, pins: picture.floor.pins }
+  svg_of(picture.floor, :painted(picture.theme, notes), outline: outline)
 }
 
 pub fn svg_of(floor: Floor, finish: Finish, outline: Outline = :curves) -> Text {

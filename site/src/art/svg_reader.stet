@@ -6,8 +6,8 @@ import json
 import ../rules/floor { Floor, Shape }
 import ../rules/line { Line, Style, Weight, paint_count }
 import ../rules/point { Coordinate, Point }
-import ./artwork { Artwork, Name }
 import ./line_art { Notes, Outline, color_svg_of, svg_of }
+import ./picture { Name, Picture }
 import ./theme { Theme }
 
 pub table Refusal | text: Str {
@@ -21,7 +21,7 @@ pub table Refusal | text: Str {
 }
 
 // A file from before the shelf has no name in it, and is given `spare_name`.
-pub fn read_svg(file: Str, spare_name: Name) -> Artwork fails Refusal {
+pub fn read_svg(file: Str, spare_name: Name) -> Picture fails Refusal {
   // The picture that opens is the one that the file shows.
   spec written_in = outline_in(tidied(file))
   claim if succeeds {
@@ -43,7 +43,7 @@ pub fn read_svg(file: Str, spare_name: Name) -> Artwork fails Refusal {
     fail Refusal.foreign
   }
 
-  Artwork { name: notes?.name else spare_name, theme, floor }
+  Picture { name: notes?.name else spare_name, theme, floor }
 }
 
 // Editors and mail change these without being asked.

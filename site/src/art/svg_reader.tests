@@ -1,63 +1,63 @@
 import ../rules/floor { read_floor }
 import ../rules/pin { Pin }
-import ./any_artwork { Recipe }
+import ./any_picture { Recipe }
 import ./old_saves { old_floor, svg_before_curves, svg_before_shelf }
 
-fn old_artwork() -> Artwork {
+fn old_picture() -> Picture {
   floor = read_floor(old_floor)?.checked() else panic("the old floor is legal")
-  Artwork { name: `Tom & "Jo" <b>`, theme: :midnight, floor }
+  Picture { name: `Tom & "Jo" <b>`, theme: :midnight, floor }
 }
 
 test "any picture comes back from its file, in curves or in links" (
   recipe: Recipe,
   outline: Outline,
 ) {
-  artwork = recipe.artwork()
-  expect read_svg(color_svg_of(artwork, outline: outline), "Spare") == artwork
+  picture = recipe.picture()
+  expect read_svg(color_svg_of(picture, outline: outline), "Spare") == picture
 }
 
 test "no name shows in the file's markup, and each comes back" {
   name: Name = each("</desc><script>alert(1)</script>", "\u{1}\u{ffff}\r\n", " ]]> &amp; '🥚' ")
-  artwork = Artwork { ..old_artwork(), name }
-  file = color_svg_of(artwork)
-  expect read_svg(file, "Spare") == artwork
+  picture = Picture { ..old_picture(), name }
+  file = color_svg_of(picture)
+  expect read_svg(file, "Spare") == picture
   expect file.bytes.count(byte => byte == '<') == 10 and not file.has('&')
 }
 
 test "a file of links has only its notes and its painted lengths more than it had before the shelf" {
-  lines = color_svg_of(old_artwork(), outline: :links).replace(" data-painted='600'", "").lines()
+  lines = color_svg_of(old_picture(), outline: :links).replace(" data-painted='600'", "").lines()
   expect lines.filter(line => not line.starts_with("<defs>")) == svg_before_shelf.lines()
 }
 
 test "a file from before lines were curves is the same picture" {
-  expect read_svg(svg_before_curves, "Spare") == old_artwork()
+  expect read_svg(svg_before_curves, "Spare") == old_picture()
 }
 
 test "a file from before the shelf has its palette, no pins, and lines as long as they were painted" {
-  was = old_artwork().floor
+  was = old_picture().floor
   opened = read_svg(svg_before_shelf, "Spare")
   expect opened.name == "Spare" and opened.theme == :midnight and opened.floor.pins == List<Pin>()
   expect opened.floor.lines == was.lines.map(line => Line { ..line, pushed_from: none })
 }
 
 test "a file that's had its line endings changed is the same picture" {
-  expect read_svg(color_svg_of(old_artwork()).replace("\n", "\r\n") + "\r\n", "Spare")
-    == old_artwork()
+  expect read_svg(color_svg_of(old_picture()).replace("\n", "\r\n") + "\r\n", "Spare")
+    == old_picture()
 }
 
 test "a file that's had a line deleted opens without it, and the others keep their painted lengths" {
   gone = each(0..3)
-  var rows = color_svg_of(old_artwork()).lines(), expected = old_artwork()
+  var rows = color_svg_of(old_picture()).lines(), expected = old_picture()
   _ = rows.remove(4 + gone)
   expected.floor.remove_line(gone)
   expect read_svg(rows.join("\n"), "Spare") == expected
 }
 
 test "other kinds of file are refused, each with its reason" {
-  whole = color_svg_of(old_artwork())
+  whole = color_svg_of(old_picture())
   expect read_svg(" \n", "Spare") fails Refusal.empty
   expect read_svg(old_floor, "Spare") fails Refusal.not_svg
-  expect read_svg(svg_of(old_artwork().floor, :pen), "Spare") fails Refusal.no_colors
+  expect read_svg(svg_of(old_picture().floor, :pen), "Spare") fails Refusal.no_colors
   expect read_svg(`<svg viewBox="0 0 9 9"></svg>`, "Spare") fails Refusal.foreign
   for size in 4..whole.size {
     expect read_svg(whole[..size], "Spare") fails Refusal.cut_short
@@ -79,7 +79,7 @@ test "a file whose lines break a rule is refused" {
     ("'600'", "'1067'"),
   )
   expect read_svg(
-    color_svg_of(old_artwork(), outline: each(Outline.all)).replace(part, edited),
+    color_svg_of(old_picture(), outline: each(Outline.all)).replace(part, edited),
     "Spare",
   ) fails Refusal.breaks_rule
 }
@@ -101,7 +101,7 @@ test "a file with anything else that could change its look is refused" {
     ("<desc>", "<desc>AAAA"),
     ("'600'", "'-1'"),
   )
-  file = color_svg_of(old_artwork(), outline: each(Outline.all))
+  file = color_svg_of(old_picture(), outline: each(Outline.all))
   expect read_svg(file.replace(part, edited), "Spare") fails Refusal.foreign
 }
 
@@ -114,11 +114,11 @@ test "a file whose curves aren't the page's own is refused" {
     ("M7193,2930.5", "M7207,2968"),
     ("L4533,3600", ""),
   )
-  expect read_svg(color_svg_of(old_artwork()).replace(part, edited), "Spare") fails Refusal.foreign
+  expect read_svg(color_svg_of(old_picture()).replace(part, edited), "Spare") fails Refusal.foreign
 }
 
 test "a file that's had a bend replaced by a straight piece or a gap has a jump in its line" {
-  file = color_svg_of(old_artwork()).replace("Q4153,3600 ", each("L4153,3600 ", "M4153,3600 "))
+  file = color_svg_of(old_picture()).replace("Q4153,3600 ", each("L4153,3600 ", "M4153,3600 "))
   expect read_svg(file, "Spare") fails Refusal.breaks_rule
 }
 
@@ -128,7 +128,7 @@ test "whichever digit of a file is changed, it opens as it now is, or is refused
   at: u16,
   digit: Digit,
 ) {
-  var bytes = color_svg_of(old_artwork()).into_bytes()
+  var bytes = color_svg_of(old_picture()).into_bytes()
   places = List.filled_by(bytes.size, i => i).filter(i => bytes[i].is_digit())
   bytes[places[Int(at) % places.size]] = digit
   edited = bytes.utf8_lossy()

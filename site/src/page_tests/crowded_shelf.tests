@@ -1,7 +1,7 @@
 // A shelf with many large pictures on it.
 import test_tabs { becomes_true, css, open_blank_tab, wait }
-import ../art/artwork { Artwork }
 import ../art/line_art { color_svg_of }
+import ../art/picture { Picture }
 import ../art/theme { Theme }
 import ../rules/line { Line, Style, paint_count }
 import ../rules/point { Point }
@@ -12,7 +12,7 @@ import ./doodler { choose, draw, line_count, open_picture, shelf_texts }
 with test_tabs
 
 // About 8,000 beads. Fifty random strokes right across the floor make about 5,500.
-fn crowded(number: Size) -> Artwork {
+fn crowded(number: Size) -> Picture {
   lines = List.filled_by(48, row => Line {
     beads: List.filled_by(170, i => Point(200 + number + 71 * i, 100 + 141 * row)),
     style: Style { paint: (row + number) % paint_count },
@@ -20,15 +20,15 @@ fn crowded(number: Size) -> Artwork {
   })
 
   floor = floor_of(lines)
-  Artwork { name: "Floor {number}", theme: Theme.all[number % Theme.all.size], floor }
+  Picture { name: "Floor {number}", theme: Theme.all[number % Theme.all.size], floor }
 }
 
 test "thirty crowded floors each open as they were, and one that's damaged leaves the others working" {
   set_time_limit(300s)
-  artworks = List.filled_by(30, i => crowded(i))
+  pictures = List.filled_by(30, i => crowded(i))
   tab = open_blank_tab()
-  for i, artwork in artworks {
-    tab.store(:local, "picture/{i}", pack(Kept { artwork, changed: i }))
+  for i, picture in pictures {
+    tab.store(:local, "picture/{i}", pack(Kept { picture, changed: i }))
   }
 
   tab.visit("/")
@@ -51,7 +51,7 @@ test "thirty crowded floors each open as they were, and one that's damaged leave
     wait(200ms)
   }
 
-  expect tab.downloads().map(file => file.text()) == artworks[..29].map(color_svg_of)
+  expect tab.downloads().map(file => file.text()) == pictures[..29].map(color_svg_of)
   expect shelf_texts(tab) == kept
   draw(tab, [(6000, 7100)])
   expect becomes_true(5s, () => line_count(tab) == 49) and tab.count(css(".unkept")) == 0

@@ -1,7 +1,7 @@
 // A doodler's hand and eyes, for the page tests. Places are in the floor's units.
 import json
 import test_tabs { BrowserTab, becomes_true, css, open_blank_tab, open_tab, wait }
-import ../art/artwork { Artwork, Name }
+import ../art/picture { Name, Picture }
 import ../art/tracing { length_of, places_on }
 import ../paint/painter { circle }
 import ../rules/floor { Floor }
@@ -23,7 +23,7 @@ pub fn open_floor(floor: Floor) -> BrowserTab {
 }
 
 fn packed(name: Name, floor: Floor) -> Text {
-  pack(Kept { artwork: Artwork { name, theme: :playroom, floor }, changed: 1 })
+  pack(Kept { picture: Picture { name, theme: :playroom, floor }, changed: 1 })
 }
 
 // A fine ring with a bold dot in it, and a pin on the ring.
@@ -99,8 +99,8 @@ pub fn open_key(tab: BrowserTab) -> Text {
 }
 
 // The open picture as the browser has it.
-pub fn stored_open(tab: BrowserTab) -> Artwork {
-  unpack(tab.stored(:local, open_key(tab)) else "")?.artwork else panic("the picture is kept")
+pub fn stored_open(tab: BrowserTab) -> Picture {
+  unpack(tab.stored(:local, open_key(tab)) else "")?.picture else panic("the picture is kept")
 }
 
 pub fn shelf_texts(tab: BrowserTab) -> List<Text?> {

@@ -1,7 +1,7 @@
 // The browser refuses to store any more.
 import test_tabs { BrowserTab, css, open_tab, wait }
-import ../art/artwork { Artwork }
 import ../art/old_saves { svg_before_shelf }
+import ../art/picture { Picture }
 import ../shelf/packing { Kept, last_stamp, pack }
 import ./doodler {
   choose, delete_picture, draw, hold, line_count, open_file, open_key, open_picture, scene,
@@ -116,7 +116,7 @@ test "a change that isn't kept doesn't overwrite what another tab kept while thi
   fill_up(tab)
   draw(tab, [(4000, 3000), (5000, 3000)])
   expect says_unkept(tab)
-  later = Kept { artwork: Artwork { ..stored_open(tab), name: "Theirs" }, changed: last_stamp }
+  later = Kept { picture: Picture { ..stored_open(tab), name: "Theirs" }, changed: last_stamp }
   tab.store(:local, "x", none, is_heard: false)
   tab.store(:local, open_key(tab), pack(later), is_heard: false)
   tab.reload()

@@ -1,7 +1,7 @@
 // A picture as the text that the browser keeps. A site gets about five million characters, so each
 // bead is packed into four bytes, which is a quarter of what it takes as plain JSON.
 import json { Json }
-import ../art/artwork { Artwork, Name }
+import ../art/picture { Name, Picture }
 import ../art/theme { Theme }
 import ../rules/floor { Floor, Shape }
 import ../rules/line { Line, Style }
@@ -12,7 +12,7 @@ import ../rules/point { Coordinate, Point }
 pub const last_stamp = 253_402_300_799_999
 pub type Stamp = Int where 0 <= it <= last_stamp
 
-pub data Kept { artwork: Artwork, changed: Stamp }
+pub data Kept { picture: Picture, changed: Stamp }
 
 data PackedLine is Json {
   beads: List<u8>,
@@ -36,7 +36,7 @@ pub fn pack(kept: Kept) -> Text {
   // A picture comes back exactly as it was left.
   claim unpack(result) == kept
 
-  Artwork { name, theme, floor } = kept.artwork
+  Picture { name, theme, floor } = kept.picture
   packed = Packed {
     name,
     theme,
@@ -55,7 +55,7 @@ pub fn pack(kept: Kept) -> Text {
 pub fn unpack(text: Str) -> Kept? {
   Packed { name, theme, changed, shape, pins, lines } = try json.try_decode<Packed>(text)
   floor = try Floor.of(shape, try unpack_lines(lines), pins)
-  Kept { artwork: Artwork { name, theme, floor }, changed }
+  Kept { picture: Picture { name, theme, floor }, changed }
 }
 
 fn unpack_lines(packed: [PackedLine]) -> List<Line>? {

@@ -1,16 +1,16 @@
-import ../art/any_artwork { Recipe }
-import ../art/artwork { Artwork }
+import ../art/any_picture { Recipe }
+import ../art/picture { Picture }
 import ../rules/line { Line }
 import ../rules/point { Point }
 import ../rules/samples { floor_of }
 
 fn kept_with(lines: [Line]) -> Kept {
   floor = floor_of(lines)
-  Kept { artwork: Artwork { name: "Egg", theme: :clay, floor }, changed: 5 }
+  Kept { picture: Picture { name: "Egg", theme: :clay, floor }, changed: 5 }
 }
 
 test "any picture is unpacked as it was packed" (recipe: Recipe, changed: Stamp) {
-  kept = Kept { artwork: recipe.artwork(), changed }
+  kept = Kept { picture: recipe.picture(), changed }
   expect unpack(pack(kept)) == kept
 }
 

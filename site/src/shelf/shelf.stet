@@ -3,7 +3,7 @@
 import crc
 import page
 import storage
-import ../art/artwork { Artwork, Name, next_name }
+import ../art/picture { Name, Picture, next_name }
 import ../art/theme { Theme }
 import ../rules/floor { Floor, read_floor }
 import ./packing { Kept, Stamp, last_stamp, pack, unpack }
@@ -33,7 +33,7 @@ pub live newest_first = @entries.keys().sorted_by(id => -(changed(id) else -1))
 fn changed(id: Str) -> Int? { Int(try @entries.get(id)?.kept?.changed) }
 
 pub fn new_name() -> Name {
-  next_name(@entries.values().filter_map(entry => entry.kept?.artwork.name))
+  next_name(@entries.values().filter_map(entry => entry.kept?.picture.name))
 }
 
 // A change comes after all the others, even if the clock has been put back.
@@ -43,13 +43,13 @@ pub fn new_stamp() -> Stamp {
 }
 
 // Returns false, and changes nothing, if the browser refuses.
-pub fn keep(id: Str, artwork: Artwork) -> Bool {
+pub fn keep(id: Str, picture: Picture) -> Bool {
   // It writes just this picture, and never removes one to make room.
   claim before Storage.set(area, key, value) {
-    area == :local and key == id and value is some(text) and unpack(text)?.artwork == artwork
+    area == :local and key == id and value is some(text) and unpack(text)?.picture == picture
   }
 
-  kept = Kept { artwork, changed: new_stamp() }
+  kept = Kept { picture, changed: new_stamp() }
   text = pack(kept)
   if not Storage.set(:local, id, text) { return false }
   @entries[id] = Entry { text, kept }
@@ -89,7 +89,7 @@ pub fn read_one(id: Str) {
 fn read_old_floor() -> Kept? {
   @old_floor.read_again()
   floor = try @old_floor.found?.checked()
-  Kept { artwork: Artwork { name: next_name([]), theme: @old_theme.value, floor }, changed: 0 }
+  Kept { picture: Picture { name: next_name([]), theme: @old_theme.value, floor }, changed: 0 }
 }
 
 // Moves the old floor out of the reach of an older build, and returns its new id. If it's damaged,
@@ -100,11 +100,11 @@ pub fn move_old_floor() -> Text? {
   }
 
   Entry { text, kept } = try copy @entries.get(old_key)
-  artwork = try kept?.artwork
+  picture = try kept?.picture
 
   // Tabs that start together pick the same id, so it's on the shelf only once.
   id = "{prefix}old-{crc.crc32(0, text)}"
-  if not has(id) and not keep(id, artwork) { return none }
+  if not has(id) and not keep(id, picture) { return none }
   _ = remove(old_key)
   id
 }

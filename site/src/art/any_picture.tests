@@ -5,7 +5,7 @@ import ../rules/line { Line, Style }
 import ../rules/pin { Pin }
 import ../rules/point { Point }
 import ../rules/samples { floor_of, level, ring, stripe }
-import ./artwork { Artwork, Name }
+import ./picture { Name, Picture }
 import ./theme { Theme }
 
 pub type Figure = dot | stripe | circle
@@ -13,7 +13,7 @@ pub data Mark { figure: Figure, style: Style, nudge: u8, is_pushed: Bool }
 pub data Recipe { name: Text, theme: Theme, shape: Shape, marks: List<Mark>, pins: List<Pin> }
 
 // Each mark gets a square of the floor to itself.
-pub fn Recipe.artwork(self) -> Artwork {
+pub fn Recipe.picture(self) -> Picture {
   var lines = List<Line>()
   for i, mark in @marks[..min(@marks.size, 16)] {
     (x, y) = (500 + 1500 * (i % 4) + mark.nudge, 500 + 1500 * (i / 4) + mark.nudge)
@@ -27,7 +27,7 @@ pub fn Recipe.artwork(self) -> Artwork {
     lines.push(Line { ..line, style: mark.style, pushed_from })
   }
 
-  Artwork {
+  Picture {
     name: Name.of(@name) else "Egg",
     theme: @theme,
     floor: floor_of(lines, @pins, shape: @shape),
