@@ -35,7 +35,7 @@ pub action open(id: Text) {
 pub action start_over(starter: Starter) {
   skip if running
 
-  if await may_leave() { keeping.open_new(starter, studio.theme) }
+  if await may_leave() { keeping.open_new(starter, studio.palette) }
 }
 
 pub action open_file(file: File) {

@@ -61,8 +61,8 @@ view Paints() {
     class="tray"
     role="group"
     aria-label="Paint"
-    style.background-color={studio.theme.ground}
-    style.color={studio.theme.ink}
+    style.background-color={studio.palette.ground}
+    style.color={studio.palette.ink}
   >
     <Choice label="Each paint in turn" is_picked={kit.paint is none} on.pick={kit.pick_paint(none)}>
       for paint in 0..paint_count {
@@ -70,7 +70,7 @@ view Paints() {
           cx="110"
           cy="48"
           r="34"
-          fill={studio.theme.color(paint)}
+          fill={studio.palette.color(paint)}
           transform="rotate({paint * 72} 110 110)"
         />
       }
@@ -81,7 +81,7 @@ view Paints() {
         is_picked={kit.paint == paint}
         on.pick={kit.pick_paint(paint)}
       >
-        <circle cx="110" cy="110" r="95" fill={studio.theme.color(paint)}/>
+        <circle cx="110" cy="110" r="95" fill={studio.palette.color(paint)}/>
       </Choice>
     }
   </div>

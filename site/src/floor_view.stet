@@ -19,8 +19,8 @@ pub view FloorView() {
     aria-label="Floor"
     aria-description="Steer with the arrow keys, and hold Space to paint."
     tabindex="0"
-    style.background-color={studio.theme.ground}
-    style.color={studio.theme.ink}
+    style.background-color={studio.palette.ground}
+    style.color={studio.palette.ink}
     on.pointerdown={
       if event.button == 0 and not double_click.is_second(event) {
         hand.press(event.id, place_of(event))
@@ -58,7 +58,7 @@ view LineMark(line: Line, is_doomed: Bool) {
     class="stripe"
     class.doomed={is_doomed}
     d={path_of(line)}
-    stroke={studio.theme.color(line.style.paint)}
+    stroke={studio.palette.color(line.style.paint)}
     stroke-width={line.style.weight.width}
   />
 }
@@ -71,8 +71,8 @@ view PinMark(pin: Pin) {
   <g class="pin" transform="translate({pin.at.x} {pin.at.y})">
     <circle class="pin-ring" r={ring_radius(pin)}/>
     <circle cx="22" cy="34" r="104" fill="#0005"/>
-    <circle r="100" fill="currentColor" stroke={studio.theme.ground} stroke-width="22"/>
-    <circle cx="-30" cy="-32" r="24" fill={studio.theme.ground}/>
+    <circle r="100" fill="currentColor" stroke={studio.palette.ground} stroke-width="22"/>
+    <circle cx="-30" cy="-32" r="24" fill={studio.palette.ground}/>
   </g>
 }
 
@@ -97,6 +97,6 @@ view BrushMarks() {
     cx={tip.x}
     cy={tip.y}
     r="85"
-    fill={studio.theme.color(line.style.paint)}
+    fill={studio.palette.color(line.style.paint)}
   />
 }

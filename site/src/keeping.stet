@@ -1,8 +1,8 @@
 // Which picture this tab has open, and keeping it on the shelf.
 import json { Json }
 import storage
+import ./art/palette { Palette }
 import ./art/picture { Name, Picture, copy_name }
-import ./art/theme { Theme }
 import ./hand
 import ./paint/starter { Starter }
 import ./shelf/packing { Kept, pack, unpack }
@@ -56,7 +56,7 @@ task start {
   }
 
   if not open_newest() {
-    open_new(if shelf.is_empty() { :currents } else { :bare }, shelf.old_theme.value)
+    open_new(if shelf.is_empty() { :currents } else { :bare }, shelf.old_palette.value)
   }
 }
 
@@ -92,8 +92,8 @@ pub fn open(id: Str) -> Bool {
 
 fn open_newest() -> Bool { open(copy shelf.newest_first.first() else return false) }
 
-pub fn open_new(starter: Starter, theme: Theme) {
-  studio.play(starter, shelf.new_name(), theme)
+pub fn open_new(starter: Starter, palette: Palette) {
+  studio.play(starter, shelf.new_name(), palette)
   track(shelf.new_id(), none, false)
 }
 
@@ -118,22 +118,22 @@ pub table Snag | text: Str {
   not_deleted  | "The browser wouldn't delete that picture."
 }
 
-pub fn pick_theme(theme: Theme) {
+pub fn pick_palette(palette: Palette) {
   // The floor is saved with its palette and name, so it mustn't be older than another tab's.
   catch_up()
-  relabel(studio.name, theme)
+  relabel(studio.name, palette)
 }
 
 pub fn rename(id: Str, name: Name) {
   catch_up()
-  if id == @open_id { return relabel(name, studio.theme) }
+  if id == @open_id { return relabel(name, studio.palette) }
   picture = picture_of(id) else fail Snag.gone
   if name != picture.name and not shelf.keep(id, Picture { ..picture, name }) { fail Snag.no_room }
 }
 
-fn relabel(name: Name, theme: Theme) {
-  if name == studio.name and theme == studio.theme { return }
-  studio.relabel(name, theme)
+fn relabel(name: Name, palette: Palette) {
+  if name == studio.name and palette == studio.palette { return }
+  studio.relabel(name, palette)
   touch()
   save()
 }
@@ -153,7 +153,7 @@ pub fn delete(id: Str) {
     // There may be room for it now.
     if @has_failed { save() }
   } else if not open_newest() {
-    open_new(:bare, studio.theme)
+    open_new(:bare, studio.palette)
   }
 }
 
@@ -201,7 +201,7 @@ pub fn catch_up() {
   avoid_damage()
   if shelf.get(@open_id)?.picture is some(theirs) and @shelved != theirs {
     if @shelved?.floor == theirs.floor {
-      studio.relabel(theirs.name, theirs.theme)
+      studio.relabel(theirs.name, theirs.palette)
     } else {
       studio.show(theirs)
     }

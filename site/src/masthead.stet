@@ -3,8 +3,8 @@ import browser
 import icons { Icon }
 import widgets/menus
 import ./art/line_art { color_svg_of, svg_of }
+import ./art/palette { Palette }
 import ./art/snapshot { png_of }
-import ./art/theme { Theme }
 import ./browsing
 import ./commands { show_help }
 import ./keeping
@@ -67,19 +67,19 @@ view PaletteMenu() {
       <Icon name={icons.palette}/>
       <span class="wide-only">"Palette"</span>
     }
-    for theme in Theme.all {
-      <menus.RadioItem checked={studio.theme == theme} on.click={keeping.pick_theme(theme)}>
+    for palette in Palette.all {
+      <menus.RadioItem checked={studio.palette == palette} on.click={keeping.pick_palette(palette)}>
         <svg
           class="sample"
           viewBox="0 0 60 24"
           aria-hidden="true"
-          style.background-color={theme.ground}
+          style.background-color={palette.ground}
         >
           for paint in 0..paint_count {
-            <path d="M{10 + paint * 9} 5q6 7 0 14" stroke={theme.color(paint)}/>
+            <path d="M{10 + paint * 9} 5q6 7 0 14" stroke={palette.color(paint)}/>
           }
         </svg>
-        {theme.label}
+        {palette.label}
       </menus.RadioItem>
     }
   </menus.Menu>
@@ -108,5 +108,5 @@ fn save_svg(text: Str) {
 action save_png() {
   queue if running
 
-  Files.download(await png_of(studio.floor, studio.theme, "{studio.name}.png"))
+  Files.download(await png_of(studio.floor, studio.palette, "{studio.name}.png"))
 }

@@ -132,23 +132,23 @@ view Renaming(was: Str, on.rename: Name, on.close) {
 }
 
 view Likeness(picture: Picture) {
-  (floor, theme) = (picture.floor, picture.theme)
+  (floor, palette) = (picture.floor, picture.palette)
 
   <svg
     class="likeness"
     viewBox="0 0 {floor.shape.width} {floor.shape.height}"
     aria-hidden="true"
-    style.background-color={theme.ground}
+    style.background-color={palette.ground}
   >
     for index, line in floor.lines key index {
       <path
         d={path_of(line)}
-        stroke={theme.color(line.style.paint)}
+        stroke={palette.color(line.style.paint)}
         stroke-width={line.style.weight.width}
       />
     }
     for index, pin in floor.pins key index {
-      <circle cx={pin.at.x} cy={pin.at.y} r="100" fill={theme.ink}/>
+      <circle cx={pin.at.x} cy={pin.at.y} r="100" fill={palette.ink}/>
     }
   </svg>
 }

@@ -1,7 +1,7 @@
 // The open picture, and the strokes that are still being painted on it.
 import extra/undo
+import ./art/palette { Palette }
 import ./art/picture { Name, Picture }
-import ./art/theme { Theme }
 import ./keeping { save }
 import ./kit
 import ./paint/easel { Easel }
@@ -21,7 +21,7 @@ pub table News | text: Str {
 const frames_on_leaving = 200
 
 pub var name: Name = "Picture 1"
-pub var theme = Theme.playroom
+pub var palette = Palette.playroom
 pub var news: News? = none
 
 var easel = Easel(Floor())
@@ -37,26 +37,26 @@ var history = undo.History<Floor>.new(max_steps: 100)
 pub live can_undo = @history.can_undo()
 pub live can_redo = @history.can_redo()
 
-pub fn picture() -> Picture { Picture { name: @name, theme: @theme, floor: @floor } }
+pub fn picture() -> Picture { Picture { name: @name, palette: @palette, floor: @floor } }
 
 // Undo would bring back another picture, or erase another tab's work, so the history starts again.
 pub fn show(shown: Picture) {
-  relabel(shown.name, shown.theme)
+  relabel(shown.name, shown.palette)
   @easel = Easel(shown.floor)
   end_strokes()
   @history.clear()
 }
 
-pub fn relabel(new_name: Name, new_theme: Theme) {
+pub fn relabel(new_name: Name, new_palette: Palette) {
   @name = new_name
-  @theme = new_theme
+  @palette = new_palette
 }
 
 // A new floor takes the shape that suits the window.
-pub fn play(starter: Starter, new_name: Name, new_theme: Theme) {
+pub fn play(starter: Starter, new_name: Name, new_palette: Palette) {
   (width, height) = Window.size()
   script = starter.script(if height > width { :tall } else { :wide })
-  show(Picture { name: new_name, theme: new_theme, floor: script.floor })
+  show(Picture { name: new_name, palette: new_palette, floor: script.floor })
   @easel = Easel(script.floor, script.strokes)
   @is_playing = not @strokes.is_empty()
 }

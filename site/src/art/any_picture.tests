@@ -5,12 +5,12 @@ import ../rules/line { Line, Style }
 import ../rules/pin { Pin }
 import ../rules/point { Point }
 import ../rules/samples { floor_of, level, ring, stripe }
+import ./palette { Palette }
 import ./picture { Name, Picture }
-import ./theme { Theme }
 
 pub type Figure = dot | stripe | circle
 pub data Mark { figure: Figure, style: Style, nudge: u8, is_pushed: Bool }
-pub data Recipe { name: Text, theme: Theme, shape: Shape, marks: List<Mark>, pins: List<Pin> }
+pub data Recipe { name: Text, palette: Palette, shape: Shape, marks: List<Mark>, pins: List<Pin> }
 
 // Each mark gets a square of the floor to itself.
 pub fn Recipe.picture(self) -> Picture {
@@ -29,7 +29,7 @@ pub fn Recipe.picture(self) -> Picture {
 
   Picture {
     name: Name.of(@name) else "Egg",
-    theme: @theme,
+    palette: @palette,
     floor: floor_of(lines, @pins, shape: @shape),
   }
 }

@@ -5,8 +5,8 @@ import markup
 import ../rules/floor { Floor }
 import ../rules/pin { Pin }
 import ./outline { links_path_of, path_of }
+import ./palette { Palette }
 import ./picture { Name, Picture }
-import ./theme { Theme }
 
 // What a file needs, besides its lines, to be opened again. It's written as base64, so that no name
 // can be taken for markup, or have a character that XML forbids.
@@ -15,30 +15,30 @@ Notes is Json { is_saved = true }
 
 // A pen plotter wants one thin black path for each line, and no background. A file in color that
 // was saved before there was a shelf has no notes.
-pub type Finish = painted(Theme, Notes?) | pen
+pub type Finish = painted(Palette, Notes?) | pen
 
 // The page saves only curves, but it has to know the files that it once saved with straight links.
 pub type Outline = curves | links
 
 pub fn color_svg_of(picture: Picture, outline: Outline = :curves) -> Text {
   notes = Notes { name: picture.name, pins: picture.floor.pins }
-  svg_of(picture.floor, :painted(picture.theme, notes), outline: outline)
+  svg_of(picture.floor, :painted(picture.palette, notes), outline: outline)
 }
 
 pub fn svg_of(floor: Floor, finish: Finish, outline: Outline = :curves) -> Text {
   (width, height) = (floor.shape.width, floor.shape.height)
   var parts = List<Html>()
-  if finish is :painted(theme, notes) {
+  if finish is :painted(palette, notes) {
     if notes is some(written) {
       parts.push("<defs><desc>{codec.base64(json.encode(written))}</desc></defs>\n")
     }
 
-    parts.push("<rect width='{width}' height='{height}' fill='{theme.ground}'/>\n")
+    parts.push("<rect width='{width}' height='{height}' fill='{palette.ground}'/>\n")
   }
 
   for line in floor.lines {
     (color, thickness): (Literal, Int) = match finish {
-      :painted(theme, _) => (theme.color(line.style.paint), line.style.weight.width)
+      :painted(palette, _) => (palette.color(line.style.paint), line.style.weight.width)
       :pen => ("#000000", 20)
     }
 

@@ -21,7 +21,7 @@ pub const old_floor = `{"shape":"wide","lines":[`
   + `"is_closed":false,"style":{"paint":2,"weight":"medium"}}],`
   + `"pins":[{"at":{"x":10000,"y":1000},"reach":260}]}`
 
-pub const old_theme = `"midnight"`
+pub const old_palette = `"midnight"`
 
 const line_curve =
   "M4000,3600L4039,3600Q4078,3600 4115.5,3600Q4153,3600 4189,3600Q4225,3600 4261,3600"

@@ -1,12 +1,12 @@
 // A picture is a floor, with its name and its palette.
 import ../rules/floor { Floor }
-import ./theme { Theme }
+import ./palette { Palette }
 
 pub const max_name = 60
 
 pub type Name = Text where 1 <= it.char_count() <= max_name and not it.is_blank()
 
-pub data Picture { name: Name, theme: Theme, floor: Floor }
+pub data Picture { name: Name, palette: Palette, floor: Floor }
 
 // The name of a new picture, on a shelf that has these.
 pub fn next_name(taken: [Name]) -> Name {

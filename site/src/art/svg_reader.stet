@@ -7,8 +7,8 @@ import ../rules/floor { Floor, Shape }
 import ../rules/line { Line, Style, Weight, paint_count }
 import ../rules/point { Coordinate, Point }
 import ./line_art { Notes, Outline, color_svg_of, svg_of }
+import ./palette { Palette }
 import ./picture { Name, Picture }
-import ./theme { Theme }
 
 pub table Refusal | text: Str {
   unreadable      | "The browser couldn't read it."
@@ -26,7 +26,7 @@ pub fn read_svg(file: Str, spare_name: Name) -> Picture fails Refusal {
   spec written_in = outline_in(tidied(file))
   claim if succeeds {
     color_svg_of(result, outline: written_in) == tidied(file)
-      or svg_of(result.floor, :painted(result.theme, none), outline: written_in) == tidied(file)
+      or svg_of(result.floor, :painted(result.palette, none), outline: written_in) == tidied(file)
   }
 
   text = tidied(file)
@@ -35,15 +35,15 @@ pub fn read_svg(file: Str, spare_name: Name) -> Picture fails Refusal {
   if not text.contains("</svg>") { fail Refusal.cut_short }
 
   shape = shape_in(text) else fail Refusal.foreign
-  theme = theme_in(text) else fail Refusal.no_colors
-  lines = lines_in(text, theme) else fail Refusal.foreign
+  palette = palette_in(text) else fail Refusal.no_colors
+  lines = lines_in(text, palette) else fail Refusal.foreign
   notes = notes_in(text)
   floor = Floor.of(shape, lines, notes?.pins else []) else fail Refusal.breaks_rule
-  if svg_of(floor, :painted(theme, notes), outline: outline_in(text)) != text {
+  if svg_of(floor, :painted(palette, notes), outline: outline_in(text)) != text {
     fail Refusal.foreign
   }
 
-  Picture { name: notes?.name else spare_name, theme, floor }
+  Picture { name: notes?.name else spare_name, palette, floor }
 }
 
 // Editors and mail change these without being asked.
@@ -61,9 +61,9 @@ fn shape_in(text: Str) -> Shape? {
   Shape.all.first_where(shape => attribute(text, "viewBox") == "0 0 {shape.width} {shape.height}")
 }
 
-fn theme_in(text: Str) -> Theme? {
+fn palette_in(text: Str) -> Palette? {
   ground = try attribute(try between(text, "<rect", ">"), "fill")
-  Theme.all.first_where(theme => theme.ground == ground)
+  Palette.all.first_where(palette => palette.ground == ground)
 }
 
 fn notes_in(text: Str) -> Notes? {
@@ -77,16 +77,16 @@ fn outline_in(text: Str) -> Outline {
   if paths.has('Q') { :curves } else { :links }
 }
 
-fn lines_in(text: Str, theme: Theme) -> List<Line>? {
+fn lines_in(text: Str, palette: Palette) -> List<Line>? {
   var lines = List<Line>()
   for tag in text.split('<') {
-    if tag.starts_with("path ") { lines.push(try line_in(tag, theme)) }
+    if tag.starts_with("path ") { lines.push(try line_in(tag, palette)) }
   }
 
   lines
 }
 
-fn line_in(tag: Str, theme: Theme) -> Line? {
+fn line_in(tag: Str, palette: Palette) -> Line? {
   path = try attribute(tag, "d")?.strip_prefix("M")
   var beads = List<Point>()
   for place in bead_places(path.strip_suffix("Z") else path) { beads.push(try point_in(place)) }
@@ -94,7 +94,7 @@ fn line_in(tag: Str, theme: Theme) -> Line? {
   Line {
     is_closed: path.ends_with("Z") and beads.size > 1,
     beads,
-    style: try style_in(tag, theme),
+    style: try style_in(tag, palette),
     pushed_from: painted_length_in(tag),
   }
 }
@@ -112,11 +112,11 @@ fn point_in(place: Str) -> Point? {
   Point(try Coordinate.of(try x.to_int()), try Coordinate.of(try y?.to_int()))
 }
 
-fn style_in(tag: Str, theme: Theme) -> Style? {
+fn style_in(tag: Str, palette: Palette) -> Style? {
   (color, width) = (try attribute(tag, "stroke"), try attribute(tag, "stroke-width")?.to_int())
   weight = try Weight.all.first_where(it => it.width == width)
   for paint in 0..paint_count {
-    if theme.color(paint) == color { return Style { paint, weight } }
+    if palette.color(paint) == color { return Style { paint, weight } }
   }
 
   none

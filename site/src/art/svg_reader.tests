@@ -5,7 +5,7 @@ import ./old_saves { old_floor, svg_before_curves, svg_before_shelf }
 
 fn old_picture() -> Picture {
   floor = read_floor(old_floor)?.checked() else panic("the old floor is legal")
-  Picture { name: `Tom & "Jo" <b>`, theme: :midnight, floor }
+  Picture { name: `Tom & "Jo" <b>`, palette: :midnight, floor }
 }
 
 test "any picture comes back from its file, in curves or in links" (
@@ -36,7 +36,7 @@ test "a file from before lines were curves is the same picture" {
 test "a file from before the shelf has its palette, no pins, and lines as long as they were painted" {
   was = old_picture().floor
   opened = read_svg(svg_before_shelf, "Spare")
-  expect opened.name == "Spare" and opened.theme == :midnight and opened.floor.pins == List<Pin>()
+  expect opened.name == "Spare" and opened.palette == :midnight and opened.floor.pins == List<Pin>()
   expect opened.floor.lines == was.lines.map(line => Line { ..line, pushed_from: none })
 }
 

@@ -1,8 +1,8 @@
 // A shelf with many large pictures on it.
 import test_tabs { becomes_true, css, open_blank_tab, wait }
 import ../art/line_art { color_svg_of }
+import ../art/palette { Palette }
 import ../art/picture { Picture }
-import ../art/theme { Theme }
 import ../rules/line { Line, Style, paint_count }
 import ../rules/point { Point }
 import ../rules/samples { floor_of }
@@ -20,7 +20,7 @@ fn crowded(number: Size) -> Picture {
   })
 
   floor = floor_of(lines)
-  Picture { name: "Floor {number}", theme: Theme.all[number % Theme.all.size], floor }
+  Picture { name: "Floor {number}", palette: Palette.all[number % Palette.all.size], floor }
 }
 
 test "thirty crowded floors each open as they were, and one that's damaged leaves the others working" {

@@ -23,7 +23,7 @@ pub fn open_floor(floor: Floor) -> BrowserTab {
 }
 
 fn packed(name: Name, floor: Floor) -> Text {
-  pack(Kept { picture: Picture { name, theme: :playroom, floor }, changed: 1 })
+  pack(Kept { picture: Picture { name, palette: :playroom, floor }, changed: 1 })
 }
 
 // A fine ring with a bold dot in it, and a pin on the ring.

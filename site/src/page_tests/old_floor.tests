@@ -1,7 +1,7 @@
 // The one floor that the page kept before it had a shelf, which is under the key "picture".
 import json
 import test_tabs { BrowserTab, open_blank_tab, open_tab, wait }
-import ../art/old_saves { old_floor, old_lines, old_theme }
+import ../art/old_saves { old_floor, old_lines, old_palette }
 import ../art/outline { path_of }
 import ../rules/floor { UncheckedFloor }
 import ../rules/line { Line }
@@ -17,7 +17,7 @@ with test_tabs
 fn open_old() -> BrowserTab {
   tab = open_blank_tab()
   tab.store(:local, "picture", old_floor)
-  tab.store(:local, "theme", old_theme)
+  tab.store(:local, "theme", old_palette)
   tab.visit("/")
   tab
 }
@@ -53,7 +53,7 @@ test "the floor from before the shelf opens, and stays, when there's no room to 
   set_time_limit(120s)
   tab = open_blank_tab()
   tab.store(:local, "picture", old_floor)
-  tab.store(:local, "theme", old_theme)
+  tab.store(:local, "theme", old_palette)
   tab.set_storage_full(true)
   tab.visit("/")
   expect scene(tab)[2..11] == old_lines and shelf_names(tab) == ["Picture 1*"]

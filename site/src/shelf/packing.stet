@@ -1,8 +1,8 @@
 // A picture as the text that the browser keeps. A site gets about five million characters, so each
 // bead is packed into four bytes, which is a quarter of what it takes as plain JSON.
 import json { Json }
+import ../art/palette { Palette }
 import ../art/picture { Name, Picture }
-import ../art/theme { Theme }
 import ../rules/floor { Floor, Shape }
 import ../rules/line { Line, Style }
 import ../rules/pin { Pin }
@@ -23,23 +23,26 @@ data PackedLine is Json {
 
 data Packed {
   name: Name,
-  theme: Theme,
+  palette: Palette,
   changed: Stamp,
   shape: Shape,
   pins: List<Pin>,
   lines: List<PackedLine>,
 }
 
-Packed is Json { is_saved = true }
+Packed is Json {
+  is_saved = true
+  palette as "theme"
+}
 
 pub fn pack(kept: Kept) -> Text {
   // A picture comes back exactly as it was left.
   claim unpack(result) == kept
 
-  Picture { name, theme, floor } = kept.picture
+  Picture { name, palette, floor } = kept.picture
   packed = Packed {
     name,
-    theme,
+    palette,
     changed: kept.changed,
     shape: floor.shape,
     pins: floor.pins,
@@ -53,9 +56,9 @@ pub fn pack(kept: Kept) -> Text {
 
 // Returns none if the text can't be read, or its lines break a rule.
 pub fn unpack(text: Str) -> Kept? {
-  Packed { name, theme, changed, shape, pins, lines } = try json.try_decode<Packed>(text)
+  Packed { name, palette, changed, shape, pins, lines } = try json.try_decode<Packed>(text)
   floor = try Floor.of(shape, try unpack_lines(lines), pins)
-  Kept { picture: Picture { name, theme, floor }, changed }
+  Kept { picture: Picture { name, palette, floor }, changed }
 }
 
 fn unpack_lines(packed: [PackedLine]) -> List<Line>? {

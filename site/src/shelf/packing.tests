@@ -6,7 +6,7 @@ import ../rules/samples { floor_of }
 
 fn kept_with(lines: [Line]) -> Kept {
   floor = floor_of(lines)
-  Kept { picture: Picture { name: "Egg", theme: :clay, floor }, changed: 5 }
+  Kept { picture: Picture { name: "Egg", palette: :clay, floor }, changed: 5 }
 }
 
 test "any picture is unpacked as it was packed" (recipe: Recipe, changed: Stamp) {
@@ -18,8 +18,10 @@ const two_dots = `{"name":"Egg","theme":"clay","changed":5,"shape":"wide","pins"
   + `{"beads":"MgAcIA==","is_closed":false,"style":{"paint":0,"weight":"bold"}},`
   + `{"beads":"AAEAAg==","is_closed":false,"style":{"paint":0,"weight":"bold"}}]}`
 
-expect unpack(two_dots)
-  == kept_with([Line { beads: [Point(12_800, 7200)] }, Line { beads: [Point(1, 2)] }])
+test "a picture is read and written as the shelf has always kept it" {
+  kept = kept_with([Line { beads: [Point(12_800, 7200)] }, Line { beads: [Point(1, 2)] }])
+  expect unpack(two_dots) == kept and pack(kept) == two_dots
+}
 
 test "text that's damaged, or whose lines break a rule, is no picture" {
   (part, damaged) = each(

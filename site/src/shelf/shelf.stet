@@ -3,15 +3,15 @@
 import crc
 import page
 import storage
+import ../art/palette { Palette }
 import ../art/picture { Name, Picture, next_name }
-import ../art/theme { Theme }
 import ../rules/floor { Floor, read_floor }
 import ./packing { Kept, Stamp, last_stamp, pack, unpack }
 
 // Before there was a shelf, the page kept one floor and one palette.
 pub const old_key = "picture"
 live old_floor = storage.slot(old_key, Floor().unchecked(), from_text: read_floor)
-pub live old_theme = storage.slot("theme", Theme.playroom)
+pub live old_palette = storage.slot("theme", Palette.playroom)
 
 const prefix = "{old_key}/"
 
@@ -89,7 +89,7 @@ pub fn read_one(id: Str) {
 fn read_old_floor() -> Kept? {
   @old_floor.read_again()
   floor = try @old_floor.found?.checked()
-  Kept { picture: Picture { name: next_name([]), theme: @old_theme.value, floor }, changed: 0 }
+  Kept { picture: Picture { name: next_name([]), palette: @old_palette.value, floor }, changed: 0 }
 }
 
 // Moves the old floor out of the reach of an older build, and returns its new id. If it's damaged,

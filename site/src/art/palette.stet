@@ -2,17 +2,17 @@
 import json { Json }
 import ../rules/line { Paint }
 
-pub table Theme | label: Str | ground: Literal | ink: Literal {
-  playroom      | "Playroom" | "#fbf3e2"       | "#2b2a33"
-  midnight      | "Midnight" | "#15172e"       | "#f4f1ff"
-  lagoon        | "Lagoon"   | "#0b3a42"       | "#f2fbf4"
-  clay          | "Clay"     | "#f3dfcb"       | "#3b2219"
-  graphite      | "Graphite" | "#ffffff"       | "#16161a"
+pub table Palette | label: Str | ground: Literal | ink: Literal {
+  playroom        | "Playroom" | "#fbf3e2"       | "#2b2a33"
+  midnight        | "Midnight" | "#15172e"       | "#f4f1ff"
+  lagoon          | "Lagoon"   | "#0b3a42"       | "#f2fbf4"
+  clay            | "Clay"     | "#f3dfcb"       | "#3b2219"
+  graphite        | "Graphite" | "#ffffff"       | "#16161a"
 }
 
-Theme is Json
+Palette is Json
 
-table paints(theme: Theme) -> [Literal; 5] {
+table paints(palette: Palette) -> [Literal; 5] {
   :playroom => ["#e4502e", "#f5a623", "#2a9d8f", "#25316b", "#ee94a8"]
   :midnight => ["#ff5d8f", "#ffc857", "#4ce0b3", "#5aa9ff", "#b388ff"]
   :lagoon   => ["#ff8a65", "#f6e7b4", "#8fdcc2", "#35b0ab", "#2a7f9e"]
@@ -20,4 +20,4 @@ table paints(theme: Theme) -> [Literal; 5] {
   :graphite => ["#16161a", "#4a4a52", "#85858f", "#2e2e35", "#d1302a"]
 }
 
-pub fn Theme.color(self, paint: Paint) -> Literal { paints(self)[paint] }
+pub fn Palette.color(self, paint: Paint) -> Literal { paints(self)[paint] }
