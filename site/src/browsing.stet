@@ -4,7 +4,7 @@ import widgets/dialog
 import ./art/picture { Name, Picture, name_of_file }
 import ./art/svg_reader { Refusal, read_svg }
 import ./keeping { Snag }
-import ./paint/starter { Starter }
+import ./paint/pattern { Pattern }
 import ./shelf/shelf
 import ./studio
 
@@ -32,10 +32,10 @@ pub action open(id: Text) {
   if keeping.open(id) { close() } else { @notice = Snag.gone.text }
 }
 
-pub action start_over(starter: Starter) {
+pub action start_over(pattern: Pattern) {
   skip if running
 
-  if await may_leave() { keeping.open_new(starter, studio.palette) }
+  if await may_leave() { keeping.open_new(pattern, studio.palette) }
 }
 
 pub action open_file(file: File) {

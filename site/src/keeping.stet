@@ -4,7 +4,7 @@ import storage
 import ./art/palette { Palette }
 import ./art/picture { Name, Picture, copy_name }
 import ./hand
-import ./paint/starter { Starter }
+import ./paint/pattern { Pattern }
 import ./shelf/packing { Kept, pack, unpack }
 import ./shelf/shelf
 import ./studio
@@ -92,8 +92,8 @@ pub fn open(id: Str) -> Bool {
 
 fn open_newest() -> Bool { open(copy shelf.newest_first.first() else return false) }
 
-pub fn open_new(starter: Starter, palette: Palette) {
-  studio.play(starter, shelf.new_name(), palette)
+pub fn open_new(pattern: Pattern, palette: Palette) {
+  studio.play(pattern, shelf.new_name(), palette)
   track(shelf.new_id(), none, false)
 }
 

@@ -8,7 +8,7 @@ import ./art/snapshot { png_of }
 import ./browsing
 import ./commands { show_help }
 import ./keeping
-import ./paint/starter { Starter }
+import ./paint/pattern { Pattern }
 import ./rules/line { paint_count }
 import ./studio
 
@@ -55,8 +55,8 @@ view NewMenu() {
       <Icon name={icons.plus}/>
       <span class="wide-only">"New"</span>
     }
-    for starter in Starter.all {
-      <menus.MenuItem on.click={browsing.start_over(starter)}>{starter.label}</menus.MenuItem>
+    for pattern in Pattern.all {
+      <menus.MenuItem on.click={browsing.start_over(pattern)}>{pattern.label}</menus.MenuItem>
     }
   </menus.Menu>
 }

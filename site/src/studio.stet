@@ -5,7 +5,7 @@ import ./art/picture { Name, Picture }
 import ./keeping { save }
 import ./kit
 import ./paint/easel { Easel }
-import ./paint/starter { Starter }
+import ./paint/pattern { Pattern }
 import ./paint/stroke { Stage, Stroke }
 import ./paint/vector { Vector }
 import ./rules/floor { Floor }
@@ -29,7 +29,7 @@ pub live floor = @easel.floor
 pub live strokes = @easel.strokes
 live is_brush_busy = @strokes.first() is some(stroke) and stroke.is_busy()
 
-// Whether those strokes are a starter's, and not the doodler's.
+// Whether those strokes are a pattern's, and not the doodler's.
 pub var is_playing = false
 
 var history = undo.History<Floor>.new(max_steps: 100)
@@ -53,9 +53,9 @@ pub fn relabel(new_name: Name, new_palette: Palette) {
 }
 
 // A new floor takes the shape that suits the window.
-pub fn play(starter: Starter, new_name: Name, new_palette: Palette) {
+pub fn play(pattern: Pattern, new_name: Name, new_palette: Palette) {
   (width, height) = Window.size()
-  script = starter.script(if height > width { :tall } else { :wide })
+  script = pattern.script(if height > width { :tall } else { :wide })
   show(Picture { name: new_name, palette: new_palette, floor: script.floor })
   @easel = Easel(script.floor, script.strokes)
   @is_playing = not @strokes.is_empty()

@@ -6,7 +6,7 @@ import ../rules/line { Line }
 import ../rules/pin { Pin }
 import ../rules/samples { Degrees, direction, floor_of }
 import ./painter { laid, paint, reaches, whole }
-import ./starter { Starter }
+import ./pattern { Pattern }
 import ./vector { Vector }
 
 fn kinks(floor: Floor) -> List<Piece> { floor.lines.flat_map(line => tight_bends(path_of(line))) }
@@ -41,7 +41,7 @@ test "a short line that's pushed about gets no hook" {
 
 test "no pattern has a kink" {
   set_time_limit(120s)
-  expect kinks(laid(each(Starter.all))) == []
+  expect kinks(laid(each(Pattern.all))) == []
 }
 
 type Hundreds = Int where 0 <= it <= 20

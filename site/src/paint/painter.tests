@@ -4,7 +4,7 @@ import ../rules/line { Line, Style }
 import ../rules/pin { Pin, ring_radius }
 import ../rules/point { Point }
 import ../rules/samples { half_turn }
-import ./starter { Starter }
+import ./pattern { Pattern }
 import ./stroke { Stage, Stroke }
 import ./vector { Vector }
 
@@ -17,8 +17,8 @@ pub fn paint(edit floor: Floor, places: [(Int, Int)]) -> Stage {
 }
 
 // The floor once a pattern has been laid.
-pub fn laid(starter: Starter) -> Floor {
-  var script = starter.script(:wide)
+pub fn laid(pattern: Pattern) -> Floor {
+  var script = pattern.script(:wide)
   for edit stroke in script.strokes {
     while stroke.is_busy() { stroke.advance(edit script.floor, Int.max_value()) }
   }

@@ -3,7 +3,7 @@ import ../rules/floor { Floor }
 import ../rules/line { Line }
 import ../rules/samples { Degrees, direction, half_turn, ring }
 import ./painter { circle, drag, laid, paint, sharpest_turn, turns, whole }
-import ./starter { Starter }
+import ./pattern { Pattern }
 
 // How many degrees more sharply a loop turns, within five beads of its seam, than it usually does.
 fn pointedness(ring: Line) -> F64 {
@@ -22,7 +22,7 @@ test "a small circle and a large one close without a point" {
 
 test "the patterns' rings have no points" {
   set_time_limit(120s)
-  rings = laid(each(Starter.currents, Starter.garden)).lines.filter(line => line.is_closed)
+  rings = laid(each(Pattern.currents, Pattern.garden)).lines.filter(line => line.is_closed)
   expect rings.size >= 6
   for ring in rings { expect pointedness(ring) <= 5.0 }
 }

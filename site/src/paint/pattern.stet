@@ -5,7 +5,7 @@ import ../rules/pin { Pin }
 import ./stroke { Stroke }
 import ./vector { Vector }
 
-pub table Starter | label: Str {
+pub table Pattern | label: Str {
   bare            | "Bare floor"
   currents        | "Currents"
   stripes         | "Stripes to comb"
@@ -21,7 +21,7 @@ const full_turn = 6.2832
 // A floor, and the strokes to play on it.
 pub data Script { floor: Floor, strokes: List<Stroke> = [] }
 
-pub fn Starter.script(self, shape: Shape) -> Script {
+pub fn Pattern.script(self, shape: Shape) -> Script {
   var script = Script { floor: Floor(shape) }
   match self {
     :bare => return script

@@ -1,13 +1,13 @@
-test "every stroke of every starter is painted in full, on either floor" {
+test "every stroke of every pattern is painted in full, on either floor" {
   set_time_limit(120s)
-  (starter, lines, loops) = each(
-    (Starter.bare, 0, 0),
-    (Starter.currents, 21, 6),
-    (Starter.stripes, 22, 0),
-    (Starter.whirlpool, 7, 0),
-    (Starter.garden, 18, 12),
+  (pattern, lines, loops) = each(
+    (Pattern.bare, 0, 0),
+    (Pattern.currents, 21, 6),
+    (Pattern.stripes, 22, 0),
+    (Pattern.whirlpool, 7, 0),
+    (Pattern.garden, 18, 12),
   )
-  var script = starter.script(each(Shape.wide, Shape.tall))
+  var script = pattern.script(each(Shape.wide, Shape.tall))
   for edit stroke in script.strokes {
     while stroke.is_busy() { stroke.advance(edit script.floor, 100_000) }
     expect stroke.stage is :lifted | :closed
@@ -18,7 +18,7 @@ test "every stroke of every starter is painted in full, on either floor" {
 }
 
 test "a wave of the rock garden, which is painted along the others, doesn't drag them with it" {
-  var script = Starter.garden.script(:wide)
+  var script = Pattern.garden.script(:wide)
   for edit stroke in script.strokes {
     while stroke.is_busy() { stroke.advance(edit script.floor, 100_000) }
   }
