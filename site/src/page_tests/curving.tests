@@ -63,7 +63,7 @@ test "a wave is smooth while it's painted and afterward, and keeps its ends and 
   expect places_on(path).last() == places_on(was).last() and straying(path, was) <= 25.0
 }
 
-test "a corner that's painted on purpose is a tight bend, after a straight side" {
+test "a corner that's painted on purpose is rounded, after a straight side" {
   set_time_limit(120s)
   tab = open_fine()
   draw(tab, [(1500, 3000), (3000, 3000), (3000, 4500)])

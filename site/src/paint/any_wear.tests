@@ -40,7 +40,7 @@ fn Prod.way(self, distance: Int, aside: Int = 0) -> Vector {
 }
 
 // Whether a line turns one way and the other by turns, at `count` beads in a row.
-fn wavers(line: Line, count: Int, least_turn: F64) -> Bool {
+fn zigzags(line: Line, count: Int, least_turn: F64) -> Bool {
   angles = turns(line)
   any end in count..=angles.size {
     angles[end - count..end].all(angle => angle.abs() > least_turn)
@@ -69,10 +69,10 @@ fn expect_to_give_way(prod: Prod) {
 
   // A line may have a corner where it leaves a pin, since the bead there can't move.
   loose = Line { beads: line.beads.filter(bead => not floor.pins.any(pin => pin.holds(bead))) }
-  expect not wavers(loose, 2, 0.5) and not wavers(loose, 3, 0.2)
+  expect not zigzags(loose, 2, 0.5) and not zigzags(loose, 3, 0.2)
 }
 
-test "a pinned line doesn't kink where stripes press on its end" {
+test "a pinned line doesn't zigzag where stripes press on its end" {
   (facing, drawn, is_reversed, miss, stripes) = each(
     (280, 274, false, 0, 2),
     (290, 382, false, -47, 1),

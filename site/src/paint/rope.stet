@@ -86,7 +86,7 @@ pub fn Rope.plan(edit self, nodes: [Node], is_awake: [Bool], shape: Shape, discs
 }
 
 pub fn Rope.grow(self, edit nodes: List<Node>, share: F64) {
-  // Easing every corner keeps the line from kinking. It shortens it too, so it has to come first.
+  // Easing every corner keeps the line from zigzagging. It shortens it too, so it comes first.
   for swell in @swells { _ = open_corner(edit nodes, swell.id, 1.0) }
   gain = @swells.sum(swell => swell.way.dot(outward(nodes, swell.id)))
   if gain <= 0.0 { return }

@@ -26,7 +26,7 @@ pub fn Bend.at(line: Line, bead: Size) -> Bend {
 pub fn Bend.start(self) -> Halves { middle_of(@before, @bead) }
 pub fn Bend.end(self) -> Halves { middle_of(@bead, @after) }
 
-// No stroke leaves a bend with a smaller radius than this.
+// A bend with a smaller radius than this is tight, and no stroke leaves one.
 pub const min_radius = 10
 
 // Whether the radius is at least that all along the bend, as radius.stet proves.
@@ -48,19 +48,19 @@ pub fn is_wide_turn(first: i32, second: i32, dot: i32) -> Bool {
   }
 }
 
-pub spec fn has_no_kink(line: Line) -> Bool {
+pub spec fn has_no_tight_bend(line: Line) -> Bool {
   every i in 0..line.beads.size { Bend.at(line, i).is_round() }
 }
 
-// A picture that was saved with a tighter bend may keep it, but only exactly as it is.
-pub spec fn gains_no_kink(before: Line, after: Line) -> Bool {
+// A picture that was saved with a tight bend may keep it, but only exactly as it is.
+pub spec fn gains_no_tight_bend(before: Line, after: Line) -> Bool {
   every i in 0..after.beads.size {
     Bend.at(after, i).is_round() or has_bend(before, Bend.at(after, i))
   }
 }
 
 pub fn check_bends(before: Line, after: Line) -> Bool {
-  claim result == gains_no_kink(before, after)
+  claim result == gains_no_tight_bend(before, after)
 
   if after == before { return true }
   for i in 0..after.beads.size {

@@ -1,5 +1,5 @@
 // What painting may do to a floor, over one step or any number of them. None of it runs.
-import ./bend { gains_no_kink, has_no_kink }
+import ./bend { gains_no_tight_bend, has_no_tight_bend }
 import ./enclosure {
   is_clear_of, keeps_side, line_keeps_side, part_keeps_side, pin_keeps_side, winding,
 }
@@ -19,7 +19,7 @@ pub spec fn keeps_rules(before: Floor, after: Floor) -> Bool {
       keeps_line(before.lines[k], after.lines[k], before.pins)
     })
     and (every k in before.lines.size..after.lines.size {
-      is_unpinned(after.lines[k], before.pins) and has_no_kink(after.lines[k])
+      is_unpinned(after.lines[k], before.pins) and has_no_tight_bend(after.lines[k])
     })
     and loops_keep_contents(before.lines, after.lines, before.pins)
     and keeps_painted_lengths(before.lines, after.lines, before.lines.size - 1)
@@ -33,7 +33,9 @@ pub spec fn keeps_painted_lengths(before: [Line], after: [Line], count: Int) -> 
 }
 
 spec fn keeps_line(before: Line, after: Line, pins: [Pin]) -> Bool {
-  after.style == before.style and agree_under(pins, before, after) and gains_no_kink(before, after)
+  after.style == before.style
+    and agree_under(pins, before, after)
+    and gains_no_tight_bend(before, after)
 }
 
 pub spec fn is_unpinned(line: Line, pins: [Pin]) -> Bool {

@@ -1,7 +1,7 @@
 // The floor owns the lines, and only the methods here can change them. Each one checks what it's
 // asked to do, and refuses a change that would break a rule.
 import json { Json }
-import ./bend { check_bends, gains_no_kink }
+import ./bend { check_bends, gains_no_tight_bend }
 import ./change { keeps_painted_lengths, keeps_rules, parts_keep_contents, step_keeps_contents }
 import ./line { Line, Style, check_long_enough, check_smooth, is_long_enough, is_smooth }
 import ./motion { Motion, agree_under, all_follow, check_follows, pins_hold }
@@ -116,7 +116,7 @@ pub fn Floor.step(edit self, motions: [Motion], is_painting: Bool = false) -> Bo
   claim result
     == (all_follow(motions, old @lines, @pins)
       and are_legal(@shape, sent)
-      and (every k in 0..sent.size { gains_no_kink((old @lines)[k], sent[k]) })
+      and (every k in 0..sent.size { gains_no_tight_bend((old @lines)[k], sent[k]) })
       and keeps_painted_lengths(old @lines, sent, pushed)
       and (not is_painting or sent.last()?.pushed_from == (old @lines).last()?.pushed_from))
   claim if result { @lines == sent }

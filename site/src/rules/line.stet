@@ -58,7 +58,8 @@ pub fn Line.are_neighbors(self, i: Size, j: Size) -> Bool {
   links <= 2 or (@is_closed and links >= @beads.size - 2)
 }
 
-// Whether the link from this bead is short, and turns gently into the next one.
+// Whether the link from this bead is short, and turns gently into the next one. Where it isn't, the
+// page says that a line has a jump, and where it doesn't, a kink.
 pub fn Line.flows_at(self, bead: Size) -> Bool {
   require bead < @beads.size
 

@@ -9,20 +9,22 @@ import ./painter { laid, paint, reaches, whole }
 import ./pattern { Pattern }
 import ./vector { Vector }
 
-fn kinks(floor: Floor) -> List<Piece> { floor.lines.flat_map(line => tight_bends(path_of(line))) }
+fn tight_bends_on(floor: Floor) -> List<Piece> {
+  floor.lines.flat_map(line => tight_bends(path_of(line)))
+}
 
-fn expect_no_kinks(strokes: [List<(Int, Int)>]) {
+fn expect_no_tight_bends(strokes: [List<(Int, Int)>]) {
   var floor = Floor()
   for places in strokes {
     _ = paint(edit floor, places)
-    expect kinks(floor) == []
+    expect tight_bends_on(floor) == []
   }
 
   expect floor.lines.size == strokes.size
 }
 
 test "a loop that's pushed into the floor's corner gets no right angle" {
-  expect_no_kinks([
+  expect_no_tight_bends([
     [(1400, 900), (600, 1900), (1700, 400)],
     [(400, 2300), (1000, 500)],
     [(300, 1100), (1900, 2400), (1100, 1200)],
@@ -31,7 +33,7 @@ test "a loop that's pushed into the floor's corner gets no right angle" {
 }
 
 test "a short line that's pushed about gets no hook" {
-  expect_no_kinks([
+  expect_no_tight_bends([
     [(1100, 1200), (2500, 1600)],
     [(900, 900), (1100, 1100)],
     [(2300, 2000), (1300, 400)],
@@ -39,15 +41,15 @@ test "a short line that's pushed about gets no hook" {
   ])
 }
 
-test "no pattern has a kink" {
+test "no pattern has a tight bend" {
   set_time_limit(120s)
-  expect kinks(laid(each(Pattern.all))) == []
+  expect tight_bends_on(laid(each(Pattern.all))) == []
 }
 
 type Hundreds = Int where 0 <= it <= 20
 
-// The floor would refuse a kink, so this also checks that the lines find another way.
-test "scribbles on top of each other leave no kink, and none is stopped" (
+// The floor would refuse a tight bend, so this also checks that the lines find another way.
+test "scribbles on top of each other leave no tight bend, and none is stopped" (
   strokes: [[(Hundreds, Hundreds); 3]; 5],
 ) {
   set_time_limit(120s)
@@ -55,7 +57,7 @@ test "scribbles on top of each other leave no kink, and none is stopped" (
   for places in strokes {
     expect paint(edit floor, places.map(((x, y)) => (5400 + 100 * x, 2600 + 100 * y))) is :lifted
       | :closed
-    expect kinks(floor) == []
+    expect tight_bends_on(floor) == []
   }
 }
 
@@ -79,19 +81,19 @@ fn Crook.line(self) -> Line {
 fn gives_way(crook: Crook, bead: Size, is_leftward: Bool, pins: [Pin]) -> Bool {
   line = crook.line()
   var floor = floor_of([line], pins)
-  (was, at) = (kinks(floor), Vector.of(line.beads[bead]))
+  (was, at) = (tight_bends_on(floor), Vector.of(line.beads[bead]))
   side = direction(
     crook.facing
       + (if bead < 20 { -crook.turn } else { crook.turn })
       + if is_leftward { -90 } else { 90 }
   )
   reaches(edit floor, whole(at.minus(side.times(300.0))), whole(at.plus(side.times(500.0))))
-    and kinks(floor).all(kink => was.has(kink))
+    and tight_bends_on(floor).all(bend => was.has(bend))
 }
 
 type Bead = Int where 0 <= it < 40
 
-test "a line that was saved with a kink gives way anywhere, and gains no other" (
+test "a line that was saved with a tight bend gives way anywhere, and gains no other" (
   crook: Crook,
   bead: Bead,
   is_leftward: Bool,
@@ -102,7 +104,7 @@ test "a line that was saved with a kink gives way anywhere, and gains no other" 
 
 type Overlap = Int where -120 <= it <= 120
 
-test "a line that has a kink at the rim of a pin gives way too" (
+test "a line that has a tight bend at the rim of a pin gives way too" (
   crook: Crook,
   overlap: Overlap,
   is_leftward: Bool,
