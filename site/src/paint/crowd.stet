@@ -6,11 +6,13 @@
 import ../rules/change { keeps_painted_lengths, keeps_rules }
 import ../rules/floor { Floor, Shape }
 import ./forces { Disc, on_floor, shift_of, turning_room }
-import ./mesh { Growth, Mesh, NodeId, Run, least_spacing, spacing, tight_spacing }
+import ./mesh { Growth, Mesh, least_spacing, spacing, tight_spacing }
 import ./nearby { Nearby }
+import ./node { NodeId, Run }
 import ./rope { Rope, firm_share, tight_share }
 import ./seam { round_seam }
 import ./shove { Ram, Shove, sliding_fade }
+import ./stub
 import ./vector { Vector }
 
 // Nodes that begin a step further apart than this are taken not to meet in it.
@@ -133,7 +135,7 @@ fn Crowd.new(floor: Floor, push: Push, take mesh: Mesh) -> Crowd {
   var crowd = Crowd {
     nearby: Nearby(mesh.nodes),
     ropes: Rope.all(floor, mesh),
-    stubs: mesh.stubs(),
+    stubs: stub.find_all(mesh.nodes),
     mesh,
     shape: floor.shape,
     discs: floor.pins.map(pin => Disc { middle: Vector.of(pin.at), radius: F64(pin.reach) + 2.0 }),
@@ -222,8 +224,8 @@ fn Crowd.shove_thick_band(edit self) {
 fn Crowd.is_obstructed(self, shove: Shove, heading: Vector) -> Bool {
   node = @mesh.nodes[shove.id]
   to = node.home.plus(heading.times(shove.distance))
-  is_pinned = node.is_fixed and not node.is_tip()
-  is_pinned or forces.off_obstacles(to, @shape, @discs).distance(to) > stir
+  must_stay = node.is_fixed and not node.is_tip()
+  must_stay or forces.off_obstacles(to, @shape, @discs).distance(to) > stir
 }
 
 // A node may have gone part of the way already, on the wave.
@@ -313,13 +315,9 @@ fn Crowd.keep_lengths(edit self, phase: Phase) -> F64 {
   strain
 }
 
-// A stub has to open out if either of its bends moves at all, even by too little to wake it.
 fn Crowd.wake_stubs(edit self) {
   for index in 0..@stubs.size {
-    id = @stubs[index]
-    (previous, next) = (@mesh.nodes[id].previous, @mesh.nodes[id].next)
-    bends = [previous, id, next, @mesh.nodes[next].next]
-    if bends.any(it => @mesh.nodes[it].at != @mesh.nodes[it].home) { @wake(id) }
+    if stub.is_stirred(@mesh.nodes, @stubs[index]) { @wake(@stubs[index]) }
   }
 }
 

@@ -1,7 +1,8 @@
 // The small corrections that the crowd repeats. Those that return a number say how much they found
 // to correct.
 import ../rules/floor { Shape }
-import ./mesh { Node, NodeId, least_link }
+import ./mesh { least_link }
+import ./node { Node, NodeId }
 import ./vector { Vector }
 
 // Paint stays this far from the floor's edge.

@@ -4,8 +4,10 @@ import ../rules/floor { Floor }
 import ../rules/line { Line, min_loop_beads }
 import ../rules/motion { Motion, Tie, max_shift }
 import ../rules/pin { Pin, is_held }
-import ../rules/point { Point, are_within }
+import ../rules/point { Point }
 import ../rules/spacing as gap_rule
+import ./node { Node, NodeId, Run }
+import ./stub
 import ./vector { Vector }
 
 // How far apart lines like to lie, and how close they settle under pressure. Both are more than the
@@ -20,41 +22,11 @@ pub const least_spacing = F64(gap_rule.bead_gap) + 2.0
 // round.
 pub const least_link = 38.0
 
-// A link that's no longer than this is a stub. An old picture may have one, with a tight bend at
-// its end, and the floor lets that bend move only if it opens out.
-const stub_length = 35
-
 // A link that's longer than this is split in two.
 const long_link = 108.0
 
 // Where three links in a row add up to less than this, the middle one is dropped.
 const short_run = 174.0
-
-pub type NodeId = Int where 0 <= it < 1_000_000
-
-pub data Node {
-  at: Vector,
-  // Where it was when the step began.
-  home: Vector,
-  // The old beads that it comes from. They're the same one, unless two were merged.
-  first: Size,
-  last: Size,
-  // It has to stay within `slack` of `anchor`, or the floor would refuse the step as a jump.
-  anchor: Vector,
-  slack: F64,
-  line: Size = 0,
-  // At the end of an open line, these name the node itself.
-  previous: NodeId = 0,
-  next: NodeId = 0,
-  is_fixed: Bool = false,
-  is_new: Bool = false,
-}
-
-// The brush holds its tip still. While it strides, any other node that's fixed is pinned.
-pub fn Node.is_tip(self) -> Bool { @is_fixed and @is_new }
-
-// One line's nodes.
-pub data Run { start: NodeId, end: NodeId, is_closed: Bool }
 
 // `wet` is the line that the brush is painting in this step, if any.
 pub data Mesh { nodes: List<Node> = [], runs: List<Run> = [], wet: Size? }
@@ -97,8 +69,6 @@ fn grow(edit nodes: List<Node>, growth: Growth) {
   }
 }
 
-fn Node.placed(self, at: Vector) -> Node { Node { ..self, at, home: at, is_new: true } }
-
 fn node_from(line: Line, first: Size, last: Size) -> Node {
   (one, other) = (Vector.of(line.beads[first]), Vector.of(line.beads[last]))
   at = one.mix(other, 0.5)
@@ -131,8 +101,7 @@ fn nodes_of(line: Line, pins: [Pin], may_respace: fn(Point) -> Bool) -> List<Nod
 fn should_split(line: Line, link: Size, pins: [Pin]) -> Bool {
   length(line, link) > long_link
     and is_free(line, link, pins)
-    and not is_pinned_stub(line, line.before(link), pins)
-    and not is_pinned_stub(line, line.after(link), pins)
+    and not stub.holds_link(line, link, pins)
 }
 
 fn should_merge(line: Line, link: Size, pins: [Pin]) -> Bool {
@@ -147,20 +116,9 @@ fn should_merge(line: Line, link: Size, pins: [Pin]) -> Bool {
     and not must_stay(line, link + 1, pins)
 }
 
-// A stub that's pinned can't open out, so the bead beyond each end of it has to stay too.
 fn must_stay(line: Line, bead: Size, pins: [Pin]) -> Bool {
   if pins.is_empty() { return false }
-  line.is_pinned_at(bead, pins)
-    or is_pinned_stub(line, line.after(bead), pins)
-    or is_pinned_stub(line, line.before(line.before(bead)), pins)
-}
-
-fn is_pinned_stub(line: Line, link: Size, pins: [Pin]) -> Bool {
-  end = line.after(link)
-  end != link
-    and are_within(line.beads[link], line.beads[end], stub_length)
-    and line.is_pinned_at(link, pins)
-    and line.is_pinned_at(end, pins)
+  line.is_pinned_at(bead, pins) or stub.holds_bead(line, bead, pins)
 }
 
 fn is_free(line: Line, link: Size, pins: [Pin]) -> Bool {
@@ -174,17 +132,6 @@ fn length(line: Line, link: Size) -> F64 {
 
 fn middle(line: Line, link: Size) -> Vector {
   Vector.of(line.beads[link]).mix(Vector.of(line.beads[line.after(link)]), 0.5)
-}
-
-// The node at the start of each stub.
-pub fn Mesh.stubs(self) -> List<NodeId> {
-  var found = List<NodeId>()
-  for id, node in @nodes {
-    link = @nodes[node.next].home.minus(node.home)
-    if node.next != id and link.dot(link) <= F64(stub_length * stub_length) { found.push(id) }
-  }
-
-  found
 }
 
 // How far apart two nodes like to lie, or none if they're neighbors on a line.

@@ -1,6 +1,6 @@
 // Finds the nodes near a place, without looking at them all.
 import ../rules/point { long_side }
-import ./mesh { Node, NodeId }
+import ./node { Node, NodeId }
 import ./vector { Vector }
 
 const cell_size = 240

@@ -2,7 +2,8 @@
 // its bends swell, so it slides or folds into whatever room there is.
 import ../rules/floor { Floor, Shape }
 import ./forces { Disc, off_obstacles, open_corner, shift_of }
-import ./mesh { Mesh, Node, NodeId, Run }
+import ./mesh { Mesh }
+import ./node { Node, NodeId, Run }
 import ./vector { Vector }
 
 // The share of its painted length at which a line begins to resist, and how short it gets under

@@ -2,7 +2,7 @@
 // would meet in a point.
 import ../rules/floor { Shape }
 import ./forces { Disc, confine }
-import ./mesh { Node, NodeId, Run }
+import ./node { Node, NodeId, Run }
 import ./vector { Vector }
 
 // This many nodes on each side of the seam are evened out, this many times.

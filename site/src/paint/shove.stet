@@ -4,8 +4,9 @@
 // Every node that's in the way goes in the same direction, as far as the one behind it less the
 // room between them. So the band keeps its spacing, and the push ends where there's room for it.
 import ./forces { Disc }
-import ./mesh { Mesh, NodeId, spacing }
+import ./mesh { Mesh, spacing }
 import ./nearby { Nearby }
+import ./node { NodeId }
 import ./vector { Vector }
 
 // A node takes the next one on its line along, less this much. With the smaller fade, a push goes
