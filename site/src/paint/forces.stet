@@ -83,7 +83,9 @@ pub fn follow_neighbors(edit nodes: List<Node>, id: NodeId) {
   nudge(edit nodes[id], goal.minus(node.at).times(0.8))
 }
 
-// Where the node between two others would be, on a smooth curve through them and those beyond.
+// Where the node between two others would be, on a smooth curve through them and those beyond. The
+// outer pair's middle is four times as far inside a bend as the inner pair's, so the curve lies
+// outside the inner middle by a third of the gap between the two middles. That's the -0.33.
 fn on_curve(nodes: [Node], previous: Node, next: Node) -> Vector {
   (before, after) = (nodes[previous.previous].at, nodes[next.next].at)
   inner = previous.at.mix(next.at, 0.5)

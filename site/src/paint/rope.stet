@@ -67,6 +67,8 @@ pub fn Rope.plan(edit self, nodes: [Node], is_awake: [Bool], shape: Shape, discs
   }
 
   // A dash gets fewer, or its two ends' ways would cancel out, and it would drift and never grow.
+  // Blurs spread a way over about as many nodes as the square root of their number. So with the
+  // square of the nodes that lie between the ends, each end's way stops short of the other.
   for _ in 0..min(blurs, (ways.size - 2) * (ways.size - 2)) {
     ways = List.filled_by(ways.size, i => {
       (previous, next) = (nodes[start + i].previous - start, nodes[start + i].next - start)
