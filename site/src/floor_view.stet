@@ -3,7 +3,7 @@ import ./art/outline { path_of }
 import ./double_click
 import ./hand
 import ./keyboard
-import ./paint/tip { can_close, closing_ring }
+import ./paint/closing { can_close, closing_ring }
 import ./paint/vector { Vector }
 import ./rules/line { Line }
 import ./rules/pin { Pin, ring_radius }

@@ -5,7 +5,8 @@
 // picture exactly as it was.
 import ../rules/change { keeps_painted_lengths, keeps_rules }
 import ../rules/floor { Floor, Shape }
-import ./forces { Disc, on_floor, shift_of, turning_room }
+import ./closing
+import ./forces { Disc, shift_of }
 import ./mesh { Growth, Mesh, least_spacing, spacing, tight_spacing }
 import ./nearby { Nearby }
 import ./node { NodeId, Run }
@@ -21,9 +22,6 @@ const contact_range = 236.0
 // How far ahead of the brush the lines begin to bend, and how hard they're pushed at its tip.
 const wave_range = 520.0
 const wave_push = 26.0
-
-// How far a line's start is drawn in from the edge, in one step.
-const tuck = 40.0
 
 // A node that has moved by less than this doesn't wake others.
 const stir = 1.2
@@ -175,16 +173,9 @@ fn Crowd.close_loop(edit self) {
   for id in round_seam(edit @mesh.nodes, run, @shape, @discs) { @wake(id) }
 }
 
-// Draws the wet line in, from its start to where it first gets as far in as the brush steers.
 fn Crowd.tuck_in(edit self) {
   run = copy @mesh.runs[@mesh.runs.size - 1]
-  for id in run.start..run.end - 1 {
-    home = @mesh.nodes[id].home
-    berth = on_floor(home, @shape, turning_room)
-    if berth == home { return }
-    @mesh.nodes[id].at = home.mix(berth, min(tuck / home.distance(berth), 1.0))
-    @wake(id)
-  }
+  for id in closing.tuck_in(edit @mesh.nodes, run, @shape) { @wake(id) }
 }
 
 fn Crowd.drive_wedge(edit self, wedge: Disc) {

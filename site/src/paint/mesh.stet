@@ -61,10 +61,9 @@ fn Mesh.add_run(edit self, nodes: [Node], is_closed: Bool) {
 fn grow(edit nodes: List<Node>, growth: Growth) {
   tip = nodes[nodes.size - 1]
   match growth {
-    :rest => return
+    :rest | :tuck => return
     :slide(to) => nodes[nodes.size - 1] = Node { ..tip.placed(to), is_fixed: true }
     :extend(to) => nodes.push(Node { ..tip.placed(to), is_fixed: true })
-    :tuck => for end in [0, nodes.size - 1] { nodes[end].is_fixed = true }
     :close(by_way_of) => nodes.push(tip.placed(by_way_of))
   }
 }

@@ -2,9 +2,9 @@
 import ../rules/change { is_unpinned, keeps_rules }
 import ../rules/floor { Floor }
 import ../rules/line { Line }
+import ./closing { closing_step }
 import ./crowd { Manner, Outcome, Push, make_room }
-import ./forces { on_floor, turning_room }
-import ./mesh { Growth }
+import ./forces { on_floor }
 import ./vector { Vector }
 
 pub const stride = 40.0
@@ -16,15 +16,6 @@ const max_drag = 0.2
 // The brush trails this far behind the hand, which smooths out a tremble. It's more than the radius
 // of its tightest turn, so it can't circle a place without reaching it.
 pub const leash = 160.0
-
-// A line closes if the hand comes this near its start, once the brush is within `closing_reach`.
-pub const closing_ring = 150.0
-const closing_reach = 220.0
-const closing_beads = 12
-
-// A start is tucked in once the hand is this near, however far behind the brush is. Any later, and
-// the brush could meet its own line first and push the start away.
-const tucking_reach = 280.0
 
 // The wet end of a line, and the bead before it. `course` is the way that the brush laid that link.
 pub data Tip { at: Vector, behind: Vector?, course: Vector? }
@@ -85,8 +76,6 @@ pub spec fn is_fresh(floor: Floor) -> Bool {
   floor.lines.last() is some(line) and line.pushed_from is none
 }
 
-pub fn can_close(line: Line) -> Bool { not line.is_closed and line.beads.size >= closing_beads }
-
 // Takes one step toward the goal, if room can be made for it.
 pub fn stride_toward(
   edit floor: Floor,
@@ -114,30 +103,7 @@ pub fn stride_toward(
 }
 
 fn try_to_close(edit floor: Floor, goal: Vector, manner: Manner) -> Outcome {
-  growth = closing_step(floor, goal) else return Outcome { is_taken: false, work: 0 }
+  growth = closing_step(wet_line(floor), floor.shape, goal)
+    else return Outcome { is_taken: false, work: 0 }
   make_room(edit floor, Push { growth, manner })
-}
-
-// A line may start nearer to the edge than the brush steers. So as the hand comes back there, the
-// start is tucked in to meet the brush.
-fn closing_step(floor: Floor, goal: Vector) -> Growth? {
-  line = wet_line(floor)
-  if not can_close(line) { return none }
-  (start, tip) = (Vector.of(line.beads[0]), Tip.of(line))
-  if tip.is_coming_to(start, goal, closing_reach) { return :close(tip.at.mix(start, 0.34)) }
-
-  berth = on_floor(start, floor.shape, turning_room)
-  is_hand_at_edge = on_floor(goal, floor.shape, turning_room + 1.0) != goal
-  reach = tip.at.distance(goal) + tucking_reach
-  if berth != start and is_hand_at_edge and tip.is_coming_to(berth, goal, reach) {
-    :tuck
-  } else {
-    none
-  }
-}
-
-// Whether a place is within reach, and the way to the goal passes through the ring round it.
-fn Tip.is_coming_to(self, place: Vector, goal: Vector, reach: F64) -> Bool {
-  (way, ahead) = (@at.toward(goal), place.minus(@at))
-  ahead.length() <= reach and way.dot(ahead) > 0.0 and way.cross(ahead).abs() <= closing_ring
 }
