@@ -2,7 +2,8 @@
 // it's all painted on a draft, which takes the floor's place only once the brush is clear.
 import ../rules/change { keeps_rules }
 import ../rules/floor { Floor, UncheckedFloor }
-import ./crowd { Manner, Outcome }
+import ./crowd { Manner }
+import ./room { Outcome }
 import ./tip { Tip, is_fresh, is_wet, stride, stride_toward, wet_line }
 import ./vector { Vector }
 
@@ -117,7 +118,7 @@ pub fn Escape.advance(edit self, edit floor: Floor, edit course: Vector?) -> Out
   // The draft's line is still open, and the step has kept it out of the pins.
   prove if is_wet(old floor) and (old self).fits(old floor) { is_wet(drafted) }
 
-  (manner, strides) = (draft.manner.after(step), draft.strides + Int(step.is_taken))
+  (manner, strides) = (step.next_manner(draft.manner), draft.strides + Int(step.is_taken))
   if manner == :stiff or (step.is_taken and strides < max_strides) {
     @draft = Draft { ..draft, floor: drafted.unchecked(), strides, manner }
   } else {

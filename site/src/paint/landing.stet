@@ -3,9 +3,11 @@ import ../rules/change { keeps_painted_lengths, keeps_rules }
 import ../rules/floor { Floor }
 import ../rules/line { Style }
 import ../rules/pin { is_held }
-import ./crowd { Manner, Outcome, Push, make_room }
+import ./crowd { Manner }
 import ./forces { Disc, on_floor }
 import ./mesh { spacing }
+import ./push { Push }
+import ./room { Outcome, make_room }
 import ./vector { Vector }
 
 const wedge_growth = 24.0

@@ -3,10 +3,11 @@
 import ../rules/change { keeps_painted_lengths, keeps_rules }
 import ../rules/floor { Floor }
 import ../rules/line { Style }
-import ./crowd { Manner, Outcome }
+import ./crowd { Manner }
 import ./escape { Escape }
 import ./forces { on_floor, turning_room }
 import ./landing { land }
+import ./room { Outcome }
 import ./tip { Tip, is_fresh, is_wet, leash, stride, stride_toward, wet_line }
 import ./vector { Vector }
 
@@ -204,7 +205,7 @@ fn Stroke.is_pushing(self, offset: Vector) -> Bool {
 }
 
 fn Stroke.will_retry(edit self, outcome: Outcome) -> Bool {
-  @manner = @manner.after(outcome)
+  @manner = outcome.next_manner(@manner)
   @manner == :stiff
 }
 

@@ -3,8 +3,10 @@ import ../rules/change { is_unpinned, keeps_rules }
 import ../rules/floor { Floor }
 import ../rules/line { Line }
 import ./closing { closing_step }
-import ./crowd { Manner, Outcome, Push, make_room }
+import ./crowd { Manner }
 import ./forces { on_floor }
+import ./push { Push }
+import ./room { Outcome, make_room }
 import ./vector { Vector }
 
 pub const stride = 40.0

@@ -2,6 +2,7 @@ import ../rules/line { Line }
 import ../rules/pin { Pin }
 import ../rules/point { Point }
 import ../rules/samples { floor_of, level }
+import ./vector { Vector }
 
 // Three level lines, the last of them far off, and a dot just above the first.
 fn dot_above_lines(pins: [Pin]) -> Floor {
