@@ -9,25 +9,24 @@ import ./shelf/packing { Kept, pack, unpack }
 import ./shelf/shelf
 import ./studio
 
-pub type Standing = kept | untouched | deleted | unkept
+// How the open picture stands with the shelf.
+pub type Standing =
+  // It's on the shelf, or will be as the stroke that's under way ends.
+  | kept
+  // It's a new floor that the doodler hasn't changed, so it doesn't belong there yet.
+  | untouched
+  // It has gone from the shelf, and hasn't been changed since.
+  | deleted
+  // The browser refused its latest change.
+  | unkept
+
 Standing is Json
 
 pub var open_id = ""
+pub var standing = Standing.untouched
 
-// The open picture as the shelf last had it.
+// The open picture as the shelf last had it, which shows whether it has changed.
 var shelved: Picture? = none
-var is_touched = false
-var has_failed = false
-
-pub live standing: Standing = if not @is_touched {
-  :untouched
-} else if @has_failed {
-  :unkept
-} else if @shelved is not none and not shelf.has(@open_id) {
-  :deleted
-} else {
-  :kept
-}
 
 // The shelf as this tab shows it. The open picture is there even if it has yet to be kept. With
 // a stroke under way it's first already, so that no card moves when that stroke is saved.
@@ -74,11 +73,8 @@ fn resume(mark: Bookmark) -> Bool {
   }
 
   studio.show(own.picture)
-  track(
-    mark.id,
-    if mark.standing == :deleted { own.picture } else { on_shelf?.picture },
-    mark.standing != :untouched,
-  )
+  last_shelved = if mark.standing == :deleted { own.picture } else { on_shelf?.picture }
+  track(mark.id, mark.standing, last_shelved: last_shelved)
   true
 }
 
@@ -86,7 +82,7 @@ fn resume(mark: Bookmark) -> Bool {
 pub fn open(id: Str) -> Bool {
   kept = shelf.get(id) else return false
   studio.show(kept.picture)
-  track(id, kept.picture, true)
+  track(id, :kept, last_shelved: kept.picture)
   true
 }
 
@@ -94,20 +90,20 @@ fn open_newest() -> Bool { open(copy shelf.newest_first.first() else return fals
 
 pub fn open_new(pattern: Pattern, palette: Palette) {
   studio.play(pattern, shelf.new_name(), palette)
-  track(shelf.new_id(), none, false)
+  track(shelf.new_id(), :untouched)
 }
 
 // Opens a picture from outside as a new one.
 pub fn add(picture: Picture) {
   studio.show(picture)
-  track(shelf.new_id(), none, true)
+  track(shelf.new_id(), :kept)
 }
 
-fn track(id: Str, on_shelf: Picture?, touched: Bool) {
+fn track(id: Str, stands: Standing, last_shelved: Picture? = none) {
   hand.let_go()
   @open_id = id
-  @shelved = on_shelf
-  @is_touched = touched
+  @standing = stands
+  @shelved = last_shelved
   save()
 }
 
@@ -151,23 +147,34 @@ pub fn delete(id: Str) {
   if shelf.has(id) and not shelf.remove(id) { fail Snag.not_deleted }
   if id != @open_id {
     // There may be room for it now.
-    if @has_failed { save() }
+    if @standing == :unkept { save() }
   } else if not open_newest() {
     open_new(:bare, studio.palette)
   }
 }
 
 // The doodler has changed the picture, so it belongs on the shelf.
-pub fn touch() { @is_touched = true }
+pub fn touch() {
+  if @standing == :untouched { @standing = :kept }
+}
 
-// A picture that hasn't changed stays where it is on the shelf, or stays deleted.
 pub fn save() {
   avoid_damage()
   picture = studio.picture()
-  is_changed = @is_touched and @shelved != picture
-  @has_failed = is_changed and not shelf.keep(@open_id, picture)
-  if is_changed and not @has_failed { @shelved = picture }
+  if @standing != :untouched { @standing = shelve(picture) }
   mark_place(picture)
+}
+
+// A picture that hasn't changed stays where it is on the shelf, or stays deleted.
+fn shelve(picture: Picture) -> Standing {
+  if @shelved == picture { return kept_or_deleted() }
+  if not shelf.keep(@open_id, picture) { return :unkept }
+  @shelved = picture
+  :kept
+}
+
+fn kept_or_deleted() -> Standing {
+  if shelf.has(@open_id) { :kept } else { :deleted }
 }
 
 pub fn mark_place(picture: Picture) {
@@ -207,8 +214,10 @@ pub fn catch_up() {
     }
 
     @shelved = theirs
-    @is_touched = true
   }
 
-  if @standing != was or @has_failed { save() }
+  if @shelved is not none { @standing = kept_or_deleted() }
+
+  // The bookmark has to follow the standing, and a change that was refused may fit now.
+  if @standing != was or was == :unkept { save() }
 }
