@@ -8,14 +8,15 @@ import ./double_click
 import ./floor_view { FloorView }
 import ./keeping
 import ./masthead { Masthead }
-import ./shelf_view { ShelfView }
+import ./pictures
 import ./shelf/shelf
+import ./shelf_view { ShelfView }
 
 const config = site.Config { base: "./", wasm: ["site/src/paint/engine"] }
 
 // Only Delete removes a picture, apart from the old floor once that has been moved.
-claim never uses keeping.delete except [browsing.delete]
-claim never uses shelf.remove except [keeping.delete, shelf.move_old_floor]
+claim never uses pictures.delete except [browsing.delete]
+claim never uses shelf.remove except [pictures.delete, shelf.move_old_floor]
 claim never uses Storage.set except [shelf.keep, shelf.remove, keeping.mark_place]
 
 view Page() {

@@ -3,8 +3,9 @@ import browser
 import widgets/dialog
 import ./art/picture { Name, Picture, name_of_file }
 import ./art/svg_reader { Refusal, read_svg }
-import ./keeping { Snag }
+import ./keeping
 import ./paint/pattern { Pattern }
+import ./pictures { Snag }
 import ./shelf/shelf
 import ./studio
 
@@ -29,13 +30,13 @@ pub action open(id: Text) {
   if id == keeping.open_id { return close() }
   if not await may_leave() { return }
   keeping.catch_up()
-  if keeping.open(id) { close() } else { @notice = Snag.gone.text }
+  if pictures.open(id) { close() } else { @notice = Snag.gone.text }
 }
 
 pub action start_over(pattern: Pattern) {
   skip if running
 
-  if await may_leave() { keeping.open_new(pattern, studio.palette) }
+  if await may_leave() { pictures.open_new(pattern, studio.palette) }
 }
 
 pub action open_file(file: File) {
@@ -48,7 +49,7 @@ pub action open_file(file: File) {
   }
 
   if not await may_leave() { return }
-  keeping.add(picture)
+  pictures.add(picture)
   close()
 }
 
@@ -73,8 +74,8 @@ fn may_leave() -> Bool {
     )
 }
 
-pub fn rename(id: Str, name: Name) { attempt(() => keeping.rename(id, name)) }
-pub fn duplicate(id: Str) { attempt(() => keeping.duplicate(id)) }
+pub fn rename(id: Str, name: Name) { attempt(() => pictures.rename(id, name)) }
+pub fn duplicate(id: Str) { attempt(() => pictures.duplicate(id)) }
 
 fn attempt(command: fn() fails Snag) {
   @notice = ""
@@ -84,7 +85,7 @@ fn attempt(command: fn() fails Snag) {
 pub action delete(id: Text) {
   skip if running
 
-  title = if keeping.picture_of(id) is some(picture) {
+  title = if pictures.get(id) is some(picture) {
     "Delete “{picture.name}”?"
   } else {
     "Delete this damaged picture?"
@@ -97,6 +98,6 @@ pub action delete(id: Text) {
     decline: "Keep it",
     is_destructive: true,
   ) {
-    attempt(() => keeping.delete(id))
+    attempt(() => pictures.delete(id))
   }
 }

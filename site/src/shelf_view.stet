@@ -7,6 +7,7 @@ import ./art/outline { path_of }
 import ./art/picture { Name, Picture, max_name }
 import ./browsing
 import ./keeping
+import ./pictures
 
 pub view ShelfView() {
   if not browsing.is_showing { return }
@@ -29,9 +30,9 @@ pub view ShelfView() {
       {browsing.notice}
     </p>
     <ul tabindex="-1">
-      for id in keeping.listed { <Card id={id}/> }
+      for id in pictures.listed { <Card id={id}/> }
     </ul>
-    if keeping.listed.is_empty() {
+    if pictures.listed.is_empty() {
       <p class="empty">"The shelf is empty. Paint something, and it's kept here."</p>
     }
   </dialog.Dialog>
@@ -40,7 +41,7 @@ pub view ShelfView() {
 view Card(id: Str) {
   var is_renaming = false
   live is_open = id == keeping.open_id
-  live picture = keeping.picture_of(id)
+  live picture = pictures.get(id)
 
   <li class="shelved" aria-current={@is_open}>
     if @picture is some(shown) {
