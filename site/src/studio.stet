@@ -40,10 +40,10 @@ pub live can_redo = @history.can_redo()
 pub fn picture() -> Picture { Picture { name: @name, palette: @palette, floor: @floor } }
 
 // Undo would bring back another picture, or erase another tab's work, so the history starts again.
-pub fn show(shown: Picture) {
+pub fn show(shown: Picture, take to_play: List<Stroke> = []) {
   relabel(shown.name, shown.palette)
-  @easel = Easel(shown.floor)
-  end_strokes()
+  set_easel(Easel(shown.floor, to_play))
+  @is_playing = not @strokes.is_empty()
   @history.clear()
 }
 
@@ -56,13 +56,11 @@ pub fn relabel(new_name: Name, new_palette: Palette) {
 pub fn play(pattern: Pattern, new_name: Name, new_palette: Palette) {
   (width, height) = Window.size()
   script = pattern.script(if height > width { :tall } else { :wide })
-  show(Picture { name: new_name, palette: new_palette, floor: script.floor })
-  @easel = Easel(script.floor, script.strokes)
-  @is_playing = not @strokes.is_empty()
+  show(Picture { name: new_name, palette: new_palette, floor: script.floor }, script.strokes)
 }
 
 pub fn begin_stroke(at: Vector) {
-  if @is_playing { end_strokes() }
+  if @is_playing { stop_playing() }
   last = if @strokes.last() is some(stroke) {
     some(stroke.style)
   } else {
@@ -70,6 +68,11 @@ pub fn begin_stroke(at: Vector) {
   }
 
   @easel.begin_stroke(at, kit.style_after(last))
+}
+
+fn stop_playing() {
+  @easel.end_strokes()
+  @is_playing = false
 }
 
 pub fn lead_stroke(to: Vector) { @easel.lead_stroke(to) }
@@ -118,28 +121,22 @@ pub fn remove_line(index: Size) { use_tool((edit it) => it.remove_line(index)) }
 // The doodler's strokes that are still waiting get painted afterward.
 fn use_tool(change: fn(edit Floor)) {
   waiting = if @is_playing { List<Stroke>() } else { @easel.waiting_strokes() }
-  begin_change()
-  change_floor(change)
-  @easel = Easel(@floor, waiting)
+  begin_step(@floor)
+  change_floor(change, waiting)
 }
 
 pub fn go_back() {
   // A stroke isn't in the history until it lands.
   if not @is_playing and @easel.drop_waiting_stroke() { return }
-  if not @can_undo { return }
-  end_strokes()
-  change_floor((edit it) => { @history.undo(edit it) })
+  if @can_undo {
+    change_floor((edit it) => { @history.undo(edit it) })
+  }
 }
 
 pub fn go_forward() {
-  if not @can_redo { return }
-  end_strokes()
-  change_floor((edit it) => { @history.redo(edit it) })
-}
-
-fn begin_change() {
-  end_strokes()
-  begin_step(@floor)
+  if @can_redo {
+    change_floor((edit it) => { @history.redo(edit it) })
+  }
 }
 
 fn begin_step(before: Floor) {
@@ -147,16 +144,16 @@ fn begin_step(before: Floor) {
   keeping.touch()
 }
 
-fn change_floor(change: fn(edit Floor)) {
+fn change_floor(change: fn(edit Floor), take waiting: List<Stroke> = []) {
   var changed = copy @floor
   change(edit changed)
-  @easel = Easel(changed)
+  set_easel(Easel(changed, waiting))
   save()
 }
 
-// Any other change ends the strokes where they've got to.
-fn end_strokes() {
-  @easel.end_strokes()
+// The old easel's strokes end where they've got to.
+fn set_easel(take next: Easel) {
+  @easel = next
   @is_playing = false
   @news = none
 }
