@@ -1,8 +1,8 @@
 // The shortcuts, and the help that lists them.
 import widgets/dialog
 import widgets/shortcuts { Command }
+import ./editing
 import ./kit { Tool }
-import ./studio
 
 type Action = pick(Tool) | undo | redo | help
 
@@ -24,8 +24,8 @@ pub fn run_shortcut(event: KeyEvent) {
   chosen = @listener.press(event, commands) else return
   match chosen {
     :pick(tool) => kit.pick_tool(tool)
-    :undo => studio.go_back()
-    :redo => studio.go_forward()
+    :undo => editing.undo()
+    :redo => editing.redo()
     :help => show_help()
   }
 }

@@ -1,4 +1,5 @@
 // Turns presses and moves into what the tool in hand does.
+import ./editing
 import ./kit
 import ./paint/picking
 import ./paint/vector { Vector }
@@ -33,10 +34,10 @@ pub fn press(pointer: Int, at: Vector) {
       studio.begin_stroke(at)
       @gesture = :painting
     }
-    :pin if picking.pin_at(studio.floor, at.rounded()) is some(index) => studio.remove_pin(index)
+    :pin if picking.pin_at(studio.floor, at.rounded()) is some(index) => editing.remove_pin(index)
     :pin => @gesture = :pinning(Pin { at: at.rounded() })
     :eraser => if picking.line_at(studio.floor, at.rounded()) is some(index) {
-      studio.remove_line(index)
+      editing.remove_line(index)
     }
   }
 }
@@ -52,7 +53,7 @@ pub fn move(pointer: Int, to: Vector) {
 }
 
 pub fn release(pointer: Int) {
-  if @holder == pointer and @gesture is :pinning(pin) { studio.add_pin(pin) }
+  if @holder == pointer and @gesture is :pinning(pin) { editing.add_pin(pin) }
   cancel(pointer)
 }
 

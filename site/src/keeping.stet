@@ -1,8 +1,8 @@
-// Keeps the open picture on the shelf, and in step with other tabs.
+// Keeps the open picture on the shelf, and in step with other tabs. It's saved as it's opened, and
+// if another tab's work changes its standing. editing.stet saves the doodler's changes.
 import json { Json }
 import storage
-import ./art/palette { Palette }
-import ./art/picture { Name, Picture }
+import ./art/picture { Picture }
 import ./shelf/packing { Kept, pack }
 import ./shelf/shelf
 import ./studio
@@ -41,19 +41,6 @@ pub fn track(id: Str, stands: Standing, last_shelved: Picture?) {
   @open_id = id
   @standing = stands
   @shelved = last_shelved
-  save()
-}
-
-pub fn pick_palette(palette: Palette) {
-  // The floor is saved with its palette and name, so it mustn't be older than another tab's.
-  catch_up()
-  relabel(studio.name, palette)
-}
-
-pub fn relabel(name: Name, palette: Palette) {
-  if name == studio.name and palette == studio.palette { return }
-  studio.relabel(name, palette)
-  touch()
   save()
 }
 

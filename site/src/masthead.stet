@@ -7,7 +7,7 @@ import ./art/palette { Palette }
 import ./art/snapshot { png_of }
 import ./browsing
 import ./commands { show_help }
-import ./keeping
+import ./editing
 import ./paint/pattern { Pattern }
 import ./rules/line { paint_count }
 import ./studio
@@ -23,7 +23,7 @@ pub view Masthead() {
       aria-label="Undo"
       data-tip="Undo"
       disabled={not studio.can_undo}
-      on.click={studio.go_back()}
+      on.click={editing.undo()}
     >
       <Icon name={icons.undo_2}/>
     </button>
@@ -32,7 +32,7 @@ pub view Masthead() {
       aria-label="Redo"
       data-tip="Redo"
       disabled={not studio.can_redo}
-      on.click={studio.go_forward()}
+      on.click={editing.redo()}
     >
       <Icon name={icons.redo_2}/>
     </button>
@@ -68,7 +68,7 @@ view PaletteMenu() {
       <span class="wide-only">"Palette"</span>
     }
     for palette in Palette.all {
-      <menus.RadioItem checked={studio.palette == palette} on.click={keeping.pick_palette(palette)}>
+      <menus.RadioItem checked={studio.palette == palette} on.click={editing.pick_palette(palette)}>
         <svg
           class="sample"
           viewBox="0 0 60 24"

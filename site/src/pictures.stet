@@ -1,6 +1,7 @@
 // The doodler's pictures: which one a tab opens, and renaming, duplicating and deleting them.
 import ./art/palette { Palette }
 import ./art/picture { Name, Picture, copy_name }
+import ./editing
 import ./hand
 import ./keeping { Bookmark, Standing }
 import ./paint/pattern { Pattern }
@@ -84,7 +85,7 @@ pub table Snag | text: Str {
 
 pub fn rename(id: Str, name: Name) {
   keeping.catch_up()
-  if id == keeping.open_id { return keeping.relabel(name, studio.palette) }
+  if id == keeping.open_id { return editing.relabel(name, studio.palette) }
   picture = get(id) else fail Snag.gone
   if name != picture.name and not shelf.keep(id, Picture { ..picture, name }) { fail Snag.no_room }
 }

@@ -1,24 +1,20 @@
-// The open picture, and the strokes that are still being painted on it.
+// The open picture, and the strokes that are still being painted on it. Nothing here saves it, so
+// the doodler's changes go through editing.stet.
 import extra/undo
 import ./art/palette { Palette }
 import ./art/picture { Name, Picture }
-import ./keeping { save }
 import ./kit
 import ./paint/easel { Easel }
 import ./paint/pattern { Pattern }
 import ./paint/stroke { Stage, Stroke }
 import ./paint/vector { Vector }
 import ./rules/floor { Floor }
-import ./rules/pin { Pin }
 
 pub table News | text: Str {
   stopped      | "No more room that way. The brush stops, and the old lines hold."
   refused      | "There's no room to put the brush down there."
   closed       | "Loop closed. Whatever is inside it will stay inside."
 }
-
-// As the page is left, the brush gets this many frames' work at once, which takes a few seconds.
-const frames_on_leaving = 200
 
 pub var name: Name = "Picture 1"
 pub var palette = Palette.playroom
@@ -27,7 +23,7 @@ pub var news: News? = none
 var easel = Easel(Floor())
 pub live floor = @easel.floor
 pub live strokes = @easel.strokes
-live is_brush_busy = @strokes.first() is some(stroke) and stroke.is_busy()
+pub live is_brush_busy = @strokes.first() is some(stroke) and stroke.is_busy()
 
 // Whether those strokes are a pattern's, and not the doodler's.
 pub var is_playing = false
@@ -78,77 +74,50 @@ fn stop_playing() {
 pub fn lead_stroke(to: Vector) { @easel.lead_stroke(to) }
 pub fn release_stroke() { @easel.release_stroke() }
 
-task paint {
-  run while @is_brush_busy
+// What one frame of painting came to.
+pub data Painted { has_doodler_landed: Bool, is_stroke_over: Bool }
 
-  loop {
-    _ = await Window.next_frame()
-    paint_frame()
-  }
-}
-
-// A page that's hidden gets no more frames, and may never be shown again.
-task save_on_leaving {
-  loop {
-    await Window.wait_for(["visibilitychange"])
-    if Window.is_visible() or @is_playing or @strokes.is_empty() { continue }
-
-    // The browser may not wait for the brush to catch up.
-    save()
-    for _ in 0..frames_on_leaving { paint_frame() }
-    save()
-  }
-}
-
-fn paint_frame() {
-  if not @is_brush_busy { return }
+pub fn paint_frame() -> Painted {
   frame = @easel.paint_frame()
-  if not @is_playing {
-    if frame.landed_on is some(before) { begin_step(before) }
+  is_doodlers = not @is_playing
+  if is_doodlers {
+    if frame.landed_on is some(before) { @history.record(before) }
     @news = news_of(frame.stage)
   }
 
-  if frame.stage.is_over {
-    if @strokes.is_empty() { @is_playing = false }
-    save()
+  if @strokes.is_empty() { @is_playing = false }
+  Painted {
+    has_doodler_landed: is_doodlers and frame.landed_on is not none,
+    is_stroke_over: frame.stage.is_over,
   }
 }
 
-pub fn add_pin(pin: Pin) { use_tool((edit it) => it.add_pin(pin)) }
-pub fn remove_pin(index: Size) { use_tool((edit it) => it.remove_pin(index)) }
-pub fn remove_line(index: Size) { use_tool((edit it) => it.remove_line(index)) }
-
 // The doodler's strokes that are still waiting get painted afterward.
-fn use_tool(change: fn(edit Floor)) {
+pub fn use_tool(change: fn(edit Floor)) {
   waiting = if @is_playing { List<Stroke>() } else { @easel.waiting_strokes() }
-  begin_step(@floor)
+  @history.record(@floor)
   change_floor(change, waiting)
 }
 
-pub fn go_back() {
+// These two return whether they changed the floor.
+pub fn go_back() -> Bool {
   // A stroke isn't in the history until it lands.
-  if not @is_playing and @easel.drop_waiting_stroke() { return }
-  if @can_undo {
-    change_floor((edit it) => { @history.undo(edit it) })
-  }
+  if not @is_playing and @easel.drop_waiting_stroke() { return false }
+  if not @can_undo { return false }
+  change_floor((edit it) => { @history.undo(edit it) })
+  true
 }
 
-pub fn go_forward() {
-  if @can_redo {
-    change_floor((edit it) => { @history.redo(edit it) })
-  }
-}
-
-fn begin_step(before: Floor) {
-  @history.record(before)
-  keeping.touch()
+pub fn go_forward() -> Bool {
+  if not @can_redo { return false }
+  change_floor((edit it) => { @history.redo(edit it) })
+  true
 }
 
 fn change_floor(change: fn(edit Floor), take waiting: List<Stroke> = []) {
   var changed = copy @floor
   change(edit changed)
   set_easel(Easel(changed, waiting))
-  save()
 }
 
 // The old easel's strokes end where they've got to.
