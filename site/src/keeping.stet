@@ -90,7 +90,7 @@ fn avoid_damage() {
   if shelf.is_damaged(@open_id) { @open_id = shelf.new_id() }
 }
 
-live other_tabs = storage.watch(shelf.old_key, on.outside_change: catch_up())
+live other_tabs = storage.watch(shelf.watched, on.outside_change: catch_up())
 
 // Takes up what other tabs have done. A new name or palette doesn't disturb the brush.
 pub fn catch_up() {

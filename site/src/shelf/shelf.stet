@@ -8,12 +8,14 @@ import ../art/picture { Name, Picture, next_name }
 import ../rules/floor { Floor, read_floor }
 import ./packing { Kept, Stamp, last_stamp, pack, unpack }
 
-// Before there was a shelf, the page kept one floor and one palette.
-pub const old_key = "picture"
-live old_floor = storage.slot(old_key, Floor().unchecked(), from_text: read_floor)
-pub live old_palette = storage.slot("theme", Palette.playroom)
+part old_floor
 
-const prefix = "{old_key}/"
+const prefix = "picture/"
+
+// A watch hears every key that starts with what it's given. This is the start of every picture's
+// id, and the whole of the old floor's key.
+pub const watched = "picture"
+expect prefix.starts_with(watched) and old_key.starts_with(watched)
 
 // A picture that's damaged has only its text.
 data Entry { text: Text, kept: Kept? }
@@ -67,7 +69,7 @@ pub fn remove(id: Str) -> Bool {
 
 // Takes in what other tabs have kept or deleted.
 pub fn read_all() {
-  ids = Storage.keys(:local).filter(key => key == old_key or key.starts_with(prefix))
+  ids = Storage.keys(:local).filter(key => key.starts_with(prefix) or is_old_floor(key))
   @entries.retain((id, _) => ids.has(id))
   for id in ids { read_one(id) }
 }
@@ -79,32 +81,5 @@ pub fn read_one(id: Str) {
   }
 
   if @entries.get(id)?.text == text { return }
-  kept = unpack(text)
-  @entries[id] = Entry {
-    text,
-    kept: if kept is none and id == old_key { read_old_floor() } else { kept },
-  }
-}
-
-fn read_old_floor() -> Kept? {
-  @old_floor.read_again()
-  floor = try @old_floor.found?.checked()
-  Kept { picture: Picture { name: next_name([]), palette: @old_palette.value, floor }, changed: 0 }
-}
-
-// Moves the old floor out of the reach of an older build, and returns its new id. If it's damaged,
-// or there's no room, it's listed where it is.
-pub fn move_old_floor() -> Text? {
-  claim before remove(removed) {
-    removed == old_key and (has returned true or keep returned true)
-  }
-
-  Entry { text, kept } = try copy @entries.get(old_key)
-  picture = try kept?.picture
-
-  // Tabs that start together pick the same id, so it's on the shelf only once.
-  id = "{prefix}old-{crc.crc32(0, text)}"
-  if not has(id) and not keep(id, picture) { return none }
-  _ = remove(old_key)
-  id
+  @entries[id] = Entry { text, kept: if is_old_floor(id) { read_old(text) } else { unpack(text) } }
 }
