@@ -2,8 +2,9 @@
 // runs.
 import ./bend { Bend, middle_of }
 import ./crossing { min_gap }
-import ./curve { Blend, Offset, Place, place_on }
+import ./curve { Blend, Place, place_on }
 import ./line { Line, is_smooth, max_link }
+import ./offset { Offset, legs_span_little }
 import ./point { Point, are_within }
 import ./spacing { are_spaced, bead_gap }
 
@@ -150,10 +151,6 @@ proof fn blend_is_long(
   legs_span_little(u, v, w)
   mean_is_over(u.squared(), v.squared(), w.squared(), blend, least, leg)
   spread_is_at_most(u.minus(v).squared(), w.minus(v).squared(), u.minus(w).squared(), blend, leg)
-}
-
-proof fn legs_span_little(u: Offset, v: Offset, w: Offset) {
-  claim u.minus(w).squared() <= 2 * u.minus(v).squared() + 2 * w.minus(v).squared()
 }
 
 proof fn mean_is_over(x: Int, y: Int, z: Int, blend: Blend, least: Int, leg: Int) {

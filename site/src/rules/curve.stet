@@ -1,8 +1,10 @@
 // What it means to be on a line's curve, and the proofs that the curve is smooth and keeps the
 // line's course. None of it runs.
+import ./arithmetic { product_is_at_most }
 import ./bend { Bend, Halves, middle_of }
 import ./line { Line, is_smooth, max_link }
-import ./point { Point, are_within, distance_squared, is_gentle_turn }
+import ./offset { Offset }
+import ./point { Point }
 
 const max_stray = 25
 
@@ -11,17 +13,6 @@ pub spec data Place { x: Int, y: Int, scale: Int }
 
 pub spec fn Place.of(point: Point) -> Place { Place { x: point.x, y: point.y, scale: 1 } }
 pub spec fn Place.of_halves(at: Halves) -> Place { Place { x: at.x, y: at.y, scale: 2 } }
-
-pub spec data Offset { x: Int, y: Int }
-
-pub spec fn Offset.squared(self) -> Int { @x * @x + @y * @y }
-
-pub spec fn Offset.dot(self, other: Offset) -> Int { @x * other.x + @y * other.y }
-pub spec fn Offset.cross(self, other: Offset) -> Int { @x * other.y - @y * other.x }
-
-pub spec fn Offset.minus(self, other: Offset) -> Offset {
-  Offset { x: @x - other.x, y: @y - other.y }
-}
 
 // The way to a place from another, times both their scales.
 pub spec fn Place.from(self, other: Place) -> Offset {
@@ -147,9 +138,4 @@ proof fn stray_is_small(stray: Offset, way: Offset, near: Int, n: Int) {
 
   prove stray.squared() == factor * factor * way.squared()
   product_is_at_most(2 * factor, n * n * n, 2 * factor, n * n * n)
-}
-
-pub proof fn product_is_at_most(x: Int, most_x: Int, y: Int, most_y: Int) {
-  require 0 <= x <= most_x and 0 <= y <= most_y
-  claim x * y <= most_x * most_y
 }

@@ -2,6 +2,7 @@
 // runs.
 import ./line { Line, is_smooth, max_link }
 import ./motion { Motion, Tie, follows, max_shift }
+import ./offset { Offset }
 import ./pin { Pin, is_held }
 import ./point { Point, are_within, distance_squared }
 import ./spacing { bead_gap }
@@ -33,8 +34,6 @@ pub spec fn keeps_side(ring: Line, line: Line, new_ring: Line, new_line: Line) -
 pub spec fn is_clear_of(ring: Line, point: Point) -> Bool {
   every bead in ring.beads { not are_within(bead, point, bead_gap) }
 }
-
-spec data Offset { x: Int, y: Int }
 
 spec fn seen_from(point: Point, bead: Point) -> Offset {
   Offset { x: bead.x - point.x, y: bead.y - point.y }

@@ -1,9 +1,8 @@
 // The floor checks a bend with a few whole numbers. This file proves that the curve of one that
 // passes has the least radius everywhere. None of it runs.
+import ./arithmetic { cube, cubes_compare, scaling_keeps_order, square_is_not_negative }
 import ./bend { Bend, is_wide_turn, min_radius }
-import ./curve { Offset, heading }
-
-spec fn cube(x: Int) -> Int { x * x * x }
+import ./curve { heading }
 
 // A curve's radius is the cube of its speed, over the cross product of its first two derivatives.
 // On a parabola, that's the cross product of the headings at its ends. This compares their squares.
@@ -64,26 +63,4 @@ proof fn wide_turn_is_fast(
     )
     cubes_compare(speed, change, cross_squared, m, bound)
   }
-}
-
-proof fn square_is_not_negative(x: Int) { claim x * x >= 0 }
-
-proof fn cubes_compare(x: Int, scale: Int, least: Int, m: Int, bound: Int) {
-  require scale > 0 and least >= 0 and m >= 0 and bound >= 0
-  require x * scale >= least * m and cube(least) >= bound * cube(scale)
-  claim cube(x) >= bound * cube(m)
-
-  cube_grows(least * m, x * scale)
-  scaling_keeps_order(bound * cube(scale), cube(least), cube(m))
-  scaling_keeps_order(bound * cube(m), cube(x), cube(scale))
-}
-
-proof fn cube_grows(small: Int, large: Int) {
-  require 0 <= small <= large
-  claim cube(small) <= cube(large)
-}
-
-proof fn scaling_keeps_order(small: Int, large: Int, factor: Int) {
-  require factor >= 0
-  claim (small * factor <= large * factor) == (small <= large or factor == 0)
 }

@@ -2,10 +2,11 @@
 import ./bend { Bend, middle_of }
 import ./change { keeps_rules }
 import ./clearance { corner_is_beyond, middle_is_beyond, sag }
-import ./curve { Blend, Offset, Place, place_on, product_is_at_most }
+import ./curve { Blend, Place, place_on }
 import ./floor { Floor }
 import ./line { Line, Weight, is_smooth, max_link }
 import ./motion { agree_under }
+import ./offset { difference_is_short }
 import ./pin { Pin, is_held, ring_radius }
 import ./point { Point, are_within, distance_squared }
 import ./spacing { are_spaced }
@@ -156,7 +157,6 @@ proof fn held_links_stay(pins: [Pin], one: [Line], other: [Line], k: Size, i: Si
   }
 }
 
-// The triangle inequality.
 proof fn rim_lies_between(middle: Point, bead: Point, place: Place, inside: Int, rim: Int) {
   require inside >= 0 and rim >= 0 and place.scale > 0
   require distance_squared(middle, bead) > (inside + rim) * (inside + rim)
@@ -166,19 +166,4 @@ proof fn rim_lies_between(middle: Point, bead: Point, place: Place, inside: Int,
   (u, v, k) = (Place.of(middle).from(place), Place.of(bead).from(place), place.scale)
   if Place.of(bead).is_beyond(place, rim * rim) { return }
   difference_is_short(u, v, inside * k, rim * k)
-}
-
-proof fn difference_is_short(u: Offset, v: Offset, a: Int, b: Int) {
-  require a >= 0 and b >= 0 and u.squared() <= a * a and v.squared() <= b * b
-  claim u.minus(v).squared() <= (a + b) * (a + b)
-
-  (dot, cross) = (u.x * v.x + u.y * v.y, u.x * v.y - u.y * v.x)
-  prove dot * dot + cross * cross == u.squared() * v.squared()
-  product_is_at_most(u.squared(), a * a, v.squared(), b * b)
-  root_is_at_most(-dot, a * b)
-}
-
-proof fn root_is_at_most(x: Int, most: Int) {
-  require most >= 0 and x * x <= most * most
-  claim x <= most
 }

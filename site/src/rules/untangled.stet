@@ -1,10 +1,11 @@
 // No line's curve crosses itself, because each bend stays nearer to its own bead than to any other.
 // None of it runs.
-import ./bend { Bend, middle_of }
-import ./curve { Blend, Offset, Place, place_on }
-import ./line { Line, is_smooth, max_link }
-import ./point { Point, are_within, distance_squared, is_gentle_turn }
-import ./spacing { are_spaced, bead_gap }
+import ./bend { Bend }
+import ./curve { Blend, Place, place_on }
+import ./line { Line, is_smooth }
+import ./offset { Offset }
+import ./point { Point }
+import ./spacing { are_spaced }
 
 // Two bends of one line meet only where one ends and the next begins.
 pub proof fn no_curve_crosses_itself(
