@@ -1,12 +1,17 @@
 // Rounding a line's corners takes it no nearer to other lines than its links may be. None of it
 // runs.
 import ./bend { Bend, middle_of }
-import ./crossing { min_gap }
 import ./curve { Blend, Place, place_on }
-import ./line { Line, is_smooth, max_link }
+import ./line { Line, Weight, is_smooth, max_link }
 import ./offset { Offset, legs_span_little }
 import ./point { Point, are_within }
 import ./spacing { are_spaced, bead_gap }
+
+// No point of one line comes this close to any point of another.
+pub const min_gap = 110
+
+// So even the boldest paint leaves bare floor between two lines.
+claim every weight: Weight { weight.width < min_gap }
 
 // A bend's squared distance from anywhere is at most this much less than that of its three beads.
 pub const sag = max_link * max_link / 4

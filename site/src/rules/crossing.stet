@@ -1,16 +1,16 @@
 // The code only ever measures from bead to bead. This file proves that that's enough: the links
 // between the beads can't cross either. clearance.stet and untangled.stet do the same for the
 // curves that are drawn. None of it runs.
+import ./arithmetic { scaling_keeps_order }
+import ./bend { Bend }
+import ./clearance { curves_keep_the_gap, min_gap }
+import ./curve { Place, corner_of_link, links_lie_in_corners, place_on }
 import ./line { Line, Weight, is_smooth, max_link }
+import ./offset { Offset }
 import ./pin { Pin, ring_radius }
-import ./point { Point, are_within, distance_squared, is_gentle_turn }
-import ./spacing { are_spaced, bead_gap }
-
-// No point of one line comes this close to any point of another.
-pub const min_gap = 110
-
-// So even the boldest paint leaves bare floor between two lines.
-claim every weight: Weight { weight.width < min_gap }
+import ./point { Point, are_within, distance_squared }
+import ./spacing { are_spaced }
+import ./untangled { no_curve_crosses_itself }
 
 // Picks a point on each of two links. The first is `first / parts` of the way along its link.
 pub spec data Pick { first: Int, second: Int, parts: Int }
@@ -45,13 +45,19 @@ pub proof fn lines_keep_the_gap(lines: [Line], k: Size, i: Size, l: Size, j: Siz
   require i < lines[k].beads.size and j < lines[l].beads.size and is_on_links(pick)
   claim are_apart(lines[k], i, lines[l], j, pick, min_gap)
 
-  (one, other) = (lines[k], lines[l])
-  far_links_keep_the_gap(
-    one.beads[i],
-    one.beads[one.after(i)],
-    other.beads[j],
-    other.beads[other.after(j)],
+  (one, first) = corner_of_link(lines[k], i, pick.first, pick.parts)
+  (other, second) = corner_of_link(lines[l], j, pick.second, pick.parts)
+  links_lie_in_corners(lines[k], i, pick.first, pick.parts)
+  links_lie_in_corners(lines[l], j, pick.second, pick.parts)
+  curves_keep_the_gap(lines, k, one, l, other, first, second)
+  gap_is_the_same(
+    lines[k].beads[i],
+    lines[k].beads[lines[k].after(i)],
+    lines[l].beads[j],
+    lines[l].beads[lines[l].after(j)],
     pick,
+    place_on(Bend.at(lines[k], one), first),
+    place_on(Bend.at(lines[l], other), second),
   )
 }
 
@@ -62,20 +68,49 @@ pub proof fn no_line_crosses_itself(lines: [Line], k: Size, i: Size, j: Size, pi
   claim are_apart(lines[k], i, lines[k], j, pick, 0)
 
   chain = lines[k]
+  (one, first) = corner_of_link(chain, i, pick.first, pick.parts)
+  (other, second) = corner_of_link(chain, j, pick.second, pick.parts)
+  links_lie_in_corners(chain, i, pick.first, pick.parts)
+  links_lie_in_corners(chain, j, pick.second, pick.parts)
+  no_curve_crosses_itself(lines, k, one, other, first, second)
+  (here, there) = (place_on(Bend.at(chain, one), first), place_on(Bend.at(chain, other), second))
+  prove here.from(there) != Offset { x: 0, y: 0 }
   (a, b, c, d) = (chain.beads[i], chain.beads[i + 1], chain.beads[j], chain.beads[chain.after(j)])
-  prove chain.flows_at(i) and chain.flows_at(j)
-  if j == i + 2 {
-    prove chain.flows_at(i + 1)
-    gentle_turns_miss(a, b, c, d, pick)
-  } else if chain.are_neighbors(i, j) {
-    prove chain.flows_at(chain.after(j))
-    gentle_turns_miss(c, d, a, b, Pick { ..pick, first: pick.second, second: pick.first })
-  } else {
-    spaced_links_miss(a, b, c, d, pick)
+  gap_is_the_same(a, b, c, d, pick, here, there)
+}
+
+spec fn picked(a: Point, b: Point, step: Int, steps: Int) -> Place {
+  Place {
+    x: 2 * ((steps - step) * a.x + step * b.x),
+    y: 2 * ((steps - step) * a.y + step * b.y),
+    scale: 2 * steps,
+  }
+}
+
+proof fn gap_is_the_same(
+  a: Point,
+  b: Point,
+  c: Point,
+  d: Point,
+  pick: Pick,
+  one: Place,
+  other: Place,
+) {
+  require is_on_links(pick)
+  require one == picked(a, b, pick.first, pick.parts)
+    and other == picked(c, d, pick.second, pick.parts)
+
+  spec gap = gap_squared(a, b, c, d, pick)
+  claim if one.from(other) != Offset { x: 0, y: 0 } { gap > 0 }
+  claim if one.is_beyond(other, min_gap * min_gap) {
+    gap > min_gap * min_gap * pick.parts * pick.parts
   }
 
-  prove not meet(a, b, c, d, pick)
-  squares_are_positive(offset(a.x, b.x, c.x, d.x, pick), offset(a.y, b.y, c.y, d.y, pick))
+  (x, y, n) = (offset(a.x, b.x, c.x, d.x, pick), offset(a.y, b.y, c.y, d.y, pick), pick.parts)
+  prove one.from(other) == Offset { x: 4 * n * x, y: 4 * n * y }
+  prove one.from(other).squared() == gap * (16 * n * n)
+  scaling_keeps_order(gap, min_gap * min_gap * n * n, 16 * n * n)
+  if x != 0 or y != 0 { squares_are_positive(x, y) }
 }
 
 // A link that a pin holds by neither end would show no paint inside its ring. The other links can't
@@ -102,38 +137,9 @@ pub proof fn loose_paint_misses_the_ring(pin: Pin, a: Point, b: Point, weight: W
   prove 4 * pin.reach * pin.reach - max_link * max_link > 4 * clear * clear
 }
 
-spec fn meet(a: Point, b: Point, c: Point, d: Point, pick: Pick) -> Bool {
-  offset(a.x, b.x, c.x, d.x, pick) == 0 and offset(a.y, b.y, c.y, d.y, pick) == 0
-}
-
 proof fn squares_are_positive(x: Int, y: Int) {
   require x != 0 or y != 0
   claim x * x + y * y > 0
-}
-
-// The squared gap is a weighted mean of the four squared distances between the links' ends, less at
-// most a quarter of each link's squared length.
-proof fn far_links_keep_the_gap(a: Point, b: Point, c: Point, d: Point, pick: Pick) {
-  require is_on_links(pick) and are_within(a, b, max_link) and are_within(c, d, max_link)
-  require not are_within(a, c, bead_gap) and not are_within(a, d, bead_gap)
-  require not are_within(b, c, bead_gap) and not are_within(b, d, bead_gap)
-  claim gap_squared(a, b, c, d, pick) > min_gap * min_gap * pick.parts * pick.parts
-
-  (s, t, n) = (pick.first, pick.second, pick.parts)
-  from_a = (n - t) * distance_squared(a, c) + t * distance_squared(a, d)
-  from_b = (n - t) * distance_squared(b, c) + t * distance_squared(b, d)
-
-  // This identity is the heart of it. The rest bounds each of its terms.
-  prove gap_squared(a, b, c, d, pick)
-    == (n - s) * from_a
-      + s * from_b
-      - s * (n - s) * distance_squared(a, b)
-      - t * (n - t) * distance_squared(c, d)
-  mean_is_at_least(distance_squared(a, c), distance_squared(a, d), t, n, bead_gap * bead_gap)
-  mean_is_at_least(distance_squared(b, c), distance_squared(b, d), t, n, bead_gap * bead_gap)
-  mean_is_at_least(from_a, from_b, s, n, n * bead_gap * bead_gap)
-  is_at_most_a_quarter(distance_squared(a, b), s, n)
-  is_at_most_a_quarter(distance_squared(c, d), t, n)
 }
 
 proof fn mean_is_at_least(x: Int, y: Int, s: Int, n: Int, least: Int) {
@@ -144,68 +150,4 @@ proof fn mean_is_at_least(x: Int, y: Int, s: Int, n: Int, least: Int) {
 proof fn is_at_most_a_quarter(link_squared: Int, s: Int, n: Int) {
   require 0 <= s <= n and link_squared <= max_link * max_link
   claim 4 * s * (n - s) * link_squared <= n * n * max_link * max_link
-}
-
-// Measured along bc, the link ab lies behind b, and the link cd lies beyond c.
-proof fn gentle_turns_miss(a: Point, b: Point, c: Point, d: Point, pick: Pick) {
-  require is_on_links(pick) and is_gentle_turn(a, b, c) and is_gentle_turn(b, c, d)
-  claim not meet(a, b, c, d, pick)
-
-  (x, y) = (c.x - b.x, c.y - b.y)
-  behind = (pick.parts - pick.first) * ((b.x - a.x) * x + (b.y - a.y) * y)
-  beyond = pick.second * (x * (d.x - c.x) + y * (d.y - c.y))
-  between = pick.parts * (x * x + y * y)
-  prove behind >= 0 and beyond >= 0 and between > 0
-
-  // So the picked points are apart by the sum of those three.
-  prove offset(a.x, b.x, c.x, d.x, pick) * x + offset(a.y, b.y, c.y, d.y, pick) * y
-    == -(behind + between + beyond)
-}
-
-// If two links met, either their starts or their ends would be within a link's length.
-proof fn spaced_links_miss(a: Point, b: Point, c: Point, d: Point, pick: Pick) {
-  require is_on_links(pick) and are_within(a, b, max_link) and are_within(c, d, max_link)
-  require not are_within(a, c, bead_gap) and not are_within(b, d, bead_gap)
-  claim not meet(a, b, c, d, pick)
-
-  (s, t, n) = (pick.first, pick.second, pick.parts)
-  if s + t <= n {
-    first_halves_miss(a, b, c, d, pick)
-  } else {
-    first_halves_miss(b, a, d, c, Pick { first: n - s, second: n - t, parts: n })
-  }
-}
-
-proof fn first_halves_miss(a: Point, b: Point, c: Point, d: Point, pick: Pick) {
-  require is_on_links(pick) and are_within(a, b, max_link) and are_within(c, d, max_link)
-  require pick.first + pick.second <= pick.parts and not are_within(a, c, bead_gap)
-  claim not meet(a, b, c, d, pick)
-
-  (s, t, n) = (pick.first, pick.second, pick.parts)
-  if meet(a, b, c, d, pick) {
-    blend_is_short(a.x - c.x, a.y - c.y, a.x - b.x, a.y - b.y, d.x - c.x, d.y - c.y, s, t, n)
-  }
-}
-
-// If w is a blend of the vectors u and v, it's no longer than they may be.
-proof fn blend_is_short(
-  wx: Int,
-  wy: Int,
-  ux: Int,
-  uy: Int,
-  vx: Int,
-  vy: Int,
-  s: Int,
-  t: Int,
-  n: Int,
-) {
-  require s >= 0 and t >= 0 and s + t <= n and n > 0
-  require n * wx == s * ux + t * vx and n * wy == s * uy + t * vy
-  require ux * ux + uy * uy <= max_link * max_link and vx * vx + vy * vy <= max_link * max_link
-  claim wx * wx + wy * wy <= max_link * max_link
-
-  most = max_link * max_link
-  prove ux * vx + uy * vy <= most
-  prove (n * wx) * (n * wx) == (s * ux + t * vx) * (s * ux + t * vx)
-  prove (n * wy) * (n * wy) == (s * uy + t * vy) * (s * uy + t * vy)
 }

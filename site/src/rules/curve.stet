@@ -62,6 +62,32 @@ pub proof fn corner_has_curve_and_links(step: Int, steps: Int) {
   claim Blend.on_curve(step, steps).is_in_corner() and Blend.on_links(step, steps).is_in_corner()
 }
 
+// The place that's `step / steps` of the way along the link from a bead, as a bend and a blend.
+pub spec fn corner_of_link(line: Line, bead: Size, step: Int, steps: Int) -> (Int, Blend) {
+  if line.after(bead) == bead { return (bead, Blend { start: 0, bead: steps, end: 0 }) }
+  if 2 * step <= steps {
+    (bead, Blend { start: 0, bead: steps - 2 * step, end: 2 * step })
+  } else {
+    (line.after(bead), Blend { start: 2 * (steps - step), bead: 2 * step - steps, end: 0 })
+  }
+}
+
+// Every place on a link is in the corner at one of its ends. So what's proved of the corners is
+// true of the links, as well as the curves.
+pub proof fn links_lie_in_corners(line: Line, bead: Size, step: Int, steps: Int) {
+  require bead < line.beads.size and 0 <= step <= steps and steps > 0
+
+  spec corner = corner_of_link(line, bead, step, steps)
+  spec from = line.beads[bead]
+  spec to = line.beads[line.after(bead)]
+  claim corner.1.is_in_corner()
+    and place_on(Bend.at(line, corner.0), corner.1) == Place {
+      x: 2 * ((steps - step) * from.x + step * to.x),
+      y: 2 * ((steps - step) * from.y + step * to.y),
+      scale: 2 * steps,
+    }
+}
+
 // The way that the curve is going, which is its derivative.
 pub spec fn heading(bend: Bend, step: Int, steps: Int) -> Offset {
   Offset {
