@@ -1,5 +1,5 @@
-// Rounding a line's corners takes it no nearer to other lines than its links may be. None of it
-// runs.
+// The code only ever measures from bead to bead. This file proves that that's enough to keep two
+// lines apart, along their links and their curves. None of it runs.
 import ./bend { Bend, middle_of }
 import ./curve { Blend, Place, place_on }
 import ./line { Line, Weight, is_smooth, max_link }
@@ -16,8 +16,8 @@ claim every weight: Weight { weight.width < min_gap }
 // A bend's squared distance from anywhere is at most this much less than that of its three beads.
 pub const sag = max_link * max_link / 4
 
-// This covers the corners that the curves cut off too. So in rounding them a loop sweeps over no
-// other line, and its curve has the same lines inside it as its links do.
+// This covers the links too, and the corners that the curves cut off. So in rounding them a loop
+// sweeps over no other line, and its curve has the same lines inside it as its links do.
 pub proof fn curves_keep_the_gap(
   lines: [Line],
   k: Size,

@@ -63,7 +63,7 @@ pub proof fn corner_has_curve_and_links(step: Int, steps: Int) {
 }
 
 // The place that's `step / steps` of the way along the link from a bead, as a bend and a blend.
-pub spec fn corner_of_link(line: Line, bead: Size, step: Int, steps: Int) -> (Int, Blend) {
+spec fn corner_of_link(line: Line, bead: Size, step: Int, steps: Int) -> (Int, Blend) {
   if line.after(bead) == bead { return (bead, Blend { start: 0, bead: steps, end: 0 }) }
   if 2 * step <= steps {
     (bead, Blend { start: 0, bead: steps - 2 * step, end: 2 * step })

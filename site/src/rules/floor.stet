@@ -19,7 +19,8 @@ pub type Floor {
   pub readonly lines: List<Line>,
   pub readonly pins: List<Pin>,
 }
-  // By the proofs in crossing.stet, these two mean that no lines cross.
+  // These two mean that no line crosses another (clearance.stet) or itself (untangled.stet). That's
+  // true both of its links and of the curve that's drawn.
   claim are_spaced(@lines)
   claim every line in @lines { is_smooth(line) }
   // No line is pushed off the edge.

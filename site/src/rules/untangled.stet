@@ -1,5 +1,5 @@
-// No line's curve crosses itself, because each bend stays nearer to its own bead than to any other.
-// None of it runs.
+// No line crosses itself, along its links or its curve, because each bend's corner stays nearer to
+// its own bead than to any other. None of it runs.
 import ./bend { Bend }
 import ./curve { Blend, Place, place_on }
 import ./line { Line, is_smooth }
