@@ -75,21 +75,23 @@ pub fn lead_stroke(to: Vector) { @easel.lead_stroke(to) }
 pub fn release_stroke() { @easel.release_stroke() }
 
 // What one frame of painting came to.
-pub data Painted { has_doodler_landed: Bool, is_stroke_over: Bool }
+pub data Painted { has_doodler_landed: Bool = false, is_stroke_over: Bool }
 
 pub fn paint_frame() -> Painted {
   frame = @easel.paint_frame()
-  is_doodlers = not @is_playing
-  if is_doodlers {
-    if frame.landed_on is some(before) { @history.record(before) }
-    @news = news_of(frame.stage)
+  var painted = Painted { is_stroke_over: frame.stage.is_over }
+  if @is_playing {
+    @is_playing = not @strokes.is_empty()
+    return painted
   }
 
-  if @strokes.is_empty() { @is_playing = false }
-  Painted {
-    has_doodler_landed: is_doodlers and frame.landed_on is not none,
-    is_stroke_over: frame.stage.is_over,
+  if frame.landed_on is some(before) {
+    @history.record(before)
+    painted.has_doodler_landed = true
   }
+
+  @news = news_of(frame.stage)
+  painted
 }
 
 // The doodler's strokes that are still waiting get painted afterward.
