@@ -3,21 +3,19 @@
 // as it's stirred, and one that's pinned has to keep both its bends just as they are.
 import ../rules/line { Line }
 import ../rules/pin { Pin }
+import ../rules/point { distance_squared }
 import ./node { Node, NodeId }
-import ./vector { Vector }
 
 const stub_length = 35.0
 
-fn is_stub(from: Vector, to: Vector) -> Bool {
-  link = to.minus(from)
-  link.dot(link) <= stub_length * stub_length
-}
+fn is_stub(length_squared: F64) -> Bool { length_squared <= stub_length * stub_length }
 
 // The node at the start of each stub.
 pub fn find_all(nodes: [Node]) -> List<NodeId> {
   var found = List<NodeId>()
   for id, node in nodes {
-    if node.next != id and is_stub(node.home, nodes[node.next].home) { found.push(id) }
+    link = nodes[node.next].home.minus(node.home)
+    if node.next != id and is_stub(link.dot(link)) { found.push(id) }
   }
 
   found
@@ -30,7 +28,8 @@ pub fn is_stirred(nodes: [Node], id: NodeId) -> Bool {
 }
 
 // Whether a bead is just beyond an end of a pinned stub, so that moving it would change that bend.
-pub fn holds_bead(line: Line, bead: Size, pins: [Pin]) -> Bool {
+// It's inline because every step asks it of every bead.
+pub inline fn holds_bead(line: Line, bead: Size, pins: [Pin]) -> Bool {
   is_pinned_stub(line, line.after(bead), pins)
     or is_pinned_stub(line, line.before(line.before(bead)), pins)
 }
@@ -43,7 +42,7 @@ pub fn holds_link(line: Line, link: Size, pins: [Pin]) -> Bool {
 fn is_pinned_stub(line: Line, link: Size, pins: [Pin]) -> Bool {
   end = line.after(link)
   end != link
-    and is_stub(Vector.of(line.beads[link]), Vector.of(line.beads[end]))
+    and is_stub(F64(distance_squared(line.beads[link], line.beads[end])))
     and line.is_pinned_at(link, pins)
     and line.is_pinned_at(end, pins)
 }
